@@ -1,0 +1,75 @@
+// Days, lengths of time, and the stretches of days that they make.
+import json { Json }
+import time
+import zone
+
+// A day is a count from 1 January 1970, so that planning is plain arithmetic.
+pub type Day = time.DayNumber
+
+// A day that someone typed. A year outside this range is a slip, such as 0027 for 2027.
+pub type EnteredDay = Int where -25_567 <= it <= 84_005, "must be in the years 1900 to 2199"
+
+pub type WaitCount = Int where 0 <= it <= 999, "Enter a whole number from 0 to 999."
+pub type WaitUnit = days | weeks
+
+// The time from applying for a paper to having it in hand.
+pub data Wait { count: WaitCount, unit: WaitUnit }
+pub Wait is Json
+
+pub fn Wait.days(self) -> Int {
+  if @unit == :weeks { @count * 7 } else { @count }
+}
+
+pub type LifespanCount = Int where 1 <= it <= 999, "Enter a whole number from 1 to 999."
+pub type LifespanUnit = days | months | years
+
+// How long a paper is accepted for, once it has been issued.
+pub data Lifespan { count: LifespanCount, unit: LifespanUnit }
+pub Lifespan is Json
+
+// The day of issue is the first of the lifespan, so six months from 8 January end on 7 July. Some
+// offices allow a day more, but a plan shouldn't count on it.
+pub fn Lifespan.last_day(self, issued: Day) -> Day {
+  claim result >= issued
+
+  next = match @unit {
+    :days => Day.of(issued + @count)
+    :months => months_after(issued, @count)
+    :years => months_after(issued, @count * 12)
+  }
+
+  // A lifespan that runs off the end of the calendar covers all that's left of it.
+  if next is some(day) { max(issued, day - 1) } else { end_of_calendar }
+}
+
+const end_of_calendar = 2_932_896
+
+fn months_after(day: Day, months: Int) -> Day? {
+  date_of(day).plus_months(months).map(date => date.day_number())
+}
+
+// A stretch of days that includes both of its ends. One with no last day goes on for good.
+pub data Period { first: Day, last: Day? }
+
+pub fn Period.has(self, day: Day) -> Bool { @first <= day and not @ends_before(day) }
+
+pub fn Period.ends_before(self, day: Day) -> Bool { @last is some(last) and last < day }
+
+pub fn date_of(day: Day) -> time.Date { time.Date.from_day_number(day) }
+
+// A month is always written as a word, since 03/04 means different days in different countries.
+pub fn short(day: Day) -> Text { written("%-d %b %Y", day) }
+
+pub fn long(day: Day) -> Text { written("%-d %B %Y", day) }
+
+pub fn written(pattern: Str, day: Day) -> Text { zone.format(pattern, date_of(day).start_of_day()) }
+
+pub fn count_text(count: Int) -> Text { count.with_noun("day", "days") }
+
+pub fn Wait.text(self) -> Text { length_text(@count, @unit.name) }
+
+pub fn Lifespan.text(self) -> Text { length_text(@count, @unit.name) }
+
+fn length_text(count: Int, units: Str) -> Text {
+  count.with_noun(units.strip_suffix("s") else units, units)
+}
