@@ -1,6 +1,24 @@
 import time
-import ./days { EnteredDay }
+import ./days { EnteredDay, Lifespan, LifespanCount, Wait, WaitCount }
+import ./papers { Issue, Paper, Progress, Terms }
 
 pub fn day(date: Str) -> EnteredDay {
   (time.Date.parse(date) else panic("a test's date should be a real one")).day_number()
 }
+
+// The wait and the lifespan are in days, so that a test's answers can be worked out by hand.
+pub fn paper(
+  name: Str,
+  wait: WaitCount = 0,
+  lasts: LifespanCount? = none,
+  progress: Progress = :needed,
+) -> Paper {
+  lifespan = lasts.map(count => Lifespan { count, unit: :days })
+  Paper {
+    id: 0,
+    terms: Terms { name, wait: Wait { count: wait, unit: :days }, lifespan },
+    progress,
+  }
+}
+
+pub fn held(issued: EnteredDay) -> Progress { :held(Issue { day: issued }) }

@@ -1,0 +1,108 @@
+// A paper is one certificate or check. This file says when each is valid, or could be.
+import json { Json }
+import ./days { Day, EnteredDay, Lifespan, Period, Wait }
+
+pub type Money = Decimal(2)
+pub type Cost = Money where 0 <= it <= 1_000_000_000, "Enter an amount such as 120 or 49.50."
+
+// What the coach has found out about a paper. One with no lifespan never runs out, and `opens` is
+// the first day on which it can be applied for.
+pub data Terms {
+  name: Text,
+  wait: Wait,
+  cost: Cost = 0,
+  lifespan: Lifespan? = none,
+  opens: EnteredDay? = none,
+  note: Text = "",
+}
+
+// A date that the office has promised takes the place of the usual wait.
+pub data Application { day: EnteredDay, promised: EnteredDay? = none }
+
+// A last day that's printed on the paper takes the place of the usual lifespan.
+pub data Issue { day: EnteredDay, printed_end: EnteredDay? = none }
+  where (printed_end else day) >= day
+
+pub type Progress = needed | applied(Application) | held(Issue) | submitted(Issue, EnteredDay)
+
+pub data Paper {
+  key id: Int,
+  terms: Terms,
+  progress: Progress = :needed,
+  is_unobtainable: Bool = false,
+}
+
+pub Paper is Json
+
+pub table Stage | title: Str {
+  needed        | "Needed"
+  applied       | "Applied for"
+  held          | "Held"
+  submitted     | "Submitted"
+}
+
+pub fn Paper.stage(self) -> Stage {
+  match @progress {
+    :needed => :needed
+    :applied(_) => :applied
+    :held(_) => :held
+    :submitted(_, _) => :submitted
+  }
+}
+
+// Returns none until the paper has come.
+pub fn Paper.issue(self) -> Issue? {
+  match @progress {
+    :held(issue) | :submitted(issue, _) => issue
+    else => none
+  }
+}
+
+pub fn Paper.submitted_on(self) -> EnteredDay? {
+  if @progress is :submitted(_, day) { day } else { none }
+}
+
+pub fn Terms.validity_from(self, issued: Day) -> Period {
+  Period { first: issued, last: @lifespan.map(lifespan => lifespan.last_day(issued)) }
+}
+
+pub fn Terms.validity(self, issue: Issue) -> Period {
+  last = issue.printed_end else return @validity_from(issue.day)
+  Period { first: issue.day, last }
+}
+
+pub fn Terms.due(self, application: Application) -> Day {
+  if application.promised is some(day) { day } else { application.day + @wait.days() }
+}
+
+pub fn Terms.first_day_to_apply(self, today: EnteredDay) -> EnteredDay {
+  max(today, @opens else today)
+}
+
+pub fn Paper.is_late(self, today: Day) -> Bool {
+  @progress is :applied(application) and @terms.due(application) < today
+}
+
+// Only a paper that has come is valid. A forecast never counts.
+pub fn Paper.is_valid_on(self, day: Day) -> Bool {
+  claim if @progress is :needed | :applied(_) or @is_unobtainable { not result }
+  claim if @issue() is some(issue) and not @is_unobtainable {
+    last = issue.printed_end else (@terms.lifespan?.last_day(issue.day) else day)
+    result == (issue.day <= day <= last)
+  }
+
+  issue = @issue() else return false
+  not @is_unobtainable and @terms.validity(issue).has(day)
+}
+
+// The days on which the paper could be valid. For one that's still needed they have no end, since
+// its application can be put off. One that's late is expected today.
+pub fn Paper.reach(self, today: EnteredDay) -> Period {
+  claim result.has(result.first)
+
+  match @progress {
+    :needed => Period { first: @terms.first_day_to_apply(today) + @terms.wait.days(), last: none }
+    :applied(application) => @terms.validity_from(max(today, @terms.due(application)))
+    :held(issue) | :submitted(issue, _) => @terms.validity(issue)
+  }
+}
