@@ -1,0 +1,59 @@
+// A requirement is one thing that the licensing body asks for, and one card on the board.
+import json { Json }
+import ./days { Day }
+import ./papers { Paper }
+
+// `paper` is the one that the plan relies on, and `substitutes` are the others that the coach has
+// entered as acceptable.
+pub data Requirement { key id: Int, title: Text, paper: Paper, substitutes: List<Paper> = [] }
+pub Requirement is Json
+
+pub fn Requirement.all_papers(self) -> List<Paper> { [@paper] + @substitutes }
+
+pub fn Requirement.is_met_on(self, day: Day) -> Bool { @paper.is_valid_on(day) }
+
+pub fn Requirement.offers(self) -> List<Paper> {
+  // Nothing is offered that the coach didn't enter here, or that's known to be out of reach.
+  claim every offer in result { @substitutes.has(offer) and not offer.is_unobtainable }
+  claim every other in @substitutes { other.is_unobtainable or result.has(other) }
+
+  @substitutes.filter(other => not other.is_unobtainable)
+}
+
+// Puts an offered paper on the board. The one that it replaces becomes a substitute, and keeps its
+// dates in case the coach goes back to it.
+pub fn Requirement.switch_to(edit self, paper_id: Int) {
+  spec is_offered = any other in old @substitutes {
+    other.id == paper_id and not other.is_unobtainable
+  }
+
+  claim if is_offered {
+    @paper.id == paper_id and not @paper.is_unobtainable
+  } else {
+    identical(self, old self)
+  }
+
+  claim if is_offered { (old @substitutes).has(@paper) }
+
+  // No paper is lost, changed or made up.
+  claim is_permutation([@paper] + @substitutes, [old @paper] + old @substitutes)
+
+  at = @substitutes.find_where(other => other.id == paper_id and not other.is_unobtainable)
+    else return
+  @paper = replace(edit @substitutes[at], @paper)
+}
+
+pub fn Requirement.mark(edit self, paper_id: Int, is_unobtainable: Bool) {
+  // Marking never picks a substitute for the coach, or adds one.
+  claim @paper == Paper { ..old @paper, is_unobtainable: @paper.is_unobtainable }
+  claim @substitutes.size == old @substitutes.size
+  claim every at, other in @substitutes { other.terms == (old @substitutes)[at].terms }
+  claim every paper in [@paper] + @substitutes {
+    if paper.id == paper_id { paper.is_unobtainable == is_unobtainable }
+  }
+
+  if @paper.id == paper_id { @paper.is_unobtainable = is_unobtainable }
+  for edit other in @substitutes {
+    if other.id == paper_id { other.is_unobtainable = is_unobtainable }
+  }
+}
