@@ -42,6 +42,7 @@ pub fn Lifespan.last_day(self, issued: Day) -> Day {
   if next is some(day) { max(issued, day - 1) } else { end_of_calendar }
 }
 
+pub const start_of_calendar = -719_528
 const end_of_calendar = 2_932_896
 
 fn months_after(day: Day, months: Int) -> Day? {

@@ -1,4 +1,6 @@
 import time
+import ./bundles { Bundle, Dates }
+import ./requirements { Requirement }
 import ./days { EnteredDay, Lifespan, LifespanCount, Wait, WaitCount }
 import ./papers { Issue, Paper, Progress, Terms }
 
@@ -22,3 +24,18 @@ pub fn paper(
 }
 
 pub fn held(issued: EnteredDay) -> Progress { :held(Issue { day: issued }) }
+
+// Each paper meets a requirement of its own, and both are numbered from 1.
+pub fn bundle_of(papers: [Paper], dates: Dates = Dates {}) -> Bundle {
+  var bundle = Bundle { dates }
+  for at, each_paper in papers {
+    id = at + 1
+    bundle.requirements.push(Requirement {
+      id,
+      title: "Requirement {id}",
+      paper: Paper { ..each_paper, id },
+    })
+  }
+
+  bundle
+}

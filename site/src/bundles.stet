@@ -1,0 +1,48 @@
+// A bundle is all the requirements of one application, which have to be met on the same day.
+import json { Json }
+import ./days { Day, EnteredDay }
+import ./papers { Money, Paper }
+import ./requirements { Requirement }
+
+pub type SpareDays = Int where 0 <= it <= 365, "Enter a whole number from 0 to 365."
+
+// `chosen_day` fixes the submission date, as for an appointment. Without it, the bundle goes as
+// soon as it can. New papers are timed to last `spare_days` beyond that, in case something slips.
+pub data Dates {
+  chosen_day: EnteredDay? = none,
+  deadline: EnteredDay? = none,
+  spare_days: SpareDays = 30,
+}
+
+pub data Bundle { requirements: List<Requirement> = [], dates: Dates = Dates {} }
+pub Bundle is Json
+
+// The papers that are on the board, which leaves out the substitutes that aren't in use.
+pub fn Bundle.papers(self) -> List<Paper> { @requirements.map(requirement => requirement.paper) }
+
+pub fn Bundle.is_met_on(self, day: Day) -> Bool {
+  @requirements.all(requirement => requirement.is_met_on(day))
+}
+
+// A bundle has been submitted once its last paper has.
+pub fn Bundle.submitted_on(self) -> EnteredDay? {
+  claim if result is some(day) {
+    every requirement in @requirements {
+      requirement.paper.submitted_on() is some(sent) and sent <= day
+    }
+  }
+
+  claim if result is some(day) {
+    any requirement in @requirements { requirement.paper.submitted_on() == day }
+  }
+
+  if @requirements.any(requirement => requirement.paper.submitted_on() is none) { return none }
+  @requirements.filter_map(requirement => requirement.paper.submitted_on()).max()
+}
+
+pub fn Bundle.total_cost(self) -> Money { @papers().sum(paper => paper.terms.cost) }
+
+// A fee is paid with its application.
+pub fn Bundle.left_to_pay(self) -> Money {
+  @papers().filter(paper => paper.progress is :needed).sum(paper => paper.terms.cost)
+}

@@ -1,0 +1,22 @@
+import ./helpers { bundle_of, held, paper }
+import ./papers { Issue }
+
+test "a bundle is met only on the days that all its papers share" {
+  bundle =
+    bundle_of([paper("Test", lasts: 30, progress: held(0)), paper("Diploma", progress: held(20))])
+  expect [19, 20, 29, 30].map(day => bundle.is_met_on(day)) == [false, true, true, false]
+}
+
+test "a bundle is submitted on the day of its last paper" {
+  early = paper("Test", progress: :submitted(Issue { day: 0 }, 5))
+  late = paper("Check", progress: :submitted(Issue { day: 0 }, 9))
+  expect bundle_of([early, late, early]).submitted_on() == 9
+  expect bundle_of([early, paper("Diploma", progress: held(0))]).submitted_on() is none
+}
+
+test "only papers that are still needed are left to pay for" {
+  var bundle = bundle_of([paper("Test", progress: held(0)), paper("Check")])
+  bundle.requirements[0].paper.terms.cost = 250
+  bundle.requirements[1].paper.terms.cost = 18.50
+  expect bundle.total_cost() == 268.50 and bundle.left_to_pay() == 18.50
+}
