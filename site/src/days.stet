@@ -56,6 +56,14 @@ pub fn Period.has(self, day: Day) -> Bool { @first <= day and not @ends_before(d
 
 pub fn Period.ends_before(self, day: Day) -> Bool { @last is some(last) and last < day }
 
+pub fn Period.overlap(self, other: Period) -> Period {
+  claim every day: Day { result.has(day) == (@has(day) and other.has(day)) }
+
+  first = max(@first, other.first)
+  last = @last else return Period { first, last: other.last }
+  Period { first, last: min(last, other.last else last) }
+}
+
 pub fn date_of(day: Day) -> time.Date { time.Date.from_day_number(day) }
 
 // A month is always written as a word, since 03/04 means different days in different countries.

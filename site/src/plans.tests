@@ -1,0 +1,34 @@
+import ./bundles { Dates }
+import ./helpers { bundle_of, held, paper }
+
+const review = paper("Review", wait: 120)
+const check = paper("Check", wait: 20, lasts: 60)
+
+test "a short-lived paper is put off until it will outlast the slowest one" {
+  plan = make(bundle_of([review, check], Dates { spare_days: 10 }), 0)
+  expect plan.day == 120 and plan.window == Period { first: 120, last: 130 }
+  expect plan.timings[0].apply == DaysToApply { soonest: 0, best: 0, latest: 0 }
+  expect plan.timings[1].apply == DaysToApply { soonest: 0, best: 51, latest: 100 }
+  expect plan.timings.map(timing => timing.is_delayed()) == [false, true]
+}
+
+test "a paper that can't cover the spare days comes on the day itself" {
+  plan = make(bundle_of([review, check], Dates { spare_days: 365 }), 0)
+  expect plan.timings[1].valid == Period { first: 120, last: 179 }
+}
+
+test "a held paper or the deadline closes the window" {
+  exam = paper("Test", lasts: 125, progress: held(0))
+  expect make(bundle_of([review, check, exam]), 0).window.last == 124
+  expect make(bundle_of([review, check, exam], Dates { deadline: 122 }), 0).window.last == 122
+  expect make(bundle_of([review]), 0).window.last is none
+}
+
+test "a chosen date is planned for, however far off it is" {
+  plan = make(bundle_of([review, check], Dates { chosen_day: 84_005, spare_days: 0 }), 0)
+  expect plan.day == 84_005 and plan.window == Period { first: 83_946, last: 84_005 }
+}
+
+test "a window never opens in the past" {
+  expect make(bundle_of([paper("Diploma", progress: held(0))]), 50).window.first == 50
+}
