@@ -13,6 +13,24 @@ pub data Limit { source: Source, days: Period }
 pub data Conflict { ending: Limit, too_late: List<Limit> }
 
 pub fn find(bundle: Bundle, today: EnteredDay) -> List<Conflict> {
+  claim every it in result { it.too_late.size > 0 }
+  claim if result.first() is some(it) { it.ending.days.ends_before(it.too_late[0].days.first) }
+
+  // Every pair that conflicts is named.
+  claim every one in limits(bundle, today) {
+    every other in limits(bundle, today) {
+      if one.days.ends_before(other.days.first) {
+        any it in result { it.ending == one and it.too_late.has(other) }
+      }
+    }
+  }
+
+  claim every it in result {
+    limits(bundle, today).has(it.ending) and every other in it.too_late {
+      limits(bundle, today).has(other) and it.ending.days.ends_before(other.days.first)
+    }
+  }
+
   all = limits(bundle, today)
   all.map(ending => conflict_of(ending, all)).filter(conflict => not conflict.too_late.is_empty())
 }

@@ -29,3 +29,8 @@ test "a paper that was sent ahead still has to be valid when the last one goes" 
   expect of(bundle_of([ahead, last]), 99) is :submitted(30, [_])
   expect of(bundle_of([ahead]), 99) == :submitted(5, [])
 }
+
+// The proofs only speak of calls that return.
+test "any bundle has an outlook" (bundle: Bundle, today: EnteredDay) {
+  expect (of(bundle, today) is :empty) == bundle.requirements.is_empty()
+}

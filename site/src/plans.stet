@@ -1,5 +1,6 @@
 // Times the applications of a bundle whose dates don't conflict.
 import ./bundles { Bundle, SpareDays }
+import ./conflicts
 import ./days { Day, EnteredDay, Period }
 import ./papers { Paper, Terms }
 
@@ -15,13 +16,28 @@ pub fn Timing.is_delayed(self) -> Bool { @apply is some(apply) and apply.best > 
 pub data Plan { day: Day, window: Period, timings: List<Timing> }
 
 pub fn make(bundle: Bundle, today: EnteredDay) -> Plan {
+  proved require conflicts.find(bundle, today) returns _
+  proved require conflicts.find(bundle, today).is_empty()
+  claim result.window.has(result.day)
+
   day = submission_day(bundle, today)
+  prove every it in bundle.requirements { it.paper.reach(today).has(day) }
   timings = bundle.requirements.map(it => time_paper(it.paper, today, day, bundle.dates.spare_days))
+  prove every timing in timings { timing.valid.has(day) }
   window = shared_window(timings, Period { first: today, last: bundle.dates.deadline })
   Plan { day, window, timings }
 }
 
 fn submission_day(bundle: Bundle, today: EnteredDay) -> Day {
+  claim if bundle.dates.chosen_day is some(day) {
+    result == day
+  } else {
+    result >= today
+      and (every it in bundle.requirements { it.paper.reach(today).first <= result })
+      and (result == today
+        or any it in bundle.requirements { it.paper.reach(today).first == result })
+  }
+
   if bundle.dates.chosen_day is some(day) { return day }
   slowest = bundle.requirements.map(it => it.paper.reach(today).first).max()
   max(today, slowest else today)
@@ -44,20 +60,46 @@ fn days_to_apply(
   submit_on: Day,
   spare_days: SpareDays,
 ) -> DaysToApply {
-  wait = terms.wait.days()
+  claim result.soonest == terms.first_day_to_apply(today)
+  claim result.latest + terms.wait.days() == submit_on
+  claim result.soonest <= result.best <= max(result.soonest, result.latest)
+  claim result.best >= result.latest or not is_too_early(terms, result.best, submit_on, spare_days)
+  claim every day: Day {
+    if result.soonest <= day < result.best { is_too_early(terms, day, submit_on, spare_days) }
+  }
+
   soonest = terms.first_day_to_apply(today)
-  latest = submit_on - wait
+  latest = submit_on - terms.wait.days()
   var best: Day = soonest
-  while best < latest and terms.validity_from(best + wait).ends_before(submit_on + spare_days) {
+  while best < latest and is_too_early(terms, best, submit_on, spare_days) {
+    invariant soonest <= best <= max(soonest, latest)
+    invariant every day: Day {
+      if soonest <= day < best { is_too_early(terms, day, submit_on, spare_days) }
+    }
+
     best += 1
   }
 
   DaysToApply { soonest, best, latest }
 }
 
+fn is_too_early(terms: Terms, applied: Day, submit_on: Day, spare_days: SpareDays) -> Bool {
+  terms.validity_from(applied + terms.wait.days()).ends_before(submit_on + spare_days)
+}
+
 fn shared_window(timings: [Timing], allowed: Period) -> Period {
+  claim every day: Day {
+    result.has(day) == (allowed.has(day) and every it in timings { it.valid.has(day) })
+  }
+
   var window = allowed
-  for timing in timings { window = window.overlap(timing.valid) }
+  for at, timing in timings {
+    invariant every day: Day {
+      window.has(day) == (allowed.has(day) and every it in timings[..at] { it.valid.has(day) })
+    }
+
+    window = window.overlap(timing.valid)
+  }
 
   window
 }

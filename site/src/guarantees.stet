@@ -1,0 +1,151 @@
+// What a coach can rely on, whatever has been entered. The spec functions here say what the words
+// mean without calling the planner, and none of this file is built into the page.
+import ./bundles { Bundle }
+import ./conflicts { Source }
+import ./days { Day, EnteredDay }
+import ./outlooks
+import ./papers { Issue, Paper, Terms }
+import ./plans { Timing }
+
+pub proof fn ready_means_every_requirement_is_met(bundle: Bundle, today: EnteredDay) {
+  claim if outlooks.of(bundle, today) is :ready(plan) {
+    is_allowed(bundle, today, plan.day) and is_complete(bundle, plan.day)
+  }
+
+  // It isn't held back from being ready, either.
+  claim if outlooks.of(bundle, today) is :planned(plan) { not is_complete(bundle, plan.day) }
+
+  claim if outlooks.of(bundle, today) is :submitted(day, not_valid) {
+    not_valid.is_empty() == is_complete(bundle, day)
+  }
+}
+
+// Someone who follows the plan never pays for a paper that comes too late or runs out too soon.
+pub proof fn following_the_plan_works(bundle: Bundle, today: EnteredDay, day: Day) {
+  claim if outlooks.of(bundle, today).plan() is some(plan) {
+    plan.timings.map(timing => timing.paper) == bundle.requirements.map(it => it.paper)
+  }
+
+  claim if outlooks.of(bundle, today).plan() is some(plan) {
+    is_allowed(bundle, today, plan.day) and plan.window.has(plan.day)
+  }
+
+  claim if outlooks.of(bundle, today).plan() is some(plan) {
+    plan.window.has(day)
+      == (is_in_time(bundle, today, day)
+        and every timing in plan.timings { is_valid_if_followed(timing, today, day) })
+  }
+
+  plan = outlooks.of(bundle, today).plan() else return
+  prove every timing in plan.timings {
+    is_valid_if_followed(timing, today, day) == timing.valid.has(day)
+  }
+}
+
+// Nobody is told that there's no window when there is one, or kept waiting longer than they need
+// be.
+pub proof fn no_possible_day_is_missed(bundle: Bundle, today: EnteredDay, day: Day) {
+  spec is_possible = is_allowed(bundle, today, day)
+    and every it in bundle.requirements { could_be_valid(it.paper, today, day) }
+
+  claim if is_possible { outlooks.of(bundle, today) is not :no_window(_) }
+  claim if is_possible and outlooks.of(bundle, today).plan() is some(plan) { plan.day <= day }
+
+  limits_leave_out_no_day(bundle, today, day)
+  prove if is_possible {
+    every limit in conflicts.limits(bundle, today) { limit.days.has(day) }
+  }
+}
+
+// With no window, at least one pair is named, and no day at all suits both of a pair.
+pub proof fn named_conflicts_are_real(bundle: Bundle, today: EnteredDay, day: Day) {
+  claim if outlooks.of(bundle, today) is :no_window(found) {
+    not found.is_empty() and every conflict in found { not conflict.too_late.is_empty() }
+  }
+
+  claim if outlooks.of(bundle, today) is :no_window(found) {
+    every conflict in found {
+      every other in conflict.too_late {
+        not (suits(conflict.ending.source, bundle, today, day)
+          and suits(other.source, bundle, today, day))
+      }
+    }
+  }
+
+  limits_leave_out_no_day(bundle, today, day)
+}
+
+proof fn limits_leave_out_no_day(bundle: Bundle, today: EnteredDay, day: Day) {
+  claim every limit in conflicts.limits(bundle, today) {
+    if suits(limit.source, bundle, today, day) { limit.days.has(day) }
+  }
+}
+
+spec fn is_in_time(bundle: Bundle, today: Day, day: Day) -> Bool {
+  today <= day and (if bundle.dates.deadline is some(deadline) { day <= deadline } else { true })
+}
+
+spec fn is_allowed(bundle: Bundle, today: Day, day: Day) -> Bool {
+  is_in_time(bundle, today, day)
+    and (if bundle.dates.chosen_day is some(chosen) { day == chosen } else { true })
+}
+
+spec fn lasts(terms: Terms, issued: Int, day: Day) -> Bool {
+  start = Day.of(issued) else return false
+  lifespan = terms.lifespan else return start <= day
+  start <= day <= lifespan.last_day(start)
+}
+
+spec fn is_in_hand_and_valid(paper: Paper, day: Day) -> Bool {
+  match paper.progress {
+    :held(issue) | :submitted(issue, _) => if issue.printed_end is some(last) {
+      issue.day <= day <= last
+    } else {
+      lasts(paper.terms, issue.day, day)
+    }
+    else => false
+  }
+}
+
+spec fn is_complete(bundle: Bundle, day: Day) -> Bool {
+  not bundle.requirements.is_empty() and every it in bundle.requirements {
+    not it.paper.is_unobtainable and is_in_hand_and_valid(it.paper, day)
+  }
+}
+
+// For a paper that's on its way or has come, there's nothing left to choose.
+spec fn should_be_valid(paper: Paper, today: Day, day: Day) -> Bool {
+  :applied(application) = paper.progress else return is_in_hand_and_valid(paper, day)
+  due: Int = if application.promised is some(promised) {
+    promised
+  } else {
+    application.day + paper.terms.wait.days()
+  }
+
+  lasts(paper.terms, max(today, due), day)
+}
+
+spec fn is_valid_if_applied(terms: Terms, today: Day, applied: Day, day: Day) -> Bool {
+  applied >= today
+    and (if terms.opens is some(opens) { applied >= opens } else { true })
+    and lasts(terms, applied + terms.wait.days(), day)
+}
+
+spec fn could_be_valid(paper: Paper, today: Day, day: Day) -> Bool {
+  if paper.progress is not :needed { return should_be_valid(paper, today, day) }
+  any applied: Day { is_valid_if_applied(paper.terms, today, applied, day) }
+}
+
+spec fn is_valid_if_followed(timing: Timing, today: Day, day: Day) -> Bool {
+  if timing.paper.progress is not :needed { return should_be_valid(timing.paper, today, day) }
+  timing.apply is some(apply) and is_valid_if_applied(timing.paper.terms, today, apply.best, day)
+}
+
+spec fn suits(source: Source, bundle: Bundle, today: Day, day: Day) -> Bool {
+  match source {
+    :paper(paper) => could_be_valid(paper, today, day)
+    :today => day >= today
+    :chosen_day => if bundle.dates.chosen_day is some(chosen) { day == chosen } else { true }
+    :deadline => if bundle.dates.deadline is some(deadline) { day <= deadline } else { true }
+  }
+}
