@@ -12,6 +12,8 @@ pub data Limit { source: Source, days: Period }
 // `ending` is over before any of `too_late` begins.
 pub data Conflict { ending: Limit, too_late: List<Limit> }
 
+pub fn Conflict.is_past(self) -> Bool { @too_late.any(limit => limit.source is :today) }
+
 pub fn find(bundle: Bundle, today: EnteredDay) -> List<Conflict> {
   claim every it in result { it.too_late.size > 0 }
   claim if result.first() is some(it) { it.ending.days.ends_before(it.too_late[0].days.first) }

@@ -1,0 +1,143 @@
+// Puts an outlook into words for the coach.
+import ./conflicts { Conflict, Limit }
+import ./days { Day, Period, long }
+import ./outlooks { Outlook }
+import ./papers { Paper }
+import ./plans { Plan, Timing }
+
+pub type Tone = quiet | waiting | good | bad
+
+pub data Verdict { stamp: Text, tone: Tone, headline: Text, detail: Text }
+
+pub fn of(outlook: Outlook, today: Day) -> Verdict {
+  match outlook {
+    :empty => Verdict {
+      stamp: "New",
+      tone: :quiet,
+      headline: "Nothing to plan yet",
+      detail: "Add each thing that the licensing body asks for, with its wait, cost and lifespan.",
+    }
+    :blocked(stuck) => Verdict {
+      stamp: "Blocked",
+      tone: :bad,
+      headline: "{stuck.size.with_noun("paper is", "papers are")} unobtainable",
+      detail: "There can be no plan until every requirement has a paper that can be obtained.",
+    }
+    :no_window(_) => Verdict {
+      stamp: "No window",
+      tone: :bad,
+      headline: "These dates conflict",
+      detail: "There is no day on which the bundle can be submitted with every paper valid.",
+    }
+    :planned(plan) => Verdict {
+      stamp: "Not ready yet",
+      tone: :waiting,
+      headline: "Aim to submit {on_day(plan.day, today)}",
+      detail: "Everything should be valid together {span(plan.window)}.",
+    }
+    :ready(plan) => Verdict {
+      stamp: "Ready",
+      tone: :good,
+      headline: "Ready to submit {on_day(plan.day, today)}",
+      detail: "Every requirement is met {span(plan.window)}.",
+    }
+    :submitted(day, not_valid) => after_submitting(day, not_valid)
+  }
+}
+
+fn after_submitting(day: Day, not_valid: [Paper]) -> Verdict {
+  headline = "Submitted on {long(day)}"
+  if not_valid.is_empty() {
+    return Verdict {
+      stamp: "Submitted",
+      tone: :good,
+      headline,
+      detail: "Every paper was valid on that day.",
+    }
+  }
+
+  detail = "Not valid on that day: {not_valid.map(paper => paper.terms.name).join(", ")}."
+  Verdict { stamp: "Incomplete", tone: :bad, headline, detail }
+}
+
+fn on_day(day: Day, today: Day) -> Text {
+  if day == today { "today" } else { "on {long(day)}" }
+}
+
+fn span(window: Period) -> Text {
+  last = window.last else return "from {long(window.first)} onward"
+  if last == window.first { return "on {long(last)} only" }
+  "from {long(window.first)} to {long(last)}, which is {days.count_text(last - window.first + 1)}"
+}
+
+pub table AdviceKind | label: Str {
+  chase              | "Chase"
+  apply              | "Apply"
+  delay              | "Delay"
+}
+
+pub data Advice { kind: AdviceKind, day: Day, paper: Text, text: Text }
+
+// What there is to do about each paper, with the most pressing first.
+pub fn advice(plan: Plan, today: Day) -> List<Advice> {
+  plan.timings.filter_map(timing => advise(timing, today)).sorted_by(it => it.day)
+}
+
+fn advise(timing: Timing, today: Day) -> Advice? {
+  terms = timing.paper.terms
+  paper = terms.name
+  if timing.paper.progress is :applied(application) and timing.paper.is_late(today) {
+    day = terms.due(application)
+    text = "was due on {long(day)}. The plan counts on it coming today."
+    return Advice { kind: :chase, day, paper, text }
+  }
+
+  apply = try timing.apply
+  day = apply.best
+  limit = if apply.latest == day {
+    "and no later"
+  } else {
+    "and no later than {long(apply.latest)}"
+  }
+
+  if timing.is_delayed()
+      and terms.validity_from(apply.soonest + terms.wait.days()).last is some(last) {
+    why = "Applied for {on_day(apply.soonest, today)}, it would last only until {long(last)}."
+    return Advice { kind: :delay, day, paper, text: "until {long(day)}, {limit}. {why}" }
+  }
+
+  Advice { kind: :apply, day, paper, text: "{on_day(day, today)}, {limit}." }
+}
+
+// Names what ends too soon, and then each thing that it can't wait for.
+pub fn explain(conflict: Conflict) -> Text {
+  last = conflict.ending.days.last else panic("only what ends can conflict")
+
+  // What's over already conflicts with all that's to come, and listing that wouldn't help.
+  if conflict.is_past() {
+    return match conflict.ending.source {
+      :paper(paper) => "{paper.terms.name} ran out on {long(last)}."
+      :deadline => "The deadline, {long(last)}, has passed."
+      else => "The chosen submission date, {long(last)}, has passed."
+    }
+  }
+
+  ending = match conflict.ending.source {
+    :paper(paper) => "{paper.terms.name} is valid until"
+    :deadline => "The deadline is"
+    else => "The chosen submission date is"
+  }
+
+  others = conflict.too_late.map(other => explain_start(other, last))
+  "{ending} {long(last)}, but {others.join(", and ")}."
+}
+
+fn explain_start(limit: Limit, missed: Day) -> Text {
+  subject = match limit.source {
+    :paper(paper) if paper.progress is :needed => "{paper.terms.name} can’t arrive before"
+    :paper(paper) => "{paper.terms.name} isn’t due until"
+    else => "the chosen submission date is"
+  }
+
+  "{subject} {long(limit.days.first)} ({days.count_text(limit.days.first - missed)} later)"
+}
