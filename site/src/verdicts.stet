@@ -72,7 +72,7 @@ fn span(window: Period) -> Text {
 
 pub table AdviceKind | label: Str {
   chase              | "Chase"
-  apply              | "Apply"
+  apply              | "Apply for"
   delay              | "Delay"
 }
 

@@ -1,0 +1,44 @@
+.sidebar {
+  position: sticky;
+  top: 0;
+  display: flex;
+  flex-direction: column;
+  gap: 0.8rem;
+  height: 100dvh;
+  padding: 1.5rem 1rem 1rem;
+  background: #14332e;
+  color: #f3efe4;
+}
+
+.sidebar p { margin: 0; }
+.logo { display: flex; align-items: center; gap: 0.5rem; font: 700 1.1rem var(--font-heading); }
+.tagline, .sidebar small { color: #b4c9c2; font-size: 0.8rem; }
+
+nav { display: flex; flex-direction: column; gap: 0.2rem; padding: 3px; overflow: auto; }
+nav button { display: grid; flex: none; padding: 0.55rem 0.7rem; border-radius: 0.5rem; text-align: start; }
+nav button:hover { background: #ffffff0f; }
+nav button[aria-current] { background: #ffffff1f; }
+nav strong { overflow: hidden; text-overflow: ellipsis; }
+
+nav small::before {
+  content: "";
+  display: inline-block;
+  width: 0.5rem;
+  height: 0.5rem;
+  margin-inline-end: 0.4rem;
+  border-radius: 50%;
+  background: var(--tone);
+}
+
+.client-heading { display: flex; flex-wrap: wrap; align-items: center; justify-content: space-between; gap: 0.8rem; }
+h1 { margin: 0; font-size: 2rem; overflow-wrap: anywhere; }
+
+.facts { display: flex; flex-wrap: wrap; margin: 0; padding: 0; color: var(--muted-foreground); list-style: none; }
+.facts li { margin: 0; }
+.facts li:not(:last-child)::after { content: "·"; margin-inline: 0.5rem; }
+
+@media (max-width: 60rem) {
+  .sidebar { position: static; height: auto; padding: 0.8rem; }
+  .tagline { display: none; }
+  nav { flex-direction: row; }
+}

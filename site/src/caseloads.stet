@@ -1,0 +1,38 @@
+// A caseload is all that the page saves: the coach's clients, each with a bundle.
+import json { Json }
+import ./bundles { Bundle }
+import ./papers { Money }
+
+// `recipient` is the body that gets the bundle, and `contact` is who the client can ask for help.
+pub data Profile {
+  name: Text,
+  profession: Text = "",
+  recipient: Text = "",
+  contact: Text = "",
+  currency: Text = "$",
+}
+
+// A sign goes right against its number, as in €40, and a code stands apart, as in CHF 40.
+pub fn Profile.price(self, amount: Money) -> Text {
+  gap = if @currency.bytes.last() is some('a'..='z' | 'A'..='Z' | '.') { " " } else { "" }
+  cents = amount.units % 100
+  fraction = if cents == 0 { "" } else { ".{cents.zero_pad(2)}" }
+  "{@currency}{gap}{(amount.units / 100).with_commas()}{fraction}"
+}
+
+expect Profile { name: "" }.price(1250.05) == "$1,250.05"
+expect Profile { name: "", currency: "CHF" }.price(40) == "CHF 40"
+
+pub data Client {
+  key id: Int,
+  profile: Profile,
+  bundle: Bundle = Bundle {},
+  is_example: Bool = false,
+}
+
+pub data Caseload { clients: List<Client> }
+pub Caseload is Json
+
+pub fn Caseload.client(self, id: Int) -> edit Client? {
+  @clients.first_where(client => client.id == id)
+}

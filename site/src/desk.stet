@@ -1,0 +1,29 @@
+// The page's state: today's date, the saved caseload, and which client is open.
+import locale
+import storage
+import ./days { EnteredDay }
+import ./examples
+
+pub var today = local_today()
+
+// A tab may stay open overnight, and a paper may run out meanwhile.
+task follow_the_date {
+  loop {
+    await sleep(30s)
+    @today = local_today()
+  }
+}
+
+fn local_today() -> EnteredDay {
+  date = locale.local_date(Clock.now()) else panic("the device has a time zone")
+  date.day_number()
+}
+
+live saved = storage.slot("caseload", examples.caseload(@today))
+live open_id = storage.slot("open-client", 0, area: :session)
+
+pub live caseload = @saved.value
+pub live is_unreadable = @saved.is_unreadable
+pub live client = @caseload.client(@open_id.value) else @caseload.clients.first()
+
+pub fn open(id: Int) { @open_id.set(id) }
