@@ -1,0 +1,98 @@
+// Moving a card records something that has happened, so each move asks for its dates.
+import time
+import ./days { EnteredDay }
+import ./entries { Mistake, optional_day, shown_date }
+import ./papers { Application, Issue, Paper, Progress, Stage, Terms }
+
+pub data MoveForm {
+  applied: time.Date?,
+  promised: time.Date? = none,
+  issued: time.Date?,
+  printed_end: time.Date? = none,
+  submitted: time.Date?,
+}
+
+// The form starts with the dates that the paper has, and with today for the rest.
+pub fn MoveForm.new(paper: Paper, today: EnteredDay) -> MoveForm {
+  var form = MoveForm {
+    applied: shown_date(today),
+    issued: shown_date(today),
+    submitted: shown_date(paper.submitted_on() else today),
+  }
+
+  if paper.progress is :applied(application) {
+    form.applied = shown_date(application.day)
+    form.promised = shown_date(application.promised)
+  }
+
+  if paper.issue() is some(issue) {
+    form.issued = shown_date(issue.day)
+    form.printed_end = shown_date(issue.printed_end)
+  }
+
+  form
+}
+
+pub fn MoveForm.progress(self, stage: Stage, terms: Terms, today: EnteredDay) -> Progress {
+  claim if succeeds { Paper { id: 0, terms, progress: result }.stage() == stage }
+
+  // No move is dated in the future, and no paper is submitted on a day when it isn't valid.
+  claim if succeeds {
+    match result {
+      :needed => true
+      :applied(application) => application.day <= today
+      :held(issue) => issue.day <= today
+      :submitted(issue, day) => day <= today and terms.validity(issue).has(day)
+    }
+  }
+
+  match stage {
+    :needed => :needed
+    :applied => :applied(@application(today))
+    :held => :held(@issue(today))
+    :submitted => @submission(terms, today)
+  }
+}
+
+fn MoveForm.application(self, today: EnteredDay) -> Application {
+  day = past_day(@applied, "applied for", today)
+  promised = optional_day(@promised)
+  if (promised else day) < day {
+    fail Mistake { text: "It can’t be due before it was applied for." }
+  }
+
+  Application { day, promised }
+}
+
+fn MoveForm.issue(self, today: EnteredDay) -> Issue {
+  day = past_day(@issued, "issued", today)
+  printed_end = optional_day(@printed_end)
+  if (printed_end else day) < day {
+    fail Mistake { text: "It can’t run out before it was issued." }
+  }
+
+  Issue { day, printed_end }
+}
+
+fn MoveForm.submission(self, terms: Terms, today: EnteredDay) -> Progress {
+  issue = @issue(today)
+  day = past_day(@submitted, "submitted", today)
+  if day < issue.day {
+    fail Mistake { text: "It can’t be submitted before it was issued." }
+  }
+
+  if terms.validity(issue).last is some(last) and last < day {
+    fail Mistake { text: "It ran out on {days.long(last)}, so it can’t be submitted after that." }
+  }
+
+  :submitted(issue, day)
+}
+
+fn past_day(typed: time.Date?, event: Str, today: EnteredDay) -> EnteredDay {
+  day = optional_day(typed) else fail Mistake { text: "Enter the day it was {event}." }
+  if day > today {
+    fail Mistake { text: "The day it was {event} can’t be in the future." }
+  }
+
+  day
+}
