@@ -18,6 +18,12 @@
 .tone-good { --tone: var(--green); }
 .tone-bad { --tone: var(--red); }
 
+.stage-needed { --stage: var(--amber); }
+.stage-applied { --stage: var(--blue); }
+.stage-held { --stage: var(--green); }
+.stage-submitted { --stage: var(--plum); }
+
+h2 { font-family: var(--font-heading); }
 body { background: var(--desk); }
 
 .frame { display: grid; grid-template-columns: 14.5rem minmax(0, 1fr); min-height: 100dvh; }

@@ -15,7 +15,17 @@
 .tagline, .sidebar small { color: #b4c9c2; font-size: 0.8rem; }
 
 nav { display: flex; flex-direction: column; gap: 0.2rem; padding: 3px; overflow: auto; }
-nav button { display: grid; flex: none; padding: 0.55rem 0.7rem; border-radius: 0.5rem; text-align: start; }
+
+nav button {
+  display: grid;
+  flex: none;
+  grid-template-columns: minmax(0, 1fr);
+  gap: 0;
+  padding: 0.55rem 0.7rem;
+  border-radius: 0.5rem;
+  text-align: start;
+}
+
 nav button:hover { background: #ffffff0f; }
 nav button[aria-current] { background: #ffffff1f; }
 nav strong { overflow: hidden; text-overflow: ellipsis; }

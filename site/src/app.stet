@@ -1,4 +1,5 @@
 import icons { Icon }
+import ./board { Board }
 import ./caseloads { Client }
 import ./desk
 import ./outlooks
@@ -49,6 +50,7 @@ view ClientFile(client: Client) {
   <section class="panel" aria-label="Outlook">
     <Summary outlook={@outlook}/>
   </section>
+  <Board client={client} outlook={@outlook}/>
 }
 
 view ClientHeading(client: Client) {

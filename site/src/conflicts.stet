@@ -14,6 +14,12 @@ pub data Conflict { ending: Limit, too_late: List<Limit> }
 
 pub fn Conflict.is_past(self) -> Bool { @too_late.any(limit => limit.source is :today) }
 
+// What's over already conflicts with all that's to come, so it alone is to blame.
+pub fn Conflict.papers(self) -> List<Paper> {
+  blamed: List<Limit> = if @is_past() { [@ending] } else { [@ending] + @too_late }
+  blamed.filter_map(limit => if limit.source is :paper(paper) { some(paper) } else { none })
+}
+
 pub fn find(bundle: Bundle, today: EnteredDay) -> List<Conflict> {
   claim every it in result { it.too_late.size > 0 }
   claim if result.first() is some(it) { it.ending.days.ends_before(it.too_late[0].days.first) }

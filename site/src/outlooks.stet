@@ -37,3 +37,8 @@ pub fn Outlook.plan(self) -> Plan? {
     else => none
   }
 }
+
+pub fn Outlook.blames(self, paper: Paper) -> Bool {
+  :no_window(found) = self else return false
+  found.any(conflict => conflict.papers().has(paper))
+}

@@ -1,0 +1,63 @@
+// The words on a card.
+import ./days { Day, short }
+import ./outlooks { Outlook }
+import ./papers { Issue, Paper, Terms }
+import ./verdicts { Tone }
+
+pub data Caption { text: Text, tone: Tone = :quiet }
+
+pub fn of(paper: Paper, outlook: Outlook, today: Day) -> List<Caption> {
+  if paper.is_unobtainable { return [Caption { text: "Unobtainable", tone: :bad }] }
+
+  // Once the bundle has gone, it no longer matters that a paper has run out since.
+  judged_on = if outlook is :submitted(day, _) { day } else { today }
+  var lines: List<Caption> = match paper.progress {
+    :needed => [when_to_apply(paper, outlook, today)]
+    :applied(application) => [
+      Caption { text: "Applied for {short(application.day)}" },
+      when_due(paper.terms.due(application), today),
+    ]
+    :held(issue) => [how_long_valid(paper.terms, issue, judged_on)]
+    :submitted(issue, day) => [
+      Caption { text: "Submitted {short(day)}" },
+      how_long_valid(paper.terms, issue, judged_on),
+    ]
+  }
+
+  if outlook.blames(paper) {
+    lines.push(Caption { text: "Its dates conflict", tone: :bad })
+  }
+
+  lines
+}
+
+fn when_to_apply(paper: Paper, outlook: Outlook, today: Day) -> Caption {
+  plan = outlook.plan() else return Caption { text: "No date until there’s a plan" }
+  timing = plan.timings.first_where(it => it.paper == paper) else panic("a plan times every paper")
+  apply = timing.apply else panic("a needed paper has a day to apply")
+  if timing.is_delayed() {
+    return Caption { text: "Delay until {short(apply.best)}", tone: :waiting }
+  }
+
+  if apply.best > today { return Caption { text: "Apply on {short(apply.best)}" } }
+  Caption { text: "Apply today", tone: :good }
+}
+
+fn when_due(due: Day, today: Day) -> Caption {
+  if due < today {
+    return Caption { text: "Late: was due {short(due)}", tone: :bad }
+  }
+
+  Caption { text: "Due {short(due)}" }
+}
+
+fn how_long_valid(terms: Terms, issue: Issue, day: Day) -> Caption {
+  last = terms.validity(issue).last else return Caption { text: "Never runs out" }
+  if last < day { return Caption { text: "Ran out {short(last)}", tone: :bad } }
+  Caption { text: "Valid until {short(last)}" }
+}
+
+pub fn describe(terms: Terms) -> Text {
+  lifespan = if terms.lifespan is some(it) { "lasts {it.text()}" } else { "no expiry" }
+  "Takes {terms.wait.text()} · {lifespan}"
+}
