@@ -2,7 +2,9 @@ import icons { Icon }
 import ./board { Board }
 import ./caseloads { Client }
 import ./desk
-import ./outlooks
+import ./modal
+import ./move_dialog { MoveDialog }
+import ./outlooks { Outlook }
 import ./summary { Summary }
 import ./verdicts
 
@@ -48,9 +50,25 @@ view ClientFile(client: Client) {
 
   <ClientHeading client={client}/>
   <section class="panel" aria-label="Outlook">
-    <Summary outlook={@outlook}/>
+    <Summary client={client} outlook={@outlook}/>
   </section>
   <Board client={client} outlook={@outlook}/>
+  if modal.shown is some(form) {
+    <OpenForm form={form} client={client} outlook={@outlook}/>
+  }
+}
+
+view OpenForm(form: modal.Form, client: Client, outlook: Outlook) {
+  match form {
+    :move(id, stage) => if client.bundle.requirement(id) is some(requirement) {
+      <MoveDialog
+        requirement={requirement}
+        stage={stage}
+        outlook={outlook}
+        key={requirement.paper.id}
+      />
+    }
+  }
 }
 
 view ClientHeading(client: Client) {

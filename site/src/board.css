@@ -41,6 +41,8 @@ h3 { margin: 0.1rem 0 0.15rem; font-size: 0.95rem; line-height: 1.25; }
 .captions { margin-top: 0.45rem; font-size: 0.85rem; }
 .captions p:not(.tone-quiet) { color: var(--tone); font-weight: 700; }
 
+footer { display: flex; align-items: center; margin: 0.5rem -0.3rem 0 0; }
+
 @media (max-width: 74rem) {
   .board { grid-template-columns: repeat(2, minmax(0, 1fr)); }
 }

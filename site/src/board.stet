@@ -1,4 +1,7 @@
 // The four columns of cards.
+import icons { Icon }
+import widgets/menus
+import ./modal
 import ./captions
 import ./caseloads { Client, Profile }
 import ./desk
@@ -40,5 +43,42 @@ view Card(requirement: Requirement, profile: Profile, outlook: Outlook) {
         <p class="tone-{caption.tone.name}">{caption.text}</p>
       }
     </div>
+    <footer>
+      if next_step(paper.stage()) is some((stage, label)) and not paper.is_unobtainable {
+        <button
+          class="small"
+          aria-label="{label}: {paper.terms.name}"
+          on.click={modal.open(:move(requirement.id, stage))}
+        >
+          {label}<Icon name={icons.arrow_right}/>
+        </button>
+      }
+      <CardMenu requirement={requirement}/>
+    </footer>
   </article>
+}
+
+table next_step(stage: Stage) -> (Stage, Str)? {
+  :needed    => (Stage.applied, "Applied")
+  :applied   => (Stage.held, "It came")
+  :held      => (Stage.submitted, "Submitted")
+  :submitted => none
+}
+
+view CardMenu(requirement: Requirement) {
+  paper = requirement.paper
+
+  <menus.Menu class="ghost icon small end" aria-label="More for {paper.terms.name}">
+    view label() { <Icon name={icons.ellipsis}/> }
+    if paper.progress is not :needed {
+      <menus.MenuItem on.click={modal.open(:move(requirement.id, paper.stage()))}>
+        "Correct its dates"
+      </menus.MenuItem>
+    }
+    for stage in Stage.all if stage != paper.stage() {
+      <menus.MenuItem on.click={modal.open(:move(requirement.id, stage))}>
+        "Move to {stage.title}…"
+      </menus.MenuItem>
+    }
+  </menus.Menu>
 }

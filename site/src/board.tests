@@ -1,5 +1,7 @@
 import test_tabs { css, wait }
-import ./visits { column, open_client, visit }
+import ./visits {
+  choose_from_menu, column, come_back, mistakes, move_card, open_client, verdict, visit,
+}
 
 with test_tabs
 
@@ -23,4 +25,80 @@ test "only the cards whose dates conflict are marked" {
   open_client(tab, "Olena Kovalenko")
   expect tab.texts(css(".troubled h3")) == ["Credential evaluation", "Police check"]
   expect column(tab, :needed) == ["Medical certificate", "No date until there’s a plan"]
+}
+
+test "following the plan leads to a bundle that's ready, and then submitted" {
+  var tab = visit()
+  move_card(tab, "Letter from former employer", :applied)
+  come_back(edit tab, "2027-04-14")
+  expect column(tab, :needed) == ["Police check", "Apply today"]
+  tab.click("Applied: Police check")
+  tab.click("Move to Applied for")
+
+  come_back(edit tab, "2027-07-05")
+  expect tab.texts(css(".advice .verb")) == ["Chase", "Chase"]
+  expect column(tab, :applied).has("Late: was due 5 May 2027")
+  tab.click("It came: Police check")
+  tab.type("Issued on", "2027-05-05")
+  tab.click("Move to Held")
+  move_card(tab, "Letter from former employer", :held)
+  expect verdict(tab)[..2] == ["Not ready yet", "Aim to submit today"]
+  move_card(tab, "Credential evaluation", :held)
+  expect verdict(tab) == [
+    "Ready",
+    "Ready to submit today",
+    "Every requirement is met from 5 July 2027 to 4 August 2027, which is 31 days.",
+  ]
+
+  tab.click("Mark them all as submitted today")
+  come_back(edit tab, "2028-06-01")
+  expect verdict(tab)[..2] == ["Submitted", "Submitted on 5 July 2027"]
+  expect column(tab, :submitted).has("Submitted 22 Feb 2027")
+}
+
+test "a ready bundle stops being ready when a paper runs out overnight" {
+  var tab = visit()
+  open_client(tab, "Olena Kovalenko")
+  move_card(tab, "Credential evaluation", :held)
+  move_card(tab, "Medical certificate", :held)
+  come_back(edit tab, "2027-04-19")
+  open_client(tab, "Olena Kovalenko")
+  expect verdict(tab)[0] == "Ready"
+  wait(12h + 1m)
+  expect verdict(tab)[0] == "No window"
+  expect tab.texts(css(".problems p")) == ["Police check ran out on 19 April 2027."]
+  expect column(tab, :held).has("Ran out 19 Apr 2027")
+}
+
+test "applying too early brings a warning and then a conflict, which a new paper mends" {
+  tab = visit()
+  tab.click("Applied: Police check")
+  expect tab.has_text(css("dialog .warning"), "wait until 14 April 2027")
+  tab.click("Move to Applied for")
+  expect verdict(tab)[0] == "No window"
+  tab.click("Plan a new Police check")
+  tab.click("Move to Needed")
+  expect verdict(tab)[1] == "Aim to submit on 5 July 2027"
+}
+
+test "a move that's refused and then given up changes nothing" {
+  tab = visit()
+  before = tab.screen()
+  tab.click("It came: Credential evaluation")
+  tab.type("Issued on", "2027-03-02")
+  tab.click("Move to Held")
+  expect mistakes(tab) == ["The day it was issued can’t be in the future."]
+  tab.press("escape")
+  expect tab.screen() == before
+  tab.click("It came: Credential evaluation")
+  expect tab.value("Issued on") == "2027-03-01" and mistakes(tab) == []
+}
+
+test "a date that the office promises moves the whole plan" {
+  tab = visit()
+  choose_from_menu(tab, "Credential evaluation", "Correct its dates")
+  tab.type("Promised for", "2027-07-15")
+  tab.click("Save")
+  expect verdict(tab)[1] == "Aim to submit on 15 July 2027"
+  expect column(tab, :needed)[1] == "Delay until 24 Apr 2027"
 }

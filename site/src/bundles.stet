@@ -20,6 +20,10 @@ pub Bundle is Json
 // The papers that are on the board, which leaves out the substitutes that aren't in use.
 pub fn Bundle.papers(self) -> List<Paper> { @requirements.map(requirement => requirement.paper) }
 
+pub fn Bundle.requirement(self, id: Int) -> edit Requirement? {
+  @requirements.first_where(requirement => requirement.id == id)
+}
+
 pub fn Bundle.is_met_on(self, day: Day) -> Bool {
   @requirements.all(requirement => requirement.is_met_on(day))
 }
@@ -38,6 +42,14 @@ pub fn Bundle.submitted_on(self) -> EnteredDay? {
 
   if @requirements.any(requirement => requirement.paper.submitted_on() is none) { return none }
   @requirements.filter_map(requirement => requirement.paper.submitted_on()).max()
+}
+
+pub fn Bundle.submit_held(edit self, day: EnteredDay) {
+  for edit requirement in @requirements {
+    if requirement.paper.progress is :held(issue) and requirement.is_met_on(day) {
+      requirement.paper.progress = :submitted(issue, day)
+    }
+  }
 }
 
 pub fn Bundle.total_cost(self) -> Money { @papers().sum(paper => paper.terms.cost) }

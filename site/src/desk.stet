@@ -1,6 +1,8 @@
 // The page's state: today's date, the saved caseload, and which client is open.
 import locale
 import storage
+import ./caseloads { Caseload, Client }
+import ./requirements { Requirement }
 import ./days { EnteredDay }
 import ./examples
 
@@ -27,3 +29,14 @@ pub live is_unreadable = @saved.is_unreadable
 pub live client = @caseload.client(@open_id.value) else @caseload.clients.first()
 
 pub fn open(id: Int) { @open_id.set(id) }
+
+pub fn change(make_change: pure fn(edit Caseload)) { @saved.change(make_change) }
+
+pub fn change_client(make_change: pure fn(edit Client)) {
+  id = @client?.id else return
+  change(all => if edit all.client(id) is some(found) { make_change(edit found) })
+}
+
+pub fn change_requirement(id: Int, make_change: pure fn(edit Requirement)) {
+  change_client(it => if edit it.bundle.requirement(id) is some(found) { make_change(edit found) })
+}

@@ -62,6 +62,12 @@ pub fn Paper.submitted_on(self) -> EnteredDay? {
   if @progress is :submitted(_, day) { day } else { none }
 }
 
+// A paper that has been applied for, or has come, wasn't unobtainable after all.
+pub fn Paper.record(edit self, progress: Progress) {
+  @progress = progress
+  if progress is not :needed { @is_unobtainable = false }
+}
+
 pub fn Terms.validity_from(self, issued: Day) -> Period {
   Period { first: issued, last: @lifespan.map(lifespan => lifespan.last_day(issued)) }
 }

@@ -15,6 +15,11 @@ pub fn Timing.is_delayed(self) -> Bool { @apply is some(apply) and apply.best > 
 // `day` is the submission date, and `window` has the days on which it could be instead.
 pub data Plan { day: Day, window: Period, timings: List<Timing> }
 
+pub fn Plan.delayed_until(self, paper: Paper) -> Day? {
+  timing = try @timings.first_where(it => it.paper == paper and it.is_delayed())
+  timing.apply?.best
+}
+
 pub fn make(bundle: Bundle, today: EnteredDay) -> Plan {
   proved require conflicts.find(bundle, today) returns _
   proved require conflicts.find(bundle, today).is_empty()

@@ -1,10 +1,15 @@
 // The verdict on a bundle, and what to do about it.
+import icons { Icon }
+import ./bundles { Bundle }
+import ./caseloads { Client }
+import ./conflicts { Conflict }
+import ./modal
 import ./desk
 import ./outlooks { Outlook }
 import ./plans { Plan }
 import ./verdicts
 
-pub view Summary(outlook: Outlook) {
+pub view Summary(client: Client, outlook: Outlook) {
   live verdict = verdicts.of(outlook, desk.today)
 
   <div class="verdict tone-{@verdict.tone.name}" role="status">
@@ -16,9 +21,12 @@ pub view Summary(outlook: Outlook) {
   </div>
   match outlook {
     :planned(plan) => <AdviceList plan={plan}/>
+    :ready(plan) if plan.day == desk.today => <div>
+      <button class="primary" on.click={submit_all()}>"Mark them all as submitted today"</button>
+    </div>
     :no_window(found) => <ul class="problems">
       for at, conflict in found key at {
-        <li><p>{verdicts.explain(conflict)}</p></li>
+        <ConflictItem conflict={conflict} bundle={client.bundle}/>
       }
     </ul>
     else => {}
@@ -34,4 +42,23 @@ view AdviceList(plan: Plan) {
       </li>
     }
   </ul>
+}
+
+view ConflictItem(conflict: Conflict, bundle: Bundle) {
+  <li>
+    <p>{verdicts.explain(conflict)}</p>
+    <div class="row">
+      for requirement in bundle.requirements
+          if conflict.ending.source == :paper(requirement.paper) {
+        <button class="small" on.click={modal.open(:move(requirement.id, :needed))}>
+          <Icon name={icons.refresh_cw}/>"Plan a new {requirement.paper.terms.name}"
+        </button>
+      }
+    </div>
+  </li>
+}
+
+fn submit_all() {
+  today = desk.today
+  desk.change_client(client => client.bundle.submit_held(today))
 }

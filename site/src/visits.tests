@@ -1,13 +1,18 @@
 // Steps that the page tests share.
-import test_tabs { BrowserTab, css, open_tab, wait }
+import test_tabs { BrowserTab, css, open_tab, role, wait }
 import time
 import ./papers { Stage }
 
 // Opens the examples at noon on 1 March 2027, from which the tests' dates were worked out.
-pub fn visit() -> BrowserTab {
-  noon = time.parse("2027-03-01T12:00:00Z") else panic("that's a moment")
+pub fn visit(date: Str = "2027-03-01") -> BrowserTab {
+  noon = time.parse("{date}T12:00:00Z") else panic("a test's date should be a real one")
   wait(noon - Clock.now())
   open_tab("/")
+}
+
+pub fn come_back(edit tab: BrowserTab, date: Str) {
+  tab.close()
+  tab = visit(date)
 }
 
 pub fn open_client(tab: BrowserTab, name: Str) { tab.click(css("nav strong", text: name)) }
@@ -21,3 +26,16 @@ pub fn verdict(tab: BrowserTab) -> List<Text> {
 pub fn column(tab: BrowserTab, stage: Stage) -> List<Text> {
   tab.texts(css(".tray.stage-{stage.name} :is(h3, .captions p)"))
 }
+
+pub fn choose_from_menu(tab: BrowserTab, paper: Str, item: Str) {
+  tab.click("More for {paper}")
+  tab.click(role(:menuitem, item))
+}
+
+// Moves a card, with today for each of its new dates.
+pub fn move_card(tab: BrowserTab, paper: Str, stage: Stage) {
+  choose_from_menu(tab, paper, "Move to {stage.title}…")
+  tab.click("Move to {stage.title}")
+}
+
+pub fn mistakes(tab: BrowserTab) -> List<Text> { tab.texts(css("dialog [role=alert].danger")) }

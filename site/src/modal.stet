@@ -1,0 +1,45 @@
+// Which form is open, and the frame that all the forms share.
+import time
+import widgets/dialog
+import ./desk
+import ./papers { Stage }
+
+pub type Form = move(requirement_id: Int, to: Stage)
+
+data Opened { form: Form, client_id: Int? }
+
+var opened: Opened? = none
+
+// If another tab deletes the client, their form mustn't be saved to whoever shows next.
+pub live shown: Form? = if @opened is some(it) and it.client_id == desk.client?.id {
+  it.form
+} else {
+  none
+}
+
+pub fn open(form: Form) { @opened = Opened { form, client_id: desk.client?.id } }
+
+pub fn close() { @opened = none }
+
+// A stray click outside doesn't close it, since that would lose what has been typed.
+pub view FormDialog(title: Str, accept: Str = "Save", mistake: Str, on.save, children: view()) {
+  <dialog.AlertDialog aria-label={title} on.close={close()}>
+    <form on.submit={on.save()}>
+      <h2>{title}</h2>
+      children()
+      if not mistake.is_empty() { <p class="alert danger" role="alert">{mistake}</p> }
+      <footer>
+        <button type="button" on.click={close()}>"Cancel"</button>
+        <button class="primary">{accept}</button>
+      </footer>
+    </form>
+  </dialog.AlertDialog>
+}
+
+pub view DateField(label: Str, hint: Str? = none, edit date: time.Date?) {
+  <label>
+    {label}
+    <input type="date" aria-label={label} aria-description={hint} value={edit @date}/>
+    if hint is some(text) { <small>{text}</small> }
+  </label>
+}

@@ -1,0 +1,71 @@
+import ./days
+import ./desk
+import ./modal { DateField, FormDialog }
+import ./moves { MoveForm }
+import ./outlooks { Outlook }
+import ./papers { Stage, Terms }
+import ./requirements { Requirement }
+
+pub view MoveDialog(requirement: Requirement, stage: Stage, outlook: Outlook) {
+  var form = MoveForm(requirement.paper, desk.today)
+  var mistake = ""
+  live paper = requirement.paper
+
+  fn save() {
+    progress = @form.progress(stage, @paper.terms, desk.today) catch refusal {
+      @mistake = refusal.text
+      return
+    }
+
+    desk.change_requirement(requirement.id, it => it.paper.record(progress))
+    modal.close()
+  }
+
+  <FormDialog
+    title={@paper.terms.name}
+    accept={if stage == @paper.stage() { "Save" } else { "Move to {stage.title}" }}
+    mistake={@mistake}
+    on.save={save()}
+  >
+    match stage {
+      :needed => <p>"Its dates will be cleared, and a new application will be planned."</p>
+      :applied => {
+        if outlook.plan()?.delayed_until(@paper) is some(day) {
+          <p class="alert warning">
+            "The plan says to wait until {days.long(day)}, or it may run out too soon."
+          </p>
+        }
+        <ApplicationFields form={edit @form} terms={@paper.terms}/>
+      }
+      :held => <IssueFields form={edit @form} terms={@paper.terms}/>
+      :submitted => {
+        <DateField label="Submitted on" date={edit @form.submitted}/>
+        <IssueFields form={edit @form} terms={@paper.terms}/>
+      }
+    }
+  </FormDialog>
+}
+
+view ApplicationFields(edit form: MoveForm, terms: Terms) {
+  <DateField label="Applied on" date={edit @form.applied}/>
+  <DateField
+    label="Promised for"
+    hint="Leave this empty to go by the usual wait of {terms.wait.text()}."
+    date={edit @form.promised}
+  />
+}
+
+view IssueFields(edit form: MoveForm, terms: Terms) {
+  usual = if terms.lifespan is some(it) {
+    "to go by its lifespan of {it.text()}"
+  } else {
+    "if it never runs out"
+  }
+
+  <DateField
+    label="Issued on"
+    hint="Use the date on the paper, which may be before the day it came."
+    date={edit @form.issued}
+  />
+  <DateField label="Last valid day" hint="Leave this empty {usual}." date={edit @form.printed_end}/>
+}
