@@ -5,6 +5,7 @@ import ./desk
 import ./modal
 import ./move_dialog { MoveDialog }
 import ./outlooks { Outlook }
+import ./papers { Stage }
 import ./summary { Summary }
 import ./verdicts
 
@@ -60,6 +61,15 @@ view ClientFile(client: Client) {
 
 view OpenForm(form: modal.Form, client: Client, outlook: Outlook) {
   match form {
+    :drop(move) => if client.bundle.requirement(move.id) is some(requirement) {
+      <MoveDialog
+        requirement={requirement}
+        stage={Stage.all[move.to.list]}
+        outlook={outlook}
+        drop={move}
+        key={requirement.paper.id}
+      />
+    }
     :move(id, stage) => if client.bundle.requirement(id) is some(requirement) {
       <MoveDialog
         requirement={requirement}

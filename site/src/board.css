@@ -13,6 +13,12 @@
 h2 { margin: 0.1rem 0.3rem; color: var(--stage); font: 700 0.95rem var(--font-sans); }
 h2 span { margin-inline-start: 0.2rem; color: var(--muted-foreground); font-weight: 400; }
 
+.cards { flex: 1; min-height: 3rem; }
+.tray :global(.sortable-row) { position: relative; padding: 0; border-radius: 0.5rem; }
+
+/* The handle sits beside the card's menu, which leaves the card's full width for its words. */
+.tray :global(.sortable-handle) { position: absolute; inset: auto 2.2rem 0.45rem auto; }
+
 article {
   flex: 1;
   min-width: 0;

@@ -1,5 +1,6 @@
 // The four columns of cards.
 import icons { Icon }
+import extra/sortable
 import widgets/menus
 import ./modal
 import ./captions
@@ -12,17 +13,26 @@ import ./requirements { Requirement }
 pub view Board(client: Client, outlook: Outlook) {
   live lists =
     Stage.all.map(stage => client.bundle.requirements.filter(it => it.paper.stage() == stage))
+  live board = sortable.board(@lists, it => it.id, it => it.paper.terms.name, on.move: drop(value))
 
   <div class="board">
     for at, stage in Stage.all key stage {
       <section class="tray stage-{stage.name}">
         <h2>"{stage.title} " <span>"{@lists[at].size}"</span></h2>
-        for requirement in @lists[at] {
-          <Card requirement={requirement} profile={client.profile} outlook={outlook}/>
-        }
+        <sortable.Column board={@board} index={at} label={stage.title} class="cards">
+          view row(requirement) {
+            <Card requirement={requirement} profile={client.profile} outlook={outlook}/>
+          }
+        </sortable.Column>
       </section>
     }
   </div>
+}
+
+// A card only changes column once its dates have been entered.
+fn drop(move: sortable.Move<Int>) {
+  if move.to.list != move.from.list { return modal.open(:drop(move)) }
+  desk.change_client(client => move.apply(edit client.bundle.requirements, it => it.id))
 }
 
 view Card(requirement: Requirement, profile: Profile, outlook: Outlook) {

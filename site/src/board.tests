@@ -102,3 +102,24 @@ test "a date that the office promises moves the whole plan" {
   expect verdict(tab)[1] == "Aim to submit on 15 July 2027"
   expect column(tab, :needed)[1] == "Delay until 24 Apr 2027"
 }
+
+test "a dragged card changes column only when its dates are saved" {
+  tab = visit()
+  tab.resize(1280, 1400)
+  letter = css("h3", text: "Letter from former employer")
+  tab.drag(letter, css(".stage-applied .cards"))
+  tab.click("Cancel")
+  expect tab.texts(css(".tray h2"))[..2] == ["Needed 2", "Applied for 1"]
+  tab.drag(letter, css(".stage-applied .cards"))
+  tab.click("Move to Applied for")
+  expect tab.texts(css(".tray h2"))[..2] == ["Needed 1", "Applied for 2"]
+  expect column(tab, :applied).has("Due 26 Apr 2027")
+}
+
+test "cards can be put in order within a column" {
+  tab = visit()
+  tab.resize(1280, 1400)
+  tab.drag(css("h3", text: "Translated diploma"), css("h3", text: "English test"))
+  tab.reload()
+  expect tab.texts(css(".stage-held h3")) == ["Translated diploma", "English test"]
+}

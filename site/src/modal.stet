@@ -1,10 +1,11 @@
 // Which form is open, and the frame that all the forms share.
 import time
+import extra/sortable
 import widgets/dialog
 import ./desk
 import ./papers { Stage }
 
-pub type Form = move(requirement_id: Int, to: Stage)
+pub type Form = move(requirement_id: Int, to: Stage) | drop(sortable.Move<Int>)
 
 data Opened { form: Form, client_id: Int? }
 

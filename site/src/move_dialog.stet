@@ -1,12 +1,19 @@
+import extra/sortable
 import ./days
 import ./desk
 import ./modal { DateField, FormDialog }
 import ./moves { MoveForm }
 import ./outlooks { Outlook }
-import ./papers { Stage, Terms }
+import ./papers { Progress, Stage, Terms }
 import ./requirements { Requirement }
 
-pub view MoveDialog(requirement: Requirement, stage: Stage, outlook: Outlook) {
+// `drop` says where in its new column a card that was dragged is to go.
+pub view MoveDialog(
+  requirement: Requirement,
+  stage: Stage,
+  outlook: Outlook,
+  drop: sortable.Move<Int>? = none,
+) {
   var form = MoveForm(requirement.paper, desk.today)
   var mistake = ""
   live paper = requirement.paper
@@ -17,7 +24,7 @@ pub view MoveDialog(requirement: Requirement, stage: Stage, outlook: Outlook) {
       return
     }
 
-    desk.change_requirement(requirement.id, it => it.paper.record(progress))
+    record(requirement.id, progress, drop)
     modal.close()
   }
 
@@ -44,6 +51,13 @@ pub view MoveDialog(requirement: Requirement, stage: Stage, outlook: Outlook) {
       }
     }
   </FormDialog>
+}
+
+fn record(id: Int, progress: Progress, drop: sortable.Move<Int>?) {
+  desk.change_client(client => {
+    if edit client.bundle.requirement(id) is some(moved) { moved.paper.record(progress) }
+    if drop is some(move) { move.apply(edit client.bundle.requirements, it => it.id) }
+  })
 }
 
 view ApplicationFields(edit form: MoveForm, terms: Terms) {
