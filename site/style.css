@@ -4,6 +4,7 @@
 
 :root {
   --font-heading: "Iowan Old Style", "Palatino Linotype", Charter, Georgia, serif;
+  --cover: #14332e;
   --desk: light-dark(#f5f1e8, #171816);
   --tray: light-dark(#eae4d6, #242522);
   --green: light-dark(#1b6e4e, #6fd0a4);
@@ -26,7 +27,12 @@
 h2 { font-family: var(--font-heading); }
 body { background: var(--desk); }
 
-.frame { display: grid; grid-template-columns: 14.5rem minmax(0, 1fr); min-height: 100dvh; }
+.frame {
+  display: grid;
+  grid-template-columns: 14.5rem minmax(0, 1fr);
+  min-height: 100dvh;
+  background: linear-gradient(to right, var(--cover) 14.5rem, transparent 0);
+}
 
 main {
   display: flex;
@@ -50,7 +56,7 @@ main {
 }
 
 @media (max-width: 60rem) {
-  .frame { display: block; }
+  .frame { display: block; background: none; }
   main { padding: 1rem 0.8rem 4rem; }
   .panel { padding: 1rem; }
 }

@@ -6,7 +6,7 @@
   gap: 0.8rem;
   height: 100dvh;
   padding: 1.5rem 1rem 1rem;
-  background: #14332e;
+  background: var(--cover);
   color: #f3efe4;
 }
 

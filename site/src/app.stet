@@ -1,6 +1,8 @@
 import icons { Icon }
+import widgets/tooltips
 import ./board { Board }
 import ./caseloads { Client }
+import ./chart { Chart }
 import ./desk
 import ./modal
 import ./move_dialog { MoveDialog }
@@ -20,6 +22,7 @@ view Page() {
       }
       if desk.client is some(client) { <ClientFile client={client} key={client.id}/> }
     </main>
+    <tooltips.Tooltips/>
   </div>
 }
 
@@ -52,6 +55,7 @@ view ClientFile(client: Client) {
   <ClientHeading client={client}/>
   <section class="panel" aria-label="Outlook">
     <Summary client={client} outlook={@outlook}/>
+    if @outlook is not :empty { <Chart bundle={client.bundle} outlook={@outlook}/> }
   </section>
   <Board client={client} outlook={@outlook}/>
   if modal.shown is some(form) {

@@ -60,7 +60,7 @@ view Card(requirement: Requirement, profile: Profile, outlook: Outlook) {
           aria-label="{label}: {paper.terms.name}"
           on.click={modal.open(:move(requirement.id, stage))}
         >
-          {label}<Icon name={icons.arrow_right}/>
+          {label}
         </button>
       }
       <CardMenu requirement={requirement}/>
@@ -69,9 +69,9 @@ view Card(requirement: Requirement, profile: Profile, outlook: Outlook) {
 }
 
 table next_step(stage: Stage) -> (Stage, Str)? {
-  :needed    => (Stage.applied, "Applied")
-  :applied   => (Stage.held, "It came")
-  :held      => (Stage.submitted, "Submitted")
+  :needed    => (Stage.applied, "Mark applied")
+  :applied   => (Stage.held, "Mark held")
+  :held      => (Stage.submitted, "Mark submitted")
   :submitted => none
 }
 

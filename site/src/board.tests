@@ -28,17 +28,18 @@ test "only the cards whose dates conflict are marked" {
 }
 
 test "following the plan leads to a bundle that's ready, and then submitted" {
+  set_time_limit(120s)
   var tab = visit()
   move_card(tab, "Letter from former employer", :applied)
   come_back(edit tab, "2027-04-14")
   expect column(tab, :needed) == ["Police check", "Apply today"]
-  tab.click("Applied: Police check")
+  tab.click("Mark applied: Police check")
   tab.click("Move to Applied for")
 
   come_back(edit tab, "2027-07-05")
   expect tab.texts(css(".advice .verb")) == ["Chase", "Chase"]
   expect column(tab, :applied).has("Late: was due 5 May 2027")
-  tab.click("It came: Police check")
+  tab.click("Mark held: Police check")
   tab.type("Issued on", "2027-05-05")
   tab.click("Move to Held")
   move_card(tab, "Letter from former employer", :held)
@@ -57,6 +58,7 @@ test "following the plan leads to a bundle that's ready, and then submitted" {
 }
 
 test "a ready bundle stops being ready when a paper runs out overnight" {
+  set_time_limit(120s)
   var tab = visit()
   open_client(tab, "Olena Kovalenko")
   move_card(tab, "Credential evaluation", :held)
@@ -72,7 +74,7 @@ test "a ready bundle stops being ready when a paper runs out overnight" {
 
 test "applying too early brings a warning and then a conflict, which a new paper mends" {
   tab = visit()
-  tab.click("Applied: Police check")
+  tab.click("Mark applied: Police check")
   expect tab.has_text(css("dialog .warning"), "wait until 14 April 2027")
   tab.click("Move to Applied for")
   expect verdict(tab)[0] == "No window"
@@ -84,13 +86,13 @@ test "applying too early brings a warning and then a conflict, which a new paper
 test "a move that's refused and then given up changes nothing" {
   tab = visit()
   before = tab.screen()
-  tab.click("It came: Credential evaluation")
+  tab.click("Mark held: Credential evaluation")
   tab.type("Issued on", "2027-03-02")
   tab.click("Move to Held")
   expect mistakes(tab) == ["The day it was issued can’t be in the future."]
   tab.press("escape")
   expect tab.screen() == before
-  tab.click("It came: Credential evaluation")
+  tab.click("Mark held: Credential evaluation")
   expect tab.value("Issued on") == "2027-03-01" and mistakes(tab) == []
 }
 

@@ -1,0 +1,46 @@
+import test_tabs { BrowserTab, css }
+import ./visits { open_client, visit }
+
+with test_tabs
+
+fn bar(tab: BrowserTab, row: Int, kind: Str) -> Text? {
+  tab.attribute(css("figure li:nth-of-type({row}) .bar-{kind}"), "aria-label")
+}
+
+fn left(tab: BrowserTab, selector: Str) -> F64 { tab.bounding_box(css(selector)).x }
+
+fn right(tab: BrowserTab, selector: Str) -> F64 {
+  left(tab, selector) + tab.bounding_box(css(selector)).width
+}
+
+fn line_up(one: F64, other: F64) -> Bool { (one - other).abs() < 1.0 }
+
+test "a delayed paper is drawn as held off, then awaited, then valid" {
+  tab = visit()
+  expect tab.texts(css("figure .name"))[3..]
+    == ["Letter from former employer", "Police check", "Credential evaluation"]
+  expect bar(tab, 5, "delay") == "Hold off from 1 Mar 2027 to 13 Apr 2027"
+  expect bar(tab, 5, "wait") == "Waiting from 14 Apr 2027 to 4 May 2027"
+  expect bar(tab, 5, "expected") == "Should be valid from 5 May 2027 to 4 Aug 2027"
+  expect bar(tab, 6, "wait") == "Waiting from 15 Feb 2027 to 4 Jul 2027"
+  expect bar(tab, 1, "valid") == "Valid from 18 Aug 2025 to 17 Aug 2027"
+  expect tab.count(css(".bar.bar-delay")) == 1
+  expect tab.texts(css(".month")) == ["Mar 2027", "Apr", "May", "Jun", "Jul", "Aug"]
+}
+
+test "the window is drawn from the last arrival to the first expiry" {
+  tab = visit()
+  expect line_up(left(tab, ".band.window"), left(tab, "li:nth-of-type(6) .bar-expected"))
+  expect line_up(right(tab, ".band.window"), right(tab, "li:nth-of-type(5) .bar-expected"))
+  expect line_up(left(tab, "[data-mark=Submit]"), left(tab, ".band.window"))
+  expect line_up(left(tab, "[data-mark=Today]"), left(tab, ".month:first-of-type"))
+}
+
+test "the gap is drawn between the papers that conflict" {
+  tab = visit()
+  open_client(tab, "Olena Kovalenko")
+  expect tab.texts(css(".blamed .name")) == ["Police check", "Credential evaluation"]
+  expect line_up(left(tab, ".band.gap"), right(tab, ".blamed .bar-valid"))
+  expect line_up(right(tab, ".band.gap"), left(tab, ".blamed .bar-expected"))
+  expect tab.count(css(".band.window")) == 0
+}
