@@ -4,10 +4,10 @@ import ./board { Board }
 import ./caseloads { Client }
 import ./chart { Chart }
 import ./desk
+import ./forms { ClientForms }
 import ./modal
 import ./move_dialog { MoveDialog }
 import ./outlooks { Outlook }
-import ./papers { Stage }
 import ./summary { Summary }
 import ./verdicts
 
@@ -58,31 +58,7 @@ view ClientFile(client: Client) {
     if @outlook is not :empty { <Chart bundle={client.bundle} outlook={@outlook}/> }
   </section>
   <Board client={client} outlook={@outlook}/>
-  if modal.shown is some(form) {
-    <OpenForm form={form} client={client} outlook={@outlook}/>
-  }
-}
-
-view OpenForm(form: modal.Form, client: Client, outlook: Outlook) {
-  match form {
-    :drop(move) => if client.bundle.requirement(move.id) is some(requirement) {
-      <MoveDialog
-        requirement={requirement}
-        stage={Stage.all[move.to.list]}
-        outlook={outlook}
-        drop={move}
-        key={requirement.paper.id}
-      />
-    }
-    :move(id, stage) => if client.bundle.requirement(id) is some(requirement) {
-      <MoveDialog
-        requirement={requirement}
-        stage={stage}
-        outlook={outlook}
-        key={requirement.paper.id}
-      />
-    }
-  }
+  <ClientForms client={client} outlook={@outlook}/>
 }
 
 view ClientHeading(client: Client) {

@@ -6,6 +6,7 @@ import ./modal
 import ./captions
 import ./caseloads { Client, Profile }
 import ./desk
+import ./substitutes
 import ./outlooks { Outlook }
 import ./papers { Stage }
 import ./requirements { Requirement }
@@ -90,5 +91,20 @@ view CardMenu(requirement: Requirement) {
         "Move to {stage.title}…"
       </menus.MenuItem>
     }
+    <hr/>
+    if not requirement.substitutes.is_empty() {
+      <menus.MenuItem on.click={modal.open(:substitutes(requirement.id))}>
+        "Substitutes…"
+      </menus.MenuItem>
+    }
+    <menus.MenuItem on.click={toggle_unobtainable(requirement)}>
+      if paper.is_unobtainable { "Mark obtainable" } else { "Mark unobtainable" }
+    </menus.MenuItem>
   </menus.Menu>
+}
+
+fn toggle_unobtainable(requirement: Requirement) {
+  is_lost = not requirement.paper.is_unobtainable
+  substitutes.mark(requirement.id, requirement.paper.id, is_lost)
+  if is_lost { modal.open(:substitutes(requirement.id)) }
 }

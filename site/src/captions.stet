@@ -1,5 +1,6 @@
 // The words on a card.
-import ./days { Day, short }
+import ./bundles { Bundle }
+import ./days { Day, EnteredDay, short }
 import ./outlooks { Outlook }
 import ./papers { Issue, Paper, Terms }
 import ./verdicts { Tone }
@@ -60,4 +61,23 @@ fn how_long_valid(terms: Terms, issue: Issue, day: Day) -> Caption {
 pub fn describe(terms: Terms) -> Text {
   lifespan = if terms.lifespan is some(it) { "lasts {it.text()}" } else { "no expiry" }
   "Takes {terms.wait.text()} · {lifespan}"
+}
+
+pub fn effect_of_switching(
+  bundle: Bundle,
+  requirement_id: Int,
+  paper_id: Int,
+  today: EnteredDay,
+) -> Caption {
+  var trial = copy bundle
+  if edit trial.requirement(requirement_id) is some(requirement) { requirement.switch_to(paper_id) }
+  match outlooks.of(trial, today) {
+    :planned(plan) | :ready(plan) => Caption {
+      text: "Could submit on {short(plan.day)}",
+      tone: :good,
+    }
+    :no_window(_) => Caption { text: "Leaves no shared window", tone: :bad }
+    :submitted(_, _) => Caption { text: "Has been submitted already" }
+    :blocked(_) | :empty => Caption { text: "Another paper is unobtainable too" }
+  }
 }

@@ -5,7 +5,10 @@ import widgets/dialog
 import ./desk
 import ./papers { Stage }
 
-pub type Form = move(requirement_id: Int, to: Stage) | drop(sortable.Move<Int>)
+pub type Form =
+  | move(requirement_id: Int, to: Stage)
+  | drop(sortable.Move<Int>)
+  | substitutes(requirement_id: Int)
 
 data Opened { form: Form, client_id: Int? }
 

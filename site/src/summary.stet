@@ -5,6 +5,8 @@ import ./caseloads { Client }
 import ./conflicts { Conflict }
 import ./modal
 import ./desk
+import ./requirements { Requirement }
+import ./substitutes { Offers }
 import ./outlooks { Outlook }
 import ./plans { Plan }
 import ./verdicts
@@ -24,6 +26,9 @@ pub view Summary(client: Client, outlook: Outlook) {
     :ready(plan) if plan.day == desk.today => <div>
       <button class="primary" on.click={submit_all()}>"Mark them all as submitted today"</button>
     </div>
+    :blocked(stuck) => <ul class="problems">
+      for requirement in stuck { <BlockedItem client={client} requirement={requirement}/> }
+    </ul>
     :no_window(found) => <ul class="problems">
       for at, conflict in found key at {
         <ConflictItem conflict={conflict} bundle={client.bundle}/>
@@ -44,6 +49,15 @@ view AdviceList(plan: Plan) {
   </ul>
 }
 
+view BlockedItem(client: Client, requirement: Requirement) {
+  <li>
+    <p>
+      <strong>"{requirement.title}: "</strong>"{requirement.paper.terms.name} can’t be obtained."
+    </p>
+    <Offers client={client} requirement={requirement}/>
+  </li>
+}
+
 view ConflictItem(conflict: Conflict, bundle: Bundle) {
   <li>
     <p>{verdicts.explain(conflict)}</p>
@@ -52,6 +66,12 @@ view ConflictItem(conflict: Conflict, bundle: Bundle) {
           if conflict.ending.source == :paper(requirement.paper) {
         <button class="small" on.click={modal.open(:move(requirement.id, :needed))}>
           <Icon name={icons.refresh_cw}/>"Plan a new {requirement.paper.terms.name}"
+        </button>
+      }
+      for requirement in bundle.requirements if conflict.papers().has(requirement.paper) {
+        if requirement.offers().is_empty() { continue }
+        <button class="small" on.click={modal.open(:substitutes(requirement.id))}>
+          <Icon name={icons.arrow_left_right}/>"Replace {requirement.paper.terms.name}"
         </button>
       }
     </div>

@@ -1,0 +1,33 @@
+// Draws whichever form is open for a client.
+import ./caseloads { Client }
+import ./modal
+import ./move_dialog { MoveDialog }
+import ./outlooks { Outlook }
+import ./papers { Stage }
+import ./substitutes { SubstitutesDialog }
+
+pub view ClientForms(client: Client, outlook: Outlook) {
+  form = modal.shown else return
+
+  match form {
+    :move(id, stage) => {
+      card = client.bundle.requirement(id) else return
+      <MoveDialog requirement={card} stage={stage} outlook={outlook} key={card.paper.id}/>
+    }
+    :drop(move) => {
+      card = client.bundle.requirement(move.id) else return
+      stage = Stage.all[move.to.list]
+      <MoveDialog
+        requirement={card}
+        stage={stage}
+        outlook={outlook}
+        drop={move}
+        key={card.paper.id}
+      />
+    }
+    :substitutes(id) => {
+      card = client.bundle.requirement(id) else return
+      <SubstitutesDialog client={client} requirement={card}/>
+    }
+  }
+}

@@ -1,0 +1,42 @@
+import test_tabs { css }
+import ./visits { choose_from_menu, open_client, verdict, visit }
+
+with test_tabs
+
+const offered = css("dialog .offers strong")
+
+test "marking a paper unobtainable offers its own substitutes, with what each would do" {
+  tab = visit()
+  choose_from_menu(tab, "Letter from former employer", "Mark unobtainable")
+  expect tab.texts(offered) == ["Sworn statement of work", "Interview with two engineers"]
+
+  // The interview's 26 weeks end on 30 August, after the English test has run out.
+  expect tab.texts(css("dialog .effect"))
+    == ["Could submit on 5 Jul 2027", "Leaves no shared window"]
+  tab.click("Close")
+  expect verdict(tab)[..2] == ["Blocked", "1 paper is unobtainable"]
+  tab.click("Use this: Sworn statement of work")
+  expect verdict(tab)[1] == "Aim to submit on 5 July 2027"
+  expect tab.is_visible("$105 left to pay of $845")
+}
+
+test "nothing is offered where nothing was entered, and the mark can be taken back" {
+  tab = visit()
+  choose_from_menu(tab, "Credential evaluation", "Mark unobtainable")
+  expect tab.texts(offered) == []
+  expect tab.texts(css("dialog .none")) == ["No substitute has been entered for this requirement."]
+  tab.click("Unmark Credential evaluation")
+  tab.click("Close")
+  expect verdict(tab)[1] == "Aim to submit on 5 July 2027"
+}
+
+test "an unobtainable paper isn't offered in place of its own substitute" {
+  tab = visit()
+  open_client(tab, "Dawit Tesfay")
+  tab.click("Use this: Knowledge exam")
+  expect tab.texts(css(".problems p")) == [
+    "The deadline is 29 July 2027, but Knowledge exam can’t arrive before 30 August 2027 (32 days later).",
+  ]
+  tab.click("Replace Knowledge exam")
+  expect tab.texts(offered) == ["Sworn statement of studies"]
+}
