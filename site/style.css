@@ -55,6 +55,9 @@ main {
   background: var(--card);
 }
 
+dialog h2 { font-size: 1.35rem; overflow-wrap: anywhere; }
+dialog:has(fieldset) { width: 46rem; max-width: calc(100vw - 1rem); }
+
 @media (max-width: 60rem) {
   .frame { display: block; background: none; }
   main { padding: 1rem 0.8rem 4rem; }

@@ -6,7 +6,6 @@ import ./chart { Chart }
 import ./desk
 import ./forms { ClientForms }
 import ./modal
-import ./move_dialog { MoveDialog }
 import ./outlooks { Outlook }
 import ./summary { Summary }
 import ./verdicts
@@ -75,6 +74,11 @@ view ClientHeading(client: Client) {
         </li>
         if client.is_example { <li>"Example, with made-up figures"</li> }
       </ul>
+    </div>
+    <div class="row">
+      <button class="primary" on.click={modal.open(:new_requirement)}>
+        <Icon name={icons.plus}/>"Add a requirement"
+      </button>
     </div>
   </header>
 }

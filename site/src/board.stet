@@ -81,6 +81,7 @@ view CardMenu(requirement: Requirement) {
 
   <menus.Menu class="ghost icon small end" aria-label="More for {paper.terms.name}">
     view label() { <Icon name={icons.ellipsis}/> }
+    <menus.MenuItem on.click={modal.open(:requirement(requirement.id))}>"Edit…"</menus.MenuItem>
     if paper.progress is not :needed {
       <menus.MenuItem on.click={modal.open(:move(requirement.id, paper.stage()))}>
         "Correct its dates"

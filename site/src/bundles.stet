@@ -24,6 +24,14 @@ pub fn Bundle.requirement(self, id: Int) -> edit Requirement? {
   @requirements.first_where(requirement => requirement.id == id)
 }
 
+pub fn Bundle.enter(edit self, entered: Requirement) {
+  if edit @requirement(entered.id) is some(known) {
+    known.revise(entered)
+  } else {
+    @requirements.push(entered)
+  }
+}
+
 pub fn Bundle.is_met_on(self, day: Day) -> Bool {
   @requirements.all(requirement => requirement.is_met_on(day))
 }

@@ -40,3 +40,6 @@ pub fn change_client(make_change: pure fn(edit Client)) {
 pub fn change_requirement(id: Int, make_change: pure fn(edit Requirement)) {
   change_client(it => if edit it.bundle.requirement(id) is some(found) { make_change(edit found) })
 }
+
+// Ids are random, so that two tabs don't give out the same one.
+pub fn new_id() -> Int { Random.below(1 << 48) }

@@ -4,6 +4,7 @@ import ./modal
 import ./move_dialog { MoveDialog }
 import ./outlooks { Outlook }
 import ./papers { Stage }
+import ./requirement_dialog { RequirementDialog }
 import ./substitutes { SubstitutesDialog }
 
 pub view ClientForms(client: Client, outlook: Outlook) {
@@ -23,6 +24,20 @@ pub view ClientForms(client: Client, outlook: Outlook) {
         outlook={outlook}
         drop={move}
         key={card.paper.id}
+      />
+    }
+    :new_requirement => <RequirementDialog
+      requirement={none}
+      key="new"
+      currency={client.profile.currency}
+    />
+    :requirement(id) | :new_substitute(id) => {
+      card = client.bundle.requirement(id) else return
+      <RequirementDialog
+        requirement={card}
+        key={id}
+        currency={client.profile.currency}
+        adds_substitute={form is :new_substitute(_)}
       />
     }
     :substitutes(id) => {

@@ -9,6 +9,9 @@ pub type Form =
   | move(requirement_id: Int, to: Stage)
   | drop(sortable.Move<Int>)
   | substitutes(requirement_id: Int)
+  | new_requirement
+  | requirement(id: Int)
+  | new_substitute(requirement_id: Int)
 
 data Opened { form: Form, client_id: Int? }
 

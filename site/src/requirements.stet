@@ -57,3 +57,18 @@ pub fn Requirement.mark(edit self, paper_id: Int, is_unobtainable: Bool) {
     if other.id == paper_id { other.is_unobtainable = is_unobtainable }
   }
 }
+
+// Takes the terms from a form. The form knows nothing of how far each paper has got, or of which is
+// in use, and those may have changed while it was open.
+pub fn Requirement.revise(edit self, entered: Requirement) {
+  known = @all_papers()
+  in_use = @paper.id
+  var revised = entered.all_papers().map(paper => {
+    earlier = known.first_where(it => it.id == paper.id) else paper
+    Paper { ..earlier, terms: paper.terms }
+  })
+
+  @title = entered.title
+  @paper = revised.remove(revised.find_where(paper => paper.id == in_use) else 0)
+  @substitutes = revised
+}

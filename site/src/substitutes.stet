@@ -1,4 +1,5 @@
 // Offers a requirement's substitutes, each with what it would do to the plan.
+import icons { Icon }
 import widgets/dialog
 import ./captions
 import ./caseloads { Client }
@@ -28,6 +29,11 @@ pub view Offers(client: Client, requirement: Requirement) {
       }
     </ul>
   }
+  <div>
+    <button type="button" class="small" on.click={modal.open(:new_substitute(requirement.id))}>
+      <Icon name={icons.plus}/>"Enter a substitute"
+    </button>
+  </div>
 }
 
 view Offer(client: Client, requirement: Requirement, offer: Paper) {

@@ -1,0 +1,21 @@
+fieldset {
+  display: grid;
+  grid-template-columns: repeat(3, minmax(0, 1fr));
+  gap: 0.7rem 1rem;
+  padding: 0.4rem 1rem 1rem;
+  border: 1px solid var(--border);
+  border-radius: 0.6rem;
+}
+
+legend { margin: 0; padding-inline: 0.4rem; color: var(--primary-text); font-weight: 700; }
+button { justify-self: start; }
+
+.two-thirds { grid-column: span 2; }
+.whole, fieldset > button { grid-column: 1 / -1; }
+.length { display: grid; grid-template-columns: 4.2rem minmax(0, 1fr); align-items: end; gap: 0.3rem; }
+.length :is(input, select) { width: 100%; min-width: 0; }
+
+@media (max-width: 44rem) {
+  fieldset { grid-template-columns: minmax(0, 1fr); }
+  .two-thirds { grid-column: auto; }
+}

@@ -1,0 +1,72 @@
+import test_tabs { css, open_tab }
+import ./visits { choose_from_menu, column, mistakes, move_card, verdict, visit }
+
+with test_tabs
+
+fn substitute(number: Int, field: Str) -> Text {
+  css(".substitute-{number} [aria-label='{field}']")
+}
+
+test "a half-filled requirement is refused until it's whole, and is then planned" {
+  tab = visit()
+  tab.click("Add a requirement")
+  tab.click("Save")
+  expect mistakes(tab) == ["Say what is required."]
+  tab.type("What is required", "Medical")
+  tab.click("Save")
+  expect mistakes(tab) == ["Enter the wait for Medical."]
+  tab.type("Wait", "10")
+  tab.type("Unit of the wait", "days")
+  tab.click("Save")
+  expect mistakes(tab) == ["Enter the lifespan of Medical, or choose “no expiry”."]
+  tab.type("Lifespan", "2")
+  tab.type("Cost", "49.50")
+  tab.click("Save")
+
+  // To last until 4 August it has to be issued on 5 June.
+  expect column(tab, :needed)[4..] == ["Medical", "Delay until 26 May 2027"]
+  expect tab.is_visible("$94.50 left to pay of $834.50")
+}
+
+test "a cost that can't be read isn't saved as nothing" {
+  tab = visit()
+  choose_from_menu(tab, "Police check", "Edit…")
+  tab.type(css(".first-paper [aria-label=Cost]"), each("about 50", "-5"))
+  tab.click("Save")
+  expect tab.count(css("dialog")) == 1
+  tab.click("Cancel")
+  expect tab.is_visible("$45 left to pay of $785")
+}
+
+test "the substitutes on offer follow what's added and removed" {
+  tab = visit()
+  choose_from_menu(tab, "Letter from former employer", "Mark unobtainable")
+  tab.click(css("dialog button", text: "Enter a substitute"))
+  tab.click("Remove substitute 1")
+  tab.click("Save")
+  expect mistakes(tab) == ["Name each substitute, or remove it."]
+  tab.type(substitute(2, "Name"), "Pay slips")
+  tab.type(substitute(2, "Wait"), "20")
+  tab.type(substitute(2, "Unit of the lifespan"), "no expiry")
+  tab.click("Save")
+  expect tab.texts(css(".offers strong")) == ["Interview with two engineers", "Pay slips"]
+  expect tab.texts(css(".effect"))[1] == "Could submit on 19 Jul 2027"
+}
+
+test "no application is planned before it can be made" {
+  tab = visit()
+  choose_from_menu(tab, "Letter from former employer", "Edit…")
+  tab.type(css(".first-paper [type=date]"), "2027-05-20")
+  tab.click("Save")
+  expect column(tab, :needed)[3] == "Apply on 20 May 2027"
+  expect verdict(tab)[1] == "Aim to submit on 15 July 2027"
+}
+
+test "an edit doesn't undo a move that another tab made meanwhile" {
+  tab = visit()
+  choose_from_menu(tab, "Credential evaluation", "Edit…")
+  tab.type("Name", "Degree report")
+  move_card(open_tab("/"), "Credential evaluation", :held)
+  tab.click("Save")
+  expect column(tab, :held)[0] == "Degree report"
+}

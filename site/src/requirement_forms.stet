@@ -1,0 +1,86 @@
+// A requirement as it's being typed, and how that becomes a saved one.
+import time
+import unicode
+import ./days { Lifespan, LifespanCount, LifespanUnit, Wait, WaitCount, WaitUnit }
+import ./entries { Mistake, optional_day, required_text, shown_date }
+import ./papers { Cost, Paper, Terms }
+import ./requirements { Requirement }
+
+// A paper that never runs out has no `lifespan_unit`. The coach has to choose that, so that a
+// lifespan that was just forgotten isn't taken to be endless.
+pub data PaperForm {
+  key id: Int,
+  name: Text = "",
+  wait: WaitCount? = none,
+  wait_unit: WaitUnit = :weeks,
+  cost: Cost? = none,
+  lifespan: LifespanCount? = none,
+  lifespan_unit: LifespanUnit? = LifespanUnit.months,
+  opens: time.Date? = none,
+  note: Text = "",
+}
+
+pub data RequirementForm {
+  id: Int,
+  title: Text = "",
+  paper: PaperForm = PaperForm { id: 0 },
+  substitutes: List<PaperForm> = [],
+}
+
+pub fn RequirementForm.new(requirement: Requirement) -> RequirementForm {
+  RequirementForm {
+    id: requirement.id,
+    title: requirement.title,
+    paper: form_for(requirement.paper),
+    substitutes: requirement.substitutes.map(form_for),
+  }
+}
+
+fn form_for(paper: Paper) -> PaperForm {
+  terms = paper.terms
+  PaperForm {
+    id: paper.id,
+    name: terms.name,
+    wait: terms.wait.count,
+    wait_unit: terms.wait.unit,
+    cost: terms.cost,
+    lifespan: terms.lifespan?.count,
+    lifespan_unit: terms.lifespan?.unit,
+    opens: shown_date(terms.opens),
+    note: terms.note,
+  }
+}
+
+pub fn RequirementForm.requirement(self) -> Requirement {
+  title = required_text(@title, "Say what is required.")
+  name = unicode.trim(@paper.name)
+  Requirement {
+    id: @id,
+    title,
+    paper: @paper.named(if name.is_empty() { title } else { name }),
+    substitutes: @substitutes.map(
+      it => it.named(required_text(it.name, "Name each substitute, or remove it."))
+    ),
+  }
+}
+
+fn PaperForm.named(self, name: Str) -> Paper {
+  count = @wait else fail Mistake { text: "Enter the wait for {name}." }
+  terms = Terms {
+    name,
+    wait: Wait { count, unit: @wait_unit },
+    cost: @cost else 0,
+    lifespan: @entered_lifespan(name),
+    opens: optional_day(@opens),
+    note: unicode.trim(@note),
+  }
+
+  Paper { id: @id, terms }
+}
+
+fn PaperForm.entered_lifespan(self, name: Str) -> Lifespan? {
+  unit = try @lifespan_unit
+  count = @lifespan
+    else fail Mistake { text: "Enter the lifespan of {name}, or choose “no expiry”." }
+  Lifespan { count, unit }
+}
