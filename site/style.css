@@ -63,3 +63,11 @@ dialog:has(fieldset) { width: 46rem; max-width: calc(100vw - 1rem); }
   main { padding: 1rem 0.8rem 4rem; }
   .panel { padding: 1rem; }
 }
+
+@page { margin: 16mm; }
+
+@media print {
+  .screen-only { display: none !important; }
+  body, .frame, main { display: block; min-height: 0; padding: 0; background: none; }
+  figure { print-color-adjust: exact; }
+}

@@ -40,13 +40,6 @@ nav small::before {
   background: var(--tone);
 }
 
-.client-heading { display: flex; flex-wrap: wrap; align-items: center; justify-content: space-between; gap: 0.8rem; }
-h1 { margin: 0; font-size: 2rem; overflow-wrap: anywhere; }
-
-.facts { display: flex; flex-wrap: wrap; margin: 0; padding: 0; color: var(--muted-foreground); list-style: none; }
-.facts li { margin: 0; }
-.facts li:not(:last-child)::after { content: "·"; margin-inline: 0.5rem; }
-
 @media (max-width: 60rem) {
   .sidebar { position: static; height: auto; padding: 0.8rem; }
   .tagline { display: none; }

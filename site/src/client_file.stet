@@ -1,0 +1,71 @@
+// Everything about the client who's open.
+import icons { Icon }
+import widgets/tabs
+import ./board { Board }
+import ./caseloads { Client }
+import ./chart { Chart }
+import ./desk
+import ./forms { ClientForms }
+import ./modal
+import ./outlooks
+import ./sheet { Sheet }
+import ./summary { Summary }
+
+table Part | title: Str {
+  board    | "Board"
+  plan     | "Plan to print"
+}
+
+pub view ClientFile(client: Client) {
+  var part = Part.board
+  live outlook = outlooks.of(client.bundle, desk.today)
+
+  <ClientHeading client={client}/>
+  <div class="parts screen-only">
+    <tabs.Tabs
+      id="parts"
+      aria-label="Views"
+      items={Part.all}
+      selected={@part}
+      on.select={@part = value}
+    >
+      view label(it) { {it.title} }
+    </tabs.Tabs>
+  </div>
+  <tabs.Panel id="parts" class="part">
+    match @part {
+      :board => {
+        <section class="panel" aria-label="Outlook">
+          <Summary client={client} outlook={@outlook}/>
+          if @outlook is not :empty { <Chart bundle={client.bundle} outlook={@outlook}/> }
+        </section>
+        <Board client={client} outlook={@outlook}/>
+      }
+      :plan => <Sheet client={client} outlook={@outlook}/>
+    }
+  </tabs.Panel>
+  <ClientForms client={client} outlook={@outlook}/>
+}
+
+view ClientHeading(client: Client) {
+  profile = client.profile
+  bundle = client.bundle
+
+  <header class="client-heading screen-only">
+    <div>
+      <h1>{profile.name}</h1>
+      <ul class="facts">
+        if not profile.profession.is_empty() { <li>{profile.profession}</li> }
+        <li>
+          "{profile.price(bundle.left_to_pay())} left to pay of {profile.price(bundle.total_cost())}"
+        </li>
+        if client.is_example { <li>"Example, with made-up figures"</li> }
+      </ul>
+    </div>
+    <div class="row">
+      <button class="primary" on.click={modal.open(:new_requirement)}>
+        <Icon name={icons.plus}/>"Add a requirement"
+      </button>
+    </div>
+  </header>
+}

@@ -1,0 +1,123 @@
+// The plan that the client takes home. Its reader may be new to English, so each sentence is short
+// and says one thing.
+import ./caseloads { Client, Profile }
+import ./days { Day, long }
+import ./outlooks { Outlook }
+import ./papers { Paper }
+import ./plans { DaysToApply, Plan, Timing }
+import ./verdicts
+
+pub type StepKind = apply | ask | arrival | send
+
+pub data Step { kind: StepKind, day: Day, title: Text, lines: List<Text> }
+pub data Handout { opening: List<Text>, steps: List<Step>, in_hand: List<Text> }
+
+pub fn of(client: Client, outlook: Outlook, today: Day) -> Handout {
+  Handout {
+    opening: opening_of(client, outlook),
+    steps: if outlook.plan() is some(plan) { steps_of(plan, client.profile, today) } else { [] },
+    in_hand: client.bundle.papers().filter_map(paper => describe_in_hand(paper, today)),
+  }
+}
+
+fn opening_of(client: Client, outlook: Outlook) -> List<Text> {
+  ask_first: List<Text> = ["Talk to your coach before you pay for anything."]
+  match outlook {
+    :empty => ["There are no papers in your plan yet."]
+    :blocked(stuck) =>
+      stuck.map(it => "You cannot get this paper: {it.paper.terms.name}.") + ask_first
+    :no_window(found) => {
+      var lines: List<Text> = ["The dates of your papers do not fit together yet."]
+      lines.append(found.map(verdicts.explain))
+      lines + ask_first
+    }
+    :planned(plan) => {
+      var lines: List<Text> = [
+        "All your papers must be good on the same day.",
+        "Your day is {long(plan.day)}.",
+      ]
+      owed = client.bundle.left_to_pay()
+      if owed > 0 {
+        lines.push("You still need to pay {client.profile.price(owed)}.")
+      }
+
+      lines
+    }
+    :ready(plan) => ["You have all your papers.", "Your day is {long(plan.day)}."]
+    :submitted(day, not_valid) => {
+      var lines: List<Text> = ["You sent your last paper on {long(day)}."]
+      for paper in not_valid {
+        lines.push("This paper was not good on that day: {paper.terms.name}. Tell your coach.")
+      }
+
+      lines
+    }
+  }
+}
+
+fn steps_of(plan: Plan, profile: Profile, today: Day) -> List<Step> {
+  var steps = List<Step>()
+  for timing in plan.timings {
+    if timing.paper.issue() is not none { continue }
+    if timing.apply is some(apply) { steps.push(applying(timing, apply, profile)) }
+    steps.push(arrival(timing, today))
+  }
+
+  steps.push(sending(plan, profile))
+  steps.sorted_by(step => step.day)
+}
+
+fn applying(timing: Timing, apply: DaysToApply, profile: Profile) -> Step {
+  terms = timing.paper.terms
+  var lines = List<Text>()
+  if timing.is_delayed() {
+    lines.push("Do not apply before this day. The paper could get too old.")
+  }
+
+  if not terms.note.is_empty() { lines.push(terms.note) }
+  if terms.cost > 0 { lines.push("It costs {profile.price(terms.cost)}.") }
+  if apply.latest > apply.best {
+    lines.push("The last day to apply is {long(apply.latest)}.")
+  } else {
+    lines.push("If you miss this day, tell your coach.")
+  }
+
+  Step { kind: :apply, day: apply.best, title: "Apply for: {terms.name}", lines }
+}
+
+fn arrival(timing: Timing, today: Day) -> Step {
+  name = timing.paper.terms.name
+  if timing.paper.is_late(today) {
+    return Step {
+      kind: :ask,
+      day: today,
+      title: "Ask about: {name}",
+      lines: ["It is late. Ask when it will come. Then tell your coach."],
+    }
+  }
+
+  Step { kind: :arrival, day: timing.valid.first, title: "You should get: {name}", lines: [] }
+}
+
+fn sending(plan: Plan, profile: Profile) -> Step {
+  unsent = plan.timings.filter(timing => timing.paper.submitted_on() is none)
+  var lines: List<Text> = [
+    "Send these: {unsent.map(timing => timing.paper.terms.name).join(", ")}.",
+  ]
+  if plan.window.last is some(last) { lines.push("The last day to send them is {long(last)}.") }
+  to = if profile.recipient.is_empty() { "" } else { " to {profile.recipient}" }
+  Step { kind: :send, day: plan.day, title: "Send your papers{to}", lines }
+}
+
+fn describe_in_hand(paper: Paper, today: Day) -> Text? {
+  if paper.is_unobtainable { return none }
+
+  validity = match paper.terms.validity(try paper.issue()).last {
+    none => "It has no end date."
+    some(last) if last < today => "It was good until {long(last)}."
+    some(last) => "It is good until {long(last)}."
+  }
+
+  sent = if paper.submitted_on() is some(day) { " You sent it on {long(day)}." } else { "" }
+  "{paper.terms.name}. {validity}{sent}"
+}

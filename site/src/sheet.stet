@@ -1,0 +1,52 @@
+// Draws the handout as a sheet of paper, which is all that's printed while it shows.
+import icons { Icon }
+import ./caseloads { Client }
+import ./days
+import ./desk
+import ./handouts { Step }
+import ./outlooks { Outlook }
+
+pub view Sheet(client: Client, outlook: Outlook) {
+  live handout = handouts.of(client, outlook, desk.today)
+
+  <article class="sheet light">
+    <header>
+      <div>
+        <h2>"Plan for {client.profile.name}"</h2>
+        <p class="muted">"Made on {days.long(desk.today)}"</p>
+      </div>
+      <button class="screen-only" on.click={Window.print()}>
+        <Icon name={icons.printer}/>"Print"
+      </button>
+    </header>
+    <div class="opening">
+      for at, line in @handout.opening key at { <p>{line}</p> }
+    </div>
+    if not @handout.steps.is_empty() {
+      <h3>"What to do"</h3>
+      <ol>
+        for at, step in @handout.steps key at { <StepItem step={step}/> }
+      </ol>
+    }
+    if not @handout.in_hand.is_empty() {
+      <h3>"Papers you already have"</h3>
+      <ul>
+        for at, line in @handout.in_hand key at { <li>{line}</li> }
+      </ul>
+    }
+    <footer>
+      <p>"Dates can change. Is a paper late? Is an office closed? Tell your coach."</p>
+      if not client.profile.contact.is_empty() { <p>"Your coach: {client.profile.contact}"</p> }
+    </footer>
+  </article>
+}
+
+view StepItem(step: Step) {
+  <li class="step step-{step.kind.name}">
+    <p class="date"><small>"{days.written("%A", step.day)} "</small>{days.long(step.day)}</p>
+    <div>
+      <h4>{step.title}</h4>
+      for at, line in step.lines key at { <p dir="auto">{line}</p> }
+    </div>
+  </li>
+}
