@@ -1,5 +1,5 @@
-// The words on a card.
-import ./bundles { Bundle }
+// The short lines on cards, offers and buttons.
+import ./bundles { Bundle, Dates }
 import ./days { Day, EnteredDay, short }
 import ./outlooks { Outlook }
 import ./papers { Issue, Paper, Terms }
@@ -80,4 +80,10 @@ pub fn effect_of_switching(
     :submitted(_, _) => Caption { text: "Has been submitted already" }
     :blocked(_) | :empty => Caption { text: "Another paper is unobtainable too" }
   }
+}
+
+pub fn describe_dates(dates: Dates) -> Text {
+  when = if dates.chosen_day is some(day) { "on {short(day)}" } else { "as soon as possible" }
+  deadline = if dates.deadline is some(day) { " · deadline {short(day)}" } else { "" }
+  "Submit {when}{deadline} · {days.count_text(dates.spare_days)} to spare"
 }

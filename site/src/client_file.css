@@ -1,4 +1,4 @@
-.client-heading { display: flex; flex-wrap: wrap; align-items: center; justify-content: space-between; gap: 0.8rem; }
+.client-heading, .parts { display: flex; flex-wrap: wrap; align-items: center; justify-content: space-between; gap: 0.8rem; }
 h1 { margin: 0; font-size: 2rem; overflow-wrap: anywhere; }
 
 .facts { display: flex; flex-wrap: wrap; margin: 0; padding: 0; color: var(--muted-foreground); list-style: none; }
@@ -6,3 +6,4 @@ h1 { margin: 0; font-size: 2rem; overflow-wrap: anywhere; }
 .facts li:not(:last-child)::after { content: "·"; margin-inline: 0.5rem; }
 
 .part { display: grid; grid-template-columns: minmax(0, 1fr); gap: 1rem; margin: 0; padding: 0; }
+.dates { height: auto; text-align: start; white-space: normal; }

@@ -2,6 +2,7 @@
 import icons { Icon }
 import widgets/tabs
 import ./board { Board }
+import ./captions
 import ./caseloads { Client }
 import ./chart { Chart }
 import ./desk
@@ -31,6 +32,9 @@ pub view ClientFile(client: Client) {
     >
       view label(it) { {it.title} }
     </tabs.Tabs>
+    <button class="ghost small dates" on.click={modal.open(:dates)}>
+      <Icon name={icons.calendar_cog}/>{captions.describe_dates(client.bundle.dates)}
+    </button>
   </div>
   <tabs.Panel id="parts" class="part">
     match @part {

@@ -14,6 +14,10 @@ pub data Conflict { ending: Limit, too_late: List<Limit> }
 
 pub fn Conflict.is_past(self) -> Bool { @too_late.any(limit => limit.source is :today) }
 
+pub fn Conflict.has_a_set_date(self) -> Bool {
+  ([@ending] + @too_late).any(limit => limit.source is :chosen_day | :deadline)
+}
+
 // What's over already conflicts with all that's to come, so it alone is to blame.
 pub fn Conflict.papers(self) -> List<Paper> {
   blamed: List<Limit> = if @is_past() { [@ending] } else { [@ending] + @too_late }

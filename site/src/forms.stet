@@ -1,5 +1,6 @@
 // Draws whichever form is open for a client.
 import ./caseloads { Client }
+import ./dates_dialog { DatesDialog }
 import ./modal
 import ./move_dialog { MoveDialog }
 import ./outlooks { Outlook }
@@ -26,6 +27,7 @@ pub view ClientForms(client: Client, outlook: Outlook) {
         key={card.paper.id}
       />
     }
+    :dates => <DatesDialog dates={client.bundle.dates} key={client.id}/>
     :new_requirement => <RequirementDialog
       requirement={none}
       key="new"

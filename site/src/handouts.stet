@@ -15,7 +15,7 @@ pub data Handout { opening: List<Text>, steps: List<Step>, in_hand: List<Text> }
 pub fn of(client: Client, outlook: Outlook, today: Day) -> Handout {
   Handout {
     opening: opening_of(client, outlook),
-    steps: if outlook.plan() is some(plan) { steps_of(plan, client.profile, today) } else { [] },
+    steps: if outlook.plan() is some(plan) { steps_of(plan, client, today) } else { [] },
     in_hand: client.bundle.papers().filter_map(paper => describe_in_hand(paper, today)),
   }
 }
@@ -55,15 +55,15 @@ fn opening_of(client: Client, outlook: Outlook) -> List<Text> {
   }
 }
 
-fn steps_of(plan: Plan, profile: Profile, today: Day) -> List<Step> {
+fn steps_of(plan: Plan, client: Client, today: Day) -> List<Step> {
   var steps = List<Step>()
   for timing in plan.timings {
     if timing.paper.issue() is not none { continue }
-    if timing.apply is some(apply) { steps.push(applying(timing, apply, profile)) }
+    if timing.apply is some(apply) { steps.push(applying(timing, apply, client.profile)) }
     steps.push(arrival(timing, today))
   }
 
-  steps.push(sending(plan, profile))
+  steps.push(sending(plan, client))
   steps.sorted_by(step => step.day)
 }
 
@@ -99,13 +99,19 @@ fn arrival(timing: Timing, today: Day) -> Step {
   Step { kind: :arrival, day: timing.valid.first, title: "You should get: {name}", lines: [] }
 }
 
-fn sending(plan: Plan, profile: Profile) -> Step {
+fn sending(plan: Plan, client: Client) -> Step {
   unsent = plan.timings.filter(timing => timing.paper.submitted_on() is none)
   var lines: List<Text> = [
     "Send these: {unsent.map(timing => timing.paper.terms.name).join(", ")}.",
   ]
-  if plan.window.last is some(last) { lines.push("The last day to send them is {long(last)}.") }
-  to = if profile.recipient.is_empty() { "" } else { " to {profile.recipient}" }
+
+  // A date that the coach has fixed may be an appointment, so no later one is offered.
+  if client.bundle.dates.chosen_day is none and plan.window.last is some(last) {
+    lines.push("The last day to send them is {long(last)}.")
+  }
+
+  recipient = client.profile.recipient
+  to = if recipient.is_empty() { "" } else { " to {recipient}" }
   Step { kind: :send, day: plan.day, title: "Send your papers{to}", lines }
 }
 

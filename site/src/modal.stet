@@ -9,6 +9,7 @@ pub type Form =
   | move(requirement_id: Int, to: Stage)
   | drop(sortable.Move<Int>)
   | substitutes(requirement_id: Int)
+  | dates
   | new_requirement
   | requirement(id: Int)
   | new_substitute(requirement_id: Int)

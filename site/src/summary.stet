@@ -62,6 +62,11 @@ view ConflictItem(conflict: Conflict, bundle: Bundle) {
   <li>
     <p>{verdicts.explain(conflict)}</p>
     <div class="row">
+      if conflict.has_a_set_date() {
+        <button class="small" on.click={modal.open(:dates)}>
+          <Icon name={icons.calendar_cog}/>"Change the dates"
+        </button>
+      }
       for requirement in bundle.requirements
           if conflict.ending.source == :paper(requirement.paper) {
         <button class="small" on.click={modal.open(:move(requirement.id, :needed))}>

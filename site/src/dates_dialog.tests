@@ -1,0 +1,53 @@
+import test_tabs { BrowserTab, css }
+import ./visits { column, mistakes, move_card, open_client, verdict, visit }
+
+with test_tabs
+
+fn set(tab: BrowserTab, field: Str, text: Str) {
+  tab.click(css("button.dates"))
+  tab.type(field, text)
+  tab.click("Save")
+}
+
+test "a later submission date delays the police check further, and fewer spare days less" {
+  tab = visit()
+  set(tab, "Submission date", "2027-08-02")
+  expect verdict(tab)[1..] == [
+    "Aim to submit on 2 August 2027",
+    "Everything should be valid together from 5 July 2027 to 17 August 2027, which is 44 days.",
+  ]
+  expect column(tab, :needed)[1] == "Delay until 12 May 2027"
+  set(tab, "Days to spare", "0")
+  expect column(tab, :needed)[1] == "Delay until 12 Apr 2027"
+  expect tab.texts(css("button.dates")) == ["Submit on 2 Aug 2027 · 0 days to spare"]
+  set(tab, "Submission date", "")
+  expect verdict(tab)[1] == "Aim to submit on 5 July 2027"
+}
+
+test "papers that are all valid today aren't ready for a date after one runs out" {
+  tab = visit()
+  open_client(tab, "Olena Kovalenko")
+  move_card(tab, "Credential evaluation", :held)
+  move_card(tab, "Medical certificate", :held)
+  set(tab, "Submission date", "2027-04-19")
+  expect verdict(tab)[..2] == ["Ready", "Ready to submit on 19 April 2027"]
+  set(tab, "Submission date", "2027-04-20")
+  expect verdict(tab)[0] == "No window"
+  tab.click("Change the dates")
+  expect tab.value("Submission date") == "2027-04-20"
+}
+
+test "the printed plan offers no later day than one that the coach has fixed" {
+  tab = visit()
+  tab.click("Plan to print")
+  set(tab, "Deadline", "2027-07-20")
+  expect tab.has_text(css(".step-send"), "The last day to send them is 20 July 2027.")
+  set(tab, "Submission date", "2027-07-12")
+  expect not tab.has_text(css(".step-send"), "The last day")
+}
+
+test "the days to spare can't be left empty" {
+  tab = visit()
+  set(tab, "Days to spare", "")
+  expect mistakes(tab) == ["Enter the days to spare, which can be 0."]
+}
