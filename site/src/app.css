@@ -40,6 +40,8 @@ nav small::before {
   background: var(--tone);
 }
 
+.new-client { flex: none; border: 1px solid #ffffff40; background: none; }
+
 @media (max-width: 60rem) {
   .sidebar { position: static; height: auto; padding: 0.8rem; }
   .tagline { display: none; }

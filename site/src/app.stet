@@ -2,6 +2,8 @@ import icons { Icon }
 import widgets/tooltips
 import ./caseloads { Client }
 import ./client_file { ClientFile }
+import ./client_dialog { NewClientDialog }
+import ./modal
 import ./desk
 import ./outlooks
 import ./verdicts
@@ -17,6 +19,7 @@ view Page() {
       }
       if desk.client is some(client) { <ClientFile client={client} key={client.id}/> }
     </main>
+    if modal.shown is some(:new_client) { <NewClientDialog/> }
     <tooltips.Tooltips/>
   </div>
 }
@@ -28,6 +31,9 @@ view Sidebar() {
     <nav aria-label="Clients">
       for client in desk.caseload.clients { <ClientButton client={client}/> }
     </nav>
+    <button class="new-client" on.click={modal.open(:new_client)}>
+      <Icon name={icons.user_plus}/>"New client"
+    </button>
   </header>
 }
 

@@ -60,6 +60,19 @@ pub fn Bundle.submit_held(edit self, day: EnteredDay) {
   }
 }
 
+// The same requirements, for someone who has applied for nothing yet.
+pub fn Bundle.started_afresh(self) -> Bundle {
+  requirements = @requirements.map(it => Requirement {
+    ..it,
+    paper: unstarted(it.paper),
+    substitutes: it.substitutes.map(unstarted),
+  })
+
+  Bundle { requirements }
+}
+
+fn unstarted(paper: Paper) -> Paper { Paper { id: paper.id, terms: paper.terms } }
+
 pub fn Bundle.total_cost(self) -> Money { @papers().sum(paper => paper.terms.cost) }
 
 // A fee is paid with its application.

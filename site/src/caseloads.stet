@@ -1,6 +1,8 @@
 // A caseload is all that the page saves: the coach's clients, each with a bundle.
 import json { Json }
+import unicode
 import ./bundles { Bundle }
+import ./entries
 import ./papers { Money }
 
 // `recipient` is the body that gets the bundle, and `contact` is who the client can ask for help.
@@ -10,6 +12,16 @@ pub data Profile {
   recipient: Text = "",
   contact: Text = "",
   currency: Text = "$",
+}
+
+pub fn Profile.tidied(self) -> Profile {
+  Profile {
+    name: entries.required_text(@name, "Enter the client’s name."),
+    profession: unicode.trim(@profession),
+    recipient: unicode.trim(@recipient),
+    contact: unicode.trim(@contact),
+    currency: unicode.trim(@currency),
+  }
 }
 
 // A sign goes right against its number, as in €40, and a code stands apart, as in CHF 40.
@@ -28,6 +40,12 @@ pub data Client {
   profile: Profile,
   bundle: Bundle = Bundle {},
   is_example: Bool = false,
+}
+
+// An example that's given a new name has become a real client.
+pub fn Client.set_profile(edit self, profile: Profile) {
+  if profile.name != @profile.name { @is_example = false }
+  @profile = profile
 }
 
 pub data Caseload { clients: List<Client> }

@@ -1,5 +1,6 @@
 // Everything about the client who's open.
 import icons { Icon }
+import widgets/menus
 import widgets/tabs
 import ./board { Board }
 import ./captions
@@ -70,6 +71,10 @@ view ClientHeading(client: Client) {
       <button class="primary" on.click={modal.open(:new_requirement)}>
         <Icon name={icons.plus}/>"Add a requirement"
       </button>
+      <menus.Menu class="ghost icon" aria-label="More for {profile.name}">
+        view label() { <Icon name={icons.ellipsis}/> }
+        <menus.MenuItem on.click={modal.open(:profile)}>"Edit details…"</menus.MenuItem>
+      </menus.Menu>
     </div>
   </header>
 }

@@ -1,6 +1,7 @@
 // Draws whichever form is open for a client.
 import ./caseloads { Client }
 import ./dates_dialog { DatesDialog }
+import ./client_dialog { ProfileDialog }
 import ./modal
 import ./move_dialog { MoveDialog }
 import ./outlooks { Outlook }
@@ -27,6 +28,8 @@ pub view ClientForms(client: Client, outlook: Outlook) {
         key={card.paper.id}
       />
     }
+    :new_client => {}  // The page draws this one, since there may be no client yet.
+    :profile => <ProfileDialog client={client} key={client.id}/>
     :dates => <DatesDialog dates={client.bundle.dates} key={client.id}/>
     :new_requirement => <RequirementDialog
       requirement={none}

@@ -9,6 +9,8 @@ pub type Form =
   | move(requirement_id: Int, to: Stage)
   | drop(sortable.Move<Int>)
   | substitutes(requirement_id: Int)
+  | new_client
+  | profile
   | dates
   | new_requirement
   | requirement(id: Int)

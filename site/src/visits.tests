@@ -27,8 +27,8 @@ pub fn column(tab: BrowserTab, stage: Stage) -> List<Text> {
   tab.texts(css(".tray.stage-{stage.name} :is(h3, .captions p)"))
 }
 
-pub fn choose_from_menu(tab: BrowserTab, paper: Str, item: Str) {
-  tab.click("More for {paper}")
+pub fn choose_from_menu(tab: BrowserTab, name: Str, item: Str) {
+  tab.click("More for {name}")
   tab.click(role(:menuitem, item))
 }
 
