@@ -41,6 +41,7 @@ nav small::before {
 }
 
 .new-client { flex: none; border: 1px solid #ffffff40; background: none; }
+.tools { display: flex; flex-wrap: wrap; gap: 0.2rem; margin-top: auto; }
 
 @media (max-width: 60rem) {
   .sidebar { position: static; height: auto; padding: 0.8rem; }

@@ -1,4 +1,7 @@
 import icons { Icon }
+import widgets/dialog
+import widgets/shortcuts
+import widgets/toasts
 import widgets/tooltips
 import ./caseloads { Client }
 import ./client_file { ClientFile }
@@ -8,8 +11,18 @@ import ./desk
 import ./outlooks
 import ./verdicts
 
+const commands = [
+  shortcuts.Command { id: desk.Direction.back, label: "Undo", keys: "mod+z" },
+  shortcuts.Command { id: desk.Direction.forward, label: "Redo", keys: "mod+shift+z" },
+]
+
 view Page() {
-  <div class="frame">
+  var keys = shortcuts.Listener()
+
+  <div
+    class="frame"
+    on.keydown={if @keys.press(event, commands) is some(direction) { desk.retrace(direction) }}
+  >
     <Sidebar/>
     <main>
       if desk.is_unreadable {
@@ -17,10 +30,25 @@ view Page() {
           "The clients saved in this browser couldn’t be read, so these are the examples."
         </p>
       }
-      if desk.client is some(client) { <ClientFile client={client} key={client.id}/> }
+      if desk.client is some(client) {
+        <ClientFile client={client} key={client.id}/>
+      } else {
+        <NoClients/>
+      }
     </main>
     if modal.shown is some(:new_client) { <NewClientDialog/> }
+    <dialog.ConfirmDialog/>
+    <toasts.ToastList/>
     <tooltips.Tooltips/>
+  </div>
+}
+
+view NoClients() {
+  <div class="empty">
+    <Icon name={icons.folder_open}/>
+    <h1>"No clients yet"</h1>
+    <p>"Add someone, and then the papers that their profession asks for."</p>
+    <button class="primary" on.click={modal.open(:new_client)}>"Add a client"</button>
   </div>
 }
 
@@ -34,6 +62,14 @@ view Sidebar() {
     <button class="new-client" on.click={modal.open(:new_client)}>
       <Icon name={icons.user_plus}/>"New client"
     </button>
+    <div class="tools">
+      <button class="ghost small" disabled={not desk.can_undo} on.click={desk.retrace(:back)}>
+        <Icon name={icons.undo_2}/>"Undo"
+      </button>
+      <button class="ghost small" disabled={not desk.can_redo} on.click={desk.retrace(:forward)}>
+        <Icon name={icons.redo_2}/>"Redo"
+      </button>
+    </div>
   </header>
 }
 

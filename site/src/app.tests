@@ -1,5 +1,5 @@
-import test_tabs { css, wait }
-import ./visits { open_client, verdict, visit }
+import test_tabs { css, open_tab }
+import ./visits { choose_from_menu, column, move_card, open_client, verdict, visit }
 
 with test_tabs
 
@@ -35,4 +35,49 @@ test "saved clients that can't be read aren't passed over in silence" {
   expect tab.count(css(".alert")) == 0
   tab.store(:local, "caseload", "damaged")
   expect tab.has_text(css(".alert"), "couldn’t be read")
+}
+
+test "Undo brings back a deleted requirement, and shows whose it was" {
+  tab = visit()
+  choose_from_menu(tab, "Credential evaluation", "Delete the requirement")
+  expect verdict(tab)[1] == "Aim to submit on 26 April 2027"
+  open_client(tab, "Dawit Tesfay")
+  tab.press("control+z")
+  expect tab.texts(css("h1")) == ["Amal Haddad"] and tab.is_disabled("Undo")
+  expect verdict(tab)[1] == "Aim to submit on 5 July 2027"
+  tab.click("Redo")
+  expect column(tab, :applied) == []
+}
+
+test "two tabs keep each other's changes, and Undo can't erase the other's" {
+  first = visit()
+  second = open_tab("/")
+  move_card(first, "Letter from former employer", :applied)
+  expect first.is_enabled("Undo")
+  move_card(second, "English test", :submitted)
+  expect first.is_disabled("Undo")
+  expect first.texts(css(".tray h2")) == ["Needed 1", "Applied for 2", "Held 1", "Submitted 2"]
+}
+
+test "a form closes if another tab deletes its client" {
+  first = visit()
+  second = open_tab("/")
+  first.click("Mark applied: Police check")
+  choose_from_menu(second, "Amal Haddad", "Delete the client…")
+  second.click("Delete")
+  expect first.texts(css("h1")) == ["Olena Kovalenko"] and first.count(css("dialog")) == 0
+}
+
+test "the examples stay gone once they're deleted" {
+  tab = visit()
+  for name in ["Amal Haddad", "Olena Kovalenko", "Dawit Tesfay"] {
+    choose_from_menu(tab, name, "Delete the client…")
+    tab.click("Delete")
+  }
+
+  tab.reload()
+  tab.click("Add a client")
+  tab.type("Name", "Samira Noor")
+  tab.click("Save")
+  expect tab.texts(css("nav strong")) == ["Samira Noor"]
 }

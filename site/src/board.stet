@@ -2,6 +2,7 @@
 import icons { Icon }
 import extra/sortable
 import widgets/menus
+import widgets/toasts
 import ./modal
 import ./captions
 import ./caseloads { Client, Profile }
@@ -101,7 +102,16 @@ view CardMenu(requirement: Requirement) {
     <menus.MenuItem on.click={toggle_unobtainable(requirement)}>
       if paper.is_unobtainable { "Mark obtainable" } else { "Mark unobtainable" }
     </menus.MenuItem>
+    <hr/>
+    <menus.MenuItem class="danger" on.click={delete(requirement)}>
+      "Delete the requirement"
+    </menus.MenuItem>
   </menus.Menu>
+}
+
+fn delete(requirement: Requirement) {
+  desk.change_client(client => client.bundle.requirements.retain(it => it.id != requirement.id))
+  toasts.show("{requirement.title} was deleted. Undo brings it back.")
 }
 
 fn toggle_unobtainable(requirement: Requirement) {

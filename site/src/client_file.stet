@@ -1,5 +1,6 @@
 // Everything about the client who's open.
 import icons { Icon }
+import widgets/dialog
 import widgets/menus
 import widgets/tabs
 import ./board { Board }
@@ -74,7 +75,24 @@ view ClientHeading(client: Client) {
       <menus.Menu class="ghost icon" aria-label="More for {profile.name}">
         view label() { <Icon name={icons.ellipsis}/> }
         <menus.MenuItem on.click={modal.open(:profile)}>"Edit details…"</menus.MenuItem>
+        <menus.MenuItem class="danger" on.click={delete(client.id, profile.name)}>
+          "Delete the client…"
+        </menus.MenuItem>
       </menus.Menu>
     </div>
   </header>
+}
+
+action delete(id: Int, name: Text) {
+  skip if running
+
+  detail = "Their board will be removed from this browser."
+  if await dialog.confirm(
+    "Delete {name}?",
+    detail: detail,
+    accept: "Delete",
+    is_destructive: true,
+  ) {
+    desk.change(caseload => caseload.clients.retain(client => client.id != id))
+  }
 }

@@ -1,6 +1,7 @@
 // The page's state: today's date, the saved caseload, and which client is open.
 import locale
 import storage
+import extra/undo
 import ./caseloads { Caseload, Client }
 import ./requirements { Requirement }
 import ./days { EnteredDay }
@@ -21,7 +22,12 @@ fn local_today() -> EnteredDay {
   date.day_number()
 }
 
-live saved = storage.slot("caseload", examples.caseload(@today))
+var history = undo.History<Caseload>.new(max_steps: 100)
+
+// Undoing after another tab has saved would erase that tab's work.
+live saved =
+  storage.slot("caseload", examples.caseload(@today), on.outside_change: @history.clear())
+
 live open_id = storage.slot("open-client", 0, area: :session)
 
 pub live caseload = @saved.value
@@ -30,7 +36,15 @@ pub live client = @caseload.client(@open_id.value) else @caseload.clients.first(
 
 pub fn open(id: Int) { @open_id.set(id) }
 
-pub fn change(make_change: pure fn(edit Caseload)) { @saved.change(make_change) }
+pub fn change(make_change: pure fn(edit Caseload)) {
+  before = @saved.change(all => {
+    earlier = copy all
+    make_change(edit all)
+    earlier
+  })
+
+  if before != @caseload { @history.record(before) }
+}
 
 pub fn change_client(make_change: pure fn(edit Client)) {
   id = @client?.id else return
@@ -39,6 +53,27 @@ pub fn change_client(make_change: pure fn(edit Client)) {
 
 pub fn change_requirement(id: Int, make_change: pure fn(edit Requirement)) {
   change_client(it => if edit it.bundle.requirement(id) is some(found) { make_change(edit found) })
+}
+
+pub type Direction = back | forward
+
+pub live can_undo = @history.can_undo()
+pub live can_redo = @history.can_redo()
+
+// This opens the client that it changes, so that nothing is undone out of sight.
+pub fn retrace(direction: Direction) {
+  var restored = copy @caseload
+  has_moved = if direction == :back {
+    @history.undo(edit restored)
+  } else {
+    @history.redo(edit restored)
+  }
+
+  if not has_moved { return }
+
+  changed = restored.clients.first_where(it => not @caseload.clients.has(it))?.id
+  @saved.set(restored)
+  if changed is some(id) { open(id) }
 }
 
 // Ids are random, so that two tabs don't give out the same one.
