@@ -3,6 +3,7 @@ import widgets/dialog
 import widgets/shortcuts
 import widgets/toasts
 import widgets/tooltips
+import ./backups { BackupButtons }
 import ./caseloads { Client }
 import ./client_file { ClientFile }
 import ./client_dialog { NewClientDialog }
@@ -69,7 +70,9 @@ view Sidebar() {
       <button class="ghost small" disabled={not desk.can_redo} on.click={desk.retrace(:forward)}>
         <Icon name={icons.redo_2}/>"Redo"
       </button>
+      <BackupButtons/>
     </div>
+    <p class="tagline">"Everything stays in this browser."</p>
   </header>
 }
 

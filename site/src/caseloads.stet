@@ -54,3 +54,23 @@ pub Caseload is Json
 pub fn Caseload.client(self, id: Int) -> edit Client? {
   @clients.first_where(client => client.id == id)
 }
+
+pub fn Caseload.restore(edit self, backup: Caseload) {
+  for client in backup.clients {
+    if edit @client(client.id) is some(known) { known = client } else { @clients.push(client) }
+  }
+}
+
+// Returns none unless the text is a caseload in which each card and paper can be told by its id.
+pub fn from_backup(text: Str) -> Caseload? {
+  caseload = try json.try_decode<Caseload>(text)
+  for client in caseload.clients {
+    cards = client.bundle.requirements
+    if not are_distinct(cards.map(card => card.id)) { return none }
+    if not cards.all(card => are_distinct(card.all_papers().map(paper => paper.id))) { return none }
+  }
+
+  caseload
+}
+
+fn are_distinct(ids: [Int]) -> Bool { Set.of(ids).size == ids.size }

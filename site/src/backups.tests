@@ -1,0 +1,37 @@
+import test_tabs { BrowserTab, css, open_tab }
+import ./visits { column, move_card, visit }
+
+with test_tabs
+
+fn choose_file(tab: BrowserTab, text: Str) {
+  tab.add_file("backup.json", "application/json", text.bytes)
+  tab.type(css("input[type=file]"), "backup.json")
+}
+
+test "a backup carries clients to another browser, and leaves that one's own" {
+  office = visit()
+  move_card(office, "Letter from former employer", :applied)
+  office.click("Back up")
+  file = office.downloads()[0]
+  expect file.name == "clients-2027-03-01.json"
+
+  laptop = open_tab("/", browser: "laptop")
+  laptop.click("New client")
+  laptop.type("Name", "Samira Noor")
+  laptop.click("Save")
+  choose_file(laptop, file.text())
+  laptop.click("Restore them")
+  expect laptop.texts(css("nav strong"))
+    == ["Amal Haddad", "Olena Kovalenko", "Dawit Tesfay", "Samira Noor"]
+  visits.open_client(laptop, "Amal Haddad")
+  expect column(laptop, :applied) == column(office, :applied)
+}
+
+test "a file that isn't a sound backup changes nothing" {
+  tab = visit()
+  tab.click("Back up")
+  sound = tab.downloads()[0].text()
+  choose_file(tab, each("", `{}`, sound[..200], sound.replace(`"id":1,`, `"id":0,`)))
+  expect tab.has_text(css(".toast"), "isn’t a backup")
+  expect tab.stored(:local, "caseload") is none
+}
