@@ -67,6 +67,7 @@ dialog:has(fieldset) { width: 46rem; max-width: calc(100vw - 1rem); }
 @page { margin: 16mm; }
 
 @media print {
+  :root { background: white; color-scheme: light; }
   .screen-only { display: none !important; }
   body, .frame, main { display: block; min-height: 0; padding: 0; background: none; }
   figure { print-color-adjust: exact; }

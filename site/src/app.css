@@ -44,7 +44,17 @@ nav small::before {
 .tools { display: flex; flex-wrap: wrap; gap: 0.2rem; margin-top: auto; }
 
 @media (max-width: 60rem) {
-  .sidebar { position: static; height: auto; padding: 0.8rem; }
+  .sidebar {
+    position: static;
+    display: grid;
+    grid-template-columns: minmax(0, 1fr) auto;
+    gap: 0.4rem;
+    height: auto;
+    padding: 0.8rem 0.8rem 0.4rem;
+  }
+
+  .new-client { grid-area: 1 / 2; }
+  nav, .tools { grid-column: 1 / -1; }
   .tagline { display: none; }
   nav { flex-direction: row; }
 }

@@ -81,3 +81,13 @@ test "the examples stay gone once they're deleted" {
   tab.click("Save")
   expect tab.texts(css("nav strong")) == ["Samira Noor"]
 }
+
+test "the board, the plan and the longest form all fit a phone" {
+  tab = visit()
+  tab.resize(360, 740)
+  expect not tab.overflows_horizontally(css("html"))
+  tab.click("Plan to print")
+  expect not tab.overflows_horizontally(css("html"))
+  tab.click("Add a requirement")
+  expect not tab.overflows_horizontally(css("dialog"))
+}

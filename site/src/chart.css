@@ -1,7 +1,7 @@
 figure { --names: 13.5rem; margin: 0; }
 
 .plot { position: relative; padding: 2.7rem 0 1.4rem; }
-.backdrop { position: absolute; inset: 0 0 0 var(--names); overflow: clip; }
+.backdrop { position: absolute; inset: 0 0 0 var(--names); }
 
 ul { display: grid; gap: 0.35rem; margin: 0; padding: 0; list-style: none; }
 li { display: grid; grid-template-columns: var(--names) minmax(0, 1fr); align-items: center; margin: 0; }
@@ -61,8 +61,7 @@ li { display: grid; grid-template-columns: var(--names) minmax(0, 1fr); align-it
 
 .mark {
   position: absolute;
-  z-index: 1;
-  inset-block: 1.25rem 1.1rem;
+  inset-block: 1.25rem 1rem;
   border-inline-start: 2px solid;
   color: var(--foreground);
   font-size: 0.7rem;
@@ -92,6 +91,6 @@ figcaption i { width: 1.3rem; height: 0.8rem; }
 @media (max-width: 44rem) {
   figure { --names: 0rem; }
   li { display: block; min-width: 0; }
-  .name { z-index: 2; display: block; width: fit-content; max-width: 100%; background: var(--card); }
+  .name { display: block; width: fit-content; max-width: 100%; background: var(--card); }
   .month { width: 2rem; font-size: 0.65rem; line-height: 1; white-space: normal; }
 }

@@ -34,7 +34,7 @@ pub view ClientFile(client: Client) {
     >
       view label(it) { {it.title} }
     </tabs.Tabs>
-    <button class="ghost small dates" on.click={modal.open(:dates)}>
+    <button class="small dates" on.click={modal.open(:dates)}>
       <Icon name={icons.calendar_cog}/>{captions.describe_dates(client.bundle.dates)}
     </button>
   </div>
