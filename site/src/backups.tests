@@ -1,5 +1,5 @@
 import test_tabs { BrowserTab, css, open_tab }
-import ./visits { column, move_card, visit }
+import ./visits { choose_from_menu, column, move_card, open_client, visit }
 
 with test_tabs
 
@@ -23,7 +23,7 @@ test "a backup carries clients to another browser, and leaves that one's own" {
   laptop.click("Restore them")
   expect laptop.texts(css("nav strong"))
     == ["Amal Haddad", "Olena Kovalenko", "Dawit Tesfay", "Samira Noor"]
-  visits.open_client(laptop, "Amal Haddad")
+  open_client(laptop, "Amal Haddad")
   expect column(laptop, :applied) == column(office, :applied)
 }
 
@@ -34,4 +34,16 @@ test "a file that isn't a sound backup changes nothing" {
   choose_file(tab, each("", `{}`, sound[..200], sound.replace(`"id":1,`, `"id":0,`)))
   expect tab.has_text(css(".toast"), "isn’t a backup")
   expect tab.stored(:local, "caseload") is none
+}
+
+test "a real client who began as an example isn't replaced by a backup's example" {
+  tab = visit()
+  tab.click("Back up")
+  open_client(tab, "Olena Kovalenko")
+  choose_from_menu(tab, "Olena Kovalenko", "Edit details…")
+  tab.type("Name", "Samira Noor")
+  tab.click("Save")
+  choose_file(tab, tab.downloads()[0].text())
+  tab.click("Restore them")
+  expect tab.texts(css("h1")) == ["Samira Noor"] and tab.count(css("nav strong")) == 4
 }

@@ -42,9 +42,14 @@ pub data Client {
   is_example: Bool = false,
 }
 
-// An example that's given a new name has become a real client.
-pub fn Client.set_profile(edit self, profile: Profile) {
-  if profile.name != @profile.name { @is_example = false }
+// An example that's given a new name has become a real client. It needs an id of its own, since
+// every browser's examples have the same ones, and a backup from another would replace it.
+pub fn Client.set_profile(edit self, profile: Profile, unused_id: Int) {
+  if @is_example and profile.name != @profile.name {
+    @is_example = false
+    @id = unused_id
+  }
+
   @profile = profile
 }
 

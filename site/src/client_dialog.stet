@@ -53,7 +53,9 @@ pub view ProfileDialog(client: Client) {
       return
     }
 
-    desk.change_client(it => it.set_profile(entered))
+    unused_id = desk.new_id()
+    desk.change_client(it => it.set_profile(entered, unused_id))
+    if desk.caseload.client(unused_id) is not none { desk.open(unused_id) }
     modal.close()
   }
 
