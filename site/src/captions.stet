@@ -11,7 +11,7 @@ pub fn of(paper: Paper, outlook: Outlook, today: Day) -> List<Caption> {
   if paper.is_unobtainable { return [Caption { text: "Unobtainable", tone: :bad }] }
 
   // Once the bundle has gone, it no longer matters that a paper has run out since.
-  judged_on = if outlook is :submitted(day, _) { day } else { today }
+  judged_on = if outlook is :submitted(day, _, _) { day } else { today }
   var lines: List<Caption> = match paper.progress {
     :needed => [when_to_apply(paper, outlook, today)]
     :applied(application) => [
@@ -77,7 +77,7 @@ pub fn effect_of_switching(
       tone: :good,
     }
     :no_window(_) => Caption { text: "Leaves no shared window", tone: :bad }
-    :submitted(_, _) => Caption { text: "Has been submitted already" }
+    :submitted(_, _, _) => Caption { text: "Has been submitted already" }
     :blocked(_) | :empty => Caption { text: "Another paper is unobtainable too" }
   }
 }

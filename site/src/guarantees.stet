@@ -15,7 +15,7 @@ pub proof fn ready_means_every_requirement_is_met(bundle: Bundle, today: Entered
   // It isn't held back from being ready, either.
   claim if outlooks.of(bundle, today) is :planned(plan) { not is_complete(bundle, plan.day) }
 
-  claim if outlooks.of(bundle, today) is :submitted(day, not_valid) {
+  claim if outlooks.of(bundle, today) is :submitted(day, not_valid, _) {
     not_valid.is_empty() == is_complete(bundle, day)
   }
 }

@@ -44,8 +44,9 @@ fn opening_of(client: Client, outlook: Outlook) -> List<Text> {
       lines
     }
     :ready(plan) => ["You have all your papers.", "Your day is {long(plan.day)}."]
-    :submitted(day, not_valid) => {
+    :submitted(day, not_valid, is_past_deadline) => {
       var lines: List<Text> = ["You sent your last paper on {long(day)}."]
+      if is_past_deadline { lines.push("That was after the last day. Tell your coach.") }
       for paper in not_valid {
         lines.push("This paper was not good on that day: {paper.terms.name}. Tell your coach.")
       }

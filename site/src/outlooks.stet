@@ -12,7 +12,7 @@ pub type Outlook =
   | no_window(List<Conflict>)
   | planned(Plan)
   | ready(Plan)
-  | submitted(day: Day, not_valid: List<Paper>)
+  | submitted(day: Day, not_valid: List<Paper>, is_past_deadline: Bool)
 
 pub fn of(bundle: Bundle, today: EnteredDay) -> Outlook {
   if bundle.requirements.is_empty() { return :empty }
@@ -21,7 +21,8 @@ pub fn of(bundle: Bundle, today: EnteredDay) -> Outlook {
   if not blocked.is_empty() { return :blocked(blocked) }
 
   if bundle.submitted_on() is some(day) {
-    return :submitted(day, bundle.papers().filter(paper => not paper.is_valid_on(day)))
+    not_valid = bundle.papers().filter(paper => not paper.is_valid_on(day))
+    return :submitted(day, not_valid, day > (bundle.dates.deadline else day))
   }
 
   found = conflicts.find(bundle, today)

@@ -26,8 +26,10 @@ test "a paper that was sent ahead still has to be valid when the last one goes" 
   expect of(bundle_of([ahead, paper("Review", wait: 40)]), 10) is :no_window(_)
 
   last = paper("Review", progress: :submitted(Issue { day: 0 }, 30))
-  expect of(bundle_of([ahead, last]), 99) is :submitted(30, [_])
-  expect of(bundle_of([ahead]), 99) == :submitted(5, [])
+  expect of(bundle_of([ahead, last]), 99) is :submitted(30, [_], false)
+  expect of(bundle_of([ahead]), 99) == :submitted(5, [], false)
+  expect of(bundle_of([ahead], Dates { deadline: 5 }), 99) == :submitted(5, [], false)
+  expect of(bundle_of([ahead], Dates { deadline: 4 }), 99) == :submitted(5, [], true)
 }
 
 // The proofs only speak of calls that return.

@@ -63,7 +63,7 @@ pub fn of(bundle: Bundle, outlook: Outlook, today: EnteredDay) -> Timeline {
 }
 
 fn key_days_of(bundle: Bundle, outlook: Outlook, today: EnteredDay) -> List<Day> {
-  if outlook is :submitted(day, _) { return [day] }
+  if outlook is :submitted(day, _, _) { return [day] }
 
   var found: List<Day> = [today, bundle.dates.chosen_day else today]
   for paper in bundle.papers() { found.push(max(today, paper.reach(today).first)) }
@@ -108,7 +108,7 @@ fn bar_up_to(kind: BarKind, first: Day, next: Day) -> Bar {
 
 fn marks_of(bundle: Bundle, outlook: Outlook, today: Day) -> List<Mark> {
   var marks: List<Mark> = [Mark { label: "Today", day: today }]
-  if outlook is :submitted(day, _) {
+  if outlook is :submitted(day, _, _) {
     marks.push(Mark { label: "Submitted", day })
   } else if outlook.plan() is some(plan) {
     marks.push(Mark { label: "Submit", day: plan.day })

@@ -41,23 +41,28 @@ pub fn of(outlook: Outlook, today: Day) -> Verdict {
       headline: "Ready to submit {on_day(plan.day, today)}",
       detail: "Every requirement is met {span(plan.window)}.",
     }
-    :submitted(day, not_valid) => after_submitting(day, not_valid)
+    :submitted(day, not_valid, is_late) => after_submitting(day, not_valid, is_late)
   }
 }
 
-fn after_submitting(day: Day, not_valid: [Paper]) -> Verdict {
-  headline = "Submitted on {long(day)}"
-  if not_valid.is_empty() {
+fn after_submitting(day: Day, not_valid: [Paper], is_late: Bool) -> Verdict {
+  headline = "Submitted on {long(day)}" + if is_late { ", after the deadline" } else { "" }
+  if not not_valid.is_empty() {
+    names = not_valid.map(paper => paper.terms.name).join(", ")
     return Verdict {
-      stamp: "Submitted",
-      tone: :good,
+      stamp: "Incomplete",
+      tone: :bad,
       headline,
-      detail: "Every paper was valid on that day.",
+      detail: "Not valid on that day: {names}.",
     }
   }
 
-  detail = "Not valid on that day: {not_valid.map(paper => paper.terms.name).join(", ")}."
-  Verdict { stamp: "Incomplete", tone: :bad, headline, detail }
+  detail = "Every paper was valid on that day."
+  if is_late {
+    return Verdict { stamp: "Late", tone: :bad, headline, detail }
+  }
+
+  Verdict { stamp: "Submitted", tone: :good, headline, detail }
 }
 
 fn on_day(day: Day, today: Day) -> Text {

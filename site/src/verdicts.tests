@@ -66,3 +66,11 @@ test "advice goes from the most pressing to the least" {
       + "Applied for today, it would last only until 19 January 2027.",
   ]
 }
+
+test "a bundle that missed its deadline isn't stamped as if all were well" {
+  sent = paper("Test", progress: :submitted(Issue { day: 0 }, january_8))
+  verdict =
+    of(outlooks.of(bundle_of([sent], Dates { deadline: january_8 - 1 }), january_8), january_8)
+  expect verdict.stamp == "Late"
+    and verdict.headline == "Submitted on 8 January 2027, after the deadline"
+}
