@@ -39,7 +39,7 @@ pub view ClientForms(client: Client, outlook: Outlook) {
     :requirement(id) | :new_substitute(id) => {
       card = client.bundle.requirement(id) else return
       <RequirementDialog
-        requirement={card}
+        requirement={copy card}
         key={id}
         currency={client.profile.currency}
         adds_substitute={form is :new_substitute(_)}

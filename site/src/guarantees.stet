@@ -7,6 +7,17 @@ import ./outlooks
 import ./papers { Issue, Paper, Terms }
 import ./plans { Timing }
 
+// Any bundle that's none of these three gets a plan or its conflicts, so the rest can't be dodged.
+pub proof fn every_open_bundle_is_answered(bundle: Bundle, today: EnteredDay) {
+  spec is_blocked = any it in bundle.requirements { it.paper.is_unobtainable }
+
+  claim (outlooks.of(bundle, today) is :empty) == bundle.requirements.is_empty()
+  claim (outlooks.of(bundle, today) is :blocked(_)) == is_blocked
+  claim if outlooks.of(bundle, today) is :submitted(_, _, _) {
+    every it in bundle.requirements { it.paper.progress is :submitted(_, _) }
+  }
+}
+
 pub proof fn ready_means_every_requirement_is_met(bundle: Bundle, today: EnteredDay) {
   claim if outlooks.of(bundle, today) is :ready(plan) {
     is_allowed(bundle, today, plan.day) and is_complete(bundle, plan.day)
@@ -57,6 +68,18 @@ pub proof fn no_possible_day_is_missed(bundle: Bundle, today: EnteredDay, day: D
   }
 }
 
+// An application is put off past a day only if a paper applied for then would run out too soon.
+pub proof fn no_delay_is_needless(bundle: Bundle, today: EnteredDay, sooner: Day) {
+  claim if outlooks.of(bundle, today).plan() is some(plan) {
+    every timing in plan.timings {
+      terms = timing.paper.terms
+      if timing.apply is some(apply) and can_apply(terms, today, sooner) and sooner < apply.best {
+        not lasts(terms, sooner + terms.wait.days(), plan.day + bundle.dates.spare_days)
+      }
+    }
+  }
+}
+
 // With no window, at least one pair is named, and no day at all suits both of a pair.
 pub proof fn named_conflicts_are_real(bundle: Bundle, today: EnteredDay, day: Day) {
   claim if outlooks.of(bundle, today) is :no_window(found) {
@@ -90,7 +113,7 @@ spec fn is_allowed(bundle: Bundle, today: Day, day: Day) -> Bool {
     and (if bundle.dates.chosen_day is some(chosen) { day == chosen } else { true })
 }
 
-spec fn lasts(terms: Terms, issued: Int, day: Day) -> Bool {
+spec fn lasts(terms: Terms, issued: Int, day: Int) -> Bool {
   start = Day.of(issued) else return false
   lifespan = terms.lifespan else return start <= day
   start <= day <= lifespan.last_day(start)
@@ -125,10 +148,12 @@ spec fn should_be_valid(paper: Paper, today: Day, day: Day) -> Bool {
   lasts(paper.terms, max(today, due), day)
 }
 
+spec fn can_apply(terms: Terms, today: Day, day: Day) -> Bool {
+  day >= today and (if terms.opens is some(opens) { day >= opens } else { true })
+}
+
 spec fn is_valid_if_applied(terms: Terms, today: Day, applied: Day, day: Day) -> Bool {
-  applied >= today
-    and (if terms.opens is some(opens) { applied >= opens } else { true })
-    and lasts(terms, applied + terms.wait.days(), day)
+  can_apply(terms, today, applied) and lasts(terms, applied + terms.wait.days(), day)
 }
 
 spec fn could_be_valid(paper: Paper, today: Day, day: Day) -> Bool {
