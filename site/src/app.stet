@@ -77,7 +77,8 @@ view Sidebar() {
 }
 
 view ClientButton(client: Client) {
-  live verdict = verdicts.of(outlooks.of(client.bundle, desk.today), desk.today)
+  live outlook = outlooks.of(client.bundle, desk.today)
+  live verdict = verdicts.of(@outlook, desk.today)
 
   <button
     class="plain tone-{@verdict.tone.name}"
@@ -85,6 +86,6 @@ view ClientButton(client: Client) {
     on.click={desk.open(client.id)}
   >
     <strong>{client.profile.name}</strong>
-    <small>{@verdict.stamp}</small>
+    <small>{verdicts.next_step(@outlook, desk.today) else @verdict.stamp}</small>
   </button>
 }

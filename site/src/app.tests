@@ -1,5 +1,5 @@
-import test_tabs { css, open_tab }
-import ./visits { choose_from_menu, column, move_card, open_client, verdict, visit }
+import test_tabs { css, open_blank_tab, open_tab }
+import ./visits { choose_from_menu, column, come_back, move_card, open_client, verdict, visit }
 
 with test_tabs
 
@@ -22,7 +22,7 @@ test "the first screen has a window, and says which application to delay" {
 
 test "a client with no window has the conflicting papers named" {
   tab = visit()
-  expect tab.texts(css("nav small")) == ["Not ready yet", "No window", "Blocked"]
+  expect tab.texts(css("nav small")) == ["Apply today", "No window", "Blocked"]
   open_client(tab, "Olena Kovalenko")
   tab.reload()
   expect tab.texts(css(".problems p")) == [
@@ -90,4 +90,25 @@ test "the board, the plan and the longest form all fit a phone" {
   expect not tab.overflows_horizontally(css("html"))
   tab.click("Add a requirement")
   expect not tab.overflows_horizontally(css("dialog"))
+}
+
+test "the list of clients says what's next, by the coach's own date" {
+  var tab = visit()
+  move_card(tab, "Letter from former employer", :applied)
+  come_back(edit tab, "2027-04-13")
+  expect tab.texts(css("nav small"))[0] == "Apply on 14 Apr 2027"
+  tab.close()
+  tab = open_blank_tab()
+  tab.set_time_zone("Pacific/Auckland")
+  tab.visit("/")
+  expect tab.texts(css("nav small"))[0] == "Apply today"
+  come_back(edit tab, "2027-04-28")
+  expect tab.texts(css("nav small"))[0] == "Chase a late paper"
+}
+
+test "random clicks and typing break nothing" {
+  set_time_limit(120s)
+  tab = visit()
+  open_client(tab, each("Amal Haddad", "Olena Kovalenko", "Dawit Tesfay"))
+  tab.run_random_steps(60)
 }

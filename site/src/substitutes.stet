@@ -46,6 +46,7 @@ view Offer(client: Client, requirement: Requirement, offer: Paper) {
       <span class="effect tone-{@effect.tone.name}">{@effect.text}</span>
     </div>
     <button
+      type="button"
       class="small"
       aria-label="Use this: {offer.terms.name}"
       on.click={switch_to(requirement.id, offer.id)}

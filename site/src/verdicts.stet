@@ -85,7 +85,16 @@ pub data Advice { kind: AdviceKind, day: Day, paper: Text, text: Text }
 
 // What there is to do about each paper, with the most pressing first.
 pub fn advice(plan: Plan, today: Day) -> List<Advice> {
-  plan.timings.filter_map(timing => advise(timing, today)).sorted_by(it => it.day)
+  by_last_chance = plan.timings.sorted_by(timing => timing.apply?.latest else today)
+  by_last_chance.filter_map(timing => advise(timing, today)).sorted_by(it => it.day)
+}
+
+// The most pressing advice in a few words, for the list of clients.
+pub fn next_step(outlook: Outlook, today: Day) -> Text? {
+  all = advice(try outlook.plan(), today)
+  first = try all.first()
+  if first.kind == :chase { return "Chase a late paper" }
+  if first.day == today { "Apply today" } else { "Apply on {days.short(first.day)}" }
 }
 
 fn advise(timing: Timing, today: Day) -> Advice? {

@@ -74,3 +74,8 @@ test "a bundle that missed its deadline isn't stamped as if all were well" {
   expect verdict.stamp == "Late"
     and verdict.headline == "Submitted on 8 January 2027, after the deadline"
 }
+
+test "of two papers to apply for today, the one that can't wait comes first" {
+  plan = plans.make(bundle_of([paper("Letter", wait: 1), review]), january_8)
+  expect advice(plan, january_8).map(it => it.paper) == ["Review", "Letter"]
+}
