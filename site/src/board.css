@@ -1,6 +1,7 @@
 .board { display: grid; grid-template-columns: repeat(4, minmax(0, 1fr)); gap: 0.7rem; }
 
 .tray {
+  position: relative;
   display: flex;
   flex-direction: column;
   gap: 0.5rem;
@@ -12,6 +13,17 @@
 
 h2 { margin: 0.1rem 0.3rem; color: var(--stage); font: 700 0.95rem var(--font-sans); }
 h2 span { margin-inline-start: 0.2rem; color: var(--muted-foreground); font-weight: 400; }
+
+/* The hint lies over its empty list, so that a card can be dropped on it. */
+.hint {
+  position: absolute;
+  inset: 3.2rem 0 auto;
+  margin: 0;
+  color: var(--muted-foreground);
+  font-size: 0.85rem;
+  text-align: center;
+  pointer-events: none;
+}
 
 .cards { flex: 1; min-height: 3rem; }
 .tray :global(.sortable-row) { position: relative; padding: 0; border-radius: 0.5rem; }

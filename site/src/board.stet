@@ -26,9 +26,17 @@ pub view Board(client: Client, outlook: Outlook) {
             <Card requirement={requirement} profile={client.profile} outlook={outlook}/>
           }
         </sortable.Column>
+        if @lists[at].is_empty() { <p class="hint">{hint(stage)}</p> }
       </section>
     }
   </div>
+}
+
+table hint(stage: Stage) -> Str {
+  :needed    => "Nothing to apply for"
+  :applied   => "Nothing on its way"
+  :held      => "Nothing in hand"
+  :submitted => "Nothing sent yet"
 }
 
 // A card only changes column once its dates have been entered.
@@ -80,7 +88,11 @@ table next_step(stage: Stage) -> (Stage, Str)? {
 view CardMenu(requirement: Requirement) {
   paper = requirement.paper
 
-  <menus.Menu class="ghost icon small end" aria-label="More for {paper.terms.name}">
+  <menus.Menu
+    id="card-{requirement.id}"
+    class="ghost icon small end"
+    aria-label="More for {paper.terms.name}"
+  >
     view label() { <Icon name={icons.ellipsis}/> }
     <menus.MenuItem on.click={modal.open(:requirement(requirement.id))}>"Edit…"</menus.MenuItem>
     if paper.progress is not :needed {

@@ -25,6 +25,7 @@ test "only the cards whose dates conflict are marked" {
   open_client(tab, "Olena Kovalenko")
   expect tab.texts(css(".troubled h3")) == ["Credential evaluation", "Police check"]
   expect column(tab, :needed) == ["Medical certificate", "No date until there’s a plan"]
+  expect tab.texts(css(".hint")) == ["Nothing sent yet"]
 }
 
 test "following the plan leads to a bundle that's ready, and then submitted" {
@@ -77,7 +78,7 @@ test "applying too early brings a warning and then a conflict, which a new paper
   tab.click("Mark applied: Police check")
   expect tab.has_text(css("dialog .warning"), "wait until 14 April 2027")
   tab.click("Move to Applied for")
-  expect verdict(tab)[0] == "No window"
+  expect verdict(tab)[0] == "No window" and tab.is_focused("More for Police check")
   tab.click("Plan a new Police check")
   tab.click("Move to Needed")
   expect verdict(tab)[1] == "Aim to submit on 5 July 2027"

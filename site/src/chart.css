@@ -9,10 +9,9 @@ li { display: grid; grid-template-columns: var(--names) minmax(0, 1fr); align-it
 .name {
   position: relative;
   padding-inline-end: 0.6rem;
-  overflow: hidden;
   font-size: 0.85rem;
-  text-overflow: ellipsis;
-  white-space: nowrap;
+  line-height: 1.25;
+  overflow-wrap: anywhere;
 }
 
 .blamed { color: var(--red); }

@@ -26,6 +26,9 @@ pub view MoveDialog(
 
     record(requirement.id, progress, drop)
     modal.close()
+
+    // The button that opened this form has gone, along with the card's old place.
+    Window.focus("card-{requirement.id}")
   }
 
   <FormDialog
