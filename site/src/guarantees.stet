@@ -62,7 +62,6 @@ pub proof fn no_possible_day_is_missed(bundle: Bundle, today: EnteredDay, day: D
   claim if is_possible { outlooks.of(bundle, today) is not :no_window(_) }
   claim if is_possible and outlooks.of(bundle, today).plan() is some(plan) { plan.day <= day }
 
-  limits_leave_out_no_day(bundle, today, day)
   prove if is_possible {
     every limit in conflicts.limits(bundle, today) { limit.days.has(day) }
   }

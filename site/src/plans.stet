@@ -76,14 +76,7 @@ fn days_to_apply(
   soonest = terms.first_day_to_apply(today)
   latest = submit_on - terms.wait.days()
   var best: Day = soonest
-  while best < latest and is_too_early(terms, best, submit_on, spare_days) {
-    invariant soonest <= best <= max(soonest, latest)
-    invariant every day: Day {
-      if soonest <= day < best { is_too_early(terms, day, submit_on, spare_days) }
-    }
-
-    best += 1
-  }
+  while best < latest and is_too_early(terms, best, submit_on, spare_days) { best += 1 }
 
   DaysToApply { soonest, best, latest }
 }
@@ -98,13 +91,7 @@ fn shared_window(timings: [Timing], allowed: Period) -> Period {
   }
 
   var window = allowed
-  for at, timing in timings {
-    invariant every day: Day {
-      window.has(day) == (allowed.has(day) and every it in timings[..at] { it.valid.has(day) })
-    }
-
-    window = window.overlap(timing.valid)
-  }
+  for timing in timings { window = window.overlap(timing.valid) }
 
   window
 }
