@@ -56,6 +56,11 @@ test "following the plan leads to a bundle that's ready, and then submitted" {
   come_back(edit tab, "2028-06-01")
   expect verdict(tab)[..2] == ["Submitted", "Submitted on 5 July 2027"]
   expect column(tab, :submitted).has("Submitted 22 Feb 2027")
+  expect column(tab, :submitted).has("Valid until 4 Aug 2027")
+  tab.click("Plan to print")
+  expect tab.is_visible(
+    "Police check. It was good until 4 August 2027. You sent it on 5 July 2027."
+  )
 }
 
 test "a ready bundle stops being ready when a paper runs out overnight" {

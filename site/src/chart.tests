@@ -44,3 +44,18 @@ test "the gap is drawn between the papers that conflict" {
   expect line_up(right(tab, ".band.gap"), left(tab, ".blamed .bar-expected"))
   expect tab.count(css(".band.window")) == 0
 }
+
+test "with no plan, a needed paper is drawn as only possible" {
+  tab = visit()
+  open_client(tab, "Olena Kovalenko")
+  expect bar(tab, 3, "wait") == "Waiting from 1 Mar 2027 to 7 Mar 2027"
+  expect bar(tab, 3, "possible") == "Could be valid from 8 Mar 2027"
+}
+
+test "the deadline is drawn on its day" {
+  tab = visit()
+  tab.click(css("button.dates"))
+  tab.type("Deadline", "2027-08-01")
+  tab.click("Save")
+  expect line_up(left(tab, "[data-mark=Deadline]"), tab.bounding_box(css(".month", text: "Aug")).x)
+}

@@ -29,7 +29,9 @@ test "papers that are all valid today aren't ready for a date after one runs out
   open_client(tab, "Olena Kovalenko")
   move_card(tab, "Credential evaluation", :held)
   move_card(tab, "Medical certificate", :held)
+  expect tab.is_visible("Mark them all as submitted today")
   set(tab, "Submission date", "2027-04-19")
+  expect not tab.is_visible("Mark them all as submitted today")
   expect verdict(tab)[..2] == ["Ready", "Ready to submit on 19 April 2027"]
   set(tab, "Submission date", "2027-04-20")
   expect verdict(tab)[0] == "No window"

@@ -38,3 +38,10 @@ test "a substitute meets the requirement once it's chosen" {
   requirement.switch_to(2)
   expect requirement.is_met_on(10)
 }
+
+test "a form that was opened before a switch doesn't switch back" {
+  var requirement = degree()
+  requirement.switch_to(3)
+  requirement.revise(degree())
+  expect requirement.paper.terms.name == "Sworn statement"
+}

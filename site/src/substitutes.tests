@@ -1,5 +1,5 @@
 import test_tabs { css }
-import ./visits { choose_from_menu, open_client, verdict, visit }
+import ./visits { choose_from_menu, move_card, open_client, verdict, visit }
 
 with test_tabs
 
@@ -39,4 +39,14 @@ test "an unobtainable paper isn't offered in place of its own substitute" {
   ]
   tab.click("Replace Knowledge exam")
   expect tab.texts(offered) == ["Sworn statement of studies"]
+}
+
+test "a paper stops blocking the plan if it's unmarked, or turns up after all" {
+  tab = visit()
+  open_client(tab, "Dawit Tesfay")
+  choose_from_menu(tab, "Transcript from the university", "Mark obtainable")
+  expect verdict(tab)[1] == "Aim to submit on 10 May 2027"
+  tab.click("Undo")
+  move_card(tab, "Transcript from the university", :held)
+  expect verdict(tab)[1] == "Aim to submit on 7 April 2027"
 }
