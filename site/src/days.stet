@@ -17,6 +17,8 @@ pub data Wait { count: WaitCount, unit: WaitUnit }
 pub Wait is Json
 
 pub fn Wait.days(self) -> Int {
+  claim if @unit == :days { result == @count } else { result == 7 * @count }
+
   if @unit == :weeks { @count * 7 } else { @count }
 }
 
@@ -31,6 +33,7 @@ pub Lifespan is Json
 // offices allow a day more, but a plan shouldn't count on it.
 pub fn Lifespan.last_day(self, issued: Day) -> Day {
   claim result >= issued
+  claim result == min(@first_day_after(issued) - 1, end_of_calendar)
 
   next = match @unit {
     :days => Day.of(issued + @count)
@@ -42,10 +45,49 @@ pub fn Lifespan.last_day(self, issued: Day) -> Day {
   if next is some(day) { max(issued, day - 1) } else { end_of_calendar }
 }
 
+// What a lifespan means, by the calendar.
+spec fn Lifespan.first_day_after(self, issued: Day) -> Int {
+  match @unit {
+    :days => issued + @count
+    :months => same_day_of_month(issued, @count)
+    :years => same_day_of_month(issued, 12 * @count)
+  }
+}
+
+// A month that's too short to have that day gives its last.
+spec fn same_day_of_month(day: Day, months_later: Size) -> Int {
+  start = time.date_of_epoch_day(day)
+  months = start.year * 12 + start.month - 1 + months_later
+  (year, month) = (months / 12, months % 12 + 1)
+  if year > 9999 { return end_of_calendar + 1 }
+  time.epoch_day(time.Date { year, month, day: min(start.day, time.days_in_month(year, month)) })
+}
+
+// This is why it's safe to apply later than planned, though months differ in length.
+pub proof fn issued_later_never_ends_sooner(lifespan: Lifespan, earlier: Day, later: Day) {
+  require earlier <= later
+  claim lifespan.last_day(earlier) <= lifespan.last_day(later)
+
+  months = if lifespan.unit == :years { lifespan.count * 12 } else { lifespan.count }
+  time.date_round_trip_from_day(earlier)
+  time.date_round_trip_from_day(later)
+  time.epoch_day_is_monotonic(date_of(later), date_of(earlier))
+  one = date_of(earlier).plus_months(months) else return
+  other = date_of(later).plus_months(months) else return
+  time.epoch_day_is_monotonic(other, one)
+}
+
 pub const start_of_calendar = -719_528
 const end_of_calendar = 2_932_896
 
 fn months_after(day: Day, months: Int) -> Day? {
+  claim if months > 0 and result is some(later) { later > day }
+
+  proof time.date_round_trip_from_day(day)
+  proof time.epoch_day_is_monotonic(
+    date_of(day),
+    date_of(day).plus_months(months) else date_of(day),
+  )
   date_of(day).plus_months(months).map(date => date.day_number())
 }
 
