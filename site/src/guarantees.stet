@@ -53,6 +53,104 @@ pub proof fn following_the_plan_works(bundle: Bundle, today: EnteredDay, day: Da
   }
 }
 
+// Someone who applies later than planned, but by the "no later than" day, can still submit on the
+// submission date, or on any later day of the window.
+pub proof fn applying_by_the_last_day_works(
+  bundle: Bundle,
+  today: EnteredDay,
+  applied: Day,
+  sent: Day,
+) {
+  claim if outlooks.of(bundle, today).plan() is some(plan) {
+    every timing in plan.timings {
+      if timing.apply is some(apply)
+          and apply.best <= applied <= apply.latest
+          and (sent == plan.day or (sent > plan.day and plan.window.has(sent))) {
+        is_valid_if_applied(timing.paper.terms, today, applied, sent)
+      }
+    }
+  }
+
+  plan = outlooks.of(bundle, today).plan() else return
+  prove every timing in plan.timings {
+    if timing.apply is some(apply)
+        and apply.best <= applied <= apply.latest
+        and sent >= plan.day
+        and plan.window.has(sent) {
+      is_valid_if_applied(timing.paper.terms, today, applied, sent)
+    }
+  } by {
+    applying_later_lasts_as_long(timing.paper.terms, timing.apply?.best else applied, applied, sent)
+  }
+}
+
+// Each needed paper has a "no later than" day, which is the very last that brings it in time.
+pub proof fn the_last_day_to_apply_is_exact(bundle: Bundle, today: EnteredDay) {
+  claim if outlooks.of(bundle, today).plan() is some(plan) {
+    every timing in plan.timings {
+      (timing.apply is not none) == (timing.paper.progress is :needed)
+    }
+  }
+
+  claim if outlooks.of(bundle, today).plan() is some(plan) {
+    every timing in plan.timings {
+      if timing.apply is some(apply) {
+        apply.best <= apply.latest and apply.latest + timing.paper.terms.wait.days() == plan.day
+      }
+    }
+  }
+}
+
+// If applying on any day at all, called `possible` here, would cover the submission date and the
+// days to spare, then so does applying on each day that the plan allows.
+pub proof fn the_days_to_spare_are_left(
+  bundle: Bundle,
+  today: EnteredDay,
+  possible: Day,
+  applied: Day,
+) {
+  claim if outlooks.of(bundle, today).plan() is some(plan) {
+    every timing in plan.timings {
+      if timing.apply is some(apply)
+          and apply.best <= applied <= apply.latest
+          and covers(timing.paper.terms, possible, plan.day, bundle.dates.spare_days) {
+        covers(timing.paper.terms, applied, plan.day, bundle.dates.spare_days)
+      }
+    }
+  }
+
+  plan = outlooks.of(bundle, today).plan() else return
+  spare_days = bundle.dates.spare_days
+  prove every timing in plan.timings {
+    if timing.apply is some(apply)
+        and apply.best <= applied <= apply.latest
+        and covers(timing.paper.terms, possible, plan.day, spare_days) {
+      covers(timing.paper.terms, applied, plan.day, spare_days)
+    }
+  } by {
+    applying_later_lasts_as_long(timing.paper.terms, possible, applied, plan.day + spare_days)
+    applying_later_lasts_as_long(
+      timing.paper.terms,
+      timing.apply?.best else applied,
+      applied,
+      plan.day + spare_days,
+    )
+  }
+}
+
+// A paper that's too short-lived for the days to spare comes on the day itself, to leave the most.
+pub proof fn a_short_lived_paper_comes_on_the_day(bundle: Bundle, today: EnteredDay) {
+  claim if outlooks.of(bundle, today).plan() is some(plan) {
+    every timing in plan.timings {
+      terms = timing.paper.terms
+      if timing.apply is some(apply)
+          and not covers(terms, apply.best, plan.day, bundle.dates.spare_days) {
+        apply.best + terms.wait.days() == plan.day
+      }
+    }
+  }
+}
+
 // Nobody is told that there's no window when there is one, or kept waiting longer than they need
 // be.
 pub proof fn no_possible_day_is_missed(bundle: Bundle, today: EnteredDay, day: Day) {
@@ -97,6 +195,18 @@ pub proof fn named_conflicts_are_real(bundle: Bundle, today: EnteredDay, day: Da
   limits_leave_out_no_day(bundle, today, day)
 }
 
+proof fn applying_later_lasts_as_long(terms: Terms, earlier: Day, later: Day, day: Int) {
+  spec wait = terms.wait.days()
+  claim if earlier <= later and later + wait <= day and lasts(terms, earlier + wait, day) {
+    lasts(terms, later + wait, day) or Day.of(later + wait) is none
+  }
+
+  lifespan = terms.lifespan else return
+  one = Day.of(earlier + wait) else return
+  other = Day.of(later + wait) else return
+  if one <= other { days.issued_later_never_ends_sooner(lifespan, one, other) }
+}
+
 proof fn limits_leave_out_no_day(bundle: Bundle, today: EnteredDay, day: Day) {
   claim every limit in conflicts.limits(bundle, today) {
     if suits(limit.source, bundle, today, day) { limit.days.has(day) }
@@ -116,6 +226,11 @@ spec fn lasts(terms: Terms, issued: Int, day: Int) -> Bool {
   start = Day.of(issued) else return false
   lifespan = terms.lifespan else return start <= day
   start <= day <= lifespan.last_day(start)
+}
+
+spec fn covers(terms: Terms, applied: Day, day: Day, spare_days: Int) -> Bool {
+  issued = applied + terms.wait.days()
+  lasts(terms, issued, day) and lasts(terms, issued, day + spare_days)
 }
 
 spec fn is_in_hand_and_valid(paper: Paper, day: Day) -> Bool {

@@ -1,5 +1,6 @@
 import ./bundles { Dates }
-import ./helpers { bundle_of, held, paper }
+import ./days { Lifespan }
+import ./helpers { bundle_of, day, held, paper }
 
 const review = paper("Review", wait: 120)
 const check = paper("Check", wait: 20, lasts: 60)
@@ -31,4 +32,15 @@ test "a chosen date is planned for, however far off it is" {
 
 test "a window never opens in the past" {
   expect make(bundle_of([paper("Diploma", progress: held(0))]), 50).window.first == 50
+}
+
+// A month from 28, 29, 30 or 31 January ends on 27 February, which is a day short here.
+test "the days to spare are left across the end of a short month" {
+  var monthly = paper("Check", wait: 10)
+  monthly.terms.lifespan = Lifespan { count: 1, unit: :months }
+  dates = Dates { chosen_day: day("2027-02-20"), spare_days: 8 }
+  plan = make(bundle_of([monthly], dates), day("2027-01-08"))
+  expect plan.timings[0].apply?.best == day("2027-01-22")
+  expect plan.timings[0].apply?.latest == day("2027-02-10")
+  expect plan.window.last == day("2027-02-28")
 }
