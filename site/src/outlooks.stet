@@ -15,6 +15,10 @@ pub type Outlook =
   | submitted(day: Day, not_valid: List<Paper>, is_past_deadline: Bool)
 
 pub fn of(bundle: Bundle, today: EnteredDay) -> Outlook {
+  // The guarantees only speak of calls that return.
+  claim never panics
+  claim terminates
+
   if bundle.requirements.is_empty() { return :empty }
 
   blocked = bundle.requirements.filter(requirement => requirement.paper.is_unobtainable)

@@ -32,7 +32,6 @@ test "a paper that was sent ahead still has to be valid when the last one goes" 
   expect of(bundle_of([ahead], Dates { deadline: 4 }), 99) == :submitted(5, [], true)
 }
 
-// The proofs only speak of calls that return.
 test "any bundle has an outlook" (bundle: Bundle, today: EnteredDay) {
   expect (of(bundle, today) is :empty) == bundle.requirements.is_empty()
 }
