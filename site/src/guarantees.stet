@@ -1,7 +1,7 @@
 // What a coach can rely on, whatever has been entered. The spec functions here say what the words
 // mean without calling the planner, and none of this file is built into the page.
 import ./bundles { Bundle }
-import ./conflicts { Source }
+import ./conflicts { Conflict, Source }
 import ./days { Day, EnteredDay }
 import ./outlooks
 import ./papers { Issue, Paper, Terms }
@@ -28,6 +28,35 @@ pub proof fn ready_means_every_requirement_is_met(bundle: Bundle, today: Entered
 
   claim if outlooks.of(bundle, today) is :submitted(day, not_valid, _) {
     not_valid.is_empty() == is_complete(bundle, day)
+  }
+}
+
+// A verdict that blames papers lists all of those at fault, and no others.
+pub proof fn every_paper_at_fault_is_listed(bundle: Bundle, today: EnteredDay, paper: Paper) {
+  spec is_on_board = any it in bundle.requirements { it.paper == paper }
+
+  claim if outlooks.of(bundle, today) is :blocked(stuck) {
+    (any it in stuck { it.paper == paper }) == (is_on_board and paper.is_unobtainable)
+  }
+
+  claim if outlooks.of(bundle, today) is :submitted(day, not_valid, _) {
+    not_valid.has(paper) == (is_on_board and not is_in_hand_and_valid(paper, day))
+  }
+}
+
+pub proof fn a_sent_bundle_is_judged_on_its_last_day(bundle: Bundle, today: EnteredDay) {
+  spec is_all_sent = not bundle.requirements.is_empty() and every it in bundle.requirements {
+    it.paper.progress is :submitted(_, _) and not it.paper.is_unobtainable
+  }
+
+  claim (outlooks.of(bundle, today) is :submitted(_, _, _)) == is_all_sent
+  claim if outlooks.of(bundle, today) is :submitted(day, _, _) {
+    (every it in bundle.requirements { it.paper.progress is :submitted(_, sent) and sent <= day })
+      and any it in bundle.requirements { it.paper.progress is :submitted(_, sent) and sent == day }
+  }
+
+  claim if outlooks.of(bundle, today) is :submitted(day, _, is_past_deadline) {
+    is_past_deadline == (bundle.dates.deadline is some(deadline) and day > deadline)
   }
 }
 
@@ -192,7 +221,72 @@ pub proof fn named_conflicts_are_real(bundle: Bundle, today: EnteredDay, day: Da
     }
   }
 
+  claim if outlooks.of(bundle, today) is :no_window(found) {
+    every conflict in found {
+      belongs_to(conflict.ending.source, bundle)
+        and every other in conflict.too_late { belongs_to(other.source, bundle) }
+    }
+  }
+
   limits_leave_out_no_day(bundle, today, day)
+}
+
+// Any two of a bundle's papers or dates that no day suits are named together.
+pub proof fn no_conflict_is_left_out(
+  bundle: Bundle,
+  today: EnteredDay,
+  one: Source,
+  other: Source,
+) {
+  require belongs_to(one, bundle) and belongs_to(other, bundle)
+  require every day: Day {
+    not (suits(one, bundle, today, day) and suits(other, bundle, today, day))
+  }
+
+  claim if outlooks.of(bundle, today) is :no_window(found) {
+    are_paired(found, one, other) or are_paired(found, other, one)
+  }
+
+  :no_window(found) = outlooks.of(bundle, today) else return
+  limits = conflicts.limits(bundle, today)
+  each_source_has_a_limit(bundle, today, one)
+  each_source_has_a_limit(bundle, today, other)
+  first = limits.first_where(it => it.source == one) else return
+  second = limits.first_where(it => it.source == other) else return
+
+  // If neither ended before the other began, the later start would suit both.
+  later_start = max(first.days.first, second.days.first)
+  limits_add_no_day(bundle, today, later_start)
+  prove not (first.days.has(later_start) and second.days.has(later_start))
+  prove if first.days.ends_before(second.days.first) { are_paired(found, one, other) }
+  prove if second.days.ends_before(first.days.first) { are_paired(found, other, one) }
+}
+
+proof fn each_source_has_a_limit(bundle: Bundle, today: EnteredDay, source: Source) {
+  claim belongs_to(source, bundle)
+    == any limit in conflicts.limits(bundle, today) { limit.source == source }
+}
+
+proof fn limits_add_no_day(bundle: Bundle, today: EnteredDay, day: Day) {
+  claim every limit in conflicts.limits(bundle, today) {
+    if limit.days.has(day) { suits(limit.source, bundle, today, day) }
+  }
+
+  prove every it in bundle.requirements {
+    if it.paper.reach(today).has(day) { could_be_valid(it.paper, today, day) }
+  } by {
+    reach_adds_no_day(it.paper, today, day)
+  }
+}
+
+proof fn reach_adds_no_day(paper: Paper, today: EnteredDay, day: Day) {
+  require paper.reach(today).has(day)
+  claim could_be_valid(paper, today, day)
+
+  // A needed paper can be timed to come on that very day.
+  prove if paper.progress is :needed {
+    is_valid_if_applied(paper.terms, today, day - paper.terms.wait.days(), day)
+  }
 }
 
 proof fn applying_later_lasts_as_long(terms: Terms, earlier: Day, later: Day, day: Int) {
@@ -286,5 +380,20 @@ spec fn suits(source: Source, bundle: Bundle, today: Day, day: Day) -> Bool {
     :today => day >= today
     :chosen_day => if bundle.dates.chosen_day is some(chosen) { day == chosen } else { true }
     :deadline => if bundle.dates.deadline is some(deadline) { day <= deadline } else { true }
+  }
+}
+
+spec fn belongs_to(source: Source, bundle: Bundle) -> Bool {
+  match source {
+    :paper(paper) => any it in bundle.requirements { it.paper == paper }
+    :today => true
+    :chosen_day => bundle.dates.chosen_day is not none
+    :deadline => bundle.dates.deadline is not none
+  }
+}
+
+spec fn are_paired(found: [Conflict], ending: Source, too_late: Source) -> Bool {
+  any conflict in found {
+    conflict.ending.source == ending and any it in conflict.too_late { it.source == too_late }
   }
 }
