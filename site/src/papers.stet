@@ -62,10 +62,20 @@ pub fn Paper.submitted_on(self) -> EnteredDay? {
   if @progress is :submitted(_, day) { day } else { none }
 }
 
-// A paper that has been applied for, or has come, wasn't unobtainable after all.
+// A paper that has been applied for, or has come, wasn't unobtainable after all. Correcting its
+// dates, or going back to needing it, shows no such thing.
 pub fn Paper.record(edit self, progress: Progress) {
+  claim if progress is :needed or @stage() == old @stage() {
+    @is_unobtainable == old @is_unobtainable
+  } else {
+    not @is_unobtainable
+  }
+
+  claim self == Paper { ..old self, progress, is_unobtainable: @is_unobtainable }
+
+  earlier = @stage()
   @progress = progress
-  if progress is not :needed { @is_unobtainable = false }
+  if progress is not :needed and @stage() != earlier { @is_unobtainable = false }
 }
 
 pub fn Terms.validity_from(self, issued: Day) -> Period {

@@ -1,5 +1,5 @@
 import test_tabs { css }
-import ./visits { choose_from_menu, move_card, open_client, verdict, visit }
+import ./visits { choose_from_menu, column, move_card, open_client, verdict, visit }
 
 with test_tabs
 
@@ -49,4 +49,25 @@ test "a paper stops blocking the plan if it's unmarked, or turns up after all" {
   tab.click("Undo")
   move_card(tab, "Transcript from the university", :held)
   expect verdict(tab)[1] == "Aim to submit on 7 April 2027"
+}
+
+test "moving a lost paper back to Needed doesn't make it obtainable" {
+  tab = visit()
+  choose_from_menu(tab, "English test", "Mark unobtainable")
+  tab.click("Close")
+  move_card(tab, "English test", :needed)
+  expect column(tab, :needed)[4..] == ["English test", "Unobtainable"]
+  expect verdict(tab)[0] == "Blocked"
+}
+
+test "correcting a lost paper's dates doesn't make its bundle ready" {
+  tab = visit()
+  open_client(tab, "Olena Kovalenko")
+  move_card(tab, "Credential evaluation", :held)
+  move_card(tab, "Medical certificate", :held)
+  choose_from_menu(tab, "English test", "Mark unobtainable")
+  tab.click("Close")
+  choose_from_menu(tab, "English test", "Correct its dates")
+  tab.click("Save")
+  expect verdict(tab)[0] == "Blocked"
 }
