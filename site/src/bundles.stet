@@ -25,6 +25,21 @@ pub fn Bundle.requirement(self, id: Int) -> edit Requirement? {
 }
 
 pub fn Bundle.enter(edit self, entered: Requirement) {
+  // Saving a form moves no card, and touches no other requirement.
+  claim every at, earlier in old @requirements {
+    @requirements.get(at) is some(now) and if earlier.id == entered.id {
+      now.paper == Paper { ..earlier.paper, terms: now.paper.terms }
+    } else {
+      now == earlier
+    }
+  }
+
+  claim if any it in old @requirements { it.id == entered.id } {
+    @requirements.size == old @requirements.size
+  } else {
+    @requirements == old @requirements + [entered]
+  }
+
   if edit @requirement(entered.id) is some(known) {
     known.revise(entered)
   } else {

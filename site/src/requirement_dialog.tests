@@ -1,5 +1,5 @@
 import test_tabs { css, open_tab }
-import ./visits { choose_from_menu, column, mistakes, move_card, verdict, visit }
+import ./visits { choose_from_menu, column, mistakes, move_card, open_client, verdict, visit }
 
 with test_tabs
 
@@ -69,4 +69,14 @@ test "an edit doesn't undo a move that another tab made meanwhile" {
   move_card(open_tab("/"), "Credential evaluation", :held)
   tab.click("Save")
   expect column(tab, :held)[0] == "Degree report"
+}
+
+test "saving the form doesn't put an unobtainable paper back on offer" {
+  tab = visit()
+  open_client(tab, "Dawit Tesfay")
+  tab.click("Use this: Knowledge exam")
+  choose_from_menu(tab, "Knowledge exam", "Edit…")
+  tab.click("Save")
+  tab.click("Replace Knowledge exam")
+  expect tab.texts(css("dialog .offers strong")) == ["Sworn statement of studies"]
 }

@@ -52,6 +52,13 @@ pub fn Requirement.mark(edit self, paper_id: Int, is_unobtainable: Bool) {
     if paper.id == paper_id { paper.is_unobtainable == is_unobtainable }
   }
 
+  // It changes no dates, and no other paper's mark.
+  claim if @paper.id != paper_id { @paper == old @paper }
+  claim every at, other in @substitutes {
+    earlier = (old @substitutes)[at]
+    other == if earlier.id == paper_id { Paper { ..earlier, is_unobtainable } } else { earlier }
+  }
+
   if @paper.id == paper_id { @paper.is_unobtainable = is_unobtainable }
   for edit other in @substitutes {
     if other.id == paper_id { other.is_unobtainable = is_unobtainable }
@@ -61,6 +68,30 @@ pub fn Requirement.mark(edit self, paper_id: Int, is_unobtainable: Bool) {
 // Takes the terms from a form. The form knows nothing of how far each paper has got, or of which is
 // in use, and those may have changed while it was open.
 pub fn Requirement.revise(edit self, entered: Requirement) {
+  spec before = [old @paper] + old @substitutes
+  spec typed = [entered.paper] + entered.substitutes
+
+  claim @id == old @id and @title == entered.title
+
+  // The same paper stays in use, and no paper's dates or mark change.
+  claim @paper == Paper { ..old @paper, terms: @paper.terms }
+  claim every other in @substitutes {
+    if any it in before { it.id == other.id } {
+      any it in before { other == Paper { ..it, terms: other.terms } }
+    } else {
+      typed.has(other)
+    }
+  }
+
+  // All that's on the form is saved, and there's no substitute that isn't on it.
+  claim every it in typed {
+    any paper in [@paper] + @substitutes { paper.id == it.id and paper.terms == it.terms }
+  }
+
+  claim every other in @substitutes {
+    any it in typed { other.id == it.id and other.terms == it.terms }
+  }
+
   known = @all_papers()
   in_use = @paper.id
   var revised = entered.all_papers().map(paper => {
@@ -69,6 +100,6 @@ pub fn Requirement.revise(edit self, entered: Requirement) {
   })
 
   @title = entered.title
-  @paper = revised.remove(revised.find_where(paper => paper.id == in_use) else 0)
+  if revised.find_where(paper => paper.id == in_use) is some(at) { @paper = revised.remove(at) }
   @substitutes = revised
 }

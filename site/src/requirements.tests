@@ -45,3 +45,24 @@ test "a form that was opened before a switch doesn't switch back" {
   requirement.revise(degree())
   expect requirement.paper.terms.name == "Sworn statement"
 }
+
+test "a form changes a substitute's terms, and leaves its dates and its mark" {
+  var requirement = degree()
+  requirement.mark(2, true)
+  var entered = degree()
+  entered.substitutes[0] = Paper { ..paper("Sealed transcript"), id: 2 }
+  requirement.revise(entered)
+  expect requirement.substitutes[0]
+    == Paper { ..paper("Sealed transcript", progress: held(5)), id: 2, is_unobtainable: true }
+}
+
+test "a form that lacks the paper in use doesn't choose another in its place" {
+  var requirement = degree()
+  requirement.switch_to(2)
+  stale = Requirement { ..requirement, substitutes: [] }
+  requirement.switch_to(3)
+  requirement.revise(stale)
+  expect not requirement.is_met_on(10)
+  expect requirement.paper.terms.name == "Sworn statement"
+  expect requirement.offered_names() == ["Transcript"]
+}
