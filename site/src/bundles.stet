@@ -27,11 +27,12 @@ pub fn Bundle.requirement(self, id: Int) -> edit Requirement? {
 pub fn Bundle.enter(edit self, entered: Requirement) {
   // Saving a form moves no card, and touches no other requirement.
   claim every at, earlier in old @requirements {
-    @requirements.get(at) is some(now) and if earlier.id == entered.id {
-      now.paper == Paper { ..earlier.paper, terms: now.paper.terms }
-    } else {
-      now == earlier
-    }
+    @requirements.get(at) is some(now)
+      and if earlier.id == entered.id {
+        now.paper == Paper { ..earlier.paper, terms: now.paper.terms }
+      } else {
+        now == earlier
+      }
   }
 
   claim if any it in old @requirements { it.id == entered.id } {
@@ -68,6 +69,18 @@ pub fn Bundle.submitted_on(self) -> EnteredDay? {
 }
 
 pub fn Bundle.submit_held(edit self, day: EnteredDay) {
+  // It sends just the held papers that are valid on that day, and changes nothing else.
+  claim @dates == old @dates and @requirements.size == old @requirements.size
+  claim every at, earlier in old @requirements {
+    paper = earlier.paper
+    @requirements[at]
+      == if paper.progress is :held(issue) and paper.is_valid_on(day) {
+        Requirement { ..earlier, paper: Paper { ..paper, progress: :submitted(issue, day) } }
+      } else {
+        earlier
+      }
+  }
+
   for edit requirement in @requirements {
     if requirement.paper.progress is :held(issue) and requirement.is_met_on(day) {
       requirement.paper.progress = :submitted(issue, day)

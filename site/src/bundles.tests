@@ -20,3 +20,16 @@ test "only papers that are still needed are left to pay for" {
   bundle.requirements[1].paper.terms.cost = 18.50
   expect bundle.total_cost() == 268.50 and bundle.left_to_pay() == 18.50
 }
+
+test "only the held papers that are valid on the day are submitted" {
+  var bundle = bundle_of([
+    paper("On its last day", lasts: 11, progress: held(0)),
+    paper("Ran out yesterday", lasts: 10, progress: held(0)),
+    paper("Issued tomorrow", progress: held(11)),
+    Paper { ..paper("Lost", progress: held(0)), is_unobtainable: true },
+    paper("Sent ahead", progress: :submitted(Issue { day: 0 }, 5)),
+    paper("Needed"),
+  ])
+  bundle.submit_held(10)
+  expect bundle.papers().map(it => it.submitted_on()) == [10, none, none, none, 5, none]
+}
