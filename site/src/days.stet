@@ -106,7 +106,12 @@ pub fn Period.overlap(self, other: Period) -> Period {
   Period { first, last: min(last, other.last else last) }
 }
 
-pub fn date_of(day: Day) -> time.Date { time.Date.from_day_number(day) }
+pub fn date_of(day: Day) -> time.Date {
+  claim result.day_number() == day
+
+  proof time.date_round_trip_from_day(day)
+  time.Date.from_day_number(day)
+}
 
 // A month is always written as a word, since 03/04 means different days in different countries.
 pub fn short(day: Day) -> Text { written("%-d %b %Y", day) }

@@ -14,6 +14,8 @@ pub data MoveForm {
 
 // The form starts with the dates that the paper has, and with today for the rest.
 pub fn MoveForm.new(paper: Paper, today: EnteredDay) -> MoveForm {
+  claim result.shows(paper.progress)
+
   var form = MoveForm {
     applied: shown_date(today),
     issued: shown_date(today),
@@ -37,12 +39,15 @@ pub fn MoveForm.progress(self, stage: Stage, terms: Terms, today: EnteredDay) ->
   claim if succeeds { Paper { id: 0, terms, progress: result }.stage() == stage }
 
   // No move is dated in the future, and no paper is submitted on a day when it isn't valid.
-  claim if succeeds {
-    match result {
-      :needed => true
-      :applied(application) => application.day <= today
-      :held(issue) => issue.day <= today
-      :submitted(issue, day) => day <= today and terms.validity(issue).has(day)
+  claim if succeeds { makes_sense(result, terms, today) }
+
+  // It records the dates that were typed, and refuses no move whose dates make sense.
+  claim if succeeds { @shows(result) }
+  claim every typed: Progress {
+    if Paper { id: 0, terms, progress: typed }.stage() == stage
+        and @shows(typed)
+        and makes_sense(typed, terms, today) {
+      succeeds
     }
   }
 
@@ -95,4 +100,31 @@ fn past_day(typed: time.Date?, event: Str, today: EnteredDay) -> EnteredDay {
   }
 
   day
+}
+
+spec fn MoveForm.shows(self, progress: Progress) -> Bool {
+  match progress {
+    :needed => true
+    :applied(it) => is_day(@applied, it.day) and is_day(@promised, it.promised)
+    :held(issue) => @shows_issue(issue)
+    :submitted(issue, day) => @shows_issue(issue) and is_day(@submitted, day)
+  }
+}
+
+spec fn MoveForm.shows_issue(self, issue: Issue) -> Bool {
+  is_day(@issued, issue.day) and is_day(@printed_end, issue.printed_end)
+}
+
+spec fn is_day(typed: time.Date?, day: EnteredDay?) -> Bool {
+  date = typed else return day is none
+  day is some(number) and date.day_number() == number
+}
+
+spec fn makes_sense(progress: Progress, terms: Terms, today: EnteredDay) -> Bool {
+  match progress {
+    :needed => true
+    :applied(it) => it.day <= today and it.day <= (it.promised else it.day)
+    :held(issue) => issue.day <= today
+    :submitted(issue, day) => day <= today and terms.validity(issue).has(day)
+  }
 }
