@@ -20,3 +20,8 @@ pub fn optional_day(typed: time.Date?) -> EnteredDay? {
 }
 
 pub fn shown_date(day: EnteredDay?) -> time.Date? { days.date_of(try day) }
+
+pub spec fn is_day(typed: time.Date?, day: EnteredDay?) -> Bool {
+  date = typed else return day is none
+  day is some(number) and date.day_number() == number
+}

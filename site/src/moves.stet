@@ -1,7 +1,7 @@
 // Moving a card records something that has happened, so each move asks for its dates.
 import time
 import ./days { EnteredDay }
-import ./entries { Mistake, optional_day, shown_date }
+import ./entries { Mistake, is_day, optional_day, shown_date }
 import ./papers { Application, Issue, Paper, Progress, Stage, Terms }
 
 pub data MoveForm {
@@ -113,11 +113,6 @@ spec fn MoveForm.shows(self, progress: Progress) -> Bool {
 
 spec fn MoveForm.shows_issue(self, issue: Issue) -> Bool {
   is_day(@issued, issue.day) and is_day(@printed_end, issue.printed_end)
-}
-
-spec fn is_day(typed: time.Date?, day: EnteredDay?) -> Bool {
-  date = typed else return day is none
-  day is some(number) and date.day_number() == number
 }
 
 spec fn makes_sense(progress: Progress, terms: Terms, today: EnteredDay) -> Bool {

@@ -2,7 +2,7 @@
 import time
 import unicode
 import ./days { Lifespan, LifespanCount, LifespanUnit, Wait, WaitCount, WaitUnit }
-import ./entries { Mistake, optional_day, required_text, shown_date }
+import ./entries { Mistake, is_day, optional_day, required_text, shown_date }
 import ./papers { Cost, Paper, Terms }
 import ./requirements { Requirement }
 
@@ -28,6 +28,9 @@ pub data RequirementForm {
 }
 
 pub fn RequirementForm.new(requirement: Requirement) -> RequirementForm {
+  claim result.id == requirement.id and result.paper.shows(requirement.paper)
+  claim result.shows_substitutes(requirement.substitutes)
+
   RequirementForm {
     id: requirement.id,
     title: requirement.title,
@@ -52,6 +55,10 @@ fn form_for(paper: Paper) -> PaperForm {
 }
 
 pub fn RequirementForm.requirement(self) -> Requirement {
+  // The plan is made from the figures that were typed, for just the papers on the form.
+  claim if succeeds { result.id == @id and @paper.shows(result.paper) }
+  claim if succeeds { @shows_substitutes(result.substitutes) }
+
   title = required_text(@title, "Say what is required.")
   name = unicode.trim(@paper.name)
   Requirement {
@@ -83,4 +90,19 @@ fn PaperForm.entered_lifespan(self, name: Str) -> Lifespan? {
   count = @lifespan
     else fail Mistake { text: "Enter the lifespan of {name}, or choose “no expiry”." }
   Lifespan { count, unit }
+}
+
+spec fn RequirementForm.shows_substitutes(self, saved: [Paper]) -> Bool {
+  saved.size == @substitutes.size and every at, paper in saved { @substitutes[at].shows(paper) }
+}
+
+spec fn PaperForm.shows(self, paper: Paper) -> Bool {
+  terms = paper.terms
+  paper.id == @id
+    and @wait == terms.wait.count
+    and @wait_unit == terms.wait.unit
+    and (@cost else 0) == terms.cost
+    and @lifespan_unit == terms.lifespan?.unit
+    and (terms.lifespan is none or @lifespan == terms.lifespan?.count)
+    and is_day(@opens, terms.opens)
 }
