@@ -13,6 +13,34 @@ pub data Step { kind: StepKind, day: Day, title: Text, lines: List<Text> }
 pub data Handout { opening: List<Text>, steps: List<Step>, in_hand: List<Text> }
 
 pub fn of(client: Client, outlook: Outlook, today: Day) -> Handout {
+  // The client hears of every problem, and not just the first.
+  claim if outlook is :blocked(stuck) {
+    every it in stuck { result.opening.has(cannot_get(it.paper)) }
+  }
+
+  claim if outlook is :no_window(found) {
+    every conflict in found { result.opening.has(verdicts.explain(conflict)) }
+  }
+
+  claim if outlook is :submitted(_, not_valid, _) {
+    every paper in not_valid { result.opening.has(was_not_good(paper)) }
+  }
+
+  // "Papers you already have" are just those that have come, and aren't marked unobtainable.
+  claim result.in_hand.size == client.bundle.papers().count(is_in_hand)
+  claim every paper in client.bundle.papers() {
+    if is_in_hand(paper) {
+      describe_in_hand(paper, today) is some(line) and result.in_hand.has(line)
+    }
+  }
+
+  // Each planned application is a step, with its day and its last day. No plan means no steps.
+  claim if outlook.plan() is some(plan) {
+    every timing in plan.timings { is_told(timing, result.steps) }
+  } else {
+    result.steps.is_empty()
+  }
+
   Handout {
     opening: opening_of(client, outlook),
     steps: if outlook.plan() is some(plan) { steps_of(plan, client, today) } else { [] },
@@ -24,8 +52,7 @@ fn opening_of(client: Client, outlook: Outlook) -> List<Text> {
   ask_first: List<Text> = ["Talk to your coach before you pay for anything."]
   match outlook {
     :empty => ["There are no papers in your plan yet."]
-    :blocked(stuck) =>
-      stuck.map(it => "You cannot get this paper: {it.paper.terms.name}.") + ask_first
+    :blocked(stuck) => stuck.map(it => cannot_get(it.paper)) + ask_first
     :no_window(found) => {
       var lines: List<Text> = ["The dates of your papers do not fit together yet."]
       lines.append(found.map(verdicts.explain))
@@ -47,18 +74,24 @@ fn opening_of(client: Client, outlook: Outlook) -> List<Text> {
     :submitted(day, not_valid, is_past_deadline) => {
       var lines: List<Text> = ["You sent your last paper on {long(day)}."]
       if is_past_deadline { lines.push("That was after the last day. Tell your coach.") }
-      for paper in not_valid {
-        lines.push("This paper was not good on that day: {paper.terms.name}. Tell your coach.")
-      }
-
-      lines
+      lines + not_valid.map(was_not_good)
     }
   }
 }
 
+fn cannot_get(paper: Paper) -> Text { "You cannot get this paper: {paper.terms.name}." }
+
+fn was_not_good(paper: Paper) -> Text {
+  "This paper was not good on that day: {paper.terms.name}. Tell your coach."
+}
+
 fn steps_of(plan: Plan, client: Client, today: Day) -> List<Step> {
+  claim every timing in plan.timings { is_told(timing, result) }
+
   var steps = List<Step>()
-  for timing in plan.timings {
+  for at, timing in plan.timings {
+    invariant every it in plan.timings[..at] { is_told(it, steps) }
+
     if timing.paper.issue() is not none { continue }
     if timing.apply is some(apply) { steps.push(applying(timing, apply, client.profile)) }
     steps.push(arrival(timing, today))
@@ -69,6 +102,8 @@ fn steps_of(plan: Plan, client: Client, today: Day) -> List<Step> {
 }
 
 fn applying(timing: Timing, apply: DaysToApply, profile: Profile) -> Step {
+  claim result.tells(timing.paper, apply)
+
   terms = timing.paper.terms
   var lines = List<Text>()
   if timing.is_delayed() {
@@ -78,13 +113,15 @@ fn applying(timing: Timing, apply: DaysToApply, profile: Profile) -> Step {
   if not terms.note.is_empty() { lines.push(terms.note) }
   if terms.cost > 0 { lines.push("It costs {profile.price(terms.cost)}.") }
   if apply.latest > apply.best {
-    lines.push("The last day to apply is {long(apply.latest)}.")
+    lines.push(last_day_to_apply(apply.latest))
   } else {
     lines.push("If you miss this day, tell your coach.")
   }
 
   Step { kind: :apply, day: apply.best, title: "Apply for: {terms.name}", lines }
 }
+
+fn last_day_to_apply(day: Day) -> Text { "The last day to apply is {long(day)}." }
 
 fn arrival(timing: Timing, today: Day) -> Step {
   name = timing.paper.terms.name
@@ -127,4 +164,20 @@ fn describe_in_hand(paper: Paper, today: Day) -> Text? {
 
   sent = if paper.submitted_on() is some(day) { " You sent it on {long(day)}." } else { "" }
   "{paper.terms.name}. {validity}{sent}"
+}
+
+spec fn is_in_hand(paper: Paper) -> Bool {
+  paper.progress is :held(_) | :submitted(_, _) and not paper.is_unobtainable
+}
+
+spec fn is_told(timing: Timing, steps: [Step]) -> Bool {
+  apply = timing.apply else return true
+  timing.paper.progress is not :needed or any step in steps { step.tells(timing.paper, apply) }
+}
+
+spec fn Step.tells(self, paper: Paper, apply: DaysToApply) -> Bool {
+  @kind == :apply
+    and @day == apply.best
+    and @title.ends_with(paper.terms.name)
+    and (apply.latest <= apply.best or @lines.has(last_day_to_apply(apply.latest)))
 }
