@@ -10,6 +10,9 @@ pub type Tone = quiet | waiting | good | bad
 pub data Verdict { stamp: Text, tone: Tone, headline: Text, detail: Text }
 
 pub fn of(outlook: Outlook, today: Day) -> Verdict {
+  claim (result.stamp == "Ready") == (outlook is :ready(_))
+  claim (result.tone == :good) == (outlook is :ready(_) | :submitted(_, [], false))
+
   match outlook {
     :empty => Verdict {
       stamp: "New",
@@ -85,6 +88,13 @@ pub data Advice { kind: AdviceKind, day: Day, paper: Text, text: Text }
 
 // What there is to do about each paper, with the most pressing first.
 pub fn advice(plan: Plan, today: Day) -> List<Advice> {
+  // No needed paper is passed over, and each is given the day that was planned.
+  claim every timing in plan.timings {
+    if timing.paper.progress is :needed and timing.apply is some(apply) {
+      any it in result { it.paper == timing.paper.terms.name and it.day == apply.best }
+    }
+  }
+
   by_last_chance = plan.timings.sorted_by(timing => timing.apply?.latest else today)
   by_last_chance.filter_map(timing => advise(timing, today)).sorted_by(it => it.day)
 }
@@ -125,6 +135,10 @@ fn advise(timing: Timing, today: Day) -> Advice? {
 
 // Names what ends too soon, and then each thing that it can't wait for.
 pub fn explain(conflict: Conflict) -> Text {
+  claim mentions(result, conflict.ending)
+  claim (any it in conflict.too_late { it.source is :today })
+    or every other in conflict.too_late { mentions(result, other) }
+
   last = conflict.ending.days.last else panic("only what ends can conflict")
 
   // What's over already conflicts with all that's to come, and listing that wouldn't help.
@@ -147,6 +161,8 @@ pub fn explain(conflict: Conflict) -> Text {
 }
 
 fn explain_start(limit: Limit, missed: Day) -> Text {
+  claim mentions(result, limit)
+
   subject = match limit.source {
     :paper(paper) if paper.progress is :needed => "{paper.terms.name} can’t arrive before"
     :paper(paper) => "{paper.terms.name} isn’t due until"
@@ -154,4 +170,8 @@ fn explain_start(limit: Limit, missed: Day) -> Text {
   }
 
   "{subject} {long(limit.days.first)} ({days.count_text(limit.days.first - missed)} later)"
+}
+
+spec fn mentions(text: Str, limit: Limit) -> Bool {
+  if limit.source is :paper(paper) { text.contains(paper.terms.name) } else { true }
 }
