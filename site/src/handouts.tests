@@ -1,6 +1,6 @@
 import ./bundles { Dates }
 import ./days { EnteredDay }
-import ./helpers { bundle_of, day, held, paper }
+import ./helpers { bundle_of, day, held, lost, paper }
 import ./papers { Application, Issue, Progress }
 
 const january_1 = day("2027-01-01")
@@ -10,8 +10,6 @@ fn handout(papers: [Paper], dates: Dates = Dates {}) -> Handout {
   client = Client { id: 1, profile: Profile { name: "Samira" }, bundle: bundle_of(papers, dates) }
   of(client, outlooks.of(client.bundle, january_8), january_8)
 }
-
-fn lost(one: Paper) -> Paper { Paper { ..one, is_unobtainable: true } }
 
 fn sent_on(date: Str) -> Progress { :submitted(Issue { day: january_1 }, day(date)) }
 

@@ -25,6 +25,8 @@ pub fn paper(
 
 pub fn held(issued: EnteredDay) -> Progress { :held(Issue { day: issued }) }
 
+pub fn lost(one: Paper) -> Paper { Paper { ..one, is_unobtainable: true } }
+
 // Each paper meets a requirement of its own, and both are numbered from 1.
 pub fn bundle_of(papers: [Paper], dates: Dates = Dates {}) -> Bundle {
   var bundle = Bundle { dates }

@@ -1,6 +1,9 @@
 // Steps that the page tests share.
+import json
 import test_tabs { BrowserTab, css, open_tab, role, wait }
 import time
+import ./bundles { Bundle }
+import ./caseloads { Caseload, Client, Profile }
 import ./papers { Stage }
 
 // Opens the examples at noon on 1 March 2027, from which the tests' dates were worked out.
@@ -8,6 +11,14 @@ pub fn visit(date: Str = "2027-03-01") -> BrowserTab {
   noon = time.parse("{date}T12:00:00Z") else panic("a test's date should be a real one")
   wait(noon - Clock.now())
   open_tab("/")
+}
+
+// Opens the page on the same day, with one client in place of the examples.
+pub fn visit_with(bundle: Bundle) -> BrowserTab {
+  tab = visit()
+  client = Client { id: 1, profile: Profile { name: "Samira Noor" }, bundle }
+  tab.store(:local, "caseload", json.encode(Caseload { clients: [client] }))
+  tab
 }
 
 pub fn come_back(edit tab: BrowserTab, date: Str) {
