@@ -61,14 +61,24 @@ pub fn Caseload.client(self, id: Int) -> edit Client? {
 }
 
 pub fn Caseload.restore(edit self, backup: Caseload) {
+  // Nobody is lost, and a client who isn't in the backup is left alone.
+  claim every earlier in old @clients {
+    @clients.has(earlier) or any it in backup.clients { it.id == earlier.id }
+  }
+
+  claim every saved in backup.clients {
+    any it in @clients { it.id == saved.id and backup.clients.has(it) }
+  }
+
   for client in backup.clients {
     if edit @client(client.id) is some(known) { known = client } else { @clients.push(client) }
   }
 }
 
-// Returns none unless the text is a caseload in which each card and paper can be told by its id.
+// Returns none unless the text is a caseload in which ids tell clients, cards and papers apart.
 pub fn from_backup(text: Str) -> Caseload? {
   caseload = try json.try_decode<Caseload>(text)
+  if not are_distinct(caseload.clients.map(client => client.id)) { return none }
   for client in caseload.clients {
     cards = client.bundle.requirements
     if not are_distinct(cards.map(card => card.id)) { return none }
