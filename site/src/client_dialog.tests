@@ -40,3 +40,13 @@ test "the coach's details reach the printed plan, and the next client's form" {
   tab.click("New client")
   expect tab.value("Currency sign") == "€" and tab.value("Name") == ""
 }
+
+test "a client's profession and recipient are saved as typed" {
+  tab = visit()
+  choose_from_menu(tab, "Amal Haddad", "Edit details…")
+  tab.type("Profession", "Surveyor")
+  tab.type("Who gets the bundle", "the Land Office")
+  tab.click("Save")
+  tab.click("Plan to print")
+  expect tab.is_visible("Surveyor") and tab.is_visible("Send your papers to the Land Office")
+}

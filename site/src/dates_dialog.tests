@@ -53,3 +53,12 @@ test "the days to spare can't be left empty" {
   set(tab, "Days to spare", "")
   expect mistakes(tab) == ["Enter the days to spare, which can be 0."]
 }
+
+test "changing one date keeps the others" {
+  tab = visit()
+  set(tab, "Deadline", "2027-07-20")
+  set(tab, "Days to spare", "7")
+  set(tab, "Submission date", "2027-07-12")
+  expect tab.texts(css("button.dates"))
+    == ["Submit on 12 Jul 2027 · deadline 20 Jul 2027 · 7 days to spare"]
+}

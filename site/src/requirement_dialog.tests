@@ -80,3 +80,14 @@ test "saving the form doesn't put an unobtainable paper back on offer" {
   tab.click("Replace Knowledge exam")
   expect tab.texts(css("dialog .offers strong")) == ["Sworn statement of studies"]
 }
+
+test "a requirement can be given a new title and a note for the printed plan" {
+  tab = visit()
+  choose_from_menu(tab, "Police check", "Edit…")
+  tab.type("What is required", "Good conduct")
+  tab.type(css(".first-paper .whole input"), "Apply online.")
+  tab.click("Save")
+  expect tab.is_visible("Good conduct")
+  tab.click("Plan to print")
+  expect tab.is_visible("Apply online.")
+}

@@ -71,3 +71,12 @@ test "correcting a lost paper's dates doesn't make its bundle ready" {
   tab.click("Save")
   expect verdict(tab)[0] == "Blocked"
 }
+
+test "a substitute that's unmarked is on offer again" {
+  tab = visit()
+  open_client(tab, "Dawit Tesfay")
+  tab.click("Use this: Knowledge exam")
+  choose_from_menu(tab, "Knowledge exam", "Substitutes…")
+  tab.click("Unmark Transcript from the university")
+  expect tab.texts(offered) == ["Sworn statement of studies", "Transcript from the university"]
+}

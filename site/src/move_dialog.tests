@@ -1,0 +1,38 @@
+import test_tabs { css }
+import ./visits { choose_from_menu, column, verdict, visit }
+
+with test_tabs
+
+test "an application is recorded on the day that's typed, and its wait counts from then" {
+  tab = visit()
+  tab.click("Mark applied: Letter from former employer")
+  tab.type("Applied on", "2027-02-20")
+  tab.click("Move to Applied for")
+  expect column(tab, :applied)[..3]
+    == ["Letter from former employer", "Applied for 20 Feb 2027", "Due 17 Apr 2027"]
+}
+
+test "a last valid day that's typed wins over the lifespan, and can close the window" {
+  tab = visit()
+  choose_from_menu(tab, "English test", "Correct its dates")
+  tab.type("Last valid day", "2027-07-04")
+  tab.click("Save")
+  expect column(tab, :held)[..2] == ["English test", "Valid until 4 Jul 2027"]
+  expect verdict(tab)[0] == "No window"
+}
+
+test "a submission is recorded on the day that's typed" {
+  tab = visit()
+  tab.click("Mark submitted: English test")
+  tab.type("Submitted on", "2027-02-25")
+  tab.click("Move to Submitted")
+  expect column(tab, :submitted)[..3]
+    == ["English test", "Submitted 25 Feb 2027", "Valid until 17 Aug 2027"]
+}
+
+test "only a paper that's to be delayed brings the warning" {
+  tab = visit()
+  (name, warnings) = each(("Police check", 1), ("Letter from former employer", 0))
+  tab.click("Mark applied: {name}")
+  expect tab.count(css("dialog .warning")) == warnings
+}
