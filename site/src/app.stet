@@ -12,6 +12,9 @@ import ./desk
 import ./outlooks
 import ./verdicts
 
+// A backup never replaces a client unless the coach has said yes.
+claim before caseloads.Caseload.restore() { dialog.confirm returned true }
+
 const commands = [
   shortcuts.Command { id: desk.Direction.back, label: "Undo", keys: "mod+z" },
   shortcuts.Command { id: desk.Direction.forward, label: "Redo", keys: "mod+shift+z" },

@@ -68,6 +68,13 @@ test "a form closes if another tab deletes its client" {
   expect first.texts(css("h1")) == ["Olena Kovalenko"] and first.count(css("dialog")) == 0
 }
 
+test "a client isn't deleted if the coach says no" {
+  tab = visit()
+  choose_from_menu(tab, "Amal Haddad", "Delete the client…")
+  tab.click("Cancel")
+  expect tab.texts(css("nav strong")) == ["Amal Haddad", "Olena Kovalenko", "Dawit Tesfay"]
+}
+
 test "the examples stay gone once they're deleted" {
   tab = visit()
   for name in ["Amal Haddad", "Olena Kovalenko", "Dawit Tesfay"] {

@@ -47,3 +47,13 @@ test "a real client who began as an example isn't replaced by a backup's example
   tab.click("Restore them")
   expect tab.texts(css("h1")) == ["Samira Noor"] and tab.count(css("nav strong")) == 4
 }
+
+test "nothing is restored until the coach says yes" {
+  tab = visit()
+  tab.click("Back up")
+  move_card(tab, "Credential evaluation", :held)
+  choose_file(tab, tab.downloads()[0].text())
+  (answer, awaited) = each(("Cancel", 0), ("Restore them", 1))
+  tab.click(answer)
+  expect tab.count(css(".stage-applied h3")) == awaited
+}

@@ -28,3 +28,11 @@ test "a backup in which a substitute has its paper's id is refused" {
   amal.bundle.requirements[0].substitutes[0].id = 1
   expect read_back([amal]) is none
 }
+
+test "a real client who's renamed is still the one in an earlier backup" {
+  backup = Caseload { clients: [client(7, "Amal")] }
+  var caseload = copy backup
+  caseload.clients[0].set_profile(Profile { name: "Amal Haddad" }, 8)
+  caseload.restore(backup)
+  expect caseload == backup
+}
