@@ -90,6 +90,22 @@ pub fn Bundle.submit_held(edit self, day: EnteredDay) {
 
 // The same requirements, for someone who has applied for nothing yet.
 pub fn Bundle.started_afresh(self) -> Bundle {
+  // One client's dates and marks never reach another, even on a substitute.
+  claim result.dates == Dates {}
+  claim every it in result.requirements {
+    every paper in [it.paper] + it.substitutes {
+      paper.progress is :needed and not paper.is_unobtainable
+    }
+  }
+
+  claim result.requirements.size == @requirements.size
+  claim every at, it in result.requirements {
+    model = @requirements[at]
+    it.title == model.title
+      and it.paper.terms == model.paper.terms
+      and it.substitutes.map(other => other.terms) == model.substitutes.map(other => other.terms)
+  }
+
   requirements = @requirements.map(it => Requirement {
     ..it,
     paper: unstarted(it.paper),
