@@ -1,5 +1,5 @@
 import test_tabs { BrowserTab, css }
-import ./visits { column, mistakes, move_card, open_client, verdict, visit }
+import ./visits { choose_from_menu, column, mistakes, move_card, open_client, verdict, visit }
 
 with test_tabs
 
@@ -61,4 +61,15 @@ test "changing one date keeps the others" {
   set(tab, "Submission date", "2027-07-12")
   expect tab.texts(css("button.dates"))
     == ["Submit on 12 Jul 2027 · deadline 20 Jul 2027 · 7 days to spare"]
+}
+
+test "a chosen date is given everywhere, though the window opens sooner" {
+  tab = visit()
+  set(tab, "Submission date", "2027-08-02")
+  choose_from_menu(tab, "Police check", "Substitutes…")
+  expect tab.texts(css("dialog .effect")) == ["Could submit on 2 Aug 2027"]
+  tab.click("Close")
+  tab.click("Plan to print")
+  expect tab.is_visible("Your day is 2 August 2027.")
+  expect tab.texts(css(".step-send .date")) == ["Monday 2 August 2027"]
 }

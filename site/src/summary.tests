@@ -1,4 +1,5 @@
 import test_tabs { css }
+import ./bundles { Dates }
 import ./helpers { bundle_of, day, held, lost, paper }
 import ./papers { Issue, Paper, Progress }
 import ./visits { column, verdict, visit_with }
@@ -74,4 +75,24 @@ test "a submitted bundle names every paper that had run out" {
   ]))
   expect verdict(tab)
     == ["Incomplete", "Submitted on 1 March 2027", "Not valid on that day: Check, Exam."]
+}
+
+// The review comes on 10 April, so a check that lasts ten days has to be issued by then, and no
+// sooner than the 1st.
+test "the advice counts from the day that each paper can first be applied for" {
+  var papers = [
+    paper("Review", wait: 40),
+    paper("Letter", wait: 5),
+    paper("Check", wait: 2, lasts: 10),
+  ]
+  papers[1].terms.opens = day("2027-03-05")
+  papers[2].terms.opens = day("2027-03-10")
+  tab = visit_with(bundle_of(papers, Dates { spare_days: 0 }))
+  expect tab.texts(css(".advice .verb")) == ["Apply for", "Apply for", "Delay"]
+  expect tab.texts(css(".advice p")) == [
+    "Review today, and no later.",
+    "Letter on 5 March 2027, and no later than 5 April 2027.",
+    "Check until 30 March 2027, and no later than 8 April 2027. "
+      + "Applied for on 10 March 2027, it would last only until 21 March 2027.",
+  ]
 }
