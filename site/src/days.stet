@@ -69,9 +69,6 @@ pub proof fn issued_later_never_ends_sooner(lifespan: Lifespan, earlier: Day, la
   claim lifespan.last_day(earlier) <= lifespan.last_day(later)
 
   months = if lifespan.unit == :years { lifespan.count * 12 } else { lifespan.count }
-  time.date_round_trip_from_day(earlier)
-  time.date_round_trip_from_day(later)
-  time.epoch_day_is_monotonic(date_of(later), date_of(earlier))
   one = date_of(earlier).plus_months(months) else return
   other = date_of(later).plus_months(months) else return
   time.epoch_day_is_monotonic(other, one)
@@ -83,11 +80,6 @@ const end_of_calendar = 2_932_896
 fn months_after(day: Day, months: Int) -> Day? {
   claim if months > 0 and result is some(later) { later > day }
 
-  proof time.date_round_trip_from_day(day)
-  proof time.epoch_day_is_monotonic(
-    date_of(day),
-    date_of(day).plus_months(months) else date_of(day),
-  )
   date_of(day).plus_months(months).map(date => date.day_number())
 }
 
@@ -109,7 +101,6 @@ pub fn Period.overlap(self, other: Period) -> Period {
 pub fn date_of(day: Day) -> time.Date {
   claim result.day_number() == day
 
-  proof time.date_round_trip_from_day(day)
   time.Date.from_day_number(day)
 }
 
