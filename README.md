@@ -18,7 +18,7 @@ The first visit shows three made-up clients: one with a plan, one whose dates co
 3. Move each card through Needed, Applied for, Held and Submitted, by its button, its menu or dragging. Its menu can also mark it unobtainable.
 4. Open **Plan to print** for the client's sheet.
 
-Clients are kept in this browser alone, unencrypted, so anyone who uses the browser can read them. **Back up** writes them to a file, and **Restore** reads one. Undo lasts until the page is reloaded or another tab saves.
+Clients are kept in this browser alone, unencrypted, so anyone who uses the browser can read them. **Back up** writes them to a file, and **Restore** reads one. Undo lasts until the page is reloaded or another tab saves. If two tabs edit one requirement at once, the form that's saved last sets its terms and substitutes, but the paper in use stays.
 
 ## Open questions about the brief
 
@@ -36,29 +36,59 @@ The plan is worked out like this:
 
 - The submission date is the one that the coach has set, or else the first on which every paper can be valid. Once all the cards are submitted, it's the day that the last one went.
 - Each paper is applied for as early as it can be while still lasting the days to spare (30 at first) beyond that date. One that's too short-lived for that is timed to come on the day itself.
-- A paper is expected to be issued on the day that its wait ends. That day is the first of its lifespan, so six months from 8 January end on 7 July. A promised date or a printed last day wins over the usual wait or lifespan.
+- A paper is expected to be issued on the day that its wait ends. That day is the first of its lifespan, so six months from 8 January end on 7 July. Where the later month is too short, its last day stands in, so six months from 31 August 2026 end on 27 February. A promised date or a printed last day wins over the usual wait or lifespan.
 - Days are calendar days, so a step may fall on a weekend or a holiday. The printed plan gives each weekday.
 - The costs shown are those of the papers on the board, and a paper counts as paid for once it's applied for.
 
 ## What's proved
 
-These hold for every bundle and every date, whenever the planner returns an answer. Most are stated in [guarantees.stet](site/src/guarantees.stet).
+### The planner
+
+These hold for every bundle and every date, and the planner always returns an answer. They're stated in [guarantees.stet](site/src/guarantees.stet), apart from the calendar's, which are in days.stet.
 
 - **Ready means ready.** Every requirement's paper is in hand, isn't marked unobtainable, and is valid on the submission date. That date isn't in the past or after the deadline, and is the coach's if one was set. An empty bundle is never ready.
 - **Every open bundle gets a plan or its conflicts,** unless it's empty or relies on an unobtainable paper.
 - **Following the plan works.** If each paper is applied for on its planned day and takes its stated wait, they're all valid on every day of the window, which includes the submission date. No application is planned for the past, or for before it can be made.
+- **"No later than" can be trusted.** A paper that's applied for on any day from the planned one to that one, and takes its stated wait, is valid on the submission date and for the rest of the window. A day later, it wouldn't come in time.
+- **The days to spare are left wherever the lifespan allows.** If any day of applying would cover both the submission date and the days to spare, then so does each day from the planned one to the last. If none would, the paper comes on the submission date. A paper that's already applied for or held can't be timed, and may leave fewer.
 - **No chance is missed.** "No window" is never said if some timing would have worked, and no earlier submission date was possible within the coach's dates.
 - **No delay is needless.** An application is put off only if an earlier one would run out before the submission date and its days to spare are over.
-- **Conflicts are real.** With no window, at least one pair is found, and no day suits both members of any pair that's found.
+- **Conflicts are real, and none is left out.** With no window, at least one pair is found. The pairs are just those of the bundle's papers and dates that no day suits.
+- **Every paper at fault is listed,** and no other, when a bundle is blocked or was submitted incomplete. A submitted bundle is judged on the day that its last paper went, and so is its deadline.
+- **Waits and lifespans follow the calendar,** and a paper that's issued later never runs out sooner.
+
+### What the coach changes
+
+Each of these is about the function that makes the change. That the right button calls it, with the right card, is only tested.
+
 - **The offers are just the substitutes** of that requirement that aren't unobtainable. Choosing one loses no paper and makes none up.
-- **The move form accepts** no application, issue or submission that's dated in the future, and no submission on a day outside the paper's validity.
+- **An unobtainable mark stays put.** Marking one paper changes no dates and no other paper. A move clears the mark only if it's to another column that isn't Needed.
+- **Editing a requirement** keeps the same paper in use, and the dates and the mark of each paper that stays. It touches no other requirement.
+- **The requirement form** opens with each paper's wait, cost, lifespan and first day to apply, and saves those as they're typed. That it accepts a form that's complete is only tested.
+- **The move form** records the dates that are typed. It accepts no application, issue or submission that's dated in the future, and no submission on a day outside the paper's validity. It refuses no other move whose dates are in order and in the years 1900 to 2199.
+- **"Mark them all as submitted"** sends just the held papers that are valid on that day.
+- **Copying another client's requirements** brings their terms, and none of that client's progress, marks, submission date or deadline.
+- **Restoring a backup** brings in each of its clients, and leaves the others alone.
+
+### The words
+
+These stop at the text that's handed to the views. The rest of each sentence, and how its dates are written, is only tested.
+
+- **The stamp says "Ready"** just when the planner does.
+- **A conflict's sentence names each of its papers.** One that has already run out is named alone.
+- **The advice** has each needed paper, under its planned day.
+- **The printed plan** has a line for each conflict, each unobtainable paper, and each paper that wasn't valid when the bundle went. It has a step for each planned application, on its day, with its last day if that's later. With no plan it has no steps.
+- **"Papers you already have"** lists just those that have come and aren't marked unobtainable.
+
+One claim covers the whole page: no backup is restored unless the coach has said yes.
 
 ## What's only tested
 
-- Turning weeks into days, and finding the last day of a lifespan. The proofs above rely on both.
-- That the planner always returns an answer, and that it does leave the days to spare.
-- The "no later than" dates, the costs, and all the wording, including the names in a conflict.
-- Everything that's drawn or printed, the other forms, dragging, saving, two tabs at once, Undo and backups.
+- Everything that's drawn or printed, including that the summary and the sheet show every line that they're given, and that each form's fields are tied to the right values.
+- The printed plan's steps for a paper's arrival and for sending, the cards' captions, which cards are marked as conflicting, the timeline and the costs.
+- The forms for a client and for the dates, dragging, saving, two tabs at once, Undo, asking before a client is deleted, and writing and reading a backup's file.
+
+The ranges of dates, waits, lifespans and costs are checked at run time, as a form, a backup or the browser's storage is read. So is that a backup's ids are distinct. New ids are random, and nothing proves that they differ.
 
 ## The code
 
