@@ -53,7 +53,7 @@ These hold for every bundle and every date, and the planner always returns an an
 - **The days to spare are left wherever the lifespan allows.** If any day of applying would cover both the submission date and the days to spare, then so does each day from the planned one to the last. If none would, the paper comes on the submission date. A paper that's already applied for or held can't be timed, and may leave fewer.
 - **No chance is missed.** "No window" is never said if some timing would have worked, and no earlier submission date was possible within the coach's dates.
 - **No delay is needless.** An application is put off only if an earlier one would run out before the submission date and its days to spare are over.
-- **Conflicts are real, and none is left out.** With no window, at least one pair is found. The pairs are just those of the bundle's papers and dates that no day suits.
+- **Conflicts are real, and none is left out.** With no window, at least one pair is found. The pairs are just those that no day suits, among the bundle's papers, the coach's dates and today.
 - **Every paper at fault is listed,** and no other, when a bundle is blocked or was submitted incomplete. A submitted bundle is judged on the day that its last paper went, and so is its deadline.
 - **Waits and lifespans follow the calendar,** and a paper that's issued later never runs out sooner.
 
@@ -72,12 +72,12 @@ Each of these is about the function that makes the change. That the right button
 
 ### The words
 
-These stop at the text that's handed to the views. The rest of each sentence, and how its dates are written, is only tested.
+These stop at the text that's handed to the views. The rest of each sentence, how its dates are written, and that the wording never panics, are only tested. So is the paper's name in the printed lines about papers that are unobtainable, not valid or in hand, and the date in "The last day to apply".
 
 - **The stamp says "Ready"** just when the planner does.
 - **A conflict's sentence names each of its papers.** One that has already run out is named alone.
 - **The advice** has each needed paper, under its planned day.
-- **The printed plan** has a line for each conflict, each unobtainable paper, and each paper that wasn't valid when the bundle went. It has a step for each planned application, on its day, with its last day if that's later. With no plan it has no steps.
+- **The printed plan** has a line for each conflict, each unobtainable paper, and each paper that wasn't valid when the bundle went. It has a step for each planned application, on its day, with a line for its last day if that's later. With no plan it has no steps.
 - **"Papers you already have"** lists just those that have come and aren't marked unobtainable.
 
 One claim covers the whole page: no backup is restored unless the coach has said yes.
