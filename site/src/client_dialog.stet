@@ -1,6 +1,9 @@
+import calls { Edit }
+import editing { Draft }
+import form_state
 import ./caseloads { Client, Profile }
 import ./desk
-import ./modal { FormDialog }
+import ./modal { FormDialog, FormFooter }
 
 // The coach's own details seldom differ from one client to the next.
 fn blank_profile() -> Profile {
@@ -9,12 +12,12 @@ fn blank_profile() -> Profile {
 }
 
 pub view NewClientDialog() {
-  var profile = blank_profile()
+  var draft = Draft<Profile>.blank().preset((edit new) => new.set(blank_profile()))
   var model_id = ""
   var mistake = ""
 
-  fn save() {
-    entered = @profile.tidied() catch refusal {
+  fn save(typed: Profile) {
+    entered = typed.tidied() catch refusal {
       @mistake = refusal.text
       return
     }
@@ -29,26 +32,32 @@ pub view NewClientDialog() {
     modal.close()
   }
 
-  <FormDialog title="New client" mistake={@mistake} on.save={save()}>
-    <ProfileFields profile={edit @profile}/>
-    <label>
-      "Start with"
-      <select aria-label="Start with" value={edit @model_id}>
-        <option value="">"An empty board"</option>
-        for other in desk.caseload.clients {
-          <option value="{other.id}">"The same requirements as {other.profile.name}"</option>
-        }
-      </select>
-    </label>
+  title = "New client"
+
+  <FormDialog title={title}>
+    <form edits={edit @draft} key="new" on.submit={save(form)}>
+      <h2>{title}</h2>
+      <ProfileFields profile={edit @draft}/>
+      <label>
+        "Start with"
+        <select aria-label="Start with" value={edit @model_id}>
+          <option value="">"An empty board"</option>
+          for other in desk.caseload.clients {
+            <option value="{other.id}">"The same requirements as {other.profile.name}"</option>
+          }
+        </select>
+      </label>
+      <FormFooter mistake={@mistake}/>
+    </form>
   </FormDialog>
 }
 
 pub view ProfileDialog(client: Client) {
-  var profile = client.profile
+  var draft = Draft.of(client.profile)
   var mistake = ""
 
-  fn save() {
-    entered = @profile.tidied() catch refusal {
+  fn save(change: Edit<Profile>) {
+    entered = form_state.typed(change).tidied() catch refusal {
       @mistake = refusal.text
       return
     }
@@ -59,12 +68,18 @@ pub view ProfileDialog(client: Client) {
     modal.close()
   }
 
-  <FormDialog title="Client’s details" mistake={@mistake} on.save={save()}>
-    <ProfileFields profile={edit @profile}/>
+  title = "Client’s details"
+
+  <FormDialog title={title}>
+    <form edits={edit @draft} key={client.id} on.submit={save(form)}>
+      <h2>{title}</h2>
+      <ProfileFields profile={edit @draft}/>
+      <FormFooter mistake={@mistake}/>
+    </form>
   </FormDialog>
 }
 
-view ProfileFields(edit profile: Profile) {
+view ProfileFields(edit profile: Draft<Profile>) {
   <label>"Name" <input value={edit @profile.name} autocomplete="off"/></label>
   <label>"Profession" <input value={edit @profile.profession}/></label>
   <label>

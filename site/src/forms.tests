@@ -56,6 +56,13 @@ fn paper_entries(group: Str) -> List<(Text, Text)> {
   ]
 }
 
+// A form that has been typed in stops once, to show what has changed under it.
+fn save_after_looking(tab: BrowserTab) {
+  tab.click("Save")
+  expect tab.has_text(css("dialog"), "this has changed since you opened it")
+  tab.click("Save")
+}
+
 test "two tabs that fill in different fields of any form both keep what they typed" {
   set_time_limit(120s)
   editor = each(Editor.all)
@@ -66,10 +73,7 @@ test "two tabs that fill in different fields of any form both keep what they typ
 
   (first, last) = each((tabs[0], tabs[1]), (tabs[1], tabs[0]))
   first.click("Save")
-
-  // A form may stop once, to show what has changed under it.
-  last.click("Save")
-  if last.count(css("dialog")) > 0 { last.click("Save") }
+  save_after_looking(last)
 
   open(first, editor)
   expect entries.map(((field, _)) => first.value(field)) == entries.map(((_, text)) => text)
@@ -111,4 +115,51 @@ test "a form that was left open doesn't delete a substitute from another tab" {
   tab.click("Save")
   choose_from_menu(tab, "Police check", "Substitutes…")
   expect tab.texts(css("dialog .offers strong")) == ["Fingerprint check", "Court record"]
+}
+
+test "if two tabs change the same field, the coach is asked which to keep" {
+  (tab, other) = (visit(), open_tab("/"))
+  for (one, deadline) in [(tab, "2027-08-01"), (other, "2027-06-01")] {
+    open(one, :dates)
+    one.type("Deadline", deadline)
+  }
+
+  other.click("Save")
+  tab.click("Save")
+  expect verdict(other)[0] == "No window"
+  (answer, kept) = each(("Keep mine", "1 Aug"), ("Use theirs", "1 Jun"))
+  tab.click(answer)
+  tab.click("Save")
+  expect other.has_text(css("button.dates"), "deadline {kept} 2027")
+}
+
+test "what's typed for a paper stays with it when another tab chooses a substitute" {
+  (tab, other) = (visit(), open_tab("/"))
+  open(tab, :requirement)
+  tab.type(css(".first-paper [aria-label=Wait]"), "9")
+  tab.type(css(".substitute-1 [aria-label=Cost]"), "77")
+  choose_from_menu(other, "Police check", "Substitutes…")
+  other.click("Use this: Fingerprint check")
+  save_after_looking(tab)
+  expect tab.texts(css(".stage-needed :is(.cost, h3, .terms)"))[..3]
+    == ["$77", "Fingerprint check", "Takes 6 weeks · lasts 6 months"]
+  choose_from_menu(tab, "Fingerprint check", "Substitutes…")
+  expect tab.texts(css("dialog .offers :is(strong, small)"))
+    == ["Police check", "Takes 9 weeks · lasts 3 months · $45"]
+}
+
+test "a substitute that's being entered is saved beside another tab's edit" {
+  (tab, other) = (visit(), open_tab("/"))
+  choose_from_menu(tab, "Police check", "Substitutes…")
+  tab.click("Enter a substitute")
+  expect tab.is_focused(css(".substitute-2 [aria-label=Name]"))
+  tab.type(css(".substitute-2 [aria-label=Name]"), "Court record")
+  open(other, :requirement)
+  other.click("Remove substitute 1")
+  other.click("Save")
+  tab.type(css(".substitute-1 [aria-label=Wait]"), "2")
+  tab.type(css(".substitute-1 [aria-label=Lifespan]"), "6")
+  save_after_looking(tab)
+  choose_from_menu(tab, "Police check", "Substitutes…")
+  expect tab.texts(css("dialog .offers strong")) == ["Court record"]
 }

@@ -1,4 +1,5 @@
 // Which form is open, and the frame that all the forms share.
+import editing { Draft }
 import time
 import extra/sortable
 import widgets/dialog
@@ -31,22 +32,22 @@ pub fn open(form: Form) { @opened = Opened { form, client_id: desk.client?.id } 
 
 pub fn close() { @opened = none }
 
-// A stray click outside doesn't close it, since that would lose what has been typed.
-pub view FormDialog(title: Str, accept: Str = "Save", mistake: Str, on.save, children: view()) {
-  <dialog.AlertDialog aria-label={title} on.close={close()}>
-    <form on.submit={on.save()}>
-      <h2>{title}</h2>
-      children()
-      if not mistake.is_empty() { <p class="alert danger" role="alert">{mistake}</p> }
-      <footer>
-        <button type="button" on.click={close()}>"Cancel"</button>
-        <button class="primary">{accept}</button>
-      </footer>
-    </form>
-  </dialog.AlertDialog>
+// A stray click outside doesn't close it, since that would lose what has been typed. The form
+// inside edits a Draft, so that what another tab saves meanwhile comes in beside the coach's own
+// changes.
+pub view FormDialog(title: Str, children: view()) {
+  <dialog.AlertDialog aria-label={title} on.close={close()}>children()</dialog.AlertDialog>
 }
 
-pub view DateField(label: Str, hint: Str? = none, edit date: time.Date?) {
+pub view FormFooter(accept: Str = "Save", mistake: Str) {
+  if not mistake.is_empty() { <p class="alert danger" role="alert">{mistake}</p> }
+  <footer>
+    <button type="button" on.click={close()}>"Cancel"</button>
+    <button class="primary">{accept}</button>
+  </footer>
+}
+
+pub view DateField(label: Str, hint: Str? = none, edit date: Draft<time.Date?>) {
   <label>
     {label}
     <input type="date" aria-label={label} aria-description={hint} value={edit @date}/>

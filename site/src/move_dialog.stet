@@ -1,7 +1,10 @@
+import calls { Edit }
+import editing { Draft }
+import form_state
 import extra/sortable
 import ./days
 import ./desk
-import ./modal { DateField, FormDialog }
+import ./modal { DateField, FormDialog, FormFooter }
 import ./moves { MoveForm }
 import ./outlooks { Outlook }
 import ./papers { Progress, Stage, Terms }
@@ -14,12 +17,12 @@ pub view MoveDialog(
   outlook: Outlook,
   drop: sortable.Move<Int>? = none,
 ) {
-  var form = MoveForm(requirement.paper, desk.today)
+  var draft = Draft.of(MoveForm(requirement.paper, desk.today))
   var mistake = ""
   live paper = requirement.paper
 
-  fn save() {
-    progress = @form.progress(stage, @paper.terms, desk.today) catch refusal {
+  fn save(change: Edit<MoveForm>) {
+    progress = form_state.typed(change).progress(stage, @paper.terms, desk.today) catch refusal {
       @mistake = refusal.text
       return
     }
@@ -31,28 +34,30 @@ pub view MoveDialog(
     Window.focus("card-{requirement.id}")
   }
 
-  <FormDialog
-    title={@paper.terms.name}
-    accept={if stage == @paper.stage() { "Save" } else { "Move to {stage.title}" }}
-    mistake={@mistake}
-    on.save={save()}
-  >
-    match stage {
-      :needed => <p>"Its dates will be cleared, and a new application will be planned."</p>
-      :applied => {
-        if outlook.plan()?.delayed_until(@paper) is some(day) {
-          <p class="alert warning">
-            "The plan says to wait until {days.long(day)}, or it may run out too soon."
-          </p>
+  <FormDialog title={@paper.terms.name}>
+    <form edits={edit @draft} key={@paper.id} on.submit={save(form)}>
+      <h2>{@paper.terms.name}</h2>
+      match stage {
+        :needed => <p>"Its dates will be cleared, and a new application will be planned."</p>
+        :applied => {
+          if outlook.plan()?.delayed_until(@paper) is some(day) {
+            <p class="alert warning">
+              "The plan says to wait until {days.long(day)}, or it may run out too soon."
+            </p>
+          }
+          <ApplicationFields draft={edit @draft} terms={@paper.terms}/>
         }
-        <ApplicationFields form={edit @form} terms={@paper.terms}/>
+        :held => <IssueFields draft={edit @draft} terms={@paper.terms}/>
+        :submitted => {
+          <DateField label="Submitted on" date={edit @draft.submitted}/>
+          <IssueFields draft={edit @draft} terms={@paper.terms}/>
+        }
       }
-      :held => <IssueFields form={edit @form} terms={@paper.terms}/>
-      :submitted => {
-        <DateField label="Submitted on" date={edit @form.submitted}/>
-        <IssueFields form={edit @form} terms={@paper.terms}/>
-      }
-    }
+      <FormFooter
+        accept={if stage == @paper.stage() { "Save" } else { "Move to {stage.title}" }}
+        mistake={@mistake}
+      />
+    </form>
   </FormDialog>
 }
 
@@ -63,16 +68,16 @@ fn record(id: Int, progress: Progress, drop: sortable.Move<Int>?) {
   })
 }
 
-view ApplicationFields(edit form: MoveForm, terms: Terms) {
-  <DateField label="Applied on" date={edit @form.applied}/>
+view ApplicationFields(edit draft: Draft<MoveForm>, terms: Terms) {
+  <DateField label="Applied on" date={edit @draft.applied}/>
   <DateField
     label="Promised for"
     hint="Leave this empty to go by the usual wait of {terms.wait.text()}."
-    date={edit @form.promised}
+    date={edit @draft.promised}
   />
 }
 
-view IssueFields(edit form: MoveForm, terms: Terms) {
+view IssueFields(edit draft: Draft<MoveForm>, terms: Terms) {
   usual = if terms.lifespan is some(it) {
     "to go by its lifespan of {it.text()}"
   } else {
@@ -82,7 +87,11 @@ view IssueFields(edit form: MoveForm, terms: Terms) {
   <DateField
     label="Issued on"
     hint="Use the date on the paper, which may be before the day it came."
-    date={edit @form.issued}
+    date={edit @draft.issued}
   />
-  <DateField label="Last valid day" hint="Leave this empty {usual}." date={edit @form.printed_end}/>
+  <DateField
+    label="Last valid day"
+    hint="Leave this empty {usual}."
+    date={edit @draft.printed_end}
+  />
 }

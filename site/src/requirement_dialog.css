@@ -1,6 +1,7 @@
 fieldset {
   display: grid;
   grid-template-columns: repeat(3, minmax(0, 1fr));
+  align-items: start;
   gap: 0.7rem 1rem;
   padding: 0.4rem 1rem 1rem;
   border: 1px solid var(--border);
@@ -14,6 +15,7 @@ button { justify-self: start; }
 .whole, fieldset > button { grid-column: 1 / -1; }
 .length { display: grid; grid-template-columns: 4.2rem minmax(0, 1fr); align-items: end; gap: 0.3rem; }
 .length :is(input, select) { width: 100%; min-width: 0; }
+.length :global(.field-error) { grid-column: 1 / -1; order: 1; }
 
 @media (max-width: 44rem) {
   fieldset { grid-template-columns: minmax(0, 1fr); }

@@ -1,14 +1,15 @@
+import calls { Edit }
+import editing { Draft }
+import form_state
 import icons { Icon }
 import ./days { LifespanUnit, WaitUnit }
 import ./desk
-import ./modal { DateField, FormDialog }
+import ./modal { DateField, FormDialog, FormFooter }
 import ./requirement_forms { PaperForm, RequirementForm }
 import ./requirements { Requirement }
 
-fn first_form(requirement: Requirement?, adds_substitute: Bool) -> RequirementForm {
-  var form = RequirementForm(requirement else return RequirementForm { id: desk.new_id() })
-  if adds_substitute { form.substitutes.push(PaperForm { id: desk.new_id() }) }
-  form
+fn form_for(requirement: Requirement?, unused_id: Int) -> RequirementForm {
+  RequirementForm(requirement else return RequirementForm { id: unused_id })
 }
 
 pub view RequirementDialog(
@@ -16,12 +17,15 @@ pub view RequirementDialog(
   currency: Str,
   adds_substitute: Bool = false,
 ) {
-  var form = first_form(requirement, adds_substitute)
-  var newest_id = if adds_substitute { @form.substitutes.last()?.id } else { none }
+  var unused_id = desk.new_id()
+  var draft = Draft.of(form_for(requirement, @unused_id))
+    .preset((edit it) => if adds_substitute { it.papers.add().set(PaperForm { id: @unused_id }) })
+
+  var newest_id = @unused_id
   var mistake = ""
 
-  fn save() {
-    entered = @form.requirement() catch refusal {
+  fn save(change: Edit<RequirementForm>) {
+    entered = form_state.typed(change).requirement() catch refusal {
       @mistake = refusal.text
       return
     }
@@ -32,57 +36,74 @@ pub view RequirementDialog(
 
   fn add_substitute() {
     id = desk.new_id()
-    @form.substitutes.push(PaperForm { id })
+    @draft.papers.add().set(PaperForm { id })
     @newest_id = id
   }
 
-  <FormDialog
-    title={if requirement is none { "Add a requirement" } else { "Edit the requirement" }}
-    mistake={@mistake}
-    on.save={save()}
-  >
-    <label>
-      "What is required" <input placeholder="Such as proof of language" value={edit @form.title}/>
-    </label>
-    <fieldset class="first-paper">
-      <legend>"The paper that meets it"</legend>
-      <PaperFields paper={edit @form.paper} usual_name={@form.title} currency={currency}/>
-    </fieldset>
-    for at, substitute in @form.substitutes {
-      <fieldset class="substitute-{at + 1}">
-        <legend>"Substitute {at + 1}"</legend>
-        <PaperFields
-          paper={edit @form.substitutes[at]}
-          is_new={@newest_id == substitute.id}
-          currency={currency}
-        />
-        <button
-          type="button"
-          class="small ghost"
-          on.click={@form.substitutes.retain(it => it.id != substitute.id)}
-        >
-          <Icon name={icons.x}/>"Remove substitute {at + 1}"
-        </button>
-      </fieldset>
-    }
-    <button type="button" on.click={add_substitute()}>
-      <Icon name={icons.plus}/>"Add an acceptable substitute"
-    </button>
+  title = if requirement is none { "Add a requirement" } else { "Edit the requirement" }
+
+  <FormDialog title={title}>
+    <form edits={edit @draft} key={requirement?.id else @unused_id} on.submit={save(form)}>
+      <h2>{title}</h2>
+      <label>
+        "What is required"
+        <input placeholder="Such as proof of language" value={edit @draft.title}/>
+      </label>
+      for at, paper in @draft.papers {
+        <fieldset class={if at == 0 { "first-paper" } else { "substitute-{at}" }}>
+          <legend>
+            if at == 0 { "The paper that meets it" } else { "Substitute {at}" }
+          </legend>
+          <PaperFields
+            paper={edit @draft.papers[at]}
+            usual_name={if at == 0 { @draft.title.text() } else { "" }}
+            is_new={paper.id.value() == @newest_id}
+            currency={currency}
+          />
+          if at > 0 {
+            <button type="button" class="small ghost" on.click={_ = @draft.papers.remove(at)}>
+              <Icon name={icons.x}/>"Remove substitute {at}"
+            </button>
+          }
+        </fieldset>
+      }
+      <button type="button" on.click={add_substitute()}>
+        <Icon name={icons.plus}/>"Add an acceptable substitute"
+      </button>
+      <FormFooter mistake={@mistake}/>
+    </form>
   </FormDialog>
 }
 
-view PaperFields(edit paper: PaperForm, currency: Str, usual_name: Str = "", is_new: Bool = false) {
-  <label class="two-thirds">
-    "Name"
-    <input autofocus={is_new} aria-label="Name" placeholder={usual_name} value={edit @paper.name}/>
-  </label>
-  <label>
-    "Cost"
-    <span class="input">
-      <span>{currency}</span>
-      <input aria-label="Cost" inputmode="decimal" placeholder="0" value={edit @paper.cost}/>
-    </span>
-  </label>
+view PaperFields(edit paper: Draft<PaperForm>, currency: Str, usual_name: Str, is_new: Bool) {
+  live has_no_expiry = @paper.lifespan_unit.text().is_empty()
+
+  // Text that isn't a number would stop the form, from a field that's now disabled.
+  fn drop_unused_lifespan() {
+    if @has_no_expiry and @paper.lifespan.value() is none { @paper.lifespan.set(none) }
+  }
+
+  // A field's message is drawn after its label, so the two share a cell of the grid.
+  <div class="two-thirds">
+    <label>
+      "Name"
+      <input
+        autofocus={is_new}
+        aria-label="Name"
+        placeholder={usual_name}
+        value={edit @paper.name}
+      />
+    </label>
+  </div>
+  <div>
+    <label>
+      "Cost"
+      <span class="input">
+        <span>{currency}</span>
+        <input aria-label="Cost" inputmode="decimal" placeholder="0" value={edit @paper.cost}/>
+      </span>
+    </label>
+  </div>
   <div class="length">
     <label>"Wait" <input aria-label="Wait" inputmode="numeric" value={edit @paper.wait}/></label>
     <select aria-label="Unit of the wait" value={edit @paper.wait_unit}>
@@ -95,17 +116,23 @@ view PaperFields(edit paper: PaperForm, currency: Str, usual_name: Str = "", is_
       <input
         aria-label="Lifespan"
         inputmode="numeric"
-        disabled={@paper.lifespan_unit is none}
+        disabled={@has_no_expiry}
         value={edit @paper.lifespan}
       />
     </label>
-    <select aria-label="Unit of the lifespan" value={edit @paper.lifespan_unit}>
+    <select
+      aria-label="Unit of the lifespan"
+      value={edit @paper.lifespan_unit}
+      on.change={drop_unused_lifespan()}
+    >
       for unit in LifespanUnit.all { <option value={unit.name}>{unit.name}</option> }
       <option value="">"no expiry"</option>
     </select>
   </div>
-  <DateField label="Can’t apply before (optional)" date={edit @paper.opens}/>
-  <label class="whole">
-    "How to get it, for the printed plan (optional)" <input value={edit @paper.note}/>
-  </label>
+  <div><DateField label="Can’t apply before (optional)" date={edit @paper.opens}/></div>
+  <div class="whole">
+    <label>
+      "How to get it, for the printed plan (optional)" <input value={edit @paper.note}/>
+    </label>
+  </div>
 }

@@ -91,3 +91,15 @@ test "a requirement can be given a new title and a note for the printed plan" {
   tab.click("Plan to print")
   expect tab.is_visible("Apply online.")
 }
+
+test "a lifespan that isn't a number doesn't stop a paper with no expiry from being saved" {
+  tab = visit()
+  choose_from_menu(tab, "English test", "Edit…")
+  tab.type("Unit of the lifespan", "no expiry")
+  tab.type("Unit of the lifespan", "months")
+  expect tab.value("Lifespan") == "24"
+  tab.type("Lifespan", "never")
+  tab.type("Unit of the lifespan", "no expiry")
+  tab.click("Save")
+  expect column(tab, :held)[..2] == ["English test", "Never runs out"]
+}

@@ -20,22 +20,21 @@ pub data PaperForm {
   note: Text = "",
 }
 
+// The paper in use comes first. They're all in one list so that what's typed for a paper stays with
+// it, if another tab chooses a substitute while the form is open.
 pub data RequirementForm {
   id: Int,
   title: Text = "",
-  paper: PaperForm = PaperForm { id: 0 },
-  substitutes: List<PaperForm> = [],
+  papers: List<PaperForm> = [PaperForm { id: 0 }],
 }
 
 pub fn RequirementForm.new(requirement: Requirement) -> RequirementForm {
-  claim result.id == requirement.id and result.paper.shows(requirement.paper)
-  claim result.shows_substitutes(requirement.substitutes)
+  claim result.shows(requirement)
 
   RequirementForm {
     id: requirement.id,
     title: requirement.title,
-    paper: form_for(requirement.paper),
-    substitutes: requirement.substitutes.map(form_for),
+    papers: requirement.all_papers().map(form_for),
   }
 }
 
@@ -56,16 +55,16 @@ fn form_for(paper: Paper) -> PaperForm {
 
 pub fn RequirementForm.requirement(self) -> Requirement {
   // The plan is made from the figures that were typed, for just the papers on the form.
-  claim if succeeds { result.id == @id and @paper.shows(result.paper) }
-  claim if succeeds { @shows_substitutes(result.substitutes) }
+  claim if succeeds { @shows(result) }
 
   title = required_text(@title, "Say what is required.")
-  name = unicode.trim(@paper.name)
+  first = @papers.first() else fail Mistake { text: "Add a paper that meets it." }
+  name = unicode.trim(first.name)
   Requirement {
     id: @id,
     title,
-    paper: @paper.named(if name.is_empty() { title } else { name }),
-    substitutes: @substitutes.map(
+    paper: first.named(if name.is_empty() { title } else { name }),
+    substitutes: @papers[1..].map(
       it => it.named(required_text(it.name, "Name each substitute, or remove it."))
     ),
   }
@@ -92,8 +91,11 @@ fn PaperForm.entered_lifespan(self, name: Str) -> Lifespan? {
   Lifespan { count, unit }
 }
 
-spec fn RequirementForm.shows_substitutes(self, saved: [Paper]) -> Bool {
-  saved.size == @substitutes.size and every at, paper in saved { @substitutes[at].shows(paper) }
+spec fn RequirementForm.shows(self, saved: Requirement) -> Bool {
+  saved.id == @id
+    and @papers.size == 1 + saved.substitutes.size
+    and @papers[0].shows(saved.paper)
+    and every at, paper in saved.substitutes { @papers[at + 1].shows(paper) }
 }
 
 spec fn PaperForm.shows(self, paper: Paper) -> Bool {
