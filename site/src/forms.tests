@@ -163,3 +163,21 @@ test "a substitute that's being entered is saved beside another tab's edit" {
   choose_from_menu(tab, "Police check", "Substitutes…")
   expect tab.texts(css("dialog .offers strong")) == ["Court record"]
 }
+
+test "a half-filled requirement isn't lost to a reload without a question" {
+  tab = visit()
+  tab.click("Add a requirement")
+  tab.type("What is required", "Medical")
+  tab.reload()
+  expect tab.browser_messages() == ["Leave site?"]
+}
+
+test "a new client's form stays open when another tab deletes someone else" {
+  (tab, other) = (visit(), open_tab("/"))
+  tab.click("New client")
+  tab.type("Name", "Samira Noor")
+  choose_from_menu(other, "Amal Haddad", "Delete the client…")
+  other.click("Delete")
+  tab.click("Save")
+  expect tab.texts(css("nav strong")) == ["Olena Kovalenko", "Dawit Tesfay", "Samira Noor"]
+}
