@@ -181,3 +181,35 @@ test "a new client's form stays open when another tab deletes someone else" {
   tab.click("Save")
   expect tab.texts(css("nav strong")) == ["Olena Kovalenko", "Dawit Tesfay", "Samira Noor"]
 }
+
+// Reloads, and says whether the browser asked first.
+fn asks_at_reload(tab: BrowserTab) -> Bool {
+  earlier = tab.browser_messages().size
+  tab.reload()
+  tab.browser_messages().size > earlier
+}
+
+test "any form asks before a reload just while it has something to lose" {
+  set_time_limit(120s)
+  tab = visit()
+  for editor in Editor.all {
+    (field, text) = entries_for(editor)[0]
+    open(tab, editor)
+    expect not asks_at_reload(tab)
+    open(tab, editor)
+    tab.type(field, text)
+    expect asks_at_reload(tab)
+    open(tab, editor)
+    tab.type(field, text)
+    tab.click("Save")
+    expect not asks_at_reload(tab)
+  }
+
+  for button in ["New client", "Add a requirement"] {
+    tab.click(button)
+    expect not asks_at_reload(tab)
+    tab.click(button)
+    tab.type("Name", "Noor")
+    expect asks_at_reload(tab)
+  }
+}
