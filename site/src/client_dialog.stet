@@ -35,7 +35,7 @@ pub view NewClientDialog() {
   title = "New client"
 
   <FormDialog title={title}>
-    <form edits={edit @draft} key="new" on.submit={save(form)}>
+    <form id={modal.form_id} edits={edit @draft} key="new" on.submit={save(form)}>
       <h2>{title}</h2>
       <ProfileFields profile={edit @draft}/>
       <label>
@@ -71,7 +71,7 @@ pub view ProfileDialog(client: Client) {
   title = "Client’s details"
 
   <FormDialog title={title}>
-    <form edits={edit @draft} key={client.id} on.submit={save(form)}>
+    <form id={modal.form_id} edits={edit @draft} key={client.id} on.submit={save(form)}>
       <h2>{title}</h2>
       <ProfileFields profile={edit @draft}/>
       <FormFooter mistake={@mistake}/>

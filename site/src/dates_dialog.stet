@@ -43,7 +43,7 @@ pub view DatesDialog(dates: Dates) {
   title = "When to submit"
 
   <FormDialog title={title}>
-    <form edits={edit @draft} key="dates" on.submit={save(form)}>
+    <form id={modal.form_id} edits={edit @draft} key="dates" on.submit={save(form)}>
       <h2>{title}</h2>
       <DateField
         label="Submission date"

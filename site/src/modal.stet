@@ -1,5 +1,7 @@
 // Which form is open, and the frame that all the forms share.
 import editing { Draft }
+import form_state
+import router
 import time
 import extra/sortable
 import widgets/dialog
@@ -21,8 +23,9 @@ data Opened { form: Form, client_id: Int? }
 
 var opened: Opened? = none
 
-// If another tab deletes the client, their form mustn't be saved to whoever shows next.
-pub live shown: Form? = if @opened is some(it) and it.client_id == desk.client?.id {
+// If another tab deletes the client, their form mustn't be saved to whoever shows next. A new
+// client's form is nobody's yet.
+pub live shown: Form? = if @opened is some(it) and (it.form is :new_client or it.client_id == desk.client?.id) {
   it.form
 } else {
   none
@@ -32,10 +35,18 @@ pub fn open(form: Form) { @opened = Opened { form, client_id: desk.client?.id } 
 
 pub fn close() { @opened = none }
 
+pub const form_id = "open-form"
+
 // A stray click outside doesn't close it, since that would lose what has been typed. The form
 // inside edits a Draft, so that what another tab saves meanwhile comes in beside the coach's own
 // changes.
 pub view FormDialog(title: Str, children: view()) {
+  task guard_typing {
+    run while form_state.is_dirty(form_id)
+
+    await router.ask_before_leaving("Leave without saving?")
+  }
+
   <dialog.AlertDialog aria-label={title} on.close={close()}>children()</dialog.AlertDialog>
 }
 

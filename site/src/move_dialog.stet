@@ -35,7 +35,7 @@ pub view MoveDialog(
   }
 
   <FormDialog title={@paper.terms.name}>
-    <form edits={edit @draft} key={@paper.id} on.submit={save(form)}>
+    <form id={modal.form_id} edits={edit @draft} key={@paper.id} on.submit={save(form)}>
       <h2>{@paper.terms.name}</h2>
       match stage {
         :needed => <p>"Its dates will be cleared, and a new application will be planned."</p>
