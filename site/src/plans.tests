@@ -44,3 +44,11 @@ test "the days to spare are left across the end of a short month" {
   expect plan.timings[0].apply?.latest == day("2027-02-10")
   expect plan.window.last == day("2027-02-28")
 }
+
+// Applied for on day 0, the medical comes on day 20 and lasts until day 49.
+test "an application isn't put off to cover days that are after the deadline" {
+  papers = [paper("Review", wait: 40), paper("Medical", wait: 20, lasts: 30)]
+  (deadline, best) = each((40, 0), (49, 0), (50, 1), (68, 19), (69, 20), (200, 20))
+  plan = make(bundle_of(papers, Dates { deadline }), 0)
+  expect plan.timings[1].apply == DaysToApply { soonest: 0, best, latest: 20 }
+}
