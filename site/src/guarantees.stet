@@ -206,6 +206,22 @@ pub proof fn no_delay_is_needless(bundle: Bundle, today: EnteredDay, sooner: Day
   }
 }
 
+// Nobody is made to risk the deadline by waiting, if the paper would have lasted until then anyway.
+pub proof fn no_delay_is_for_days_past_the_deadline(
+  bundle: Bundle,
+  today: EnteredDay,
+  sooner: Day,
+) {
+  claim if outlooks.of(bundle, today).plan() is some(plan)
+      and bundle.dates.deadline is some(deadline) {
+    every timing in plan.timings {
+      if timing.apply is some(apply) and sooner < apply.best {
+        not is_valid_if_applied(timing.paper.terms, today, sooner, deadline)
+      }
+    }
+  }
+}
+
 // With no window, at least one pair is named, and no day at all suits both of a pair.
 pub proof fn named_conflicts_are_real(bundle: Bundle, today: EnteredDay, day: Day) {
   claim if outlooks.of(bundle, today) is :no_window(found) {

@@ -25,7 +25,8 @@ var opened: Opened? = none
 
 // If another tab deletes the client, their form mustn't be saved to whoever shows next. A new
 // client's form is nobody's yet.
-pub live shown: Form? = if @opened is some(it) and (it.form is :new_client or it.client_id == desk.client?.id) {
+pub live shown: Form? = if @opened is some(it)
+    and (it.form is :new_client or it.client_id == desk.client?.id) {
   it.form
 } else {
   none

@@ -43,7 +43,12 @@ pub view RequirementDialog(
   title = if requirement is none { "Add a requirement" } else { "Edit the requirement" }
 
   <FormDialog title={title}>
-    <form id={modal.form_id} edits={edit @draft} key={requirement?.id else @unused_id} on.submit={save(form)}>
+    <form
+      id={modal.form_id}
+      edits={edit @draft}
+      key={requirement?.id else @unused_id}
+      on.submit={save(form)}
+    >
       <h2>{title}</h2>
       <label>
         "What is required"
