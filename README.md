@@ -35,7 +35,7 @@ Clients are kept in this browser alone, unencrypted, so anyone who uses the brow
 The plan is worked out like this:
 
 - The submission date is the one that the coach has set, or else the first on which every paper can be valid. Once all the cards are submitted, it's the day that the last one went.
-- Each paper is applied for as early as it can be while still lasting the days to spare (30 at first) beyond that date. One that's too short-lived for that is timed to come on the day itself.
+- Each paper is applied for as early as it can be while still lasting the days to spare (30 at first) beyond that date, or until the deadline if that's sooner. One that's too short-lived for that is timed to come on the day itself.
 - A paper is expected to be issued on the day that its wait ends. That day is the first of its lifespan, so six months from 8 January end on 7 July. Where the later month is too short, its last day stands in, so six months from 31 August 2026 end on 27 February. A promised date or a printed last day wins over the usual wait or lifespan.
 - Days are calendar days, so a step may fall on a weekend or a holiday. The printed plan gives each weekday.
 - The costs shown are those of the papers on the board, and a paper counts as paid for once it's applied for.
@@ -50,9 +50,9 @@ These hold for every bundle and every date, and the planner always returns an an
 - **Every open bundle gets a plan or its conflicts,** unless it's empty or relies on an unobtainable paper.
 - **Following the plan works.** If each paper is applied for on its planned day and takes its stated wait, they're all valid on every day of the window, which includes the submission date. No application is planned for the past, or for before it can be made.
 - **"No later than" can be trusted.** A paper that's applied for on any day from the planned one to that one, and takes its stated wait, is valid on the submission date and for the rest of the window. A day later, it wouldn't come in time.
-- **The days to spare are left wherever the lifespan allows.** If any day of applying would cover both the submission date and the days to spare, then so does each day from the planned one to the last. If none would, the paper comes on the submission date. A paper that's already applied for or held can't be timed, and may leave fewer.
+- **The days to spare are left wherever the lifespan allows.** They stop at the deadline. If any day of applying would cover both the submission date and the days to spare, then so does each day from the planned one to the last. If none would, the paper comes on the submission date. A paper that's already applied for or held can't be timed, and may leave fewer.
 - **No chance is missed.** "No window" is never said if some timing would have worked, and no earlier submission date was possible within the coach's dates.
-- **No delay is needless.** An application is put off only if an earlier one would run out before the submission date and its days to spare are over.
+- **No delay is needless.** An application is put off only if an earlier one would run out before the submission date and its days to spare are over. It's never put off if an earlier one would have lasted until the deadline.
 - **Conflicts are real, and none is left out.** With no window, at least one pair is found. The pairs are just those that no day suits, among the bundle's papers, the coach's dates and today.
 - **Every paper at fault is listed,** and no other, when a bundle is blocked or was submitted incomplete. A submitted bundle is judged on the day that its last paper went, and so is its deadline.
 - **Waits and lifespans follow the calendar,** and a paper that's issued later never runs out sooner.

@@ -59,7 +59,7 @@ pub view DatesDialog(dates: Dates) {
         "Days to spare"
         <input aria-label="Days to spare" inputmode="numeric" value={edit @draft.spare_days}/>
         <small>
-          "Where they can be, new papers are timed to stay valid this long after the submission date, in case another is late."
+          "Where they can be, new papers are timed to stay valid this long after the submission date, or until the deadline, in case another is late."
         </small>
       </label>
       <FormFooter mistake={@mistake}/>

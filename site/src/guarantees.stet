@@ -142,27 +142,27 @@ pub proof fn the_days_to_spare_are_left(
     every timing in plan.timings {
       if timing.apply is some(apply)
           and apply.best <= applied <= apply.latest
-          and covers(timing.paper.terms, possible, plan.day, bundle.dates.spare_days) {
-        covers(timing.paper.terms, applied, plan.day, bundle.dates.spare_days)
+          and covers(timing.paper.terms, possible, plan.day, last_spare_day(bundle, plan.day)) {
+        covers(timing.paper.terms, applied, plan.day, last_spare_day(bundle, plan.day))
       }
     }
   }
 
   plan = outlooks.of(bundle, today).plan() else return
-  spare_days = bundle.dates.spare_days
+  spec last = last_spare_day(bundle, plan.day)
   prove every timing in plan.timings {
     if timing.apply is some(apply)
         and apply.best <= applied <= apply.latest
-        and covers(timing.paper.terms, possible, plan.day, spare_days) {
-      covers(timing.paper.terms, applied, plan.day, spare_days)
+        and covers(timing.paper.terms, possible, plan.day, last) {
+      covers(timing.paper.terms, applied, plan.day, last)
     }
   } by {
-    applying_later_lasts_as_long(timing.paper.terms, possible, applied, plan.day + spare_days)
+    applying_later_lasts_as_long(timing.paper.terms, possible, applied, last)
     applying_later_lasts_as_long(
       timing.paper.terms,
       timing.apply?.best else applied,
       applied,
-      plan.day + spare_days,
+      last,
     )
   }
 }
@@ -173,7 +173,7 @@ pub proof fn a_short_lived_paper_comes_on_the_day(bundle: Bundle, today: Entered
     every timing in plan.timings {
       terms = timing.paper.terms
       if timing.apply is some(apply)
-          and not covers(terms, apply.best, plan.day, bundle.dates.spare_days) {
+          and not covers(terms, apply.best, plan.day, last_spare_day(bundle, plan.day)) {
         apply.best + terms.wait.days() == plan.day
       }
     }
@@ -200,7 +200,7 @@ pub proof fn no_delay_is_needless(bundle: Bundle, today: EnteredDay, sooner: Day
     every timing in plan.timings {
       terms = timing.paper.terms
       if timing.apply is some(apply) and can_apply(terms, today, sooner) and sooner < apply.best {
-        not lasts(terms, sooner + terms.wait.days(), plan.day + bundle.dates.spare_days)
+        not lasts(terms, sooner + terms.wait.days(), last_spare_day(bundle, plan.day))
       }
     }
   }
@@ -338,9 +338,15 @@ spec fn lasts(terms: Terms, issued: Int, day: Int) -> Bool {
   start <= day <= lifespan.last_day(start)
 }
 
-spec fn covers(terms: Terms, applied: Day, day: Day, spare_days: Int) -> Bool {
+// The days to spare follow the submission date, and stop at the deadline.
+spec fn last_spare_day(bundle: Bundle, day: Day) -> Int {
+  last: Int = day + bundle.dates.spare_days
+  if bundle.dates.deadline is some(deadline) and deadline < last { deadline } else { last }
+}
+
+spec fn covers(terms: Terms, applied: Day, first: Day, last: Int) -> Bool {
   issued = applied + terms.wait.days()
-  lasts(terms, issued, day) and lasts(terms, issued, day + spare_days)
+  lasts(terms, issued, first) and lasts(terms, issued, last)
 }
 
 spec fn is_in_hand_and_valid(paper: Paper, day: Day) -> Bool {

@@ -1,5 +1,5 @@
 // Times the applications of a bundle whose dates don't conflict.
-import ./bundles { Bundle, SpareDays }
+import ./bundles { Bundle, Dates, SpareDays }
 import ./conflicts
 import ./days { Day, EnteredDay, Period }
 import ./papers { Paper, Terms }
@@ -27,7 +27,8 @@ pub fn make(bundle: Bundle, today: EnteredDay) -> Plan {
 
   day = submission_day(bundle, today)
   prove every it in bundle.requirements { it.paper.reach(today).has(day) }
-  timings = bundle.requirements.map(it => time_paper(it.paper, today, day, bundle.dates.spare_days))
+  spare_days = usable_spare_days(bundle.dates, day)
+  timings = bundle.requirements.map(it => time_paper(it.paper, today, day, spare_days))
   prove every timing in timings { timing.valid.has(day) }
   window = shared_window(timings, Period { first: today, last: bundle.dates.deadline })
   Plan { day, window, timings }
@@ -46,6 +47,12 @@ fn submission_day(bundle: Bundle, today: EnteredDay) -> Day {
   if bundle.dates.chosen_day is some(day) { return day }
   slowest = bundle.requirements.map(it => it.paper.reach(today).first).max()
   max(today, slowest else today)
+}
+
+// Nothing can be sent after the deadline, so it's no use for a paper to last beyond it.
+fn usable_spare_days(dates: Dates, submit_on: Day) -> SpareDays {
+  deadline = dates.deadline else return dates.spare_days
+  min(dates.spare_days, deadline - submit_on)
 }
 
 fn time_paper(paper: Paper, today: EnteredDay, submit_on: Day, spare_days: SpareDays) -> Timing {
