@@ -119,3 +119,10 @@ test "random clicks and typing break nothing" {
   open_client(tab, each("Amal Haddad", "Olena Kovalenko", "Dawit Tesfay"))
   tab.run_random_steps(60)
 }
+
+test "a client with a deadline fits a phone" {
+  tab = visit()
+  tab.resize(360, 740)
+  open_client(tab, "Dawit Tesfay")
+  expect not tab.overflows_horizontally(css("html"))
+}
