@@ -1,5 +1,9 @@
 import test_tabs { css, open_blank_tab, open_tab }
-import ./visits { choose_from_menu, column, come_back, move_card, open_client, verdict, visit }
+import ./bundles { Dates }
+import ./helpers { bundle_of, day, held, lost, paper }
+import ./visits {
+  choose_from_menu, column, come_back, move_card, open_client, verdict, visit, visit_with,
+}
 
 with test_tabs
 
@@ -125,4 +129,26 @@ test "a client with a deadline fits a phone" {
   tab.resize(360, 740)
   open_client(tab, "Dawit Tesfay")
   expect not tab.overflows_horizontally(css("html"))
+}
+
+test "any verdict fits a phone, with long names and every date set" {
+  set_time_limit(120s)
+  name = "Certified translation of the Unbedenklichkeitsbescheinigung from the home country"
+  march_1 = day("2027-03-01")
+  first =
+    each(paper(name, lasts: 40), paper(name, lasts: 10, progress: held(march_1)), lost(paper(name)))
+  dates = Dates { chosen_day: march_1 + 60, deadline: march_1 + 90 }
+  var bundle = bundle_of([first, paper(name, wait: 30)], dates)
+  bundle.requirements[0].substitutes = [paper(name), lost(paper(name))]
+  bundle.requirements[0].substitutes[1].id = 2
+  bundle.requirements[0].substitutes[1].terms.name = "{name}, sealed"
+  bundle.requirements[1].paper.terms.name = "{name}, stamped"
+  tab = visit_with(bundle)
+  tab.resize(360, 740)
+  expect not tab.overflows_horizontally(css("html, .panel, .tray"))
+  choose_from_menu(tab, name, "Substitutes…")
+  expect not tab.overflows_horizontally(css("dialog"))
+  tab.click("Close")
+  tab.click("Plan to print")
+  expect not tab.overflows_horizontally(css("html, .sheet"))
 }
