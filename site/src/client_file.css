@@ -6,4 +6,4 @@ h1 { margin: 0; font-size: 2rem; overflow-wrap: anywhere; }
 .facts li:not(:last-child)::after { content: "·"; margin-inline: 0.5rem; }
 
 .part { display: grid; grid-template-columns: minmax(0, 1fr); gap: 1rem; margin: 0; padding: 0; }
-.dates { height: auto; background: var(--tray); text-align: start; white-space: normal; }
+.dates { max-width: 100%; height: auto; background: var(--tray); text-align: start; white-space: normal; }

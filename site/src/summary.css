@@ -56,6 +56,9 @@ li, li p { margin: 0; }
   background: color-mix(in srgb, var(--red) 7%, var(--card));
 }
 
+.problems button { max-width: 100%; height: auto; text-align: start; white-space: normal; }
+.problems, .advice p { overflow-wrap: anywhere; }
+
 @media (max-width: 40rem) {
   .verdict { flex-direction: column-reverse; align-items: start; }
   h2 { font-size: 1.3rem; }
