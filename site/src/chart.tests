@@ -1,4 +1,4 @@
-import test_tabs { BrowserTab, css }
+import test_tabs { BrowserTab, css, role, wait }
 import ./visits { open_client, visit }
 
 with test_tabs
@@ -58,4 +58,23 @@ test "the deadline is drawn on its day" {
   tab.type("Deadline", "2027-08-01")
   tab.click("Save")
   expect line_up(left(tab, "[data-mark=Deadline]"), tab.bounding_box(css(".month", text: "Aug")).x)
+}
+
+// Presses Tab from the timeline's top to the board, and gives each tooltip that shows on the way.
+fn tips_by_keyboard(tab: BrowserTab) -> Text {
+  tab.focus(css("button.dates"))
+  var tips = ""
+  for _ in 0..12 {
+    tab.press("tab")
+    wait(1s)
+    tips.add(tab.texts(role(:tooltip)).join(""))
+  }
+
+  tips
+}
+
+test "the keyboard can find out when a needed paper could come, though there's no plan" {
+  tab = visit()
+  open_client(tab, "Olena Kovalenko")
+  expect tips_by_keyboard(tab).contains("Could be valid from 8 Mar 2027")
 }
