@@ -78,3 +78,20 @@ test "the keyboard can find out when a needed paper could come, though there's n
   open_client(tab, "Olena Kovalenko")
   expect tips_by_keyboard(tab).contains("Could be valid from 8 Mar 2027")
 }
+
+test "the keyboard reaches all that any bar tells the mouse" {
+  tab = visit()
+  open_client(tab, each("Amal Haddad", "Olena Kovalenko", "Dawit Tesfay"))
+  tips = tips_by_keyboard(tab)
+  var read = 0
+  for row in 1..=tab.count(css("figure li")) {
+    for kind in BarKind.all {
+      target = css("figure li:nth-of-type({row}) .bar-{kind.name}")
+      if tab.count(target) == 0 { continue }
+      expect tab.attribute(target, "data-tip") is some(tip) and tips.contains(tip)
+      read += 1
+    }
+  }
+
+  expect read == tab.count(css(".bar")) and read > 0
+}
