@@ -24,8 +24,17 @@ pub view Chart(bundle: Bundle, outlook: Outlook) {
   </figure>
 }
 
+// The keyboard stops once on each row, and its tooltip has the dates of all the row's bars.
 view Track(timeline: Timeline, row: Row) {
-  <div class="track">
+  dates = row.bars.map(bar => bar.description()).join(". ")
+
+  <div
+    class="track"
+    role="group"
+    aria-label={row.paper.terms.name}
+    tabindex={if row.bars.is_empty() { none } else { "0" }}
+    data-tip={if row.bars.is_empty() { none } else { dates }}
+  >
     if row.paper.is_unobtainable { <em>"unobtainable"</em> }
     for bar in row.bars {
       <div

@@ -60,7 +60,7 @@ test "the deadline is drawn on its day" {
   expect line_up(left(tab, "[data-mark=Deadline]"), tab.bounding_box(css(".month", text: "Aug")).x)
 }
 
-// Presses Tab from the timeline's top to the board, and gives each tooltip that shows on the way.
+// Presses Tab often enough to pass through the timeline, and gives the tooltips that show.
 fn tips_by_keyboard(tab: BrowserTab) -> Text {
   tab.focus(css("button.dates"))
   var tips = ""
