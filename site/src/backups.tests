@@ -57,3 +57,10 @@ test "nothing is restored until the coach says yes" {
   tab.click(answer)
   expect tab.count(css(".stage-applied h3")) == awaited
 }
+
+test "clients that can't be read are backed up, and not the examples that show in their place" {
+  tab = visit()
+  tab.store(:local, "caseload", `{"clients":[{"id":7,"profile":{"name":"Samira Noor"`)
+  tab.click("Back up")
+  expect tab.downloads()[0].text().contains("Samira Noor")
+}
