@@ -64,3 +64,20 @@ test "clients that can't be read are backed up, and not the examples that show i
   tab.click("Back up")
   expect tab.downloads()[0].text().contains("Samira Noor")
 }
+
+test "a backup has all that the browser has saved, whether or not it can be read" {
+  tab = visit()
+  tab.click("Mark applied: Police check")
+  tab.click("Move to Applied for")
+  sound = tab.stored(:local, "caseload") else panic("the move was saved")
+  saved = each(
+    sound,
+    sound[..sound.size - 1],
+    sound.replace(`"spare_days":30`, `"spare_days":400`),
+    sound.replace(`"weeks"`, `"fortnights"`),
+  )
+  tab.store(:local, "caseload", saved)
+  expect (tab.count(css("main .alert")) == 0) == (saved == sound)
+  tab.click("Back up")
+  expect tab.downloads()[0].text() == saved
+}
