@@ -18,7 +18,7 @@ The first visit shows three made-up clients: one with a plan, one whose dates co
 3. Move each card through Needed, Applied for, Held and Submitted, by its button, its menu or dragging. Its menu can also mark it unobtainable.
 4. Open **Plan to print** for the client's sheet.
 
-Clients are kept in this browser alone, unencrypted, so anyone who uses the browser can read them. **Back up** writes them to a file, and **Restore** reads one. Undo lasts until the page is reloaded or another tab saves. An open form takes in what another tab saves, and asks which to keep if both have changed the same field. What's typed in a form isn't kept until it's saved, so the browser asks before a reload.
+Clients are kept in this browser alone, unencrypted, so anyone who uses the browser can read them. **Back up** writes them to a file, even if they're damaged and can't be shown, and **Restore** reads one. Undo lasts until the page is reloaded or another tab saves. An open form takes in what another tab saves, and asks which to keep if both have changed the same field. What's typed in a form isn't kept until it's saved, so the browser asks before a reload.
 
 ## Open questions about the brief
 

@@ -31,7 +31,8 @@ view Page() {
     <main>
       if desk.is_unreadable {
         <p class="alert danger" role="alert">
-          "The clients saved in this browser couldn’t be read, so these are the examples."
+          "The clients saved in this browser couldn’t be read, so these are the examples. "
+          "Choose Back up before you change anything, to keep them in a file that may be repairable."
         </p>
       }
       if desk.client is some(client) {

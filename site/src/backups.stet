@@ -1,7 +1,6 @@
 // The caseload is kept in one browser alone, so a file is the way to keep it safe or to move it.
 import browser
 import icons { Icon }
-import json
 import uploads
 import widgets/dialog
 import widgets/toasts
@@ -22,7 +21,7 @@ pub view BackupButtons() {
 }
 
 fn download() {
-  Files.download(File([json.encode(desk.caseload)], "clients-{days.date_of(desk.today)}.json"))
+  Files.download(File([desk.backup_text()], "clients-{days.date_of(desk.today)}.json"))
 }
 
 action restore(file: File) {

@@ -1,4 +1,5 @@
 // The page's state: today's date, the saved caseload, and which client is open.
+import json
 import locale
 import storage
 import extra/undo
@@ -24,15 +25,23 @@ fn local_today() -> EnteredDay {
 
 var history = undo.History<Caseload>.new(max_steps: 100)
 
+const caseload_key = "caseload"
+
 // Undoing after another tab has saved would erase that tab's work.
 live saved =
-  storage.slot("caseload", examples.caseload(@today), on.outside_change: @history.clear())
+  storage.slot(caseload_key, examples.caseload(@today), on.outside_change: @history.clear())
 
 live open_id = storage.slot("open-client", 0, area: :session)
 
 pub live caseload = @saved.value
 pub live is_unreadable = @saved.is_unreadable
 pub live client = @caseload.client(@open_id.value) else @caseload.clients.first()
+
+// Clients that can't be read go as they were saved, since someone may be able to repair the file.
+pub fn backup_text() -> Text {
+  if @is_unreadable and Storage.get(:local, caseload_key) is some(text) { return text }
+  json.encode(@caseload)
+}
 
 pub fn open(id: Int) { @open_id.set(id) }
 
