@@ -1,7 +1,13 @@
 import test_tabs { css }
-import ./visits { choose_from_menu, column, verdict, visit }
+import ./helpers { bundle_of, day, held, lost, paper }
+import ./papers { Application, Issue }
+import ./visits { choose_from_menu, column, verdict, visit, visit_with }
 
 with test_tabs
+
+const march_1 = day("2027-03-01")
+const sent = Progress.submitted(Issue { day: march_1 }, march_1)
+const unmarking = "It’s marked unobtainable. This move takes the mark away."
 
 test "an application is recorded on the day that's typed, and its wait counts from then" {
   tab = visit()
@@ -35,4 +41,12 @@ test "only a paper that's to be delayed brings the warning" {
   (name, warnings) = each(("Police check", 1), ("Letter from former employer", 0))
   tab.click("Mark applied: {name}")
   expect tab.count(css("dialog .warning")) == warnings
+}
+
+test "taking back a paper that was lost after it was sent doesn't make a bundle ready unannounced" {
+  tab = visit_with(bundle_of([lost(paper("Diploma", progress: sent))]))
+  choose_from_menu(tab, "Diploma", "Move to Held…")
+  expect tab.texts(css("dialog .warning")) == [unmarking]
+  tab.click("Move to Held")
+  expect verdict(tab)[0] == "Ready"
 }
