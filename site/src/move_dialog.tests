@@ -50,3 +50,24 @@ test "taking back a paper that was lost after it was sent doesn't make a bundle 
   tab.click("Move to Held")
   expect verdict(tab)[0] == "Ready"
 }
+
+test "any move warns that it takes away a mark just when it does" {
+  set_time_limit(120s)
+  progress =
+    each(Progress.needed, Progress.applied(Application { day: march_1 }), held(march_1), sent)
+  diploma = lost(paper("Diploma", progress: progress))
+  tab = visit_with(bundle_of([diploma]))
+  for stage in Stage.all {
+    if stage == :needed and progress is :needed { continue }
+    is_correction = stage == diploma.stage()
+    choose_from_menu(
+      tab,
+      "Diploma",
+      if is_correction { "Correct its dates" } else { "Move to {stage.title}…" },
+    )
+    is_warned = tab.texts(css("dialog .warning")).has(unmarking)
+    tab.click(css("dialog .primary"))
+    expect is_warned == (verdict(tab)[0] != "Blocked")
+    if not is_correction { tab.click("Undo") }
+  }
+}
