@@ -29,7 +29,7 @@ Clients are kept in this browser alone, unencrypted, so anyone who uses the brow
 ## The rules
 
 - A bundle is called ready only if every requirement is met on its submission date. A forecast never counts, and nor does a substitute that hasn't been chosen.
-- Marking a paper unobtainable offers only the substitutes that the coach has entered. There's no plan until one is chosen or the mark is removed. Moving its card to another column removes the mark, unless that column is Needed. Correcting its dates or editing the requirement doesn't.
+- Marking a paper unobtainable offers only the substitutes that the coach has entered. There's no plan until one is chosen or the mark is removed. Moving its card to another column removes the mark, unless that column is Needed, and the form says so first. Correcting its dates or editing the requirement doesn't.
 - If there's no shared window, the page names the papers, or the coach's own dates, that conflict.
 
 The plan is worked out like this:

@@ -37,6 +37,9 @@ pub view MoveDialog(
   <FormDialog title={@paper.terms.name}>
     <form id={modal.form_id} edits={edit @draft} key={@paper.id} on.submit={save(form)}>
       <h2>{@paper.terms.name}</h2>
+      if @paper.is_unmarked_by(stage) {
+        <p class="alert warning">"It’s marked unobtainable. This move takes the mark away."</p>
+      }
       match stage {
         :needed => <p>"Its dates will be cleared, and a new application will be planned."</p>
         :applied => {

@@ -41,8 +41,10 @@ pub table Stage | title: Str {
   submitted     | "Submitted"
 }
 
-pub fn Paper.stage(self) -> Stage {
-  match @progress {
+pub fn Paper.stage(self) -> Stage { @progress.stage() }
+
+fn Progress.stage(self) -> Stage {
+  match self {
     :needed => :needed
     :applied(_) => :applied
     :held(_) => :held
@@ -64,6 +66,10 @@ pub fn Paper.submitted_on(self) -> EnteredDay? {
 
 // A paper that has been applied for, or has come, wasn't unobtainable after all. Correcting its
 // dates, or going back to needing it, shows no such thing.
+pub fn Paper.is_unmarked_by(self, move_to: Stage) -> Bool {
+  @is_unobtainable and move_to != :needed and move_to != @stage()
+}
+
 pub fn Paper.record(edit self, progress: Progress) {
   claim if progress is :needed or @stage() == old @stage() {
     @is_unobtainable == old @is_unobtainable
@@ -73,9 +79,8 @@ pub fn Paper.record(edit self, progress: Progress) {
 
   claim self == Paper { ..old self, progress, is_unobtainable: @is_unobtainable }
 
-  earlier = @stage()
+  if @is_unmarked_by(progress.stage()) { @is_unobtainable = false }
   @progress = progress
-  if progress is not :needed and @stage() != earlier { @is_unobtainable = false }
 }
 
 pub fn Terms.validity_from(self, issued: Day) -> Period {
