@@ -76,8 +76,8 @@ These stop at the text that's handed to the views. The rest of each sentence, ho
 
 - **The stamp says "Ready"** just when the planner does.
 - **A conflict's sentence names each of its papers.** One that has already run out is named alone.
-- **The advice** has each needed paper, under its planned day.
-- **The printed plan** has a line for each conflict, each unobtainable paper, and each paper that wasn't valid when the bundle went. It has a step for each planned application, on its day, with a line for its last day if that's later. With no plan it has no steps.
+- **The advice** has each needed paper, with its planned day, and its "no later than" day if that's later. It says "Delay" just when the paper could be applied for sooner.
+- **The printed plan** has a line for each conflict, each unobtainable paper, and each paper that wasn't valid when the bundle went. It has a step for each planned application, on its day, with a line for its last day if that's later, and "Do not apply before this day" if it's delayed. The step for sending is on the submission date. With no plan it has no steps.
 - **"Papers you already have"** lists just those that have come and aren't marked unobtainable.
 
 One claim covers the whole page: no backup is restored unless the coach has said yes.
@@ -85,7 +85,7 @@ One claim covers the whole page: no backup is restored unless the coach has said
 ## What's only tested
 
 - Everything that's drawn or printed, including that the summary and the sheet show every line that they're given, and that each form's fields are tied to the right values.
-- The printed plan's steps for a paper's arrival and for sending, the cards' captions, which cards are marked as conflicting, the timeline and the costs.
+- The printed plan's steps for a paper's arrival, the lines of its step for sending, the cards' captions, which cards are marked as conflicting, the timeline and the costs.
 - The forms for a client and for the dates, dragging, saving, two tabs at once, Undo, asking before a client is deleted, and writing and reading a backup's file.
 
 The ranges of dates, waits, lifespans and costs are checked at run time, as a form, a backup or the browser's storage is read. So is that a backup's ids are distinct. New ids are random, and nothing proves that they differ.

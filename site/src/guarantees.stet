@@ -130,6 +130,16 @@ pub proof fn the_last_day_to_apply_is_exact(bundle: Bundle, today: EnteredDay) {
   }
 }
 
+// An application counts as delayed just when it could be made before its planned day.
+pub proof fn a_delay_is_called_a_delay(bundle: Bundle, today: EnteredDay) {
+  claim if outlooks.of(bundle, today).plan() is some(plan) {
+    every timing in plan.timings {
+      timing.is_delayed()
+        == (timing.apply is some(apply) and can_apply(timing.paper.terms, today, apply.best - 1))
+    }
+  }
+}
+
 // If applying on any day at all, called `possible` here, would cover the submission date and the
 // days to spare, then so does applying on each day that the plan allows.
 pub proof fn the_days_to_spare_are_left(
@@ -158,12 +168,7 @@ pub proof fn the_days_to_spare_are_left(
     }
   } by {
     applying_later_lasts_as_long(timing.paper.terms, possible, applied, last)
-    applying_later_lasts_as_long(
-      timing.paper.terms,
-      timing.apply?.best else applied,
-      applied,
-      last,
-    )
+    applying_later_lasts_as_long(timing.paper.terms, timing.apply?.best else applied, applied, last)
   }
 }
 
@@ -378,7 +383,7 @@ spec fn should_be_valid(paper: Paper, today: Day, day: Day) -> Bool {
   lasts(paper.terms, max(today, due), day)
 }
 
-spec fn can_apply(terms: Terms, today: Day, day: Day) -> Bool {
+spec fn can_apply(terms: Terms, today: Day, day: Int) -> Bool {
   day >= today and (if terms.opens is some(opens) { day >= opens } else { true })
 }
 

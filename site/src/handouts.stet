@@ -34,11 +34,18 @@ pub fn of(client: Client, outlook: Outlook, today: Day) -> Handout {
     }
   }
 
-  // Each planned application is a step, with its day and its last day. No plan means no steps.
+  // Each planned application is a step, with its day, its last day and any warning to wait. No plan
+  // means no steps.
   claim if outlook.plan() is some(plan) {
     every timing in plan.timings { is_told(timing, result.steps) }
   } else {
     result.steps.is_empty()
+  }
+
+  // The client is told to send the papers on the submission date, and on no other.
+  claim if outlook.plan() is some(plan) {
+    (any step in result.steps { step.kind == :send })
+      and every step in result.steps { step.kind != :send or step.day == plan.day }
   }
 
   Handout {
@@ -101,14 +108,14 @@ fn steps_of(plan: Plan, client: Client, today: Day) -> List<Step> {
   steps.sorted_by(step => step.day)
 }
 
+const do_not_apply_yet = "Do not apply before this day. The paper could get too old."
+
 fn applying(timing: Timing, apply: DaysToApply, profile: Profile) -> Step {
-  claim result.tells(timing.paper, apply)
+  claim result.tells(timing, apply)
 
   terms = timing.paper.terms
   var lines = List<Text>()
-  if timing.is_delayed() {
-    lines.push("Do not apply before this day. The paper could get too old.")
-  }
+  if timing.is_delayed() { lines.push(do_not_apply_yet) }
 
   if not terms.note.is_empty() { lines.push(terms.note) }
   if terms.cost > 0 { lines.push("It costs {profile.price(terms.cost)}.") }
@@ -172,12 +179,13 @@ spec fn is_in_hand(paper: Paper) -> Bool {
 
 spec fn is_told(timing: Timing, steps: [Step]) -> Bool {
   apply = timing.apply else return true
-  timing.paper.progress is not :needed or any step in steps { step.tells(timing.paper, apply) }
+  timing.paper.progress is not :needed or any step in steps { step.tells(timing, apply) }
 }
 
-spec fn Step.tells(self, paper: Paper, apply: DaysToApply) -> Bool {
+spec fn Step.tells(self, timing: Timing, apply: DaysToApply) -> Bool {
   @kind == :apply
     and @day == apply.best
-    and @title.ends_with(paper.terms.name)
+    and @title.ends_with(timing.paper.terms.name)
+    and (not timing.is_delayed() or @lines.first() == do_not_apply_yet)
     and (apply.latest <= apply.best or @lines.has(last_day_to_apply(apply.latest)))
 }

@@ -3,7 +3,7 @@ import ./conflicts { Conflict, Limit }
 import ./days { Day, Period, long }
 import ./outlooks { Outlook }
 import ./papers { Paper }
-import ./plans { Plan, Timing }
+import ./plans { DaysToApply, Plan, Timing }
 
 pub type Tone = quiet | waiting | good | bad
 
@@ -69,6 +69,8 @@ fn after_submitting(day: Day, not_valid: [Paper], is_late: Bool) -> Verdict {
 }
 
 fn on_day(day: Day, today: Day) -> Text {
+  claim if day == today { result == "today" } else { result.ends_with(long(day)) }
+
   if day == today { "today" } else { "on {long(day)}" }
 }
 
@@ -88,10 +90,11 @@ pub data Advice { kind: AdviceKind, day: Day, paper: Text, text: Text }
 
 // What there is to do about each paper, with the most pressing first.
 pub fn advice(plan: Plan, today: Day) -> List<Advice> {
-  // No needed paper is passed over, and each is given the day that was planned.
+  // No needed paper is passed over. Each is given the day that was planned, and "Delay" if it's to
+  // wait.
   claim every timing in plan.timings {
     if timing.paper.progress is :needed and timing.apply is some(apply) {
-      any it in result { it.paper == timing.paper.terms.name and it.day == apply.best }
+      any it in result { it.tells(timing, apply, today) }
     }
   }
 
@@ -108,6 +111,10 @@ pub fn next_step(outlook: Outlook, today: Day) -> Text? {
 }
 
 fn advise(timing: Timing, today: Day) -> Advice? {
+  claim if timing.paper.progress is :needed and timing.apply is some(apply) {
+    result is some(it) and it.tells(timing, apply, today)
+  }
+
   terms = timing.paper.terms
   paper = terms.name
   if timing.paper.progress is :applied(application) and timing.paper.is_late(today) {
@@ -124,8 +131,9 @@ fn advise(timing: Timing, today: Day) -> Advice? {
     "and no later than {long(apply.latest)}"
   }
 
-  if timing.is_delayed()
-      and terms.validity_from(apply.soonest + terms.wait.days()).last is some(last) {
+  if timing.is_delayed() {
+    last = terms.validity_from(apply.soonest + terms.wait.days()).last
+      else panic("only a paper that runs out is delayed")
     why = "Applied for {on_day(apply.soonest, today)}, it would last only until {long(last)}."
     return Advice { kind: :delay, day, paper, text: "until {long(day)}, {limit}. {why}" }
   }
@@ -170,6 +178,19 @@ fn explain_start(limit: Limit, missed: Day) -> Text {
   }
 
   "{subject} {long(limit.days.first)} ({days.count_text(limit.days.first - missed)} later)"
+}
+
+spec fn Advice.tells(self, timing: Timing, apply: DaysToApply, today: Day) -> Bool {
+  is_on_its_day = if timing.is_delayed() {
+    @kind == :delay and @text.starts_with("until {long(apply.best)}, ")
+  } else {
+    @kind == :apply and @text.starts_with("{on_day(apply.best, today)}, ")
+  }
+
+  @paper == timing.paper.terms.name
+    and @day == apply.best
+    and is_on_its_day
+    and (apply.latest == apply.best or @text.contains("and no later than {long(apply.latest)}"))
 }
 
 spec fn mentions(text: Str, limit: Limit) -> Bool {

@@ -1,4 +1,4 @@
-import ./bundles { Dates }
+import ./bundles { Bundle, Dates }
 import ./helpers { bundle_of, day, held, paper }
 import ./papers { Application, Issue }
 
@@ -78,4 +78,13 @@ test "a bundle that missed its deadline isn't stamped as if all were well" {
 test "of two papers to apply for today, the one that can't wait comes first" {
   plan = plans.make(bundle_of([paper("Letter", wait: 1), review]), january_8)
   expect advice(plan, january_8).map(it => it.paper) == ["Review", "Letter"]
+}
+
+test "any plan has one piece of advice for each paper that's needed or late" (
+  bundle: Bundle,
+  today: days.EnteredDay,
+) {
+  plan = outlooks.of(bundle, today).plan() else return
+  expect advice(plan, today).size
+    == bundle.papers().count(it => it.progress is :needed or it.is_late(today))
 }
