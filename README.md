@@ -63,11 +63,11 @@ Each of these is about the function that makes the change. That the right button
 
 - **The offers are just the substitutes** of that requirement that aren't unobtainable. Choosing one loses no paper and makes none up.
 - **An unobtainable mark stays put.** Marking one paper changes no dates and no other paper. A move clears the mark only if it's to another column that isn't Needed.
-- **Editing a requirement** keeps the same paper in use, and the dates and the mark of each paper that stays. It touches no other requirement.
+- **Editing a requirement** saves each paper's terms, and keeps the same paper in use, and the dates and the mark of each paper that stays. It touches no other requirement, nor the submission date or the deadline.
 - **The requirement form** opens with each paper's wait, cost, lifespan and first day to apply, and saves those as they're typed. That it accepts a form that's complete is only tested.
 - **The move form** records the dates that are typed. It accepts no application, issue or submission that's dated in the future, and no submission on a day outside the paper's validity. It refuses no other move whose dates are in order and in the years 1900 to 2199.
 - **"Mark them all as submitted"** sends just the held papers that are valid on that day.
-- **Copying another client's requirements** brings their terms, and none of that client's progress, marks, submission date or deadline.
+- **Copying another client's requirements** brings their terms, including notes and first days to apply, and none of that client's progress, marks, submission date or deadline.
 - **Restoring a backup** brings in each of its clients, and leaves the others alone.
 
 ### The words

@@ -41,6 +41,18 @@ pub fn Bundle.enter(edit self, entered: Requirement) {
     @requirements == old @requirements + [entered]
   }
 
+  // What was entered is saved, and the coach's own dates stay as they were.
+  claim @dates == old @dates
+  claim any it in @requirements {
+    it.id == entered.id
+      and it.title == entered.title
+      and every typed in [entered.paper] + entered.substitutes {
+        any paper in [it.paper] + it.substitutes {
+          paper.id == typed.id and paper.terms == typed.terms
+        }
+      }
+  }
+
   if edit @requirement(entered.id) is some(known) {
     known.revise(entered)
   } else {
@@ -90,7 +102,8 @@ pub fn Bundle.submit_held(edit self, day: EnteredDay) {
 
 // The same requirements, for someone who has applied for nothing yet.
 pub fn Bundle.started_afresh(self) -> Bundle {
-  // One client's dates and marks never reach another, even on a substitute.
+  // One client's progress and marks never reach another, even on a substitute. The terms all do,
+  // including each paper's note and its first day to apply.
   claim result.dates == Dates {}
   claim every it in result.requirements {
     every paper in [it.paper] + it.substitutes {

@@ -1,4 +1,5 @@
 import ./bundles { Bundle, Dates }
+import ./days { EnteredDay }
 import ./helpers { bundle_of, day, held, paper }
 import ./papers { Application, Issue }
 
@@ -82,7 +83,7 @@ test "of two papers to apply for today, the one that can't wait comes first" {
 
 test "any plan has one piece of advice for each paper that's needed or late" (
   bundle: Bundle,
-  today: days.EnteredDay,
+  today: EnteredDay,
 ) {
   plan = outlooks.of(bundle, today).plan() else return
   expect advice(plan, today).size
