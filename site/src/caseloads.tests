@@ -1,4 +1,7 @@
+import ./days
+import ./handouts
 import ./helpers { bundle_of, paper }
+import ./outlooks
 
 fn client(id: Int, name: Str) -> Client { Client { id, profile: Profile { name } } }
 
@@ -35,4 +38,31 @@ test "a real client who's renamed is still the one in an earlier backup" {
   caseload.clients[0].set_profile(Profile { name: "Amal Haddad" }, 8)
   caseload.restore(backup)
   expect caseload == backup
+}
+
+// A coach's old files have to stay readable, so this has every part of the format, as it's written.
+const sample = `{"clients":[{"id":7,"is_example":false,`
+  + `"profile":{"name":"Samira","profession":"Nurse","recipient":"the Council","contact":"Jo","currency":"€"},`
+  + `"bundle":{"dates":{"chosen_day":20940,"deadline":20950,"spare_days":5},"requirements":[`
+  + `{"id":1,"title":"Conduct","paper":{"id":0,"progress":"needed","is_unobtainable":false,`
+  + `"terms":{"name":"Check","wait":{"count":3,"unit":"weeks"},"cost":45.50,"lifespan":{"count":1,"unit":"months"},"opens":20880,"note":"Online."}},`
+  + `"substitutes":[{"id":1,"progress":{"held":{"day":20800}},"is_unobtainable":true,"terms":{"name":"Prints","wait":{"count":1,"unit":"days"}}}]},`
+  + `{"id":2,"title":"Degree","paper":{"id":0,"progress":{"applied":{"day":20870,"promised":20930}},"terms":{"name":"Review","wait":{"count":9,"unit":"days"}}}},`
+  + `{"id":3,"title":"Language","paper":{"id":0,"progress":{"submitted":[{"day":20800,"printed_end":20960},20810]},"terms":{"name":"Exam","wait":{"count":0,"unit":"days"}}}}`
+  + `]}}]}`
+
+// Day 20878 is 1 March 2027. To last until 7 May, the check has to be issued on 8 April.
+test "a backup file from the first version gives the plan that it was saved with" {
+  [samira] =
+    (from_backup(sample) else panic("it's a backup")).clients else panic("it has one client")
+  sheet = handouts.of(samira, outlooks.of(samira.bundle, 20_878), 20_878)
+  expect sheet.opening[1..] == ["Your day is 2 May 2027.", "You still need to pay €45.50."]
+  expect sheet.steps.map(step => "{days.short(step.day)}, {step.title}") == [
+    "18 Mar 2027, Apply for: Check",
+    "8 Apr 2027, You should get: Check",
+    "22 Apr 2027, You should get: Review",
+    "2 May 2027, Send your papers to the Council",
+  ]
+  expect sheet.in_hand == ["Exam. It is good until 22 May 2027. You sent it on 23 December 2026."]
+  expect samira.bundle.requirements[0].offers().is_empty()
 }
