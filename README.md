@@ -18,13 +18,18 @@ The first visit shows three made-up clients: one with a plan, one whose dates co
 3. Move each card through Needed, Applied for, Held and Submitted, by its button, its menu or dragging. Its menu can also mark it unobtainable.
 4. Open **Plan to print** for the client's sheet.
 
-Clients are kept in this browser alone, unencrypted, so anyone who uses the browser can read them. **Back up** writes them to a file, even if they're damaged and can't be shown, and **Restore** reads one. Undo lasts until the page is reloaded or another tab saves. An open form takes in what another tab saves, and asks which to keep if both have changed the same field. What's typed in a form isn't kept until it's saved, so the browser asks before a reload.
+Clients are kept in this browser alone, unencrypted, so anyone who uses the browser can read them. **Back up** writes them to a file, even if they're damaged and can't be shown, and **Restore** reads one. Undo lasts until the page is reloaded or another tab saves. An open form takes in what another tab saves, and asks which to keep if both have changed the same field. What's typed in a form isn't kept until it's saved, so the browser asks before a reload. A form closes unsaved if another tab deletes its client or requirement.
 
 ## Open questions about the brief
 
 - **Does a paper that's sent ahead still have to be valid when the last one goes?** The page says yes, which is the safer reading of "its submission date". If a body only checks each paper as it arrives, the page may ask for a renewal that isn't needed.
-- **When will a late paper come?** The page plans as if it came today, and says to chase it. The coach can enter a new promised date.
+- **When will a late paper come?** The page plans as if it came today, and says to chase it. The coach can enter a new promised date. Until then the sheet may say to send everything today, and to apply now for papers that could run out during the wait. The alternative is to have no plan until there's a new date.
+- **When was a paper issued?** The plan assumes that it's on the day that it comes, and "Mark held" starts with today. If it's dated earlier and the coach doesn't change that, a paper that has run out can be called ready. The alternative is to start with that field empty.
 - **Can one paper depend on another?** Not here. "Can't apply before" holds an application back to a date that the coach enters.
+- **Which terms belong to one client?** "The same requirements as…" copies each paper's note and "Can't apply before". So a date that was meant for one client delays another, and a personal note is printed on their sheet. Clearing them would lose an exam's real opening day, and the directions.
+- **Which slip matters more?** A paper that can't cover the days to spare is timed to come on the submission date. That allows for another paper being late, but not for its own office, and its one day to apply may be a Sunday. The alternative is to split its lifespan between the two, and to skip weekends.
+- **Should moving a card remove an unobtainable mark?** It does, after a warning. The alternative is that only "Mark obtainable" does.
+- **Should a save outlast a crash?** A browser that's killed can lose the last minute's saves. Stet's `:unsent` storage would keep them, but the saved clients would have to be moved there, where an earlier version of the page wouldn't find them.
 
 ## The rules
 
@@ -86,7 +91,7 @@ One claim covers the whole page: no backup is restored unless the coach has said
 
 - Everything that's drawn or printed, including that the summary and the sheet show every line that they're given, and that each form's fields are tied to the right values.
 - The printed plan's steps for a paper's arrival, the lines of its step for sending, the cards' captions, which cards are marked as conflicting, the timeline and the costs.
-- The forms for a client and for the dates, dragging, saving, two tabs at once, Undo, asking before a client is deleted, and writing and reading a backup's file.
+- The forms for a client and for the dates, dragging, saving, two tabs at once, asking before a reload, the warning that a move removes a mark, Undo, asking before a client is deleted, and writing and reading a backup's file.
 
 The ranges of dates, waits, lifespans and costs are checked at run time, as a form, a backup or the browser's storage is read. So is that a backup's ids are distinct. New ids are random, and nothing proves that they differ.
 
@@ -102,4 +107,4 @@ It's all in site/src, with each file's tests and styles beside it.
 | Data and state | caseloads, examples, desk, modal |
 | Views | app, client_file, summary, chart, board, substitutes, sheet, backups, forms and the dialogs |
 
-The page uses Stet's look, icons, sortable board, undo, uploads, dialogs, menus, tabs, toasts, tooltips and shortcuts. It leaves out extra/data_table, since the printed plan is a checklist in one fixed order and there's no table. It leaves out the combobox and its MultiSelect too, since a substitute is entered with its own wait, cost and lifespan, and isn't picked from a list.
+The page uses Stet's look, icons, sortable board, undo, uploads, drafts, dialogs, menus, tabs, toasts, tooltips and shortcuts. It leaves out extra/data_table, since the printed plan is a checklist in one fixed order and there's no table. It leaves out the combobox and its MultiSelect too, since a substitute is entered with its own wait, cost and lifespan, and isn't picked from a list.
