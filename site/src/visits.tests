@@ -1,6 +1,6 @@
 // Steps that the page tests share.
 import json
-import test_tabs { BrowserTab, css, open_tab, role, wait }
+import test_tabs { BrowserTab, css, open_blank_tab, role, wait }
 import time
 import ./bundles { Bundle }
 import ./caseloads { Caseload, Client, Profile }
@@ -9,13 +9,17 @@ import ./papers { Stage }
 // Opens the examples at noon on 1 March 2027, from which the tests' dates were worked out.
 pub fn visit(date: Str = "2027-03-01") -> BrowserTab {
   noon = time.parse("{date}T12:00:00Z") else panic("a test's date should be a real one")
+
+  // The tab comes first, since a wait before there's any browser counts twice on the page's clock.
+  tab = open_blank_tab()
   wait(noon - Clock.now())
-  open_tab("/")
+  tab.visit("/")
+  tab
 }
 
-// Opens the page on the same day, with one client in place of the examples.
-pub fn visit_with(bundle: Bundle) -> BrowserTab {
-  tab = visit()
+// Opens the page with one client in place of the examples.
+pub fn visit_with(bundle: Bundle, date: Str = "2027-03-01") -> BrowserTab {
+  tab = visit(date)
   client = Client { id: 1, profile: Profile { name: "Samira Noor" }, bundle }
   tab.store(:local, "caseload", json.encode(Caseload { clients: [client] }))
   tab
