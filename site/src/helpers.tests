@@ -23,6 +23,21 @@ pub fn paper(
   }
 }
 
+// The same in weeks and months, as an office would give them.
+pub fn office_paper(
+  name: Str,
+  weeks: WaitCount,
+  months: LifespanCount? = none,
+  progress: Progress = :needed,
+) -> Paper {
+  lifespan = months.map(count => Lifespan { count, unit: :months })
+  Paper {
+    id: 0,
+    terms: Terms { name, wait: Wait { count: weeks, unit: :weeks }, lifespan },
+    progress,
+  }
+}
+
 pub fn held(issued: EnteredDay) -> Progress { :held(Issue { day: issued }) }
 
 pub fn lost(one: Paper) -> Paper { Paper { ..one, is_unobtainable: true } }

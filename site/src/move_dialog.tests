@@ -1,12 +1,13 @@
-import test_tabs { css }
-import ./helpers { bundle_of, day, held, lost, paper }
-import ./papers { Application, Issue }
-import ./visits { choose_from_menu, column, verdict, visit, visit_with }
+import test_tabs { BrowserTab, css }
+import ./helpers { bundle_of, day, held, lost, office_paper, paper }
+import ./papers { Application, Issue, Paper }
+import ./visits { choose_from_menu, column, mistakes, verdict, visit, visit_with }
 
 with test_tabs
 
 const march_1 = day("2027-03-01")
 const sent = Progress.submitted(Issue { day: march_1 }, march_1)
+const police_check = office_paper("Police check", 3, months: 3)
 const unmarking = "It’s marked unobtainable. This move takes the mark away."
 
 test "an application is recorded on the day that's typed, and its wait counts from then" {
@@ -70,4 +71,41 @@ test "any move warns that it takes away a mark just when it does" {
     expect is_warned == (verdict(tab)[0] != "Blocked")
     if not is_correction { tab.click("Undo") }
   }
+}
+
+test "a paper isn't held until its issue date is typed, so an old one isn't called ready" {
+  tab = visit_with(bundle_of([police_check]), "2027-03-05")
+  choose_from_menu(tab, "Police check", "Move to Held…")
+  expect tab.value("Issued on") == ""
+  tab.click("Move to Held")
+  expect mistakes(tab) == ["Enter the day it was issued."]
+  expect column(tab, :needed) == ["Police check", "Apply today"]
+
+  tab.type("Issued on", "2026-11-20")
+  tab.click("Move to Held")
+  expect column(tab, :held)[0] == "Police check" and verdict(tab)[0] == "No window"
+  expect tab.texts(css(".problems p")) == ["Police check ran out on 19 February 2027."]
+}
+
+fn drag_to_submitted(progress: Progress) -> BrowserTab {
+  tab = visit_with(bundle_of([Paper { ..police_check, progress }]), "2027-03-05")
+  tab.resize(1280, 1400)
+  tab.drag(css("h3", text: "Police check"), css(".stage-submitted .cards"))
+  tab
+}
+
+test "a paper that hasn't come can't be dragged to Submitted without its issue date" {
+  tab = drag_to_submitted(:applied(Application { day: day("2027-02-01") }))
+  expect tab.value("Submitted on") == "2027-03-05" and tab.value("Issued on") == ""
+  tab.click("Move to Submitted")
+  expect mistakes(tab) == ["Enter the day it was issued."]
+  expect column(tab, :submitted) == []
+}
+
+test "a held paper that's dragged to Submitted keeps its issue date" {
+  tab = drag_to_submitted(held(day("2027-02-28")))
+  expect tab.value("Submitted on") == "2027-03-05" and tab.value("Issued on") == "2027-02-28"
+  tab.click("Move to Submitted")
+  expect column(tab, :submitted)
+    == ["Police check", "Submitted 5 Mar 2027", "Valid until 27 May 2027"]
 }
