@@ -109,3 +109,24 @@ test "a held paper that's dragged to Submitted keeps its issue date" {
   expect column(tab, :submitted)
     == ["Police check", "Submitted 5 Mar 2027", "Valid until 27 May 2027"]
 }
+
+test "any move to Held or Submitted is refused as it opens, unless the paper has an issue date" {
+  set_time_limit(120s)
+  issue = Issue { day: day("2027-02-20") }
+  (progress, issued) = each(
+    (Progress.needed, ""),
+    (Progress.applied(Application { day: day("2027-02-01") }), ""),
+    (Progress.held(issue), "2027-02-20"),
+    (Progress.submitted(issue, march_1), "2027-02-20"),
+  )
+  check = Paper { ..police_check, progress }
+  tab = visit_with(bundle_of([check]))
+  for stage in [Stage.held, Stage.submitted] {
+    if stage == check.stage() { continue }
+    choose_from_menu(tab, "Police check", "Move to {stage.title}…")
+    expect tab.value("Issued on") == issued
+    tab.click("Move to {stage.title}")
+    expect column(tab, stage).is_empty() == issued.is_empty()
+    tab.click(if issued.is_empty() { "Cancel" } else { "Undo" })
+  }
+}

@@ -15,6 +15,9 @@ pub data MoveForm {
 // The form starts with the dates that the paper has, and with today for the rest.
 pub fn MoveForm.new(paper: Paper, today: EnteredDay) -> MoveForm {
   claim result.shows(paper.progress)
+  claim is_day(result.issued, paper.issue()?.day)
+  claim paper.progress is :applied(_) or is_day(result.applied, today)
+  claim paper.progress is :submitted(_, _) or is_day(result.submitted, today)
 
   var form = MoveForm {
     applied: shown_date(today),
@@ -56,6 +59,15 @@ pub fn MoveForm.progress(self, stage: Stage, terms: Terms, today: EnteredDay) ->
     :applied => :applied(@application(today))
     :held => :held(@issue(today))
     :submitted => @submission(terms, today)
+  }
+}
+
+// A coach who accepts the form as it opens gives no paper an issue date that it didn't have.
+pub proof fn no_issue_date_is_made_up(paper: Paper, stage: Stage, today: EnteredDay) {
+  claim if MoveForm(paper, today).progress(stage, paper.terms, today) returns moved {
+    if moved is :held(issue) | :submitted(issue, _) {
+      paper.progress is :held(known) | :submitted(known, _) and issue == known
+    }
   }
 }
 

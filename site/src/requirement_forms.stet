@@ -57,6 +57,11 @@ pub fn RequirementForm.requirement(self) -> Requirement {
   // The plan is made from the figures that were typed, for just the papers on the form.
   claim if succeeds { @shows(result) }
 
+  // This form has no field for an issue date, so it gives no paper one.
+  claim if succeeds {
+    every paper in [result.paper] + result.substitutes { paper.progress is :needed }
+  }
+
   title = required_text(@title, "Say what is required.")
   first = @papers.first() else fail Mistake { text: "Add a paper that meets it." }
   name = unicode.trim(first.name)
