@@ -24,7 +24,6 @@ Clients are kept in this browser alone, unencrypted, so anyone who uses the brow
 
 - **Does a paper that's sent ahead still have to be valid when the last one goes?** The page says yes, which is the safer reading of "its submission date". If a body only checks each paper as it arrives, the page may ask for a renewal that isn't needed.
 - **When will a late paper come?** The page plans as if it came today, and says to chase it. The coach can enter a new promised date. Until then the sheet may say to send everything today, and to apply now for papers that could run out during the wait. The alternative is to have no plan until there's a new date.
-- **When was a paper issued?** The plan assumes that it's on the day that it comes, and "Mark held" starts with today. If it's dated earlier and the coach doesn't change that, a paper that has run out can be called ready. The alternative is to start with that field empty.
 - **Can one paper depend on another?** Not here. "Can't apply before" holds an application back to a date that the coach enters.
 - **Which terms belong to one client?** "The same requirements as…" copies each paper's note and "Can't apply before". So a date that was meant for one client delays another, and a personal note is printed on their sheet. Clearing them would lose an exam's real opening day, and the directions.
 - **Which slip matters more?** A paper that can't cover the days to spare is timed to come on the submission date. That allows for another paper being late, but not for its own office, and its one day to apply may be a Sunday. The alternative is to split its lifespan between the two, and to skip weekends.
@@ -36,6 +35,7 @@ Clients are kept in this browser alone, unencrypted, so anyone who uses the brow
 - A bundle is called ready only if every requirement is met on its submission date. A forecast never counts, and nor does a substitute that hasn't been chosen.
 - Marking a paper unobtainable offers only the substitutes that the coach has entered. There's no plan until one is chosen or the mark is removed. Moving its card to another column removes the mark, unless that column is Needed, and the form says so first. Correcting its dates or editing the requirement doesn't.
 - If there's no shared window, the page names the papers, or the coach's own dates, that conflict.
+- No paper gets an issue date that the coach didn't enter. When one that hasn't come is moved to Held or Submitted, "Issued on" starts empty, and the move is refused until it's filled. "Applied on" and "Submitted on" start with today, unless the paper has those dates. Only the examples come with made-up ones.
 
 The plan is worked out like this:
 
@@ -69,8 +69,8 @@ Each of these is about the function that makes the change. That the right button
 - **The offers are just the substitutes** of that requirement that aren't unobtainable. Choosing one loses no paper and makes none up.
 - **An unobtainable mark stays put.** Marking one paper changes no dates and no other paper. A move clears the mark only if it's to another column that isn't Needed.
 - **Editing a requirement** saves each paper's terms, and keeps the same paper in use, and the dates and the mark of each paper that stays. It touches no other requirement, nor the submission date or the deadline.
-- **The requirement form** opens with each paper's wait, cost, lifespan and first day to apply, and saves those as they're typed. That it accepts a form that's complete is only tested.
-- **The move form** records the dates that are typed. It accepts no application, issue or submission that's dated in the future, and no submission on a day outside the paper's validity. It refuses no other move whose dates are in order and in the years 1900 to 2199.
+- **The requirement form** opens with each paper's wait, cost, lifespan and first day to apply, and saves those as they're typed. It gives no paper an issue date. That it accepts a form that's complete is only tested.
+- **The move form** opens with the paper's own issue date, or with none, and records the dates that are typed. So accepting it as it opens never makes up an issue date. It accepts no application, issue or submission that's dated in the future, and no submission on a day outside the paper's validity. It refuses no other move whose dates are in order and in the years 1900 to 2199.
 - **"Mark them all as submitted"** sends just the held papers that are valid on that day.
 - **Copying another client's requirements** brings their terms, including notes and first days to apply, and none of that client's progress, marks, submission date or deadline.
 - **Restoring a backup** brings in each of its clients, and leaves the others alone.

@@ -99,7 +99,7 @@ test "a move that's refused and then given up changes nothing" {
   tab.press("escape")
   expect tab.screen() == before
   tab.click("Mark held: Credential evaluation")
-  expect tab.value("Issued on") == "2027-03-01" and mistakes(tab) == []
+  expect tab.value("Issued on") == "" and mistakes(tab) == []
 }
 
 test "a date that the office promises moves the whole plan" {

@@ -67,6 +67,10 @@ test "any move warns that it takes away a mark just when it does" {
       if is_correction { "Correct its dates" } else { "Move to {stage.title}…" },
     )
     is_warned = tab.texts(css("dialog .warning")).has(unmarking)
+    if stage is :held | :submitted and diploma.issue() is none {
+      tab.type("Issued on", "2027-03-01")
+    }
+
     tab.click(css("dialog .primary"))
     expect is_warned == (verdict(tab)[0] != "Blocked")
     if not is_correction { tab.click("Undo") }

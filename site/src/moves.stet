@@ -12,7 +12,8 @@ pub data MoveForm {
   submitted: time.Date?,
 }
 
-// The form starts with the dates that the paper has, and with today for the rest.
+// The form starts with the dates that the paper has, and with today for applying and submitting. An
+// issue date has to be read off the paper, which may be much older than the day that it came.
 pub fn MoveForm.new(paper: Paper, today: EnteredDay) -> MoveForm {
   claim result.shows(paper.progress)
   claim is_day(result.issued, paper.issue()?.day)
@@ -21,7 +22,7 @@ pub fn MoveForm.new(paper: Paper, today: EnteredDay) -> MoveForm {
 
   var form = MoveForm {
     applied: shown_date(today),
-    issued: shown_date(today),
+    issued: none,
     submitted: shown_date(paper.submitted_on() else today),
   }
 

@@ -2,9 +2,9 @@ import ./helpers { held, paper }
 
 const check = paper("Check", lasts: 10)
 
-// The dates are all in January 1970, and today is the 21st.
+// The dates are all in January 1970. Today is the 21st, which is typed as the day of issue.
 fn refusal(stage: Stage, change: fn(edit MoveForm)) -> Text {
-  var form = MoveForm(check, 20)
+  var form = MoveForm { ..MoveForm(check, 20), issued: shown_date(20) }
   change(edit form)
   _ = form.progress(stage, check.terms, 20) catch mistake { return mistake.text }
   ""

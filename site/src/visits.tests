@@ -12,7 +12,7 @@ pub fn visit(date: Str = "2027-03-01") -> BrowserTab {
 
   // The tab comes first, since a wait before there's any browser counts twice on the page's clock.
   tab = open_blank_tab()
-  wait(noon - Clock.now())
+  wait(noon - Clock.now() + 1s)  // A wait can end a millisecond short.
   tab.visit("/")
   tab
 }
@@ -50,6 +50,10 @@ pub fn choose_from_menu(tab: BrowserTab, name: Str, item: Str) {
 // Moves a card, with today for each of its new dates.
 pub fn move_card(tab: BrowserTab, paper: Str, stage: Stage) {
   choose_from_menu(tab, paper, "Move to {stage.title}…")
+  if stage is :held | :submitted and tab.value("Issued on").is_empty() {
+    tab.type("Issued on", "{time.date(Clock.now())}")
+  }
+
   tab.click("Move to {stage.title}")
 }
 
