@@ -1,7 +1,18 @@
-import test_tabs { css }
-import ./visits { come_back, move_card, open_client, visit }
+import test_tabs { BrowserTab, css }
+import ./helpers { bundle_of, day, held, office_paper }
+import ./papers { Application }
+import ./visits { choose_from_menu, come_back, move_card, open_client, verdict, visit, visit_with }
 
 with test_tabs
+
+// It was due on 4 January 2027.
+const evaluation = office_paper("Credential evaluation", 20, progress: :applied(Application {
+  day: day("2026-08-17"),
+}))
+
+const english = office_paper("English test", 4, months: 24, progress: held(day("2026-09-01")))
+const medical = office_paper("Medical certificate", 1, months: 1)
+const diploma = office_paper("Translated diploma", 2)
 
 test "the printed plan has each step in order, with its date" {
   tab = visit()
@@ -62,4 +73,91 @@ test "a late paper becomes something to ask about" {
   tab.click("Plan to print")
   expect tab.texts(css(".step-ask :is(.date, h4)"))
     == ["Tuesday 27 April 2027", "Ask about: Letter from former employer"]
+}
+
+test "a client whose last paper is late is told to wait for it, and not to send today" {
+  tab = visit_with(bundle_of([evaluation, english]), "2027-03-05")
+  expect verdict(tab)[..2] == ["Not ready yet", "Waiting for a late paper"]
+  expect tab.texts(css(".advice :is(.verb, p)")) == [
+    "Chase",
+    "Credential evaluation was due on 4 January 2027. The plan counts on it coming today.",
+  ]
+  tab.click("Plan to print")
+  expect tab.texts(css(".opening p"))[1..]
+    == ["Your day is 5 March 2027.", "A paper is late, so your plan may change."]
+  expect tab.texts(css(".step-send div p")) == [
+    "Do not send until you have: Credential evaluation.",
+    "Send these: Credential evaluation, English test.",
+    "The last day to send them is 31 August 2028.",
+  ]
+}
+
+test "while a paper is late, only one that can run out has a warning about applying" {
+  tab = visit_with(bundle_of([evaluation, medical, diploma]), "2027-03-05")
+  expect verdict(tab)[1] == "Aim to submit on 19 March 2027"
+  expect tab.texts(css(".advice p")) == [
+    "Credential evaluation was due on 4 January 2027. The plan counts on it coming today.",
+    "Translated diploma today, and no later.",
+    "Medical certificate until 12 March 2027, and no later. "
+      + "Applied for today, it would last only until 11 April 2027. "
+      + "It could run out while a late paper is awaited.",
+  ]
+  tab.click("Plan to print")
+  expect tab.texts(css(".opening p"))[1..]
+    == ["Your day is 19 March 2027.", "A paper is late, so your plan may change."]
+  expect tab.texts(css(".step-apply :is(p, h4)")) == [
+    "Friday 5 March 2027",
+    "Apply for: Translated diploma",
+    "If you miss this day, tell your coach.",
+    "Friday 12 March 2027",
+    "Apply for: Medical certificate",
+    "Do not apply before this day. The paper could get too old.",
+    "Another paper is late. Ask your coach before you apply.",
+    "If you miss this day, tell your coach.",
+  ]
+  expect tab.texts(css(".step-send div p"))[0]
+    == "Do not send until you have: Credential evaluation."
+}
+
+// Reads the board and then the sheet, and goes back to the board.
+fn lateness_warnings(tab: BrowserTab) -> Int {
+  var text = tab.screen()
+  tab.click("Plan to print")
+  text.add(tab.screen())
+  tab.click("Board")
+  warnings: List<Text> = [
+    "Waiting for a late paper",
+    "It could run out while a late paper is awaited.",
+    "A paper is late, so your plan may change.",
+    "Another paper is late.",
+    "Do not send until you have",
+  ]
+  warnings.count(warning => text.contains(warning))
+}
+
+fn promise_evaluation(tab: BrowserTab, date: Str) {
+  choose_from_menu(tab, "Credential evaluation", "Correct its dates")
+  tab.type("Promised for", date)
+  tab.click("Save")
+}
+
+test "the warnings go once the late paper is promised for a later day" {
+  tab = visit_with(bundle_of([evaluation, medical, diploma]), "2027-03-05")
+  expect lateness_warnings(tab) == 4
+  promise_evaluation(tab, "2027-04-30")
+  expect verdict(tab)[1] == "Aim to submit on 30 April 2027" and lateness_warnings(tab) == 0
+  tab.click("Plan to print")
+  expect tab.texts(css(".step-apply :is(.date, h4)"))[2..]
+    == ["Friday 23 April 2027", "Apply for: Medical certificate"]
+}
+
+test "the warnings go once the late paper is promised for today, or comes" {
+  tab = visit_with(bundle_of([evaluation, english]), "2027-03-05")
+  expect lateness_warnings(tab) == 3
+  promise_evaluation(tab, "2027-03-05")
+  expect verdict(tab)[1] == "Aim to submit today" and lateness_warnings(tab) == 0
+  promise_evaluation(tab, "2027-03-04")
+  expect lateness_warnings(tab) == 3
+  move_card(tab, "Credential evaluation", :held)
+  expect verdict(tab)[1] == "Ready to submit today" and lateness_warnings(tab) == 0
 }
