@@ -1,8 +1,10 @@
 // What a coach can rely on, whatever has been entered. The spec functions here say what the words
 // mean without calling the planner, and none of this file is built into the page.
 import ./bundles { Bundle }
+import ./caseloads { Client }
 import ./conflicts { Conflict, Source }
 import ./days { Day, EnteredDay }
+import ./handouts
 import ./outlooks
 import ./papers { Issue, Paper, Terms }
 import ./plans { Timing }
@@ -281,6 +283,17 @@ pub proof fn no_conflict_is_left_out(
   prove not (first.days.has(later_start) and second.days.has(later_start))
   prove if first.days.ends_before(second.days.first) { are_paired(found, one, other) }
   prove if second.days.ends_before(first.days.first) { are_paired(found, other, one) }
+}
+
+// A client is never told to send a late paper without being told to wait for it.
+pub proof fn a_late_paper_is_waited_for(client: Client, today: EnteredDay) {
+  claim every step in handouts.of(client, outlooks.of(client.bundle, today), today).steps {
+    every it in client.bundle.requirements {
+      if step.kind == :send and it.paper.is_late(today) {
+        step.lines.has("Do not send until you have: {it.paper.terms.name}.")
+      }
+    }
+  }
 }
 
 proof fn each_source_has_a_limit(bundle: Bundle, today: EnteredDay, source: Source) {

@@ -34,10 +34,10 @@ pub fn of(client: Client, outlook: Outlook, today: Day) -> Handout {
     }
   }
 
-  // Each planned application is a step, with its day, its last day and any warning to wait. No plan
-  // means no steps.
+  // Each planned application is a step, with its day, its last day and any warnings. No plan means
+  // no steps.
   claim if outlook.plan() is some(plan) {
-    every timing in plan.timings { is_told(timing, result.steps) }
+    every timing in plan.timings { is_told(timing, result.steps, has_late_paper(plan, today)) }
   } else {
     result.steps.is_empty()
   }
@@ -46,6 +46,11 @@ pub fn of(client: Client, outlook: Outlook, today: Day) -> Handout {
   claim if outlook.plan() is some(plan) {
     (any step in result.steps { step.kind == :send })
       and every step in result.steps { step.kind != :send or step.day == plan.day }
+  }
+
+  // The client is told that the plan may change just while a paper is late.
+  claim if outlook is :planned(plan) {
+    result.opening.has("A paper is late, so your plan may change.") == has_late_paper(plan, today)
   }
 
   Handout {
@@ -93,11 +98,11 @@ fn was_not_good(paper: Paper) -> Text {
 }
 
 fn steps_of(plan: Plan, client: Client, today: Day) -> List<Step> {
-  claim every timing in plan.timings { is_told(timing, result) }
+  claim every timing in plan.timings { is_told(timing, result, has_late_paper(plan, today)) }
 
   var steps = List<Step>()
   for at, timing in plan.timings {
-    invariant every it in plan.timings[..at] { is_told(it, steps) }
+    invariant every it in plan.timings[..at] { is_told(it, steps, has_late_paper(plan, today)) }
 
     if timing.paper.issue() is not none { continue }
     if timing.apply is some(apply) { steps.push(applying(timing, apply, client.profile)) }
@@ -177,9 +182,21 @@ spec fn is_in_hand(paper: Paper) -> Bool {
   paper.progress is :held(_) | :submitted(_, _) and not paper.is_unobtainable
 }
 
-spec fn is_told(timing: Timing, steps: [Step]) -> Bool {
+spec fn has_late_paper(plan: Plan, today: Day) -> Bool {
+  any it in plan.timings { it.paper.is_late(today) }
+}
+
+spec fn is_told(timing: Timing, steps: [Step], is_any_late: Bool) -> Bool {
   apply = timing.apply else return true
-  timing.paper.progress is not :needed or any step in steps { step.tells(timing, apply) }
+  timing.paper.progress is not :needed or any step in steps {
+    step.tells(timing, apply) and step.warns(timing, is_any_late)
+  }
+}
+
+spec fn Step.warns(self, timing: Timing, is_any_late: Bool) -> Bool {
+  not is_any_late
+    or timing.paper.terms.lifespan is none
+    or @lines.has("Another paper is late. Ask your coach before you apply.")
 }
 
 spec fn Step.tells(self, timing: Timing, apply: DaysToApply) -> Bool {

@@ -1,5 +1,5 @@
 import ./bundles { Dates }
-import ./days { EnteredDay }
+import ./days { EnteredDay, LifespanCount }
 import ./helpers { bundle_of, day, held, lost, paper }
 import ./papers { Application, Issue, Progress }
 
@@ -87,4 +87,52 @@ test "an application that can't wait is offered no later day" {
   steps = handout([paper("Review", wait: 30), paper("Letter", wait: 29)]).steps
   expect steps[0].lines == ["If you miss this day, tell your coach."]
   expect steps[1].lines == ["The last day to apply is 9 January 2027."]
+}
+
+// A paper's place on the board, which for one that's on its way is when it's due.
+type Standing = to_apply_for | due_yesterday | due_today | due_tomorrow | in_hand
+
+fn progress_at(standing: Standing) -> Progress {
+  match standing {
+    :to_apply_for => :needed
+    :due_yesterday => :applied(Application { day: january_8 - 4 })
+    :due_today => :applied(Application { day: january_8 - 3 })
+    :due_tomorrow => :applied(Application { day: january_1, promised: january_8 + 1 })
+    :in_hand => held(january_8)
+  }
+}
+
+test "the sheet and the advice warn of a late paper just where they should, on any board" (
+  cards: List<(Standing, Bool)>,
+  is_day_chosen: Bool,
+) {
+  if cards.is_empty() { return }
+  var papers = List<Paper>(), late = List<Text>(), at_risk = List<Text>()
+  for at, (standing, runs_out) in cards {
+    name = "Paper {at}"
+    lasts: LifespanCount? = if runs_out { 32 } else { none }
+    papers.push(paper(name, wait: 3, lasts: lasts, progress: progress_at(standing)))
+    if standing == :due_yesterday { late.push(name) }
+    if standing == :to_apply_for and runs_out { at_risk.push(name) }
+  }
+
+  if late.is_empty() { at_risk.clear() }
+
+  // A late substitute isn't on the board, so it counts for nothing.
+  var bundle =
+    bundle_of(papers, Dates { chosen_day: if is_day_chosen { january_8 + 9 } else { none } })
+  bundle.requirements[0].substitutes = [paper("Spare", progress: progress_at(:due_yesterday))]
+  outlook = outlooks.of(bundle, january_8)
+  plan = outlook.plan() else panic("every paper lasts long enough")
+  sheet = of(Client { id: 1, profile: Profile { name: "Samira" }, bundle }, outlook, january_8)
+
+  expect sheet.opening[2..].any(line => line.contains("late")) == not late.is_empty()
+  sending_lines = sheet.steps[sheet.steps.size - 1].lines
+  expect sending_lines[..late.size] == late.map(name => "Do not send until you have: {name}.")
+  expect sending_lines[late.size].starts_with("Send these: ")
+
+  warned = sheet.steps.filter(step => step.lines.any(line => line.starts_with("Another paper")))
+  expect warned.map(step => step.title) == at_risk.map(name => "Apply for: {name}")
+  advised = verdicts.advice(plan, january_8).filter(it => it.text.contains("could run out"))
+  expect advised.map(it => it.paper) == at_risk
 }

@@ -101,6 +101,9 @@ pub fn Terms.first_day_to_apply(self, today: EnteredDay) -> EnteredDay {
 }
 
 pub fn Paper.is_late(self, today: Day) -> Bool {
+  claim result
+    == (@progress is :applied(it) and (it.promised else (it.day + @terms.wait.days())) < today)
+
   @progress is :applied(application) and @terms.due(application) < today
 }
 

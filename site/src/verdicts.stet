@@ -13,6 +13,12 @@ pub fn of(outlook: Outlook, today: Day) -> Verdict {
   claim (result.stamp == "Ready") == (outlook is :ready(_))
   claim (result.tone == :good) == (outlook is :ready(_) | :submitted(_, [], false))
 
+  // Nobody is told to aim for today while a paper is late.
+  claim if outlook is :planned(plan) {
+    (result.headline == "Waiting for a late paper")
+      == (plan.day == today and any it in plan.timings { it.paper.is_late(today) })
+  }
+
   match outlook {
     :empty => Verdict {
       stamp: "New",
@@ -91,10 +97,11 @@ pub data Advice { kind: AdviceKind, day: Day, paper: Text, text: Text }
 // What there is to do about each paper, with the most pressing first.
 pub fn advice(plan: Plan, today: Day) -> List<Advice> {
   // No needed paper is passed over. Each is given the day that was planned, and "Delay" if it's to
-  // wait.
+  // wait. While a paper is late, the advice for one that can run out says so.
+  spec is_any_late = any it in plan.timings { it.paper.is_late(today) }
   claim every timing in plan.timings {
     if timing.paper.progress is :needed and timing.apply is some(apply) {
-      any it in result { it.tells(timing, apply, today) }
+      any it in result { it.tells(timing, apply, today) and it.warns(timing, is_any_late) }
     }
   }
 
@@ -191,6 +198,12 @@ spec fn Advice.tells(self, timing: Timing, apply: DaysToApply, today: Day) -> Bo
     and @day == apply.best
     and is_on_its_day
     and (apply.latest == apply.best or @text.contains("and no later than {long(apply.latest)}"))
+}
+
+spec fn Advice.warns(self, timing: Timing, is_any_late: Bool) -> Bool {
+  not is_any_late
+    or timing.paper.terms.lifespan is none
+    or @text.ends_with(" It could run out while a late paper is awaited.")
 }
 
 spec fn mentions(text: Str, limit: Limit) -> Bool {
