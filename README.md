@@ -23,7 +23,6 @@ Clients are kept in this browser alone, unencrypted, so anyone who uses the brow
 ## Open questions about the brief
 
 - **Does a paper that's sent ahead still have to be valid when the last one goes?** The page says yes, which is the safer reading of "its submission date". If a body only checks each paper as it arrives, the page may ask for a renewal that isn't needed.
-- **When will a late paper come?** The page plans as if it came today, and says to chase it. The coach can enter a new promised date. Until then the sheet may say to send everything today, and to apply now for papers that could run out during the wait. The alternative is to have no plan until there's a new date.
 - **Can one paper depend on another?** Not here. "Can't apply before" holds an application back to a date that the coach enters.
 - **Which terms belong to one client?** "The same requirements as…" copies each paper's note and "Can't apply before". So a date that was meant for one client delays another, and a personal note is printed on their sheet. Clearing them would lose an exam's real opening day, and the directions.
 - **Which slip matters more?** A paper that can't cover the days to spare is timed to come on the submission date. That allows for another paper being late, but not for its own office, and its one day to apply may be a Sunday. The alternative is to split its lifespan between the two, and to skip weekends.
@@ -36,12 +35,17 @@ Clients are kept in this browser alone, unencrypted, so anyone who uses the brow
 - Marking a paper unobtainable offers only the substitutes that the coach has entered. There's no plan until one is chosen or the mark is removed. Moving its card to another column removes the mark, unless that column is Needed, and the form says so first. Correcting its dates or editing the requirement doesn't.
 - If there's no shared window, the page names the papers, or the coach's own dates, that conflict.
 - No paper gets an issue date that the coach didn't enter. When one that hasn't come is moved to Held or Submitted, "Issued on" starts empty, and the move is refused until it's filled. "Applied on" and "Submitted on" start with today, unless the paper has those dates. Only the examples come with made-up ones.
+- A client is never told to send a late paper without being told to wait for it.
 
 The plan is worked out like this:
 
 - The submission date is the one that the coach has set, or else the first on which every paper can be valid. Once all the cards are submitted, it's the day that the last one went.
 - Each paper is applied for as early as it can be while still lasting the days to spare (30 at first) beyond that date, or until the deadline if that's sooner. One that's too short-lived for that is timed to come on the day itself.
 - A paper is expected to be issued on the day that its wait ends. That day is the first of its lifespan, so six months from 8 January end on 7 July. Where the later month is too short, its last day stands in, so six months from 31 August 2026 end on 27 February. A promised date or a printed last day wins over the usual wait or lifespan.
+- A paper on the board is late if it was due before today. The plan counts on it coming today, and says to chase it. Until it comes, or is promised for today or later:
+  - The headline is "Waiting for a late paper" if the submission date is today.
+  - The sheet says that the plan may change, and its step for sending begins with "Do not send until you have" for each late paper.
+  - For each needed paper that has a lifespan, the sheet says to ask the coach before applying, and the advice says that it could run out during the wait.
 - Days are calendar days, so a step may fall on a weekend or a holiday. The printed plan gives each weekday.
 - The costs shown are those of the papers on the board, and a paper counts as paid for once it's applied for.
 
@@ -83,6 +87,7 @@ These stop at the text that's handed to the views. The rest of each sentence, ho
 - **A conflict's sentence names each of its papers.** One that has already run out is named alone.
 - **The advice** has each needed paper, with its planned day, and its "no later than" day if that's later. It says "Delay" just when the paper could be applied for sooner.
 - **The printed plan** has a line for each conflict, each unobtainable paper, and each paper that wasn't valid when the bundle went. It has a step for each planned application, on its day, with a line for its last day if that's later, and "Do not apply before this day" if it's delayed. The step for sending is on the submission date. With no plan it has no steps.
+- **A late paper is waited for.** The step for sending has "Do not send until you have", with its name, for each late paper on the board. The sheet says that the plan may change just while one is late, and the headline is "Waiting for a late paper" just when the submission date is also today. Each needed paper with a lifespan then has its warning, in the advice and in its step. The order of those lines, and that no other paper gets one, are only tested.
 - **"Papers you already have"** lists just those that have come and aren't marked unobtainable.
 
 One claim covers the whole page: no backup is restored unless the coach has said yes.
@@ -90,7 +95,7 @@ One claim covers the whole page: no backup is restored unless the coach has said
 ## What's only tested
 
 - Everything that's drawn or printed, including that the summary and the sheet show every line that they're given, and that each form's fields are tied to the right values.
-- The printed plan's steps for a paper's arrival, the lines of its step for sending, the cards' captions, which cards are marked as conflicting, the timeline and the costs.
+- The printed plan's steps for a paper's arrival, the other lines of its step for sending, the cards' captions, which cards are marked as conflicting, the timeline and the costs.
 - The forms for a client and for the dates, dragging, saving, two tabs at once, asking before a reload, the warning that a move removes a mark, Undo, asking before a client is deleted, and writing and reading a backup's file.
 
 The ranges of dates, waits, lifespans and costs are checked at run time, as a form, a backup or the browser's storage is read. So is that a backup's ids are distinct. New ids are random, and nothing proves that they differ.

@@ -43,6 +43,7 @@ test "following the plan leads to a bundle that's ready, and then submitted" {
   tab.click("Mark held: Police check")
   tab.type("Issued on", "2027-05-05")
   tab.click("Move to Held")
+  expect verdict(tab)[..2] == ["Not ready yet", "Waiting for a late paper"]
   move_card(tab, "Letter from former employer", :held)
   expect verdict(tab)[..2] == ["Not ready yet", "Aim to submit today"]
   move_card(tab, "Credential evaluation", :held)

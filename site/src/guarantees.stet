@@ -287,10 +287,12 @@ pub proof fn no_conflict_is_left_out(
 
 // A client is never told to send a late paper without being told to wait for it.
 pub proof fn a_late_paper_is_waited_for(client: Client, today: EnteredDay) {
-  claim every step in handouts.of(client, outlooks.of(client.bundle, today), today).steps {
-    every it in client.bundle.requirements {
-      if step.kind == :send and it.paper.is_late(today) {
-        step.lines.has("Do not send until you have: {it.paper.terms.name}.")
+  claim if handouts.of(client, outlooks.of(client.bundle, today), today) returns sheet {
+    every step in sheet.steps {
+      every it in client.bundle.requirements {
+        if step.kind == :send and it.paper.is_late(today) {
+          step.lines.has("Do not send until you have: {it.paper.terms.name}.")
+        }
       }
     }
   }

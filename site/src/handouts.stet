@@ -42,10 +42,11 @@ pub fn of(client: Client, outlook: Outlook, today: Day) -> Handout {
     result.steps.is_empty()
   }
 
-  // The client is told to send the papers on the submission date, and on no other.
+  // The client is told to send the papers on the submission date, and on no other, and to wait for
+  // each that's late.
   claim if outlook.plan() is some(plan) {
     (any step in result.steps { step.kind == :send })
-      and every step in result.steps { step.kind != :send or step.day == plan.day }
+      and every step in result.steps { step.kind != :send or step.sends(plan, today) }
   }
 
   // The client is told that the plan may change just while a paper is late.
@@ -54,13 +55,13 @@ pub fn of(client: Client, outlook: Outlook, today: Day) -> Handout {
   }
 
   Handout {
-    opening: opening_of(client, outlook),
+    opening: opening_of(client, outlook, today),
     steps: if outlook.plan() is some(plan) { steps_of(plan, client, today) } else { [] },
     in_hand: client.bundle.papers().filter_map(paper => describe_in_hand(paper, today)),
   }
 }
 
-fn opening_of(client: Client, outlook: Outlook) -> List<Text> {
+fn opening_of(client: Client, outlook: Outlook, today: Day) -> List<Text> {
   ask_first: List<Text> = ["Talk to your coach before you pay for anything."]
   match outlook {
     :empty => ["There are no papers in your plan yet."]
@@ -75,6 +76,10 @@ fn opening_of(client: Client, outlook: Outlook) -> List<Text> {
         "All your papers must be good on the same day.",
         "Your day is {long(plan.day)}.",
       ]
+      if not plan.late_papers(today).is_empty() {
+        lines.push("A paper is late, so your plan may change.")
+      }
+
       owed = client.bundle.left_to_pay()
       if owed > 0 {
         lines.push("You still need to pay {client.profile.price(owed)}.")
@@ -99,28 +104,37 @@ fn was_not_good(paper: Paper) -> Text {
 
 fn steps_of(plan: Plan, client: Client, today: Day) -> List<Step> {
   claim every timing in plan.timings { is_told(timing, result, has_late_paper(plan, today)) }
+  claim any step in result { step.kind == :send }
+  claim every step in result { step.kind != :send or step.sends(plan, today) }
 
+  late = plan.late_papers(today)
   var steps = List<Step>()
   for at, timing in plan.timings {
     invariant every it in plan.timings[..at] { is_told(it, steps, has_late_paper(plan, today)) }
 
     if timing.paper.issue() is not none { continue }
-    if timing.apply is some(apply) { steps.push(applying(timing, apply, client.profile)) }
+    if timing.apply is some(apply) {
+      steps.push(applying(timing, apply, client.profile, not late.is_empty()))
+    }
+
     steps.push(arrival(timing, today))
   }
 
-  steps.push(sending(plan, client))
+  steps.push(sending(plan, client, late))
   steps.sorted_by(step => step.day)
 }
 
 const do_not_apply_yet = "Do not apply before this day. The paper could get too old."
 
-fn applying(timing: Timing, apply: DaysToApply, profile: Profile) -> Step {
-  claim result.tells(timing, apply)
+fn applying(timing: Timing, apply: DaysToApply, profile: Profile, is_any_late: Bool) -> Step {
+  claim result.tells(timing, apply) and result.warns(timing, is_any_late)
 
   terms = timing.paper.terms
   var lines = List<Text>()
   if timing.is_delayed() { lines.push(do_not_apply_yet) }
+  if is_any_late and terms.lifespan is not none {
+    lines.push("Another paper is late. Ask your coach before you apply.")
+  }
 
   if not terms.note.is_empty() { lines.push(terms.note) }
   if terms.cost > 0 { lines.push("It costs {profile.price(terms.cost)}.") }
@@ -149,11 +163,10 @@ fn arrival(timing: Timing, today: Day) -> Step {
   Step { kind: :arrival, day: timing.valid.first, title: "You should get: {name}", lines: [] }
 }
 
-fn sending(plan: Plan, client: Client) -> Step {
+fn sending(plan: Plan, client: Client, late: [Paper]) -> Step {
   unsent = plan.timings.filter(timing => timing.paper.submitted_on() is none)
-  var lines: List<Text> = [
-    "Send these: {unsent.map(timing => timing.paper.terms.name).join(", ")}.",
-  ]
+  var lines = late.map(paper => "Do not send until you have: {paper.terms.name}.")
+  lines.push("Send these: {unsent.map(timing => timing.paper.terms.name).join(", ")}.")
 
   // A date that the coach has fixed may be an appointment, so no later one is offered.
   if client.bundle.dates.chosen_day is none and plan.window.last is some(last) {
@@ -205,4 +218,10 @@ spec fn Step.tells(self, timing: Timing, apply: DaysToApply) -> Bool {
     and @title.ends_with(timing.paper.terms.name)
     and (not timing.is_delayed() or @lines.first() == do_not_apply_yet)
     and (apply.latest <= apply.best or @lines.has(last_day_to_apply(apply.latest)))
+}
+
+spec fn Step.sends(self, plan: Plan, today: Day) -> Bool {
+  @day == plan.day and every it in plan.timings {
+    not it.paper.is_late(today) or @lines.has("Do not send until you have: {it.paper.terms.name}.")
+  }
 }

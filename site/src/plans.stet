@@ -20,6 +20,14 @@ pub fn Plan.delayed_until(self, paper: Paper) -> Day? {
   timing.apply?.best
 }
 
+// The plan counts on these coming today, though nobody knows when they will.
+pub fn Plan.late_papers(self, today: Day) -> List<Paper> {
+  claim every it in @timings { result.has(it.paper) == it.paper.is_late(today) }
+  claim result.is_empty() == not any it in @timings { it.paper.is_late(today) }
+
+  @timings.map(it => it.paper).filter(paper => paper.is_late(today))
+}
+
 pub fn make(bundle: Bundle, today: EnteredDay) -> Plan {
   proved require conflicts.find(bundle, today) returns _
   proved require conflicts.find(bundle, today).is_empty()

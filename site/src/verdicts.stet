@@ -41,7 +41,11 @@ pub fn of(outlook: Outlook, today: Day) -> Verdict {
     :planned(plan) => Verdict {
       stamp: "Not ready yet",
       tone: :waiting,
-      headline: "Aim to submit {on_day(plan.day, today)}",
+      headline: if plan.day == today and not plan.late_papers(today).is_empty() {
+        "Waiting for a late paper"
+      } else {
+        "Aim to submit {on_day(plan.day, today)}"
+      },
       detail: "Everything should be valid together {span(plan.window)}.",
     }
     :ready(plan) => Verdict {
@@ -98,15 +102,18 @@ pub data Advice { kind: AdviceKind, day: Day, paper: Text, text: Text }
 pub fn advice(plan: Plan, today: Day) -> List<Advice> {
   // No needed paper is passed over. Each is given the day that was planned, and "Delay" if it's to
   // wait. While a paper is late, the advice for one that can run out says so.
-  spec is_any_late = any it in plan.timings { it.paper.is_late(today) }
+  spec has_late_paper = any it in plan.timings { it.paper.is_late(today) }
   claim every timing in plan.timings {
     if timing.paper.progress is :needed and timing.apply is some(apply) {
-      any it in result { it.tells(timing, apply, today) and it.warns(timing, is_any_late) }
+      any it in result {
+        it.tells(timing, apply, today) and it.warns(timing, has_late_paper)
+      }
     }
   }
 
+  is_any_late = not plan.late_papers(today).is_empty()
   by_last_chance = plan.timings.sorted_by(timing => timing.apply?.latest else today)
-  by_last_chance.filter_map(timing => advise(timing, today)).sorted_by(it => it.day)
+  by_last_chance.filter_map(timing => advise(timing, today, is_any_late)).sorted_by(it => it.day)
 }
 
 // The most pressing advice in a few words, for the list of clients.
@@ -117,9 +124,9 @@ pub fn next_step(outlook: Outlook, today: Day) -> Text? {
   if first.day == today { "Apply today" } else { "Apply on {days.short(first.day)}" }
 }
 
-fn advise(timing: Timing, today: Day) -> Advice? {
+fn advise(timing: Timing, today: Day, is_any_late: Bool) -> Advice? {
   claim if timing.paper.progress is :needed and timing.apply is some(apply) {
-    result is some(it) and it.tells(timing, apply, today)
+    result is some(it) and it.tells(timing, apply, today) and it.warns(timing, is_any_late)
   }
 
   terms = timing.paper.terms
@@ -138,14 +145,20 @@ fn advise(timing: Timing, today: Day) -> Advice? {
     "and no later than {long(apply.latest)}"
   }
 
+  risk = if is_any_late and terms.lifespan is not none {
+    " It could run out while a late paper is awaited."
+  } else {
+    ""
+  }
+
   if timing.is_delayed() {
     last = terms.validity_from(apply.soonest + terms.wait.days()).last
       else panic("only a paper that runs out is delayed")
     why = "Applied for {on_day(apply.soonest, today)}, it would last only until {long(last)}."
-    return Advice { kind: :delay, day, paper, text: "until {long(day)}, {limit}. {why}" }
+    return Advice { kind: :delay, day, paper, text: "until {long(day)}, {limit}. {why}{risk}" }
   }
 
-  Advice { kind: :apply, day, paper, text: "{on_day(day, today)}, {limit}." }
+  Advice { kind: :apply, day, paper, text: "{on_day(day, today)}, {limit}.{risk}" }
 }
 
 // Names what ends too soon, and then each thing that it can't wait for.

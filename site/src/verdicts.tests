@@ -64,7 +64,8 @@ test "advice goes from the most pressing to the least" {
     "Chase Letter was due on 5 January 2027. The plan counts on it coming today.",
     "Apply for Review today, and no later.",
     "Delay Check until 22 February 2027, and no later than 27 February 2027. "
-      + "Applied for today, it would last only until 19 January 2027.",
+      + "Applied for today, it would last only until 19 January 2027. "
+      + "It could run out while a late paper is awaited.",
   ]
 }
 
