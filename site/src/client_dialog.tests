@@ -1,5 +1,7 @@
-import test_tabs { css }
-import ./visits { choose_from_menu, mistakes, verdict, visit }
+import test_tabs { BrowserTab, css }
+import ./helpers { bundle_of, day, office_paper }
+import ./papers { Paper }
+import ./visits { choose_from_menu, mistakes, open_client, verdict, visit, visit_with }
 
 with test_tabs
 
@@ -49,4 +51,58 @@ test "a client's profession and recipient are saved as typed" {
   tab.click("Save")
   tab.click("Plan to print")
   expect tab.is_visible("Surveyor") and tab.is_visible("Send your papers to the Land Office")
+}
+
+const samiras_details: List<Text> = [
+  "2027-09-21",
+  "Your case number is 4471.",
+  "2027-06-01",
+  "Ask for Mr Okafor.",
+]
+
+fn visit_samira() -> BrowserTab {
+  var check = office_paper("Police check", 3, months: 3)
+  check.terms.cost = 45
+  check.terms.note = "Your case number is 4471."
+  check.terms.opens = day("2027-09-21")
+  var prints = Paper { ..office_paper("Fingerprint check", 6, months: 6), id: 2 }
+  prints.terms.note = "Ask for Mr Okafor."
+  prints.terms.opens = day("2027-06-01")
+  var bundle = bundle_of([check])
+  bundle.requirements[0].substitutes = [prints]
+  visit_with(bundle, "2027-03-05")
+}
+
+fn start_copying(tab: BrowserTab, name: Str) {
+  tab.click("New client")
+  tab.type("Name", name)
+  tab.type("Start with", "The same requirements as Samira Noor")
+}
+
+// The first day to apply and the note, of the paper and then of its substitute.
+fn personal_details(tab: BrowserTab) -> List<Text> {
+  choose_from_menu(tab, "Police check", "Edit…")
+  var details = List<Text>()
+  for group in [".first-paper", ".substitute-1"] {
+    details.push(tab.value(css("{group} [type=date]")))
+    details.push(tab.value(css("{group} .whole input")))
+  }
+
+  tab.click("Cancel")
+  details
+}
+
+test "one client's case number and first day to apply don't reach another" {
+  tab = visit_samira()
+  start_copying(tab, "Omar Aziz")
+  tab.click("Save")
+  expect verdict(tab)[1] == "Aim to submit on 26 March 2027"
+  expect personal_details(tab) == ["", "", "", ""]
+  tab.click("Plan to print")
+  expect tab.is_visible("You still need to pay $45.") and not tab.screen().contains("4471")
+
+  open_client(tab, "Samira Noor")
+  expect personal_details(tab) == samiras_details
+  tab.click("Plan to print")
+  expect tab.screen().contains("4471")
 }
