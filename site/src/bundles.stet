@@ -1,7 +1,7 @@
 // A bundle is all the requirements of one application, which have to be met on the same day.
 import json { Json }
 import ./days { Day, EnteredDay }
-import ./papers { Money, Paper }
+import ./papers { Money, Paper, Terms }
 import ./requirements { Requirement }
 
 pub type SpareDays = Int where 0 <= it <= 365, "Enter a whole number from 0 to 365."
@@ -102,21 +102,28 @@ pub fn Bundle.submit_held(edit self, day: EnteredDay) {
 
 // The same requirements, for someone who has applied for nothing yet.
 pub fn Bundle.started_afresh(self) -> Bundle {
-  // One client's progress and marks never reach another, even on a substitute. The terms all do,
-  // including each paper's note and its first day to apply.
+  // One client's progress, marks, notes and first days to apply never reach another, even on a
+  // substitute.
   claim result.dates == Dates {}
   claim every it in result.requirements {
     every paper in [it.paper] + it.substitutes {
-      paper.progress is :needed and not paper.is_unobtainable
+      paper.progress is :needed
+        and not paper.is_unobtainable
+        and paper.terms.note.is_empty()
+        and paper.terms.opens is none
     }
   }
 
+  // All the other terms do.
   claim result.requirements.size == @requirements.size
   claim every at, it in result.requirements {
     model = @requirements[at]
     it.title == model.title
-      and it.paper.terms == model.paper.terms
-      and it.substitutes.map(other => other.terms) == model.substitutes.map(other => other.terms)
+      and is_copy(it.paper.terms, model.paper.terms)
+      and it.substitutes.size == model.substitutes.size
+      and every place, other in it.substitutes {
+        is_copy(other.terms, model.substitutes[place].terms)
+      }
   }
 
   requirements = @requirements.map(it => Requirement {
@@ -135,4 +142,8 @@ pub fn Bundle.total_cost(self) -> Money { @papers().sum(paper => paper.terms.cos
 // A fee is paid with its application.
 pub fn Bundle.left_to_pay(self) -> Money {
   @papers().filter(paper => paper.progress is :needed).sum(paper => paper.terms.cost)
+}
+
+spec fn is_copy(terms: Terms, model: Terms) -> Bool {
+  model == Terms { ..terms, note: model.note, opens: model.opens }
 }
