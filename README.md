@@ -24,7 +24,6 @@ Clients are kept in this browser alone, unencrypted, so anyone who uses the brow
 
 - **Does a paper that's sent ahead still have to be valid when the last one goes?** The page says yes, which is the safer reading of "its submission date". If a body only checks each paper as it arrives, the page may ask for a renewal that isn't needed.
 - **Can one paper depend on another?** Not here. "Can't apply before" holds an application back to a date that the coach enters.
-- **Which terms belong to one client?** "The same requirements as…" copies each paper's note and "Can't apply before". So a date that was meant for one client delays another, and a personal note is printed on their sheet. Clearing them would lose an exam's real opening day, and the directions.
 - **Which slip matters more?** A paper that can't cover the days to spare is timed to come on the submission date. That allows for another paper being late, but not for its own office, and its one day to apply may be a Sunday. The alternative is to split its lifespan between the two, and to skip weekends.
 - **Should moving a card remove an unobtainable mark?** It does, after a warning. The alternative is that only "Mark obtainable" does.
 - **Should a save outlast a crash?** A browser that's killed can lose the last minute's saves. Stet's `:unsent` storage would keep them, but the saved clients would have to be moved there, where an earlier version of the page wouldn't find them.
@@ -36,6 +35,7 @@ Clients are kept in this browser alone, unencrypted, so anyone who uses the brow
 - If there's no shared window, the page names the papers, or the coach's own dates, that conflict.
 - No paper gets an issue date that the coach didn't enter. When one that hasn't come is moved to Held or Submitted, "Issued on" starts empty, and the move is refused until it's filled. "Applied on" and "Submitted on" start with today, unless the paper has those dates. Only the examples come with made-up ones.
 - A client is never told to send a late paper without being told to wait for it.
+- No note or "Can't apply before" passes from one client to another, even on a substitute, unless the coach ticks "Also copy notes and first days to apply". That box is offered with "The same requirements as…", and starts unticked each time that a client is chosen there.
 
 The plan is worked out like this:
 
@@ -76,7 +76,7 @@ Each of these is about the function that makes the change. That the right button
 - **The requirement form** opens with each paper's wait, cost, lifespan and first day to apply, and saves those as they're typed. It gives no paper an issue date. That it accepts a form that's complete is only tested.
 - **The move form** opens with the paper's own issue date, or with none, and records the dates that are typed. So accepting it as it opens never makes up an issue date. It accepts no application, issue or submission that's dated in the future, and no submission on a day outside the paper's validity. It refuses no other move whose dates are in order and in the years 1900 to 2199.
 - **"Mark them all as submitted"** sends just the held papers that are valid on that day.
-- **Copying another client's requirements** brings their terms, including notes and first days to apply, and none of that client's progress, marks, submission date or deadline.
+- **Copying another client's requirements** brings their terms, and none of that client's progress, marks, submission date or deadline. It brings the notes and first days to apply just when they're asked for. That only the ticked box asks for them is only tested.
 - **Restoring a backup** brings in each of its clients, and leaves the others alone.
 
 ### The words

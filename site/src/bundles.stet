@@ -100,17 +100,17 @@ pub fn Bundle.submit_held(edit self, day: EnteredDay) {
   }
 }
 
-// The same requirements, for someone who has applied for nothing yet.
-pub fn Bundle.started_afresh(self) -> Bundle {
-  // One client's progress, marks, notes and first days to apply never reach another, even on a
-  // substitute.
+// The same requirements, for someone who has applied for nothing yet. A paper's details are its note
+// and its first day to apply, which may have been meant for just one client.
+pub fn Bundle.started_afresh(self, keeps_details: Bool) -> Bundle {
+  // One client's progress and marks never reach another, even on a substitute. Nor do the details,
+  // unless they're asked for.
   claim result.dates == Dates {}
   claim every it in result.requirements {
     every paper in [it.paper] + it.substitutes {
       paper.progress is :needed
         and not paper.is_unobtainable
-        and paper.terms.note.is_empty()
-        and paper.terms.opens is none
+        and (keeps_details or (paper.terms.note.is_empty() and paper.terms.opens is none))
     }
   }
 
@@ -119,23 +119,26 @@ pub fn Bundle.started_afresh(self) -> Bundle {
   claim every at, it in result.requirements {
     model = @requirements[at]
     it.title == model.title
-      and is_copy(it.paper.terms, model.paper.terms)
+      and is_copy(it.paper.terms, model.paper.terms, keeps_details)
       and it.substitutes.size == model.substitutes.size
       and every place, other in it.substitutes {
-        is_copy(other.terms, model.substitutes[place].terms)
+        is_copy(other.terms, model.substitutes[place].terms, keeps_details)
       }
   }
 
   requirements = @requirements.map(it => Requirement {
     ..it,
-    paper: unstarted(it.paper),
-    substitutes: it.substitutes.map(unstarted),
+    paper: unstarted(it.paper, keeps_details),
+    substitutes: it.substitutes.map(other => unstarted(other, keeps_details)),
   })
 
   Bundle { requirements }
 }
 
-fn unstarted(paper: Paper) -> Paper { Paper { id: paper.id, terms: paper.terms } }
+fn unstarted(paper: Paper, keeps_details: Bool) -> Paper {
+  terms = if keeps_details { paper.terms } else { Terms { ..paper.terms, note: "", opens: none } }
+  Paper { id: paper.id, terms }
+}
 
 pub fn Bundle.total_cost(self) -> Money { @papers().sum(paper => paper.terms.cost) }
 
@@ -144,6 +147,6 @@ pub fn Bundle.left_to_pay(self) -> Money {
   @papers().filter(paper => paper.progress is :needed).sum(paper => paper.terms.cost)
 }
 
-spec fn is_copy(terms: Terms, model: Terms) -> Bool {
-  model == Terms { ..terms, note: model.note, opens: model.opens }
+spec fn is_copy(terms: Terms, model: Terms, keeps_details: Bool) -> Bool {
+  model == if keeps_details { terms } else { Terms { ..terms, note: model.note, opens: model.opens } }
 }

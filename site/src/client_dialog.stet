@@ -14,7 +14,9 @@ fn blank_profile() -> Profile {
 pub view NewClientDialog() {
   var draft = Draft<Profile>.blank().preset((edit new) => new.set(blank_profile()))
   var model_id = ""
+  var keeps_details = false
   var mistake = ""
+  live model = desk.caseload.clients.first_where(it => "{it.id}" == @model_id)
 
   fn save(typed: Profile) {
     entered = typed.tidied() catch refusal {
@@ -23,9 +25,7 @@ pub view NewClientDialog() {
     }
 
     var client = Client { id: desk.new_id(), profile: entered }
-    if desk.caseload.clients.first_where(it => "{it.id}" == @model_id) is some(model) {
-      client.bundle = model.bundle.started_afresh()
-    }
+    if @model is some(model) { client.bundle = model.bundle.started_afresh(@keeps_details) }
 
     desk.change(caseload => caseload.clients.push(client))
     desk.open(client.id)
@@ -40,13 +40,20 @@ pub view NewClientDialog() {
       <ProfileFields profile={edit @draft}/>
       <label>
         "Start with"
-        <select aria-label="Start with" value={edit @model_id}>
+        // A tick that was meant for one client's details mustn't carry over to another's.
+        <select aria-label="Start with" value={edit @model_id} on.change={@keeps_details = false}>
           <option value="">"An empty board"</option>
           for other in desk.caseload.clients {
             <option value="{other.id}">"The same requirements as {other.profile.name}"</option>
           }
         </select>
       </label>
+      if @model is not none {
+        <label>
+          <input type="checkbox" checked={edit @keeps_details}/>
+          "Also copy notes and first days to apply"
+        </label>
+      }
       <FormFooter mistake={@mistake}/>
     </form>
   </FormDialog>

@@ -5,6 +5,8 @@ import ./visits { choose_from_menu, mistakes, open_client, verdict, visit, visit
 
 with test_tabs
 
+const copy_details = "Also copy notes and first days to apply"
+
 test "a new client needs a name, and starts with nothing ready" {
   tab = visit()
   tab.click("New client")
@@ -105,4 +107,44 @@ test "one client's case number and first day to apply don't reach another" {
   expect personal_details(tab) == samiras_details
   tab.click("Plan to print")
   expect tab.screen().contains("4471")
+}
+
+test "ticking the box copies the notes and first days to apply, for that client alone" {
+  tab = visit_samira()
+  start_copying(tab, "Omar Aziz")
+  tab.click(copy_details)
+  tab.click("Save")
+  expect tab.texts(css("h1")) == ["Omar Aziz"]
+  expect verdict(tab)[1] == "Aim to submit on 12 October 2027"
+  expect personal_details(tab) == samiras_details
+  open_client(tab, "Samira Noor")
+  expect personal_details(tab) == samiras_details
+
+  start_copying(tab, "Lina Aziz")
+  expect not tab.is_checked(copy_details)
+  tab.click("Save")
+  expect personal_details(tab) == ["", "", "", ""]
+}
+
+test "the box is offered only when copying, and starts unticked each time" {
+  tab = visit()
+  tab.click("New client")
+  expect not tab.is_visible(copy_details)
+  for name in ["Amal Haddad", "Olena Kovalenko"] {
+    tab.type("Start with", "The same requirements as {name}")
+    expect not tab.is_checked(copy_details)
+    tab.click(copy_details)
+    expect tab.is_visible(copy_details) and tab.is_checked(copy_details)
+  }
+
+  tab.type("Start with", "An empty board")
+  expect not tab.is_visible(copy_details)
+  tab.type("Start with", "The same requirements as Olena Kovalenko")
+  expect not tab.is_checked(copy_details)
+
+  tab.click(copy_details)
+  tab.click("Cancel")
+  tab.click("New client")
+  tab.type("Start with", "The same requirements as Olena Kovalenko")
+  expect not tab.is_checked(copy_details)
 }
