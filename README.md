@@ -84,6 +84,7 @@ Each of these is about the function that makes the change. That the right button
 These stop at the text that's handed to the views. The rest of each sentence, how its dates are written, and that the wording never panics, are only tested. So is the paper's name in the printed lines about papers that are unobtainable, not valid or in hand, and the date in "The last day to apply".
 
 - **The stamp says "Ready"** just when the planner does.
+- **"Your day is"** on the sheet gives the submission date, whether or not the bundle is ready. So does the coach's headline, unless it's "Waiting for a late paper".
 - **A conflict's sentence names each of its papers.** One that has already run out is named alone.
 - **The advice** has each needed paper, with its planned day, and its "no later than" day if that's later. It says "Delay" just when the paper could be applied for sooner.
 - **The printed plan** has a line for each conflict, each unobtainable paper, and each paper that wasn't valid when the bundle went. It has a step for each planned application, on its day, with a line for its last day if that's later, and "Do not apply before this day" if it's delayed. The step for sending is on the submission date. With no plan it has no steps.

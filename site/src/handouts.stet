@@ -49,6 +49,9 @@ pub fn of(client: Client, outlook: Outlook, today: Day) -> Handout {
       and every step in result.steps { step.kind != :send or step.sends(plan, today) }
   }
 
+  // "Your day" is the submission date, whether or not the bundle is ready.
+  claim if outlook.plan() is some(plan) { result.opening.get(1) == "Your day is {long(plan.day)}." }
+
   // The client is told that the plan may change just while a paper is late.
   claim if outlook is :planned(plan) {
     result.opening.has("A paper is late, so your plan may change.") == has_late_paper(plan, today)

@@ -161,3 +161,12 @@ test "the warnings go once the late paper is promised for today, or comes" {
   move_card(tab, "Credential evaluation", :held)
   expect verdict(tab)[1] == "Ready to submit today" and lateness_warnings(tab) == 0
 }
+
+test "a ready sheet gives the submission date, and not the last day of the window" {
+  check = office_paper("Police check", 3, months: 3, progress: held(day("2027-02-28")))
+  tab = visit_with(bundle_of([check]), "2027-03-05")
+  expect verdict(tab)[0] == "Ready"
+  tab.click("Plan to print")
+  expect tab.texts(css(".opening p")) == ["You have all your papers.", "Your day is 5 March 2027."]
+  expect tab.is_visible("The last day to send them is 27 May 2027.")
+}

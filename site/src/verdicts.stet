@@ -19,6 +19,11 @@ pub fn of(outlook: Outlook, today: Day) -> Verdict {
       == (plan.day == today and any it in plan.timings { it.paper.is_late(today) })
   }
 
+  // Any other headline for a plan gives the submission date.
+  claim if outlook.plan() is some(plan) and result.headline != "Waiting for a late paper" {
+    result.headline.ends_with(on_day(plan.day, today))
+  }
+
   match outlook {
     :empty => Verdict {
       stamp: "New",
