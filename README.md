@@ -18,19 +18,15 @@ The first visit shows three made-up clients: one with a plan, one whose dates co
 3. Move each card through Needed, Applied for, Held and Submitted, by its button, its menu or dragging. Its menu can also mark it unobtainable.
 4. Open **Plan to print** for the client's sheet.
 
-Clients are kept in this browser alone, unencrypted, so anyone who uses the browser can read them. **Back up** writes them to a file, even if they're damaged and can't be shown, and **Restore** reads one. Undo lasts until the page is reloaded or another tab saves. An open form takes in what another tab saves, and asks which to keep if both have changed the same field. What's typed in a form isn't kept until it's saved, so the browser asks before a reload. A form closes unsaved if another tab deletes its client or requirement.
+Clients are kept in this browser alone, unencrypted, so anyone who uses the browser can read them. **Back up** writes them to a file, even if they're damaged and can't be shown, and **Restore** reads one. Undo lasts until the page is reloaded or another tab saves. An open form takes in what another tab saves, and asks which to keep if both have changed the same field. What's typed in a form isn't kept until it's saved, so the browser asks before a reload.
 
-## Open questions about the brief
+## Open question
 
-- **Does a paper that's sent ahead still have to be valid when the last one goes?** The page says yes, which is the safer reading of "its submission date". If a body only checks each paper as it arrives, the page may ask for a renewal that isn't needed.
-- **Can one paper depend on another?** Not here. "Can't apply before" holds an application back to a date that the coach enters.
-- **Which slip matters more?** A paper that can't cover the days to spare is timed to come on the submission date. That allows for another paper being late, but not for its own office, and its one day to apply may be a Sunday. The alternative is to split its lifespan between the two, and to skip weekends.
-- **Should moving a card remove an unobtainable mark?** It does, after a warning. The alternative is that only "Mark obtainable" does.
-- **Should a save outlast a crash?** A browser that's killed can lose the last minute's saves. Stet's `:unsent` storage would keep them, but the saved clients would have to be moved there, where an earlier version of the page wouldn't find them.
+- **Should a renamed example keep its dates?** An example that's given a new name becomes a real client, and keeps its notes and its made-up dates, including issue dates that the coach never entered. The alternative is to put its cards back in Needed.
 
 ## The rules
 
-- A bundle is called ready only if every requirement is met on its submission date. A forecast never counts, and nor does a substitute that hasn't been chosen.
+- A bundle is called ready only if every requirement is met on its submission date. A paper that's sent ahead must still be valid when the last one goes. A forecast never counts, and nor does a substitute that hasn't been chosen.
 - Marking a paper unobtainable offers only the substitutes that the coach has entered. There's no plan until one is chosen or the mark is removed. Moving its card to another column removes the mark, unless that column is Needed, and the form says so first. Correcting its dates or editing the requirement doesn't.
 - If there's no shared window, the page names the papers, or the coach's own dates, that conflict.
 - No paper gets an issue date that the coach didn't enter. When one that hasn't come is moved to Held or Submitted, "Issued on" starts empty, and the move is refused until it's filled. "Applied on" and "Submitted on" start with today, unless the paper has those dates. Only the examples come with made-up ones.
@@ -40,7 +36,7 @@ Clients are kept in this browser alone, unencrypted, so anyone who uses the brow
 The plan is worked out like this:
 
 - The submission date is the one that the coach has set, or else the first on which every paper can be valid. Once all the cards are submitted, it's the day that the last one went.
-- Each paper is applied for as early as it can be while still lasting the days to spare (30 at first) beyond that date, or until the deadline if that's sooner. One that's too short-lived for that is timed to come on the day itself.
+- Each paper is applied for as early as it can be while still lasting the days to spare (30 at first) beyond that date, or until the deadline if that's sooner. So the days to spare stop at the deadline. One that's too short-lived for them is timed to come on the submission date itself, which leaves no slack for its own office.
 - A paper is expected to be issued on the day that its wait ends. That day is the first of its lifespan, so six months from 8 January end on 7 July. Where the later month is too short, its last day stands in, so six months from 31 August 2026 end on 27 February. A promised date or a printed last day wins over the usual wait or lifespan.
 - A paper on the board is late if it was due before today. The plan counts on it coming today, and says to chase it. Until it comes, or is promised for today or later:
   - The headline is "Waiting for a late paper" if the submission date is today.
@@ -48,6 +44,12 @@ The plan is worked out like this:
   - For each needed paper that has a lifespan, the sheet says to ask the coach before applying, and the advice says that it could run out during the wait.
 - Days are calendar days, so a step may fall on a weekend or a holiday. The printed plan gives each weekday.
 - The costs shown are those of the papers on the board, and a paper counts as paid for once it's applied for.
+
+## Limits
+
+- No paper depends on another, for now. "Can't apply before" holds an application back to a date that the coach enters.
+- Clients are saved in the browser's local storage, so a crash can lose the last minute's saves.
+- A form closes unsaved if another tab deletes the client or the requirement that it edits.
 
 ## What's proved
 
