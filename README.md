@@ -29,7 +29,7 @@ Clients are kept in this browser alone, unencrypted, so anyone who uses the brow
 - A bundle is called ready only if every requirement is met on its submission date. A paper that's sent ahead must still be valid when the last one goes. A forecast never counts, and nor does a substitute that hasn't been chosen.
 - Marking a paper unobtainable offers only the substitutes that the coach has entered. There's no plan until one is chosen or the mark is removed. Moving its card to another column removes the mark, unless that column is Needed, and the form says so first. Correcting its dates or editing the requirement doesn't.
 - If there's no shared window, the page names the papers, or the coach's own dates, that conflict.
-- No paper gets an issue date that the coach didn't enter. When one that hasn't come is moved to Held or Submitted, "Issued on" starts empty, and the move is refused until it's filled. "Applied on" and "Submitted on" start with today, unless the paper has those dates. Only the examples come with made-up ones.
+- No paper gets an issue date that the coach didn't enter, apart from those in the examples. When one that hasn't come is moved to Held or Submitted, "Issued on" starts empty, and the move is refused until it's filled. "Applied on" and "Submitted on" start with today, unless the paper has those dates.
 - A client is never told to send a late paper without being told to wait for it.
 - No note or "Can't apply before" passes from one client to another, even on a substitute, unless the coach ticks "Also copy notes and first days to apply". That box is offered with "The same requirements as…", and starts unticked each time that a client is chosen there.
 
