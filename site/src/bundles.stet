@@ -100,8 +100,8 @@ pub fn Bundle.submit_held(edit self, day: EnteredDay) {
   }
 }
 
-// The same requirements, for someone who has applied for nothing yet. A paper's details are its note
-// and its first day to apply, which may have been meant for just one client.
+// The same requirements, for someone who has applied for nothing yet. A paper's details are its
+// note and its first day to apply, which may have been meant for just one client.
 pub fn Bundle.started_afresh(self, keeps_details: Bool) -> Bundle {
   // One client's progress and marks never reach another, even on a substitute. Nor do the details,
   // unless they're asked for.
@@ -148,5 +148,6 @@ pub fn Bundle.left_to_pay(self) -> Money {
 }
 
 spec fn is_copy(terms: Terms, model: Terms, keeps_details: Bool) -> Bool {
-  model == if keeps_details { terms } else { Terms { ..terms, note: model.note, opens: model.opens } }
+  model
+    == if keeps_details { terms } else { Terms { ..terms, note: model.note, opens: model.opens } }
 }
