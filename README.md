@@ -13,16 +13,17 @@ It's a web page with no server, written in Stet. Stet's pages are experimental, 
 
 The first visit shows three made-up clients: one with a plan, one whose dates conflict, and one with a paper that can't be had.
 
-1. Choose **New client**, and then **Add a requirement** for each thing that's asked for, with its wait, cost, lifespan and acceptable substitutes.
+1. Choose **New client**, and then **Add a requirement** for each thing that's asked for, with its wait, cost, lifespan and acceptable substitutes. Under **Needs first**, tick any requirement whose paper has to come before this one can be applied for.
 2. The verdict and the timeline show the shared window, what to apply for now, and what to delay. The button above them sets a submission date, a deadline and the days to spare.
 3. Move each card through Needed, Applied for, Held and Submitted, by its button, its menu or dragging. Its menu can also mark it unobtainable.
 4. Open **Plan to print** for the client's sheet.
 
 Clients are kept in this browser alone, unencrypted, so anyone who uses the browser can read them. **Back up** writes them to a file, even if they're damaged and can't be shown, and **Restore** reads one. Undo lasts until the page is reloaded or another tab saves. An open form takes in what another tab saves, and asks which to keep if both have changed the same field. What's typed in a form isn't kept until it's saved, so the browser asks before a reload.
 
-## Open question
+## Open questions
 
-- **Should a renamed example keep its dates?** An example that's given a new name becomes a real client, and keeps its notes and its made-up dates, including issue dates that the coach never entered. The alternative is to put its cards back in Needed.
+- **Should dragging a card change which was "first entered"?** That settles a tie between two slowest chains. The page keeps one order of cards, which is the order of entry until the coach drags one, and the tie goes by that. It changes which paper a conflict names, and no date.
+- **Should a conflict say that a later day would work?** If a paper could only last through its chain in longer months, and the deadline, the coach's date or another paper's last day rules those out, the page names just the paper and the end of its chain.
 
 ## The rules
 
@@ -32,11 +33,14 @@ Clients are kept in this browser alone, unencrypted, so anyone who uses the brow
 - No paper gets an issue date that the coach didn't enter, apart from those in the examples. When one that hasn't come is moved to Held or Submitted, "Issued on" starts empty, and the move is refused until it's filled. "Applied on" and "Submitted on" start with today, unless the paper has those dates.
 - A client is never told to send a late paper without being told to wait for it.
 - No note or "Can't apply before" passes from one client to another, even on a substitute, unless the coach ticks "Also copy notes and first days to apply". That box is offered with "The same requirements as…", and starts unticked each time that a client is chosen there.
+- No application is planned for before every paper that it needs should have come.
+- If each paper is applied for between its planned day and its last, once those that it needs have come, and takes its stated wait, all are valid on the submission date.
+- No paper ever waits for itself, or for a requirement that's gone. The form refuses a loop, counting substitutes, and names its requirements. A backup with a loop or a link to nothing is refused. Deleting a requirement removes the links to it, even from a form that's open in another tab, and copying a client keeps them.
 
 The plan is worked out like this:
 
-- The submission date is the one that the coach has set, or else the first on which every paper can be valid. Once all the cards are submitted, it's the day that the last one went.
-- Each paper is applied for as early as it can be while still lasting the days to spare (30 at first) beyond that date, or until the deadline if that's sooner. So the days to spare stop at the deadline. One that's too short-lived for them is timed to come on the submission date itself, which leaves no slack for its own office.
+- The submission date is the one that the coach has set, or else the first on which some timing makes every paper valid. Once all the cards are submitted, it's the day that the last one went.
+- Each paper is applied for as early as it can be while still lasting the days to spare (30 at first) beyond that date, or until the deadline if that's sooner. So the days to spare stop at the deadline. One that's too short-lived for them is planned for its last day to apply, which leaves no slack for its own office.
 - A paper is expected to be issued on the day that its wait ends. That day is the first of its lifespan, so six months from 8 January end on 7 July. Where the later month is too short, its last day stands in, so six months from 31 August 2026 end on 27 February. A promised date or a printed last day wins over the usual wait or lifespan.
 - A paper on the board is late if it was due before today. The plan counts on it coming today, and says to chase it. Until it comes, or is promised for today or later:
   - The headline is "Waiting for a late paper" if the submission date is today.
@@ -45,9 +49,21 @@ The plan is worked out like this:
 - Days are calendar days, so a step may fall on a weekend or a holiday. The printed plan gives each weekday.
 - The costs shown are those of the papers on the board, and a paper counts as paid for once it's applied for.
 
+One paper can need others first:
+
+- A link is to a requirement, and means whichever paper is on the board for it. A paper can be applied for on the day that the last one that it needs comes, or later. One that's held or submitted has come.
+- Links count only while the paper that has them is in Needed. No move is refused over one, but moving out of Needed warns "Not in hand yet". A paper that's marked unobtainable isn't in hand.
+- "No later than" leaves time for every paper down the chain. The planned day is never before the planned arrival of a paper that it needs, and that wait alone isn't a "Delay".
+- A paper that others need must still be valid on the submission date. If it can't last through their waits there's no window, and the page names it with the paper that ends its slowest chain, or the first entered in a tie. If several could each last on some day, but never on the same one, it names each that runs out on any of those days.
+- Other conflicts, and each substitute's "Could submit on", count the whole chain.
+- For each paper that it needs and that isn't in hand, a needed card says "Waiting for" in place of its day to apply, with a plan or without. Its advice, and any conflict in which it comes too late, say "It needs … first."
+- On the sheet, its step to apply has "You need this first" for each paper that it needs, in hand or not, and follows those papers' own steps. The sheet gives conflicts in short sentences of one date at most, and names the same papers as the board.
+
 ## Limits
 
-- No paper depends on another, for now. "Can't apply before" holds an application back to a date that the coach enters.
+- Months differ in length, so a paper may last through a chain at one time of year and not at another. The page looks for a submission date up to 365 days past the first day on which everything could have come, and no further. A date that the coach sets is tried however far off it is.
+- The calendar ends, so there's no plan for a chain of waits that runs past the year 6999.
+- An example that's given a new name becomes a real client, and keeps its notes and its made-up dates, including issue dates that the coach never entered.
 - Clients are saved in the browser's local storage, so a crash can lose the last minute's saves.
 - A form closes unsaved if another tab deletes the client or the requirement that it edits.
 
