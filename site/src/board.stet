@@ -122,7 +122,7 @@ view CardMenu(requirement: Requirement) {
 }
 
 fn delete(requirement: Requirement) {
-  desk.change_client(client => client.bundle.requirements.retain(it => it.id != requirement.id))
+  desk.change_client(client => client.bundle.delete(requirement.id))
   toasts.show("{requirement.title} was deleted. Undo brings it back.")
 }
 

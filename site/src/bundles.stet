@@ -1,6 +1,8 @@
 // A bundle is all the requirements of one application, which have to be met on the same day.
 import json { Json }
 import ./days { Day, EnteredDay }
+import ./entries { Mistake }
+import ./links
 import ./papers { Money, Paper, Terms }
 import ./requirements { Requirement }
 
@@ -24,7 +26,30 @@ pub fn Bundle.requirement(self, id: Int) -> edit Requirement? {
   @requirements.first_where(requirement => requirement.id == id)
 }
 
+// Saves a form, unless that would make a loop. Another tab may have deleted a requirement while the
+// form was open, so a link to one that's gone is left out.
 pub fn Bundle.enter(edit self, entered: Requirement) {
+  var changed = copy self
+  changed.put(entered.linked_within(@ids() + [entered.id]))
+  if links.find_loop(changed.requirements) is some(cards) {
+    titles = (cards + cards[..1]).map(card => card.title)
+    fail Mistake {
+      text: "That would make a loop: {titles[0]} needs {titles[1..].join(", which needs ")}.",
+    }
+  }
+
+  self = changed
+}
+
+pub fn Bundle.delete(edit self, id: Int) {
+  @requirements.retain(it => it.id != id)
+  ids = @ids()
+  @requirements = @requirements.map(it => it.linked_within(ids))
+}
+
+fn Bundle.ids(self) -> List<Int> { @requirements.map(requirement => requirement.id) }
+
+fn Bundle.put(edit self, entered: Requirement) {
   // Saving a form moves no card, and touches no other requirement.
   claim every at, earlier in old @requirements {
     @requirements.get(at) is some(now)
@@ -114,11 +139,12 @@ pub fn Bundle.started_afresh(self, keeps_details: Bool) -> Bundle {
     }
   }
 
-  // All the other terms do.
+  // All the other terms do. Each requirement keeps its id, so the links still lead to it.
   claim result.requirements.size == @requirements.size
   claim every at, it in result.requirements {
     model = @requirements[at]
-    it.title == model.title
+    it.id == model.id
+      and it.title == model.title
       and is_copy(it.paper.terms, model.paper.terms, keeps_details)
       and it.substitutes.size == model.substitutes.size
       and every place, other in it.substitutes {

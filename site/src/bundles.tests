@@ -1,5 +1,5 @@
-import ./helpers { bundle_of, held, lost, paper }
-import ./papers { Application, Issue }
+import ./helpers { bundle_of, held, lost, needing, paper }
+import ./papers { Application, Issue, Progress }
 
 test "a bundle is met only on the days that all its papers share" {
   bundle =
@@ -42,4 +42,36 @@ test "only the held papers that are valid on the day are submitted" {
   ])
   bundle.submit_held(10)
   expect bundle.papers().map(it => it.submitted_on()) == [10, none, none, none, 5, none]
+}
+
+const three_in_a_row =
+  bundle_of([paper("Translation"), needing(paper("Evaluation"), [1]), needing(paper("Exam"), [2])])
+
+test "a loop is refused with its requirements named, whatever stage they're at" {
+  var bundle = copy three_in_a_row
+  bundle.requirements[1].paper.progress = each(Progress.needed, held(0))
+  before = copy bundle
+  var entered = copy bundle.requirements[0]
+  entered.substitutes = [needing(paper("Statement"), [3])]
+  expect bundle.enter(entered) fails Mistake {
+    text: "That would make a loop: Requirement 1 needs Requirement 3, which needs Requirement 2, which needs Requirement 1.",
+  }
+
+  expect bundle == before
+}
+
+test "a link to a requirement that has gone isn't saved" {
+  var bundle = copy three_in_a_row
+  var entered = copy bundle.requirements[2]
+  entered.paper.terms.needs = [1, 9]
+  bundle.enter(entered)
+  expect bundle.requirements[2].paper.terms.needs == [1]
+}
+
+test "deleting a requirement removes the links to it, and no others" {
+  var bundle = copy three_in_a_row
+  bundle.requirements[2].substitutes = [needing(paper("Interview"), [1, 2])]
+  bundle.delete(1)
+  expect bundle.papers().map(it => it.terms.needs) == [[], [2]]
+  expect bundle.requirements[1].substitutes[0].terms.needs == [2]
 }

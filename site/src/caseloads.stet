@@ -3,6 +3,7 @@ import json { Json }
 import unicode
 import ./bundles { Bundle }
 import ./entries
+import ./links
 import ./papers { Money }
 
 // `recipient` is the body that gets the bundle, and `contact` is who the client can ask for help.
@@ -75,7 +76,8 @@ pub fn Caseload.restore(edit self, backup: Caseload) {
   }
 }
 
-// Returns none unless the text is a caseload in which ids tell clients, cards and papers apart.
+// Returns none unless the text is a caseload in which ids tell clients, cards and papers apart,
+// and no link makes a loop or leads to nothing.
 pub fn from_backup(text: Str) -> Caseload? {
   caseload = try json.try_decode<Caseload>(text)
   if not are_distinct(caseload.clients.map(client => client.id)) { return none }
@@ -83,6 +85,7 @@ pub fn from_backup(text: Str) -> Caseload? {
     cards = client.bundle.requirements
     if not are_distinct(cards.map(card => card.id)) { return none }
     if not cards.all(card => are_distinct(card.all_papers().map(paper => paper.id))) { return none }
+    if not links.are_sound(cards) { return none }
   }
 
   caseload

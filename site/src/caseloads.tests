@@ -1,6 +1,6 @@
 import ./days
 import ./handouts
-import ./helpers { bundle_of, paper }
+import ./helpers { as_saved, bundle_of, needing, paper }
 import ./outlooks
 
 fn client(id: Int, name: Str) -> Client { Client { id, profile: Profile { name } } }
@@ -8,14 +8,7 @@ fn client(id: Int, name: Str) -> Client { Client { id, profile: Profile { name }
 fn read_back(clients: List<Client>) -> Caseload? { from_backup(json.encode(Caseload { clients })) }
 
 test "a backup gives back all that's known about a client" (generated: Client) {
-  // The page gives each card and each paper an id of its own.
-  var saved = copy generated
-  for at, edit card in saved.bundle.requirements {
-    card.id = at
-    card.paper.id = 0
-    for place, edit other in card.substitutes { other.id = place + 1 }
-  }
-
+  saved = Client { ..generated, bundle: as_saved(generated.bundle) }
   expect read_back([saved]) == Caseload { clients: [saved] }
 }
 
@@ -30,6 +23,19 @@ test "a backup in which a substitute has its paper's id is refused" {
   expect read_back([amal]) is not none
   amal.bundle.requirements[0].substitutes[0].id = 1
   expect read_back([amal]) is none
+}
+
+test "a backup with a loop or a link to nothing is refused, even on a substitute" {
+  bundle = bundle_of([paper("Translation"), needing(paper("Evaluation"), [1]), paper("Check")])
+  var amal = Client { ..client(1, "Amal"), bundle }
+  (id, is_sound) = each((1, false), (2, false), (3, true), (4, false))
+  if each(false, true) {
+    amal.bundle.requirements[0].substitutes = [needing(paper("Statement"), [id])]
+  } else {
+    amal.bundle.requirements[0].paper.terms.needs = [id]
+  }
+
+  expect (read_back([amal]) is not none) == is_sound
 }
 
 test "a real client who's renamed is still the one in an earlier backup" {

@@ -45,7 +45,7 @@ pub fn backup_text() -> Text {
 
 pub fn open(id: Int) { @open_id.set(id) }
 
-pub fn change(make_change: pure fn(edit Caseload)) {
+pub fn change<E>(make_change: pure fn(edit Caseload) fails E) fails E {
   before = @saved.change(all => {
     earlier = copy all
     make_change(edit all)
@@ -55,7 +55,7 @@ pub fn change(make_change: pure fn(edit Caseload)) {
   if before != @caseload { @history.record(before) }
 }
 
-pub fn change_client(make_change: pure fn(edit Client)) {
+pub fn change_client<E>(make_change: pure fn(edit Client) fails E) fails E {
   id = @client?.id else return
   change(all => if edit all.client(id) is some(found) { make_change(edit found) })
 }

@@ -42,6 +42,28 @@ pub fn held(issued: EnteredDay) -> Progress { :held(Issue { day: issued }) }
 
 pub fn lost(one: Paper) -> Paper { Paper { ..one, is_unobtainable: true } }
 
+pub fn needing(one: Paper, ids: List<Int>) -> Paper {
+  Paper { ..one, terms: Terms { ..one.terms, needs: ids } }
+}
+
+// Turns a generated bundle into one that the page could have saved. Each card and each paper gets
+// an id of its own, and each link leads to an earlier card.
+pub fn as_saved(generated: Bundle) -> Bundle {
+  var bundle = copy generated
+  for at, edit card in bundle.requirements {
+    card.id = at
+    card.paper = renumbered(card.paper, 0, at)
+    for place, edit other in card.substitutes { other = renumbered(other, place + 1, at) }
+  }
+
+  bundle
+}
+
+fn renumbered(one: Paper, id: Int, earlier_cards: Int) -> Paper {
+  if earlier_cards == 0 { return needing(Paper { ..one, id }, []) }
+  needing(Paper { ..one, id }, one.terms.needs.map(link => link.floor_mod(earlier_cards)))
+}
+
 // Each paper meets a requirement of its own, and both are numbered from 1.
 pub fn bundle_of(papers: [Paper], dates: Dates = Dates {}) -> Bundle {
   var bundle = Bundle { dates }

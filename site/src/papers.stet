@@ -6,7 +6,8 @@ pub type Money = Decimal(2)
 pub type Cost = Money where 0 <= it <= 1_000_000_000, "Enter an amount such as 120 or 49.50."
 
 // What the coach has found out about a paper. One with no lifespan never runs out, and `opens` is
-// the first day on which it can be applied for.
+// the first day on which it can be applied for. `needs` has the ids of the requirements whose
+// papers have to come first.
 pub data Terms {
   name: Text,
   wait: Wait,
@@ -14,6 +15,7 @@ pub data Terms {
   lifespan: Lifespan? = none,
   opens: EnteredDay? = none,
   note: Text = "",
+  needs: List<Int> = [],
 }
 
 // A date that the office has promised takes the place of the usual wait.

@@ -25,12 +25,14 @@ pub view RequirementDialog(
   var mistake = ""
 
   fn save(change: Edit<RequirementForm>) {
-    entered = form_state.typed(change).requirement() catch refusal {
+    {
+      entered = form_state.typed(change).requirement()
+      desk.change_client(client => client.bundle.enter(entered))
+    } catch refusal {
       @mistake = refusal.text
       return
     }
 
-    desk.change_client(client => client.bundle.enter(entered))
     modal.close()
   }
 

@@ -1,7 +1,7 @@
 // A requirement is one thing that the licensing body asks for, and one card on the board.
 import json { Json }
 import ./days { Day }
-import ./papers { Paper }
+import ./papers { Paper, Terms }
 
 // `paper` is the one that the plan relies on, and `substitutes` are the others that the coach has
 // entered as acceptable.
@@ -11,6 +11,35 @@ pub Requirement is Json
 pub fn Requirement.all_papers(self) -> List<Paper> { [@paper] + @substitutes }
 
 pub fn Requirement.is_met_on(self, day: Day) -> Bool { @paper.is_valid_on(day) }
+
+// A substitute's links count here, since it may be put on the board at any time.
+pub fn Requirement.links_to(self, id: Int) -> Bool {
+  @paper.terms.needs.has(id) or @substitutes.any(other => other.terms.needs.has(id))
+}
+
+// Removes each link that isn't to one of these requirements.
+pub fn Requirement.linked_within(self, ids: [Int]) -> Requirement {
+  claim result.id == @id
+  claim every id: Int { result.links_to(id) == (@links_to(id) and ids.has(id)) }
+
+  Requirement {
+    ..self,
+    paper: paper_linked_within(@paper, ids),
+    substitutes: @substitutes.map(other => paper_linked_within(other, ids)),
+  }
+}
+
+fn paper_linked_within(paper: Paper, ids: [Int]) -> Paper {
+  claim result == Paper { ..paper, terms: Terms { ..paper.terms, needs: result.terms.needs } }
+  claim every id: Int {
+    result.terms.needs.has(id) == (paper.terms.needs.has(id) and ids.has(id))
+  }
+
+  Paper {
+    ..paper,
+    terms: Terms { ..paper.terms, needs: paper.terms.needs.filter(id => ids.has(id)) },
+  }
+}
 
 pub fn Requirement.offers(self) -> List<Paper> {
   // Nothing is offered that the coach didn't enter here, or that's known to be out of reach.

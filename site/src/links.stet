@@ -1,0 +1,35 @@
+// "Needs first" links one requirement to another. This file puts them in order, or finds the loop
+// that prevents it.
+import ./requirements { Requirement }
+
+// Each of `in_turn` comes after all that it links to. Each of `stuck` links to one of `stuck`.
+data Sorted { in_turn: List<Requirement>, stuck: List<Requirement> }
+
+fn sort(cards: [Requirement]) -> Sorted {
+  var in_turn = List<Requirement>(), rest: List<Requirement> = cards
+  while rest.find_where(card => not rest.any(other => card.links_to(other.id))) is some(at) {
+    in_turn.push(rest.remove(at))
+  }
+
+  Sorted { in_turn, stuck: rest }
+}
+
+// Returns the requirements of one loop, each of which needs the next, or none if there's no loop.
+pub fn find_loop(cards: [Requirement]) -> List<Requirement>? {
+  stuck = sort(cards).stuck
+  var path: List<Requirement> = [try stuck.first()]
+
+  // Those that only lead into the loop are left behind when the path meets itself.
+  loop {
+    next = stuck.first_where(other => path[path.size - 1].links_to(other.id))
+      else panic("each that's stuck links to one that is")
+    if path.find(next) is some(start) { return path[start..] }
+    path.push(next)
+  }
+}
+
+pub fn are_sound(cards: [Requirement]) -> Bool {
+  ids = cards.map(card => card.id)
+  cards.all(card => card.all_papers().all(paper => paper.terms.needs.all(id => ids.has(id))))
+    and find_loop(cards) is none
+}
