@@ -33,6 +33,7 @@ pub view ClientForms(client: Client, outlook: Outlook) {
     :dates => <DatesDialog dates={client.bundle.dates} key={client.id}/>
     :new_requirement => <RequirementDialog
       requirement={none}
+      others={client.bundle.requirements}
       key="new"
       currency={client.profile.currency}
     />
@@ -40,6 +41,7 @@ pub view ClientForms(client: Client, outlook: Outlook) {
       card = client.bundle.requirement(id) else return
       <RequirementDialog
         requirement={copy card}
+        others={client.bundle.requirements.filter(it => it.id != id)}
         key={id}
         currency={client.profile.currency}
         adds_substitute={form is :new_substitute(_)}

@@ -78,3 +78,18 @@ pub fn bundle_of(papers: [Paper], dates: Dates = Dates {}) -> Bundle {
 
   bundle
 }
+
+// The same, with each requirement named after its paper.
+pub fn titled_bundle(papers: [Paper], dates: Dates = Dates {}) -> Bundle {
+  var bundle = bundle_of(papers, dates)
+  for edit card in bundle.requirements { card.title = card.paper.terms.name }
+  bundle
+}
+
+pub const translation = office_paper("Translation", 4)
+pub const police_check = office_paper("Police check", 3, months: 3)
+
+// An evaluation that can't start without the translation, and a police check that needs neither.
+pub fn linked_bundle() -> Bundle {
+  titled_bundle([translation, needing(office_paper("Evaluation", 20), [1]), police_check])
+}

@@ -14,6 +14,7 @@ fn form_for(requirement: Requirement?, unused_id: Int) -> RequirementForm {
 
 pub view RequirementDialog(
   requirement: Requirement?,
+  others: [Requirement],
   currency: Str,
   adds_substitute: Bool = false,
 ) {
@@ -67,6 +68,9 @@ pub view RequirementDialog(
             is_new={paper.id.value() == @newest_id}
             currency={currency}
           />
+          if not others.is_empty() {
+            <NeedsFields paper={edit @draft.papers[at]} others={others}/>
+          }
           if at > 0 {
             <button type="button" class="small ghost" on.click={_ = @draft.papers.remove(at)}>
               <Icon name={icons.x}/>"Remove substitute {at}"
@@ -142,4 +146,15 @@ view PaperFields(edit paper: Draft<PaperForm>, currency: Str, usual_name: Str, i
       "How to get it, for the printed plan (optional)" <input value={edit @paper.note}/>
     </label>
   </div>
+}
+
+view NeedsFields(edit paper: Draft<PaperForm>, others: [Requirement]) {
+  <fieldset class="needs">
+    <legend>"Needs first"</legend>
+    for other in others {
+      <label>
+        <input type="checkbox" value={other.id} checked={edit @paper.needs}/>{other.title}
+      </label>
+    }
+  </fieldset>
 }

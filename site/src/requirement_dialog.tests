@@ -1,5 +1,9 @@
-import test_tabs { css, open_tab }
-import ./visits { choose_from_menu, column, mistakes, move_card, open_client, verdict, visit }
+import test_tabs { BrowserTab, css, open_tab }
+import ./caseloads
+import ./helpers { linked_bundle, office_paper }
+import ./visits {
+  choose_from_menu, column, mistakes, move_card, open_client, verdict, visit, visit_with,
+}
 
 with test_tabs
 
@@ -102,4 +106,69 @@ test "a lifespan that isn't a number doesn't stop a paper with no expiry from be
   tab.type("Unit of the lifespan", "no expiry")
   tab.click("Save")
   expect column(tab, :held)[..2] == ["English test", "Never runs out"]
+}
+
+fn box(group: Str, title: Str) -> Text { css("{group} .needs label", text: title) }
+
+fn ticks(tab: BrowserTab, paper: Str) -> List<Bool> {
+  choose_from_menu(tab, paper, "Edit…")
+  found = List.filled_by(tab.count(css(".needs input")), at => {
+    tab.is_checked(css(".needs label:nth-of-type({at + 1}) input"))
+  })
+
+  tab.click("Cancel")
+  found
+}
+
+test "each paper has a box for each of the other requirements, which is saved" {
+  tab = visit_with(linked_bundle())
+  expect ticks(tab, "Evaluation") == [true, false]
+  choose_from_menu(tab, "Evaluation", "Edit…")
+  expect tab.texts(css(".needs :is(legend, label)"))
+    == ["Needs first", "Translation", "Police check"]
+  tab.click(box(".first-paper", "Translation"))
+  tab.click(box(".first-paper", "Police check"))
+  tab.click("Save")
+  expect ticks(tab, "Evaluation") == [false, true]
+  tab.click("Add a requirement")
+  tab.click("Add an acceptable substitute")
+  expect tab.texts(css(".substitute-1 .needs label"))
+    == ["Translation", "Evaluation", "Police check"]
+}
+
+test "a loop is refused, even through a substitute, and nothing is saved" {
+  var bundle = linked_bundle()
+  bundle.requirements[0].substitutes = [office_paper("Sworn statement", 1)]
+  tab = visit_with(bundle)
+  saved = tab.stored(:local, "caseload")
+  choose_from_menu(tab, "Translation", "Edit…")
+  tab.click(box(each(".first-paper", ".substitute-1"), "Evaluation"))
+  tab.click("Save")
+  expect mistakes(tab)
+    == ["That would make a loop: Translation needs Evaluation, which needs Translation."]
+  expect tab.stored(:local, "caseload") == saved and tab.is_disabled("Undo")
+}
+
+test "two tabs can't each save half of a loop" {
+  (tab, other) = (visit_with(linked_bundle()), open_tab("/"))
+  choose_from_menu(tab, "Translation", "Edit…")
+  tab.click(box(".first-paper", "Police check"))
+  choose_from_menu(other, "Police check", "Edit…")
+  other.click(box(".first-paper", "Evaluation"))
+  other.click("Save")
+  tab.click("Save")
+  expect mistakes(tab) == [
+    "That would make a loop: Translation needs Police check, which needs Evaluation, which needs Translation.",
+  ]
+}
+
+test "an open form doesn't save a link to a requirement that another tab has deleted" {
+  (tab, other) = (visit_with(linked_bundle()), open_tab("/"))
+  choose_from_menu(tab, "Police check", "Edit…")
+  tab.click(box(".first-paper", "Translation"))
+  tab.click(box(".first-paper", "Evaluation"))
+  choose_from_menu(other, "Translation", "Delete the requirement")
+  tab.click("Save")
+  saved = caseloads.from_backup(tab.stored(:local, "caseload") else "") else panic("it's sound")
+  expect saved.clients[0].bundle.papers().map(it => it.terms.needs) == [[], [2]]
 }

@@ -18,6 +18,7 @@ pub data PaperForm {
   lifespan_unit: LifespanUnit? = LifespanUnit.months,
   opens: time.Date? = none,
   note: Text = "",
+  needs: List<Int> = [],
 }
 
 // The paper in use comes first. They're all in one list so that what's typed for a paper stays with
@@ -50,6 +51,7 @@ fn form_for(paper: Paper) -> PaperForm {
     lifespan_unit: terms.lifespan?.unit,
     opens: shown_date(terms.opens),
     note: terms.note,
+    needs: terms.needs,
   }
 }
 
@@ -84,6 +86,7 @@ fn PaperForm.named(self, name: Str) -> Paper {
     lifespan: @entered_lifespan(name),
     opens: optional_day(@opens),
     note: unicode.trim(@note),
+    needs: @needs,
   }
 
   Paper { id: @id, terms }
@@ -112,4 +115,5 @@ spec fn PaperForm.shows(self, paper: Paper) -> Bool {
     and @lifespan_unit == terms.lifespan?.unit
     and (terms.lifespan is none or @lifespan == terms.lifespan?.count)
     and is_day(@opens, terms.opens)
+    and @needs == terms.needs
 }
