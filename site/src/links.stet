@@ -14,6 +14,13 @@ fn sort(cards: [Requirement]) -> Sorted {
   Sorted { in_turn, stuck: rest }
 }
 
+// Puts each requirement after those that it links to, and otherwise keeps their order. Returns none
+// if there's a loop.
+pub fn in_turn(cards: [Requirement]) -> List<Requirement>? {
+  sorted = sort(cards)
+  if sorted.stuck.is_empty() { sorted.in_turn } else { none }
+}
+
 // Returns the requirements of one loop, each of which needs the next, or none if there's no loop.
 pub fn find_loop(cards: [Requirement]) -> List<Requirement>? {
   stuck = sort(cards).stuck

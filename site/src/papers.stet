@@ -102,6 +102,16 @@ pub fn Terms.first_day_to_apply(self, today: EnteredDay) -> EnteredDay {
   max(today, @opens else today)
 }
 
+// Links count only while the paper that has them is still needed.
+pub fn Paper.needs(self, requirement_id: Int) -> Bool {
+  @progress is :needed and @terms.needs.has(requirement_id)
+}
+
+// `other` is the paper that's on the board for that requirement.
+pub fn Paper.waits_for(self, requirement_id: Int, other: Paper) -> Bool {
+  @needs(requirement_id) and other.issue() is none
+}
+
 pub fn Paper.is_late(self, today: Day) -> Bool {
   claim result
     == (@progress is :applied(it) and (it.promised else (it.day + @terms.wait.days())) < today)
@@ -121,8 +131,8 @@ pub fn Paper.is_valid_on(self, day: Day) -> Bool {
   not @is_unobtainable and @terms.validity(issue).has(day)
 }
 
-// The days on which the paper could be valid. For one that's still needed they have no end, since
-// its application can be put off. One that's late is expected today.
+// The days on which the paper could be valid, if it waited for no other. For one that's still needed
+// they have no end, since its application can be put off. One that's late is expected today.
 pub fn Paper.reach(self, today: EnteredDay) -> Period {
   claim result.has(result.first)
 
