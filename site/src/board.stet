@@ -49,7 +49,7 @@ view Card(requirement: Requirement, profile: Profile, outlook: Outlook) {
   paper = requirement.paper
   offers = requirement.offers().size
 
-  <article class.troubled={paper.is_unobtainable or outlook.blames(paper)}>
+  <article class.troubled={paper.is_unobtainable or outlook.blames(requirement)}>
     <p class="purpose">
       <span>{requirement.title}</span><span class="cost">{profile.price(paper.terms.cost)}</span>
     </p>
@@ -59,7 +59,7 @@ view Card(requirement: Requirement, profile: Profile, outlook: Outlook) {
       <p class="terms">{offers.with_noun("substitute", "substitutes")}</p>
     }
     <div class="captions">
-      for caption in captions.of(paper, outlook, desk.today) key caption.text {
+      for caption in captions.of(requirement, outlook, desk.today) key caption.text {
         <p class="tone-{caption.tone.name}">{caption.text}</p>
       }
     </div>

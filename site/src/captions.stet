@@ -2,18 +2,20 @@
 import ./bundles { Bundle, Dates }
 import ./days { Day, EnteredDay, short }
 import ./outlooks { Outlook }
-import ./papers { Issue, Paper, Terms }
+import ./papers { Issue, Terms }
+import ./requirements { Requirement }
 import ./verdicts { Tone }
 
 pub data Caption { text: Text, tone: Tone = :quiet }
 
-pub fn of(paper: Paper, outlook: Outlook, today: Day) -> List<Caption> {
+pub fn of(card: Requirement, outlook: Outlook, today: Day) -> List<Caption> {
+  paper = card.paper
   if paper.is_unobtainable { return [Caption { text: "Unobtainable", tone: :bad }] }
 
   // Once the bundle has gone, it no longer matters that a paper has run out since.
   judged_on = if outlook is :submitted(day, _, _) { day } else { today }
   var lines: List<Caption> = match paper.progress {
-    :needed => [when_to_apply(paper, outlook, today)]
+    :needed => [when_to_apply(card, outlook, today)]
     :applied(application) => [
       Caption { text: "Applied for {short(application.day)}" },
       when_due(paper.terms.due(application), today),
@@ -25,16 +27,16 @@ pub fn of(paper: Paper, outlook: Outlook, today: Day) -> List<Caption> {
     ]
   }
 
-  if outlook.blames(paper) {
+  if outlook.blames(card) {
     lines.push(Caption { text: "Its dates conflict", tone: :bad })
   }
 
   lines
 }
 
-fn when_to_apply(paper: Paper, outlook: Outlook, today: Day) -> Caption {
+fn when_to_apply(card: Requirement, outlook: Outlook, today: Day) -> Caption {
   plan = outlook.plan() else return Caption { text: "No date until there’s a plan" }
-  timing = plan.timings.first_where(it => it.paper == paper) else panic("a plan times every paper")
+  timing = plan.timings.first_where(it => it.id == card.id) else panic("a plan times every paper")
   apply = timing.apply else panic("a needed paper has a day to apply")
   if timing.is_delayed() {
     return Caption { text: "Delay until {short(apply.best)}", tone: :waiting }
@@ -76,7 +78,7 @@ pub fn effect_of_switching(
       text: "Could submit on {short(plan.day)}",
       tone: :good,
     }
-    :no_window(_) => Caption { text: "Leaves no shared window", tone: :bad }
+    :no_window(_, _) | :tangled => Caption { text: "Leaves no shared window", tone: :bad }
     :submitted(_, _, _) => Caption { text: "Has been submitted already" }
     :blocked(_) | :empty => Caption { text: "Another paper is unobtainable too" }
   }

@@ -1,7 +1,7 @@
 // Works out what the links do to each paper on the board: how soon it can come, and how much
 // waiting has to follow it.
 import ./bundles { Bundle }
-import ./days { EnteredDay, Period }
+import ./days { Day, EnteredDay, Period }
 import ./links
 import ./requirements { Requirement }
 
@@ -16,6 +16,13 @@ pub fn Chained.waits_for(self, other: Chained) -> Bool {
 
 // The time from applying for the paper until the last of its chain has come.
 pub fn Chained.days_to_end(self) -> Int { @card.paper.terms.wait.days() + @days_after }
+
+// Whether the paper is still valid on the day, if it comes as late as its chain allows. One that's
+// been applied for can't be timed, so its reach says all that there is to say.
+pub fn Chained.can_last_until(self, day: Day) -> Bool {
+  @card.paper.progress is not :needed
+    or not @card.paper.terms.validity_from(day - @days_after).ends_before(day)
+}
 
 // This is the end of the year 6999, which leaves room in the calendar to draw a timeline.
 pub const last_day_to_come = 1_837_169

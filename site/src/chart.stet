@@ -13,7 +13,7 @@ pub view Chart(bundle: Bundle, outlook: Outlook) {
       <Backdrop timeline={@timeline}/>
       <ul>
         for at, row in @timeline.rows key at {
-          <li class.blamed={row.paper.is_unobtainable or outlook.blames(row.paper)}>
+          <li class.blamed={row.paper.is_unobtainable or row.is_blamed}>
             <span class="name">{row.paper.terms.name}</span>
             <Track timeline={@timeline} row={row}/>
           </li>

@@ -1,6 +1,7 @@
 // Finds the dates that can't be reconciled. Stretches of days have a day in common unless one of
-// them ends before another begins, so a bundle with no shared window always has a pair to blame.
-import ./bundles { Bundle, Dates }
+// them ends before another begins, so if they have none, there's always a pair to blame.
+import ./bundles { Dates }
+import ./chains { Chained }
 import ./days { Day, EnteredDay, Period }
 import ./papers { Paper }
 
@@ -24,13 +25,13 @@ pub fn Conflict.papers(self) -> List<Paper> {
   blamed.filter_map(limit => if limit.source is :paper(paper) { some(paper) } else { none })
 }
 
-pub fn find(bundle: Bundle, today: EnteredDay) -> List<Conflict> {
+pub fn find(all: [Limit]) -> List<Conflict> {
   claim every it in result { it.too_late.size > 0 }
   claim if result.first() is some(it) { it.ending.days.ends_before(it.too_late[0].days.first) }
 
   // Every pair that conflicts is named.
-  claim every one in limits(bundle, today) {
-    every other in limits(bundle, today) {
+  claim every one in all {
+    every other in all {
       if one.days.ends_before(other.days.first) {
         any it in result { it.ending == one and it.too_late.has(other) }
       }
@@ -38,12 +39,11 @@ pub fn find(bundle: Bundle, today: EnteredDay) -> List<Conflict> {
   }
 
   claim every it in result {
-    limits(bundle, today).has(it.ending) and every other in it.too_late {
-      limits(bundle, today).has(other) and it.ending.days.ends_before(other.days.first)
+    all.has(it.ending) and every other in it.too_late {
+      all.has(other) and it.ending.days.ends_before(other.days.first)
     }
   }
 
-  all = limits(bundle, today)
   all.map(ending => conflict_of(ending, all)).filter(conflict => not conflict.too_late.is_empty())
 }
 
@@ -51,13 +51,9 @@ fn conflict_of(ending: Limit, all: [Limit]) -> Conflict {
   Conflict { ending, too_late: all.filter(other => ending.days.ends_before(other.days.first)) }
 }
 
-pub fn limits(bundle: Bundle, today: EnteredDay) -> List<Limit> {
-  bundle.requirements.map(requirement => limit_of(requirement.paper, today))
-    + calendar_limits(bundle.dates, today)
-}
-
-pub fn limit_of(paper: Paper, today: EnteredDay) -> Limit {
-  Limit { source: :paper(paper), days: paper.reach(today) }
+pub fn limits(chained: [Chained], dates: Dates, today: EnteredDay) -> List<Limit> {
+  chained.map(it => Limit { source: :paper(it.card.paper), days: it.reach })
+    + calendar_limits(dates, today)
 }
 
 fn calendar_limits(dates: Dates, today: Day) -> List<Limit> {

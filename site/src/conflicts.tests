@@ -1,4 +1,4 @@
-import ./helpers { bundle_of, held, paper }
+import ./helpers { bundle_of, conflicts_of, held, needing, paper }
 
 fn Limit.name(self) -> Str {
   match @source {
@@ -10,7 +10,7 @@ fn Limit.name(self) -> Str {
 }
 
 fn named(papers: [Paper], dates: Dates = Dates {}) -> List<Text> {
-  find(bundle_of(papers, dates), 100).map(conflict => {
+  conflicts_of(bundle_of(papers, dates), 100).map(conflict => {
     names: List<Text> = conflict.too_late.map(limit => "{limit.name()}")
     "{conflict.ending.name()} ends before {names.join(", ")}"
   })
@@ -44,4 +44,13 @@ test "the coach's own dates can be what conflicts" {
   expect named([paper("Review", wait: 11)], Dates { deadline: 110 })
     == ["deadline ends before Review"]
   expect named([], Dates { chosen_day: 111, deadline: 110 }) == ["deadline ends before chosen day"]
+}
+
+test "a paper comes too late if its whole chain does" {
+  papers = [
+    lasts_to_day_129,
+    paper("Translation", wait: 10),
+    needing(paper("Review", wait: 20), [2]),
+  ]
+  expect named(papers) == ["Test ends before Review"]
 }

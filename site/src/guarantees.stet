@@ -2,14 +2,17 @@
 // mean without calling the planner, and none of this file is built into the page.
 import ./bundles { Bundle }
 import ./caseloads { Client }
+import ./chains
 import ./conflicts { Conflict, Source }
 import ./days { Day, EnteredDay }
 import ./handouts
+import ./links
 import ./outlooks
-import ./papers { Issue, Paper, Terms }
-import ./plans { Timing }
+import ./papers { Application, Paper, Terms }
+import ./plans { Plan, Timing }
+import ./requirements { Requirement }
 
-// Any bundle that's none of these three gets a plan or its conflicts, so the rest can't be dodged.
+// Any bundle that's none of these four gets a plan or its conflicts, so the rest can't be dodged.
 pub proof fn every_open_bundle_is_answered(bundle: Bundle, today: EnteredDay) {
   spec is_blocked = any it in bundle.requirements { it.paper.is_unobtainable }
 
@@ -17,6 +20,13 @@ pub proof fn every_open_bundle_is_answered(bundle: Bundle, today: EnteredDay) {
   claim (outlooks.of(bundle, today) is :blocked(_)) == is_blocked
   claim if outlooks.of(bundle, today) is :submitted(_, _, _) {
     every it in bundle.requirements { it.paper.progress is :submitted(_, _) }
+  }
+
+  // It takes more than 250 of the longest waits, one after another, to run off the calendar.
+  claim if outlooks.of(bundle, today) is :tangled {
+    links.has_loop(bundle.requirements)
+      or (bundle.requirements.size > 250
+        and any it in bundle.requirements { not it.paper.terms.needs.is_empty() })
   }
 }
 
@@ -65,7 +75,10 @@ pub proof fn a_sent_bundle_is_judged_on_its_last_day(bundle: Bundle, today: Ente
 // Someone who follows the plan never pays for a paper that comes too late or runs out too soon.
 pub proof fn following_the_plan_works(bundle: Bundle, today: EnteredDay, day: Day) {
   claim if outlooks.of(bundle, today).plan() is some(plan) {
-    plan.timings.map(timing => timing.paper) == bundle.requirements.map(it => it.paper)
+    is_permutation(
+      plan.timings.map(timing => (timing.id, timing.paper)),
+      bundle.requirements.map(it => (it.id, it.paper)),
+    )
   }
 
   claim if outlooks.of(bundle, today).plan() is some(plan) {
@@ -81,6 +94,15 @@ pub proof fn following_the_plan_works(bundle: Bundle, today: EnteredDay, day: Da
   plan = outlooks.of(bundle, today).plan() else return
   prove every timing in plan.timings {
     is_valid_if_followed(timing, today, day) == timing.valid.has(day)
+  }
+}
+
+// Nobody is sent to an office without the papers that it asks for.
+pub proof fn no_application_is_planned_too_soon(bundle: Bundle, today: EnteredDay) {
+  claim if outlooks.of(bundle, today).plan() is some(plan) {
+    every timing in plan.timings {
+      if timing.apply is some(apply) { has_all_it_needs(timing, plan, today, apply.best) }
+    }
   }
 }
 
@@ -115,7 +137,8 @@ pub proof fn applying_by_the_last_day_works(
   }
 }
 
-// Each needed paper has a "no later than" day, which is the very last that brings it in time.
+// Each needed paper has a "no later than" day, which is the very last that brings it in time: for
+// the submission date, and for the "no later than" day of each paper that needs it.
 pub proof fn the_last_day_to_apply_is_exact(bundle: Bundle, today: EnteredDay) {
   claim if outlooks.of(bundle, today).plan() is some(plan) {
     every timing in plan.timings {
@@ -126,24 +149,30 @@ pub proof fn the_last_day_to_apply_is_exact(bundle: Bundle, today: EnteredDay) {
   claim if outlooks.of(bundle, today).plan() is some(plan) {
     every timing in plan.timings {
       if timing.apply is some(apply) {
-        apply.best <= apply.latest and apply.latest + timing.paper.terms.wait.days() == plan.day
+        arrival = apply.latest + timing.paper.terms.wait.days()
+        apply.best <= apply.latest
+          and is_soon_enough(timing, plan, arrival)
+          and not is_soon_enough(timing, plan, arrival + 1)
       }
     }
   }
 }
 
-// An application counts as delayed just when it could be made before its planned day.
+// An application counts as delayed just when it could be made before its planned day. Waiting for
+// a paper that it needs doesn't count.
 pub proof fn a_delay_is_called_a_delay(bundle: Bundle, today: EnteredDay) {
   claim if outlooks.of(bundle, today).plan() is some(plan) {
     every timing in plan.timings {
       timing.is_delayed()
-        == (timing.apply is some(apply) and can_apply(timing.paper.terms, today, apply.best - 1))
+        == (timing.apply is some(apply)
+          and can_apply(timing.paper.terms, today, apply.best - 1)
+          and has_all_it_needs(timing, plan, today, apply.best - 1))
     }
   }
 }
 
-// If applying on any day at all, called `possible` here, would cover the submission date and the
-// days to spare, then so does applying on each day that the plan allows.
+// If applying on any day that's soon enough, called `possible` here, would cover the submission
+// date and the days to spare, then so does applying on each day that the plan allows.
 pub proof fn the_days_to_spare_are_left(
   bundle: Bundle,
   today: EnteredDay,
@@ -154,6 +183,7 @@ pub proof fn the_days_to_spare_are_left(
     every timing in plan.timings {
       if timing.apply is some(apply)
           and apply.best <= applied <= apply.latest
+          and possible <= apply.latest
           and covers(timing.paper.terms, possible, plan.day, last_spare_day(bundle, plan.day)) {
         covers(timing.paper.terms, applied, plan.day, last_spare_day(bundle, plan.day))
       }
@@ -165,6 +195,7 @@ pub proof fn the_days_to_spare_are_left(
   prove every timing in plan.timings {
     if timing.apply is some(apply)
         and apply.best <= applied <= apply.latest
+        and possible <= apply.latest
         and covers(timing.paper.terms, possible, plan.day, last) {
       covers(timing.paper.terms, applied, plan.day, last)
     }
@@ -174,30 +205,41 @@ pub proof fn the_days_to_spare_are_left(
   }
 }
 
-// A paper that's too short-lived for the days to spare comes on the day itself, to leave the most.
-pub proof fn a_short_lived_paper_comes_on_the_day(bundle: Bundle, today: EnteredDay) {
+// A paper that's too short-lived for the days to spare is planned for its last day, to leave the
+// most.
+pub proof fn a_short_lived_paper_is_applied_for_last(bundle: Bundle, today: EnteredDay) {
   claim if outlooks.of(bundle, today).plan() is some(plan) {
     every timing in plan.timings {
       terms = timing.paper.terms
       if timing.apply is some(apply)
           and not covers(terms, apply.best, plan.day, last_spare_day(bundle, plan.day)) {
-        apply.best + terms.wait.days() == plan.day
+        apply.best == apply.latest
       }
     }
   }
 }
 
 // Nobody is told that there's no window when there is one, or kept waiting longer than they need
-// be.
-pub proof fn no_possible_day_is_missed(bundle: Bundle, today: EnteredDay, day: Day) {
-  spec is_possible = is_allowed(bundle, today, day)
-    and every it in bundle.requirements { could_be_valid(it.paper, today, day) }
+// be. `schedule` is any choice of a day to apply for each needed paper.
+pub proof fn no_possible_day_is_missed(
+  bundle: Bundle,
+  today: EnteredDay,
+  schedule: Map<Requirement, Day>,
+  day: Day,
+) {
+  spec is_possible = is_allowed(bundle, today, day) and works(schedule, bundle, today, day)
 
-  claim if is_possible { outlooks.of(bundle, today) is not :no_window(_) }
   claim if is_possible and outlooks.of(bundle, today).plan() is some(plan) { plan.day <= day }
 
-  prove if is_possible {
-    every limit in conflicts.limits(bundle, today) { limit.days.has(day) }
+  // The search ends 365 days after everything could have come, which only matters if a paper has to
+  // last through a chain.
+  claim if is_possible and outlooks.of(bundle, today) is :no_window(found, _) {
+    found.is_empty()
+      and bundle.dates.chosen_day is none
+      and today < day - 365
+      and every it in bundle.requirements {
+        could_come_by(it.paper, bundle, today, day - 366, bundle.requirements.size)
+      }
   }
 }
 
@@ -206,7 +248,10 @@ pub proof fn no_delay_is_needless(bundle: Bundle, today: EnteredDay, sooner: Day
   claim if outlooks.of(bundle, today).plan() is some(plan) {
     every timing in plan.timings {
       terms = timing.paper.terms
-      if timing.apply is some(apply) and can_apply(terms, today, sooner) and sooner < apply.best {
+      if timing.apply is some(apply)
+          and can_apply(terms, today, sooner)
+          and has_all_it_needs(timing, plan, today, sooner)
+          and sooner < apply.best {
         not lasts(terms, sooner + terms.wait.days(), last_spare_day(bundle, plan.day))
       }
     }
@@ -222,20 +267,24 @@ pub proof fn no_delay_is_for_days_past_the_deadline(
   claim if outlooks.of(bundle, today).plan() is some(plan)
       and bundle.dates.deadline is some(deadline) {
     every timing in plan.timings {
-      if timing.apply is some(apply) and sooner < apply.best {
+      if timing.apply is some(apply)
+          and has_all_it_needs(timing, plan, today, sooner)
+          and sooner < apply.best {
         not is_valid_if_applied(timing.paper.terms, today, sooner, deadline)
       }
     }
   }
 }
 
-// With no window, at least one pair is named, and no day at all suits both of a pair.
+// With no window, at least one pair or one paper that can't last is named, and no day at all suits
+// both of a pair.
 pub proof fn named_conflicts_are_real(bundle: Bundle, today: EnteredDay, day: Day) {
-  claim if outlooks.of(bundle, today) is :no_window(found) {
-    not found.is_empty() and every conflict in found { not conflict.too_late.is_empty() }
+  claim if outlooks.of(bundle, today) is :no_window(found, lapsed) {
+    (not found.is_empty() or not lapsed.is_empty())
+      and every conflict in found { not conflict.too_late.is_empty() }
   }
 
-  claim if outlooks.of(bundle, today) is :no_window(found) {
+  claim if outlooks.of(bundle, today) is :no_window(found, _) {
     every conflict in found {
       every other in conflict.too_late {
         not (suits(conflict.ending.source, bundle, today, day)
@@ -244,7 +293,7 @@ pub proof fn named_conflicts_are_real(bundle: Bundle, today: EnteredDay, day: Da
     }
   }
 
-  claim if outlooks.of(bundle, today) is :no_window(found) {
+  claim if outlooks.of(bundle, today) is :no_window(found, _) {
     every conflict in found {
       belongs_to(conflict.ending.source, bundle)
         and every other in conflict.too_late { belongs_to(other.source, bundle) }
@@ -252,6 +301,17 @@ pub proof fn named_conflicts_are_real(bundle: Bundle, today: EnteredDay, day: Da
   }
 
   limits_leave_out_no_day(bundle, today, day)
+}
+
+// A paper is only said to run out too soon if it's still needed, and another waits for it.
+pub proof fn only_an_awaited_paper_lapses(bundle: Bundle, today: EnteredDay) {
+  claim if outlooks.of(bundle, today) is :no_window(_, lapsed) {
+    every lapse in lapsed {
+      bundle.requirements.has(lapse.card)
+        and lapse.card.paper.progress is :needed
+        and any it in bundle.requirements { needs(it.paper, lapse.card.id) }
+    }
+  }
 }
 
 // Any two of a bundle's papers or dates that no day suits are named together.
@@ -266,12 +326,13 @@ pub proof fn no_conflict_is_left_out(
     not (suits(one, bundle, today, day) and suits(other, bundle, today, day))
   }
 
-  claim if outlooks.of(bundle, today) is :no_window(found) {
+  claim if outlooks.of(bundle, today) is :no_window(found, _) {
     are_paired(found, one, other) or are_paired(found, other, one)
   }
 
-  :no_window(found) = outlooks.of(bundle, today) else return
-  limits = conflicts.limits(bundle, today)
+  :no_window(found, _) = outlooks.of(bundle, today) else return
+  chained = chains.of(bundle, today) else return
+  limits = conflicts.limits(chained, bundle.dates, today)
   each_source_has_a_limit(bundle, today, one)
   each_source_has_a_limit(bundle, today, other)
   first = limits.first_where(it => it.source == one) else return
@@ -300,28 +361,14 @@ pub proof fn a_late_paper_is_waited_for(client: Client, today: EnteredDay) {
 
 proof fn each_source_has_a_limit(bundle: Bundle, today: EnteredDay, source: Source) {
   claim belongs_to(source, bundle)
-    == any limit in conflicts.limits(bundle, today) { limit.source == source }
+    == any limit in conflicts.limits(chains.of(bundle, today) else [], bundle.dates, today) {
+      limit.source == source
+    }
 }
 
 proof fn limits_add_no_day(bundle: Bundle, today: EnteredDay, day: Day) {
-  claim every limit in conflicts.limits(bundle, today) {
+  claim every limit in conflicts.limits(chains.of(bundle, today) else [], bundle.dates, today) {
     if limit.days.has(day) { suits(limit.source, bundle, today, day) }
-  }
-
-  prove every it in bundle.requirements {
-    if it.paper.reach(today).has(day) { could_be_valid(it.paper, today, day) }
-  } by {
-    reach_adds_no_day(it.paper, today, day)
-  }
-}
-
-proof fn reach_adds_no_day(paper: Paper, today: EnteredDay, day: Day) {
-  require paper.reach(today).has(day)
-  claim could_be_valid(paper, today, day)
-
-  // A needed paper can be timed to come on that very day.
-  prove if paper.progress is :needed {
-    is_valid_if_applied(paper.terms, today, day - paper.terms.wait.days(), day)
   }
 }
 
@@ -338,7 +385,7 @@ proof fn applying_later_lasts_as_long(terms: Terms, earlier: Day, later: Day, da
 }
 
 proof fn limits_leave_out_no_day(bundle: Bundle, today: EnteredDay, day: Day) {
-  claim every limit in conflicts.limits(bundle, today) {
+  claim every limit in conflicts.limits(chains.of(bundle, today) else [], bundle.dates, today) {
     if suits(limit.source, bundle, today, day) { limit.days.has(day) }
   }
 }
@@ -386,16 +433,39 @@ spec fn is_complete(bundle: Bundle, day: Day) -> Bool {
   }
 }
 
+spec fn expected_on(terms: Terms, application: Application, today: Day) -> Int {
+  max(today, application.promised else (application.day + terms.wait.days()))
+}
+
 // For a paper that's on its way or has come, there's nothing left to choose.
 spec fn should_be_valid(paper: Paper, today: Day, day: Day) -> Bool {
   :applied(application) = paper.progress else return is_in_hand_and_valid(paper, day)
-  due: Int = if application.promised is some(promised) {
-    promised
-  } else {
-    application.day + paper.terms.wait.days()
-  }
+  lasts(paper.terms, expected_on(paper.terms, application, today), day)
+}
 
-  lasts(paper.terms, max(today, due), day)
+spec fn needs(paper: Paper, requirement_id: Int) -> Bool {
+  paper.progress is :needed and paper.terms.needs.has(requirement_id)
+}
+
+// `applied` is the day of applying, if the paper is still needed.
+spec fn has_come(paper: Paper, applied: Day?, today: Day, day: Int) -> Bool {
+  match paper.progress {
+    :needed => applied is some(start) and start + paper.terms.wait.days() <= day
+    :applied(application) => expected_on(paper.terms, application, today) <= day
+    else => true
+  }
+}
+
+spec fn has_all_it_needs(timing: Timing, plan: Plan, today: Day, day: Int) -> Bool {
+  every other in plan.timings {
+    if needs(timing.paper, other.id) { has_come(other.paper, other.apply?.best, today, day) }
+  }
+}
+
+spec fn is_soon_enough(timing: Timing, plan: Plan, arrival: Int) -> Bool {
+  arrival <= plan.day and every other in plan.timings {
+    if needs(other.paper, timing.id) { other.apply is some(apply) and arrival <= apply.latest }
+  }
 }
 
 spec fn can_apply(terms: Terms, today: Day, day: Int) -> Bool {
@@ -406,9 +476,37 @@ spec fn is_valid_if_applied(terms: Terms, today: Day, applied: Day, day: Day) ->
   can_apply(terms, today, applied) and lasts(terms, applied + terms.wait.days(), day)
 }
 
-spec fn could_be_valid(paper: Paper, today: Day, day: Day) -> Bool {
+spec fn works(schedule: Map<Requirement, Day>, bundle: Bundle, today: Day, day: Day) -> Bool {
+  every it in bundle.requirements {
+    if it.paper.progress is :needed {
+      schedule.get(it) is some(applied)
+        and is_valid_if_applied(it.paper.terms, today, applied, day)
+        and every other in bundle.requirements {
+          if needs(it.paper, other.id) {
+            has_come(other.paper, schedule.get(other), today, applied)
+          }
+        }
+    } else {
+      should_be_valid(it.paper, today, day)
+    }
+  }
+}
+
+// It follows at most `depth` links, one after another. No chain has more than there are cards.
+spec fn could_come_by(paper: Paper, bundle: Bundle, today: Day, day: Int, depth: Size) -> Bool {
+  if paper.progress is not :needed { return has_come(paper, none, today, day) }
+  applied = day - paper.terms.wait.days()
+  can_apply(paper.terms, today, applied) and every it in bundle.requirements {
+    if needs(paper, it.id) {
+      depth > 0 and could_come_by(it.paper, bundle, today, applied, depth - 1)
+    }
+  }
+}
+
+// A needed paper can be timed to come on that very day.
+spec fn could_be_valid(paper: Paper, bundle: Bundle, today: Day, day: Day) -> Bool {
   if paper.progress is not :needed { return should_be_valid(paper, today, day) }
-  any applied: Day { is_valid_if_applied(paper.terms, today, applied, day) }
+  could_come_by(paper, bundle, today, day, bundle.requirements.size)
 }
 
 spec fn is_valid_if_followed(timing: Timing, today: Day, day: Day) -> Bool {
@@ -418,7 +516,7 @@ spec fn is_valid_if_followed(timing: Timing, today: Day, day: Day) -> Bool {
 
 spec fn suits(source: Source, bundle: Bundle, today: Day, day: Day) -> Bool {
   match source {
-    :paper(paper) => could_be_valid(paper, today, day)
+    :paper(paper) => could_be_valid(paper, bundle, today, day)
     :today => day >= today
     :chosen_day => if bundle.dates.chosen_day is some(chosen) { day == chosen } else { true }
     :deadline => if bundle.dates.deadline is some(deadline) { day <= deadline } else { true }

@@ -18,8 +18,9 @@ pub fn of(client: Client, outlook: Outlook, today: Day) -> Handout {
     every it in stuck { result.opening.has(cannot_get(it.paper)) }
   }
 
-  claim if outlook is :no_window(found) {
-    every conflict in found { result.opening.has(verdicts.explain(conflict)) }
+  claim if outlook is :no_window(found, lapsed) {
+    (every conflict in found { result.opening.has(verdicts.explain(conflict)) })
+      and every lapse in lapsed { result.opening.has(verdicts.explain_lapse(lapse)) }
   }
 
   claim if outlook is :submitted(_, not_valid, _) {
@@ -69,9 +70,11 @@ fn opening_of(client: Client, outlook: Outlook, today: Day) -> List<Text> {
   match outlook {
     :empty => ["There are no papers in your plan yet."]
     :blocked(stuck) => stuck.map(it => cannot_get(it.paper)) + ask_first
-    :no_window(found) => {
+    :tangled => ask_first
+    :no_window(found, lapsed) => {
       var lines: List<Text> = ["The dates of your papers do not fit together yet."]
       lines.append(found.map(verdicts.explain))
+      lines.append(lapsed.map(verdicts.explain_lapse))
       lines + ask_first
     }
     :planned(plan) => {

@@ -1,7 +1,11 @@
 import time
 import ./bundles { Bundle, Dates }
+import ./chains
+import ./conflicts { Conflict }
 import ./requirements { Requirement }
 import ./days { EnteredDay, Lifespan, LifespanCount, Wait, WaitCount }
+import ./outlooks
+import ./plans { Plan }
 import ./papers { Issue, Paper, Progress, Terms }
 
 pub fn day(date: Str) -> EnteredDay {
@@ -92,4 +96,13 @@ pub const police_check = office_paper("Police check", 3, months: 3)
 // An evaluation that can't start without the translation, and a police check that needs neither.
 pub fn linked_bundle() -> Bundle {
   titled_bundle([translation, needing(office_paper("Evaluation", 20), [1]), police_check])
+}
+
+pub fn plan_of(bundle: Bundle, today: EnteredDay) -> Plan {
+  outlooks.of(bundle, today).plan() else panic("this bundle should have a plan")
+}
+
+pub fn conflicts_of(bundle: Bundle, today: EnteredDay) -> List<Conflict> {
+  chained = chains.of(bundle, today) else panic("this bundle should have no loop")
+  conflicts.find(conflicts.limits(chained, bundle.dates, today))
 }

@@ -40,3 +40,16 @@ pub fn are_sound(cards: [Requirement]) -> Bool {
   cards.all(card => card.all_papers().all(paper => paper.terms.needs.all(id => ids.has(id))))
     and find_loop(cards) is none
 }
+
+pub spec fn has_loop(cards: [Requirement]) -> Bool {
+  any ids: List<Int> { is_loop(ids, cards) }
+}
+
+// If each of some requirements needs one of them, none can ever go first.
+pub spec fn is_loop(ids: [Int], cards: [Requirement]) -> Bool {
+  not ids.is_empty() and every id in ids {
+    any card in cards {
+      card.id == id and any next in ids { card.links_to(next) }
+    }
+  }
+}

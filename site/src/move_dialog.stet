@@ -43,7 +43,7 @@ pub view MoveDialog(
       match stage {
         :needed => <p>"Its dates will be cleared, and a new application will be planned."</p>
         :applied => {
-          if outlook.plan()?.delayed_until(@paper) is some(day) {
+          if outlook.plan()?.delayed_until(requirement) is some(day) {
             <p class="alert warning">
               "The plan says to wait until {days.long(day)}, or it may run out too soon."
             </p>

@@ -1,7 +1,9 @@
 // Decides what the page says about a bundle.
 import ./bundles { Bundle }
+import ./chains
 import ./conflicts { Conflict }
 import ./days { Day, EnteredDay }
+import ./lapses { Lapse }
 import ./papers { Paper }
 import ./plans { Plan }
 import ./requirements { Requirement }
@@ -9,7 +11,8 @@ import ./requirements { Requirement }
 pub type Outlook =
   | empty
   | blocked(List<Requirement>)  // These rely on a paper that's unobtainable.
-  | no_window(List<Conflict>)
+  | tangled  // The links run off the calendar, or make a loop, which only damaged storage can have.
+  | no_window(List<Conflict>, List<Lapse>)
   | planned(Plan)
   | ready(Plan)
   | submitted(day: Day, not_valid: List<Paper>, is_past_deadline: Bool)
@@ -29,11 +32,16 @@ pub fn of(bundle: Bundle, today: EnteredDay) -> Outlook {
     return :submitted(day, not_valid, day > (bundle.dates.deadline else day))
   }
 
-  found = conflicts.find(bundle, today)
-  if not found.is_empty() { return :no_window(found) }
+  chained = chains.of(bundle, today) else return :tangled
+  limits = conflicts.limits(chained, bundle.dates, today)
+  found = conflicts.find(limits)
+  search = lapses.search_within(limits)
+  if found.is_empty() and search.first_day_for(chained) is some(day) {
+    plan = plans.make(chained, bundle.dates, today, day)
+    return if bundle.is_met_on(day) { :ready(plan) } else { :planned(plan) }
+  }
 
-  plan = plans.make(bundle, today)
-  if bundle.is_met_on(plan.day) { :ready(plan) } else { :planned(plan) }
+  :no_window(found, lapses.find(bundle, chained, search))
 }
 
 pub fn Outlook.plan(self) -> Plan? {
@@ -43,7 +51,7 @@ pub fn Outlook.plan(self) -> Plan? {
   }
 }
 
-pub fn Outlook.blames(self, paper: Paper) -> Bool {
-  :no_window(found) = self else return false
-  found.any(conflict => conflict.papers().has(paper))
+pub fn Outlook.blames(self, card: Requirement) -> Bool {
+  :no_window(found, lapsed) = self else return false
+  found.any(conflict => conflict.papers().has(card.paper)) or lapsed.any(it => it.blames(card))
 }

@@ -131,8 +131,8 @@ pub fn Paper.is_valid_on(self, day: Day) -> Bool {
   not @is_unobtainable and @terms.validity(issue).has(day)
 }
 
-// The days on which the paper could be valid, if it waited for no other. For one that's still needed
-// they have no end, since its application can be put off. One that's late is expected today.
+// The days on which the paper could be valid, if it waited for no other. For one that's still
+// needed they have no end, since its application can be put off. One that's late is expected today.
 pub fn Paper.reach(self, today: EnteredDay) -> Period {
   claim result.has(result.first)
 

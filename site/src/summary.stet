@@ -3,6 +3,7 @@ import icons { Icon }
 import ./bundles { Bundle }
 import ./caseloads { Client }
 import ./conflicts { Conflict }
+import ./lapses { Lapse }
 import ./modal
 import ./desk
 import ./requirements { Requirement }
@@ -29,10 +30,11 @@ pub view Summary(client: Client, outlook: Outlook) {
     :blocked(stuck) => <ul class="problems">
       for requirement in stuck { <BlockedItem client={client} requirement={requirement}/> }
     </ul>
-    :no_window(found) => <ul class="problems">
+    :no_window(found, lapsed) => <ul class="problems">
       for at, conflict in found key at {
         <ConflictItem conflict={conflict} bundle={client.bundle}/>
       }
+      for at, lapse in lapsed key at { <LapseItem lapse={lapse}/> }
     </ul>
     else => {}
   }
@@ -74,13 +76,28 @@ view ConflictItem(conflict: Conflict, bundle: Bundle) {
         </button>
       }
       for requirement in bundle.requirements if conflict.papers().has(requirement.paper) {
-        if requirement.offers().is_empty() { continue }
-        <button class="small" on.click={modal.open(:substitutes(requirement.id))}>
-          <Icon name={icons.arrow_left_right}/>"Replace {requirement.paper.terms.name}"
-        </button>
+        <ReplaceButton requirement={requirement}/>
       }
     </div>
   </li>
+}
+
+view LapseItem(lapse: Lapse) {
+  <li>
+    <p>{verdicts.explain_lapse(lapse)}</p>
+    <div class="row">
+      <ReplaceButton requirement={lapse.card}/>
+      <ReplaceButton requirement={lapse.end}/>
+    </div>
+  </li>
+}
+
+view ReplaceButton(requirement: Requirement) {
+  if requirement.offers().is_empty() { return }
+
+  <button class="small" on.click={modal.open(:substitutes(requirement.id))}>
+    <Icon name={icons.arrow_left_right}/>"Replace {requirement.paper.terms.name}"
+  </button>
 }
 
 fn submit_all() {

@@ -1,5 +1,6 @@
 // Works out what the timeline shows: a row of bars for each paper, under the window or the gap.
 import ./bundles { Bundle }
+import ./chains { Chained }
 import ./conflicts { Conflict }
 import ./days { Day, EnteredDay, Period, short }
 import ./outlooks { Outlook }
@@ -15,7 +16,7 @@ pub table BarKind | title: Str {
 }
 
 pub data Bar { key kind: BarKind, days: Period }
-pub data Row { paper: Paper, bars: List<Bar> }
+pub data Row { paper: Paper, is_blamed: Bool = false, bars: List<Bar> }
 pub data Mark { label: Text, day: Day }
 
 // `gap` runs from the first thing that ends too soon to the last that it would have to wait for.
@@ -36,14 +37,20 @@ const most_months_named = 8
 const last_named_position = 93.0
 
 pub fn of(bundle: Bundle, outlook: Outlook, today: EnteredDay) -> Timeline {
-  key_days = key_days_of(bundle, outlook, today)
+  chained = chains.of(bundle, today)
+  key_days = key_days_of(bundle, chained else [], outlook, today)
   (earliest, latest) = (key_days.min() else today, key_days.max() else today)
   first = earliest - max(least_days_before, (latest - earliest) / 6)
   last = latest + max(least_days_after, (latest - earliest) / 3)
   var rows = if outlook.plan() is some(plan) {
     plan.timings.map(timing => planned_row(timing, today))
+  } else if chained is some(all) {
+    all.map(it => Row {
+      ..unplanned_row(it.card.paper, it.reach, today),
+      is_blamed: outlook.blames(it.card),
+    })
   } else {
-    bundle.papers().map(paper => unplanned_row(paper, today))
+    bundle.papers().map(paper => Row { paper, bars: [] })
   }
 
   // The papers go in the order that they come, so the rows step down toward the submission date.
@@ -58,21 +65,26 @@ pub fn of(bundle: Bundle, outlook: Outlook, today: EnteredDay) -> Timeline {
     rows,
     marks: marks_of(bundle, outlook, today).filter(mark => first <= mark.day <= last),
     window: outlook.plan()?.window,
-    gap: if outlook is :no_window(found) { gap_of(found) } else { none },
+    gap: if outlook is :no_window(found, _) { gap_of(found) } else { none },
   }
 }
 
-fn key_days_of(bundle: Bundle, outlook: Outlook, today: EnteredDay) -> List<Day> {
+fn key_days_of(
+  bundle: Bundle,
+  chained: [Chained],
+  outlook: Outlook,
+  today: EnteredDay,
+) -> List<Day> {
   if outlook is :submitted(day, _, _) { return [day] }
 
-  var found: List<Day> = [today, bundle.dates.chosen_day else today]
-  for paper in bundle.papers() { found.push(max(today, paper.reach(today).first)) }
-  if outlook is :no_window(all) { found.append(all.filter_map(it => it.ending.days.last)) }
+  var found: List<Day> = [today, outlook.plan()?.day else (bundle.dates.chosen_day else today)]
+  for it in chained { found.push(max(today, it.reach.first)) }
+  if outlook is :no_window(all, _) { found.append(all.filter_map(it => it.ending.days.last)) }
   found
 }
 
 fn planned_row(timing: Timing, today: EnteredDay) -> Row {
-  apply = timing.apply else return unplanned_row(timing.paper, today)
+  apply = timing.apply else return unplanned_row(timing.paper, timing.valid, today)
   Row {
     paper: timing.paper,
     bars: [
@@ -83,13 +95,12 @@ fn planned_row(timing: Timing, today: EnteredDay) -> Row {
   }
 }
 
-fn unplanned_row(paper: Paper, today: EnteredDay) -> Row {
+fn unplanned_row(paper: Paper, reach: Period, today: EnteredDay) -> Row {
   if paper.is_unobtainable { return Row { paper, bars: [] } }
 
-  reach = paper.reach(today)
   bars: List<Bar> = match paper.progress {
     :needed => [
-      bar_up_to(:wait, paper.terms.first_day_to_apply(today), reach.first),
+      bar_up_to(:wait, reach.first - paper.terms.wait.days(), reach.first),
       Bar { kind: :possible, days: reach },
     ]
     :applied(application) => [

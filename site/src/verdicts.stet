@@ -1,6 +1,7 @@
 // Puts an outlook into words for the coach.
 import ./conflicts { Conflict, Limit }
 import ./days { Day, Period, long }
+import ./lapses { Lapse }
 import ./outlooks { Outlook }
 import ./papers { Paper }
 import ./plans { DaysToApply, Plan, Timing }
@@ -37,7 +38,13 @@ pub fn of(outlook: Outlook, today: Day) -> Verdict {
       headline: "{stuck.size.with_noun("paper is", "papers are")} unobtainable",
       detail: "There can be no plan until every requirement has a paper that can be obtained.",
     }
-    :no_window(_) => Verdict {
+    :tangled => Verdict {
+      stamp: "Blocked",
+      tone: :bad,
+      headline: "These links can’t be followed",
+      detail: "What’s ticked under “Needs first” makes a loop, or a wait of thousands of years.",
+    }
+    :no_window(_, _) => Verdict {
       stamp: "No window",
       tone: :bad,
       headline: "These dates conflict",
@@ -191,6 +198,13 @@ pub fn explain(conflict: Conflict) -> Text {
 
   others = conflict.too_late.map(other => explain_start(other, last))
   "{ending} {long(last)}, but {others.join(", and ")}."
+}
+
+pub fn explain_lapse(lapse: Lapse) -> Text {
+  claim result.starts_with(lapse.card.paper.terms.name)
+  claim result.contains(lapse.end.paper.terms.name)
+
+  "{lapse.card.paper.terms.name} would run out before {lapse.end.paper.terms.name} could come."
 }
 
 fn explain_start(limit: Limit, missed: Day) -> Text {

@@ -1,6 +1,6 @@
 import ./bundles { Bundle, Dates }
 import ./days { EnteredDay }
-import ./helpers { bundle_of, day, held, paper }
+import ./helpers { bundle_of, conflicts_of, day, held, paper, plan_of }
 import ./papers { Application, Issue }
 
 const january_8 = day("2027-01-08")
@@ -8,7 +8,7 @@ const review = paper("Review", wait: 52)
 const lasts_january = paper("Test", lasts: 31, progress: held(day("2027-01-01")))
 
 fn explained(papers: [Paper], dates: Dates = Dates {}) -> List<Text> {
-  conflicts.find(bundle_of(papers, dates), january_8).map(explain)
+  conflicts_of(bundle_of(papers, dates), january_8).map(explain)
 }
 
 fn detail(papers: [Paper]) -> Text {
@@ -58,8 +58,8 @@ test "a submitted bundle names the papers that had run out by then" {
 test "advice goes from the most pressing to the least" {
   late = paper("Letter", wait: 4, progress: :applied(Application { day: day("2027-01-01") }))
   bundle = bundle_of([paper("Check", wait: 2, lasts: 10), review, late], Dates { spare_days: 4 })
-  lines = advice(plans.make(bundle, january_8), january_8)
-    .map(it => "{it.kind.label} {it.paper} {it.text}")
+  lines =
+    advice(plan_of(bundle, january_8), january_8).map(it => "{it.kind.label} {it.paper} {it.text}")
   expect lines == [
     "Chase Letter was due on 5 January 2027. The plan counts on it coming today.",
     "Apply for Review today, and no later.",
@@ -78,7 +78,7 @@ test "a bundle that missed its deadline isn't stamped as if all were well" {
 }
 
 test "of two papers to apply for today, the one that can't wait comes first" {
-  plan = plans.make(bundle_of([paper("Letter", wait: 1), review]), january_8)
+  plan = plan_of(bundle_of([paper("Letter", wait: 1), review]), january_8)
   expect advice(plan, january_8).map(it => it.paper) == ["Review", "Letter"]
 }
 
