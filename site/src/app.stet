@@ -90,6 +90,6 @@ view ClientButton(client: Client) {
     on.click={desk.open(client.id)}
   >
     <strong>{client.profile.name}</strong>
-    <small>{verdicts.next_step(@outlook, desk.today) else @verdict.stamp}</small>
+    <small>{verdicts.next_step(@outlook, client.bundle, desk.today) else @verdict.stamp}</small>
   </button>
 }

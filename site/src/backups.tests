@@ -1,12 +1,7 @@
-import test_tabs { BrowserTab, css, open_tab }
-import ./visits { choose_from_menu, column, move_card, open_client, visit }
+import test_tabs { css, open_tab }
+import ./visits { choose_file, choose_from_menu, column, move_card, open_client, visit }
 
 with test_tabs
-
-fn choose_file(tab: BrowserTab, text: Str) {
-  tab.add_file("backup.json", "application/json", text.bytes)
-  tab.type(css("input[type=file]"), "backup.json")
-}
 
 test "a backup carries clients to another browser, and leaves that one's own" {
   office = visit()

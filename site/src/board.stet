@@ -5,7 +5,7 @@ import widgets/menus
 import widgets/toasts
 import ./modal
 import ./captions
-import ./caseloads { Client, Profile }
+import ./caseloads { Client }
 import ./desk
 import ./substitutes
 import ./outlooks { Outlook }
@@ -23,7 +23,7 @@ pub view Board(client: Client, outlook: Outlook) {
         <h2>"{stage.title} " <span>"{@lists[at].size}"</span></h2>
         <sortable.Column board={@board} index={at} label={stage.title} class="cards">
           view row(requirement) {
-            <Card requirement={requirement} profile={client.profile} outlook={outlook}/>
+            <Card requirement={requirement} client={client} outlook={outlook}/>
           }
         </sortable.Column>
         if @lists[at].is_empty() { <p class="hint">{hint(stage)}</p> }
@@ -45,13 +45,14 @@ fn drop(move: sortable.Move<Int>) {
   desk.change_client(client => move.apply(edit client.bundle.requirements, it => it.id))
 }
 
-view Card(requirement: Requirement, profile: Profile, outlook: Outlook) {
+view Card(requirement: Requirement, client: Client, outlook: Outlook) {
   paper = requirement.paper
   offers = requirement.offers().size
 
   <article class.troubled={paper.is_unobtainable or outlook.blames(requirement)}>
     <p class="purpose">
-      <span>{requirement.title}</span><span class="cost">{profile.price(paper.terms.cost)}</span>
+      <span>{requirement.title}</span>
+      <span class="cost">{client.profile.price(paper.terms.cost)}</span>
     </p>
     <h3>{paper.terms.name}</h3>
     <p class="terms">{captions.describe(paper.terms)}</p>
@@ -59,7 +60,7 @@ view Card(requirement: Requirement, profile: Profile, outlook: Outlook) {
       <p class="terms">{offers.with_noun("substitute", "substitutes")}</p>
     }
     <div class="captions">
-      for caption in captions.of(requirement, outlook, desk.today) key caption.text {
+      for at, caption in captions.of(requirement, client.bundle, outlook, desk.today) key at {
         <p class="tone-{caption.tone.name}">{caption.text}</p>
       }
     </div>

@@ -26,6 +26,27 @@ pub fn Bundle.requirement(self, id: Int) -> edit Requirement? {
   @requirements.first_where(requirement => requirement.id == id)
 }
 
+// The papers on the board that have to come before this one can be applied for.
+pub fn Bundle.needed_by(self, paper: Paper) -> List<Paper> {
+  claim every other: Paper {
+    result.has(other)
+      == (paper.progress is :needed
+        and any it in @requirements { it.paper == other and paper.terms.needs.has(it.id) })
+  }
+
+  @requirements.filter(it => paper.needs(it.id)).map(it => it.paper)
+}
+
+pub fn Bundle.awaited_by(self, paper: Paper) -> List<Paper> {
+  claim every other: Paper {
+    result.has(other)
+      == (@needed_by(paper).has(other)
+        and (other.progress is :needed | :applied(_) or other.is_unobtainable))
+  }
+
+  @needed_by(paper).filter(other => not other.is_in_hand())
+}
+
 // Saves a form, unless that would make a loop. Another tab may have deleted a requirement while the
 // form was open, so a link to one that's gone is left out.
 pub fn Bundle.enter(edit self, entered: Requirement) {

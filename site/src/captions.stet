@@ -8,13 +8,16 @@ import ./verdicts { Tone }
 
 pub data Caption { text: Text, tone: Tone = :quiet }
 
-pub fn of(card: Requirement, outlook: Outlook, today: Day) -> List<Caption> {
+pub fn of(card: Requirement, bundle: Bundle, outlook: Outlook, today: Day) -> List<Caption> {
   paper = card.paper
   if paper.is_unobtainable { return [Caption { text: "Unobtainable", tone: :bad }] }
 
   // Once the bundle has gone, it no longer matters that a paper has run out since.
   judged_on = if outlook is :submitted(day, _, _) { day } else { today }
+  awaited = bundle.awaited_by(paper)
   var lines: List<Caption> = match paper.progress {
+    :needed if not awaited.is_empty() =>
+      awaited.map(other => Caption { text: "Waiting for: {other.terms.name}", tone: :waiting })
     :needed => [when_to_apply(card, outlook, today)]
     :applied(application) => [
       Caption { text: "Applied for {short(application.day)}" },

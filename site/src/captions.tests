@@ -4,7 +4,7 @@ import ./papers { Application, Paper }
 // Day 0 is 1 January 1970.
 fn first_card(papers: [Paper], today: EnteredDay) -> List<Text> {
   bundle = bundle_of(papers, Dates { spare_days: 0 })
-  of(bundle.requirements[0], outlooks.of(bundle, today), today).map(it => it.text)
+  of(bundle.requirements[0], bundle, outlooks.of(bundle, today), today).map(it => it.text)
 }
 
 test "a paper isn't late on the day that it's due" {

@@ -15,13 +15,20 @@ pub view ClientForms(client: Client, outlook: Outlook) {
   match form {
     :move(id, stage) => {
       card = client.bundle.requirement(id) else return
-      <MoveDialog requirement={card} stage={stage} outlook={outlook} key={card.paper.id}/>
+      <MoveDialog
+        requirement={card}
+        bundle={client.bundle}
+        stage={stage}
+        outlook={outlook}
+        key={card.paper.id}
+      />
     }
     :drop(move) => {
       card = client.bundle.requirement(move.id) else return
       stage = Stage.all[move.to.list]
       <MoveDialog
         requirement={card}
+        bundle={client.bundle}
         stage={stage}
         outlook={outlook}
         drop={move}

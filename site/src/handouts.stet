@@ -19,8 +19,9 @@ pub fn of(client: Client, outlook: Outlook, today: Day) -> Handout {
   }
 
   claim if outlook is :no_window(found, lapsed) {
-    (every conflict in found { result.opening.has(verdicts.explain(conflict)) })
-      and every lapse in lapsed { result.opening.has(verdicts.explain_lapse(lapse)) }
+    (every conflict in found {
+      result.opening.has(verdicts.explain(conflict, client.bundle))
+    }) and every lapse in lapsed { result.opening.has(verdicts.explain_lapse(lapse)) }
   }
 
   claim if outlook is :submitted(_, not_valid, _) {
@@ -73,7 +74,7 @@ fn opening_of(client: Client, outlook: Outlook, today: Day) -> List<Text> {
     :tangled => ask_first
     :no_window(found, lapsed) => {
       var lines: List<Text> = ["The dates of your papers do not fit together yet."]
-      lines.append(found.map(verdicts.explain))
+      lines.append(found.map(it => verdicts.explain(it, client.bundle)))
       lines.append(lapsed.map(verdicts.explain_lapse))
       lines + ask_first
     }

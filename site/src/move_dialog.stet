@@ -2,6 +2,7 @@ import calls { Edit }
 import editing { Draft }
 import form_state
 import extra/sortable
+import ./bundles { Bundle }
 import ./days
 import ./desk
 import ./modal { DateField, FormDialog, FormFooter }
@@ -13,6 +14,7 @@ import ./requirements { Requirement }
 // `drop` says where in its new column a card that was dragged is to go.
 pub view MoveDialog(
   requirement: Requirement,
+  bundle: Bundle,
   stage: Stage,
   outlook: Outlook,
   drop: sortable.Move<Int>? = none,
@@ -39,6 +41,9 @@ pub view MoveDialog(
       <h2>{@paper.terms.name}</h2>
       if @paper.is_unmarked_by(stage) {
         <p class="alert warning">"It’s marked unobtainable. This move takes the mark away."</p>
+      }
+      for at, awaited in bundle.awaited_by(@paper) key at {
+        <p class="alert warning">"Not in hand yet: {awaited.terms.name}."</p>
       }
       match stage {
         :needed => <p>"Its dates will be cleared, and a new application will be planned."</p>

@@ -62,6 +62,8 @@ pub fn Paper.issue(self) -> Issue? {
   }
 }
 
+pub fn Paper.is_in_hand(self) -> Bool { @issue() is not none and not @is_unobtainable }
+
 pub fn Paper.submitted_on(self) -> EnteredDay? {
   if @progress is :submitted(_, day) { day } else { none }
 }

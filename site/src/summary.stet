@@ -23,7 +23,7 @@ pub view Summary(client: Client, outlook: Outlook) {
     <strong class="stamp" key={@verdict.stamp}>{@verdict.stamp}</strong>
   </div>
   match outlook {
-    :planned(plan) => <AdviceList plan={plan}/>
+    :planned(plan) => <AdviceList plan={plan} bundle={client.bundle}/>
     :ready(plan) if plan.day == desk.today => <div>
       <button class="primary" on.click={submit_all()}>"Mark them all as submitted today"</button>
     </div>
@@ -40,9 +40,9 @@ pub view Summary(client: Client, outlook: Outlook) {
   }
 }
 
-view AdviceList(plan: Plan) {
+view AdviceList(plan: Plan, bundle: Bundle) {
   <ul class="advice">
-    for at, advice in verdicts.advice(plan, desk.today) key at {
+    for at, advice in verdicts.advice(plan, bundle, desk.today) key at {
       <li>
         <span class="verb verb-{advice.kind.name}">{advice.kind.label}</span>
         <p><strong>{advice.paper}</strong>" {advice.text}"</p>
@@ -62,7 +62,7 @@ view BlockedItem(client: Client, requirement: Requirement) {
 
 view ConflictItem(conflict: Conflict, bundle: Bundle) {
   <li>
-    <p>{verdicts.explain(conflict)}</p>
+    <p>{verdicts.explain(conflict, bundle)}</p>
     <div class="row">
       if conflict.has_a_set_date() {
         <button class="small" on.click={modal.open(:dates)}>

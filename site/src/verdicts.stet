@@ -1,4 +1,5 @@
 // Puts an outlook into words for the coach.
+import ./bundles { Bundle }
 import ./conflicts { Conflict, Limit }
 import ./days { Day, Period, long }
 import ./lapses { Lapse }
@@ -111,34 +112,36 @@ pub table AdviceKind | label: Str {
 pub data Advice { kind: AdviceKind, day: Day, paper: Text, text: Text }
 
 // What there is to do about each paper, with the most pressing first.
-pub fn advice(plan: Plan, today: Day) -> List<Advice> {
+pub fn advice(plan: Plan, bundle: Bundle, today: Day) -> List<Advice> {
   // No needed paper is passed over. Each is given the day that was planned, and "Delay" if it's to
   // wait. While a paper is late, the advice for one that can run out says so.
   spec has_late_paper = any it in plan.timings { it.paper.is_late(today) }
   claim every timing in plan.timings {
     if timing.paper.progress is :needed and timing.apply is some(apply) {
       any it in result {
-        it.tells(timing, apply, today) and it.warns(timing, has_late_paper)
+        it.tells(timing, bundle, apply, today) and it.warns(timing, has_late_paper)
       }
     }
   }
 
   is_any_late = not plan.late_papers(today).is_empty()
   by_last_chance = plan.timings.sorted_by(timing => timing.apply?.latest else today)
-  by_last_chance.filter_map(timing => advise(timing, today, is_any_late)).sorted_by(it => it.day)
+  by_last_chance
+    .filter_map(timing => advise(timing, bundle, today, is_any_late))
+    .sorted_by(it => it.day)
 }
 
 // The most pressing advice in a few words, for the list of clients.
-pub fn next_step(outlook: Outlook, today: Day) -> Text? {
-  all = advice(try outlook.plan(), today)
+pub fn next_step(outlook: Outlook, bundle: Bundle, today: Day) -> Text? {
+  all = advice(try outlook.plan(), bundle, today)
   first = try all.first()
   if first.kind == :chase { return "Chase a late paper" }
   if first.day == today { "Apply today" } else { "Apply on {days.short(first.day)}" }
 }
 
-fn advise(timing: Timing, today: Day, is_any_late: Bool) -> Advice? {
+fn advise(timing: Timing, bundle: Bundle, today: Day, is_any_late: Bool) -> Advice? {
   claim if timing.paper.progress is :needed and timing.apply is some(apply) {
-    result is some(it) and it.tells(timing, apply, today) and it.warns(timing, is_any_late)
+    result is some(it) and it.tells(timing, bundle, apply, today) and it.warns(timing, is_any_late)
   }
 
   terms = timing.paper.terms
@@ -157,6 +160,7 @@ fn advise(timing: Timing, today: Day, is_any_late: Bool) -> Advice? {
     "and no later than {long(apply.latest)}"
   }
 
+  first = what_it_needs(timing.paper, bundle)
   risk = if is_any_late and terms.lifespan is not none {
     " It could run out while a late paper is awaited."
   } else {
@@ -167,17 +171,32 @@ fn advise(timing: Timing, today: Day, is_any_late: Bool) -> Advice? {
     last = terms.validity_from(apply.soonest + terms.wait.days()).last
       else panic("only a paper that runs out is delayed")
     why = "Applied for {on_day(apply.soonest, today)}, it would last only until {long(last)}."
-    return Advice { kind: :delay, day, paper, text: "until {long(day)}, {limit}. {why}{risk}" }
+    return Advice {
+      kind: :delay,
+      day,
+      paper,
+      text: "until {long(day)}, {limit}. {why}{first}{risk}",
+    }
   }
 
-  Advice { kind: :apply, day, paper, text: "{on_day(day, today)}, {limit}.{risk}" }
+  Advice { kind: :apply, day, paper, text: "{on_day(day, today)}, {limit}.{first}{risk}" }
+}
+
+// Each sentence comes with a space before it, so that it can follow one about the paper.
+pub fn what_it_needs(paper: Paper, bundle: Bundle) -> Text {
+  claim says_what_it_needs(result, paper, bundle)
+  claim result.is_empty() == bundle.awaited_by(paper).is_empty()
+
+  var text = ""
+  for other in bundle.awaited_by(paper) { text.add(" It needs {other.terms.name} first.") }
+  text
 }
 
 // Names what ends too soon, and then each thing that it can't wait for.
-pub fn explain(conflict: Conflict) -> Text {
+pub fn explain(conflict: Conflict, bundle: Bundle) -> Text {
   claim mentions(result, conflict.ending)
   claim (any it in conflict.too_late { it.source is :today })
-    or every other in conflict.too_late { mentions(result, other) }
+    or every other in conflict.too_late { accounts_for(result, other, bundle) }
 
   last = conflict.ending.days.last else panic("only what ends can conflict")
 
@@ -196,8 +215,16 @@ pub fn explain(conflict: Conflict) -> Text {
     else => "The chosen submission date is"
   }
 
-  others = conflict.too_late.map(other => explain_start(other, last))
-  "{ending} {long(last)}, but {others.join(", and ")}."
+  // What a paper needs comes right after it, so that it's clear which paper "It" is.
+  var text = "{ending} {long(last)}", joint = ", but ", stop = "."
+  for other in conflict.too_late {
+    first = if other.source is :paper(paper) { what_it_needs(paper, bundle) } else { "" }
+    text.add(joint + explain_start(other, last))
+    if not first.is_empty() { text.add(".{first}") }
+    (joint, stop) = if first.is_empty() { (", and ", ".") } else { (" And ", "") }
+  }
+
+  text + stop
 }
 
 pub fn explain_lapse(lapse: Lapse) -> Text {
@@ -219,7 +246,7 @@ fn explain_start(limit: Limit, missed: Day) -> Text {
   "{subject} {long(limit.days.first)} ({days.count_text(limit.days.first - missed)} later)"
 }
 
-spec fn Advice.tells(self, timing: Timing, apply: DaysToApply, today: Day) -> Bool {
+spec fn Advice.tells(self, timing: Timing, bundle: Bundle, apply: DaysToApply, today: Day) -> Bool {
   is_on_its_day = if timing.is_delayed() {
     @kind == :delay and @text.starts_with("until {long(apply.best)}, ")
   } else {
@@ -229,6 +256,7 @@ spec fn Advice.tells(self, timing: Timing, apply: DaysToApply, today: Day) -> Bo
   @paper == timing.paper.terms.name
     and @day == apply.best
     and is_on_its_day
+    and says_what_it_needs(@text, timing.paper, bundle)
     and (apply.latest == apply.best or @text.contains("and no later than {long(apply.latest)}"))
 }
 
@@ -238,6 +266,15 @@ spec fn Advice.warns(self, timing: Timing, is_any_late: Bool) -> Bool {
     or @text.ends_with(" It could run out while a late paper is awaited.")
 }
 
-spec fn mentions(text: Str, limit: Limit) -> Bool {
+pub spec fn mentions(text: Str, limit: Limit) -> Bool {
   if limit.source is :paper(paper) { text.contains(paper.terms.name) } else { true }
+}
+
+pub spec fn accounts_for(text: Str, limit: Limit, bundle: Bundle) -> Bool {
+  :paper(paper) = limit.source else return true
+  text.contains(paper.terms.name) and says_what_it_needs(text, paper, bundle)
+}
+
+pub spec fn says_what_it_needs(text: Str, paper: Paper, bundle: Bundle) -> Bool {
+  every other in bundle.awaited_by(paper) { text.contains(" It needs {other.terms.name} first.") }
 }

@@ -9,6 +9,7 @@ import ./papers { Stage }
 // Opens the examples at noon on 1 March 2027, from which the tests' dates were worked out.
 pub fn visit(date: Str = "2027-03-01") -> BrowserTab {
   noon = time.parse("{date}T12:00:00Z") else panic("a test's date should be a real one")
+  if noon + 1m < Clock.now() { panic("a test's clock can't go back") }
 
   // The tab comes first, since a wait before there's any browser counts twice on the page's clock.
   tab = open_blank_tab()
@@ -55,6 +56,11 @@ pub fn move_card(tab: BrowserTab, paper: Str, stage: Stage) {
   }
 
   tab.click("Move to {stage.title}")
+}
+
+pub fn choose_file(tab: BrowserTab, text: Str) {
+  tab.add_file("backup.json", "application/json", text.bytes)
+  tab.type(css("input[type=file]"), "backup.json")
 }
 
 pub fn mistakes(tab: BrowserTab) -> List<Text> { tab.texts(css("dialog [role=alert].danger")) }
