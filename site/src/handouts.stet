@@ -1,6 +1,7 @@
 // The plan that the client takes home. Its reader may be new to English, so each sentence is short
 // and says one thing.
-import ./caseloads { Client, Profile }
+import ./bundles { Bundle }
+import ./caseloads { Client }
 import ./days { Day, long }
 import ./outlooks { Outlook }
 import ./papers { Paper }
@@ -39,7 +40,9 @@ pub fn of(client: Client, outlook: Outlook, today: Day) -> Handout {
   // Each planned application is a step, with its day, its last day and any warnings. No plan means
   // no steps.
   claim if outlook.plan() is some(plan) {
-    every timing in plan.timings { is_told(timing, result.steps, has_late_paper(plan, today)) }
+    every timing in plan.timings {
+      is_told(timing, client.bundle, result.steps, has_late_paper(plan, today))
+    }
   } else {
     result.steps.is_empty()
   }
@@ -110,41 +113,52 @@ fn was_not_good(paper: Paper) -> Text {
 }
 
 fn steps_of(plan: Plan, client: Client, today: Day) -> List<Step> {
-  claim every timing in plan.timings { is_told(timing, result, has_late_paper(plan, today)) }
+  claim every timing in plan.timings {
+    is_told(timing, client.bundle, result, has_late_paper(plan, today))
+  }
+
   claim any step in result { step.kind == :send }
   claim every step in result { step.kind != :send or step.sends(plan, today) }
 
   late = plan.late_papers(today)
   var steps = List<Step>()
   for at, timing in plan.timings {
-    invariant every it in plan.timings[..at] { is_told(it, steps, has_late_paper(plan, today)) }
+    invariant every it in plan.timings[..at] {
+      is_told(it, client.bundle, steps, has_late_paper(plan, today))
+    }
 
     if timing.paper.issue() is not none { continue }
     if timing.apply is some(apply) {
-      steps.push(applying(timing, apply, client.profile, not late.is_empty()))
+      steps.push(applying(timing, apply, client, not late.is_empty()))
     }
 
     steps.push(arrival(timing, today))
   }
 
   steps.push(sending(plan, client, late))
+
+  // Steps on the same day keep the timings' order, so each follows those of the papers that it
+  // needs.
   steps.sorted_by(step => step.day)
 }
 
 const do_not_apply_yet = "Do not apply before this day. The paper could get too old."
 
-fn applying(timing: Timing, apply: DaysToApply, profile: Profile, is_any_late: Bool) -> Step {
-  claim result.tells(timing, apply) and result.warns(timing, is_any_late)
+fn applying(timing: Timing, apply: DaysToApply, client: Client, is_any_late: Bool) -> Step {
+  claim result.tells(timing, client.bundle, apply) and result.warns(timing, is_any_late)
 
   terms = timing.paper.terms
   var lines = List<Text>()
   if timing.is_delayed() { lines.push(do_not_apply_yet) }
+  lines.append(
+    client.bundle.needed_by(timing.paper).map(it => "You need this first: {it.terms.name}.")
+  )
   if is_any_late and terms.lifespan is not none {
     lines.push("Another paper is late. Ask your coach before you apply.")
   }
 
   if not terms.note.is_empty() { lines.push(terms.note) }
-  if terms.cost > 0 { lines.push("It costs {profile.price(terms.cost)}.") }
+  if terms.cost > 0 { lines.push("It costs {client.profile.price(terms.cost)}.") }
   if apply.latest > apply.best {
     lines.push(last_day_to_apply(apply.latest))
   } else {
@@ -206,10 +220,10 @@ spec fn has_late_paper(plan: Plan, today: Day) -> Bool {
   any it in plan.timings { it.paper.is_late(today) }
 }
 
-spec fn is_told(timing: Timing, steps: [Step], is_any_late: Bool) -> Bool {
+spec fn is_told(timing: Timing, bundle: Bundle, steps: [Step], is_any_late: Bool) -> Bool {
   apply = timing.apply else return true
   timing.paper.progress is not :needed or any step in steps {
-    step.tells(timing, apply) and step.warns(timing, is_any_late)
+    step.tells(timing, bundle, apply) and step.warns(timing, is_any_late)
   }
 }
 
@@ -219,11 +233,14 @@ spec fn Step.warns(self, timing: Timing, is_any_late: Bool) -> Bool {
     or @lines.has("Another paper is late. Ask your coach before you apply.")
 }
 
-spec fn Step.tells(self, timing: Timing, apply: DaysToApply) -> Bool {
+spec fn Step.tells(self, timing: Timing, bundle: Bundle, apply: DaysToApply) -> Bool {
   @kind == :apply
     and @day == apply.best
     and @title.ends_with(timing.paper.terms.name)
     and (not timing.is_delayed() or @lines.first() == do_not_apply_yet)
+    and (every it in bundle.needed_by(timing.paper) {
+      @lines.has("You need this first: {it.terms.name}.")
+    })
     and (apply.latest <= apply.best or @lines.has(last_day_to_apply(apply.latest)))
 }
 

@@ -1,6 +1,7 @@
 import ./bundles { Dates }
+import ./caseloads { Profile }
 import ./days { EnteredDay, LifespanCount }
-import ./helpers { bundle_of, day, held, lost, paper }
+import ./helpers { as_saved, bundle_of, day, held, lost, needing, paper }
 import ./papers { Application, Issue, Progress }
 
 const january_1 = day("2027-01-01")
@@ -8,6 +9,7 @@ const january_8 = day("2027-01-08")
 
 fn handout(papers: [Paper], dates: Dates = Dates {}) -> Handout {
   client = Client { id: 1, profile: Profile { name: "Samira" }, bundle: bundle_of(papers, dates) }
+
   of(client, outlooks.of(client.bundle, january_8), january_8)
 }
 
@@ -23,6 +25,29 @@ test "any plan's steps run in order, from today at the earliest to the day of se
   expect dates == dates.sorted() and dates.all(day => day >= today)
   expect dates.last() == outlook.plan()?.day
   if steps.last() is some(last) { expect last.kind == :send }
+}
+
+type Few = Int where 0 <= it <= 2
+
+test "each step to apply follows the steps of the papers that it needs, even on the same day" (
+  cards: List<(Few, Standing, List<Int>)>,
+) {
+  var papers = List<Paper>()
+  for at, (wait, standing, needs) in cards {
+    papers.push(needing(paper("Paper {at}", wait: wait, progress: progress_at(standing)), needs))
+  }
+
+  var bundle = as_saved(bundle_of(papers))
+  bundle.requirements.reverse()
+  client = Client { id: 1, profile: Profile { name: "Samira" }, bundle }
+  steps = of(client, outlooks.of(bundle, january_8), january_8).steps
+  for one in bundle.papers().filter(it => it.progress is :needed) {
+    at = steps.find_where(it => it.title == "Apply for: {one.terms.name}") else panic("it's needed")
+    for id in one.terms.needs {
+      expect steps[at].lines.has("You need this first: Paper {id}.")
+      expect not steps[at..].any(it => it.title.ends_with(": Paper {id}"))
+    }
+  }
 }
 
 test "each paper that runs out too soon has its own line" {

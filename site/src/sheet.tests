@@ -1,5 +1,5 @@
 import test_tabs { BrowserTab, css }
-import ./helpers { bundle_of, day, held, office_paper }
+import ./helpers { bundle_of, day, held, linked_bundle, needing, office_paper, translation }
 import ./papers { Application }
 import ./visits { choose_from_menu, come_back, move_card, open_client, verdict, visit, visit_with }
 
@@ -169,4 +169,49 @@ test "a ready sheet gives the submission date, and not the last day of the windo
   tab.click("Plan to print")
   expect tab.texts(css(".opening p")) == ["You have all your papers.", "Your day is 5 March 2027."]
   expect tab.is_visible("The last day to send them is 27 May 2027.")
+}
+
+test "a step to apply follows the arrival of the paper that it needs, whichever was entered first" {
+  var bundle = linked_bundle()
+  if each(false, true) { bundle.requirements.reverse() }
+  tab = visit_with(bundle)
+  tab.click("Plan to print")
+  expect tab.texts(css(".step :is(p, h4)"))[3..9] == [
+    "Monday 29 March 2027",
+    "You should get: Translation",
+    "Monday 29 March 2027",
+    "Apply for: Evaluation",
+    "You need this first: Translation.",
+    "If you miss this day, tell your coach.",
+  ]
+}
+
+test "a step to apply names each paper that it needs" {
+  tab = visit_with(bundle_of([
+    translation,
+    needing(office_paper("Evaluation", 20), [1]),
+    office_paper("English test", 6, months: 24),
+    needing(office_paper("Exam", 8), [2, 3]),
+  ]))
+  tab.click("Plan to print")
+  expect tab.texts(css(".step-apply :is(p, h4)"))[10..14] == [
+    "Monday 16 August 2027",
+    "Apply for: Exam",
+    "You need this first: Evaluation.",
+    "You need this first: English test.",
+  ]
+}
+
+test "the paper that's needed first is named whether it's late or in hand" {
+  var bundle = linked_bundle()
+  bundle.requirements[0].paper.progress = :applied(Application { day: day("2027-01-04") })
+  bundle.requirements.reverse()
+  tab = visit_with(bundle)
+  tab.click("Plan to print")
+  expect tab.texts(css(".step h4"))[..2] == ["Ask about: Translation", "Apply for: Evaluation"]
+  expect tab.is_visible("You need this first: Translation.")
+  tab.click("Board")
+  move_card(tab, "Translation", :held)
+  tab.click("Plan to print")
+  expect tab.is_visible("You need this first: Translation.")
 }
