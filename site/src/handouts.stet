@@ -2,11 +2,13 @@
 // and says one thing.
 import ./bundles { Bundle }
 import ./caseloads { Client }
+import ./conflicts { Conflict, Limit }
 import ./days { Day, long }
+import ./lapses { Lapse }
 import ./outlooks { Outlook }
 import ./papers { Paper }
 import ./plans { DaysToApply, Plan, Timing }
-import ./verdicts
+import ./verdicts { accounts_for, mentions }
 
 pub type StepKind = apply | ask | arrival | send
 
@@ -20,9 +22,8 @@ pub fn of(client: Client, outlook: Outlook, today: Day) -> Handout {
   }
 
   claim if outlook is :no_window(found, lapsed) {
-    (every conflict in found {
-      result.opening.has(verdicts.explain(conflict, client.bundle))
-    }) and every lapse in lapsed { result.opening.has(verdicts.explain_lapse(lapse)) }
+    (every conflict in found { result.opening.has(explain(conflict, client.bundle)) })
+      and every lapse in lapsed { result.opening.has(explain_lapse(lapse)) }
   }
 
   claim if outlook is :submitted(_, not_valid, _) {
@@ -77,8 +78,8 @@ fn opening_of(client: Client, outlook: Outlook, today: Day) -> List<Text> {
     :tangled => ask_first
     :no_window(found, lapsed) => {
       var lines: List<Text> = ["The dates of your papers do not fit together yet."]
-      lines.append(found.map(it => verdicts.explain(it, client.bundle)))
-      lines.append(lapsed.map(verdicts.explain_lapse))
+      lines.append(found.map(it => explain(it, client.bundle)))
+      lines.append(lapsed.map(explain_lapse))
       lines + ask_first
     }
     :planned(plan) => {
@@ -104,6 +105,41 @@ fn opening_of(client: Client, outlook: Outlook, today: Day) -> List<Text> {
       lines + not_valid.map(was_not_good)
     }
   }
+}
+
+// It names the same papers as the coach's sentence does, but with one date to a sentence.
+fn explain(conflict: Conflict, bundle: Bundle) -> Text {
+  claim mentions(result, conflict.ending)
+  claim (any it in conflict.too_late { it.source is :today })
+    or every other in conflict.too_late { accounts_for(result, other, bundle) }
+
+  last = long(conflict.ending.days.last else panic("only what ends can conflict"))
+  is_or_was = if conflict.is_past() { "was" } else { "is" }
+  var text = match conflict.ending.source {
+    :paper(paper) => "{paper.terms.name} {is_or_was} good only until {last}."
+    :deadline => "The last day to send your papers {is_or_was} {last}."
+    else => "Your day to send your papers {is_or_was} {last}."
+  }
+
+  if conflict.is_past() { return text }
+  for other in conflict.too_late { text.add(explain_start(other, bundle)) }
+  text
+}
+
+fn explain_start(limit: Limit, bundle: Bundle) -> Text {
+  claim accounts_for(result, limit, bundle)
+
+  first = long(limit.days.first)
+  :paper(paper) = limit.source else return " Your day to send your papers is {first}."
+  verb = if paper.progress is :needed { "cannot" } else { "will not" }
+  " {paper.terms.name} {verb} come before {first}.{verdicts.what_it_needs(paper, bundle)}"
+}
+
+fn explain_lapse(lapse: Lapse) -> Text {
+  claim result.starts_with(lapse.card.paper.terms.name)
+  claim result.contains(lapse.end.paper.terms.name)
+
+  "{lapse.card.paper.terms.name} would be too old before {lapse.end.paper.terms.name} could come."
 }
 
 fn cannot_get(paper: Paper) -> Text { "You cannot get this paper: {paper.terms.name}." }

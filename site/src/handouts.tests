@@ -58,10 +58,38 @@ test "each paper that runs out too soon has its own line" {
   ]
   expect handout(papers).opening == [
     "The dates of your papers do not fit together yet.",
-    "Check is valid until 20 January 2027, but Review can’t arrive before 7 February 2027 (18 days later).",
-    "Test is valid until 31 January 2027, but Review can’t arrive before 7 February 2027 (7 days later).",
+    "Check is good only until 20 January 2027. Review cannot come before 7 February 2027.",
+    "Test is good only until 31 January 2027. Review cannot come before 7 February 2027.",
     "Talk to your coach before you pay for anything.",
   ]
+}
+
+fn problems(papers: [Paper], dates: Dates = Dates {}) -> List<Text> {
+  lines = handout(papers, dates).opening
+  lines[1..lines.size - 1]
+}
+
+test "a conflict with the coach's dates, or with a paper on its way, has one date to a sentence" {
+  awaited = paper("Letter", wait: 9, progress: :applied(Application { day: january_8 }))
+  expect problems([awaited], Dates { chosen_day: january_8 + 2, deadline: january_8 + 1 }) == [
+    "Your day to send your papers is 10 January 2027. Letter will not come before 17 January 2027.",
+    "The last day to send your papers is 9 January 2027. Letter will not come before 17 January 2027. "
+      + "Your day to send your papers is 10 January 2027.",
+  ]
+}
+
+test "what has passed is named alone, as it is for the coach" {
+  papers = [paper("Check", lasts: 7, progress: held(january_1)), paper("Review", wait: 30)]
+  expect problems(papers, Dates { chosen_day: january_1, deadline: january_1 + 1 }) == [
+    "Check was good only until 7 January 2027.",
+    "Your day to send your papers was 1 January 2027.",
+    "The last day to send your papers was 2 January 2027.",
+  ]
+}
+
+test "a paper that can't last is named with the end of its chain" {
+  expect problems([paper("Check", lasts: 7), needing(paper("Permit", wait: 7), [1])])
+    == ["Check would be too old before Permit could come."]
 }
 
 test "a submitted bundle names each paper that wasn't good, and a missed deadline" {

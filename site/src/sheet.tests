@@ -63,7 +63,8 @@ test "with no window there are no steps to follow, and the sheet says why" {
   open_client(tab, "Olena Kovalenko")
   tab.click("Plan to print")
   expect tab.count(css(".step")) == 0
-  expect tab.texts(css(".opening p"))[1].starts_with("Police check is valid until 19 April 2027")
+  expect tab.texts(css(".opening p"))[1]
+    .starts_with("Police check is good only until 19 April 2027.")
 }
 
 test "a late paper becomes something to ask about" {
@@ -214,4 +215,13 @@ test "the paper that's needed first is named whether it's late or in hand" {
   move_card(tab, "Translation", :held)
   tab.click("Plan to print")
   expect tab.is_visible("You need this first: Translation.")
+}
+
+test "a conflict on the sheet names the whole chain, with one date to a sentence" {
+  var bundle = linked_bundle()
+  bundle.requirements[2].paper.progress = held(day("2027-02-20"))
+  tab = visit_with(bundle)
+  tab.click("Plan to print")
+  expect tab.texts(css(".opening p"))[1]
+    == "Police check is good only until 19 May 2027. Evaluation cannot come before 16 August 2027. It needs Translation first."
 }

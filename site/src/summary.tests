@@ -26,8 +26,12 @@ test "every conflict is shown, both on the board and in print" {
   expect tab.texts(css(".problems p")) == conflicts
   expect tab.texts(css(".troubled h3")) == ["Review", "Letter", "Check", "Exam"]
   tab.click("Plan to print")
-  expect tab.texts(css(".opening p"))[1..]
-    == conflicts + ["Talk to your coach before you pay for anything."]
+  expect tab.texts(css(".opening p"))[1..] == [
+    "Check is good only until 10 March 2027. Review cannot come before 31 March 2027. "
+      + "Letter cannot come before 13 March 2027.",
+    "Exam is good only until 20 March 2027. Review cannot come before 31 March 2027.",
+    "Talk to your coach before you pay for anything.",
+  ]
 }
 
 test "renewing one paper mends its own conflict, and leaves the other" {
