@@ -12,7 +12,16 @@ import ./verdicts { accounts_for, mentions }
 
 pub type StepKind = apply | ask | arrival | send
 
-pub data Step { kind: StepKind, day: Day, title: Text, lines: List<Text> }
+// Each item of `checklist` gets a box to tick. It comes after `lines`, and before `closing`.
+pub data Step {
+  kind: StepKind,
+  day: Day,
+  title: Text,
+  lines: List<Text>,
+  checklist: List<Text> = [],
+  closing: Text? = none,
+}
+
 pub data Handout { opening: List<Text>, steps: List<Step>, in_hand: List<Text> }
 
 pub fn of(client: Client, outlook: Outlook, today: Day) -> Handout {
@@ -223,16 +232,16 @@ fn arrival(timing: Timing, today: Day) -> Step {
 fn sending(plan: Plan, client: Client, late: [Paper]) -> Step {
   unsent = plan.timings.filter(timing => timing.paper.submitted_on() is none)
   var lines = late.map(paper => "Do not send until you have: {paper.terms.name}.")
-  lines.push("Send these: {unsent.map(timing => timing.paper.terms.name).join(", ")}.")
+  lines.push("Send these:")
+  checklist = unsent.map(timing => timing.paper.terms.name)
 
   // A date that the coach has fixed may be an appointment, so no later one is offered.
-  if client.bundle.dates.chosen_day is none and plan.window.last is some(last) {
-    lines.push("The last day to send them is {long(last)}.")
-  }
+  last = if client.bundle.dates.chosen_day is none { plan.window.last } else { none }
+  closing = last.map(day => "The last day to send them is {long(day)}.")
 
   recipient = client.profile.recipient
   to = if recipient.is_empty() { "" } else { " to {recipient}" }
-  Step { kind: :send, day: plan.day, title: "Send your papers{to}", lines }
+  Step { kind: :send, day: plan.day, title: "Send your papers{to}", lines, checklist, closing }
 }
 
 fn describe_in_hand(paper: Paper, today: Day) -> Text? {

@@ -182,7 +182,7 @@ test "the sheet and the advice warn of a late paper just where they should, on a
   expect sheet.opening[2..].any(line => line.contains("late")) == not late.is_empty()
   sending_lines = sheet.steps[sheet.steps.size - 1].lines
   expect sending_lines[..late.size] == late.map(name => "Do not send until you have: {name}.")
-  expect sending_lines[late.size].starts_with("Send these: ")
+  expect sending_lines[late.size..] == ["Send these:"]
 
   warned = sheet.steps.filter(step => step.lines.any(line => line.starts_with("Another paper")))
   expect warned.map(step => step.title) == at_risk.map(name => "Apply for: {name}")

@@ -30,8 +30,11 @@ ul { margin: 0; padding-inline-start: 1.3rem; }
   break-inside: avoid;
 }
 
+.checklist { margin-block: 0.3rem; padding: 0; list-style: none; }
+.checklist li { display: grid; grid-template-columns: 1.2rem minmax(0, 1fr); gap: 0.6rem; margin: 0.2rem 0; }
+
 /* This is a box to tick with a pen. */
-.step::before { content: ""; height: 1.2rem; margin-top: 0.15rem; border: 1.5px solid; border-radius: 0.2rem; }
+:is(.step, .checklist li)::before { content: ""; height: 1.2rem; margin-top: 0.15rem; border: 1.5px solid; border-radius: 0.2rem; }
 
 .date { display: flex; flex-direction: column-reverse; justify-content: start; font-weight: 700; }
 .date small, .step-arrival :is(.date, h4) { font-weight: 400; }

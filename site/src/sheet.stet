@@ -47,6 +47,12 @@ view StepItem(step: Step) {
     <div>
       <h4>{step.title}</h4>
       for at, line in step.lines key at { <p dir="auto">{line}</p> }
+      if not step.checklist.is_empty() {
+        <ul class="checklist">
+          for at, item in step.checklist key at { <li>{item}</li> }
+        </ul>
+      }
+      if step.closing is some(line) { <p>{line}</p> }
     </div>
   </li>
 }

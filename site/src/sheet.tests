@@ -20,7 +20,7 @@ test "the printed plan has each step in order, with its date" {
   expect tab.is_visible("Made on 1 March 2027")
   expect tab.texts(css(".opening p"))[1..]
     == ["Your day is 5 July 2027.", "You still need to pay $45."]
-  expect tab.texts(css(".step :is(p, h4)")) == [
+  expect tab.texts(css(".step :is(p, h4, li)")) == [
     "Monday 1 March 2027",
     "Apply for: Letter from former employer",
     "Ask them to write the years you worked there.",
@@ -39,10 +39,15 @@ test "the printed plan has each step in order, with its date" {
     "You should get: Credential evaluation",
     "Monday 5 July 2027",
     "Send your papers to the Board of Engineers",
-    "Send these: Police check, Letter from former employer, Credential evaluation, English test, Translated diploma.",
+    "Send these:",
+    "Police check",
+    "Letter from former employer",
+    "Credential evaluation",
+    "English test",
+    "Translated diploma",
     "The last day to send them is 4 August 2027.",
   ]
-  expect tab.texts(css(".sheet ul li")) == [
+  expect tab.texts(css(".sheet > ul li")) == [
     "English test. It is good until 17 August 2027.",
     "Translated diploma. It has no end date.",
     "Certified copy of residence card. It is good until 7 February 2028. You sent it on 22 February 2027.",
@@ -86,9 +91,11 @@ test "a client whose last paper is late is told to wait for it, and not to send 
   tab.click("Plan to print")
   expect tab.texts(css(".opening p"))[1..]
     == ["Your day is 5 March 2027.", "A paper is late, so your plan may change."]
-  expect tab.texts(css(".step-send div p")) == [
+  expect tab.texts(css(".step-send div :is(p, li)")) == [
     "Do not send until you have: Credential evaluation.",
-    "Send these: Credential evaluation, English test.",
+    "Send these:",
+    "Credential evaluation",
+    "English test",
     "The last day to send them is 31 August 2028.",
   ]
 }
@@ -185,6 +192,7 @@ test "a step to apply follows the arrival of the paper that it needs, whichever 
     "You need this first: Translation.",
     "If you miss this day, tell your coach.",
   ]
+  expect tab.texts(css(".checklist li")).sorted() == ["Evaluation", "Police check", "Translation"]
 }
 
 test "a step to apply names each paper that it needs" {
