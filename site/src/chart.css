@@ -30,8 +30,16 @@ li { display: grid; grid-template-columns: var(--names) minmax(0, 1fr); align-it
 .bar.runs-on { border-inline-end: 0; border-start-end-radius: 0; border-end-end-radius: 0; }
 
 .bar-wait, .bar-delay { border-block: 1px solid transparent; border-radius: 0.3rem; }
-.bar-wait span, .bar-delay span { text-align: center; }
+:is(.bar-needs, .bar-delay, .bar-wait, .bar-would_take) span { text-align: center; }
+.bar-would_take { border: 1px dashed; border-radius: 0.3rem; color: var(--blue); }
 .bar-wait { background: color-mix(in srgb, var(--blue) 15%, var(--card)); color: var(--blue); }
+
+.bar-needs {
+  border: 1px dotted;
+  border-radius: 0.3rem;
+  background: color-mix(in srgb, var(--plum) 14%, var(--card));
+  color: var(--plum);
+}
 
 .bar-delay {
   --stripe: color-mix(in srgb, var(--amber) 20%, var(--card));
@@ -41,7 +49,9 @@ li { display: grid; grid-template-columns: var(--names) minmax(0, 1fr); align-it
 }
 
 /* A bar that's too short for its words still has them as a tooltip. */
-@container (width < 7.2rem) { .bar:not(.bar-wait, .bar-delay) span { opacity: 0; } }
+@container (width < 8.6rem) { .bar-needs span { opacity: 0; } }
+@container (width < 7.2rem) { :is(.bar-valid, .bar-expected, .bar-possible) span { opacity: 0; } }
+@container (width < 5rem) { .bar-would_take span { opacity: 0; } }
 @container (width < 3.8rem) { .bar span { opacity: 0; } }
 
 .month {

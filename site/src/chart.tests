@@ -1,5 +1,6 @@
 import test_tabs { BrowserTab, css, role, wait }
-import ./visits { open_client, visit }
+import ./helpers { day, held, linked_bundle, needing }
+import ./visits { open_client, visit, visit_with }
 
 with test_tabs
 
@@ -48,8 +49,31 @@ test "the gap is drawn between the papers that conflict" {
 test "with no plan, a needed paper is drawn as only possible" {
   tab = visit()
   open_client(tab, "Olena Kovalenko")
-  expect bar(tab, 3, "wait") == "Waiting from 1 Mar 2027 to 7 Mar 2027"
+  expect bar(tab, 3, "would_take") == "Would take from 1 Mar 2027 to 7 Mar 2027"
+  expect tab.texts(css(".bar-wait span, .bar-would_take span")) == ["would take", "waiting"]
   expect bar(tab, 3, "possible") == "Could be valid from 8 Mar 2027"
+}
+
+test "the wait for another paper is drawn apart from holding off" {
+  var bundle = linked_bundle()
+  bundle.requirements[2].paper = needing(bundle.requirements[2].paper, [1])
+  tab = visit_with(bundle)
+  expect tab.texts(css("figure .name")) == ["Translation", "Police check", "Evaluation"]
+  expect bar(tab, 2, "needs") == "Needs another paper from 1 Mar 2027 to 28 Mar 2027"
+  expect bar(tab, 2, "delay") == "Hold off from 29 Mar 2027 to 25 May 2027"
+  expect bar(tab, 3, "needs") == "Needs another paper from 1 Mar 2027 to 28 Mar 2027"
+  expect bar(tab, 3, "wait") == "Waiting from 29 Mar 2027 to 15 Aug 2027"
+  expect tab.count(css(".bar.bar-needs")) == 2 and tab.count(css(".bar.bar-delay")) == 1
+}
+
+test "with no plan, the timeline still counts the whole chain" {
+  var bundle = linked_bundle()
+  bundle.requirements[2].paper.progress = held(day("2027-02-20"))
+  tab = visit_with(bundle)
+  expect bar(tab, 3, "needs") == "Needs another paper from 1 Mar 2027 to 28 Mar 2027"
+  expect bar(tab, 3, "would_take") == "Would take from 29 Mar 2027 to 15 Aug 2027"
+  expect bar(tab, 3, "possible") == "Could be valid from 16 Aug 2027"
+  expect not tab.texts(css("figure")).any(text => text.lower_ascii().contains("waiting"))
 }
 
 test "the deadline is drawn on its day" {

@@ -8,8 +8,10 @@ import ./papers { Paper }
 import ./plans { Timing }
 
 pub table BarKind | title: Str {
+  needs           | "Needs another paper"
   delay           | "Hold off"
   wait            | "Waiting"
+  would_take      | "Would take"
   possible        | "Could be valid"
   expected        | "Should be valid"
   valid           | "Valid"
@@ -88,6 +90,7 @@ fn planned_row(timing: Timing, today: EnteredDay) -> Row {
   Row {
     paper: timing.paper,
     bars: [
+      bar_up_to(:needs, timing.paper.terms.first_day_to_apply(today), apply.soonest),
       bar_up_to(:delay, apply.soonest, apply.best),
       bar_up_to(:wait, apply.best, timing.valid.first),
       Bar { kind: :expected, days: timing.valid },
@@ -99,10 +102,14 @@ fn unplanned_row(paper: Paper, reach: Period, today: EnteredDay) -> Row {
   if paper.is_unobtainable { return Row { paper, bars: [] } }
 
   bars: List<Bar> = match paper.progress {
-    :needed => [
-      bar_up_to(:wait, reach.first - paper.terms.wait.days(), reach.first),
-      Bar { kind: :possible, days: reach },
-    ]
+    :needed => {
+      soonest = reach.first - paper.terms.wait.days()
+      [
+        bar_up_to(:needs, paper.terms.first_day_to_apply(today), soonest),
+        bar_up_to(:would_take, soonest, reach.first),
+        Bar { kind: :possible, days: reach },
+      ]
+    }
     :applied(application) => [
       bar_up_to(:wait, application.day, reach.first),
       Bar { kind: :expected, days: reach },

@@ -1,12 +1,23 @@
 import ./bundles { Dates }
-import ./helpers { bundle_of, held, paper }
+import ./helpers { as_saved, bundle_of, held, needing, office_paper, paper }
 
 fn timeline_of(papers: [Paper], dates: Dates = Dates {}) -> Timeline {
   bundle = bundle_of(papers, dates)
   of(bundle, outlooks.of(bundle, 0), 0)
 }
 
-test "any bundle's timeline stays in its frame" (bundle: Bundle, today: EnteredDay) {
+test "any bundle's timeline stays in its frame" (generated: Bundle, today: EnteredDay) {
+  expect_in_frame(generated, today)
+  expect_in_frame(as_saved(generated), today)
+}
+
+test "so does that of the longest chain that the calendar has room for" {
+  bundle = bundle_of(List.filled_by(263, at => needing(office_paper("Slow", 999), [at])))
+  expect outlooks.of(bundle, -1990).plan()?.day == chains.last_day_to_come
+  expect_in_frame(bundle, -1990)
+}
+
+fn expect_in_frame(bundle: Bundle, today: EnteredDay) {
   timeline = of(bundle, outlooks.of(bundle, today), today)
   expect timeline.rows.size == bundle.requirements.size
   expect 1 <= timeline.months().size <= 8
