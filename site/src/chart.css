@@ -30,7 +30,7 @@ li { display: grid; grid-template-columns: var(--names) minmax(0, 1fr); align-it
 .bar.runs-on { border-inline-end: 0; border-start-end-radius: 0; border-end-end-radius: 0; }
 
 .bar-wait, .bar-delay { border-block: 1px solid transparent; border-radius: 0.3rem; }
-:is(.bar-needs, .bar-delay, .bar-wait, .bar-would_take) span { text-align: center; }
+:is(.bar-needs, .bar-delay, .bar-wait, .bar-would_take) span { padding-inline: 0.2rem; text-align: center; }
 .bar-would_take { border: 1px dashed; border-radius: 0.3rem; color: var(--blue); }
 .bar-wait { background: color-mix(in srgb, var(--blue) 15%, var(--card)); color: var(--blue); }
 
@@ -49,9 +49,8 @@ li { display: grid; grid-template-columns: var(--names) minmax(0, 1fr); align-it
 }
 
 /* A bar that's too short for its words still has them as a tooltip. */
-@container (width < 8.6rem) { .bar-needs span { opacity: 0; } }
 @container (width < 7.2rem) { :is(.bar-valid, .bar-expected, .bar-possible) span { opacity: 0; } }
-@container (width < 5rem) { .bar-would_take span { opacity: 0; } }
+@container (width < 4.4rem) { :is(.bar-needs, .bar-would_take) span { opacity: 0; } }
 @container (width < 3.8rem) { .bar span { opacity: 0; } }
 
 .month {

@@ -171,6 +171,7 @@ pub fn Timeline.months(self) -> List<Mark> {
 }
 
 pub fn Bar.label(self) -> Text {
+  if @kind == :needs { return "can’t start" }
   if @kind is :expected | :valid and @days.last is some(last) { return "until {short(last)}" }
   if @kind is :expected | :valid { "never runs out" } else { @kind.title.lower_ascii() }
 }
