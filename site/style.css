@@ -56,6 +56,9 @@ main {
 }
 
 dialog h2 { font-size: 1.35rem; overflow-wrap: anywhere; }
+
+/* A field that gets the focus is scrolled clear of the form's footer. */
+dialog { scroll-padding-bottom: 9rem; }
 dialog:has(fieldset) { width: 46rem; max-width: calc(100vw - 1rem); }
 
 @media (max-width: 60rem) {

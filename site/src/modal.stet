@@ -1,6 +1,7 @@
 // Which form is open, and the frame that all the forms share.
 import editing { Draft }
 import form_state
+import notices { Notices }
 import router
 import time
 import extra/sortable
@@ -51,9 +52,16 @@ pub view FormDialog(title: Str, children: view()) {
   <dialog.AlertDialog aria-label={title} on.close={close()}>children()</dialog.AlertDialog>
 }
 
+// This stays in view as a long form scrolls.
 pub view FormFooter(accept: Str = "Save", mistake: Str) {
-  if not mistake.is_empty() { <p class="alert danger" role="alert">{mistake}</p> }
   <footer>
+    <Notices class="alert danger" fields_shown_elsewhere/>
+
+    // A field's own message stays beside it, and is repeated here in case that scrolls away.
+    for notice in notices.all.filter(it => it.field is not none and it.kind == :invalid) key notice.id {
+      <p class="alert danger" aria-hidden="true">{notice.text}</p>
+    }
+    if not mistake.is_empty() { <p class="alert danger" role="alert">{mistake}</p> }
     <button type="button" on.click={close()}>"Cancel"</button>
     <button class="primary">{accept}</button>
   </footer>

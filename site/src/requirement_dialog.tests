@@ -172,3 +172,49 @@ test "an open form doesn't save a link to a requirement that another tab has del
   saved = caseloads.from_backup(tab.stored(:local, "caseload") else "") else panic("it's sound")
   expect saved.clients[0].bundle.papers().map(it => it.terms.needs) == [[], [2]]
 }
+
+// Chromium scrolls to whatever a test clicks, so this goes by where things are drawn.
+fn is_in_view(tab: BrowserTab, target: Str) -> Bool {
+  (frame, drawn) = (tab.bounding_box(css("dialog")), tab.bounding_box(target))
+  frame.y <= drawn.y and drawn.y + drawn.height <= frame.y + frame.height
+}
+
+test "Save, Cancel and any refusal stay in view as a long form scrolls" {
+  set_time_limit(120s)
+  tab = visit()
+  tab.resize(1280, 800)
+  choose_from_menu(tab, "Police check", "Edit…")
+  expect is_in_view(tab, "Save") and is_in_view(tab, "Cancel")
+
+  match each(0, 1, 2) {
+    0 => tab.type("What is required", "")
+    1 => tab.type(css(".first-paper [aria-label=Cost]"), "about 50")
+    else => {
+      tab.type("What is required", "Conduct")
+      other = open_tab("/")
+      choose_from_menu(other, "Police check", "Edit…")
+      other.type(css(".first-paper [aria-label=Wait]"), "9")
+      other.click("Save")
+    }
+  }
+
+  tab.click("Save")
+  for distance in [-2000.0, 150.0, 2000.0] {
+    tab.scroll_by(css("dialog"), 0.0, distance)
+    expect is_in_view(tab, "Save") and is_in_view(tab, "Cancel")
+    expect is_in_view(tab, css("dialog footer .alert"))
+    expect is_in_view(tab, "What is required") == (distance < 0.0)
+  }
+}
+
+test "the footer never covers the field that has the focus" {
+  set_time_limit(120s)
+  tab = visit()
+  tab.resize(1280, 800)
+  choose_from_menu(tab, "Police check", "Edit…")
+  while not tab.is_focused("Cancel") {
+    focused = tab.bounding_box(css(":is(input, select, button):focus-within"))
+    expect not focused.overlaps(tab.bounding_box(css("dialog footer")))
+    tab.press("tab")
+  }
+}
