@@ -50,8 +50,47 @@ pub fn Bundle.awaited_by(self, paper: Paper) -> List<Paper> {
 // Saves a form, unless that would make a loop. Another tab may have deleted a requirement while the
 // form was open, so a link to one that's gone is left out.
 pub fn Bundle.enter(edit self, entered: Requirement) {
+  spec kept = entered.linked_within(old @ids())
+
+  // Only a loop is refused, and then nothing is saved.
+  claim if fails {
+    identical(self, old self) and links.has_loop(old @requirements + [entered])
+  }
+
+  claim if succeeds { not links.has_loop(@requirements) }
+  claim if links.all_lead_somewhere(old @requirements) { links.all_lead_somewhere(@requirements) }
+
+  // Saving a form moves no card, and touches no other requirement.
+  claim every at, earlier in old @requirements {
+    @requirements.get(at) is some(now)
+      and if earlier.id == entered.id {
+        now.paper == Paper { ..earlier.paper, terms: now.paper.terms }
+      } else {
+        now == earlier
+      }
+  }
+
+  claim fails
+    or if any it in old @requirements { it.id == entered.id } {
+      @requirements.size == old @requirements.size
+    } else {
+      @requirements == old @requirements + [kept]
+    }
+
+  // What was entered is saved, and the coach's own dates stay as they were.
+  claim @dates == old @dates
+  claim fails or any it in @requirements {
+    it.id == entered.id
+      and it.title == entered.title
+      and every typed in [kept.paper] + kept.substitutes {
+        any paper in [it.paper] + it.substitutes {
+          paper.id == typed.id and paper.terms == typed.terms
+        }
+      }
+  }
+
   var changed = copy self
-  changed.put(entered.linked_within(@ids() + [entered.id]))
+  changed.put(entered.linked_within(@ids()))
   if links.find_loop(changed.requirements) is some(cards) {
     titles = (cards + cards[..1]).map(card => card.title)
     fail Mistake {
@@ -63,6 +102,16 @@ pub fn Bundle.enter(edit self, entered: Requirement) {
 }
 
 pub fn Bundle.delete(edit self, id: Int) {
+  claim links.all_lead_somewhere(@requirements)
+  claim links.has_loop(old @requirements) or not links.has_loop(@requirements)
+
+  // Nothing else changes, apart from the links to it.
+  spec others = (old @requirements).filter(it => it.id != id)
+  claim @dates == old @dates and @requirements.size == others.size
+  claim every at, it in @requirements {
+    it.is_linked_within(others[at], others.map(other => other.id))
+  }
+
   @requirements.retain(it => it.id != id)
   ids = @ids()
   @requirements = @requirements.map(it => it.linked_within(ids))
@@ -71,34 +120,6 @@ pub fn Bundle.delete(edit self, id: Int) {
 fn Bundle.ids(self) -> List<Int> { @requirements.map(requirement => requirement.id) }
 
 fn Bundle.put(edit self, entered: Requirement) {
-  // Saving a form moves no card, and touches no other requirement.
-  claim every at, earlier in old @requirements {
-    @requirements.get(at) is some(now)
-      and if earlier.id == entered.id {
-        now.paper == Paper { ..earlier.paper, terms: now.paper.terms }
-      } else {
-        now == earlier
-      }
-  }
-
-  claim if any it in old @requirements { it.id == entered.id } {
-    @requirements.size == old @requirements.size
-  } else {
-    @requirements == old @requirements + [entered]
-  }
-
-  // What was entered is saved, and the coach's own dates stay as they were.
-  claim @dates == old @dates
-  claim any it in @requirements {
-    it.id == entered.id
-      and it.title == entered.title
-      and every typed in [entered.paper] + entered.substitutes {
-        any paper in [it.paper] + it.substitutes {
-          paper.id == typed.id and paper.terms == typed.terms
-        }
-      }
-  }
-
   if edit @requirement(entered.id) is some(known) {
     known.revise(entered)
   } else {

@@ -79,6 +79,13 @@ pub fn Caseload.restore(edit self, backup: Caseload) {
 // Returns none unless the text is a caseload in which ids tell clients, cards and papers apart,
 // and no link makes a loop or leads to nothing.
 pub fn from_backup(text: Str) -> Caseload? {
+  claim if result is some(read) {
+    every client in read.clients {
+      not links.has_loop(client.bundle.requirements)
+        and links.all_lead_somewhere(client.bundle.requirements)
+    }
+  }
+
   caseload = try json.try_decode<Caseload>(text)
   if not are_distinct(caseload.clients.map(client => client.id)) { return none }
   for client in caseload.clients {

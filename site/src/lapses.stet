@@ -18,6 +18,13 @@ const most_days_ahead = 365
 
 // A limit that ends before the first day has a conflict of its own, so it doesn't end the search.
 pub fn search_within(limits: [Limit]) -> Search {
+  proved require limits.size > 0 and every it in limits { it.days.first <= chains.last_day_to_come }
+  claim every it in limits { it.days.first <= result.first }
+  claim any it in limits { it.days.first == result.first }
+  claim result.first <= result.last <= result.first + 365
+  claim every it in limits { it.days.has(result.first) == it.days.has(result.last) }
+  claim result.last == result.first + 365 or any it in limits { it.days.last == result.last }
+
   first = limits.map(it => it.days.first).max() else panic("today is always a limit")
   var last: Day = first + most_days_ahead
   for limit in limits {
@@ -29,6 +36,12 @@ pub fn search_within(limits: [Limit]) -> Search {
 
 // The first day until which all of these papers can last.
 pub fn Search.first_day_for(self, chained: [Chained]) -> Day? {
+  proved require every it in chained { it.could_end_by(@first) }
+  claim if result is some(day) { @has(day) and all_last_until(chained, day) }
+  claim every day: Day {
+    if @has(day) and all_last_until(chained, day) { result is some(found) and found <= day }
+  }
+
   for day in @first..@last + 1 {
     if chained.all(it => it.can_last_until(day)) { return day }
   }
@@ -38,20 +51,64 @@ pub fn Search.first_day_for(self, chained: [Chained]) -> Day? {
 
 // A paper that lasts until some days and not others is only to blame if those like it never agree.
 pub fn find(bundle: Bundle, chained: [Chained], search: Search) -> List<Lapse> {
-  hopeful = chained.filter(it => search.first_day_for([it]) is not none)
-  blamed = if search.first_day_for(hopeful) is none {
-    chained.filter(it => search.has_a_day_too_late_for(it))
-  } else {
-    chained.filter(it => search.first_day_for([it]) is none)
+  proved require every it in chained {
+    it.could_end_by(search.first) and it.end < bundle.requirements.size
   }
 
+  proved require search.first <= search.last
+  claim if result.is_empty() {
+    any day: Day { search.has(day) and all_last_until(chained, day) }
+  }
+
+  // Each that's named runs out on some day that was tried, and none that does on all is left out.
+  claim every lapse in result {
+    any it in chained { it.card == lapse.card and search.has_a_day(it, false) }
+  }
+
+  claim every it in chained {
+    search.has_a_day(it, true) or any lapse in result { lapse.card == it.card }
+  }
+
+  hopeful = search.select(chained, lasts: true)
+  at_risk = search.select(chained, lasts: false)
+  agreed = search.first_day_for(hopeful)
+  blamed = at_risk.filter(it => agreed is none or not hopeful.has(it))
+
+  prove every it in chained { search.has_a_day(it, it.can_last_until(search.first)) }
+  prove if blamed.is_empty() { all_last_until(chained, agreed else search.first) }
   blamed.map(it => Lapse { card: it.card, end: bundle.requirements[it.end] })
 }
 
-fn Search.has_a_day_too_late_for(self, one: Chained) -> Bool {
-  for day in @first..@last + 1 {
-    if not one.can_last_until(day) { return true }
+// The papers that last until some day of the search, or else those that don't on some day.
+fn Search.select(self, chained: [Chained], lasts: Bool) -> List<Chained> {
+  proved require every it in chained { it.could_end_by(@first) }
+  claim every it in result { chained.has(it) and @has_a_day(it, lasts) }
+  claim every it in chained { result.has(it) or not @has_a_day(it, lasts) }
+
+  var found = List<Chained>()
+  for at, one in chained {
+    invariant every it in found { chained.has(it) and @has_a_day(it, lasts) }
+    invariant every it in chained[..at] { found.has(it) or not @has_a_day(it, lasts) }
+
+    for day in @first..@last + 1 {
+      if one.can_last_until(day) == lasts {
+        found.push(one)
+        break
+      }
+    }
   }
 
-  false
+  found
+}
+
+pub spec fn Search.has(self, day: Day) -> Bool { @first <= day <= @last }
+
+pub spec fn Search.has_a_day(self, one: Chained, lasts: Bool) -> Bool {
+  any day: Day {
+    @has(day) and one.could_end_by(day) and one.can_last_until(day) == lasts
+  }
+}
+
+pub spec fn all_last_until(chained: [Chained], day: Day) -> Bool {
+  every it in chained { it.could_end_by(day) and it.can_last_until(day) }
 }

@@ -58,7 +58,8 @@ pub view FormFooter(accept: Str = "Save", mistake: Str) {
     <Notices class="alert danger" fields_shown_elsewhere/>
 
     // A field's own message stays beside it, and is repeated here in case that scrolls away.
-    for notice in notices.all.filter(it => it.field is not none and it.kind == :invalid) key notice.id {
+    for notice in notices.all.filter(it => it.field is not none and it.kind == :invalid)
+        key notice.id {
       <p class="alert danger" aria-hidden="true">{notice.text}</p>
     }
     if not mistake.is_empty() { <p class="alert danger" role="alert">{mistake}</p> }

@@ -32,12 +32,32 @@ pub fn Plan.late_papers(self, today: Day) -> List<Paper> {
 }
 
 pub fn make(chained: [Chained], dates: Dates, today: EnteredDay, day: Day) -> Plan {
-  claim result.window.has(result.day)
+  proved require chains.are_timed(chained, today)
+  proved require today <= day <= (dates.deadline else day) and day <= chains.last_day_to_come + 365
+  proved require every it in chained {
+    it.reach.has(day) and it.could_end_by(day) and it.can_last_until(day)
+  }
+
+  claim result.day == day and result.window.has(day)
+  claim result.timings.size == chained.size and every at, timing in result.timings {
+    timing.is_for(chained[at], today, day, usable_spare_days(dates, day))
+      and timing.follows(result.timings, today)
+  }
+
+  claim every other: Day {
+    result.window.has(other)
+      == (today <= other <= (dates.deadline else other)
+        and every it in result.timings { it.valid.has(other) })
+  }
 
   spare_days = usable_spare_days(dates, day)
   var timings = List<Timing>()
-  for it in chained {
-    timings.push(time_paper(it, timings, today, day, spare_days))
+  for at, one in chained {
+    invariant timings.size == at and every place, it in timings {
+      it.is_for(chained[place], today, day, spare_days) and it.follows(timings, today)
+    }
+
+    timings.push(time_paper(one, timings, today, day, spare_days))
   }
 
   window = shared_window(timings, Period { first: today, last: dates.deadline })
@@ -57,6 +77,23 @@ fn time_paper(
   submit_on: Day,
   spare_days: SpareDays,
 ) -> Timing {
+  claim never panics
+  proved require submit_on <= chains.last_day_to_come + 365
+  proved require one.reach.has(submit_on)
+    and one.could_end_by(submit_on)
+    and one.can_last_until(submit_on)
+  proved require if one.card.paper.progress is :needed {
+    one.card.paper.reach(today).first <= one.reach.first
+  } else {
+    one.reach == one.card.paper.reach(today)
+  }
+
+  proved require every it in earlier {
+    if one.card.paper.waits_for(it.id, it.paper) { it.valid.first <= submit_on - one.days_to_end() }
+  }
+
+  claim result.is_for(one, today, submit_on, spare_days) and result.follows(earlier, today)
+
   (id, paper) = (one.card.id, one.card.paper)
   if paper.progress is not :needed { return Timing { id, paper, apply: none, valid: one.reach } }
 
@@ -103,4 +140,44 @@ fn shared_window(timings: [Timing], allowed: Period) -> Period {
   for timing in timings { window = window.overlap(timing.valid) }
 
   window
+}
+
+// The paper is valid on the submission date, and is applied for on the first day that leaves the
+// days to spare, or else on the last that leaves time for its chain.
+pub spec fn Timing.is_for(
+  self,
+  one: Chained,
+  today: EnteredDay,
+  submit_on: Day,
+  spare_days: Int,
+) -> Bool {
+  terms = @paper.terms
+  if @id != one.card.id or @paper != one.card.paper or not @valid.has(submit_on) { return false }
+  apply = @apply else return @paper.progress is not :needed and @valid == @paper.reach(today)
+  @paper.progress is :needed
+    and apply.soonest <= apply.best <= apply.latest
+    and apply.latest + one.days_to_end() == submit_on
+    and @valid == terms.validity_from(apply.best + terms.wait.days())
+    and (apply.best == apply.latest or not runs_out_by(terms, apply.best, submit_on + spare_days))
+    and every day: Day {
+      if apply.soonest <= day < apply.best { runs_out_by(terms, day, submit_on + spare_days) }
+    }
+}
+
+spec fn runs_out_by(terms: Terms, applied: Day, day: Int) -> Bool {
+  issued = Day.of(applied + terms.wait.days()) else return false
+  terms.validity_from(issued).last is some(last) and last < day
+}
+
+// It can be applied for as soon as the last paper that it waits for should have come.
+pub spec fn Timing.follows(self, others: [Timing], today: EnteredDay) -> Bool {
+  apply = @apply else return true
+  opening = @paper.terms.first_day_to_apply(today)
+  opening <= apply.soonest
+    and (every it in others {
+      if @paper.waits_for(it.id, it.paper) { it.valid.first <= apply.soonest }
+    })
+    and (apply.soonest == opening or any it in others {
+      @paper.waits_for(it.id, it.paper) and it.valid.first == apply.soonest
+    })
 }

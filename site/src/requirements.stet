@@ -19,7 +19,7 @@ pub fn Requirement.links_to(self, id: Int) -> Bool {
 
 // Removes each link that isn't to one of these requirements.
 pub fn Requirement.linked_within(self, ids: [Int]) -> Requirement {
-  claim result.id == @id
+  claim result.is_linked_within(self, ids)
   claim every id: Int { result.links_to(id) == (@links_to(id) and ids.has(id)) }
 
   Requirement {
@@ -30,11 +30,6 @@ pub fn Requirement.linked_within(self, ids: [Int]) -> Requirement {
 }
 
 fn paper_linked_within(paper: Paper, ids: [Int]) -> Paper {
-  claim result == Paper { ..paper, terms: Terms { ..paper.terms, needs: result.terms.needs } }
-  claim every id: Int {
-    result.terms.needs.has(id) == (paper.terms.needs.has(id) and ids.has(id))
-  }
-
   Paper {
     ..paper,
     terms: Terms { ..paper.terms, needs: paper.terms.needs.filter(id => ids.has(id)) },
@@ -63,6 +58,9 @@ pub fn Requirement.switch_to(edit self, paper_id: Int) {
   }
 
   claim if is_offered { (old @substitutes).has(@paper) }
+
+  // The links stay as they were, so no loop is made.
+  claim @id == old @id and every id: Int { @links_to(id) == old @links_to(id) }
 
   // No paper is lost, changed or made up.
   claim is_permutation([@paper] + @substitutes, [old @paper] + old @substitutes)
@@ -131,4 +129,19 @@ pub fn Requirement.revise(edit self, entered: Requirement) {
   @title = entered.title
   if revised.find_where(paper => paper.id == in_use) is some(at) { @paper = revised.remove(at) }
   @substitutes = revised
+}
+
+pub spec fn Requirement.is_linked_within(self, earlier: Requirement, ids: [Int]) -> Bool {
+  @id == earlier.id
+    and @title == earlier.title
+    and keeps_only(@paper, earlier.paper, ids)
+    and @substitutes.size == earlier.substitutes.size
+    and every at, other in @substitutes { keeps_only(other, earlier.substitutes[at], ids) }
+}
+
+spec fn keeps_only(paper: Paper, earlier: Paper, ids: [Int]) -> Bool {
+  paper == Paper { ..earlier, terms: Terms { ..earlier.terms, needs: paper.terms.needs } }
+    and every id: Int {
+      paper.terms.needs.has(id) == (earlier.terms.needs.has(id) and ids.has(id))
+    }
 }
