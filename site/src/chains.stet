@@ -137,7 +137,7 @@ pub spec fn are_timed(all: [Chained], today: EnteredDay) -> Bool {
 
 pub spec fn are_in_turn(all: [Chained]) -> Bool {
   every later in 0..all.size {
-    every at in 0..=later { not all[at].waits_for(all[later]) }
+    every at in 0..=later { not all[at].card.paper.needs(all[later].card.id) }
   }
 }
 
@@ -161,4 +161,16 @@ pub spec fn Chained.leaves_time(self, all: [Chained]) -> Bool {
     and (@days_after == 0
       or any other in all { other.waits_for(self) and other.days_to_end() == @days_after })
     and any other in all { @reach.first + @days_after <= other.reach.first }
+}
+
+pub proof fn have_the_same_papers(all: [Chained], bundle: Bundle) {
+  require are_of(all, bundle)
+  claim is_permutation(
+    all.map(it => (it.card.id, it.card.paper)),
+    bundle.requirements.map(it => (it.id, it.paper)),
+  )
+
+  cards = all.map(it => it.card)
+  permutation_map(cards, bundle.requirements, it => (it.id, it.paper))
+  prove all.map(it => (it.card.id, it.card.paper)) == cards.map(it => (it.id, it.paper))
 }

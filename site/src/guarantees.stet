@@ -1,11 +1,12 @@
 // What a coach can rely on, whatever has been entered. The spec functions here say what the words
 // mean without calling the planner, and none of this file is built into the page.
-import ./bundles { Bundle }
+import ./bundles { Bundle, Dates }
 import ./caseloads { Client }
-import ./chains
+import ./chains { Chained }
 import ./conflicts { Conflict, Source }
 import ./days { Day, EnteredDay }
 import ./handouts
+import ./lapses
 import ./links
 import ./outlooks
 import ./papers { Application, Paper, Terms }
@@ -104,6 +105,13 @@ pub proof fn no_application_is_planned_too_soon(bundle: Bundle, today: EnteredDa
       if timing.apply is some(apply) { has_all_it_needs(timing, plan, today, apply.best) }
     }
   }
+
+  plan = outlooks.of(bundle, today).plan() else return
+  prove every timing in plan.timings {
+    if timing.apply is some(apply) { has_all_it_needs(timing, plan, today, apply.best) }
+  } by {
+    soonest_is_exact(plan, bundle.dates, today, timing, timing.apply?.best else 0)
+  }
 }
 
 // Someone who applies later than planned, but by the "no later than" day, can still submit on the
@@ -168,6 +176,17 @@ pub proof fn a_delay_is_called_a_delay(bundle: Bundle, today: EnteredDay) {
           and can_apply(timing.paper.terms, today, apply.best - 1)
           and has_all_it_needs(timing, plan, today, apply.best - 1))
     }
+  }
+
+  plan = outlooks.of(bundle, today).plan() else return
+  prove every timing in plan.timings {
+    if timing.apply is some(apply) {
+      (apply.best > apply.soonest)
+        == (can_apply(timing.paper.terms, today, apply.best - 1)
+          and has_all_it_needs(timing, plan, today, apply.best - 1))
+    }
+  } by {
+    soonest_is_exact(plan, bundle.dates, today, timing, (timing.apply?.best else 0) - 1)
   }
 }
 
@@ -241,6 +260,31 @@ pub proof fn no_possible_day_is_missed(
         could_come_by(it.paper, bundle, today, day - 366, bundle.requirements.size)
       }
   }
+
+  chained = chains.of(bundle, today) else return
+  if not is_possible { return }
+  a_day_that_works_passes(chained, schedule, bundle, today, day)
+  if not (conflicts.limits(chained, bundle.dates, today) returns _) { return }
+  limits = conflicts.limits(chained, bundle.dates, today)
+  prove every limit in limits { limit.days.has(day) }
+  prove conflicts.find(limits).is_empty()
+  search = lapses.search_within(limits)
+  prove search.has(day) or (day > search.first + 365 and bundle.dates.chosen_day is none)
+  prove search.first <= day
+  prove every it in chained { it.reach.first <= search.first }
+  prove every it in chained { it.could_end_by(search.first) }
+  prove if outlooks.of(bundle, today).plan() is some(plan) {
+    search.first_day_for(chained) == plan.day
+  }
+
+  prove if search.first_day_for(chained) is some(first) { first <= day }
+  prove every at, it in chained {
+    if day > search.first + 365 {
+      could_come_by(it.card.paper, bundle, today, day - 366, bundle.requirements.size)
+    }
+  } by {
+    reach_begins_soonest(chained, bundle, today, at, day - 366, bundle.requirements.size)
+  }
 }
 
 // An application is put off past a day only if a paper applied for then would run out too soon.
@@ -255,6 +299,17 @@ pub proof fn no_delay_is_needless(bundle: Bundle, today: EnteredDay, sooner: Day
         not lasts(terms, sooner + terms.wait.days(), last_spare_day(bundle, plan.day))
       }
     }
+  }
+
+  plan = outlooks.of(bundle, today).plan() else return
+  prove every timing in plan.timings {
+    if timing.apply is some(apply)
+        and can_apply(timing.paper.terms, today, sooner)
+        and has_all_it_needs(timing, plan, today, sooner) {
+      apply.soonest <= sooner
+    }
+  } by {
+    soonest_is_exact(plan, bundle.dates, today, timing, sooner)
   }
 }
 
@@ -274,6 +329,9 @@ pub proof fn no_delay_is_for_days_past_the_deadline(
       }
     }
   }
+
+  plan = outlooks.of(bundle, today).plan() else return
+  no_delay_is_needless(bundle, today, sooner)
 }
 
 // With no window, at least one pair or one paper that can't last is named, and no day at all suits
@@ -300,18 +358,8 @@ pub proof fn named_conflicts_are_real(bundle: Bundle, today: EnteredDay, day: Da
     }
   }
 
-  limits_leave_out_no_day(bundle, today, day)
-}
-
-// A paper is only said to run out too soon if it's still needed, and another waits for it.
-pub proof fn only_an_awaited_paper_lapses(bundle: Bundle, today: EnteredDay) {
-  claim if outlooks.of(bundle, today) is :no_window(_, lapsed) {
-    every lapse in lapsed {
-      bundle.requirements.has(lapse.card)
-        and lapse.card.paper.progress is :needed
-        and any it in bundle.requirements { needs(it.paper, lapse.card.id) }
-    }
-  }
+  chained = chains.of(bundle, today) else return
+  limits_have_the_days_that_suit(chained, bundle, today, day)
 }
 
 // Any two of a bundle's papers or dates that no day suits are named together.
@@ -333,15 +381,21 @@ pub proof fn no_conflict_is_left_out(
   :no_window(found, _) = outlooks.of(bundle, today) else return
   chained = chains.of(bundle, today) else return
   limits = conflicts.limits(chained, bundle.dates, today)
-  each_source_has_a_limit(bundle, today, one)
-  each_source_has_a_limit(bundle, today, other)
+  each_source_has_a_limit(chained, bundle, today, one)
+  each_source_has_a_limit(chained, bundle, today, other)
   first = limits.first_where(it => it.source == one) else return
   second = limits.first_where(it => it.source == other) else return
 
   // If neither ended before the other began, the later start would suit both.
+  prove every limit in limits {
+    limit.days.has(limit.days.first) or limit.source is :deadline
+  }
+
   later_start = max(first.days.first, second.days.first)
-  limits_add_no_day(bundle, today, later_start)
+  limits_have_the_days_that_suit(chained, bundle, today, later_start)
   prove not (first.days.has(later_start) and second.days.has(later_start))
+  prove first.source == one and second.source == other
+  prove first.days.ends_before(second.days.first) or second.days.ends_before(first.days.first)
   prove if first.days.ends_before(second.days.first) { are_paired(found, one, other) }
   prove if second.days.ends_before(first.days.first) { are_paired(found, other, one) }
 }
@@ -359,16 +413,146 @@ pub proof fn a_late_paper_is_waited_for(client: Client, today: EnteredDay) {
   }
 }
 
-proof fn each_source_has_a_limit(bundle: Bundle, today: EnteredDay, source: Source) {
-  claim belongs_to(source, bundle)
-    == any limit in conflicts.limits(chains.of(bundle, today) else [], bundle.dates, today) {
-      limit.source == source
-    }
+proof fn soonest_is_exact(plan: Plan, dates: Dates, today: EnteredDay, timing: Timing, day: Int) {
+  require plan.is_timed(dates, today) and plan.timings.has(timing)
+  claim if timing.apply is some(apply) {
+    (apply.soonest <= day)
+      == (can_apply(timing.paper.terms, today, day) and has_all_it_needs(timing, plan, today, day))
+  }
+
+  prove every other in plan.timings {
+    has_come(other.paper, other.apply?.best, today, day)
+      == (other.paper.issue() is not none or other.valid.first <= day)
+  }
 }
 
-proof fn limits_add_no_day(bundle: Bundle, today: EnteredDay, day: Day) {
-  claim every limit in conflicts.limits(chains.of(bundle, today) else [], bundle.dates, today) {
-    if limit.days.has(day) { suits(limit.source, bundle, today, day) }
+proof fn each_source_has_a_limit(
+  chained: [Chained],
+  bundle: Bundle,
+  today: EnteredDay,
+  source: Source,
+) {
+  require chains.are_of(chained, bundle)
+  claim belongs_to(source, bundle)
+    == any limit in conflicts.limits(chained, bundle.dates, today) { limit.source == source }
+}
+
+proof fn limits_have_the_days_that_suit(
+  chained: [Chained],
+  bundle: Bundle,
+  today: EnteredDay,
+  day: Day,
+) {
+  require chains.are_of(chained, bundle) and chains.are_timed(chained, today)
+  claim every limit in conflicts.limits(chained, bundle.dates, today) {
+    limit.days.has(day) == suits(limit.source, bundle, today, day)
+  }
+
+  prove every at, it in chained {
+    it.reach.has(day) == could_be_valid(it.card.paper, bundle, today, day)
+  } by {
+    reach_begins_soonest(chained, bundle, today, at, day, bundle.requirements.size)
+  }
+}
+
+proof fn reach_begins_soonest(
+  chained: [Chained],
+  bundle: Bundle,
+  today: EnteredDay,
+  at: Size,
+  day: Int,
+  depth: Size,
+) {
+  require chains.are_of(chained, bundle) and chains.are_timed(chained, today)
+  require at < chained.size and at <= depth
+  decreases at
+  claim could_come_by(chained[at].card.paper, bundle, today, day, depth)
+    == (chained[at].card.paper.issue() is not none or chained[at].reach.first <= day)
+
+  paper = chained[at].card.paper
+  applied = day - paper.terms.wait.days()
+  prove every place, it in chained {
+    if needs(paper, it.card.id) {
+      place < at
+        and could_come_by(it.card.paper, bundle, today, applied, depth - 1)
+          == (it.card.paper.issue() is not none or it.reach.first <= applied)
+    }
+  } by {
+    if place < at {
+      reach_begins_soonest(chained, bundle, today, place, applied, depth - 1)
+    }
+  }
+}
+
+// A schedule that works brings no paper sooner than the planner thought possible, and none later.
+proof fn schedule_is_no_sooner(
+  chained: [Chained],
+  schedule: Map<Requirement, Day>,
+  bundle: Bundle,
+  today: EnteredDay,
+  day: Day,
+  at: Size,
+) {
+  require chains.are_of(chained, bundle) and chains.are_timed(chained, today)
+  require works(schedule, bundle, today, day) and at < chained.size
+  decreases at
+  claim if chained[at].card.paper.progress is :needed {
+    schedule.get(chained[at].card) is some(applied)
+      and chained[at].reach.first <= applied + chained[at].card.paper.terms.wait.days()
+  }
+
+  if chained.find_where(
+    it => chained[at].waits_for(it)
+      and it.reach.first + chained[at].card.paper.terms.wait.days() == chained[at].reach.first
+  ) is some(place) {
+    schedule_is_no_sooner(chained, schedule, bundle, today, day, place)
+  }
+}
+
+proof fn schedule_is_no_later(
+  chained: [Chained],
+  schedule: Map<Requirement, Day>,
+  bundle: Bundle,
+  today: EnteredDay,
+  day: Day,
+  at: Size,
+) {
+  require chains.are_of(chained, bundle) and chains.are_timed(chained, today)
+  require works(schedule, bundle, today, day) and at < chained.size
+  decreases chained.size - at
+  claim if chained[at].card.paper.progress is :needed {
+    schedule.get(chained[at].card) is some(applied) and applied + chained[at].days_to_end() <= day
+  }
+
+  if chained.find_where(
+    it => it.waits_for(chained[at]) and it.days_to_end() == chained[at].days_after
+  ) is some(place) {
+    schedule_is_no_later(chained, schedule, bundle, today, day, place)
+  }
+}
+
+proof fn a_day_that_works_passes(
+  chained: [Chained],
+  schedule: Map<Requirement, Day>,
+  bundle: Bundle,
+  today: EnteredDay,
+  day: Day,
+) {
+  require chains.are_of(chained, bundle) and chains.are_timed(chained, today)
+  require works(schedule, bundle, today, day)
+  claim every it in chained { it.reach.has(day) }
+  claim lapses.all_last_until(chained, day)
+
+  prove every at, it in chained { it.reach.has(day) } by {
+    schedule_is_no_sooner(chained, schedule, bundle, today, day, at)
+  }
+
+  prove every it in chained { it.could_end_by(day) }
+  prove every at, it in chained { it.can_last_until(day) } by {
+    schedule_is_no_later(chained, schedule, bundle, today, day, at)
+    if it.card.paper.progress is :needed and schedule.get(it.card) is some(applied) {
+      applying_later_lasts_as_long(it.card.paper.terms, applied, day - it.days_to_end(), day)
+    }
   }
 }
 
@@ -382,12 +566,6 @@ proof fn applying_later_lasts_as_long(terms: Terms, earlier: Day, later: Day, da
   one = Day.of(earlier + wait) else return
   other = Day.of(later + wait) else return
   if one <= other { days.issued_later_never_ends_sooner(lifespan, one, other) }
-}
-
-proof fn limits_leave_out_no_day(bundle: Bundle, today: EnteredDay, day: Day) {
-  claim every limit in conflicts.limits(chains.of(bundle, today) else [], bundle.dates, today) {
-    if suits(limit.source, bundle, today, day) { limit.days.has(day) }
-  }
 }
 
 spec fn is_in_time(bundle: Bundle, today: Day, day: Day) -> Bool {

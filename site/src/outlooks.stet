@@ -22,6 +22,45 @@ pub fn of(bundle: Bundle, today: EnteredDay) -> Outlook {
   claim never panics
   claim terminates
 
+  // They're proved from these.
+  claim if result.plan() is some(plan) {
+    plan.is_timed(bundle.dates, today) and plan.day == (bundle.dates.chosen_day else plan.day)
+  }
+
+  claim if result.plan() is some(plan) {
+    is_permutation(
+      plan.timings.map(it => (it.id, it.paper)),
+      bundle.requirements.map(it => (it.id, it.paper)),
+    )
+  }
+
+  claim if result.plan() is some(plan) {
+    chains.of(bundle, today) is some(chained)
+      and lapses.search_within(conflicts.limits(chained, bundle.dates, today))
+          .first_day_for(chained)
+        == plan.day
+  }
+
+  claim if result is :no_window(found, _) {
+    chains.of(bundle, today) is some(chained)
+      and found == conflicts.find(conflicts.limits(chained, bundle.dates, today))
+      and (not found.is_empty()
+        or lapses.search_within(conflicts.limits(chained, bundle.dates, today))
+            .first_day_for(chained)
+          is none)
+  }
+
+  // A paper is only said to run out too soon if it's still needed, and another waits for it.
+  claim if result is :no_window(_, lapsed) {
+    every lapse in lapsed {
+      bundle.requirements.has(lapse.card)
+        and lapse.card.paper.progress is :needed
+        and any it in bundle.requirements {
+          it.paper.progress is :needed and it.paper.terms.needs.has(lapse.card.id)
+        }
+    }
+  }
+
   if bundle.requirements.is_empty() { return :empty }
 
   blocked = bundle.requirements.filter(requirement => requirement.paper.is_unobtainable)
@@ -38,7 +77,19 @@ pub fn of(bundle: Bundle, today: EnteredDay) -> Outlook {
   search = lapses.search_within(limits)
   if found.is_empty() and search.first_day_for(chained) is some(day) {
     plan = plans.make(chained, bundle.dates, today, day)
+    proof chains.have_the_same_papers(chained, bundle)
     return if bundle.is_met_on(day) { :ready(plan) } else { :planned(plan) }
+  }
+
+  prove every it in chained {
+    if search.has_a_day(it, false) { it.card.paper.progress is :needed and it.days_after > 0 }
+  }
+
+  prove every it in chained { bundle.requirements.has(it.card) }
+  prove every it in chained {
+    if it.days_after > 0 {
+      any other in bundle.requirements { other.paper.needs(it.card.id) }
+    }
   }
 
   :no_window(found, lapses.find(bundle, chained, search))

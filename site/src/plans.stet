@@ -38,28 +38,23 @@ pub fn make(chained: [Chained], dates: Dates, today: EnteredDay, day: Day) -> Pl
     it.reach.has(day) and it.could_end_by(day) and it.can_last_until(day)
   }
 
-  claim result.day == day and result.window.has(day)
-  claim result.timings.size == chained.size and every at, timing in result.timings {
-    timing.is_for(chained[at], today, day, usable_spare_days(dates, day))
-      and timing.follows(result.timings, today)
-  }
-
-  claim every other: Day {
-    result.window.has(other)
-      == (today <= other <= (dates.deadline else other)
-        and every it in result.timings { it.valid.has(other) })
-  }
+  claim result.day == day and result.is_timed(dates, today)
+  claim result.timings.map(it => (it.id, it.paper))
+    == chained.map(it => (it.card.id, it.card.paper))
 
   spare_days = usable_spare_days(dates, day)
   var timings = List<Timing>()
   for at, one in chained {
     invariant timings.size == at and every place, it in timings {
-      it.is_for(chained[place], today, day, spare_days) and it.follows(timings, today)
+      it.is_for(chained[place], day)
+        and it.is_timed(today, day, day + spare_days)
+        and it.follows(timings, today)
     }
 
     timings.push(time_paper(one, timings, today, day, spare_days))
   }
 
+  prove every at, it in timings { it.is_for(chained[at], day) and it.precedes(timings, day) }
   window = shared_window(timings, Period { first: today, last: dates.deadline })
   Plan { day, window, timings }
 }
@@ -92,7 +87,8 @@ fn time_paper(
     if one.card.paper.waits_for(it.id, it.paper) { it.valid.first <= submit_on - one.days_to_end() }
   }
 
-  claim result.is_for(one, today, submit_on, spare_days) and result.follows(earlier, today)
+  claim result.is_for(one, submit_on) and result.follows(earlier, today)
+  claim result.is_timed(today, submit_on, submit_on + spare_days)
 
   (id, paper) = (one.card.id, one.card.paper)
   if paper.progress is not :needed { return Timing { id, paper, apply: none, valid: one.reach } }
@@ -142,25 +138,40 @@ fn shared_window(timings: [Timing], allowed: Period) -> Period {
   window
 }
 
+pub spec fn Plan.is_timed(self, dates: Dates, today: EnteredDay) -> Bool {
+  last_spare_day = min(@day + dates.spare_days, dates.deadline else (@day + dates.spare_days))
+  @window.has(@day)
+    and (every day: Day {
+      @window.has(day)
+        == (today <= day <= (dates.deadline else day)
+          and every it in @timings { it.valid.has(day) })
+    })
+    and every it in @timings {
+      it.is_timed(today, @day, last_spare_day)
+        and it.follows(@timings, today)
+        and it.precedes(@timings, @day)
+    }
+}
+
+spec fn Timing.is_for(self, one: Chained, submit_on: Day) -> Bool {
+  @id == one.card.id
+    and @paper == one.card.paper
+    and if @apply is some(apply) { apply.latest + one.days_to_end() == submit_on }
+}
+
 // The paper is valid on the submission date, and is applied for on the first day that leaves the
-// days to spare, or else on the last that leaves time for its chain.
-pub spec fn Timing.is_for(
-  self,
-  one: Chained,
-  today: EnteredDay,
-  submit_on: Day,
-  spare_days: Int,
-) -> Bool {
+// days to spare, or else on its last.
+pub spec fn Timing.is_timed(self, today: EnteredDay, submit_on: Day, last_spare_day: Int) -> Bool {
   terms = @paper.terms
-  if @id != one.card.id or @paper != one.card.paper or not @valid.has(submit_on) { return false }
+  if not @valid.has(submit_on) { return false }
   apply = @apply else return @paper.progress is not :needed and @valid == @paper.reach(today)
   @paper.progress is :needed
     and apply.soonest <= apply.best <= apply.latest
-    and apply.latest + one.days_to_end() == submit_on
+    and apply.latest + terms.wait.days() <= submit_on
     and @valid == terms.validity_from(apply.best + terms.wait.days())
-    and (apply.best == apply.latest or not runs_out_by(terms, apply.best, submit_on + spare_days))
+    and (apply.best == apply.latest or not runs_out_by(terms, apply.best, last_spare_day))
     and every day: Day {
-      if apply.soonest <= day < apply.best { runs_out_by(terms, day, submit_on + spare_days) }
+      if apply.soonest <= day < apply.best { runs_out_by(terms, day, last_spare_day) }
     }
 }
 
@@ -179,5 +190,18 @@ pub spec fn Timing.follows(self, others: [Timing], today: EnteredDay) -> Bool {
     })
     and (apply.soonest == opening or any it in others {
       @paper.waits_for(it.id, it.paper) and it.valid.first == apply.soonest
+    })
+}
+
+// Applied for on its last day, it comes just in time for the submission date, or for the last day
+// of a paper that waits for it.
+pub spec fn Timing.precedes(self, others: [Timing], submit_on: Day) -> Bool {
+  apply = @apply else return true
+  arrival = apply.latest + @paper.terms.wait.days()
+  (every it in others {
+    if it.paper.needs(@id) { it.apply is some(next) and arrival <= next.latest }
+  })
+    and (arrival == submit_on or any it in others {
+      it.paper.needs(@id) and it.apply is some(next) and arrival == next.latest
     })
 }
