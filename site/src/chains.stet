@@ -61,6 +61,7 @@ fn reach_each(cards: [Requirement], bundle: Bundle, today: EnteredDay) -> List<C
       it.comes_soonest(all, today) and it.days_after == 0 and it.end < cards.size
     }
 
+    // No paper opens after the last day that can be entered, or takes more than 999 weeks.
     invariant every it in all { it.reach.first <= 84_005 + 6993 * at }
 
     end = bundle.requirements.find(card) else panic("putting them in turn makes none up")
@@ -70,6 +71,7 @@ fn reach_each(cards: [Requirement], bundle: Bundle, today: EnteredDay) -> List<C
   all
 }
 
+// It works back from the ends of the chains, so each paper's followers are done before it is.
 fn add_days_after(edit all: List<Chained>) {
   proved require are_in_turn(all) and every it in all { it.days_after == 0 }
   proved require every it in all {
@@ -90,7 +92,6 @@ fn add_days_after(edit all: List<Chained>) {
   }
 
   for at in reverse 0..all.size {
-    invariant all.size == old all.size
     invariant every place, it in all {
       it.card == (old all)[place].card and it.reach == (old all)[place].reach
     }

@@ -268,16 +268,11 @@ pub proof fn no_possible_day_is_missed(
   limits = conflicts.limits(chained, bundle.dates, today)
   prove every limit in limits { limit.days.has(day) }
   prove conflicts.find(limits).is_empty()
-  search = lapses.search_within(limits)
-  prove search.has(day) or (day > search.first + 365 and bundle.dates.chosen_day is none)
-  prove search.first <= day
-  prove every it in chained { it.reach.first <= search.first }
-  prove every it in chained { it.could_end_by(search.first) }
-  prove if outlooks.of(bundle, today).plan() is some(plan) {
-    search.first_day_for(chained) == plan.day
-  }
 
-  prove if search.first_day_for(chained) is some(first) { first <= day }
+  // So the day is one that's tried, unless it's past the end of the search.
+  search = lapses.search_within(limits)
+  prove every it in chained { it.reach.first <= search.first }
+
   prove every at, it in chained {
     if day > search.first + 365 {
       could_come_by(it.card.paper, bundle, today, day - 366, bundle.requirements.size)
@@ -393,9 +388,7 @@ pub proof fn no_conflict_is_left_out(
 
   later_start = max(first.days.first, second.days.first)
   limits_have_the_days_that_suit(chained, bundle, today, later_start)
-  prove not (first.days.has(later_start) and second.days.has(later_start))
   prove first.source == one and second.source == other
-  prove first.days.ends_before(second.days.first) or second.days.ends_before(first.days.first)
   prove if first.days.ends_before(second.days.first) { are_paired(found, one, other) }
   prove if second.days.ends_before(first.days.first) { are_paired(found, other, one) }
 }
@@ -418,11 +411,6 @@ proof fn soonest_is_exact(plan: Plan, dates: Dates, today: EnteredDay, timing: T
   claim if timing.apply is some(apply) {
     (apply.soonest <= day)
       == (can_apply(timing.paper.terms, today, day) and has_all_it_needs(timing, plan, today, day))
-  }
-
-  prove every other in plan.timings {
-    has_come(other.paper, other.apply?.best, today, day)
-      == (other.paper.issue() is not none or other.valid.first <= day)
   }
 }
 

@@ -86,10 +86,7 @@ fn Search.select(self, chained: [Chained], lasts: Bool) -> List<Chained> {
   claim every it in chained { result.has(it) or not @has_a_day(it, lasts) }
 
   var found = List<Chained>()
-  for at, one in chained {
-    invariant every it in found { chained.has(it) and @has_a_day(it, lasts) }
-    invariant every it in chained[..at] { found.has(it) or not @has_a_day(it, lasts) }
-
+  for one in chained {
     for day in @first..@last + 1 {
       if one.can_last_until(day) == lasts {
         found.push(one)

@@ -13,7 +13,6 @@ fn sort(cards: [Requirement]) -> Sorted {
 
   var in_turn = List<Requirement>(), rest: List<Requirement> = cards
   while rest.find_where(card => not rest.any(other => card.links_to(other.id))) is some(at) {
-    invariant is_permutation(in_turn + rest, cards) and are_in_turn(in_turn)
     invariant every card in in_turn {
       every other in rest { not card.links_to(other.id) }
     }

@@ -22,7 +22,7 @@ pub fn of(bundle: Bundle, today: EnteredDay) -> Outlook {
   claim never panics
   claim terminates
 
-  // They're proved from these.
+  // The guarantees are proved from the next four, which say what the parts of the planner found.
   claim if result.plan() is some(plan) {
     plan.is_timed(bundle.dates, today) and plan.day == (bundle.dates.chosen_day else plan.day)
   }

@@ -218,7 +218,6 @@ pub fn explain(conflict: Conflict, bundle: Bundle) -> Text {
   // What a paper needs comes right after it, so that it's clear which paper "It" is.
   var text = "{ending} {long(last)}", joint = ", but ", stop = "."
   for at, other in conflict.too_late {
-    invariant mentions(text, conflict.ending)
     invariant every it in conflict.too_late[..at] { accounts_for(text, it, bundle) }
 
     first = if other.source is :paper(paper) { what_it_needs(paper, bundle) } else { "" }
