@@ -194,6 +194,10 @@ pub fn Bundle.started_afresh(self, keeps_details: Bool) -> Bundle {
       }
   }
 
+  claim every at, it in result.requirements {
+    every id: Int { it.links_to(id) == @requirements[at].links_to(id) }
+  }
+
   requirements = @requirements.map(it => Requirement {
     ..it,
     paper: unstarted(it.paper, keeps_details),

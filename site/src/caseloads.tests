@@ -72,3 +72,12 @@ test "a backup file from the first version gives the plan that it was saved with
   expect sheet.in_hand == ["Exam. It is good until 22 May 2027. You sent it on 23 December 2026."]
   expect samira.bundle.requirements[0].offers().is_empty()
 }
+
+// The review is due on 22 April, so the check then misses both the chosen date and the deadline.
+test "a link is read from a backup file as it's written" {
+  linked = sample.replace(`"note":"Online."`, `"note":"Online.","needs":[2]`)
+  [samira] =
+    (from_backup(linked) else panic("it's a backup")).clients else panic("it has one client")
+  :no_window(found, []) = outlooks.of(samira.bundle, 20_878) else panic("the check is too late")
+  expect found.map(it => days.short(it.too_late[0].days.first)) == ["13 May 2027", "13 May 2027"]
+}

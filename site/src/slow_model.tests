@@ -62,6 +62,26 @@ fn ways_for(papers: [Paper], day: Int) -> List<List<Int>> {
   })
 }
 
+// Every chain that starts with this paper, as the days that it takes and the paper that ends it.
+fn chains_from(papers: [Paper], start: Int) -> List<(Int, Int)> {
+  followers = [0, 1, 2, 3].filter(at => awaited_by(papers[at]).has(start))
+  if followers.is_empty() { return [(0, start)] }
+  followers.flat_map(
+    at => chains_from(papers, at).map(it => (it.0 + papers[at].terms.wait.count, it.1))
+  )
+}
+
+// Each needed paper that can't last through its slowest chain, with the end of that chain.
+fn lapses_among(papers: [Paper]) -> List<(Int, Int)> {
+  var found = List<(Int, Int)>()
+  for at, one in papers {
+    (days, end) = chains_from(papers, at).sorted_by(it => (-it.0, it.1))[0]
+    if is_needed(one) and days >= (one.terms.lifespan?.count else 999) { found.push((at, end)) }
+  }
+
+  found
+}
+
 fn expect_same_plan(cards: (Card, Card, Card, Card), dates: Dates) {
   papers = [
     paper_for(cards.0, 0),
@@ -78,7 +98,9 @@ fn expect_same_plan(cards: (Card, Card, Card, Card), dates: Dates) {
 
   expect outlook.plan()?.day == possible.first()
   plan = outlook.plan() else {
-    expect outlook is :no_window(found, lapsed) and found.size + lapsed.size > 0
+    :no_window(found, lapsed) = outlook else panic("with no plan there are conflicts")
+    expect found.size + lapsed.size > 0
+    expect lapsed.map(it => (it.card.id - 1, it.end.id - 1)).sorted() == lapses_among(papers)
     return
   }
 
