@@ -91,7 +91,7 @@ Each of these is about the function that makes the change. That the right button
 
 - **The offers are just the substitutes** of that requirement that aren't unobtainable. Choosing one loses no paper and makes none up.
 - **An unobtainable mark stays put.** Marking one paper changes no dates and no other paper. A move clears the mark only if it's to another column that isn't Needed.
-- **No loop is made, and no link leads to nothing.** Saving a requirement is refused just if there would be a loop, counting substitutes, and then changes nothing. Saving or deleting one leaves no link to a requirement that's gone, and deleting changes nothing else. Choosing a substitute and copying a client keep the links as they are. A backup with a loop or a link to nothing is never read. The refusal's words are only tested, though the requirements that it's given are proved to be a loop.
+- **No loop is made, and no link leads to nothing.** A complete requirement is refused just if it would make a loop, counting substitutes, and then changes nothing. Saving or deleting one leaves no link to a requirement that's gone, and deleting changes nothing else. Choosing a substitute and copying a client keep the links as they are. A backup with a loop or a link to nothing is never read. The refusal's words are only tested, though the requirements that it's given are proved to be a loop.
 - **Editing a requirement** saves each paper's terms, apart from a link to one that's gone, and keeps the same paper in use, and the dates and the mark of each paper that stays. It touches no other requirement, nor the submission date or the deadline.
 - **The requirement form** opens with each paper's wait, cost, lifespan, first day to apply and links, and saves those as they're typed. It gives no paper an issue date. That it accepts a form that's complete is only tested.
 - **The move form** opens with the paper's own issue date, or with none, and records the dates that are typed. So accepting it as it opens never makes up an issue date. It accepts no application, issue or submission that's dated in the future, and no submission on a day outside the paper's validity. It refuses no other move whose dates are in order and in the years 1900 to 2199.
