@@ -13,17 +13,12 @@ It's a web page with no server, written in Stet. Stet's pages are experimental, 
 
 The first visit shows three made-up clients: one with a plan, one whose dates conflict, and one with a paper that can't be had.
 
-1. Choose **New client**, and then **Add a requirement** for each thing that's asked for, with its wait, cost, lifespan and acceptable substitutes. Under **Needs first**, tick any requirement whose paper has to come before this one can be applied for.
+1. Choose **New client**, and then **Add a requirement** for each thing that's asked for, with its wait, cost, lifespan and acceptable substitutes. Under **Needs first**, tick any requirement whose paper has to come before this one can be applied for. Tick **Apply on weekdays only** if its office is shut at weekends.
 2. The verdict and the timeline show the shared window, what to apply for now, and what to delay. The button above them sets a submission date, a deadline and the days to spare.
 3. Move each card through Needed, Applied for, Held and Submitted, by its button, its menu or dragging. Its menu can also mark it unobtainable.
 4. Open **Plan to print** for the client's sheet.
 
 Clients are kept in this browser alone, unencrypted, so anyone who uses the browser can read them. **Back up** writes them to a file, even if they're damaged and can't be shown, and **Restore** reads one. Undo lasts until the page is reloaded or another tab saves. An open form takes in what another tab saves, and asks which to keep if both have changed the same field. What's typed in a form isn't kept until it's saved, so the browser asks before a reload.
-
-## Open questions
-
-- **Should dragging a card change which was "first entered"?** That settles a tie between two slowest chains. The page keeps one order of cards, which is the order of entry until the coach drags one, and the tie goes by that. It changes which paper a conflict names, and no date.
-- **Should a conflict say that a later day would work?** If a paper could only last through its chain in longer months, and the deadline, the coach's date or another paper's last day rules those out, the page names just the paper and the end of its chain.
 
 ## The rules
 
@@ -35,6 +30,7 @@ Clients are kept in this browser alone, unencrypted, so anyone who uses the brow
 - No note or "Can't apply before" passes from one client to another, even on a substitute, unless the coach ticks "Also copy notes and first days to apply". That box is offered with "The same requirements as…", and starts unticked each time that a client is chosen there.
 - No application is planned for before every paper that it needs should have come.
 - If each paper is applied for between its planned day and its last, once those that it needs have come, and takes its stated wait, all are valid on the submission date.
+- A paper that's ticked "Apply on weekdays only" never has a Saturday or a Sunday as its planned day or its last day. A client with no box ticked has the dates that they'd have if there were no such box.
 - No paper ever waits for itself, or for a requirement that's gone. The form refuses a loop, counting substitutes, and names its requirements. A backup with a loop or a link to nothing is refused. Deleting a requirement removes the links to it, even from a form that's open in another tab, and copying a client keeps them.
 
 The plan is worked out like this:
@@ -46,7 +42,7 @@ The plan is worked out like this:
   - The headline is "Waiting for a late paper" if the submission date is today.
   - The sheet says that the plan may change, and its step for sending begins with "Do not send until you have" for each late paper.
   - For each needed paper that has a lifespan, the sheet says to ask the coach before applying, and the advice says that it could run out during the wait.
-- Days are calendar days, so a step may fall on a weekend or a holiday. The printed plan gives each weekday.
+- Waits and lifespans are in calendar days. A paper can come, and the bundle can be sent, on any day. The printed plan gives each step's day of the week.
 - The costs shown are those of the papers on the board, and a paper counts as paid for once it's applied for.
 
 One paper can need others first:
@@ -54,13 +50,24 @@ One paper can need others first:
 - A link is to a requirement, and means whichever paper is on the board for it. A paper can be applied for on the day that the last one that it needs comes, or later. One that's held or submitted has come.
 - Links count only while the paper that has them is in Needed. No move is refused over one, but moving out of Needed warns "Not in hand yet". A paper that's marked unobtainable isn't in hand.
 - "No later than" leaves time for every paper down the chain. The planned day is never before the planned arrival of a paper that it needs, and that wait alone isn't a "Delay".
-- A paper that others need must still be valid on the submission date. If it can't last through their waits there's no window, and the page names it with the paper that ends its slowest chain, or the first entered in a tie. If several could each last on some day, but never on the same one, it names each that runs out on any of those days.
+- A paper that others need must still be valid on the submission date. If it can't last through their waits there's no window, and the page names it with the paper that ends its slowest chain. A tie goes by the cards' order, even after dragging. If several could each last on some day, but never on the same one, it names each that runs out on any of those days.
+- Such a conflict needn't say that a later day would work, as one might if the deadline, the coach's date or another paper's last day were moved.
+- On the timeline, a paper that's said to run out "could be valid" only until the day that it would end if it came at its soonest.
 - Other conflicts, and each substitute's "Could submit on", count the whole chain.
 - For each paper that it needs and that isn't in hand, a needed card says "Waiting for" in place of its day to apply, with a plan or without. Its advice, and any conflict in which it comes too late, say "It needs … first."
 - On the sheet, its step to apply has "You need this first" for each paper that it needs, in hand or not, and follows those papers' own steps. The sheet gives conflicts in short sentences of one date at most, and names the same papers as the board.
 
+A paper can be applied for on weekdays only:
+
+- Each paper has its own box, substitutes too. It starts unticked, also for old clients and backups, and copying a client keeps it. It counts only while the paper is in Needed, and the move form accepts a weekend date.
+- Its planned day and its "no later than" day are chosen as for any other, but from Mondays to Fridays. Its wait starts on the planned day, and its step to apply says "You cannot apply on Saturday or Sunday."
+- Waiting only for Monday isn't a "Delay". It has no bar on the timeline, unless it follows the wait for another paper, whose "can't start" bar then runs through the weekend.
+- The weekends that are lost count wherever a wait does: in the submission date, in the last days of the papers that it needs, in conflicts and in "Could submit on". So which chain is slowest can depend on the day, and a conflict goes by the first day tried on which its paper runs out.
+- A ticked paper that lasts just a day or two can't be valid on every day of the week. If that leaves no window, and it has no chain to last through, the page names it alone and says that it can't be applied for at weekends.
+
 ## Limits
 
+- Holidays aren't known, so a step may fall on one, even for a paper that's ticked "Apply on weekdays only". The weekend is always Saturday and Sunday.
 - Months differ in length, so a paper may last through a chain at one time of year and not at another. The page looks for a submission date up to 365 days past the first day on which everything could have come, and no further. A date that the coach sets is tried however far off it is.
 - The calendar ends, so there's no plan for a chain of waits that runs past the year 6999.
 - An example that's given a new name becomes a real client, and keeps its notes and its made-up dates, including issue dates that the coach never entered.
