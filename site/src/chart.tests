@@ -1,5 +1,5 @@
 import test_tabs { BrowserTab, css, role, wait }
-import ./helpers { day, held, linked_bundle, needing }
+import ./helpers { day, held, linked_bundle, needing, office_paper, police_check, titled_bundle }
 import ./visits { open_client, visit, visit_with }
 
 with test_tabs
@@ -74,6 +74,15 @@ test "with no plan, the timeline still counts the whole chain" {
   expect bar(tab, 3, "would_take") == "Would take from 29 Mar 2027 to 15 Aug 2027"
   expect bar(tab, 3, "possible") == "Could be valid from 16 Aug 2027"
   expect not tab.texts(css("figure")).any(text => text.lower_ascii().contains("waiting"))
+}
+
+test "the bar of a paper that's said to run out ends, and those of the others go on" {
+  clearance = needing(office_paper("Clearance", 20, months: each(none, some(6))), [1])
+  tab = visit_with(titled_bundle([police_check, clearance, office_paper("Medical", 30, months: 1)]))
+  expect tab.texts(css(".stamp")) == ["No window"]
+  expect bar(tab, 1, "possible") == "Could be valid from 22 Mar 2027 to 21 Jun 2027"
+  expect bar(tab, 2, "possible") == "Could be valid from 9 Aug 2027"
+  expect bar(tab, 3, "possible") == "Could be valid from 27 Sep 2027"
 }
 
 test "the deadline is drawn on its day" {

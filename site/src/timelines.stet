@@ -48,7 +48,7 @@ pub fn of(bundle: Bundle, outlook: Outlook, today: EnteredDay) -> Timeline {
     plan.timings.map(timing => planned_row(timing, today))
   } else if chained is some(all) {
     all.map(it => Row {
-      ..unplanned_row(it.card.paper, it.reach, today),
+      ..unplanned_row(it.card.paper, reach_drawn(it, outlook), today),
       is_blamed: outlook.blames(it.card),
     })
   } else {
@@ -83,6 +83,16 @@ fn key_days_of(
   for it in chained { found.push(max(today, it.reach.first)) }
   if outlook is :no_window(all, _) { found.append(all.filter_map(it => it.ending.days.last)) }
   found
+}
+
+// A paper that's said to run out is drawn as if it came at its soonest. With no end, its bar would
+// seem to be valid together with the paper that it can't last for.
+fn reach_drawn(one: Chained, outlook: Outlook) -> Period {
+  if outlook is :no_window(_, lapsed) and lapsed.any(it => it.card == one.card) {
+    return one.card.paper.terms.validity_from(one.reach.first)
+  }
+
+  one.reach
 }
 
 fn planned_row(timing: Timing, today: EnteredDay) -> Row {
