@@ -81,3 +81,14 @@ test "a link is read from a backup file as it's written" {
   :no_window(found, []) = outlooks.of(samira.bundle, 20_878) else panic("the check is too late")
   expect found.map(it => days.short(it.too_late[0].days.first)) == ["13 May 2027", "13 May 2027"]
 }
+
+fn weekday_boxes(backup: Str) -> List<Bool> {
+  cards = (from_backup(backup) else panic("it's a backup")).clients[0].bundle.requirements
+  cards.flat_map(card => card.all_papers()).map(it => it.terms.is_weekdays_only)
+}
+
+test "a box for weekdays is ticked only where a backup file says so" {
+  expect weekday_boxes(sample) == [false, false, false, false]
+  ticked = sample.replace(`"name":"Prints"`, `"name":"Prints","is_weekdays_only":true`)
+  expect weekday_boxes(ticked) == [false, true, false, false]
+}

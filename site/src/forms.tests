@@ -117,6 +117,18 @@ test "a form that was left open doesn't delete a substitute from another tab" {
   expect tab.texts(css("dialog .offers strong")) == ["Fingerprint check", "Court record"]
 }
 
+test "a form that was left open doesn't untick a box for weekdays from another tab" {
+  (tab, other) = (visit(), open_tab("/"))
+  (wait_field, box) = (css(".first-paper [aria-label=Wait]"), css(".first-paper .weekdays input"))
+  for one in [tab, other] { open(one, :requirement) }
+  tab.type(wait_field, "5")
+  other.click(box)
+  other.click("Save")
+  save_after_looking(tab)
+  open(other, :requirement)
+  expect other.is_checked(box) and other.value(wait_field) == "5"
+}
+
 test "if two tabs change the same field, the coach is asked which to keep" {
   (tab, other) = (visit(), open_tab("/"))
   for (one, deadline) in [(tab, "2027-08-01"), (other, "2027-06-01")] {

@@ -16,6 +16,7 @@ pub data Terms {
   opens: EnteredDay? = none,
   note: Text = "",
   needs: List<Int> = [],
+  is_weekdays_only: Bool = false,
 }
 
 // A date that the office has promised takes the place of the usual wait.

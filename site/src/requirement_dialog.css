@@ -12,7 +12,7 @@ legend { margin: 0; padding-inline: 0.4rem; color: var(--primary-text); font-wei
 button { justify-self: start; }
 
 .two-thirds { grid-column: span 2; }
-.whole, fieldset > button { grid-column: 1 / -1; }
+.whole, .weekdays, fieldset > button { grid-column: 1 / -1; }
 .length { display: grid; grid-template-columns: 4.2rem minmax(0, 1fr); align-items: end; gap: 0.3rem; }
 .length :is(input, select) { width: 100%; min-width: 0; }
 .length :global(.field-error) { grid-column: 1 / -1; order: 1; }

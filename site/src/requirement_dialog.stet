@@ -146,6 +146,11 @@ view PaperFields(edit paper: Draft<PaperForm>, currency: Str, usual_name: Str, i
       "How to get it, for the printed plan (optional)" <input value={edit @paper.note}/>
     </label>
   </div>
+  <div class="weekdays">
+    <label>
+      <input type="checkbox" checked={edit @paper.is_weekdays_only}/>"Apply on weekdays only"
+    </label>
+  </div>
 }
 
 view NeedsFields(edit paper: Draft<PaperForm>, others: [Requirement]) {

@@ -173,6 +173,22 @@ test "an open form doesn't save a link to a requirement that another tab has del
   expect saved.clients[0].bundle.papers().map(it => it.terms.needs) == [[], [2]]
 }
 
+fn weekdays_box(group: Str) -> Text { css("{group} .weekdays input") }
+
+test "each paper has its own box for weekdays, which starts unticked and is saved" {
+  tab = visit()
+  choose_from_menu(tab, "Police check", "Edit…")
+  groups = [".first-paper", ".substitute-1"]
+  expect groups.map(it => tab.is_checked(weekdays_box(it))) == [false, false]
+
+  ticked = each(0, 1)
+  tab.click(css("{groups[ticked]} label", text: "Apply on weekdays only"))
+  tab.click("Save")
+  tab.reload()
+  choose_from_menu(tab, "Police check", "Edit…")
+  expect groups.map(it => tab.is_checked(weekdays_box(it))) == [ticked == 0, ticked == 1]
+}
+
 // Chromium scrolls to whatever a test clicks, so this goes by where things are drawn.
 fn is_in_view(tab: BrowserTab, target: Str) -> Bool {
   (frame, drawn) = (tab.bounding_box(css("dialog")), tab.bounding_box(target))

@@ -19,6 +19,7 @@ pub data PaperForm {
   opens: time.Date? = none,
   note: Text = "",
   needs: List<Int> = [],
+  is_weekdays_only: Bool = false,
 }
 
 // The paper in use comes first. They're all in one list so that what's typed for a paper stays with
@@ -52,6 +53,7 @@ fn form_for(paper: Paper) -> PaperForm {
     opens: shown_date(terms.opens),
     note: terms.note,
     needs: terms.needs,
+    is_weekdays_only: terms.is_weekdays_only,
   }
 }
 
@@ -87,6 +89,7 @@ fn PaperForm.named(self, name: Str) -> Paper {
     opens: optional_day(@opens),
     note: unicode.trim(@note),
     needs: @needs,
+    is_weekdays_only: @is_weekdays_only,
   }
 
   Paper { id: @id, terms }
@@ -116,4 +119,5 @@ spec fn PaperForm.shows(self, paper: Paper) -> Bool {
     and (terms.lifespan is none or @lifespan == terms.lifespan?.count)
     and is_day(@opens, terms.opens)
     and @needs == terms.needs
+    and @is_weekdays_only == terms.is_weekdays_only
 }
