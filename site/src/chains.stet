@@ -1,29 +1,44 @@
 // Works out what the links do to each paper on the board: how soon it can come, and how much
 // waiting has to follow it.
 import ./bundles { Bundle }
-import ./days { Day, EnteredDay, Period }
+import ./days { Day, EnteredDay, Period, Weekday, weekday_of }
 import ./links
 import ./requirements { Requirement }
 
+// The slowest chain of papers that wait for one. It takes `days`, counting those that are lost to
+// weekends, and ends with the requirement at `end` in the bundle.
+pub data Tail { days: Size = 0, end: Size }
+
+// The weekends that a chain meets depend on when it has to end, so there's a tail for each day of
+// the week on which the bundle may be submitted.
+pub type Tails = List<Tail> where it.size == 7
+
 // `reach` has the days on which the card's paper could be valid, counting those that it waits for.
-// The slowest chain of papers that wait for it takes `days_after`, and ends with the requirement at
-// `end` in the bundle.
-pub data Chained { card: Requirement, reach: Period, days_after: Size = 0, end: Size }
+pub data Chained { card: Requirement, reach: Period, tails: Tails }
 
 pub fn Chained.waits_for(self, other: Chained) -> Bool {
   @card.paper.waits_for(other.card.id, other.card.paper)
 }
 
-// The time from applying for the paper until the last of its chain has come.
-pub fn Chained.days_to_end(self) -> Int { @card.paper.terms.wait.days() + @days_after }
+// The least time from applying for the paper until a submission on that day of the week.
+pub fn Chained.days_to_end(self, weekday: Weekday) -> Int {
+  terms = @card.paper.terms
+  waits = terms.wait.days() + @tails[weekday].days
+  waits + terms.days_since_open((weekday - waits).floor_mod(7))
+}
+
+pub fn Chained.last_day_to_apply(self, submit_on: Day) -> Int {
+  submit_on - @days_to_end(weekday_of(submit_on))
+}
 
 // Whether the paper is still valid on the day, if it comes as late as its chain allows. One that's
 // been applied for can't be timed, so its reach says all that there is to say.
 pub fn Chained.can_last_until(self, day: Day) -> Bool {
   proved require @could_end_by(day)
 
+  terms = @card.paper.terms
   @card.paper.progress is not :needed
-    or not @card.paper.terms.validity_from(day - @days_after).ends_before(day)
+    or not terms.validity_from(@last_day_to_apply(day) + terms.wait.days()).ends_before(day)
 }
 
 // This is the end of the year 6999, which leaves room in the calendar to draw a timeline.
@@ -40,7 +55,7 @@ pub fn of(bundle: Bundle, today: EnteredDay) -> List<Chained>? {
   }
 
   var all = try reach_each(try links.in_turn(bundle.requirements), bundle, today)
-  add_days_after(edit all)
+  add_tails(edit all)
   all
 }
 
@@ -49,7 +64,7 @@ fn reach_each(cards: [Requirement], bundle: Bundle, today: EnteredDay) -> List<C
   claim if result is some(all) {
     are_of(all, bundle)
       and are_in_turn(all)
-      and every it in all { it.comes_soonest(all, today) and it.days_after == 0 }
+      and every it in all { it.comes_soonest(all, today) and it.has_no_tail() }
   } else {
     cards.size > 250 and any it in cards { not it.paper.terms.needs.is_empty() }
   }
@@ -58,22 +73,24 @@ fn reach_each(cards: [Requirement], bundle: Bundle, today: EnteredDay) -> List<C
   for at, card in cards {
     invariant all.size == at and every place, it in all { it.card == cards[place] }
     invariant every it in all {
-      it.comes_soonest(all, today) and it.days_after == 0 and it.end < cards.size
+      it.comes_soonest(all, today) and it.has_no_tail() and it.ends_within(cards.size)
     }
 
-    // No paper opens after the last day that can be entered, or takes more than 999 weeks.
-    invariant every it in all { it.reach.first <= 84_005 + 6993 * at }
+    // No paper opens after the last day that can be entered, or takes more than 999 weeks and a
+    // weekend.
+    invariant every it in all { it.reach.first <= 84_005 + 6995 * at }
 
     end = bundle.requirements.find(card) else panic("putting them in turn makes none up")
-    all.push(Chained { card, reach: try reach_after(all, card, today), end })
+    reach = try reach_after(all, card, today)
+    all.push(Chained { card, reach, tails: List.filled(7, Tail { end }) })
   }
 
   all
 }
 
 // It works back from the ends of the chains, so each paper's followers are done before it is.
-fn add_days_after(edit all: List<Chained>) {
-  proved require are_in_turn(all) and every it in all { it.days_after == 0 }
+fn add_tails(edit all: List<Chained>) {
+  proved require are_in_turn(all) and every it in all { it.has_no_tail() }
   proved require every it in all {
     every other in all {
       if it.waits_for(other) {
@@ -87,49 +104,59 @@ fn add_days_after(edit all: List<Chained>) {
     it.card == (old all)[at].card and it.reach == (old all)[at].reach
   }
 
-  claim every it in all {
-    it.leaves_time(all) and any other in old all { it.end == other.end }
-  }
+  claim every it in all { it.leaves_time(all) and it.ends_within(all.size) }
 
   for at in reverse 0..all.size {
     invariant every place, it in all {
       it.card == (old all)[place].card and it.reach == (old all)[place].reach
     }
 
-    invariant every place in 0..at { all[place].days_after == 0 }
-    invariant every it in all {
-      any other in old all { it.end == other.end }
-    }
-
+    invariant every place in 0..at { all[place].has_no_tail() }
+    invariant every it in all { it.ends_within(all.size) }
     invariant every place in at..all.size { all[place].leaves_time(all) }
 
     followers = all[at + 1..].filter(it => it.waits_for(all[at]))
-    if followers.min_by(it => (-it.days_to_end(), it.end)) is some(slowest) {
-      all[at].days_after = slowest.days_to_end()
-      all[at].end = slowest.end
+    if not followers.is_empty() {
+      all[at].tails = List.filled_by(7, weekday => slowest_tail(followers, weekday))
     }
   }
 }
 
+fn slowest_tail(followers: [Chained], weekday: Weekday) -> Tail {
+  slowest = followers.min_by(it => (-it.days_to_end(weekday), it.tails[weekday].end))
+    else panic("there's a follower")
+  Tail { days: slowest.days_to_end(weekday), end: slowest.tails[weekday].end }
+}
+
 fn reach_after(earlier: [Chained], card: Requirement, today: EnteredDay) -> Period? {
   claim if result is some(reach) {
-    Chained { card, reach, end: 0 }.comes_soonest(earlier, today)
+    Chained { card, reach, tails: List.filled(7, Tail { end: 0 }) }.comes_soonest(earlier, today)
   }
 
   paper = card.paper
   alone = paper.reach(today)
   awaited = earlier.filter(it => paper.waits_for(it.card.id, it.card.paper))
   last_arrival = awaited.map(it => it.reach.first).max() else return alone
-  first = max(alone.first, last_arrival + paper.terms.wait.days())
+  first = max(alone.first, paper.terms.first_open_day(last_arrival) + paper.terms.wait.days())
   if first > last_day_to_come { return none }
   Period { first, last: none }
 }
 
-pub spec fn Chained.could_end_by(self, day: Int) -> Bool { @reach.first + @days_after <= day }
+pub spec fn Chained.could_end_by(self, day: Day) -> Bool {
+  @reach.first + @tails[weekday_of(day)].days <= day
+}
+
+spec fn Chained.has_no_tail(self) -> Bool {
+  every tail in @tails { tail.days == 0 }
+}
+
+pub spec fn Chained.ends_within(self, size: Int) -> Bool {
+  every tail in @tails { tail.end < size }
+}
 
 pub spec fn are_of(all: [Chained], bundle: Bundle) -> Bool {
   is_permutation(all.map(it => it.card), bundle.requirements)
-    and every it in all { it.end < bundle.requirements.size }
+    and every it in all { it.ends_within(bundle.requirements.size) }
 }
 
 pub spec fn are_timed(all: [Chained], today: EnteredDay) -> Bool {
@@ -156,12 +183,14 @@ pub spec fn Chained.comes_soonest(self, all: [Chained], today: EnteredDay) -> Bo
 }
 
 pub spec fn Chained.leaves_time(self, all: [Chained]) -> Bool {
-  (every other in all {
-    if other.waits_for(self) { other.days_to_end() <= @days_after }
-  })
-    and (@days_after == 0
-      or any other in all { other.waits_for(self) and other.days_to_end() == @days_after })
-    and any other in all { @reach.first + @days_after <= other.reach.first }
+  every weekday, tail in @tails {
+    (every other in all {
+      if other.waits_for(self) { other.days_to_end(weekday) <= tail.days }
+    })
+      and (tail.days == 0 or any other in all {
+        other.waits_for(self) and other.days_to_end(weekday) == tail.days
+      })
+  }
 }
 
 pub proof fn have_the_same_papers(all: [Chained], bundle: Bundle) {

@@ -1,11 +1,18 @@
-import ./helpers { bundle_of, day, held, needing, office_paper, paper }
+import ./helpers { bundle_of, day, held, needing, office_paper, on_weekdays, paper }
 import ./papers { Application, Paper }
+
+// With no box ticked, the day of the week makes no difference.
+fn only_tail(one: Chained) -> Tail {
+  expect one.tails.all(it => it == one.tails[0])
+  one.tails[0]
+}
 
 // Each paper's name, its first day, the days that follow it, and the paper that ends its chain.
 fn outline(papers: [Paper]) -> List<Text> {
   all = of(bundle_of(papers), 100) else panic("there's no loop")
   all.map(it => {
-    "{it.card.paper.terms.name} {it.reach.first} +{it.days_after} {papers[it.end].terms.name}"
+    tail = only_tail(it)
+    "{it.card.paper.terms.name} {it.reach.first} +{tail.days} {papers[tail.end].terms.name}"
   })
 }
 
@@ -43,8 +50,15 @@ test "the links of a paper that's been applied for, or of a substitute, hold not
   review = needing(paper("Review", wait: 20, progress: :applied(Application { day: 100 })), [1])
   var bundle = bundle_of([paper("Check", wait: 10), review, paper("Letter")])
   bundle.requirements[2].substitutes = [needing(paper("Statement"), [1])]
-  expect of(bundle, 100)?.map(it => (it.reach.first, it.days_after))
+  expect of(bundle, 100)?.map(it => (it.reach.first, only_tail(it).days))
     == [(110, 0), (120, 0), (100, 0)]
+}
+
+test "a chain loses days to a weekend that it meets, going forward or back" {
+  papers = [paper("Translation", wait: 12), on_weekdays(needing(office_paper("Permit", 4), [1]))]
+  all = of(bundle_of(papers), day("2027-03-01")) else panic("there's no loop")
+  expect all.map(it => it.reach.first) == [day("2027-03-13"), day("2027-04-12")]
+  expect all[0].tails.map(it => it.days) == [28, 28, 28, 28, 28, 29, 30]
 }
 
 test "there are no chains if the links make a loop, or run off the calendar" {

@@ -104,6 +104,14 @@ pub fn date_of(day: Day) -> time.Date {
   time.Date.from_day_number(day)
 }
 
+// From 0 for Monday to 6 for Sunday.
+pub type Weekday = Int where 0 <= it <= 6
+
+pub const friday = 4
+
+// 1 January 1970 was a Thursday.
+pub fn weekday_of(day: Day) -> Weekday { (day + 3).floor_mod(7) }
+
 // A month is always written as a word, since 03/04 means different days in different countries.
 pub fn short(day: Day) -> Text { written("%-d %b %Y", day) }
 

@@ -33,3 +33,8 @@ test "the limits on days are the dates that they're said to be" {
 
 expect Wait { count: 1, unit: :weeks }.text() == "1 week"
 expect Lifespan { count: 6, unit: :months }.text() == "6 months"
+
+test "the days of the week are the calendar's" (any_day: Day) {
+  expect weekday_of(any_day) + 1 == date_of(any_day).weekday()
+  expect weekday_of(day("2027-03-05")) == friday
+}

@@ -4,7 +4,7 @@ import ./bundles { Bundle, Dates }
 import ./caseloads { Client }
 import ./chains { Chained }
 import ./conflicts { Conflict, Source }
-import ./days { Day, EnteredDay }
+import ./days { Day, EnteredDay, weekday_of }
 import ./handouts
 import ./lapses
 import ./links
@@ -509,11 +509,13 @@ proof fn schedule_is_no_later(
   require works(schedule, bundle, today, day) and at < chained.size
   decreases chained.size - at
   claim if chained[at].card.paper.progress is :needed {
-    schedule.get(chained[at].card) is some(applied) and applied + chained[at].days_to_end() <= day
+    schedule.get(chained[at].card) is some(applied)
+      and applied <= chained[at].last_day_to_apply(day)
   }
 
   if chained.find_where(
-    it => it.waits_for(chained[at]) and it.days_to_end() == chained[at].days_after
+    it => it.waits_for(chained[at])
+      and it.days_to_end(weekday_of(day)) == chained[at].tails[weekday_of(day)].days
   ) is some(place) {
     schedule_is_no_later(chained, schedule, bundle, today, day, place)
   }
@@ -539,7 +541,7 @@ proof fn a_day_that_works_passes(
   prove every at, it in chained { it.can_last_until(day) } by {
     schedule_is_no_later(chained, schedule, bundle, today, day, at)
     if it.card.paper.progress is :needed and schedule.get(it.card) is some(applied) {
-      applying_later_lasts_as_long(it.card.paper.terms, applied, day - it.days_to_end(), day)
+      applying_later_lasts_as_long(it.card.paper.terms, applied, it.last_day_to_apply(day), day)
     }
   }
 }

@@ -146,9 +146,14 @@ fn explain_start(limit: Limit, bundle: Bundle) -> Text {
 
 fn explain_lapse(lapse: Lapse) -> Text {
   claim result.starts_with(lapse.card.paper.terms.name)
-  claim result.contains(lapse.end.paper.terms.name)
+  claim if lapse.end is some(end) { result.contains(end.paper.terms.name) }
 
-  "{lapse.card.paper.terms.name} would be too old before {lapse.end.paper.terms.name} could come."
+  name = lapse.card.paper.terms.name
+  if lapse.end is some(end) {
+    return "{name} would be too old before {end.paper.terms.name} could come."
+  }
+
+  "{name} would be too old before you could send it. {not_at_weekends}"
 }
 
 fn cannot_get(paper: Paper) -> Text { "You cannot get this paper: {paper.terms.name}." }
@@ -187,6 +192,7 @@ fn steps_of(plan: Plan, client: Client, today: Day) -> List<Step> {
   steps.sorted_by(step => step.day)
 }
 
+const not_at_weekends = "You cannot apply on Saturday or Sunday."
 const do_not_apply_yet = "Do not apply before this day. The paper could get too old."
 
 fn applying(timing: Timing, apply: DaysToApply, client: Client, is_any_late: Bool) -> Step {

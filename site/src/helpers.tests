@@ -50,6 +50,10 @@ pub fn needing(one: Paper, ids: List<Int>) -> Paper {
   Paper { ..one, terms: Terms { ..one.terms, needs: ids } }
 }
 
+pub fn on_weekdays(one: Paper) -> Paper {
+  Paper { ..one, terms: Terms { ..one.terms, is_weekdays_only: true } }
+}
+
 // Turns a generated bundle into one that the page could have saved. Each card and each paper gets
 // an id of its own, and each link leads to an earlier card.
 pub fn as_saved(generated: Bundle) -> Bundle {

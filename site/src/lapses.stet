@@ -1,15 +1,17 @@
 // A paper that others need has to come early, and may run out while they're awaited. Months differ
-// in length, so it may last until one submission date and not until the next.
+// in length, and weekends fall differently, so it may last until one submission date and not until
+// the next.
 import ./bundles { Bundle }
 import ./chains { Chained }
 import ./conflicts { Limit }
-import ./days { Day }
+import ./days { Day, weekday_of }
 import ./requirements { Requirement }
 
-// The paper of `card` would run out before that of `end` could come.
-pub data Lapse { card: Requirement, end: Requirement }
+// The paper of `card` would run out before that of `end` could come. With no `end`, it's just the
+// weekend that makes it come too early.
+pub data Lapse { card: Requirement, end: Requirement? }
 
-pub fn Lapse.blames(self, card: Requirement) -> Bool { card == @card or card == @end }
+pub fn Lapse.blames(self, card: Requirement) -> Bool { card == @card or @end == card }
 
 // The submission dates that are tried, which include both ends.
 pub data Search { first: Day, last: Day }
@@ -52,7 +54,7 @@ pub fn Search.first_day_for(self, chained: [Chained]) -> Day? {
 // A paper that lasts until some days and not others is only to blame if those like it never agree.
 pub fn find(bundle: Bundle, chained: [Chained], search: Search) -> List<Lapse> {
   proved require every it in chained {
-    it.could_end_by(search.first) and it.end < bundle.requirements.size
+    it.could_end_by(search.first) and it.ends_within(bundle.requirements.size)
   }
 
   proved require search.first <= search.last
@@ -76,7 +78,14 @@ pub fn find(bundle: Bundle, chained: [Chained], search: Search) -> List<Lapse> {
 
   prove every it in chained { search.has_a_day(it, it.can_last_until(search.first)) }
   prove if blamed.is_empty() { all_last_until(chained, agreed else search.first) }
-  blamed.map(it => Lapse { card: it.card, end: bundle.requirements[it.end] })
+  blamed.map(it => lapse_of(it, bundle, search))
+}
+
+// It goes by the first day on which the paper runs out, since on another its chain may be quicker.
+fn lapse_of(one: Chained, bundle: Bundle, search: Search) -> Lapse {
+  day = search.first_day_when(one, false) else panic("it runs out on some day")
+  tail = one.tails[weekday_of(day)]
+  Lapse { card: one.card, end: if tail.days > 0 { bundle.requirements[tail.end] } else { none } }
 }
 
 // The papers that last until some day of the search, or else those that don't on some day.
@@ -85,17 +94,15 @@ fn Search.select(self, chained: [Chained], lasts: Bool) -> List<Chained> {
   claim every it in result { chained.has(it) and @has_a_day(it, lasts) }
   claim every it in chained { result.has(it) or not @has_a_day(it, lasts) }
 
-  var found = List<Chained>()
-  for one in chained {
-    for day in @first..@last + 1 {
-      if one.can_last_until(day) == lasts {
-        found.push(one)
-        break
-      }
-    }
+  chained.filter(it => @first_day_when(it, lasts) is not none)
+}
+
+fn Search.first_day_when(self, one: Chained, lasts: Bool) -> Day? {
+  for day in @first..@last + 1 {
+    if one.can_last_until(day) == lasts { return day }
   }
 
-  found
+  none
 }
 
 pub spec fn Search.has(self, day: Day) -> Bool { @first <= day <= @last }

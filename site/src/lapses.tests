@@ -1,6 +1,8 @@
 import ./bundles { Dates }
 import ./days { EnteredDay }
-import ./helpers { bundle_of, day, held, needing, office_paper, paper, plan_of, police_check }
+import ./helpers {
+  bundle_of, day, held, needing, office_paper, on_weekdays, paper, plan_of, police_check,
+}
 import ./outlooks
 import ./papers { Paper }
 
@@ -8,7 +10,7 @@ const january_4 = day("2027-01-04")
 
 fn named(papers: [Paper], dates: Dates = Dates {}, today: EnteredDay = january_4) -> List<Text> {
   :no_window(_, lapsed) = outlooks.of(bundle_of(papers, dates), today) else panic("it has a window")
-  lapsed.map(it => "{it.card.paper.terms.name} before {it.end.paper.terms.name}")
+  lapsed.map(it => "{it.card.paper.terms.name} before {it.end?.paper.terms.name else "sending"}")
 }
 
 fn after(id: Int, name: Str, days: Int) -> Paper { needing(paper(name, wait: days), [id]) }
@@ -64,4 +66,38 @@ test "papers that can each last until some day, but never the same one, are all 
 test "a paper that can't last is named though there's another conflict too" {
   papers = [police_check, after(1, "Clearance", 140)]
   expect named(papers, Dates { deadline: january_4 + 9 }) == ["Police check before Clearance"]
+}
+
+const saturday = day("2027-02-06")
+
+test "a ticked paper that can't last through a weekend puts the date off, or is named alone" {
+  photo = on_weekdays(paper("Photo", lasts: 2))
+  sunday = saturday + 1
+  expect plan_of(bundle_of([photo], Dates { chosen_day: saturday }), january_4).day == saturday
+  expect named([photo], Dates { chosen_day: sunday }) == ["Photo before sending"]
+
+  papers = [photo, paper("Review", wait: sunday - january_4)]
+  expect plan_of(bundle_of(papers), january_4).day == sunday + 1
+  expect named(papers, Dates { deadline: sunday }) == ["Photo before sending"]
+}
+
+// For a Saturday, the permit has to be applied for eight days before, and for a Sunday nine.
+test "the chain that's named is the slowest once weekends are counted" {
+  papers = [paper("Check", lasts: 9), after(1, "Visa", 8), on_weekdays(after(1, "Permit", 7))]
+  expect plan_of(bundle_of(papers, Dates { chosen_day: saturday }), january_4).day == saturday
+  expect named(papers, Dates { chosen_day: saturday + 1 }) == ["Check before Permit"]
+}
+
+// The check lasts until the Saturday, on which its chains tie, and the photo until the Sunday.
+test "the chain that's named is one that the paper can't last through" {
+  papers = [
+    paper("Check", lasts: 9),
+    after(1, "Visa", 8),
+    on_weekdays(after(1, "Permit", 7)),
+    on_weekdays(paper("Photo", wait: 6, lasts: 1)),
+    paper("Review", wait: saturday - january_4),
+  ]
+  expect plan_of(bundle_of(papers), january_4).day == saturday + 2
+  expect named(papers, Dates { deadline: saturday + 1 })
+    == ["Check before Permit", "Photo before sending"]
 }

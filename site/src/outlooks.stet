@@ -81,13 +81,9 @@ pub fn of(bundle: Bundle, today: EnteredDay) -> Outlook {
     return if bundle.is_met_on(day) { :ready(plan) } else { :planned(plan) }
   }
 
-  prove every it in chained {
-    if search.has_a_day(it, false) { it.card.paper.progress is :needed and it.days_after > 0 }
-  }
-
   prove every it in chained { bundle.requirements.has(it.card) }
   prove every it in chained {
-    if it.days_after > 0 {
+    if any tail in it.tails { tail.days > 0 } {
       any other in bundle.requirements { other.paper.needs(it.card.id) }
     }
   }

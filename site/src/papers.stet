@@ -1,6 +1,6 @@
 // A paper is one certificate or check. This file says when each is valid, or could be.
 import json { Json }
-import ./days { Day, EnteredDay, Lifespan, Period, Wait }
+import ./days { Day, EnteredDay, Lifespan, Period, Wait, Weekday, friday, weekday_of }
 
 pub type Money = Decimal(2)
 pub type Cost = Money where 0 <= it <= 1_000_000_000, "Enter an amount such as 120 or 49.50."
@@ -101,8 +101,22 @@ pub fn Terms.due(self, application: Application) -> Day {
   if application.promised is some(day) { day } else { application.day + @wait.days() }
 }
 
+// Whether the paper can be applied for on that day of the week.
+pub fn Terms.is_open_on(self, weekday: Weekday) -> Bool {
+  not @is_weekdays_only or weekday <= friday
+}
+
+pub fn Terms.first_open_day(self, from: Day) -> Day {
+  weekday = weekday_of(from)
+  if @is_open_on(weekday) { from } else { from + 7 - weekday }
+}
+
+pub fn Terms.days_since_open(self, weekday: Weekday) -> Size {
+  if @is_open_on(weekday) { 0 } else { weekday - friday }
+}
+
 pub fn Terms.first_day_to_apply(self, today: EnteredDay) -> EnteredDay {
-  max(today, @opens else today)
+  @first_open_day(max(today, @opens else today))
 }
 
 // Links count only while the paper that has them is still needed.

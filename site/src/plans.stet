@@ -1,12 +1,13 @@
 // Times the applications of a bundle whose dates don't conflict.
 import ./bundles { Dates, SpareDays }
 import ./chains { Chained }
-import ./days { Day, EnteredDay, Period }
+import ./days { Day, EnteredDay, Period, weekday_of }
 import ./papers { Paper, Terms }
 import ./requirements { Requirement }
 
 // It's possible to apply from `soonest`, if the papers that it needs come as planned. Until
-// `latest` it's in time, and so is every paper down the chain. The plan says `best`.
+// `latest` it's in time, and so is every paper down the chain. The plan says `best`. The paper's
+// office is open on all three.
 pub data DaysToApply { soonest: Day, best: Day, latest: Day }
 
 // `id` is the requirement's. `apply` is none for a paper that has been applied for already.
@@ -84,7 +85,9 @@ fn time_paper(
   }
 
   proved require every it in earlier {
-    if one.card.paper.waits_for(it.id, it.paper) { it.valid.first <= submit_on - one.days_to_end() }
+    if one.card.paper.waits_for(it.id, it.paper) {
+      it.valid.first <= one.last_day_to_apply(submit_on)
+    }
   }
 
   claim result.is_for(one, submit_on) and result.follows(earlier, today)
@@ -96,8 +99,8 @@ fn time_paper(
   terms = paper.terms
   opening: Day = terms.first_day_to_apply(today)
   arrivals = earlier.filter(it => paper.waits_for(it.id, it.paper)).map(it => it.valid.first)
-  soonest = max(opening, arrivals.max() else opening)
-  apply = days_to_apply(terms, soonest, submit_on - one.days_to_end(), submit_on, spare_days)
+  soonest = terms.first_open_day(max(opening, arrivals.max() else opening))
+  apply = days_to_apply(terms, soonest, one.last_day_to_apply(submit_on), submit_on, spare_days)
   Timing { id, paper, apply, valid: terms.validity_from(apply.best + terms.wait.days()) }
 }
 
@@ -118,7 +121,9 @@ fn days_to_apply(
   }
 
   var best: Day = soonest
-  while best < latest and is_too_early(terms, best, submit_on, spare_days) { best += 1 }
+  while best < latest and is_too_early(terms, best, submit_on, spare_days) {
+    best = terms.first_open_day(best + 1)
+  }
 
   DaysToApply { soonest, best, latest }
 }
@@ -156,7 +161,7 @@ pub spec fn Plan.is_timed(self, dates: Dates, today: EnteredDay) -> Bool {
 spec fn Timing.is_for(self, one: Chained, submit_on: Day) -> Bool {
   @id == one.card.id
     and @paper == one.card.paper
-    and if @apply is some(apply) { apply.latest + one.days_to_end() == submit_on }
+    and if @apply is some(apply) { apply.latest == one.last_day_to_apply(submit_on) }
 }
 
 // The paper is valid on the submission date, and is applied for on the first day that leaves the

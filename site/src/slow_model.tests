@@ -1,122 +1,186 @@
-// Checks the planner against trying every day of applying for every paper. Today is day 0.
+// Checks the planner against trying every day of applying for every paper.
 import ./bundles { Dates }
 import ./helpers { bundle_of, held, needing, paper }
+import ./lapses { Lapse }
 import ./outlooks
 import ./papers { Application, Paper }
 
 type Few = Int where 0 <= it <= 2
 type Length = Int where 1 <= it <= 7
+type Today = Int where 0 <= it <= 6
 
 // Most papers are needed, since only those have links that count.
 type Standing = needed | also_needed | opens_later | applied | in_hand
 
 data Card { wait: Few, lasts: Length?, standing: Standing, needs: (Bool, Bool, Bool, Bool) }
+data Board { papers: List<Paper>, today: Today }
 
 // A card can only need those of a lower rank, so there's no loop, though links may go either way.
 const ranks = [2, 0, 3, 1]
-const last_day_tried = 10
+const places = [0, 1, 2, 3]
 
-fn paper_for(card: Card, at: Int) -> Paper {
-  var made = paper("{at}", wait: card.wait, lasts: card.lasts.map(it => Int(it)))
-  match card.standing {
-    :needed | :also_needed => {}
-    :opens_later => made.terms.opens = 2
-    :applied => made.progress = :applied(Application { day: -1 })
-    :in_hand => made.progress = held(-1)
+// Every paper can have come within two weeks, and each week after that is the same.
+const days_tried = 21
+
+// Day 0 was a Thursday.
+const weekend_days = [2, 3, 9, 10, 16, 17, 23, 24]
+
+fn board_of(cards: (Card, Card, Card, Card), ticks: [Bool], today: Today) -> Board {
+  var board = Board { papers: [], today }
+  for at, card in [cards.0, cards.1, cards.2, cards.3] {
+    var made = paper("{at}", wait: card.wait, lasts: card.lasts.map(it => Int(it)))
+    made.terms.is_weekdays_only = ticks[at]
+    match card.standing {
+      :needed | :also_needed => {}
+      :opens_later => made.terms.opens = today + 2
+      :applied => made.progress = :applied(Application { day: today - 1 })
+      :in_hand => made.progress = held(today - 1)
+    }
+
+    links = [card.needs.0, card.needs.1, card.needs.2, card.needs.3]
+    ids = [1, 2, 3, 4].filter(id => links[id - 1] and ranks[id - 1] < ranks[at])
+    board.papers.push(needing(made, ids))
   }
 
-  ticks = [card.needs.0, card.needs.1, card.needs.2, card.needs.3]
-  needing(made, [1, 2, 3, 4].filter(id => ticks[id - 1] and ranks[id - 1] < ranks[at]))
+  board
 }
 
-fn is_needed(one: Paper) -> Bool { one.progress is :needed }
-
-fn awaited_by(one: Paper) -> List<Int> {
-  if is_needed(one) { one.terms.needs.map(id => id - 1) } else { [] }
+fn days_from(first: Int, last: Int) -> List<Int> {
+  List.filled_by(last + 1 - first, at => first + at)
 }
 
-fn issued(one: Paper, applied: Int) -> Int {
-  match one.progress {
-    :needed => applied + one.terms.wait.count
-    :applied(it) => max(0, it.day + one.terms.wait.count)
-    else => -1
+fn Board.is_needed(self, at: Int) -> Bool { @papers[at].progress is :needed }
+
+fn Board.wait(self, at: Int) -> Int { @papers[at].terms.wait.count }
+
+fn Board.is_shut(self, at: Int, day: Int) -> Bool {
+  @is_needed(at) and @papers[at].terms.is_weekdays_only and weekend_days.has(day)
+}
+
+fn Board.awaited_by(self, at: Int) -> List<Int> {
+  if @is_needed(at) { @papers[at].terms.needs.map(id => id - 1) } else { [] }
+}
+
+fn Board.issued(self, at: Int, applied: Int) -> Int {
+  match @papers[at].progress {
+    :needed => applied + @wait(at)
+    :applied(it) => max(@today, it.day + @wait(at))
+    else => @today - 1
   }
 }
 
-fn is_valid(one: Paper, applied: Int, day: Int) -> Bool {
-  0 <= day - issued(one, applied) < (one.terms.lifespan?.count else 999)
+fn Board.lifespan(self, at: Int) -> Int { @papers[at].terms.lifespan?.count else 999 }
+
+fn Board.is_valid(self, at: Int, applied: Int, day: Int) -> Bool {
+  0 <= day - @issued(at, applied) < @lifespan(at)
 }
 
 // Every way to apply for the papers that has them all valid on the day.
-fn ways_for(papers: [Paper], day: Int) -> List<List<Int>> {
-  var ways: List<List<Int>> = [[]]
-  for one in papers {
-    choices = List
-      .filled_by(if is_needed(one) { day + 1 } else { 1 }, applied => Int(applied))
-      .filter(applied => applied >= (one.terms.opens else 0) and is_valid(one, applied, day))
-    ways = ways.flat_map(way => choices.map(applied => way + [applied]))
-  }
-
-  ways.filter(way => {
-    [0, 1, 2, 3].all(at => awaited_by(papers[at]).all(it => issued(papers[it], way[it]) <= way[at]))
+fn Board.ways_for(self, day: Int) -> List<List<Int>> {
+  choices = places.map(at => {
+    first: Int = @papers[at].terms.opens else @today
+    days_from(@today, if @is_needed(at) { day } else { @today }).filter(
+      applied => applied >= first and not @is_shut(at, applied) and @is_valid(at, applied, day)
+    )
   })
-}
 
-// Every chain that starts with this paper, as the days that it takes and the paper that ends it.
-fn chains_from(papers: [Paper], start: Int) -> List<(Int, Int)> {
-  followers = [0, 1, 2, 3].filter(at => awaited_by(papers[at]).has(start))
-  if followers.is_empty() { return [(0, start)] }
-  followers.flat_map(
-    at => chains_from(papers, at).map(it => (it.0 + papers[at].terms.wait.count, it.1))
-  )
-}
-
-// Each needed paper that can't last through its slowest chain, with the end of that chain.
-fn lapses_among(papers: [Paper]) -> List<(Int, Int)> {
-  var found = List<(Int, Int)>()
-  for at, one in papers {
-    (days, end) = chains_from(papers, at).sorted_by(it => (-it.0, it.1))[0]
-    if is_needed(one) and days >= (one.terms.lifespan?.count else 999) { found.push((at, end)) }
+  if choices.any(it => it.is_empty()) { return [] }
+  var ways: List<List<Int>> = [[]]
+  for days in choices {
+    ways = ways.flat_map(way => days.map(applied => way + [applied]))
   }
 
-  found
+  ways.filter(way => places.all(at => @awaited_by(at).all(it => @issued(it, way[it]) <= way[at])))
 }
 
-fn expect_same_plan(cards: (Card, Card, Card, Card), dates: Dates) {
-  papers = [
-    paper_for(cards.0, 0),
-    paper_for(cards.1, 1),
-    paper_for(cards.2, 2),
-    paper_for(cards.3, 3),
-  ]
-  outlook = outlooks.of(bundle_of(papers, dates), 0)
-  possible = List.filled_by(last_day_tried + 1, day => Int(day)).filter(day => {
+// `applied` has the days of applying for the papers that this one needs.
+fn Board.soonest(self, at: Int, applied: [Int]) -> Int {
+  var day: Int = @papers[at].terms.opens else @today
+  for it in @awaited_by(at) { day = max(day, @issued(it, applied[it])) }
+  while @is_shut(at, day) { day += 1 }
+  day
+}
+
+fn Board.last_chance(self, at: Int, due: Int) -> Int {
+  var day = due - @wait(at)
+  while @is_shut(at, day) { day -= 1 }
+  day
+}
+
+// Every chain that starts with this paper, as the day by which it has to come for the chain to end
+// by `day`, and the paper that ends it. The slowest is first.
+fn Board.chains_from(self, start: Int, day: Int) -> List<(Int, Int)> {
+  followers = places.filter(at => @awaited_by(at).has(start))
+  if followers.is_empty() { return [(day, start)] }
+  followers.flat_map(at => @chains_from(at, day).map(it => (@last_chance(at, it.0), it.1))).sorted()
+}
+
+fn Board.can_last(self, at: Int, day: Int) -> Bool {
+  not @is_needed(at) or @is_valid(at, @last_chance(at, @chains_from(at, day)[0].0), day)
+}
+
+// A week from when everything could have come, or less if something ends before then.
+fn Board.days_for_lapses(self, dates: Dates) -> List<Int> {
+  var applied: List<Int> = [0, 0, 0, 0], first: Int = max(@today, dates.chosen_day else 0)
+  var ends: List<Int> = [dates.chosen_day else 999, dates.deadline else 999]
+  for at in places.sorted_by(at => ranks[at]) {
+    applied[at] = @soonest(at, applied)
+    first = max(first, @issued(at, applied[at]))
+    if not @is_needed(at) { ends.push(@issued(at, 0) + @lifespan(at) - 1) }
+  }
+
+  days_from(first, first + 6).filter(day => not ends.any(end => first <= end < day))
+}
+
+// Those that never last are named, and so are those that sometimes do, if that's never together.
+fn Board.expect_same_lapses(self, lapsed: [Lapse], dates: Dates) {
+  days = @days_for_lapses(dates)
+  hopeful = places.filter(at => days.any(day => @can_last(at, day)))
+  do_agree = days.any(day => hopeful.all(at => @can_last(at, day)))
+  expect lapsed.map(it => it.card.id - 1).sorted() == places.filter(at => {
+    not hopeful.has(at) or (not do_agree and not days.all(day => @can_last(at, day)))
+  })
+
+  for lapse in lapsed {
+    at = lapse.card.id - 1
+    day = days.first_where(it => not @can_last(at, it)) else panic("it runs out")
+    chains = @chains_from(at, day)
+    (due, first_end) = chains[0]
+    expect (lapse.end is none) == (due == day)
+    end = lapse.end else continue
+    expect chains.has((due, end.id - 1))
+
+    // Two chains may be as slow only because the quicker meets a weekend, which isn't a tie.
+    expect end.id - 1 == first_end or @papers.any(it => it.terms.is_weekdays_only)
+  }
+}
+
+fn Board.expect_same_plan(self, dates: Dates) {
+  outlook = outlooks.of(bundle_of(@papers, dates), @today)
+  first_possible = days_from(@today, @today + days_tried).first_where(day => {
     day == (dates.chosen_day else day)
       and day <= (dates.deadline else day)
-      and not ways_for(papers, day).is_empty()
+      and not @ways_for(day).is_empty()
   })
 
-  expect outlook.plan()?.day == possible.first()
+  expect outlook.plan()?.day == first_possible
   plan = outlook.plan() else {
     :no_window(found, lapsed) = outlook else panic("with no plan there are conflicts")
     expect found.size + lapsed.size > 0
-    expect lapsed.map(it => (it.card.id - 1, it.end.id - 1)).sorted() == lapses_among(papers)
+    @expect_same_lapses(lapsed, dates)
     return
   }
 
-  ways = ways_for(papers, plan.day)
+  ways = @ways_for(plan.day)
   last_spare_day = min(plan.day + dates.spare_days, dates.deadline else 999)
-  var planned: List<Int> = [0, 0, 0, 0]
-  for at in [0, 1, 2, 3].sorted_by(at => ranks[at]) {
-    if not is_needed(papers[at]) { continue }
+  var planned = List.filled(4, Int(@today))
+  for at in places.sorted_by(at => ranks[at]) {
+    if not @is_needed(at) { continue }
     latest = ways.map(way => way[at]).max() else panic("there's a way")
-    var soonest: Int = papers[at].terms.opens else 0
-    for it in awaited_by(papers[at]) { soonest = max(soonest, issued(papers[it], planned[it])) }
-
-    planned[at] = soonest
-    while planned[at] < latest and not is_valid(papers[at], planned[at], last_spare_day) {
-      planned[at] += 1
-    }
+    soonest = @soonest(at, planned)
+    planned[at] = days_from(soonest, latest)
+        .first_where(day => not @is_shut(at, day) and @is_valid(at, day, last_spare_day))
+      else latest
 
     apply = plan.timings.first_where(it => it.id == at + 1)?.apply else panic("it's needed")
     expect (apply.soonest, apply.best, apply.latest) == (soonest, planned[at], latest)
@@ -125,12 +189,28 @@ fn expect_same_plan(cards: (Card, Card, Card, Card), dates: Dates) {
   expect ways.has(planned)
 }
 
+fn Board.expect_same_plans(self, spare_days: Few, days_ahead: Length) {
+  @expect_same_plan(Dates { spare_days })
+  @expect_same_plan(Dates { spare_days, chosen_day: @today + days_ahead })
+  @expect_same_plan(Dates { spare_days, deadline: @today + days_ahead })
+}
+
 test "the plan is the one that trying every timing gives" (
   cards: (Card, Card, Card, Card),
   spare_days: Few,
-  day: Length,
+  days_ahead: Length,
+  today: Today,
 ) {
-  expect_same_plan(cards, Dates { spare_days })
-  expect_same_plan(cards, Dates { spare_days, chosen_day: day })
-  expect_same_plan(cards, Dates { spare_days, deadline: day })
+  board_of(cards, [false, false, false, false], today).expect_same_plans(spare_days, days_ahead)
+}
+
+test "so it is when some papers can be applied for on weekdays only" (
+  cards: (Card, Card, Card, Card),
+  ticks: (Bool, Bool, Bool, Bool),
+  spare_days: Few,
+  days_ahead: Length,
+  today: Today,
+) {
+  board_of(cards, [ticks.0, ticks.1, ticks.2, ticks.3], today)
+    .expect_same_plans(spare_days, days_ahead)
 }

@@ -87,7 +87,7 @@ view LapseItem(lapse: Lapse) {
     <p>{verdicts.explain_lapse(lapse)}</p>
     <div class="row">
       <ReplaceButton requirement={lapse.card}/>
-      <ReplaceButton requirement={lapse.end}/>
+      if lapse.end is some(end) { <ReplaceButton requirement={end}/> }
     </div>
   </li>
 }

@@ -231,9 +231,14 @@ pub fn explain(conflict: Conflict, bundle: Bundle) -> Text {
 
 pub fn explain_lapse(lapse: Lapse) -> Text {
   claim result.starts_with(lapse.card.paper.terms.name)
-  claim result.contains(lapse.end.paper.terms.name)
+  claim if lapse.end is some(end) { result.contains(end.paper.terms.name) }
 
-  "{lapse.card.paper.terms.name} would run out before {lapse.end.paper.terms.name} could come."
+  name = lapse.card.paper.terms.name
+  if lapse.end is some(end) {
+    return "{name} would run out before {end.paper.terms.name} could come."
+  }
+
+  "{name} would run out before the bundle could be submitted. It can’t be applied for at weekends."
 }
 
 fn explain_start(limit: Limit, missed: Day) -> Text {
