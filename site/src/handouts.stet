@@ -201,6 +201,7 @@ fn applying(timing: Timing, apply: DaysToApply, client: Client, is_any_late: Boo
   terms = timing.paper.terms
   var lines = List<Text>()
   if timing.is_delayed() { lines.push(do_not_apply_yet) }
+  if terms.is_weekdays_only { lines.push(not_at_weekends) }
   lines.append(
     client.bundle.needed_by(timing.paper).map(it => "You need this first: {it.terms.name}.")
   )
@@ -289,6 +290,8 @@ spec fn Step.tells(self, timing: Timing, bundle: Bundle, apply: DaysToApply) -> 
     and @day == apply.best
     and @title.ends_with(timing.paper.terms.name)
     and (not timing.is_delayed() or @lines.first() == do_not_apply_yet)
+    and (not timing.paper.terms.is_weekdays_only
+      or @lines.has("You cannot apply on Saturday or Sunday."))
     and (every it in bundle.needed_by(timing.paper) {
       @lines.has("You need this first: {it.terms.name}.")
     })

@@ -5,15 +5,9 @@ import ./helpers {
   day, held, linked_bundle, needing, office_paper, police_check, titled_bundle, translation,
 }
 import ./papers { Application }
-import ./visits { choose_file, choose_from_menu, column, move_card, verdict, visit_with }
+import ./visits { advice, choose_file, choose_from_menu, column, move_card, verdict, visit_with }
 
 with test_tabs
-
-fn advice(tab: BrowserTab) -> List<Text> {
-  verbs = tab.texts(css(".advice .verb"))
-  lines = tab.texts(css(".advice p"))
-  List.filled_by(lines.size, at => "{verbs[at]} {lines[at]}")
-}
 
 test "a paper is planned for the day that the one it needs comes" {
   tab = visit_with(linked_bundle())

@@ -38,6 +38,12 @@ pub fn verdict(tab: BrowserTab) -> List<Text> {
   tab.texts(css(".stamp")) + tab.texts(css(".verdict h2, .verdict p"))
 }
 
+pub fn advice(tab: BrowserTab) -> List<Text> {
+  verbs = tab.texts(css(".advice .verb"))
+  lines = tab.texts(css(".advice p"))
+  List.filled_by(lines.size, at => "{verbs[at]} {lines[at]}")
+}
+
 // The name of each card in a column, followed by its captions.
 pub fn column(tab: BrowserTab, stage: Stage) -> List<Text> {
   tab.texts(css(".tray.stage-{stage.name} :is(h3, .captions p)"))
