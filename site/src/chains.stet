@@ -28,6 +28,11 @@ pub fn Chained.days_to_end(self, weekday: Weekday) -> Int {
 }
 
 pub fn Chained.last_day_to_apply(self, submit_on: Day) -> Int {
+  spec terms = @card.paper.terms
+  spec by_waits = submit_on - @tails[weekday_of(submit_on)].days - terms.wait.days()
+  claim by_waits - 2 <= result <= by_waits and not terms.is_shut(result)
+  claim every day in result + 1..=by_waits { terms.is_shut(day) }
+
   submit_on - @days_to_end(weekday_of(submit_on))
 }
 
@@ -90,7 +95,9 @@ fn reach_each(cards: [Requirement], bundle: Bundle, today: EnteredDay) -> List<C
 
 // It works back from the ends of the chains, so each paper's followers are done before it is.
 fn add_tails(edit all: List<Chained>) {
-  proved require are_in_turn(all) and every it in all { it.has_no_tail() }
+  proved require are_in_turn(all)
+    and every it in all { it.has_no_tail() and it.ends_within(all.size) }
+  proved require every it in all { it.starts_when_open() and it.reach.first <= last_day_to_come }
   proved require every it in all {
     every other in all {
       if it.waits_for(other) {
@@ -116,15 +123,68 @@ fn add_tails(edit all: List<Chained>) {
     invariant every place in at..all.size { all[place].leaves_time(all) }
 
     followers = all[at + 1..].filter(it => it.waits_for(all[at]))
-    if not followers.is_empty() {
-      all[at].tails = List.filled_by(7, weekday => slowest_tail(followers, weekday))
+    if followers.is_empty() { continue }
+    tails = slowest_tails(followers)
+    prove every it in followers {
+      it.leaves_time(all)
+        and all[at].reach.first + it.card.paper.terms.wait.days() <= it.reach.first
+        and it.card.paper.progress is :needed
     }
+
+    prove every day: Day {
+      all[at].reach.first + tails[weekday_of(day)].days <= day
+        or any it in followers { not it.could_end_by(day) }
+    }
+
+    prove every day: Day {
+      all[at].reach.first + tails[weekday_of(day)].days <= day
+        or any it in old all { day < it.reach.first }
+    }
+
+    all[at].tails = tails
+    prove every day: Day {
+      all[at].could_end_by(day) or any it in all { day < it.reach.first }
+    }
+
+    prove all[at].leaves_time(all)
   }
 }
 
+fn slowest_tails(followers: [Chained]) -> Tails {
+  proved require followers.size > 0
+    and every it in followers { it.could_end_from(last_day_to_come) }
+  claim every weekday, tail in result {
+    (every it in followers { it.days_to_end(weekday) <= tail.days }) and any it in followers {
+      it.days_to_end(weekday) == tail.days and it.tails[weekday].end == tail.end
+    }
+  }
+
+  claim never panics
+
+  // So any paper that they wait for can come in time, if they can.
+  claim every day: Day {
+    any it in followers {
+      not it.could_end_by(day)
+        or it.card.paper.progress is not :needed
+        or it.reach.first - it.card.paper.terms.wait.days() + result[weekday_of(day)].days <= day
+    }
+  }
+
+  var tails = List<Tail>()
+  for weekday in 0..7 { tails.push(slowest_tail(followers, weekday)) }
+  tails
+}
+
 fn slowest_tail(followers: [Chained], weekday: Weekday) -> Tail {
+  proved require followers.size > 0
+    and every it in followers { it.could_end_from(last_day_to_come) }
+  claim never panics
+
   slowest = followers.min_by(it => (-it.days_to_end(weekday), it.tails[weekday].end))
     else panic("there's a follower")
+
+  // The Monday after the last day to come is six days later. That bounds the chain's length.
+  prove slowest.could_end_by(last_day_to_come + 6 + weekday)
   Tail { days: slowest.days_to_end(weekday), end: slowest.tails[weekday].end }
 }
 
@@ -143,7 +203,16 @@ fn reach_after(earlier: [Chained], card: Requirement, today: EnteredDay) -> Peri
 }
 
 pub spec fn Chained.could_end_by(self, day: Day) -> Bool {
-  @reach.first + @tails[weekday_of(day)].days <= day
+  @starts_when_open() and @reach.first + @tails[weekday_of(day)].days <= day
+}
+
+pub spec fn Chained.could_end_from(self, first: Day) -> Bool {
+  every day: Day { day < first or @could_end_by(day) }
+}
+
+spec fn Chained.starts_when_open(self) -> Bool {
+  terms = @card.paper.terms
+  @card.paper.progress is not :needed or not terms.is_shut(@reach.first - terms.wait.days())
 }
 
 spec fn Chained.has_no_tail(self) -> Bool {
@@ -174,23 +243,28 @@ pub spec fn Chained.comes_soonest(self, all: [Chained], today: EnteredDay) -> Bo
   wait = @card.paper.terms.wait.days()
   @reach.last == alone.last
     and alone.first <= @reach.first <= last_day_to_come
+    and @starts_when_open()
     and (every other in all {
       if @waits_for(other) { other.reach.first + wait <= @reach.first }
     })
     and (@reach.first == alone.first or any other in all {
-      @waits_for(other) and other.reach.first + wait == @reach.first
+      @waits_for(other)
+        and @card.paper.terms.first_open_day(other.reach.first) + wait == @reach.first
     })
 }
 
 pub spec fn Chained.leaves_time(self, all: [Chained]) -> Bool {
-  every weekday, tail in @tails {
-    (every other in all {
-      if other.waits_for(self) { other.days_to_end(weekday) <= tail.days }
-    })
-      and (tail.days == 0 or any other in all {
-        other.waits_for(self) and other.days_to_end(weekday) == tail.days
+  (every day: Day {
+    @could_end_by(day) or any other in all { day < other.reach.first }
+  })
+    and every weekday, tail in @tails {
+      (every other in all {
+        if other.waits_for(self) { other.days_to_end(weekday) <= tail.days }
       })
-  }
+        and (tail.days == 0 or any other in all {
+          other.waits_for(self) and other.days_to_end(weekday) == tail.days
+        })
+    }
 }
 
 pub proof fn have_the_same_papers(all: [Chained], bundle: Bundle) {

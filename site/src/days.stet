@@ -112,6 +112,13 @@ pub const friday = 4
 // 1 January 1970 was a Thursday.
 pub fn weekday_of(day: Day) -> Weekday { (day + 3).floor_mod(7) }
 
+pub spec fn is_weekend(day: Int) -> Bool { day.floor_mod(7) == 2 or day.floor_mod(7) == 3 }
+
+// The calendar calls Saturday 6 and Sunday 7.
+pub proof fn weekends_follow_the_calendar(day: Day) {
+  claim is_weekend(day) == (date_of(day).weekday() >= 6)
+}
+
 // A month is always written as a word, since 03/04 means different days in different countries.
 pub fn short(day: Day) -> Text { written("%-d %b %Y", day) }
 

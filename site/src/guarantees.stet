@@ -114,8 +114,20 @@ pub proof fn no_application_is_planned_too_soon(bundle: Bundle, today: EnteredDa
   }
 }
 
-// Someone who applies later than planned, but by the "no later than" day, can still submit on the
-// submission date, or on any later day of the window.
+// Nobody is sent to an office on a Saturday or a Sunday, which the calendar calls 6 and 7, if it's
+// shut then.
+pub proof fn nobody_is_sent_to_a_shut_office(bundle: Bundle, today: EnteredDay) {
+  claim if outlooks.of(bundle, today).plan() is some(plan) {
+    every timing in plan.timings {
+      if timing.paper.terms.is_weekdays_only and timing.apply is some(apply) {
+        days.date_of(apply.best).weekday() < 6 and days.date_of(apply.latest).weekday() < 6
+      }
+    }
+  }
+}
+
+// Someone who applies later than planned, but by the "no later than" day and when the office is
+// open, can still submit on the submission date, or on any later day of the window.
 pub proof fn applying_by_the_last_day_works(
   bundle: Bundle,
   today: EnteredDay,
@@ -126,6 +138,7 @@ pub proof fn applying_by_the_last_day_works(
     every timing in plan.timings {
       if timing.apply is some(apply)
           and apply.best <= applied <= apply.latest
+          and not timing.paper.terms.is_shut(applied)
           and (sent == plan.day or (sent > plan.day and plan.window.has(sent))) {
         is_valid_if_applied(timing.paper.terms, today, applied, sent)
       }
@@ -136,6 +149,7 @@ pub proof fn applying_by_the_last_day_works(
   prove every timing in plan.timings {
     if timing.apply is some(apply)
         and apply.best <= applied <= apply.latest
+        and not timing.paper.terms.is_shut(applied)
         and sent >= plan.day
         and plan.window.has(sent) {
       is_valid_if_applied(timing.paper.terms, today, applied, sent)
@@ -145,9 +159,9 @@ pub proof fn applying_by_the_last_day_works(
   }
 }
 
-// Each needed paper has a "no later than" day, which is the very last that brings it in time: for
-// the submission date, and for the "no later than" day of each paper that needs it.
-pub proof fn the_last_day_to_apply_is_exact(bundle: Bundle, today: EnteredDay) {
+// Each needed paper has a "no later than" day, which is the very last open day that brings it in
+// time: for the submission date, and for the "no later than" day of each paper that needs it.
+pub proof fn the_last_day_to_apply_is_exact(bundle: Bundle, today: EnteredDay, later: Int) {
   claim if outlooks.of(bundle, today).plan() is some(plan) {
     every timing in plan.timings {
       (timing.apply is not none) == (timing.paper.progress is :needed)
@@ -157,36 +171,40 @@ pub proof fn the_last_day_to_apply_is_exact(bundle: Bundle, today: EnteredDay) {
   claim if outlooks.of(bundle, today).plan() is some(plan) {
     every timing in plan.timings {
       if timing.apply is some(apply) {
-        arrival = apply.latest + timing.paper.terms.wait.days()
+        terms = timing.paper.terms
         apply.best <= apply.latest
-          and is_soon_enough(timing, plan, arrival)
-          and not is_soon_enough(timing, plan, arrival + 1)
+          and is_soon_enough(timing, plan, apply.latest + terms.wait.days())
+          and if later > apply.latest and not terms.is_shut(later) {
+            not is_soon_enough(timing, plan, later + terms.wait.days())
+          }
       }
     }
   }
 }
 
 // An application counts as delayed just when it could be made before its planned day. Waiting for
-// a paper that it needs doesn't count.
+// a paper that it needs doesn't count, and nor does waiting for Monday.
 pub proof fn a_delay_is_called_a_delay(bundle: Bundle, today: EnteredDay) {
   claim if outlooks.of(bundle, today).plan() is some(plan) {
     every timing in plan.timings {
       timing.is_delayed()
-        == (timing.apply is some(apply)
-          and can_apply(timing.paper.terms, today, apply.best - 1)
-          and has_all_it_needs(timing, plan, today, apply.best - 1))
+        == (timing.apply is some(apply) and could_be_sooner(timing, plan, today, apply.best))
     }
   }
 
   plan = outlooks.of(bundle, today).plan() else return
   prove every timing in plan.timings {
     if timing.apply is some(apply) {
-      (apply.best > apply.soonest)
-        == (can_apply(timing.paper.terms, today, apply.best - 1)
-          and has_all_it_needs(timing, plan, today, apply.best - 1))
+      (apply.best > apply.soonest) == could_be_sooner(timing, plan, today, apply.best)
     }
   } by {
-    soonest_is_exact(plan, bundle.dates, today, timing, (timing.apply?.best else 0) - 1)
+    soonest_is_exact(
+      plan,
+      bundle.dates,
+      today,
+      timing,
+      last_open_day(timing.paper.terms, (timing.apply?.best else 0) - 1),
+    )
   }
 }
 
@@ -409,7 +427,7 @@ pub proof fn a_late_paper_is_waited_for(client: Client, today: EnteredDay) {
 proof fn soonest_is_exact(plan: Plan, dates: Dates, today: EnteredDay, timing: Timing, day: Int) {
   require plan.is_timed(dates, today) and plan.timings.has(timing)
   claim if timing.apply is some(apply) {
-    (apply.soonest <= day)
+    (apply.soonest <= day and not timing.paper.terms.is_shut(day))
       == (can_apply(timing.paper.terms, today, day) and has_all_it_needs(timing, plan, today, day))
   }
 }
@@ -458,7 +476,7 @@ proof fn reach_begins_soonest(
     == (chained[at].card.paper.issue() is not none or chained[at].reach.first <= day)
 
   paper = chained[at].card.paper
-  applied = day - paper.terms.wait.days()
+  applied = last_open_day(paper.terms, day - paper.terms.wait.days())
   prove every place, it in chained {
     if needs(paper, it.card.id) {
       place < at
@@ -489,11 +507,15 @@ proof fn schedule_is_no_sooner(
       and chained[at].reach.first <= applied + chained[at].card.paper.terms.wait.days()
   }
 
+  terms = chained[at].card.paper.terms
   if chained.find_where(
     it => chained[at].waits_for(it)
-      and it.reach.first + chained[at].card.paper.terms.wait.days() == chained[at].reach.first
+      and terms.first_open_day(it.reach.first) + terms.wait.days() == chained[at].reach.first
   ) is some(place) {
     schedule_is_no_sooner(chained, schedule, bundle, today, day, place)
+    prove schedule.get(chained[at].card) is some(applied)
+      and chained[place].reach.first <= applied
+      and not terms.is_shut(applied)
   }
 }
 
@@ -518,6 +540,13 @@ proof fn schedule_is_no_later(
       and it.days_to_end(weekday_of(day)) == chained[at].tails[weekday_of(day)].days
   ) is some(place) {
     schedule_is_no_later(chained, schedule, bundle, today, day, place)
+    prove chained[place].last_day_to_apply(day) == day - chained[at].tails[weekday_of(day)].days
+    prove has_come(
+      chained[at].card.paper,
+      schedule.get(chained[at].card),
+      today,
+      schedule.get(chained[place].card) else 0,
+    )
   }
 }
 
@@ -637,7 +666,19 @@ spec fn is_soon_enough(timing: Timing, plan: Plan, arrival: Int) -> Bool {
 }
 
 spec fn can_apply(terms: Terms, today: Day, day: Int) -> Bool {
-  day >= today and (if terms.opens is some(opens) { day >= opens } else { true })
+  day >= today
+    and not terms.is_shut(day)
+    and (if terms.opens is some(opens) { day >= opens } else { true })
+}
+
+// The day itself, or the Friday before if the office is shut.
+spec fn last_open_day(terms: Terms, day: Int) -> Int {
+  if not terms.is_shut(day) { day } else if not terms.is_shut(day - 1) { day - 1 } else { day - 2 }
+}
+
+spec fn could_be_sooner(timing: Timing, plan: Plan, today: Day, planned: Day) -> Bool {
+  sooner = last_open_day(timing.paper.terms, planned - 1)
+  can_apply(timing.paper.terms, today, sooner) and has_all_it_needs(timing, plan, today, sooner)
 }
 
 spec fn is_valid_if_applied(terms: Terms, today: Day, applied: Day, day: Day) -> Bool {
@@ -663,7 +704,7 @@ spec fn works(schedule: Map<Requirement, Day>, bundle: Bundle, today: Day, day: 
 // It follows at most `depth` links, one after another. No chain has more than there are cards.
 spec fn could_come_by(paper: Paper, bundle: Bundle, today: Day, day: Int, depth: Size) -> Bool {
   if paper.progress is not :needed { return has_come(paper, none, today, day) }
-  applied = day - paper.terms.wait.days()
+  applied = last_open_day(paper.terms, day - paper.terms.wait.days())
   can_apply(paper.terms, today, applied) and every it in bundle.requirements {
     if needs(paper, it.id) {
       depth > 0 and could_come_by(it.paper, bundle, today, applied, depth - 1)
@@ -671,7 +712,8 @@ spec fn could_come_by(paper: Paper, bundle: Bundle, today: Day, day: Int, depth:
   }
 }
 
-// A needed paper can be timed to come on that very day.
+// A needed paper can be timed to come on that very day, or just before it if a weekend is in the
+// way. One that can't last even that long isn't half of a pair, and is named as running out.
 spec fn could_be_valid(paper: Paper, bundle: Bundle, today: Day, day: Day) -> Bool {
   if paper.progress is not :needed { return should_be_valid(paper, today, day) }
   could_come_by(paper, bundle, today, day, bundle.requirements.size)

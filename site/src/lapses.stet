@@ -38,7 +38,7 @@ pub fn search_within(limits: [Limit]) -> Search {
 
 // The first day until which all of these papers can last.
 pub fn Search.first_day_for(self, chained: [Chained]) -> Day? {
-  proved require every it in chained { it.could_end_by(@first) }
+  proved require every it in chained { it.could_end_from(@first) }
   claim if result is some(day) { @has(day) and all_last_until(chained, day) }
   claim every day: Day {
     if @has(day) and all_last_until(chained, day) { result is some(found) and found <= day }
@@ -54,7 +54,7 @@ pub fn Search.first_day_for(self, chained: [Chained]) -> Day? {
 // A paper that lasts until some days and not others is only to blame if those like it never agree.
 pub fn find(bundle: Bundle, chained: [Chained], search: Search) -> List<Lapse> {
   proved require every it in chained {
-    it.could_end_by(search.first) and it.ends_within(bundle.requirements.size)
+    it.could_end_from(search.first) and it.ends_within(bundle.requirements.size)
   }
 
   proved require search.first <= search.last
@@ -64,7 +64,7 @@ pub fn find(bundle: Bundle, chained: [Chained], search: Search) -> List<Lapse> {
 
   // Each that's named runs out on some day that was tried, and none that does on all is left out.
   claim every lapse in result {
-    any it in chained { it.card == lapse.card and search.has_a_day(it, false) }
+    any it in chained { lapse.is_of(it) and search.has_a_day(it, false) }
   }
 
   claim every it in chained {
@@ -78,11 +78,16 @@ pub fn find(bundle: Bundle, chained: [Chained], search: Search) -> List<Lapse> {
 
   prove every it in chained { search.has_a_day(it, it.can_last_until(search.first)) }
   prove if blamed.is_empty() { all_last_until(chained, agreed else search.first) }
+  prove every it in chained { search.has_a_day(it, true) or blamed.has(it) }
   blamed.map(it => lapse_of(it, bundle, search))
 }
 
 // It goes by the first day on which the paper runs out, since on another its chain may be quicker.
 fn lapse_of(one: Chained, bundle: Bundle, search: Search) -> Lapse {
+  proved require one.could_end_from(search.first) and search.has_a_day(one, false)
+  proved require one.ends_within(bundle.requirements.size)
+  claim result.is_of(one)
+
   day = search.first_day_when(one, false) else panic("it runs out on some day")
   tail = one.tails[weekday_of(day)]
   Lapse { card: one.card, end: if tail.days > 0 { bundle.requirements[tail.end] } else { none } }
@@ -90,7 +95,7 @@ fn lapse_of(one: Chained, bundle: Bundle, search: Search) -> Lapse {
 
 // The papers that last until some day of the search, or else those that don't on some day.
 fn Search.select(self, chained: [Chained], lasts: Bool) -> List<Chained> {
-  proved require every it in chained { it.could_end_by(@first) }
+  proved require every it in chained { it.could_end_from(@first) }
   claim every it in result { chained.has(it) and @has_a_day(it, lasts) }
   claim every it in chained { result.has(it) or not @has_a_day(it, lasts) }
 
@@ -98,11 +103,25 @@ fn Search.select(self, chained: [Chained], lasts: Bool) -> List<Chained> {
 }
 
 fn Search.first_day_when(self, one: Chained, lasts: Bool) -> Day? {
+  proved require one.could_end_from(@first)
+  claim (result is not none) == @has_a_day(one, lasts)
+  claim if result is some(day) { @has(day) and one.can_last_until(day) == lasts }
+
   for day in @first..@last + 1 {
     if one.can_last_until(day) == lasts { return day }
   }
 
   none
+}
+
+pub spec fn Lapse.is_of(self, one: Chained) -> Bool {
+  @card == one.card
+    and @card.paper.progress is :needed
+    and if @end is none {
+      @card.paper.terms.is_weekdays_only
+    } else {
+      any tail in one.tails { tail.days > 0 }
+    }
 }
 
 pub spec fn Search.has(self, day: Day) -> Bool { @first <= day <= @last }

@@ -50,13 +50,18 @@ pub fn of(bundle: Bundle, today: EnteredDay) -> Outlook {
           is none)
   }
 
-  // A paper is only said to run out too soon if it's still needed, and another waits for it.
+  // A paper is only said to run out too soon if it's still needed, and another waits for it. One
+  // that's named alone can be applied for on weekdays only.
   claim if result is :no_window(_, lapsed) {
     every lapse in lapsed {
       bundle.requirements.has(lapse.card)
         and lapse.card.paper.progress is :needed
-        and any it in bundle.requirements {
-          it.paper.progress is :needed and it.paper.terms.needs.has(lapse.card.id)
+        and if lapse.end is none {
+          lapse.card.paper.terms.is_weekdays_only
+        } else {
+          any it in bundle.requirements {
+            it.paper.progress is :needed and it.paper.terms.needs.has(lapse.card.id)
+          }
         }
     }
   }

@@ -106,7 +106,16 @@ pub fn Terms.is_open_on(self, weekday: Weekday) -> Bool {
   not @is_weekdays_only or weekday <= friday
 }
 
+pub spec fn Terms.is_shut(self, day: Int) -> Bool { @is_weekdays_only and days.is_weekend(day) }
+
+pub spec fn Terms.next_open_day(self, day: Int) -> Int {
+  if not @is_shut(day + 1) { day + 1 } else if not @is_shut(day + 2) { day + 2 } else { day + 3 }
+}
+
 pub fn Terms.first_open_day(self, from: Day) -> Day {
+  claim from <= result <= from + 2 and not @is_shut(result)
+  claim every day in from..result { @is_shut(day) }
+
   weekday = weekday_of(from)
   if @is_open_on(weekday) { from } else { from + 7 - weekday }
 }

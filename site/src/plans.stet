@@ -79,7 +79,7 @@ fn time_paper(
     and one.could_end_by(submit_on)
     and one.can_last_until(submit_on)
   proved require if one.card.paper.progress is :needed {
-    one.card.paper.reach(today).first <= one.reach.first
+    one.card.paper.terms.first_day_to_apply(today) <= one.last_day_to_apply(submit_on)
   } else {
     one.reach == one.card.paper.reach(today)
   }
@@ -113,11 +113,14 @@ fn days_to_apply(
   submit_on: Day,
   spare_days: SpareDays,
 ) -> DaysToApply {
+  proved require soonest <= latest and not terms.is_shut(soonest) and not terms.is_shut(latest)
   claim result.soonest == soonest and result.latest == latest
-  claim result.soonest <= result.best <= max(result.soonest, result.latest)
+  claim result.soonest <= result.best <= result.latest and not terms.is_shut(result.best)
   claim result.best >= result.latest or not is_too_early(terms, result.best, submit_on, spare_days)
   claim every day: Day {
-    if result.soonest <= day < result.best { is_too_early(terms, day, submit_on, spare_days) }
+    if result.soonest <= day < result.best and not terms.is_shut(day) {
+      is_too_early(terms, day, submit_on, spare_days)
+    }
   }
 
   var best: Day = soonest
@@ -164,19 +167,24 @@ spec fn Timing.is_for(self, one: Chained, submit_on: Day) -> Bool {
     and if @apply is some(apply) { apply.latest == one.last_day_to_apply(submit_on) }
 }
 
-// The paper is valid on the submission date, and is applied for on the first day that leaves the
-// days to spare, or else on its last.
+// The paper is valid on the submission date, and is applied for on the first open day that leaves
+// the days to spare, or else on its last.
 pub spec fn Timing.is_timed(self, today: EnteredDay, submit_on: Day, last_spare_day: Int) -> Bool {
   terms = @paper.terms
   if not @valid.has(submit_on) { return false }
   apply = @apply else return @paper.progress is not :needed and @valid == @paper.reach(today)
   @paper.progress is :needed
     and apply.soonest <= apply.best <= apply.latest
+    and not (terms.is_shut(apply.soonest)
+      or terms.is_shut(apply.best)
+      or terms.is_shut(apply.latest))
     and apply.latest + terms.wait.days() <= submit_on
     and @valid == terms.validity_from(apply.best + terms.wait.days())
     and (apply.best == apply.latest or not runs_out_by(terms, apply.best, last_spare_day))
     and every day: Day {
-      if apply.soonest <= day < apply.best { runs_out_by(terms, day, last_spare_day) }
+      if apply.soonest <= day < apply.best and not terms.is_shut(day) {
+        runs_out_by(terms, day, last_spare_day)
+      }
     }
 }
 
@@ -185,7 +193,8 @@ spec fn runs_out_by(terms: Terms, applied: Day, day: Int) -> Bool {
   terms.validity_from(issued).last is some(last) and last < day
 }
 
-// It can be applied for as soon as the last paper that it waits for should have come.
+// It can be applied for on the first open day once the last paper that it waits for should have
+// come.
 pub spec fn Timing.follows(self, others: [Timing], today: EnteredDay) -> Bool {
   apply = @apply else return true
   opening = @paper.terms.first_day_to_apply(today)
@@ -194,19 +203,21 @@ pub spec fn Timing.follows(self, others: [Timing], today: EnteredDay) -> Bool {
       if @paper.waits_for(it.id, it.paper) { it.valid.first <= apply.soonest }
     })
     and (apply.soonest == opening or any it in others {
-      @paper.waits_for(it.id, it.paper) and it.valid.first == apply.soonest
+      @paper.waits_for(it.id, it.paper)
+        and @paper.terms.first_open_day(it.valid.first) == apply.soonest
     })
 }
 
-// Applied for on its last day, it comes just in time for the submission date, or for the last day
-// of a paper that waits for it.
+// Applied for on its last day, it comes in time for the submission date, and for the last day of
+// each paper that waits for it. Applied for on the next open day, it would miss one of them.
 pub spec fn Timing.precedes(self, others: [Timing], submit_on: Day) -> Bool {
   apply = @apply else return true
   arrival = apply.latest + @paper.terms.wait.days()
+  next_arrival = @paper.terms.next_open_day(apply.latest) + @paper.terms.wait.days()
   (every it in others {
     if it.paper.needs(@id) { it.apply is some(next) and arrival <= next.latest }
   })
-    and (arrival == submit_on or any it in others {
-      it.paper.needs(@id) and it.apply is some(next) and arrival == next.latest
+    and (next_arrival > submit_on or any it in others {
+      it.paper.needs(@id) and it.apply is some(next) and next_arrival > next.latest
     })
 }
