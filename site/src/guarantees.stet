@@ -373,6 +373,12 @@ pub proof fn named_conflicts_are_real(bundle: Bundle, today: EnteredDay, day: Da
 
   chained = chains.of(bundle, today) else return
   limits_have_the_days_that_suit(chained, bundle, today, day)
+  if not (conflicts.limits(chained, bundle.dates, today) returns _) { return }
+  prove every limit in conflicts.limits(chained, bundle.dates, today) {
+    belongs_to(limit.source, bundle)
+  } by {
+    each_source_has_a_limit(chained, bundle, today, limit.source)
+  }
 }
 
 // Any two of a bundle's papers or dates that no day suits are named together.
