@@ -77,6 +77,8 @@ fn reach_each(cards: [Requirement], bundle: Bundle, today: EnteredDay) -> List<C
   var all = List<Chained>()
   for at, card in cards {
     invariant all.size == at and every place, it in all { it.card == cards[place] }
+
+    // A paper's reach is settled as it's added, since all that it waits for are there already.
     invariant every it in all {
       it.comes_soonest(all, today) and it.has_no_tail() and it.ends_within(cards.size)
     }
@@ -125,15 +127,13 @@ fn add_tails(edit all: List<Chained>) {
     followers = all[at + 1..].filter(it => it.waits_for(all[at]))
     if followers.is_empty() { continue }
     tails = slowest_tails(followers)
+
+    // Each follower can start after this paper comes, and still end by any day on which everything
+    // could have come. So this paper's chains can too.
     prove every it in followers {
       it.leaves_time(all)
         and all[at].reach.first + it.card.paper.terms.wait.days() <= it.reach.first
         and it.card.paper.progress is :needed
-    }
-
-    prove every day: Day {
-      all[at].reach.first + tails[weekday_of(day)].days <= day
-        or any it in followers { not it.could_end_by(day) }
     }
 
     prove every day: Day {
@@ -153,13 +153,12 @@ fn add_tails(edit all: List<Chained>) {
 fn slowest_tails(followers: [Chained]) -> Tails {
   proved require followers.size > 0
     and every it in followers { it.could_end_from(last_day_to_come) }
+  claim never panics
   claim every weekday, tail in result {
     (every it in followers { it.days_to_end(weekday) <= tail.days }) and any it in followers {
       it.days_to_end(weekday) == tail.days and it.tails[weekday].end == tail.end
     }
   }
-
-  claim never panics
 
   // So any paper that they wait for can come in time, if they can.
   claim every day: Day {

@@ -112,6 +112,7 @@ pub const friday = 4
 // 1 January 1970 was a Thursday.
 pub fn weekday_of(day: Day) -> Weekday { (day + 3).floor_mod(7) }
 
+// 3 January 1970, which is day 2, was a Saturday.
 pub spec fn is_weekend(day: Int) -> Bool { day.floor_mod(7) == 2 or day.floor_mod(7) == 3 }
 
 // The calendar calls Saturday 6 and Sunday 7.

@@ -572,7 +572,6 @@ proof fn a_day_that_works_passes(
     schedule_is_no_sooner(chained, schedule, bundle, today, day, at)
   }
 
-  prove every it in chained { it.could_end_by(day) }
   prove every at, it in chained { it.can_last_until(day) } by {
     schedule_is_no_later(chained, schedule, bundle, today, day, at)
     if it.card.paper.progress is :needed and schedule.get(it.card) is some(applied) {

@@ -102,9 +102,7 @@ pub fn Terms.due(self, application: Application) -> Day {
 }
 
 // Whether the paper can be applied for on that day of the week.
-pub fn Terms.is_open_on(self, weekday: Weekday) -> Bool {
-  not @is_weekdays_only or weekday <= friday
-}
+fn Terms.is_open_on(self, weekday: Weekday) -> Bool { not @is_weekdays_only or weekday <= friday }
 
 pub spec fn Terms.is_shut(self, day: Int) -> Bool { @is_weekdays_only and days.is_weekend(day) }
 
@@ -120,6 +118,7 @@ pub fn Terms.first_open_day(self, from: Day) -> Day {
   if @is_open_on(weekday) { from } else { from + 7 - weekday }
 }
 
+// How far back the last open day is, from that day of the week.
 pub fn Terms.days_since_open(self, weekday: Weekday) -> Size {
   if @is_open_on(weekday) { 0 } else { weekday - friday }
 }

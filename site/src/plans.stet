@@ -1,7 +1,7 @@
 // Times the applications of a bundle whose dates don't conflict.
 import ./bundles { Dates, SpareDays }
 import ./chains { Chained }
-import ./days { Day, EnteredDay, Period, weekday_of }
+import ./days { Day, EnteredDay, Period }
 import ./papers { Paper, Terms }
 import ./requirements { Requirement }
 
