@@ -29,8 +29,8 @@ Clients are kept in this browser alone, unencrypted, so anyone who uses the brow
 - A client is never told to send a late paper without being told to wait for it.
 - No note or "Can't apply before" passes from one client to another, even on a substitute, unless the coach ticks "Also copy notes and first days to apply". That box is offered with "The same requirements as…", and starts unticked each time that a client is chosen there.
 - No application is planned for before every paper that it needs should have come.
-- If each paper is applied for between its planned day and its last, once those that it needs have come, and takes its stated wait, all are valid on the submission date.
-- A paper that's ticked "Apply on weekdays only" never has a Saturday or a Sunday as its planned day or its last day. A client with no box ticked has the dates that they'd have if there were no such box.
+- If each paper is applied for between its planned day and its last, on a weekday if it's ticked for those, once those that it needs have come, and takes its stated wait, all are valid on the submission date.
+- A paper that's ticked "Apply on weekdays only" never has a Saturday or a Sunday as its planned day or its last day. Weekends make no difference to the dates of a client with no box ticked.
 - No paper ever waits for itself, or for a requirement that's gone. The form refuses a loop, counting substitutes, and names its requirements. A backup with a loop or a link to nothing is refused. Deleting a requirement removes the links to it, even from a form that's open in another tab, and copying a client keeps them.
 
 The plan is worked out like this:
@@ -62,8 +62,8 @@ A paper can be applied for on weekdays only:
 - Each paper has its own box, substitutes too. It starts unticked, also for old clients and backups, and copying a client keeps it. It counts only while the paper is in Needed, and the move form accepts a weekend date.
 - Its planned day and its "no later than" day are chosen as for any other, but from Mondays to Fridays. Its wait starts on the planned day, and its step to apply says "You cannot apply on Saturday or Sunday."
 - Waiting only for Monday isn't a "Delay". It has no bar on the timeline, unless it follows the wait for another paper, whose "can't start" bar then runs through the weekend.
-- The weekends that are lost count wherever a wait does: in the submission date, in the last days of the papers that it needs, in conflicts and in "Could submit on". So which chain is slowest can depend on the day, and a conflict goes by the first day tried on which its paper runs out.
-- A ticked paper that lasts just a day or two can't be valid on every day of the week. If that leaves no window, and it has no chain to last through, the page names it alone and says that it can't be applied for at weekends.
+- The weekends that are lost count wherever a wait does: in the submission date, in the last days of the papers that it needs, in conflicts and in "Could submit on". So which chain is slowest can depend on the day, and a conflict goes by the first day tried on which its paper runs out. Chains are compared from the paper at which they part.
+- A ticked paper that lasts just a day or two can't be valid on every day of the week. If that leaves no window, and it has no chain to last through, the page names it alone and says that it can't be applied for at weekends. One that misses the end of its chain only because of a weekend gets the usual sentence.
 
 ## Limits
 
@@ -78,17 +78,18 @@ A paper can be applied for on weekdays only:
 
 ### The planner
 
-These hold for every bundle and every date, and the planner always returns an answer. They're stated in [guarantees.stet](site/src/guarantees.stet), apart from the calendar's, which are in days.stet, and those about a paper that can't last, which are in outlooks.stet and lapses.stet.
+These hold for every bundle and every date, and the planner always returns an answer. They're stated in [guarantees.stet](site/src/guarantees.stet), apart from the calendar's, which are in days.stet, and those about a paper that can't last, which are in outlooks.stet and lapses.stet. An *open day* is a Monday to Friday for a paper that's ticked "Apply on weekdays only", and any day for one that isn't. Only an open day counts as one on which a paper could be applied for.
 
 - **Ready means ready.** Every requirement's paper is in hand, isn't marked unobtainable, and is valid on the submission date. That date isn't in the past or after the deadline, and is the coach's if one was set. An empty bundle is never ready.
 - **Every open bundle gets a plan or its conflicts,** unless it's empty, relies on an unobtainable paper, has a loop, or has over 250 papers and a link, which may run off the calendar.
 - **Following the plan works.** If each paper is applied for on its planned day and takes its stated wait, they're all valid on every day of the window, which includes the submission date. No application is planned for the past, for before it can be made, or for before every paper that it needs should have come.
-- **"No later than" can be trusted.** A paper that's applied for on any day from the planned one to that one, and takes its stated wait, is valid on the submission date and for the rest of the window. It then comes by the last day of each paper that needs it. A day later, it would miss one of those days or the submission date.
+- **Nobody is sent to an office that's shut for the weekend.** A ticked paper's planned day and last day are never a Saturday or a Sunday by the calendar.
+- **"No later than" can be trusted.** A paper that's applied for on any open day from the planned one to that one, and takes its stated wait, is valid on the submission date and for the rest of the window. It then comes by the last day of each paper that needs it. On any later open day, it would miss one of those days or the submission date.
 - **The days to spare are left wherever the lifespan allows.** They stop at the deadline. If any day of applying, up to the last, would cover both the submission date and the days to spare, then so does each day from the planned one to the last. If none would, it's planned for its last day. A paper that's already applied for or held can't be timed, and may leave fewer.
-- **No chance is missed.** No earlier submission date was possible within the coach's dates. "No window" is never said if some timing would have worked, unless a paper has to last through a chain, no date is set, and the day that works is over 365 days past one on which everything could have come.
-- **No delay is needless.** Once the papers that it needs should have come, an application is put off only if an earlier one would run out before the submission date and its days to spare are over. It's never put off if an earlier one would have lasted until the deadline.
-- **Conflicts are real, and none is left out.** With no window, at least one pair is found, or one paper that can't last. The pairs are just those that no day suits, among the bundle's papers, the coach's dates and today, counting each paper's whole chain.
-- **A paper that's said to run out during its chain** is still needed, has another waiting for it, and runs out on some day that was tried. One that runs out on all of them is never left out. Which paper is named as the chain's end, and which are named of those that could last on some days, are only tested.
+- **No chance is missed.** No earlier submission date was possible within the coach's dates. "No window" is never said if some timing would have worked, unless all that's named is papers that can't last, no date is set, and the day that works is over 365 days past one on which everything could have come.
+- **No delay is needless.** Once the papers that it needs should have come, an application is put off only if an earlier one would run out before the submission date and its days to spare are over. It's never put off if an earlier one would have lasted until the deadline. Waiting only for an open day isn't called a delay.
+- **Conflicts are real, and none is left out.** With no window, at least one pair is found, or one paper that can't last. The pairs are just those that no day suits, among the bundle's papers, the coach's dates and today, counting each paper's whole chain. A day suits a needed paper if it could have come by then, so one that can't last until the coach's date is named as running out, and not in a pair.
+- **A paper that's said to run out** is still needed, and runs out on some day that was tried. It has another waiting for it, or is ticked if it's named alone. One that runs out on all of them is never left out. Whether it's named alone, which paper is named as the chain's end, and which are named of those that could last on some days, are only tested.
 - **Every paper at fault is listed,** and no other, when a bundle is blocked or was submitted incomplete. A submitted bundle is judged on the day that its last paper went, and so is its deadline.
 - **Waits and lifespans follow the calendar,** and a paper that's issued later never runs out sooner.
 
@@ -100,10 +101,10 @@ Each of these is about the function that makes the change. That the right button
 - **An unobtainable mark stays put.** Marking one paper changes no dates and no other paper. A move clears the mark only if it's to another column that isn't Needed.
 - **No loop is made, and no link leads to nothing.** A complete requirement is refused just if it would make a loop, counting substitutes, and then changes nothing. Saving or deleting one leaves no link to a requirement that's gone, and deleting changes nothing else. Choosing a substitute and copying a client keep the links as they are. A backup with a loop or a link to nothing is never read. The refusal's words are only tested, though the requirements that it's given are proved to be a loop.
 - **Editing a requirement** saves each paper's terms, apart from a link to one that's gone, and keeps the same paper in use, and the dates and the mark of each paper that stays. It touches no other requirement, nor the submission date or the deadline.
-- **The requirement form** opens with each paper's wait, cost, lifespan, first day to apply and links, and saves those as they're typed. It gives no paper an issue date. That it accepts a form that's complete is only tested.
+- **The requirement form** opens with each paper's wait, cost, lifespan, first day to apply, box for weekdays and links, and saves those as they're typed. It gives no paper an issue date. That it accepts a form that's complete is only tested.
 - **The move form** opens with the paper's own issue date, or with none, and records the dates that are typed. So accepting it as it opens never makes up an issue date. It accepts no application, issue or submission that's dated in the future, and no submission on a day outside the paper's validity. It refuses no other move whose dates are in order and in the years 1900 to 2199.
 - **"Mark them all as submitted"** sends just the held papers that are valid on that day.
-- **Copying another client's requirements** brings their terms, and none of that client's progress, marks, submission date or deadline. It brings the notes and first days to apply just when they're asked for. That only the ticked box asks for them is only tested.
+- **Copying another client's requirements** brings their terms, including the boxes for weekdays, and none of that client's progress, marks, submission date or deadline. It brings the notes and first days to apply just when they're asked for. That only the ticked box asks for them is only tested.
 - **Restoring a backup** brings in each of its clients, and leaves the others alone.
 
 ### The words
@@ -114,7 +115,7 @@ These stop at the text that's handed to the views. The rest of each sentence, ho
 - **"Your day is"** on the sheet gives the submission date, whether or not the bundle is ready. So does the coach's headline, unless it's "Waiting for a late paper".
 - **A conflict's sentence names each of its papers.** One that has already run out is named alone. For a paper that comes too late, it has "It needs … first." for each that it needs and that isn't in hand. All of that holds on the sheet too, where it's only tested that no sentence has two dates.
 - **The advice** has each needed paper, with its planned day, and its "no later than" day if that's later. It says "Delay" just when the paper could be applied for sooner, with all that it needs. It has "It needs … first." for each of those that isn't in hand.
-- **The printed plan** has a line for each conflict, each unobtainable paper, and each paper that wasn't valid when the bundle went. It has a step for each planned application, on its day, with a line for its last day if that's later, "Do not apply before this day" if it's delayed, and "You need this first" for each paper that it needs. The step for sending is on the submission date. With no plan it has no steps.
+- **The printed plan** has a line for each conflict, each unobtainable paper, and each paper that wasn't valid when the bundle went. It has a step for each planned application, on its day, with a line for its last day if that's later, "Do not apply before this day" if it's delayed, "You cannot apply on Saturday or Sunday" if it's ticked, and "You need this first" for each paper that it needs. The step for sending is on the submission date. With no plan it has no steps.
 - **A late paper is waited for.** The step for sending has "Do not send until you have", with its name, for each late paper on the board. The sheet says that the plan may change just while one is late, and the headline is "Waiting for a late paper" just when the submission date is also today. Each needed paper with a lifespan then has its warning, in the advice and in its step. The order of those lines, and that no other paper gets one, are only tested.
 - **"Papers you already have"** lists just those that have come and aren't marked unobtainable.
 
@@ -123,9 +124,9 @@ One claim covers the whole page: no backup is restored unless the coach has said
 ## What's only tested
 
 - Everything that's drawn or printed, including that the summary and the sheet show every line that they're given, and that each form's fields are tied to the right values.
-- The printed plan's steps for a paper's arrival, the order of its steps, the other lines and the boxes of its step for sending, the cards' captions, including "Waiting for", which cards are marked as conflicting, the timeline and the costs.
+- The printed plan's steps for a paper's arrival, the order of its steps, that an unticked paper has no line about weekends, the other lines and the boxes of its step for sending, the cards' captions, including "Waiting for", which cards are marked as conflicting, the timeline and the costs.
 - The forms for a client and for the dates, dragging, saving, two tabs at once, asking before a reload, the warnings that a move removes a mark or that a paper isn't in hand, a form's buttons staying in view, Undo, asking before a client is deleted, and writing and reading a backup's file.
-- The planner is also compared with trying every timing, on small boards, in slow_model.tests.
+- The planner is also compared with trying every timing, on small boards with and without ticks, in slow_model.tests.
 
 The ranges of dates, waits, lifespans and costs are checked at run time, as a form, a backup or the browser's storage is read. So is that a backup's ids are distinct. Links in the browser's storage aren't checked as it's read: if damage has made a loop there, the client gets no plan, and a link to nothing is ignored. New ids are random, and nothing proves that they differ.
 
