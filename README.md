@@ -78,45 +78,50 @@ A paper can be applied for on weekdays only:
 
 ### The planner
 
-These hold for every bundle and every date, and the planner always returns an answer. They're stated in [guarantees.stet](site/src/guarantees.stet), apart from the calendar's, which are in days.stet, and those about a paper that can't last, which are in outlooks.stet and lapses.stet. An *open day* is a Monday to Friday for a paper that's ticked "Apply on weekdays only", and any day for one that isn't. Only an open day counts as one on which a paper could be applied for.
+These hold for every bundle and every date, and the planner always returns an answer. Most are stated in [guarantees.stet](site/src/guarantees.stet), and the rest in days.stet, outlooks.stet and lapses.stet.
+
+They assume that a paper that hasn't come will be issued and arrive on the day that it's due, or today if it's late. An *open day* is one on which a paper can be applied for: Monday to Friday if it's ticked "Apply on weekdays only", and otherwise any day.
 
 - **Ready means ready.** Every requirement's paper is in hand, isn't marked unobtainable, and is valid on the submission date. That date isn't in the past or after the deadline, and is the coach's if one was set. An empty bundle is never ready.
-- **Every open bundle gets a plan or its conflicts,** unless it's empty, relies on an unobtainable paper, has a loop, or has over 250 papers and a link, which may run off the calendar.
+- **A bundle that hasn't been sent gets a plan or its conflicts,** unless it's empty, relies on an unobtainable paper, or has a loop. One with links and over 250 papers may get neither, if its waits run off the calendar.
 - **Following the plan works.** If each paper is applied for on its planned day and takes its stated wait, they're all valid on every day of the window, which includes the submission date. No application is planned for the past, for before it can be made, or for before every paper that it needs should have come.
 - **Nobody is sent to an office that's shut for the weekend.** A ticked paper's planned day and last day are never a Saturday or a Sunday by the calendar.
 - **"No later than" can be trusted.** A paper that's applied for on any open day from the planned one to that one, and takes its stated wait, is valid on the submission date and for the rest of the window. It then comes by the last day of each paper that needs it. On any later open day, it would miss one of those days or the submission date.
-- **The days to spare are left wherever the lifespan allows.** They stop at the deadline. If any day of applying, up to the last, would cover both the submission date and the days to spare, then so does each day from the planned one to the last. If none would, it's planned for its last day. A paper that's already applied for or held can't be timed, and may leave fewer.
-- **No chance is missed.** No earlier submission date was possible within the coach's dates. "No window" is never said if some timing would have worked, unless all that's named is papers that can't last, no date is set, and the day that works is over 365 days past one on which everything could have come.
+- **The days to spare are left wherever the lifespan allows,** up to the deadline, whichever day the client applies on from the planned one to the last. A paper that's too short-lived for them is planned for its last day. One that's already applied for or held can't be timed, and may leave fewer.
+- **No chance is missed.** No earlier submission date was possible within the coach's dates. "No window" is never said if some timing would have worked, with one exception: if no submission date is set, the page looks only 365 days past the first day on which everything could have come.
 - **No delay is needless.** Once the papers that it needs should have come, an application is put off only if an earlier one would run out before the submission date and its days to spare are over. It's never put off if an earlier one would have lasted until the deadline. Waiting only for an open day isn't called a delay.
-- **Conflicts are real, and none is left out.** With no window, at least one pair is found, or one paper that can't last. The pairs are just those that no day suits, among the bundle's papers, the coach's dates and today, counting each paper's whole chain. A day suits a needed paper if it could have come by then, so one that can't last until the coach's date is named as running out, and not in a pair.
-- **A paper that's said to run out** is still needed, and runs out on some day that was tried. It has another waiting for it, or is ticked if it's named alone. One that runs out on all of them is never left out. Whether it's named alone, which paper is named as the chain's end, and which are named of those that could last on some days, are only tested.
+- **Every pair that conflicts is named, and no other pair.** A pair is two papers or dates (the coach's, or today) that have no day in common. For a needed paper, that counts every day from the soonest that it could come, after those that it needs. With no window, there's always at least one pair, or one paper that's said to run out.
+- **A paper that's said to run out** is still needed, and either has another waiting for it or is ticked for weekdays.
+  - The search for these is proved. Each paper that it finds misses at least one of the submission dates that were tried, and it finds every paper that misses them all.
+  - That the page names just those papers is only tested, and so is which paper it names beside each.
+  - The words "before … could come" aren't proved, and can be untrue ([REVIEWS.md](REVIEWS.md), bug 2).
 - **Every paper at fault is listed,** and no other, when a bundle is blocked or was submitted incomplete. A submitted bundle is judged on the day that its last paper went, and so is its deadline.
 - **Waits and lifespans follow the calendar,** and a paper that's issued later never runs out sooner.
 
 ### What the coach changes
 
-Each of these is about the function that makes the change. That the right button calls it, with the right card, is only tested.
+Each of these is about the function that makes the change. That the right button calls it, with the right card, and that its answer is saved, are only tested.
 
 - **The offers are just the substitutes** of that requirement that aren't unobtainable. Choosing one loses no paper and makes none up.
 - **An unobtainable mark stays put.** Marking one paper changes no dates and no other paper. A move clears the mark only if it's to another column that isn't Needed.
 - **No loop is made, and no link leads to nothing.** A complete requirement is refused just if it would make a loop, counting substitutes, and then changes nothing. Saving or deleting one leaves no link to a requirement that's gone, and deleting changes nothing else. Choosing a substitute and copying a client keep the links as they are. A backup with a loop or a link to nothing is never read. The refusal's words are only tested, though the requirements that it's given are proved to be a loop.
-- **Editing a requirement** saves each paper's terms, apart from a link to one that's gone, and keeps the same paper in use, and the dates and the mark of each paper that stays. It touches no other requirement, nor the submission date or the deadline.
+- **Editing a requirement** saves each paper's terms, apart from a link to a requirement that's gone. The same paper stays in use, with its dates and its mark. No other requirement changes, nor the submission date or the deadline. Substitutes keep their dates and marks too, but that's proved for only one step of saving, and tested for the whole.
 - **The requirement form** opens with each paper's wait, cost, lifespan, first day to apply, box for weekdays and links, and saves those as they're typed. It gives no paper an issue date. That it accepts a form that's complete is only tested.
 - **The move form** opens with the paper's own issue date, or with none, and records the dates that are typed. So accepting it as it opens never makes up an issue date. It accepts no application, issue or submission that's dated in the future, and no submission on a day outside the paper's validity. It refuses no other move whose dates are in order and in the years 1900 to 2199.
 - **"Mark them all as submitted"** sends just the held papers that are valid on that day.
-- **Copying another client's requirements** brings their terms, including the boxes for weekdays, and none of that client's progress, marks, submission date or deadline. It brings the notes and first days to apply just when they're asked for. That only the ticked box asks for them is only tested.
-- **Restoring a backup** brings in each of its clients, and leaves the others alone.
+- **Copying another client's requirements** brings their terms, including the boxes for weekdays, and none of that client's progress, marks, submission date or deadline. The same papers are in use, even where that client had chosen a substitute. It brings the notes and first days to apply just when they're asked for. That only the ticked box asks for them is only tested.
+- **Restoring a backup** brings in each of its clients, and leaves the others alone. That it replaces a client who's here already, and doesn't add a second, is only tested.
 
 ### The words
 
-These stop at the text that's handed to the views. The rest of each sentence, how its dates are written, and that the wording never panics, are only tested. So is the paper's name in the printed lines about papers that are unobtainable, not valid or in hand, and the date in "The last day to apply".
+These are about the text before it's drawn, and only about the parts given here. The rest of each sentence, how its dates are written, and that the wording never panics, are only tested. On the sheet, so are the date in "The last day to apply", and the paper's name in the lines about papers that are unobtainable, not valid or in hand. Unless a rule says "just", it's proved that a line is there when it should be, and only tested that it's left out otherwise.
 
 - **The stamp says "Ready"** just when the planner does.
 - **"Your day is"** on the sheet gives the submission date, whether or not the bundle is ready. So does the coach's headline, unless it's "Waiting for a late paper".
-- **A conflict's sentence names each of its papers.** One that has already run out is named alone. For a paper that comes too late, it has "It needs … first." for each that it needs and that isn't in hand. All of that holds on the sheet too, where it's only tested that no sentence has two dates.
+- **A conflict's sentence names each of its papers,** on the board and on the sheet. If a paper has already run out or a date has passed, the others needn't be named. A paper that comes too late has "It needs … first." for each that it needs and that isn't in hand.
 - **The advice** has each needed paper, with its planned day, and its "no later than" day if that's later. It says "Delay" just when the paper could be applied for sooner, with all that it needs. It has "It needs … first." for each of those that isn't in hand.
 - **The printed plan** has a line for each conflict, each unobtainable paper, and each paper that wasn't valid when the bundle went. It has a step for each planned application, on its day, with a line for its last day if that's later, "Do not apply before this day" if it's delayed, "You cannot apply on Saturday or Sunday" if it's ticked, and "You need this first" for each paper that it needs. The step for sending is on the submission date. With no plan it has no steps.
-- **A late paper is waited for.** The step for sending has "Do not send until you have", with its name, for each late paper on the board. The sheet says that the plan may change just while one is late, and the headline is "Waiting for a late paper" just when the submission date is also today. Each needed paper with a lifespan then has its warning, in the advice and in its step. The order of those lines, and that no other paper gets one, are only tested.
+- **While there's a plan, a late paper is waited for.** The step for sending has "Do not send until you have", with its name, for each late paper on the board. The sheet says that the plan may change just while one is late, and the headline is "Waiting for a late paper" just when the submission date is also today. While one is late, each needed paper with a lifespan has its warning, in the advice and in its step. With no plan, the sheet doesn't say that a paper is late.
 - **"Papers you already have"** lists just those that have come and aren't marked unobtainable.
 
 One claim covers the whole page: no backup is restored unless the coach has said yes.
@@ -124,7 +129,9 @@ One claim covers the whole page: no backup is restored unless the coach has said
 ## What's only tested
 
 - Everything that's drawn or printed, including that the summary and the sheet show every line that they're given, and that each form's fields are tied to the right values.
-- The printed plan's steps for a paper's arrival, the order of its steps, that an unticked paper has no line about weekends, the other lines and the boxes of its step for sending, the cards' captions, including "Waiting for", which cards are marked as conflicting, the timeline and the costs.
+- On the sheet: the steps for a paper's arrival, the order of its steps and lines, the rest of the step for sending, and that no sentence of a conflict has two dates.
+- On the board: the advice to chase a late paper, the dates and captions on the cards and in the list of clients, "Could submit on", which cards are marked as conflicting, the timeline and the costs.
+- Reading today's date from the device, on which every verdict depends.
 - The forms for a client and for the dates, dragging, saving, two tabs at once, asking before a reload, the warnings that a move removes a mark or that a paper isn't in hand, a form's buttons staying in view, Undo, asking before a client is deleted, and writing and reading a backup's file.
 - The planner is also compared with trying every timing, on small boards with and without ticks, in slow_model.tests.
 
