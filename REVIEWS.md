@@ -49,3 +49,42 @@ README.md already gives the first four.
 - **Should a copy start with the other client's substitute?** If one client's paper was unobtainable and a substitute was chosen, a new client who copies the requirements is planned for that substitute too, with no word of it.
 - **Should a form ask before its typing is lost?** A reload asks, but Escape doesn't. And when storage is full, the page says that it couldn't save, but then reloads without asking, and those changes go.
 - **Should "New client" warn if the client that it's copying has gone?** If another tab deletes that client, Save makes an empty board.
+
+## 8 January 2027, a second review, of f635d20
+
+The code is the same as in the review above, so its four bugs stand, and these are numbered on from them. I drove the released page in Chromium, and looked where that review didn't. Today is again Monday 1 March 2027.
+
+### What I tried
+
+- **What a conflict says.** Of 1,500 random clients, 827 had no window. Each conflicting pair's papers and dates, on the board and on the sheet, agreed with a separate model, and the cards that were marked were those named. All 254 sentences with "would run out before … could come" were true, so bug 2 is rare.
+- **Following a sheet.** I took 120 clients through their first sheet, applying on any day that it allowed, and opened the page on each day that something happened. The submission date never moved, and each was ready on it.
+- **Long sessions.** I made about 1,100 random edits, moves, drags, choices of substitute, copies, deletions, Undos and Redos. What was saved was what had been typed, and the page always matched a fresh load.
+- **Two tabs in one requirement.** 96 pairs of changes, such as adding, removing and choosing substitutes, ticking links and changing a lifespan. That found bug 5.
+- **The browser.** 15 locales, including those with other calendars and digits, a frozen tab, Back to a cached page, blocked storage, a clock that jumps, touch on a phone's screen, and a sheet of four pages as a PDF.
+- **Text and files.** Control characters and half an emoji in a client's details. Restoring the same file twice, one with a byte-order mark, and 60 MB of junk, and restoring over damaged storage or with no clients.
+- **Size.** 300 clients who each have a chain of 12 papers and no window load in about a second.
+
+### Bugs, worst first
+
+**5. "Keep mine" and "Use theirs" can save a lifespan that neither tab entered, and a paper that has run out is then called ready.**
+
+- Input: Police check (21 days, lasts 3 months) is held, issued on 1 June 2026, and so is Diploma (no expiry). In tab A, choose "Edit…" on Police check, change its lifespan to 6 months, and leave the form open. In tab B, change it to 1 year, and save. In tab A, choose Save, "Keep mine" and Save.
+- Right answer: it lasts 6 months, which is what tab A entered and chose to keep. So it ran out on 30 November 2026, and the stamp is "No window". README.md says that a form "asks which to keep if both have changed the same field".
+- What it did: it asked only about the number ("This changed to “1” while you were editing"), and saved **6 years**. The stamp was "Ready", and the card said "Valid until 31 May 2032". The form does show "years" before the last Save, but by then the coach has chosen, and no message is left.
+- With the two edits swapped, "Use theirs" also saves 6 years. If tab B chooses "no expiry", "Keep mine" saves no expiry. Waits do the same: keeping 28 days against tab B's 5 weeks saves 28 weeks.
+
+**6. For up to half a minute after a computer wakes, the page goes by the day on which it slept, and saves that day as today.**
+
+- Input: Police check (lasts 3 months) is held, issued on 2 December 2026, and so is Diploma (no expiry). Leave the page open at 17:00 on 1 March. Come back at 09:00 on 2 March, and choose "Mark them all as submitted today". I stood in for the sleep by moving the page's clock on, and sending it the focus and visibility events. I didn't suspend a real computer.
+- Right answer: "No window", with "Police check ran out on 1 March 2027.", as a fresh load says. SPEC.md calls a bundle ready only if every requirement is met on its submission date.
+- What it did: 20 seconds later it still said "Ready to submit today". The button saved "Submitted on 1 March 2027", with "Every paper was valid on that day.", and that stayed once the page had caught up.
+
+### For the owner to decide
+
+README.md already gives the gaps behind the first two.
+
+- **Should a conflict say that one of its papers is late?** Police check (21 days, lasts 3 months) was applied for on 1 December 2026 and hasn't come, and Evaluation (140 days) is needed. The board says "Police check is valid until 31 May 2027", and the sheet that it "is good only until" then. That date is a guess, and moves every day. Only the card says "Late", and nobody is told to chase it.
+- **Should a very late paper be counted on for its whole lifespan?** The same check, due on 22 October 2026, would have run out on 21 January if it was issued on time and held up in the post. With an Evaluation of 28 days, the page plans on it lasting until 31 May, and tells the client to apply for the Evaluation today.
+- **Should Restore let the coach choose clients?** To get one deleted client back after a reload, the coach restores an older backup, and every other client in it loses the work done since. The question warns of that, but names nobody.
+- **Should a copy take the other client's currency?** A new client gets the sign of whoever is open. With a client in $ open, copying one whose paper costs kr 9,000 gives "$9,000 left to pay".
+- **Should the forms warn before they drop an issue date?** Moving a held card to Needed says that its dates will be cleared, but moving it to Applied for clears them without a word. And neither the offers nor "Edit…" show that a substitute is already held, so "Remove substitute" drops its dates unseen.
