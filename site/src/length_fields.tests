@@ -1,9 +1,10 @@
 // A wait or a lifespan that two tabs edit at once.
 import test_tabs { BrowserTab, css, open_tab }
-import ./days { Lifespan }
+import ./bundles { Bundle }
+import ./days { Lifespan, LifespanUnit, Wait, WaitUnit }
 import ./helpers { day, held, paper, titled_bundle }
 
-import ./visits { choose_from_menu, column, verdict, visit_with }
+import ./visits { choose_from_menu, column, save_elsewhere, saved_bundle, verdict, visit_with }
 
 with test_tabs
 
@@ -88,4 +89,99 @@ test "one tab's wait and another's lifespan are both kept, with no choice to mak
   expect tab.count("Keep mine") == 0
   tab.click("Save")
   expect terms(tab) == "Takes 28 days · lasts 1 year"
+}
+
+data Lengths { wait: Wait, lifespan: Lifespan? }
+
+fn lengths(wait: Int, wait_unit: WaitUnit, lifespan: Int, unit: LifespanUnit?) -> Lengths {
+  Lengths {
+    wait: Wait { count: wait, unit: wait_unit },
+    lifespan: unit.map(it => Lifespan { count: lifespan, unit: it }),
+  }
+}
+
+const at_first = lengths(21, :days, 3, :months)
+
+// Each changes just the numbers, just the units, both or neither.
+const my_edits = [
+  lengths(28, :days, 6, :months),
+  lengths(21, :weeks, 3, :years),
+  lengths(28, :weeks, 6, :years),
+  lengths(21, :days, 3, none),
+]
+
+const their_edits = [
+  lengths(5, :days, 1, :months),
+  lengths(21, :weeks, 3, :days),
+  lengths(28, :weeks, 6, :years),
+  lengths(5, :weeks, 3, none),
+  lengths(28, :days, 3, :months),
+]
+
+fn bundle_with(given: Lengths, is_substitute: Bool) -> Bundle {
+  var bundle = titled_bundle([paper("Check")])
+  bundle.requirements[0].substitutes = [paper("Prints")]
+  edit card = bundle.requirements[0]
+  edit changed = if is_substitute { card.substitutes[0] } else { card.paper }
+  changed.terms.wait = given.wait
+  changed.terms.lifespan = given.lifespan
+  bundle
+}
+
+fn clash<T: Equal>(first: T, mine: T, theirs: T) -> Bool {
+  mine != first and theirs != first and mine != theirs
+}
+
+fn settled<T: Equal + Copy>(first: T, mine: T, theirs: T, answer: Str) -> T {
+  if theirs == first or (mine != first and answer == "Keep mine") { mine } else { theirs }
+}
+
+fn type_lengths(tab: BrowserTab, group: Str, typed: Lengths) {
+  tab.type(css("{group} [aria-label=Wait]"), "{typed.wait.count}")
+  tab.type(css("{group} [aria-label='Unit of the wait']"), typed.wait.unit.name)
+  if typed.lifespan is some(it) { tab.type(css("{group} [aria-label=Lifespan]"), "{it.count}") }
+  tab.type(
+    css("{group} [aria-label='Unit of the lifespan']"),
+    typed.lifespan?.unit.name else "no expiry",
+  )
+}
+
+test "whatever two tabs change, the wait and the lifespan that are saved are each one tab's" {
+  set_time_limit(240s)
+  (group, is_substitute) = each((".first-paper", false), (".substitute-1", true))
+  answer = each("Keep mine", "Use theirs")
+  tab = visit_with(bundle_with(at_first, is_substitute))
+  for mine in my_edits {
+    for theirs in their_edits {
+      save_elsewhere(tab, bundle_with(at_first, is_substitute))
+      choose_from_menu(tab, "Check", "Edit…")
+      type_lengths(tab, group, mine)
+      save_elsewhere(tab, bundle_with(theirs, is_substitute))
+      if mine != theirs { tab.click("Save") }
+
+      var questions = List<(Text, Text)>()
+      if clash(at_first.wait, mine.wait, theirs.wait) {
+        questions.push(("Wait", theirs.wait.text()))
+      }
+
+      if clash(at_first.lifespan, mine.lifespan, theirs.lifespan) {
+        questions.push(("Lifespan", theirs.lifespan?.text() else "no expiry"))
+      }
+
+      expect tab.count(css(".length button")) == 2 * questions.size
+      for (label, quoted) in questions {
+        field = "{group} .length:has([aria-label={label}])"
+        expect tab.has_text(css(field), "“{quoted}”")
+        tab.click(css("{field} button", text: answer))
+      }
+
+      tab.click("Save")
+      kept = Lengths {
+        wait: settled(at_first.wait, mine.wait, theirs.wait, answer),
+        lifespan: settled(at_first.lifespan, mine.lifespan, theirs.lifespan, answer),
+      }
+
+      expect saved_bundle(tab) == bundle_with(kept, is_substitute)
+    }
+  }
 }

@@ -21,9 +21,19 @@ pub fn visit(date: Str = "2027-03-01") -> BrowserTab {
 // Opens the page with one client in place of the examples.
 pub fn visit_with(bundle: Bundle, date: Str = "2027-03-01") -> BrowserTab {
   tab = visit(date)
-  client = Client { id: 1, profile: Profile { name: "Samira Noor" }, bundle }
-  tab.store(:local, "caseload", json.encode(Caseload { clients: [client] }))
+  save_elsewhere(tab, bundle)
   tab
+}
+
+// The page takes this as another tab's save.
+pub fn save_elsewhere(tab: BrowserTab, bundle: Bundle, is_heard: Bool = true) {
+  client = Client { id: 1, profile: Profile { name: "Samira Noor" }, bundle }
+  tab.store(:local, "caseload", json.encode(Caseload { clients: [client] }), is_heard: is_heard)
+}
+
+pub fn saved_bundle(tab: BrowserTab) -> Bundle {
+  saved = caseloads.from_backup(tab.stored(:local, "caseload") else "") else panic("it's sound")
+  saved.clients[0].bundle
 }
 
 pub fn come_back(edit tab: BrowserTab, date: Str) {
