@@ -18,13 +18,14 @@ The first visit shows three made-up clients: one with a plan, one whose dates co
 3. Move each card through Needed, Applied for, Held and Submitted, by its button, its menu or dragging. Its menu can also mark it unobtainable.
 4. Open **Plan to print** for the client's sheet.
 
-Clients are kept in this browser alone, unencrypted, so anyone who uses the browser can read them. **Back up** writes them to a file, even if they're damaged and can't be shown, and **Restore** reads one. Undo lasts until the page is reloaded or another tab saves. An open form takes in what another tab saves, and asks which to keep if both have changed the same field. What's typed in a form isn't kept until it's saved, so the browser asks before a reload.
+Clients are kept in this browser alone, unencrypted, so anyone who uses the browser can read them. **Back up** writes them to a file, even if they're damaged and can't be shown, and **Restore** reads one. Undo lasts until the page is reloaded or another tab saves. An open form takes in what another tab saves, and asks which to keep if both have changed the same field. A wait's number and unit are one field, and so are a lifespan's. What's typed in a form isn't kept until it's saved, so the browser asks before a reload.
 
 ## The rules
 
 - A bundle is called ready only if every requirement is met on its submission date. A paper that's sent ahead must still be valid when the last one goes. A forecast never counts, and nor does a substitute that hasn't been chosen.
 - Marking a paper unobtainable offers only the substitutes that the coach has entered. There's no plan until one is chosen or the mark is removed. Moving its card to another column removes the mark, unless that column is Needed, and the form says so first. Correcting its dates or editing the requirement doesn't.
 - If there's no shared window, the page names the papers, or the coach's own dates, that conflict.
+- Two tabs never make a wait or a lifespan that neither showed. If both change any part of one, and they differ, the form asks once, with the other tab's whole value, and keeps the chosen one whole.
 - No paper gets an issue date that the coach didn't enter, apart from those in the examples. When one that hasn't come is moved to Held or Submitted, "Issued on" starts empty, and the move is refused until it's filled. "Applied on" and "Submitted on" start with today, unless the paper has those dates.
 - A client is never told to send a late paper without being told to wait for it.
 - No note or "Can't apply before" passes from one client to another, even on a substitute, unless the coach ticks "Also copy notes and first days to apply". That box is offered with "The same requirements as…", and starts unticked each time that a client is chosen there.
@@ -144,9 +145,9 @@ It's all in site/src, with each file's tests and styles beside it.
 | Part | Files |
 |-|-|
 | Rules | days, papers, requirements, links, bundles, chains, conflicts, lapses, plans, outlooks, guarantees |
-| Reading forms | entries, moves, requirement_forms |
+| Reading forms | entries, lengths, moves, requirement_forms |
 | Words and layout | verdicts, captions, handouts, timelines |
 | Data and state | caseloads, examples, desk, modal |
-| Views | app, client_file, summary, chart, board, substitutes, sheet, backups, forms and the dialogs |
+| Views | app, client_file, summary, chart, board, substitutes, sheet, backups, length_fields, forms and the dialogs |
 
 The page uses Stet's look, icons, sortable board, undo, uploads, drafts, notices, dialogs, menus, tabs, toasts, tooltips and shortcuts. It leaves out extra/data_table, since the printed plan is a checklist in one fixed order and there's no table. It leaves out the combobox and its MultiSelect too, since a substitute is entered with its own wait, cost and lifespan, and isn't picked from a list, and the owner asked for "Needs first" as boxes to tick.

@@ -133,6 +133,6 @@ pub fn Wait.text(self) -> Text { length_text(@count, @unit.name) }
 
 pub fn Lifespan.text(self) -> Text { length_text(@count, @unit.name) }
 
-fn length_text(count: Int, units: Str) -> Text {
+pub fn length_text(count: Int, units: Str) -> Text {
   count.with_noun(units.strip_suffix("s") else units, units)
 }

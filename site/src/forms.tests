@@ -69,7 +69,13 @@ test "two tabs that fill in different fields of any form both keep what they typ
   tabs = [visit(), open_tab("/")]
   for tab in tabs { open(tab, editor) }
   entries = entries_for(editor)
-  for at, (field, text) in entries { tabs[at % 2].type(field, text) }
+
+  // The tabs take turns, but a unit is one field with the number before it.
+  var turn = 1
+  for (field, text) in entries {
+    if not field.contains("Unit of") { turn = 1 - turn }
+    tabs[turn].type(field, text)
+  }
 
   (first, last) = each((tabs[0], tabs[1]), (tabs[1], tabs[0]))
   first.click("Save")

@@ -91,6 +91,27 @@ test "one tab's wait and another's lifespan are both kept, with no choice to mak
   expect terms(tab) == "Takes 28 days · lasts 1 year"
 }
 
+test "the same lifespan from both tabs needs no choice, however it was typed" {
+  (tab, other) = edit_in_two_tabs()
+  type_lifespan(tab, "01", "years")
+  type_lifespan(other, "1", "years")
+  other.click("Save")
+  tab.click("Save")
+  expect tab.count("Keep mine") == 0
+  tab.click("Save")
+  expect terms(tab) == "Takes 21 days · lasts 1 year"
+}
+
+test "a number that doesn't fit stays in its field, with its message" {
+  tab = visit_with(titled_bundle([paper("Check", lasts: 10)]))
+  choose_from_menu(tab, "Check", "Edit…")
+  (field, typed, least) = each(("Wait", "1000", 0), ("Lifespan", "0", 1))
+  tab.type(field, typed)
+  tab.click("Save")
+  expect tab.texts(css(".field-error")) == ["Enter a whole number from {least} to 999."]
+  expect tab.value(field) == typed and tab.is_focused(field)
+}
+
 data Lengths { wait: Wait, lifespan: Lifespan? }
 
 fn lengths(wait: Int, wait_unit: WaitUnit, lifespan: Int, unit: LifespanUnit?) -> Lengths {
@@ -157,7 +178,7 @@ test "whatever two tabs change, the wait and the lifespan that are saved are eac
       choose_from_menu(tab, "Check", "Edit…")
       type_lengths(tab, group, mine)
       save_elsewhere(tab, bundle_with(theirs, is_substitute))
-      if mine != theirs { tab.click("Save") }
+      tab.click("Save")
 
       var questions = List<(Text, Text)>()
       if clash(at_first.wait, mine.wait, theirs.wait) {

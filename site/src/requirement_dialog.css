@@ -13,9 +13,6 @@ button { justify-self: start; }
 
 .two-thirds { grid-column: span 2; }
 .whole, .weekdays, fieldset > button { grid-column: 1 / -1; }
-.length { display: grid; grid-template-columns: 4.2rem minmax(0, 1fr); align-items: end; gap: 0.3rem; }
-.length :is(input, select) { width: 100%; min-width: 0; }
-.length :global(.field-error) { grid-column: 1 / -1; order: 1; }
 .needs { grid-column: 1 / -1; gap: 0.3rem 1rem; padding: 0; border: 0; overflow-wrap: anywhere; }
 .needs legend { margin-bottom: 0.3rem; padding: 0; color: inherit; font-weight: 500; }
 

@@ -2,8 +2,8 @@ import calls { Edit }
 import editing { Draft }
 import form_state
 import icons { Icon }
-import ./days { LifespanUnit, WaitUnit }
 import ./desk
+import ./length_fields { LifespanField, WaitField }
 import ./modal { DateField, FormDialog, FormFooter }
 import ./requirement_forms { PaperForm, RequirementForm }
 import ./requirements { Requirement }
@@ -87,13 +87,6 @@ pub view RequirementDialog(
 }
 
 view PaperFields(edit paper: Draft<PaperForm>, currency: Str, usual_name: Str, is_new: Bool) {
-  live has_no_expiry = @paper.lifespan_unit.text().is_empty()
-
-  // Text that isn't a number would stop the form, from a field that's now disabled.
-  fn drop_unused_lifespan() {
-    if @has_no_expiry and @paper.lifespan.value() is none { @paper.lifespan.set(none) }
-  }
-
   // A field's message is drawn after its label, so the two share a cell of the grid.
   <div class="two-thirds">
     <label>
@@ -115,31 +108,8 @@ view PaperFields(edit paper: Draft<PaperForm>, currency: Str, usual_name: Str, i
       </span>
     </label>
   </div>
-  <div class="length">
-    <label>"Wait" <input aria-label="Wait" inputmode="numeric" value={edit @paper.wait}/></label>
-    <select aria-label="Unit of the wait" value={edit @paper.wait_unit}>
-      for unit in WaitUnit.all { <option value={unit.name}>{unit.name}</option> }
-    </select>
-  </div>
-  <div class="length">
-    <label>
-      "Lifespan"
-      <input
-        aria-label="Lifespan"
-        inputmode="numeric"
-        disabled={@has_no_expiry}
-        value={edit @paper.lifespan}
-      />
-    </label>
-    <select
-      aria-label="Unit of the lifespan"
-      value={edit @paper.lifespan_unit}
-      on.change={drop_unused_lifespan()}
-    >
-      for unit in LifespanUnit.all { <option value={unit.name}>{unit.name}</option> }
-      <option value="">"no expiry"</option>
-    </select>
-  </div>
+  <WaitField wait={edit @paper.wait}/>
+  <LifespanField lifespan={edit @paper.lifespan}/>
   <div><DateField label="Can’t apply before (optional)" date={edit @paper.opens}/></div>
   <div class="whole">
     <label>

@@ -1,21 +1,18 @@
 // A requirement as it's being typed, and how that becomes a saved one.
 import time
 import unicode
-import ./days { Lifespan, LifespanCount, LifespanUnit, Wait, WaitCount, WaitUnit }
+import ./days { Lifespan, Wait }
 import ./entries { Mistake, is_day, optional_day, required_text, shown_date }
+import ./lengths { LifespanEntry, WaitEntry }
 import ./papers { Cost, Paper, Terms }
 import ./requirements { Requirement }
 
-// A paper that never runs out has no `lifespan_unit`. The coach has to choose that, so that a
-// lifespan that was just forgotten isn't taken to be endless.
 pub data PaperForm {
   key id: Int,
   name: Text = "",
-  wait: WaitCount? = none,
-  wait_unit: WaitUnit = :weeks,
+  wait: WaitEntry = WaitEntry {},
   cost: Cost? = none,
-  lifespan: LifespanCount? = none,
-  lifespan_unit: LifespanUnit? = LifespanUnit.months,
+  lifespan: LifespanEntry = :lasts(none, :months),
   opens: time.Date? = none,
   note: Text = "",
   needs: List<Int> = [],
@@ -45,11 +42,9 @@ fn form_for(paper: Paper) -> PaperForm {
   PaperForm {
     id: paper.id,
     name: terms.name,
-    wait: terms.wait.count,
-    wait_unit: terms.wait.unit,
+    wait: WaitEntry { count: terms.wait.count, unit: terms.wait.unit },
     cost: terms.cost,
-    lifespan: terms.lifespan?.count,
-    lifespan_unit: terms.lifespan?.unit,
+    lifespan: if terms.lifespan is some(it) { :lasts(it.count, it.unit) } else { :endless },
     opens: shown_date(terms.opens),
     note: terms.note,
     needs: terms.needs,
@@ -80,10 +75,10 @@ pub fn RequirementForm.requirement(self) -> Requirement {
 }
 
 fn PaperForm.named(self, name: Str) -> Paper {
-  count = @wait else fail Mistake { text: "Enter the wait for {name}." }
+  count = @wait.count else fail Mistake { text: "Enter the wait for {name}." }
   terms = Terms {
     name,
-    wait: Wait { count, unit: @wait_unit },
+    wait: Wait { count, unit: @wait.unit },
     cost: @cost else 0,
     lifespan: @entered_lifespan(name),
     opens: optional_day(@opens),
@@ -96,9 +91,8 @@ fn PaperForm.named(self, name: Str) -> Paper {
 }
 
 fn PaperForm.entered_lifespan(self, name: Str) -> Lifespan? {
-  unit = try @lifespan_unit
-  count = @lifespan
-    else fail Mistake { text: "Enter the lifespan of {name}, or choose “no expiry”." }
+  :lasts(typed, unit) = @lifespan else return none
+  count = typed else fail Mistake { text: "Enter the lifespan of {name}, or choose “no expiry”." }
   Lifespan { count, unit }
 }
 
@@ -112,11 +106,13 @@ spec fn RequirementForm.shows(self, saved: Requirement) -> Bool {
 spec fn PaperForm.shows(self, paper: Paper) -> Bool {
   terms = paper.terms
   paper.id == @id
-    and @wait == terms.wait.count
-    and @wait_unit == terms.wait.unit
+    and @wait.count == terms.wait.count
+    and @wait.unit == terms.wait.unit
     and (@cost else 0) == terms.cost
-    and @lifespan_unit == terms.lifespan?.unit
-    and (terms.lifespan is none or @lifespan == terms.lifespan?.count)
+    and match @lifespan {
+      :endless => terms.lifespan is none
+      :lasts(count, unit) => terms.lifespan is some(it) and count == it.count and unit == it.unit
+    }
     and is_day(@opens, terms.opens)
     and @needs == terms.needs
     and @is_weekdays_only == terms.is_weekdays_only

@@ -12,7 +12,7 @@ test "saving a form untouched changes nothing, whatever stage its papers are at"
 }
 
 test "a paper with no name takes its requirement's" {
-  paper = PaperForm { id: 0, wait: 0, lifespan: 6, lifespan_unit: none }
+  paper = PaperForm { id: 0, wait: WaitEntry { count: 0 }, lifespan: :endless }
   entered = RequirementForm { id: 1, title: " Photos ", papers: [paper] }.requirement()
   expect entered.paper.terms == Terms { name: "Photos", wait: Wait { count: 0, unit: :weeks } }
 }
