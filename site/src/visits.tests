@@ -6,14 +6,15 @@ import ./bundles { Bundle }
 import ./caseloads { Caseload, Client, Profile }
 import ./papers { Stage }
 
-// Opens the examples at noon on 1 March 2027, from which the tests' dates were worked out.
-pub fn visit(date: Str = "2027-03-01") -> BrowserTab {
-  noon = time.parse("{date}T12:00:00Z") else panic("a test's date should be a real one")
-  if noon + 1m < Clock.now() { panic("a test's clock can't go back") }
+// Opens the examples at noon on 1 March 2027, from which the tests' dates were worked out. It's a
+// second past, since a wait can end a millisecond short.
+pub fn visit(date: Str = "2027-03-01", at: Str = "12:00:01") -> BrowserTab {
+  start = time.parse("{date}T{at}Z") else panic("a test's date should be a real one")
+  if start + 1m < Clock.now() { panic("a test's clock can't go back") }
 
   // The tab comes first, since a wait before there's any browser counts twice on the page's clock.
   tab = open_blank_tab()
-  wait(noon - Clock.now() + 1s)  // A wait can end a millisecond short.
+  wait(start - Clock.now())
   tab.visit("/")
   tab
 }
