@@ -4,16 +4,23 @@ import widgets/shortcuts
 import widgets/toasts
 import widgets/tooltips
 import ./backups { BackupButtons }
+import ./bundles
 import ./caseloads { Client }
 import ./client_file { ClientFile }
 import ./client_dialog { NewClientDialog }
 import ./modal
 import ./desk
+import ./moves
 import ./outlooks
 import ./verdicts
 
 // A backup never replaces a client unless the coach has said yes.
 claim before caseloads.Caseload.restore() { dialog.confirm returned true }
+
+// Whatever is saved as done, or is printed, goes by a date that has just been read from the device.
+claim before bundles.Bundle.submit_held(_, day) { desk.local_today returned day }
+claim before moves.MoveForm.progress(today: day) { desk.local_today returned day }
+claim before Window.print() { desk.local_today returned _ }
 
 const commands = [
   shortcuts.Command { id: desk.Direction.back, label: "Undo", keys: "mod+z" },

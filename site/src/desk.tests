@@ -1,10 +1,10 @@
 // The page goes by the device's date. These tests open it just before the end of 1 March 2027, and
 // act just after, before any of its timers has run. That's also how it finds itself after a sleep.
 import test_tabs { BrowserTab, css, wait }
-import ./bundles { Bundle }
+import ./bundles { Bundle, Dates }
 import ./helpers { day, held, paper, police_check, titled_bundle }
-import ./papers { Paper }
-import ./visits { save_elsewhere, verdict, visit }
+import ./papers { Paper, Stage }
+import ./visits { choose_from_menu, column, mistakes, move_card, save_elsewhere, verdict, visit }
 
 with test_tabs
 
@@ -46,4 +46,82 @@ test "one that's still ready is submitted on the new day" {
   pass_midnight()
   tab.click(submit_all)
   expect verdict(tab)[1] == "Submitted on 2 March 2027"
+}
+
+type Deed = idle | open_a_form | save | undo | back_up | press_print | print_from_the_browser
+
+test "whatever the coach does next, the page has caught up" {
+  set_time_limit(120s)
+  tab = visit_late(both_held("2026-12-02"))
+  move_card(tab, "Diploma", :submitted)
+  deed = each(Deed.all)
+  if deed is :press_print | :print_from_the_browser { tab.click("Plan to print") }
+  pass_midnight()
+  expect tab.texts(css("nav small")) == ["Ready"]
+  match deed {
+    :idle => wait(1s)
+    :open_a_form => tab.click("Add a requirement")
+    :save => choose_from_menu(tab, "Diploma", "Delete the requirement")
+    :undo => tab.click("Undo")
+    :back_up => {
+      tab.click("Back up")
+      expect tab.downloads()[0].name == "clients-2027-03-02.json"
+    }
+    :press_print => tab.click("Print")
+    :print_from_the_browser => {
+      tab.set_printing(true)
+      expect tab.is_visible("Made on 2 March 2027")
+      tab.set_printing(false)
+    }
+  }
+
+  expect tab.texts(css("nav small")) == ["No window"]
+}
+
+test "a move is dated the day that it's saved, whenever its form was opened" {
+  (card, stage, caption) = each(
+    (paper("Diploma"), Stage.applied, "Applied for 2 Mar 2027"),
+    (paper("Diploma", progress: held(day("2027-02-01"))), Stage.submitted, "Submitted 2 Mar 2027"),
+  )
+  tab = visit_late(titled_bundle([card]))
+  is_opened_first = each(false, true)
+  if not is_opened_first { pass_midnight() }
+  choose_from_menu(tab, "Diploma", "Move to {stage.title}…")
+  if is_opened_first { pass_midnight() }
+  tab.click("Move to {stage.title}")
+  expect column(tab, stage)[1] == caption
+}
+
+test "a date that the coach typed, or that the paper had, stays as it is at midnight" {
+  tab = visit_late(titled_bundle([paper("Diploma")]))
+  tab.click("Mark applied: Diploma")
+  is_typed = each(true, false)
+  if is_typed {
+    tab.type("Applied on", "2027-02-20")
+  } else {
+    tab.click("Move to Applied for")
+    choose_from_menu(tab, "Diploma", "Correct its dates")
+  }
+
+  pass_midnight()
+  tab.click(css("dialog .primary"))
+  expect column(tab, :applied)[1] == "Applied for {if is_typed { "20 Feb" } else { "1 Mar" }} 2027"
+}
+
+test "a form that was open at midnight doesn't submit a paper that has run out since" {
+  tab = visit_late(both_held("2026-12-02"))
+  tab.click("Mark submitted: Police check")
+  pass_midnight()
+  tab.click("Move to Submitted")
+  expect mistakes(tab) == ["It ran out on 1 March 2027, so it can’t be submitted after that."]
+  expect tab.value("Submitted on") == "2027-03-02"
+}
+
+test "nothing is submitted once the deadline or the chosen date has passed" {
+  march_1 = day("2027-03-01")
+  dates = each(Dates { deadline: march_1 }, Dates { chosen_day: march_1 })
+  tab = visit_late(Bundle { ..both_held("2027-02-01"), dates })
+  pass_midnight()
+  tab.click(submit_all)
+  expect column(tab, :submitted) == [] and verdict(tab)[0] == "No window"
 }
