@@ -27,6 +27,7 @@ Clients are kept in this browser alone, unencrypted, so anyone who uses the brow
 - If there's no shared window, the page names the papers, or the coach's own dates, that conflict.
 - Two tabs never make a wait or a lifespan that neither showed. If both change any part of one, and they differ, the form asks once, with the other tab's whole value, and keeps the chosen one whole.
 - No paper gets an issue date that the coach didn't enter, apart from those in the examples. When one that hasn't come is moved to Held or Submitted, "Issued on" starts empty, and the move is refused until it's filled. "Applied on" and "Submitted on" start with today, unless the paper has those dates.
+- Nothing is saved as done today with another day's date. The page reads the device's date every second, when the coach comes back to it, and before it opens a form, saves or prints. In an open form, an "Applied on" or "Submitted on" that's been left at today follows it. "Mark them all as submitted today" submits nothing unless the bundle is still ready on that day.
 - A client is never told to send a late paper without being told to wait for it.
 - No note or "Can't apply before" passes from one client to another, even on a substitute, unless the coach ticks "Also copy notes and first days to apply". That box is offered with "The same requirements as…", and starts unticked each time that a client is chosen there.
 - No application is planned for before every paper that it needs should have come.
@@ -108,8 +109,8 @@ Each of these is about the function that makes the change. That the right button
 - **No loop is made, and no link leads to nothing.** A complete requirement is refused just if it would make a loop, counting substitutes, and then changes nothing. Saving or deleting one leaves no link to a requirement that's gone, and deleting changes nothing else. Choosing a substitute and copying a client keep the links as they are. A backup with a loop or a link to nothing is never read. The refusal's words are only tested, though the requirements that it's given are proved to be a loop.
 - **Editing a requirement** saves each paper's terms, apart from a link to a requirement that's gone. The same paper stays in use, with its dates and its mark. No other requirement changes, nor the submission date or the deadline. Substitutes keep their dates and marks too, but that's proved for only one step of saving, and tested for the whole.
 - **The requirement form** opens with each paper's wait, cost, lifespan, first day to apply, box for weekdays and links, and saves those as they're typed. It gives no paper an issue date. That it accepts a form that's complete is only tested.
-- **The move form** opens with the paper's own issue date, or with none, and records the dates that are typed. So accepting it as it opens never makes up an issue date. It accepts no application, issue or submission that's dated in the future, and no submission on a day outside the paper's validity. It refuses no other move whose dates are in order and in the years 1900 to 2199.
-- **"Mark them all as submitted"** sends just the held papers that are valid on that day.
+- **The move form** opens with the paper's own issue date, or with none, and records the dates that are typed. So accepting it as it opens never makes up an issue date. If midnight has passed, that records the new day, and no other date is changed. It accepts no application, issue or submission that's dated in the future, and no submission on a day outside the paper's validity. It refuses no other move whose dates are in order and in the years 1900 to 2199.
+- **"Mark them all as submitted"** leaves every card submitted if the bundle is ready on that very day, and otherwise changes nothing. It sends just the held papers that are valid on that day.
 - **Copying another client's requirements** brings their terms, including the boxes for weekdays, and none of that client's progress, marks, submission date or deadline. The same papers are in use, even where that client had chosen a substitute. It brings the notes and first days to apply just when they're asked for. That only the ticked box asks for them is only tested.
 - **Restoring a backup** brings in each of its clients, and leaves the others alone. That it replaces a client who's here already, and doesn't add a second, is only tested.
 
@@ -125,14 +126,17 @@ These are about the text before it's drawn, and only about the parts given here.
 - **While there's a plan, a late paper is waited for.** The step for sending has "Do not send until you have", with its name, for each late paper on the board. The sheet says that the plan may change just while one is late, and the headline is "Waiting for a late paper" just when the submission date is also today. While one is late, each needed paper with a lifespan has its warning, in the advice and in its step. With no plan, the sheet doesn't say that a paper is late.
 - **"Papers you already have"** lists just those that have come and aren't marked unobtainable.
 
-One claim covers the whole page: no backup is restored unless the coach has said yes.
+### The whole page
+
+- No backup is restored unless the coach has said yes.
+- "Mark them all as submitted" and the move form go by a date that the same press read from the device. The Print button reads it too.
 
 ## What's only tested
 
 - Everything that's drawn or printed, including that the summary and the sheet show every line that they're given, and that each form's fields are tied to the right values.
 - On the sheet: the steps for a paper's arrival, the order of its steps and lines, the rest of the step for sending, and that no sentence of a conflict has two dates.
 - On the board: the advice to chase a late paper, the dates and captions on the cards and in the list of clients, "Could submit on", which cards are marked as conflicting, the timeline and the costs.
-- Reading today's date from the device, on which every verdict depends.
+- Working out today's date from the device's clock, on which every verdict depends, and showing a new one: as time passes, on coming back, on opening a form, on any other save, and in print.
 - The forms for a client and for the dates, dragging, saving, two tabs at once, asking before a reload, the warnings that a move removes a mark or that a paper isn't in hand, a form's buttons staying in view, Undo, asking before a client is deleted, and writing and reading a backup's file.
 - The planner is also compared with trying every timing, on small boards with and without ticks, in slow_model.tests.
 

@@ -21,7 +21,7 @@ pub view BackupButtons() {
 }
 
 fn download() {
-  Files.download(File([desk.backup_text()], "clients-{days.date_of(desk.today)}.json"))
+  Files.download(File([desk.backup_text()], "clients-{days.date_of(desk.catch_up())}.json"))
 }
 
 action restore(file: File) {

@@ -1,4 +1,5 @@
 // The page's state: today's date, the saved caseload, and which client is open.
+import browser
 import json
 import locale
 import storage
@@ -10,12 +11,24 @@ import ./examples
 
 pub var today = local_today()
 
-// A tab may stay open overnight, and a paper may run out meanwhile.
+// A tab may stay open overnight, and a paper may run out meanwhile. A computer may wake without a
+// word to the page, so the timer has to be quick.
 task follow_the_date {
+  document.on_visibilitychange(_ => catch_up())
+  window.on_focus(_ => catch_up())
+  window.on_pageshow(_ => catch_up())
+  window.on_beforeprint(_ => catch_up())
   loop {
-    await sleep(30s)
-    @today = local_today()
+    await sleep(1s)
+    catch_up()
   }
+}
+
+// Gives the device's date, which the page goes by from then on.
+pub fn catch_up() -> ignorable EnteredDay {
+  day = local_today()
+  @today = day
+  day
 }
 
 fn local_today() -> EnteredDay {
@@ -46,6 +59,7 @@ pub fn backup_text() -> Text {
 pub fn open(id: Int) { @open_id.set(id) }
 
 pub fn change<E>(make_change: pure fn(edit Caseload) fails E) fails E {
+  catch_up()
   before = @saved.change(all => {
     earlier = copy all
     make_change(edit all)
@@ -71,6 +85,7 @@ pub live can_redo = @history.can_redo()
 
 // This opens the client that it changes, so that nothing is undone out of sight.
 pub fn retrace(direction: Direction) {
+  catch_up()
   var restored = copy @caseload
   has_moved = if direction == :back {
     @history.undo(edit restored)

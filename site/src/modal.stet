@@ -33,7 +33,10 @@ pub live shown: Form? = if @opened is some(it)
   none
 }
 
-pub fn open(form: Form) { @opened = Opened { form, client_id: desk.client?.id } }
+pub fn open(form: Form) {
+  desk.catch_up()
+  @opened = Opened { form, client_id: desk.client?.id }
+}
 
 pub fn close() { @opened = none }
 

@@ -24,7 +24,10 @@ pub view MoveDialog(
   live paper = requirement.paper
 
   fn save(change: Edit<MoveForm>) {
-    progress = form_state.typed(change).progress(stage, @paper.terms, desk.today) catch refusal {
+    drawn_on = desk.today
+    today = desk.catch_up()
+    typed = form_state.typed(change).carried_over(@paper, drawn_on, today)
+    progress = typed.progress(stage, @paper.terms, today) catch refusal {
       @mistake = refusal.text
       return
     }

@@ -39,6 +39,22 @@ pub fn MoveForm.new(paper: Paper, today: EnteredDay) -> MoveForm {
   form
 }
 
+// The form may have been drawn before midnight. A date that only stood for today follows it.
+pub fn MoveForm.carried_over(self, paper: Paper, drawn_on: EnteredDay, today: EnteredDay) -> MoveForm {
+  // So accepting the form as it opened is like opening it now, and no date that's typed is lost.
+  claim if self == MoveForm(paper, drawn_on) { result == MoveForm(paper, today) }
+  claim result == MoveForm { ..self, applied: result.applied, submitted: result.submitted }
+  claim result.applied == @applied or is_day(@applied, drawn_on)
+  claim result.submitted == @submitted or is_day(@submitted, drawn_on)
+
+  (then, now) = (MoveForm(paper, drawn_on), MoveForm(paper, today))
+  MoveForm {
+    ..self,
+    applied: if @applied == then.applied { now.applied } else { @applied },
+    submitted: if @submitted == then.submitted { now.submitted } else { @submitted },
+  }
+}
+
 pub fn MoveForm.progress(self, stage: Stage, terms: Terms, today: EnteredDay) -> Progress {
   claim if succeeds { Paper { id: 0, terms, progress: result }.stage() == stage }
 

@@ -96,6 +96,18 @@ pub fn of(bundle: Bundle, today: EnteredDay) -> Outlook {
   :no_window(found, lapses.find(bundle, chained, search))
 }
 
+// The bundle may have stopped being ready since its button was drawn, as it can at midnight.
+pub fn submit_if_ready(edit bundle: Bundle, today: EnteredDay) {
+  // Unless it's ready on this very day, not one paper goes.
+  claim if of(old bundle, today) is :ready(plan) and plan.day == today {
+    every it in bundle.requirements { it.paper.progress is :submitted(_, _) }
+  } else {
+    identical(bundle, old bundle)
+  }
+
+  if of(bundle, today) is :ready(plan) and plan.day == today { bundle.submit_held(today) }
+}
+
 pub fn Outlook.plan(self) -> Plan? {
   match self {
     :planned(plan) | :ready(plan) => plan

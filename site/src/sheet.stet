@@ -15,7 +15,7 @@ pub view Sheet(client: Client, outlook: Outlook) {
         <h2>"Plan for {client.profile.name}"</h2>
         <p class="muted">"Made on {days.long(desk.today)}"</p>
       </div>
-      <button class="screen-only" on.click={Window.print()}>
+      <button class="screen-only" on.click={await print()}>
         <Icon name={icons.printer}/>"Print"
       </button>
     </header>
@@ -39,6 +39,12 @@ pub view Sheet(client: Client, outlook: Outlook) {
       if not client.profile.contact.is_empty() { <p>"Your coach: {client.profile.contact}"</p> }
     </footer>
   </article>
+}
+
+fn print() {
+  desk.catch_up()
+  await next_draw()
+  Window.print()
 }
 
 view StepItem(step: Step) {

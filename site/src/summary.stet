@@ -101,6 +101,6 @@ view ReplaceButton(requirement: Requirement) {
 }
 
 fn submit_all() {
-  today = desk.today
-  desk.change_client(client => client.bundle.submit_held(today))
+  today = desk.catch_up()
+  desk.change_client(client => outlooks.submit_if_ready(edit client.bundle, today))
 }
