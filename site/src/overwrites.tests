@@ -1,9 +1,12 @@
 // A move form that's left open while another tab changes its card.
 import test_tabs { BrowserTab, css, open_tab }
 import ./bundles { Bundle }
+import ./days { EnteredDay }
 import ./helpers { day, held, paper, police_check, titled_bundle }
-import ./papers { Paper, Progress }
-import ./visits { choose_from_menu, column, mistakes, verdict, visit_with }
+import ./papers { Application, Issue, Paper, Progress, Stage }
+import ./visits {
+  choose_from_menu, column, mistakes, save_elsewhere, saved_bundle, verdict, visit_with,
+}
 
 with test_tabs
 
@@ -61,4 +64,152 @@ test "it doesn't stop for a change to another card" {
   other.click("Move to Applied for")
   tab.click("Move to Needed")
   expect column(tab, :needed)[0] == "Police check"
+}
+
+const applied = Progress.applied(Application { day: day("2027-02-01") })
+const issue = Issue { day: day("2027-02-10") }
+const corrected = Issue { day: day("2027-02-12"), printed_end: day("2027-06-30") }
+const sent = Progress.submitted(issue, day("2027-02-20"))
+
+const their_saves = [
+  Progress.needed,
+  applied,
+  Progress.applied(Application { day: day("2027-02-01"), promised: day("2027-03-10") }),
+  Progress.held(issue),
+  Progress.held(corrected),
+  sent,
+  Progress.submitted(corrected, day("2027-02-20")),
+  Progress.submitted(issue, day("2027-02-25")),
+]
+
+// No two kinds of date above are on the same day, so a day tells which it is.
+fn days_of(progress: Progress) -> List<EnteredDay> {
+  all: List<EnteredDay?> = match progress {
+    :needed => []
+    :applied(it) => [it.day, it.promised]
+    :held(it) => [it.day, it.printed_end]
+    :submitted(it, on) => [it.day, it.printed_end, on]
+  }
+
+  all.filter_map(it => it)
+}
+
+fn open_move(tab: BrowserTab, from: Progress, to: Stage) {
+  is_correction = to == Paper { ..police_check, progress: from }.stage()
+  choose_from_menu(
+    tab,
+    "Police check",
+    if is_correction { "Correct its dates" } else { "Move to {to.title}…" },
+  )
+}
+
+fn press(tab: BrowserTab) { tab.click(css("dialog .primary")) }
+
+fn saved_check(tab: BrowserTab) -> Paper { saved_bundle(tab).requirements[0].paper }
+
+fn is_warned(tab: BrowserTab) -> Bool { mistakes(tab).any(it => it.starts_with(changed)) }
+
+test "any move stops once, and gives the card's dates, just if it would lose one from another tab" {
+  set_time_limit(240s)
+  at_opening = each(Progress.needed, applied, Progress.held(issue), sent)
+  tab = visit_with(board_with(at_opening))
+  for stage in Stage.all {
+    if stage == :needed and at_opening is :needed { continue }
+    for theirs in their_saves {
+      save_elsewhere(tab, board_with(at_opening))
+      open_move(tab, at_opening, stage)
+      save_elsewhere(tab, board_with(theirs))
+      if stage is :held | :submitted and tab.value("Issued on").is_empty() {
+        tab.type("Issued on", "2027-02-15")
+      }
+
+      press(tab)
+      was_stopped = tab.count(css("dialog")) > 0
+      if was_stopped {
+        card = saved_check(tab)
+        expect card.progress == theirs and is_warned(tab)
+        expect tab.has_text(css("dialog"), "It’s now in {card.stage().title}.")
+        expect days_of(theirs).all(it => tab.has_text(css("dialog"), days.long(it)))
+        press(tab)
+      }
+
+      moved = saved_check(tab)
+      expect moved.stage() == stage and tab.count(css("dialog")) == 0
+      kept = days_of(at_opening) + days_of(moved.progress)
+      expect was_stopped == days_of(theirs).any(it => not kept.has(it))
+    }
+  }
+}
+
+test "a second press stops too if the dates have changed again, even back to what they were" {
+  tab = visit_with(board_with(:held(issue)))
+  open_move(tab, :held(issue), :needed)
+  for theirs in [Progress.held(corrected), sent, Progress.held(issue)] {
+    save_elsewhere(tab, board_with(theirs))
+    expect not is_warned(tab)
+    press(tab)
+    expect is_warned(tab) and saved_check(tab).progress == theirs
+  }
+
+  press(tab)
+  expect saved_check(tab).progress is :needed
+}
+
+test "a form that has been typed in also takes just two presses" {
+  tab = visit_with(board_with(:needed))
+  open_move(tab, :needed, :applied)
+  tab.type("Applied on", "2027-02-01")
+  save_elsewhere(tab, board_with(:held(issue)))
+  press(tab)
+  expect is_warned(tab) and saved_check(tab).progress == :held(issue)
+  press(tab)
+  expect saved_check(tab).progress == applied
+}
+
+test "another tab's date isn't typed over unseen just because it's the form's own suggestion" {
+  today = day("2027-03-01")
+  (at_opening, theirs, stage, field) = each(
+    (Progress.needed, Progress.applied(Application { day: today }), Stage.applied, "Applied on"),
+    (Progress.held(issue), Progress.submitted(issue, today), Stage.submitted, "Submitted on"),
+  )
+  tab = visit_with(board_with(at_opening))
+  open_move(tab, at_opening, stage)
+  tab.type(field, "2027-02-25")
+  save_elsewhere(tab, board_with(theirs))
+  press(tab)
+  expect is_warned(tab) and saved_check(tab).progress == theirs
+  press(tab)
+  expect days_of(saved_check(tab).progress).has(day("2027-02-25"))
+}
+
+test "a date that both tabs have typed is asked about once, as in any other form" {
+  tab = visit_with(board_with(:needed))
+  open_move(tab, :needed, :held)
+  tab.type("Issued on", "2027-02-15")
+  save_elsewhere(tab, board_with(:held(issue)))
+  press(tab)
+  expect not is_warned(tab)
+  tab.click("Keep mine")
+  press(tab)
+  expect saved_check(tab).progress == held(day("2027-02-15"))
+}
+
+test "a save that this tab hasn't heard of isn't erased either" {
+  tab = visit_with(board_with(:held(issue)))
+  open_move(tab, :held(issue), each(Stage.needed, Stage.submitted))
+  save_elsewhere(tab, board_with(:held(corrected)), is_heard: false)
+  press(tab)
+  expect is_warned(tab) and saved_check(tab).progress == :held(corrected)
+}
+
+test "nor are the dates of a substitute that another tab has chosen and filled in" {
+  var bundle = board_with(:held(issue))
+  bundle.requirements[0].substitutes = [paper("Fingerprints")]
+  tab = visit_with(bundle)
+  open_move(tab, :held(issue), :needed)
+  bundle.requirements[0].switch_to(0)
+  bundle.requirements[0].paper.record(:held(issue))
+  save_elsewhere(tab, bundle)
+  press(tab)
+  expect is_warned(tab) and saved_bundle(tab) == bundle
 }
