@@ -26,6 +26,7 @@ Clients are kept in this browser alone, unencrypted, so anyone who uses the brow
 - Marking a paper unobtainable offers only the substitutes that the coach has entered. There's no plan until one is chosen or the mark is removed. Moving its card to another column removes the mark, unless that column is Needed, and the form says so first. Correcting its dates or editing the requirement doesn't.
 - If there's no shared window, the page names the papers, or the coach's own dates, that conflict.
 - Two tabs never make a wait or a lifespan that neither showed. If both change any part of one, and they differ, the form asks once, with the other tab's whole value, and keeps the chosen one whole.
+- A move never erases another tab's dates unannounced. If it would clear a date that another tab saved after its form opened, the first press saves nothing, and the form says "This card was changed in another tab.", with the card's column and dates. A second press goes ahead, unless they've changed again. Moving on to Held or Submitted clears the dates of applying, so that counts too. So does typing over a date from another tab that the form never showed as a change, because it was already suggesting that day.
 - No paper gets an issue date that the coach didn't enter, apart from those in the examples. When one that hasn't come is moved to Held or Submitted, "Issued on" starts empty, and the move is refused until it's filled. "Applied on" and "Submitted on" start with today, unless the paper has those dates.
 - Nothing is saved as done today with another day's date. The page reads the device's date every second, when the coach comes back to it, and before it opens a form, saves or prints. In an open form, an "Applied on" or "Submitted on" that's been left at today follows it. "Mark them all as submitted today" submits nothing unless the bundle is still ready on that day.
 - A client is never told to send a late paper without being told to wait for it.
@@ -110,6 +111,7 @@ Each of these is about the function that makes the change. That the right button
 - **Editing a requirement** saves each paper's terms, apart from a link to a requirement that's gone. The same paper stays in use, with its dates and its mark. No other requirement changes, nor the submission date or the deadline. Substitutes keep their dates and marks too, but that's proved for only one step of saving, and tested for the whole.
 - **The requirement form** opens with each paper's wait, cost, lifespan, first day to apply, box for weekdays and links, and saves those as they're typed. It gives no paper an issue date. That it accepts a form that's complete is only tested.
 - **The move form** opens with the paper's own issue date, or with none, and records the dates that are typed. So accepting it as it opens never makes up an issue date. If midnight has passed, that records the new day, and no other date is changed. It accepts no application, issue or submission that's dated in the future, and no submission on a day outside the paper's validity. It refuses no other move whose dates are in order and in the years 1900 to 2199.
+- **The warning about another tab** is called for if a move would lose a date that the card didn't have when its form opened, unless the coach has been warned of just those dates, or that date was saved in a field that the form has. A move that keeps all such dates isn't stopped at its first press, and no move is stopped twice for the same dates. That the form shows the other tab's date in its field, the stop for one that it didn't show as a change, and the warning's words are only tested.
 - **"Mark them all as submitted"** leaves every card submitted if the bundle is ready on that very day, and otherwise changes nothing. It sends just the held papers that are valid on that day.
 - **Copying another client's requirements** brings their terms, including the boxes for weekdays, and none of that client's progress, marks, submission date or deadline. The same papers are in use, even where that client had chosen a substitute. It brings the notes and first days to apply just when they're asked for. That only the ticked box asks for them is only tested.
 - **Restoring a backup** brings in each of its clients, and leaves the others alone. That it replaces a client who's here already, and doesn't add a second, is only tested.
@@ -149,7 +151,7 @@ It's all in site/src, with each file's tests and styles beside it.
 | Part | Files |
 |-|-|
 | Rules | days, papers, requirements, links, bundles, chains, conflicts, lapses, plans, outlooks, guarantees |
-| Reading forms | entries, lengths, moves, requirement_forms |
+| Reading forms | entries, lengths, moves, overwrites, requirement_forms |
 | Words and layout | verdicts, captions, handouts, timelines |
 | Data and state | caseloads, examples, desk, modal |
 | Views | app, client_file, summary, chart, board, substitutes, sheet, backups, length_fields, forms and the dialogs |

@@ -56,6 +56,12 @@ pub fn backup_text() -> Text {
   json.encode(@caseload)
 }
 
+// The open client's card as it's saved now, even if this tab hasn't yet heard of the last save.
+pub fn newest_requirement(id: Int) -> Requirement? {
+  @saved.read_again()
+  copy try (try @client).bundle.requirement(id)
+}
+
 pub fn open(id: Int) { @open_id.set(id) }
 
 pub fn change<E>(make_change: pure fn(edit Caseload) fails E) fails E {

@@ -20,7 +20,7 @@ pub view ClientForms(client: Client, outlook: Outlook) {
         bundle={client.bundle}
         stage={stage}
         outlook={outlook}
-        key={card.paper.id}
+        key={card.id}
       />
     }
     :drop(move) => {
@@ -32,7 +32,7 @@ pub view ClientForms(client: Client, outlook: Outlook) {
         stage={stage}
         outlook={outlook}
         drop={move}
-        key={card.paper.id}
+        key={card.id}
       />
     }
     :new_client => {}  // The page draws this one, since there may be no client yet.

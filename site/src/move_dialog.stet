@@ -8,6 +8,7 @@ import ./desk
 import ./modal { DateField, FormDialog, FormFooter }
 import ./moves { MoveForm }
 import ./outlooks { Outlook }
+import ./overwrites { Seen }
 import ./papers { Progress, Stage, Terms }
 import ./requirements { Requirement }
 
@@ -21,9 +22,33 @@ pub view MoveDialog(
 ) {
   var draft = Draft.of(MoveForm(requirement.paper, desk.today))
   var mistake = ""
+  var opened_on = desk.today
+  var at_opening = requirement.all_papers()
+  var warned_of: Progress? = none
   live paper = requirement.paper
+  live warning = if @warned_of == @paper.progress { overwrites.warning(@paper) } else { "" }
 
-  fn save(change: Edit<MoveForm>) {
+  // Gives true if this press is to go no further.
+  fn warn() -> Bool {
+    typed = @draft.value() else return false
+    drawn = copy @paper.progress
+    saved = desk.newest_requirement(requirement.id)?.paper else return true
+    seen = Seen {
+      opened_on: @opened_on,
+      at_opening: @at_opening.first_where(it => it.id == saved.id)?.progress else :needed,
+      drawn,
+      warned_of: @warned_of,
+    }
+
+    if not seen.calls_for_warning(saved.progress, typed, stage) { return false }
+    @warned_of = saved.progress
+    @mistake = ""
+    true
+  }
+
+  fn save(change: Edit<MoveForm>, has_warned: Bool) {
+    if has_warned { return }
+
     drawn_on = desk.today
     today = desk.catch_up()
     typed = form_state.typed(change).carried_over(@paper, drawn_on, today)
@@ -40,7 +65,17 @@ pub view MoveDialog(
   }
 
   <FormDialog title={@paper.terms.name}>
-    <form id={modal.form_id} edits={edit @draft} key={@paper.id} on.submit={save(form)}>
+    <form
+      id={modal.form_id}
+      edits={edit @draft}
+      key={@paper.id}
+      on.submit={
+        // Reading `form` may stop the press too, so the warning comes first, and one press has
+        // both.
+        has_warned = warn()
+        save(form, has_warned)
+      }
+    >
       <h2>{@paper.terms.name}</h2>
       if @paper.is_unmarked_by(stage) {
         <p class="alert warning">"It’s marked unobtainable. This move takes the mark away."</p>
@@ -66,7 +101,7 @@ pub view MoveDialog(
       }
       <FormFooter
         accept={if stage == @paper.stage() { "Save" } else { "Move to {stage.title}" }}
-        mistake={@mistake}
+        mistake={if @mistake.is_empty() { @warning } else { @mistake }}
       />
     </form>
   </FormDialog>
