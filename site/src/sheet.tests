@@ -233,3 +233,35 @@ test "a conflict on the sheet names the whole chain, with one date to a sentence
   expect tab.texts(css(".opening p"))[1]
     == "Police check is good only until 19 May 2027. Evaluation cannot come before 16 August 2027. It needs Translation first."
 }
+
+// A test can't measure part of a text, so these look for what makes a browser keep the order.
+fn kept_in_order(tab: BrowserTab) -> List<Text> { tab.texts(css(".sheet bdo[dir=ltr]")) }
+
+test "a phone number after Arabic or Hebrew words reads left to right, and is saved as typed" {
+  set_time_limit(120s)
+  (contact, note) = ("Your name and number, for the printed plan", css(".whole input"))
+  (number, words, noted) = each(
+    ("020 7946 0958", "טלפון", "03 555 0132"),
+    ("415-555-0132", "اتصل بالمكتب", "+44 (20) 7946 0958"),
+  )
+  tab = visit_with(bundle_of([diploma]))
+  choose_from_menu(tab, "Samira Noor", "Edit details…")
+  tab.type(contact, "سارة حداد {number}")
+  tab.click("Save")
+  choose_from_menu(tab, "Translated diploma", "Edit…")
+  tab.type(note, "{words} {noted}")
+  tab.click("Save")
+
+  tab.click("Plan to print")
+  for is_printing in [true, false] {
+    tab.set_printing(is_printing)
+    expect kept_in_order(tab) == [noted, number]
+    expect tab.is_visible("Your coach: سارة حداد {number}") and tab.is_visible("{words} {noted}")
+  }
+
+  tab.click("Back up")
+  backup = tab.downloads()[0].text()
+  expect backup.contains("\"سارة حداد {number}\"") and backup.contains("\"{words} {noted}\"")
+  choose_from_menu(tab, "Samira Noor", "Edit details…")
+  expect tab.value(contact) == "سارة حداد {number}"
+}
