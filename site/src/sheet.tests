@@ -1,6 +1,8 @@
+import json
 import test_tabs { BrowserTab, css }
-import ./helpers { bundle_of, day, held, linked_bundle, needing, office_paper, translation }
-import ./papers { Application }
+import ./caseloads { Caseload, Client, Profile }
+import ./helpers { bundle_of, day, held, linked_bundle, lost, needing, office_paper, translation }
+import ./papers { Application, Issue, Paper, Progress, Terms }
 import ./visits { choose_from_menu, come_back, move_card, open_client, verdict, visit, visit_with }
 
 with test_tabs
@@ -264,4 +266,33 @@ test "a phone number after Arabic or Hebrew words reads left to right, and is sa
   expect backup.contains("\"سارة حداد {number}\"") and backup.contains("\"{words} {noted}\"")
   choose_from_menu(tab, "Samira Noor", "Edit details…")
   expect tab.value(contact) == "سارة حداد {number}"
+}
+
+test "wherever any sheet shows what the coach typed, a number in it keeps its order" {
+  set_time_limit(120s)
+  number = "020 7946 0958"
+  typed = "مكتب {number} الرئيسي"
+  sent = Progress.submitted(Issue { day: day("2026-01-05") }, day("2027-02-01"))
+  var bundle = bundle_of(
+    each(
+      [evaluation, english, needing(medical, [2])],
+      [english, office_paper("Review", 200), medical, needing(office_paper("Permit", 9), [3])],
+      [lost(diploma), english],
+      [english, english],
+      [Paper { ..medical, progress: sent }, Paper { ..english, progress: sent }],
+    )
+  )
+  for edit card in bundle.requirements {
+    card.paper.terms = Terms { ..card.paper.terms, name: typed, note: typed }
+  }
+
+  profile = Profile { name: typed, profession: typed, recipient: typed, contact: typed }
+  tab = visit()
+  tab.store(:local, "caseload", json.encode(Caseload {
+    clients: [Client { id: 1, profile, bundle }],
+  }))
+
+  tab.click("Plan to print")
+  times_shown = tab.texts(css(".sheet"))[0].split_text(number).count(_ => true) - 1
+  expect times_shown >= 4 and kept_in_order(tab) == List<Text>.filled(times_shown, number)
 }
