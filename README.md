@@ -30,6 +30,7 @@ Clients are kept in this browser alone, unencrypted, so anyone who uses the brow
 - No paper gets an issue date that the coach didn't enter, apart from those in the examples. When one that hasn't come is moved to Held or Submitted, "Issued on" starts empty, and the move is refused until it's filled. "Applied on" and "Submitted on" start with today, unless the paper has those dates.
 - Nothing is saved as done today with another day's date. The page reads the device's date every second, when the coach comes back to it, and before it opens a form, saves or prints. In an open form, an "Applied on" or "Submitted on" that's been left at today follows it. "Mark them all as submitted today" submits nothing unless the bundle is still ready on that day.
 - A client is never told to send a late paper without being told to wait for it.
+- Wherever the sheet shows what the coach typed, a run of digits reads left to right as typed, with any spaces, hyphens, dots or brackets among them and any leading + or bracket. Arabic or Hebrew words still read right to left, and what's saved is unchanged. A comma, colon or slash between two digits doesn't end the run, so 1,250 and 10:30 stay whole. A leading bracket that's closed only after some words stays with those words.
 - No note or "Can't apply before" passes from one client to another, even on a substitute, unless the coach ticks "Also copy notes and first days to apply". That box is offered with "The same requirements as…", and starts unticked each time that a client is chosen there.
 - No application is planned for before every paper that it needs should have come.
 - If each paper is applied for between its planned day and its last, on a weekday if it's ticked for those, once those that it needs have come, and takes its stated wait, all are valid on the submission date.
@@ -73,6 +74,7 @@ A paper can be applied for on weekdays only:
 - Holidays aren't known, so a step may fall on one, even for a paper that's ticked "Apply on weekdays only". The weekend is always Saturday and Sunday.
 - Months differ in length, so a paper may last through a chain at one time of year and not at another. The page looks for a submission date up to 365 days past the first day on which everything could have come, and no further. A date that the coach sets is tried however far off it is.
 - The calendar ends, so there's no plan for a chain of waits that runs past the year 6999.
+- The sheet can't tell a phone number from other digits. Among Arabic or Hebrew words, two numbers with only spaces, hyphens, dots or brackets between them also read left to right, as a range such as 9-5 does, and a bracket between them may face the wrong way. Any other character ends the run, so the "x12" of an extension is placed as a word is. The board and the forms leave the order to the browser.
 - An example that's given a new name becomes a real client, and keeps its notes and its made-up dates, including issue dates that the coach never entered.
 - Clients are saved in the browser's local storage, so a crash can lose the last minute's saves.
 - A form closes unsaved if another tab deletes the client or the requirement that it edits.
@@ -136,7 +138,7 @@ These are about the text before it's drawn, and only about the parts given here.
 ## What's only tested
 
 - Everything that's drawn or printed, including that the summary and the sheet show every line that they're given, and that each form's fields are tied to the right values.
-- On the sheet: the steps for a paper's arrival, the order of its steps and lines, the rest of the step for sending, and that no sentence of a conflict has two dates.
+- On the sheet: the steps for a paper's arrival, the order of its steps and lines, the rest of the step for sending, that no sentence of a conflict has two dates, and which numbers are set left to right.
 - On the board: the advice to chase a late paper, the dates and captions on the cards and in the list of clients, "Could submit on", which cards are marked as conflicting, the timeline and the costs.
 - Working out today's date from the device's clock, on which every verdict depends, and showing a new one: as time passes, on coming back, on opening a form, on any other save, and in print.
 - The forms for a client and for the dates, dragging, saving, two tabs at once, asking before a reload, the warnings that a move removes a mark or that a paper isn't in hand, a form's buttons staying in view, Undo, asking before a client is deleted, and writing and reading a backup's file.
@@ -152,7 +154,7 @@ It's all in site/src, with each file's tests and styles beside it.
 |-|-|
 | Rules | days, papers, requirements, links, bundles, chains, conflicts, lapses, plans, outlooks, guarantees |
 | Reading forms | entries, lengths, moves, overwrites, requirement_forms |
-| Words and layout | verdicts, captions, handouts, timelines |
+| Words and layout | verdicts, captions, handouts, numbers, timelines |
 | Data and state | caseloads, examples, desk, modal |
 | Views | app, client_file, summary, chart, board, substitutes, sheet, backups, length_fields, forms and the dialogs |
 

@@ -15,6 +15,9 @@ h2 { margin: 0; font-size: 1.8rem; overflow-wrap: anywhere; }
 h3 { margin: 1.4rem 0 0.5rem; font: 700 1.25rem var(--font-heading); break-after: avoid; }
 h4 { margin: 0; font-size: inherit; line-height: inherit; }
 
+/* A number goes to the next line whole, if it can. */
+bdo { display: inline-block; }
+
 .opening { margin-top: 1.2rem; font-size: 1.15em; }
 
 ol { margin: 0; padding: 0; }
