@@ -1,8 +1,10 @@
 // What the page says of a paper that's applied for on weekdays only. Today is Monday 1 March 2027.
 import test_tabs { BrowserTab, css, wait }
 import ./bundles { Dates }
-import ./days { Wait, WaitCount }
-import ./helpers { day, needing, office_paper, on_weekdays, paper, titled_bundle, translation }
+import ./days { LifespanCount, Wait, WaitCount }
+import ./helpers {
+  day, held, needing, office_paper, on_weekdays, paper, titled_bundle, translation,
+}
 import ./papers { Application, Paper }
 import ./visits { advice, choose_file, choose_from_menu, column, verdict, visit_with }
 
@@ -190,4 +192,72 @@ test "a paper that can't last from Friday to the chosen Sunday is named alone" {
   tab.click("Plan to print")
   expect tab.texts(css(".opening p"))[1]
     == "Photo would be too old before you could send it. {not_at_weekends}"
+}
+
+fn medical_and_permit(lasts: LifespanCount) -> List<Paper> {
+  [paper("Medical", wait: 7, lasts: lasts), on_weekdays(needing(paper("Permit", wait: 28), [1]))]
+}
+
+fn reasons(tab: BrowserTab) -> List<Text> {
+  on_board = tab.texts(css(".problems :is(p, button)"))
+  tab.click("Plan to print")
+  on_board + tab.texts(css(".opening p"))[1..2]
+}
+
+// For Sunday 6 June, the medical has to come by 7 May, and the permit then comes on 4 June.
+test "a paper that outlasts its chain, and misses only the chosen date, is said to miss that" {
+  dates = Dates { chosen_day: day("2027-06-06") }
+  tab = visit_with(titled_bundle(medical_and_permit(each(30, 29)), dates))
+  expect verdict(tab)[0] == "No window" and tab.texts(css(".troubled h3")) == ["Medical", "Permit"]
+  expect reasons(tab) == [
+    "Medical must come in time for Permit, and would run out before a submission on 6 June 2027.",
+    "Change the dates",
+    "You need Medical early, for Permit. It would be too old on 6 June 2027.",
+  ]
+}
+
+test "one that doesn't outlast its chain is still said to run out first" {
+  tab = visit_with(titled_bundle(medical_and_permit(28), Dates { chosen_day: day("2027-06-06") }))
+  expect reasons(tab) == [
+    "Medical would run out before Permit could come.",
+    "Medical would be too old before Permit could come.",
+  ]
+}
+
+test "such a conflict gives the deadline's date too, and a day later there's a plan" {
+  papers = medical_and_permit(30) + [paper("Evaluation", wait: 146)]
+  (bundle, field, missed, next) = each(
+    (
+      titled_bundle(papers[..2], Dates { chosen_day: day("2027-06-06") }),
+      "Submission date",
+      "6 June",
+      "2027-06-07",
+    ),
+    (
+      titled_bundle(papers, Dates { deadline: day("2027-07-25") }),
+      "Deadline",
+      "25 July",
+      "2027-07-26",
+    ),
+  )
+  tab = visit_with(bundle)
+  expect tab.texts(css(".problems p")) == [
+    "Medical must come in time for Permit, and would run out before a submission on {missed} 2027.",
+  ]
+  tab.click("Change the dates")
+  tab.type(field, next)
+  tab.click("Save")
+  expect verdict(tab)[1] == "Aim to submit on {days.long(day(next))}"
+}
+
+// The test is valid until Sunday 25 July, which is the day that the evaluation comes.
+test "with no date of the coach's own, there's none to offer to change" {
+  english = paper("English test", lasts: 147, progress: held(day("2027-03-01")))
+  tab = visit_with(
+    titled_bundle(medical_and_permit(30) + [paper("Evaluation", wait: 146), english])
+  )
+  expect reasons(tab) == [
+    "Medical must come in time for Permit, and would run out before a submission on 25 July 2027.",
+    "You need Medical early, for Permit. It would be too old on 25 July 2027.",
+  ]
 }
