@@ -1,9 +1,11 @@
 // Checks the planner against trying every day of applying for every paper.
 import ./bundles { Dates }
+import ./days { long }
 import ./helpers { bundle_of, held, needing, paper }
 import ./lapses { Lapse }
 import ./outlooks
 import ./papers { Application, Paper }
+import ./verdicts
 
 type Few = Int where 0 <= it <= 2
 type Length = Int where 1 <= it <= 7
@@ -147,12 +149,37 @@ fn Board.expect_same_lapses(self, lapsed: [Lapse], dates: Dates) {
     chains = @chains_from(at, day)
     (due, first_end) = chains[0]
     expect (lapse.end is none) == (due == day)
+    @expect_true_reason(lapse, day, @last_chance(at, due))
     end = lapse.end else continue
     expect chains.has((due, end.id - 1))
 
     // Two chains may be as slow only because the quicker meets a weekend, which isn't a tie.
     expect end.id - 1 == first_end or @papers.any(it => it.terms.is_weekdays_only)
   }
+}
+
+// `applied` is the last day to apply for the paper that still allows a submission on `day`.
+fn Board.expect_true_reason(self, lapse: Lapse, day: Int, applied: Int) {
+  at = lapse.card.id - 1
+  reason = verdicts.explain_lapse(lapse)
+  expect not @is_valid(at, applied, day)
+  end = (lapse.end else {
+    expect reason.ends_with("It can’t be applied for at weekends.")
+      and @is_shut(at, day - @wait(at))
+    return
+  }).id - 1
+
+  var days_applied: List<Int> = [0, 0, 0, 0]
+  for it in places.sorted_by(it => ranks[it]) {
+    days_applied[it] = if it == at { applied } else { @soonest(it, days_applied) }
+  }
+
+  expect reason
+    == if @is_valid(at, applied, @issued(end, days_applied[end])) {
+      "{at} must come in time for {end}, and would run out before a submission on {long(day)}."
+    } else {
+      "{at} would run out before {end} could come."
+    }
 }
 
 fn Board.expect_same_plan(self, dates: Dates) {
@@ -213,4 +240,22 @@ test "so it is when some papers can be applied for on weekdays only" (
 ) {
   board_of(cards, [ticks.0, ticks.1, ticks.2, ticks.3], today)
     .expect_same_plans(spare_days, days_ahead)
+}
+
+// A chain only ends early around a weekend, so this tries every day of a week, with the cards in a
+// chain or beside one.
+test "the reason that a conflict gives is true, whichever day is chosen" (
+  cards: (Card, Card, Card, Card),
+  ticks: (Bool, Bool, Bool, Bool),
+  today: Today,
+) {
+  var board = board_of(cards, [ticks.0, ticks.1, ticks.2, ticks.3], today)
+  for at in [0, 1] { board.papers[at].progress = :needed }
+  if not board.papers[0].terms.needs.has(2) { board.papers[0].terms.needs.push(2) }
+  for chosen_day in today + 3..today + 10 {
+    dates = Dates { chosen_day }
+    if outlooks.of(bundle_of(board.papers, dates), today) is :no_window(_, lapsed) {
+      board.expect_same_lapses(lapsed, dates)
+    }
+  }
 }
