@@ -24,7 +24,7 @@ Clients are kept in this browser alone, unencrypted, so anyone who uses the brow
 
 - A bundle is called ready only if every requirement is met on its submission date. A paper that's sent ahead must still be valid when the last one goes. A forecast never counts, and nor does a substitute that hasn't been chosen.
 - Marking a paper unobtainable offers only the substitutes that the coach has entered. There's no plan until one is chosen or the mark is removed. Moving its card to another column removes the mark, unless that column is Needed, and the form says so first. Correcting its dates or editing the requirement doesn't.
-- If there's no shared window, the page names the papers, or the coach's own dates, that conflict.
+- If there's no shared window, the page names the papers, or the coach's own dates, that conflict. The reason that it gives is true.
 - Two tabs never make a wait or a lifespan that neither showed. If both change any part of one, and they differ, the form asks once, with the other tab's whole value, and keeps the chosen one whole.
 - A move never erases another tab's dates unannounced. If it would clear a date that another tab saved after its form opened, the first press saves nothing, and the form says "This card was changed in another tab.", with the card's column and dates. A second press goes ahead, unless they've changed again. Moving on to Held or Submitted clears the dates of applying, so that counts too. So does typing over a date from another tab that the form never showed as a change, because it was already suggesting that day.
 - No paper gets an issue date that the coach didn't enter, apart from those in the examples. When one that hasn't come is moved to Held or Submitted, "Issued on" starts empty, and the move is refused until it's filled. "Applied on" and "Submitted on" start with today, unless the paper has those dates.
@@ -67,7 +67,8 @@ A paper can be applied for on weekdays only:
 - Its planned day and its "no later than" day are chosen as for any other, but from Mondays to Fridays. Its wait starts on the planned day, and its step to apply says "You cannot apply on Saturday or Sunday."
 - Waiting only for Monday isn't a "Delay". It has no bar on the timeline, unless it follows the wait for another paper, whose "can't start" bar then runs through the weekend.
 - The weekends that are lost count wherever a wait does: in the submission date, in the last days of the papers that it needs, in conflicts and in "Could submit on". So which chain is slowest can depend on the day, and a conflict goes by the first day tried on which its paper runs out. Chains are compared from the paper at which they part.
-- A ticked paper that lasts just a day or two can't be valid on every day of the week. If that leaves no window, and it has no chain to last through, the page names it alone and says that it can't be applied for at weekends. One that misses the end of its chain only because of a weekend gets the usual sentence.
+- A ticked paper that lasts just a day or two can't be valid on every day of the week. If that leaves no window, and it has no chain to last through, the page names it alone and says that it can't be applied for at weekends.
+- A weekend can make a chain end before the submission date. So a conflict's reason goes by its date, with the paper coming as late as that allows, and the others as soon as they then can. If the paper would still be valid when the end of its chain came, the board says that it "must come in time for" that one, "and would run out before a submission on" that date, and the sheet gives the date too. "Change the dates" is offered with it if the coach has set a submission date or a deadline. Otherwise the paper "would run out before" the other "could come".
 
 ## Limits
 
@@ -83,7 +84,7 @@ A paper can be applied for on weekdays only:
 
 ### The planner
 
-These hold for every bundle and every date, and the planner always returns an answer. Most are stated in [guarantees.stet](site/src/guarantees.stet), and the rest in days.stet, outlooks.stet and lapses.stet.
+These hold for every bundle and every date, and the planner always returns an answer. Most are stated in [guarantees.stet](site/src/guarantees.stet), and the rest in days.stet, chains.stet, outlooks.stet and lapses.stet.
 
 They assume that a paper that hasn't come will be issued and arrive on the day that it's due, or today if it's late. An *open day* is one on which a paper can be applied for: Monday to Friday if it's ticked "Apply on weekdays only", and otherwise any day.
 
@@ -99,7 +100,8 @@ They assume that a paper that hasn't come will be issued and arrive on the day t
 - **A paper that's said to run out** is still needed, and either has another waiting for it or is ticked for weekdays.
   - The search for these is proved. Each paper that it finds misses at least one of the submission dates that were tried, and it finds every paper that misses them all.
   - That the page names just those papers is only tested, and so is which paper it names beside each.
-  - The words "before … could come" aren't proved, and can be untrue ([REVIEWS.md](REVIEWS.md), bug 2).
+  - If it's said to run out before a submission on some date, it does, even when it comes as late as that date allows.
+  - Whether to say that or "before … could come" is only tested, against the slow model. The days on which the other papers could then come are proved to be the soonest.
 - **Every paper at fault is listed,** and no other, when a bundle is blocked or was submitted incomplete. A submitted bundle is judged on the day that its last paper went, and so is its deadline.
 - **Waits and lifespans follow the calendar,** and a paper that's issued later never runs out sooner.
 
@@ -124,7 +126,7 @@ These are about the text before it's drawn, and only about the parts given here.
 
 - **The stamp says "Ready"** just when the planner does.
 - **"Your day is"** on the sheet gives the submission date, whether or not the bundle is ready. So does the coach's headline, unless it's "Waiting for a late paper".
-- **A conflict's sentence names each of its papers,** on the board and on the sheet. If a paper has already run out or a date has passed, the others needn't be named. A paper that comes too late has "It needs … first." for each that it needs and that isn't in hand.
+- **A conflict's sentence names each of its papers,** on the board and on the sheet. If a paper has already run out or a date has passed, the others needn't be named. A paper that comes too late has "It needs … first." for each that it needs and that isn't in hand. One that misses only the submission date has that date.
 - **The advice** has each needed paper, with its planned day, and its "no later than" day if that's later. It says "Delay" just when the paper could be applied for sooner, with all that it needs. It has "It needs … first." for each of those that isn't in hand.
 - **The printed plan** has a line for each conflict, each unobtainable paper, and each paper that wasn't valid when the bundle went. It has a step for each planned application, on its day, with a line for its last day if that's later, "Do not apply before this day" if it's delayed, "You cannot apply on Saturday or Sunday" if it's ticked, and "You need this first" for each paper that it needs. The step for sending is on the submission date. With no plan it has no steps.
 - **While there's a plan, a late paper is waited for.** The step for sending has "Do not send until you have", with its name, for each late paper on the board. The sheet says that the plan may change just while one is late, and the headline is "Waiting for a late paper" just when the submission date is also today. While one is late, each needed paper with a lifespan has its warning, in the advice and in its step. With no plan, the sheet doesn't say that a paper is late.

@@ -201,6 +201,70 @@ fn reach_after(earlier: [Chained], card: Requirement, today: EnteredDay) -> Peri
   Period { first, last: none }
 }
 
+// The soonest that each paper could come, if that of `late_id` came as late as a submission on
+// `day` allows. Its chains may then still end before that day, because of a weekend.
+pub fn arrivals(all: [Chained], late_id: Int, day: Day) -> List<Day> {
+  proved require day <= last_day_to_come + 365
+    and every it in all { it.could_end_by(day) and it.leaves_time(all) }
+  claim never panics
+  claim result.size == all.size
+  claim every at, it in all { it.comes_on(result[at], all[..at], result, late_id, day) }
+
+  var found = List<Day>()
+  for at, it in all {
+    invariant found.size == at and every place, arrival in found {
+      arrival + all[place].tails[weekday_of(day)].days <= day
+        and all[place].comes_on(arrival, all[..place], found, late_id, day)
+    }
+
+    terms = it.card.paper.terms
+    var arrival = it.arrival_alone(late_id, day)
+    for place, other in all[..at] {
+      invariant arrival + it.tails[weekday_of(day)].days <= day
+        and it.comes_on(arrival, all[..place], found, late_id, day)
+
+      if it.waits_for(other) {
+        arrival = max(arrival, terms.first_open_day(found[place]) + terms.wait.days())
+      }
+    }
+
+    found.push(arrival)
+  }
+
+  found
+}
+
+fn Chained.arrival_alone(self, late_id: Int, day: Day) -> Day {
+  proved require @could_end_by(day)
+
+  if @card.id != late_id or @card.paper.progress is not :needed { return @reach.first }
+  @last_day_to_apply(day) + @card.paper.terms.wait.days()
+}
+
+// It comes no sooner than it could by itself, or after any that it waits for, and no later than it
+// must.
+spec fn Chained.comes_on(
+  self,
+  arrival: Day,
+  earlier: [Chained],
+  found: [Day],
+  late_id: Int,
+  day: Day,
+) -> Bool {
+  terms = @card.paper.terms
+  @could_end_by(day)
+    and earlier.size <= found.size
+    and @arrival_alone(late_id, day) <= arrival
+    and (every place, other in earlier {
+      if @waits_for(other) {
+        terms.first_open_day(found[place]) + terms.wait.days() <= arrival
+      }
+    })
+    and (arrival == @arrival_alone(late_id, day) or any place, other in earlier {
+      @waits_for(other) and terms.first_open_day(found[place]) + terms.wait.days() == arrival
+    })
+}
+
 pub spec fn Chained.could_end_by(self, day: Day) -> Bool {
   @starts_when_open() and @reach.first + @tails[weekday_of(day)].days <= day
 }

@@ -7,9 +7,10 @@ import ./conflicts { Limit }
 import ./days { Day, weekday_of }
 import ./requirements { Requirement }
 
-// The paper of `card` would run out before that of `end` could come. With no `end`, it's just the
-// weekend that makes it come too early.
-pub data Lapse { card: Requirement, end: Requirement? }
+// The paper of `card` would run out before that of `end` could come. Or it would outlast that, and
+// miss only the submission on `missed_day`. With no `end`, it's just the weekend that makes it come
+// too early.
+pub data Lapse { card: Requirement, end: Requirement?, missed_day: Day? = none }
 
 pub fn Lapse.blames(self, card: Requirement) -> Bool { card == @card or @end == card }
 
@@ -54,10 +55,12 @@ pub fn Search.first_day_for(self, chained: [Chained]) -> Day? {
 // A paper that lasts until some days and not others is only to blame if those like it never agree.
 pub fn find(bundle: Bundle, chained: [Chained], search: Search) -> List<Lapse> {
   proved require every it in chained {
-    it.could_end_from(search.first) and it.ends_within(bundle.requirements.size)
+    it.could_end_from(search.first)
+      and it.ends_within(bundle.requirements.size)
+      and it.leaves_time(chained)
   }
 
-  proved require search.first <= search.last
+  proved require search.first <= search.last <= chains.last_day_to_come + 365
   claim if result.is_empty() {
     any day: Day { search.has(day) and all_last_until(chained, day) }
   }
@@ -79,18 +82,32 @@ pub fn find(bundle: Bundle, chained: [Chained], search: Search) -> List<Lapse> {
   prove every it in chained { search.has_a_day(it, it.can_last_until(search.first)) }
   prove if blamed.is_empty() { all_last_until(chained, agreed else search.first) }
   prove every it in chained { search.has_a_day(it, true) or blamed.has(it) }
-  blamed.map(it => lapse_of(it, bundle, search))
+  blamed.map(it => lapse_of(it, chained, bundle, search))
 }
 
 // It goes by the first day on which the paper runs out, since on another its chain may be quicker.
-fn lapse_of(one: Chained, bundle: Bundle, search: Search) -> Lapse {
+fn lapse_of(one: Chained, chained: [Chained], bundle: Bundle, search: Search) -> Lapse {
   proved require one.could_end_from(search.first) and search.has_a_day(one, false)
   proved require one.ends_within(bundle.requirements.size)
+  proved require search.last <= chains.last_day_to_come + 365
+    and every it in chained { it.could_end_from(search.first) and it.leaves_time(chained) }
   claim result.is_of(one)
 
   day = search.first_day_when(one, false) else panic("it runs out on some day")
   tail = one.tails[weekday_of(day)]
-  Lapse { card: one.card, end: if tail.days > 0 { bundle.requirements[tail.end] } else { none } }
+  if tail.days == 0 { return Lapse { card: one.card, end: none } }
+
+  // The paper comes as late as that day allows, and the others follow it as soon as they can.
+  end = bundle.requirements[tail.end]
+  terms = one.card.paper.terms
+  valid = terms.validity_from(one.last_day_to_apply(day) + terms.wait.days())
+  for at, arrival in chains.arrivals(chained, one.card.id, day) {
+    if chained[at].card.id == end.id and valid.ends_before(arrival) {
+      return Lapse { card: one.card, end }
+    }
+  }
+
+  Lapse { card: one.card, end, missed_day: day }
 }
 
 // The papers that last until some day of the search, or else those that don't on some day.
@@ -117,6 +134,11 @@ fn Search.first_day_when(self, one: Chained, lasts: Bool) -> Day? {
 pub spec fn Lapse.is_of(self, one: Chained) -> Bool {
   @card == one.card
     and @card.paper.progress is :needed
+    and (if @missed_day is some(day) {
+      one.could_end_by(day) and not one.can_last_until(day)
+    } else {
+      true
+    })
     and if @end is none {
       @card.paper.terms.is_weekdays_only
     } else {

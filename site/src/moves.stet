@@ -40,7 +40,12 @@ pub fn MoveForm.new(paper: Paper, today: EnteredDay) -> MoveForm {
 }
 
 // The form may have been drawn before midnight. A date that only stood for today follows it.
-pub fn MoveForm.carried_over(self, paper: Paper, drawn_on: EnteredDay, today: EnteredDay) -> MoveForm {
+pub fn MoveForm.carried_over(
+  self,
+  paper: Paper,
+  drawn_on: EnteredDay,
+  today: EnteredDay,
+) -> MoveForm {
   // So accepting the form as it opened is like opening it now, and no date that's typed is lost.
   claim if self == MoveForm(paper, drawn_on) { result == MoveForm(paper, today) }
   claim result == MoveForm { ..self, applied: result.applied, submitted: result.submitted }

@@ -1,6 +1,6 @@
 // The verdict on a bundle, and what to do about it.
 import icons { Icon }
-import ./bundles { Bundle }
+import ./bundles { Bundle, Dates }
 import ./caseloads { Client }
 import ./conflicts { Conflict }
 import ./lapses { Lapse }
@@ -34,7 +34,7 @@ pub view Summary(client: Client, outlook: Outlook) {
       for at, conflict in found key at {
         <ConflictItem conflict={conflict} bundle={client.bundle}/>
       }
-      for at, lapse in lapsed key at { <LapseItem lapse={lapse}/> }
+      for at, lapse in lapsed key at { <LapseItem lapse={lapse} dates={client.bundle.dates}/> }
     </ul>
     else => {}
   }
@@ -64,11 +64,7 @@ view ConflictItem(conflict: Conflict, bundle: Bundle) {
   <li>
     <p>{verdicts.explain(conflict, bundle)}</p>
     <div class="row">
-      if conflict.has_a_set_date() {
-        <button class="small" on.click={modal.open(:dates)}>
-          <Icon name={icons.calendar_cog}/>"Change the dates"
-        </button>
-      }
+      if conflict.has_a_set_date() { <DatesButton/> }
       for requirement in bundle.requirements
           if conflict.ending.source == :paper(requirement.paper) {
         <button class="small" on.click={modal.open(:move(requirement.id, :needed))}>
@@ -82,14 +78,23 @@ view ConflictItem(conflict: Conflict, bundle: Bundle) {
   </li>
 }
 
-view LapseItem(lapse: Lapse) {
+view LapseItem(lapse: Lapse, dates: Dates) {
+  has_a_set_date = dates.chosen_day is not none or dates.deadline is not none
+
   <li>
     <p>{verdicts.explain_lapse(lapse)}</p>
     <div class="row">
+      if lapse.missed_day is not none and has_a_set_date { <DatesButton/> }
       <ReplaceButton requirement={lapse.card}/>
       if lapse.end is some(end) { <ReplaceButton requirement={end}/> }
     </div>
   </li>
+}
+
+view DatesButton() {
+  <button class="small" on.click={modal.open(:dates)}>
+    <Icon name={icons.calendar_cog}/>"Change the dates"
+  </button>
 }
 
 view ReplaceButton(requirement: Requirement) {

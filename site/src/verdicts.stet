@@ -232,10 +232,15 @@ pub fn explain(conflict: Conflict, bundle: Bundle) -> Text {
 pub fn explain_lapse(lapse: Lapse) -> Text {
   claim result.starts_with(lapse.card.paper.terms.name)
   claim if lapse.end is some(end) { result.contains(end.paper.terms.name) }
+  claim if lapse.end is not none and lapse.missed_day is some(day) {
+    result.ends_with("{long(day)}.")
+  }
 
   name = lapse.card.paper.terms.name
   if lapse.end is some(end) {
-    return "{name} would run out before {end.paper.terms.name} could come."
+    other = end.paper.terms.name
+    day = lapse.missed_day else return "{name} would run out before {other} could come."
+    return "{name} must come in time for {other}, and would run out before a submission on {long(day)}."
   }
 
   "{name} would run out before the bundle could be submitted. It can’t be applied for at weekends."
