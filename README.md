@@ -73,12 +73,19 @@ A paper can be applied for on weekdays only:
 ## Limits
 
 - Holidays aren't known, so a step may fall on one, even for a paper that's ticked "Apply on weekdays only". The weekend is always Saturday and Sunday.
-- Months differ in length, so a paper may last through a chain at one time of year and not at another. The page looks for a submission date up to 365 days past the first day on which everything could have come, and no further. A date that the coach sets is tried however far off it is.
+- Months differ in length, so a paper may last through a chain at one time of year and not at another, and a conflict doesn't say so. The page looks for a submission date up to 365 days past the first day on which everything could have come, and no further. A date that the coach sets is tried however far off it is.
 - The calendar ends, so there's no plan for a chain of waits that runs past the year 6999.
 - The sheet can't tell a phone number from other digits. Among Arabic or Hebrew words, two numbers with only spaces, hyphens, dots or brackets between them also read left to right, as a range such as 9-5 does, and a bracket between them may face the wrong way. Any other character ends the run, so the "x12" of an extension is placed as a word is. The board and the forms leave the order to the browser.
 - An example that's given a new name becomes a real client, and keeps its notes and its made-up dates, including issue dates that the coach never entered.
 - Clients are saved in the browser's local storage, so a crash can lose the last minute's saves.
-- A form closes unsaved if another tab deletes the client or the requirement that it edits.
+- If the browser's storage is full, the page says that it couldn't save, but doesn't ask before a reload loses those changes.
+- Restore brings back every client in the backup, so each loses any work done since. The coach can't choose among them, and the question names nobody.
+- Escape closes a form without asking, and what's typed is lost.
+- A form closes unsaved if another tab deletes the client or the requirement that it edits, or gives a new name to the example that it's for. If another tab chooses a substitute, an open move form loses its typed dates, and becomes the substitute's.
+- Moving a held card back to Applied for clears its issue date without a warning, unless another tab has just saved it. "Remove substitute" drops a substitute's dates too, and neither "Edit…" nor the offers show that it has any.
+- A copy of a client's requirements starts with any substitute that was chosen for that client, with no word of it. It takes the currency sign of whoever is open, which may not be theirs. If another tab deletes that client first, Save makes an empty board.
+- A paper that lasts no longer than the days to spare is left until its last day, so the client has just one day to apply.
+- A late paper is counted on for its whole lifespan from today, though it may have been issued long ago. A conflict gives that guess as its last valid day, and doesn't say that it's late or to chase it.
 
 ## What's proved
 
