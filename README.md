@@ -120,7 +120,7 @@ Each of these is about the function that makes the change. That the right button
 - **An unobtainable mark stays put.** Marking one paper changes no dates and no other paper. A move clears the mark only if it's to another column that isn't Needed.
 - **No loop is made, and no link leads to nothing.** A complete requirement is refused just if it would make a loop, counting substitutes, and then changes nothing. Saving or deleting one leaves no link to a requirement that's gone, and deleting changes nothing else. Choosing a substitute and copying a client keep the links as they are. A backup with a loop or a link to nothing is never read. The refusal's words are only tested, though the requirements that it's given are proved to be a loop.
 - **Editing a requirement** saves each paper's terms, apart from a link to a requirement that's gone. The same paper stays in use, with its dates and its mark. No other requirement changes, nor the submission date or the deadline. Substitutes keep their dates and marks too, but that's proved for only one step of saving, and tested for the whole.
-- **The requirement form** opens with each paper's wait, cost, lifespan, first day to apply, box for weekdays and links, and saves those as they're typed. It gives no paper an issue date. That it accepts a form that's complete is only tested.
+- **The requirement form** opens with each paper's wait, cost, lifespan, first day to apply, box for weekdays and links, and saves those as they're typed. It gives no paper an issue date. That it accepts a form that's complete is only tested, and so are reading a wait or a lifespan from its text, and merging two tabs' edits.
 - **The move form** opens with the paper's own issue date, or with none, and records the dates that are typed. So accepting it as it opens never makes up an issue date. If midnight has passed, that records the new day, and no other date is changed. It accepts no application, issue or submission that's dated in the future, and no submission on a day outside the paper's validity. It refuses no other move whose dates are in order and in the years 1900 to 2199.
 - **The warning about another tab** is called for if a move would lose a date that the card didn't have when its form opened, unless the coach has been warned of just those dates, or that date was saved in a field that the form has. A move that keeps all such dates isn't stopped at its first press, and no move is stopped twice for the same dates. That the form shows the other tab's date in its field, the stop for one that it didn't show as a change, and the warning's words are only tested.
 - **"Mark them all as submitted"** leaves every card submitted if the bundle is ready on that very day, and otherwise changes nothing. It sends just the held papers that are valid on that day.

@@ -22,9 +22,12 @@ pub view MoveDialog(
 ) {
   var draft = Draft.of(MoveForm(requirement.paper, desk.today))
   var mistake = ""
+
+  // These tell which dates are another tab's, even if that has put a substitute on the card.
   var opened_on = desk.today
   var at_opening = requirement.all_papers()
   var warned_of: Progress? = none
+
   live paper = requirement.paper
   live warning = if @warned_of == @paper.progress { overwrites.warning(@paper) } else { "" }
 
@@ -70,8 +73,7 @@ pub view MoveDialog(
       edits={edit @draft}
       key={@paper.id}
       on.submit={
-        // Reading `form` may stop the press too, so the warning comes first, and one press has
-        // both.
+        // Reading `form` may stop the press too. Warning first makes that the same press.
         has_warned = warn()
         save(form, has_warned)
       }

@@ -1,5 +1,5 @@
 // A move replaces all of a card's dates, and another tab may have saved some since its form opened.
-import ./days { EnteredDay }
+import ./days { Day, EnteredDay }
 import ./moves { MoveForm }
 import ./papers { Paper, Progress, Stage, Terms }
 
@@ -28,7 +28,7 @@ pub fn Seen.calls_for_warning(self, saved: Progress, typed: MoveForm, stage: Sta
 
     // After one warning, any change calls for another, even if it's back to how things were.
     is_new = @warned_of is not none or day_in(@at_opening, field) != day
-    is_kept = keeps(stage, field) and (holds(typed, field, day) or @saw_it_come(field, day))
+    is_kept = keeps(stage, field) and (typed_day(typed, field) == day or @saw_it_come(field, day))
     is_new and not is_kept
   })
 }
@@ -61,7 +61,7 @@ fn day_in(progress: Progress, field: Field) -> EnteredDay? {
   }
 }
 
-fn holds(typed: MoveForm, field: Field, day: EnteredDay) -> Bool {
+fn typed_day(typed: MoveForm, field: Field) -> Day? {
   date = match field {
     :applied => typed.applied
     :promised => typed.promised
@@ -70,7 +70,7 @@ fn holds(typed: MoveForm, field: Field, day: EnteredDay) -> Bool {
     :submitted => typed.submitted
   }
 
-  date?.day_number() == day
+  date?.day_number()
 }
 
 // This judges the warning by what the move would really record.
@@ -83,6 +83,13 @@ pub proof fn no_date_is_cleared_unannounced(
   today: EnteredDay,
 ) {
   spec is_stopped = seen.calls_for_warning(saved, typed, stage)
+
+  // The dates that it takes a move to keep are just those that the move records from its fields.
+  claim if typed.progress(stage, terms, today) returns moved {
+    every field: Field {
+      day_in(moved, field) == if keeps(stage, field) { typed_day(typed, field) } else { none }
+    }
+  }
 
   // A date from another tab is only lost after a warning about just these dates, or if it came into
   // one of the form's fields and the coach changed it there.
