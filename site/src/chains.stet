@@ -129,13 +129,14 @@ fn add_tails(edit all: List<Chained>) {
     tails = slowest_tails(followers)
 
     // Each follower can start after this paper comes, and still end by any day on which everything
-    // could have come. So this paper's chains can too.
+    // could have come.
     prove every it in followers {
       it.leaves_time(all)
         and all[at].reach.first + it.card.paper.terms.wait.days() <= it.reach.first
         and it.card.paper.progress is :needed
     }
 
+    // So this paper's chains can too.
     prove every day: Day {
       all[at].reach.first + tails[weekday_of(day)].days <= day
         or any it in old all { day < it.reach.first }
