@@ -1,12 +1,10 @@
 import test_tabs { BrowserTab, css, role, wait }
 import ./helpers { day, held, linked_bundle, needing, office_paper, police_check, titled_bundle }
-import ./visits { open_client, visit, visit_with }
+import ./visits { bars, open_client, set_dates, visit, visit_with }
 
 with test_tabs
 
-fn bar(tab: BrowserTab, row: Int, kind: Str) -> Text? {
-  tab.attribute(css("figure li:nth-of-type({row}) .bar-{kind}"), "aria-label")
-}
+fn rows(tab: BrowserTab) -> List<Text> { tab.texts(css("figure .name")) }
 
 fn left(tab: BrowserTab, selector: Str) -> F64 { tab.bounding_box(css(selector)).x }
 
@@ -18,13 +16,15 @@ fn line_up(one: F64, other: F64) -> Bool { (one - other).abs() < 1.0 }
 
 test "a delayed paper is drawn as held off, then awaited, then valid" {
   tab = visit()
-  expect tab.texts(css("figure .name"))[3..]
-    == ["Letter from former employer", "Police check", "Credential evaluation"]
-  expect bar(tab, 5, "delay") == "Hold off from 1 Mar 2027 to 13 Apr 2027"
-  expect bar(tab, 5, "wait") == "Waiting from 14 Apr 2027 to 4 May 2027"
-  expect bar(tab, 5, "expected") == "Should be valid from 5 May 2027 to 4 Aug 2027"
-  expect bar(tab, 6, "wait") == "Waiting from 15 Feb 2027 to 4 Jul 2027"
-  expect bar(tab, 1, "valid") == "Valid from 18 Aug 2025 to 17 Aug 2027"
+  expect rows(tab)[0] == "English test"
+  expect rows(tab)[3..] == ["Letter from former employer", "Police check", "Credential evaluation"]
+  expect bars(tab, "Police check") == [
+    "Hold off from 1 Mar 2027 to 13 Apr 2027",
+    "Waiting from 14 Apr 2027 to 4 May 2027",
+    "Should be valid from 5 May 2027 to 4 Aug 2027",
+  ]
+  expect bars(tab, "Credential evaluation")[0] == "Waiting from 15 Feb 2027 to 4 Jul 2027"
+  expect bars(tab, "English test") == ["Valid from 18 Aug 2025 to 17 Aug 2027"]
   expect tab.count(css(".bar.bar-delay")) == 1
   expect tab.texts(css(".month")) == ["Mar 2027", "Apr", "May", "Jun", "Jul", "Aug"]
 }
@@ -49,20 +49,25 @@ test "the gap is drawn between the papers that conflict" {
 test "with no plan, a needed paper is drawn as only possible" {
   tab = visit()
   open_client(tab, "Olena Kovalenko")
-  expect bar(tab, 3, "would_take") == "Would take from 1 Mar 2027 to 7 Mar 2027"
+  expect rows(tab)[2] == "Medical certificate"
+  expect bars(tab, "Medical certificate")
+    == ["Would take from 1 Mar 2027 to 7 Mar 2027", "Could be valid from 8 Mar 2027"]
   expect tab.texts(css(".bar-wait span, .bar-would_take span")) == ["would take", "waiting"]
-  expect bar(tab, 3, "possible") == "Could be valid from 8 Mar 2027"
 }
 
 test "the wait for another paper is drawn apart from holding off" {
   var bundle = linked_bundle()
   bundle.requirements[2].paper = needing(bundle.requirements[2].paper, [1])
   tab = visit_with(bundle)
-  expect tab.texts(css("figure .name")) == ["Translation", "Police check", "Evaluation"]
-  expect bar(tab, 2, "needs") == "Needs another paper from 1 Mar 2027 to 28 Mar 2027"
-  expect bar(tab, 2, "delay") == "Hold off from 29 Mar 2027 to 25 May 2027"
-  expect bar(tab, 3, "needs") == "Needs another paper from 1 Mar 2027 to 28 Mar 2027"
-  expect bar(tab, 3, "wait") == "Waiting from 29 Mar 2027 to 15 Aug 2027"
+  expect rows(tab) == ["Translation", "Police check", "Evaluation"]
+  expect bars(tab, "Police check")[..2] == [
+    "Needs another paper from 1 Mar 2027 to 28 Mar 2027",
+    "Hold off from 29 Mar 2027 to 25 May 2027",
+  ]
+  expect bars(tab, "Evaluation")[..2] == [
+    "Needs another paper from 1 Mar 2027 to 28 Mar 2027",
+    "Waiting from 29 Mar 2027 to 15 Aug 2027",
+  ]
   expect tab.count(css(".bar.bar-needs")) == 2 and tab.count(css(".bar.bar-delay")) == 1
 }
 
@@ -70,9 +75,12 @@ test "with no plan, the timeline still counts the whole chain" {
   var bundle = linked_bundle()
   bundle.requirements[2].paper.progress = held(day("2027-02-20"))
   tab = visit_with(bundle)
-  expect bar(tab, 3, "needs") == "Needs another paper from 1 Mar 2027 to 28 Mar 2027"
-  expect bar(tab, 3, "would_take") == "Would take from 29 Mar 2027 to 15 Aug 2027"
-  expect bar(tab, 3, "possible") == "Could be valid from 16 Aug 2027"
+  expect rows(tab)[2] == "Evaluation"
+  expect bars(tab, "Evaluation") == [
+    "Needs another paper from 1 Mar 2027 to 28 Mar 2027",
+    "Would take from 29 Mar 2027 to 15 Aug 2027",
+    "Could be valid from 16 Aug 2027",
+  ]
   expect not tab.texts(css("figure")).any(text => text.lower_ascii().contains("waiting"))
 }
 
@@ -80,16 +88,15 @@ test "the bar of a paper that's said to run out ends, and those of the others go
   clearance = needing(office_paper("Clearance", 20, months: each(none, some(6))), [1])
   tab = visit_with(titled_bundle([police_check, clearance, office_paper("Medical", 30, months: 1)]))
   expect tab.texts(css(".stamp")) == ["No window"]
-  expect bar(tab, 1, "possible") == "Could be valid from 22 Mar 2027 to 21 Jun 2027"
-  expect bar(tab, 2, "possible") == "Could be valid from 9 Aug 2027"
-  expect bar(tab, 3, "possible") == "Could be valid from 27 Sep 2027"
+  expect rows(tab) == ["Police check", "Clearance", "Medical"]
+  expect bars(tab, "Police check").last() == "Could be valid from 22 Mar 2027 to 21 Jun 2027"
+  expect bars(tab, "Clearance").last() == "Could be valid from 9 Aug 2027"
+  expect bars(tab, "Medical").last() == "Could be valid from 27 Sep 2027"
 }
 
 test "the deadline is drawn on its day" {
   tab = visit()
-  tab.click(css("button.dates"))
-  tab.type("Deadline", "2027-08-01")
-  tab.click("Save")
+  set_dates(tab, "Deadline", "2027-08-01")
   expect line_up(left(tab, "[data-mark=Deadline]"), tab.bounding_box(css(".month", text: "Aug")).x)
 }
 

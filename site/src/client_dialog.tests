@@ -1,7 +1,9 @@
 import test_tabs { BrowserTab, css }
 import ./helpers { bundle_of, day, office_paper }
 import ./papers { Paper }
-import ./visits { choose_from_menu, mistakes, open_client, verdict, visit, visit_with }
+import ./visits {
+  choose_from_menu, mistakes, open_client, start_copying, verdict, visit, visit_with,
+}
 
 with test_tabs
 
@@ -24,9 +26,7 @@ test "a new client needs a name, and starts with nothing ready" {
 
 test "another client's requirements are copied without their progress, marks or deadline" {
   tab = visit()
-  tab.click("New client")
-  tab.type("Name", "Samira Noor")
-  tab.type("Start with", "The same requirements as Dawit Tesfay")
+  start_copying(tab, "Samira Noor", from: "Dawit Tesfay")
   tab.click("Save")
   expect tab.texts(css(".tray h2"))[..2] == ["Needed 3", "Applied for 0"]
   expect verdict(tab)[1] == "Aim to submit on 10 May 2027"
@@ -73,12 +73,6 @@ fn visit_samira() -> BrowserTab {
   var bundle = bundle_of([check])
   bundle.requirements[0].substitutes = [prints]
   visit_with(bundle, "2027-03-05")
-}
-
-fn start_copying(tab: BrowserTab, name: Str) {
-  tab.click("New client")
-  tab.type("Name", name)
-  tab.type("Start with", "The same requirements as Samira Noor")
 }
 
 // The first day to apply and the note, of the paper and then of its substitute.

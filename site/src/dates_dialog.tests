@@ -1,26 +1,22 @@
 import test_tabs { BrowserTab, css }
-import ./visits { choose_from_menu, column, mistakes, move_card, open_client, verdict, visit }
+import ./visits {
+  choose_from_menu, column, mistakes, move_card, open_client, set_dates, verdict, visit,
+}
 
 with test_tabs
 
-fn set(tab: BrowserTab, field: Str, text: Str) {
-  tab.click(css("button.dates"))
-  tab.type(field, text)
-  tab.click("Save")
-}
-
 test "a later submission date delays the police check further, and fewer spare days less" {
   tab = visit()
-  set(tab, "Submission date", "2027-08-02")
+  set_dates(tab, "Submission date", "2027-08-02")
   expect verdict(tab)[1..] == [
     "Aim to submit on 2 August 2027",
     "Everything should be valid together from 5 July 2027 to 17 August 2027, which is 44 days.",
   ]
   expect column(tab, :needed)[1] == "Delay until 12 May 2027"
-  set(tab, "Days to spare", "0")
+  set_dates(tab, "Days to spare", "0")
   expect column(tab, :needed)[1] == "Delay until 12 Apr 2027"
   expect tab.texts(css("button.dates")) == ["Submit on 2 Aug 2027 · 0 days to spare"]
-  set(tab, "Submission date", "")
+  set_dates(tab, "Submission date", "")
   expect verdict(tab)[1] == "Aim to submit on 5 July 2027"
 }
 
@@ -30,10 +26,10 @@ test "papers that are all valid today aren't ready for a date after one runs out
   move_card(tab, "Credential evaluation", :held)
   move_card(tab, "Medical certificate", :held)
   expect tab.is_visible("Mark them all as submitted today")
-  set(tab, "Submission date", "2027-04-19")
+  set_dates(tab, "Submission date", "2027-04-19")
   expect not tab.is_visible("Mark them all as submitted today")
   expect verdict(tab)[..2] == ["Ready", "Ready to submit on 19 April 2027"]
-  set(tab, "Submission date", "2027-04-20")
+  set_dates(tab, "Submission date", "2027-04-20")
   expect verdict(tab)[0] == "No window"
   tab.click("Change the dates")
   expect tab.value("Submission date") == "2027-04-20"
@@ -42,30 +38,30 @@ test "papers that are all valid today aren't ready for a date after one runs out
 test "the printed plan offers no later day than one that the coach has fixed" {
   tab = visit()
   tab.click("Plan to print")
-  set(tab, "Deadline", "2027-07-20")
+  set_dates(tab, "Deadline", "2027-07-20")
   expect tab.has_text(css(".step-send"), "The last day to send them is 20 July 2027.")
-  set(tab, "Submission date", "2027-07-12")
+  set_dates(tab, "Submission date", "2027-07-12")
   expect not tab.has_text(css(".step-send"), "The last day")
 }
 
 test "the days to spare can't be left empty" {
   tab = visit()
-  set(tab, "Days to spare", "")
+  set_dates(tab, "Days to spare", "")
   expect mistakes(tab) == ["Enter the days to spare, which can be 0."]
 }
 
 test "changing one date keeps the others" {
   tab = visit()
-  set(tab, "Deadline", "2027-07-20")
-  set(tab, "Days to spare", "7")
-  set(tab, "Submission date", "2027-07-12")
+  set_dates(tab, "Deadline", "2027-07-20")
+  set_dates(tab, "Days to spare", "7")
+  set_dates(tab, "Submission date", "2027-07-12")
   expect tab.texts(css("button.dates"))
     == ["Submit on 12 Jul 2027 · deadline 20 Jul 2027 · 7 days to spare"]
 }
 
 test "a chosen date is given everywhere, though the window opens sooner" {
   tab = visit()
-  set(tab, "Submission date", "2027-08-02")
+  set_dates(tab, "Submission date", "2027-08-02")
   choose_from_menu(tab, "Police check", "Substitutes…")
   expect tab.texts(css("dialog .effect")) == ["Could submit on 2 Aug 2027"]
   tab.click("Close")

@@ -4,7 +4,9 @@ import test_tabs { BrowserTab, css, wait }
 import ./bundles { Bundle, Dates }
 import ./helpers { day, held, paper, police_check, titled_bundle }
 import ./papers { Paper, Stage }
-import ./visits { choose_from_menu, column, mistakes, move_card, save_elsewhere, verdict, visit }
+import ./visits {
+  accept, choose_from_menu, column, mistakes, move_card, save_elsewhere, verdict, visit,
+}
 
 with test_tabs
 
@@ -104,7 +106,7 @@ test "a date that the coach typed, or that the paper had, stays as it is at midn
   }
 
   pass_midnight()
-  tab.click(css("dialog .primary"))
+  accept(tab)
   expect column(tab, :applied)[1] == "Applied for {if is_typed { "20 Feb" } else { "1 Mar" }} 2027"
 }
 

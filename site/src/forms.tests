@@ -1,5 +1,5 @@
 import test_tabs { BrowserTab, css, open_tab }
-import ./visits { choose_from_menu, column, verdict, visit }
+import ./visits { choose_from_menu, column, set_dates, verdict, visit }
 
 with test_tabs
 
@@ -88,9 +88,7 @@ test "two tabs that fill in different fields of any form both keep what they typ
 test "a form that was left open doesn't erase a deadline from another tab" {
   (tab, other) = (visit(), open_tab("/"))
   tab.click(css("button.dates"))
-  other.click(css("button.dates"))
-  other.type("Deadline", "2027-06-01")
-  other.click("Save")
+  set_dates(other, "Deadline", "2027-06-01")
   tab.type("Days to spare", "10")
   tab.click("Save")
   expect tab.texts(css("button.dates"))

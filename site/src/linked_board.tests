@@ -5,7 +5,10 @@ import ./helpers {
   day, held, linked_bundle, needing, office_paper, police_check, titled_bundle, translation,
 }
 import ./papers { Application }
-import ./visits { advice, choose_file, choose_from_menu, column, move_card, verdict, visit_with }
+import ./visits {
+  advice, choose_file, choose_from_menu, column, move_card, set_dates, start_copying, verdict,
+  visit_with,
+}
 
 with test_tabs
 
@@ -41,9 +44,7 @@ test "each last day to apply leaves time for every paper down the chain" {
   expect column(tab, :needed)[6..]
     == ["Exam", "Waiting for: Evaluation", "Waiting for: English test"]
 
-  tab.click(css("button.dates"))
-  tab.type("Submission date", "2027-11-01")
-  tab.click("Save")
+  set_dates(tab, "Submission date", "2027-11-01")
   expect advice(tab) == [
     "Apply for Translation today, and no later than 22 March 2027.",
     "Apply for English test today, and no later than 26 July 2027.",
@@ -111,9 +112,7 @@ test "the date waits for months that are long enough, unless the deadline comes 
     "Delay Police check until 8 February 2029, and no later. Applied for today, it would last only until 24 April 2029.",
     "Apply for Clearance on 1 March 2029, and no later. It needs Police check first.",
   ]
-  tab.click(css("button.dates"))
-  tab.type("Deadline", "2029-05-30")
-  tab.click("Save")
+  set_dates(tab, "Deadline", "2029-05-30")
   expect verdict(tab)[0] == "No window" and tab.texts(css(".problems p")) == [runs_out]
 }
 
@@ -180,9 +179,7 @@ test "a substitute has links of its own" {
 
 test "a new client who copies the requirements keeps the links" {
   tab = visit_with(linked_bundle())
-  tab.click("New client")
-  tab.type("Name", "Yusuf Karimi")
-  tab.type("Start with", "The same requirements as Samira Noor")
+  start_copying(tab, "Yusuf Karimi")
   tab.click("Save")
   expect tab.texts(css("h1")) == ["Yusuf Karimi"]
   expect verdict(tab)[1] == "Aim to submit on 16 August 2027"

@@ -1,13 +1,14 @@
 import test_tabs { BrowserTab, css }
-import ./helpers { bundle_of, day, held, lost, office_paper, paper }
+import ./helpers { bundle_of, day, held, lost, paper, police_check }
 import ./papers { Application, Issue, Paper }
-import ./visits { choose_from_menu, column, mistakes, verdict, visit, visit_with }
+import ./visits {
+  accept, choose_from_menu, column, mistakes, open_move, verdict, visit, visit_with,
+}
 
 with test_tabs
 
 const march_1 = day("2027-03-01")
 const sent = Progress.submitted(Issue { day: march_1 }, march_1)
-const police_check = office_paper("Police check", 3, months: 3)
 const unmarking = "It’s marked unobtainable. This move takes the mark away."
 
 test "an application is recorded on the day that's typed, and its wait counts from then" {
@@ -60,20 +61,15 @@ test "any move warns that it takes away a mark just when it does" {
   tab = visit_with(bundle_of([diploma]))
   for stage in Stage.all {
     if stage == :needed and progress is :needed { continue }
-    is_correction = stage == diploma.stage()
-    choose_from_menu(
-      tab,
-      "Diploma",
-      if is_correction { "Correct its dates" } else { "Move to {stage.title}…" },
-    )
+    open_move(tab, "Diploma", diploma.stage(), stage)
     is_warned = tab.texts(css("dialog .warning")).has(unmarking)
     if stage is :held | :submitted and diploma.issue() is none {
       tab.type("Issued on", "2027-03-01")
     }
 
-    tab.click(css("dialog .primary"))
+    accept(tab)
     expect is_warned == (verdict(tab)[0] != "Blocked")
-    if not is_correction { tab.click("Undo") }
+    if stage != diploma.stage() { tab.click("Undo") }
   }
 }
 

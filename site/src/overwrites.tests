@@ -5,7 +5,8 @@ import ./days { EnteredDay }
 import ./helpers { day, held, paper, police_check, titled_bundle }
 import ./papers { Application, Issue, Paper, Progress, Stage }
 import ./visits {
-  choose_from_menu, column, mistakes, save_elsewhere, saved_bundle, verdict, visit_with,
+  accept, choose_from_menu, column, mistakes, open_move, save_elsewhere, saved_bundle, verdict,
+  visit_with,
 }
 
 with test_tabs
@@ -19,7 +20,7 @@ fn board_with(progress: Progress) -> Bundle {
 fn save_issue_date(tab: BrowserTab, item: Str, date: Str) {
   choose_from_menu(tab, "Police check", item)
   tab.type("Issued on", date)
-  tab.click(css("dialog .primary"))
+  accept(tab)
 }
 
 test "a form that was left open doesn't erase another tab's issue date at the first press" {
@@ -94,17 +95,6 @@ fn days_of(progress: Progress) -> List<EnteredDay> {
   all.filter_map(it => it)
 }
 
-fn open_move(tab: BrowserTab, from: Progress, to: Stage) {
-  is_correction = to == Paper { ..police_check, progress: from }.stage()
-  choose_from_menu(
-    tab,
-    "Police check",
-    if is_correction { "Correct its dates" } else { "Move to {to.title}…" },
-  )
-}
-
-fn press(tab: BrowserTab) { tab.click(css("dialog .primary")) }
-
 fn saved_check(tab: BrowserTab) -> Paper { saved_bundle(tab).requirements[0].paper }
 
 fn is_warned(tab: BrowserTab) -> Bool { mistakes(tab).any(it => it.starts_with(changed)) }
@@ -117,20 +107,20 @@ test "any move stops once, and gives the card's dates, just if it would lose one
     if stage == :needed and at_opening is :needed { continue }
     for theirs in their_saves {
       save_elsewhere(tab, board_with(at_opening))
-      open_move(tab, at_opening, stage)
+      open_move(tab, "Police check", at_opening.stage(), stage)
       save_elsewhere(tab, board_with(theirs))
       if stage is :held | :submitted and tab.value("Issued on").is_empty() {
         tab.type("Issued on", "2027-02-15")
       }
 
-      press(tab)
+      accept(tab)
       was_stopped = tab.count(css("dialog")) > 0
       if was_stopped {
         card = saved_check(tab)
         expect card.progress == theirs and is_warned(tab)
         expect tab.has_text(css("dialog"), "It’s now in {card.stage().title}.")
         expect days_of(theirs).all(it => tab.has_text(css("dialog"), days.long(it)))
-        press(tab)
+        accept(tab)
       }
 
       moved = saved_check(tab)
@@ -143,26 +133,26 @@ test "any move stops once, and gives the card's dates, just if it would lose one
 
 test "a second press stops too if the dates have changed again, even back to what they were" {
   tab = visit_with(board_with(:held(issue)))
-  open_move(tab, :held(issue), :needed)
+  open_move(tab, "Police check", :held, :needed)
   for theirs in [Progress.held(corrected), sent, Progress.held(issue)] {
     save_elsewhere(tab, board_with(theirs))
     expect not is_warned(tab)
-    press(tab)
+    accept(tab)
     expect is_warned(tab) and saved_check(tab).progress == theirs
   }
 
-  press(tab)
+  accept(tab)
   expect saved_check(tab).progress is :needed
 }
 
 test "a form that has been typed in also takes just two presses" {
   tab = visit_with(board_with(:needed))
-  open_move(tab, :needed, :applied)
+  open_move(tab, "Police check", :needed, :applied)
   tab.type("Applied on", "2027-02-01")
   save_elsewhere(tab, board_with(:held(issue)))
-  press(tab)
+  accept(tab)
   expect is_warned(tab) and saved_check(tab).progress == :held(issue)
-  press(tab)
+  accept(tab)
   expect saved_check(tab).progress == applied
 }
 
@@ -173,32 +163,32 @@ test "another tab's date isn't typed over unseen just because it's the form's ow
     (Progress.held(issue), Progress.submitted(issue, today), Stage.submitted, "Submitted on"),
   )
   tab = visit_with(board_with(at_opening))
-  open_move(tab, at_opening, stage)
+  open_move(tab, "Police check", at_opening.stage(), stage)
   tab.type(field, "2027-02-25")
   save_elsewhere(tab, board_with(theirs))
-  press(tab)
+  accept(tab)
   expect is_warned(tab) and saved_check(tab).progress == theirs
-  press(tab)
+  accept(tab)
   expect days_of(saved_check(tab).progress).has(day("2027-02-25"))
 }
 
 test "a date that both tabs have typed is asked about once, as in any other form" {
   tab = visit_with(board_with(:needed))
-  open_move(tab, :needed, :held)
+  open_move(tab, "Police check", :needed, :held)
   tab.type("Issued on", "2027-02-15")
   save_elsewhere(tab, board_with(:held(issue)))
-  press(tab)
+  accept(tab)
   expect not is_warned(tab)
   tab.click("Keep mine")
-  press(tab)
+  accept(tab)
   expect saved_check(tab).progress == held(day("2027-02-15"))
 }
 
 test "a save that this tab hasn't heard of isn't erased either" {
   tab = visit_with(board_with(:held(issue)))
-  open_move(tab, :held(issue), each(Stage.needed, Stage.submitted))
+  open_move(tab, "Police check", :held, each(Stage.needed, Stage.submitted))
   save_elsewhere(tab, board_with(:held(corrected)), is_heard: false)
-  press(tab)
+  accept(tab)
   expect is_warned(tab) and saved_check(tab).progress == :held(corrected)
 }
 
@@ -206,10 +196,10 @@ test "nor are the dates of a substitute that another tab has chosen and filled i
   var bundle = board_with(:held(issue))
   bundle.requirements[0].substitutes = [paper("Fingerprints")]
   tab = visit_with(bundle)
-  open_move(tab, :held(issue), :needed)
+  open_move(tab, "Police check", :held, :needed)
   bundle.requirements[0].switch_to(0)
   bundle.requirements[0].paper.record(:held(issue))
   save_elsewhere(tab, bundle)
-  press(tab)
+  accept(tab)
   expect is_warned(tab) and saved_bundle(tab) == bundle
 }

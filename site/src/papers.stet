@@ -46,7 +46,7 @@ pub table Stage | title: Str {
 
 pub fn Paper.stage(self) -> Stage { @progress.stage() }
 
-fn Progress.stage(self) -> Stage {
+pub fn Progress.stage(self) -> Stage {
   match self {
     :needed => :needed
     :applied(_) => :applied

@@ -1,8 +1,8 @@
 import test_tabs { BrowserTab, css, open_tab }
-import ./caseloads
 import ./helpers { linked_bundle, office_paper }
 import ./visits {
-  choose_from_menu, column, mistakes, move_card, open_client, verdict, visit, visit_with,
+  choose_from_menu, column, mistakes, move_card, open_client, saved_bundle, verdict, visit,
+  visit_with,
 }
 
 with test_tabs
@@ -169,8 +169,7 @@ test "an open form doesn't save a link to a requirement that another tab has del
   tab.click(box(".first-paper", "Evaluation"))
   choose_from_menu(other, "Translation", "Delete the requirement")
   tab.click("Save")
-  saved = caseloads.from_backup(tab.stored(:local, "caseload") else "") else panic("it's sound")
-  expect saved.clients[0].bundle.papers().map(it => it.terms.needs) == [[], [2]]
+  expect saved_bundle(tab).papers().map(it => it.terms.needs) == [[], [2]]
 }
 
 fn weekdays_box(group: Str) -> Text { css("{group} .weekdays input") }

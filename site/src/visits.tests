@@ -5,6 +5,7 @@ import time
 import ./bundles { Bundle }
 import ./caseloads { Caseload, Client, Profile }
 import ./papers { Stage }
+import ./timelines { BarKind }
 
 // Opens the examples at noon on 1 March 2027, from which the tests' dates were worked out. It's a
 // second past, since a wait can end a millisecond short.
@@ -60,10 +61,36 @@ pub fn column(tab: BrowserTab, stage: Stage) -> List<Text> {
   tab.texts(css(".tray.stage-{stage.name} :is(h3, .captions p)"))
 }
 
+// What each of a paper's bars on the timeline says. The row's tooltip has to say the same, in
+// order.
+pub fn bars(tab: BrowserTab, name: Str) -> List<Text> {
+  track = ".track[aria-label='{name}']"
+  var labels = List<Text>()
+  for kind in BarKind.all {
+    bar = css("{track} .bar-{kind.name}")
+    if tab.count(bar) == 0 { continue }
+    label = tab.attribute(bar, "aria-label") else panic("a bar has a label")
+    expect label.starts_with(kind.title)
+    labels.push(label)
+  }
+
+  expect tab.attribute(css(track), "data-tip") == labels.join(". ")
+  labels
+}
+
 pub fn choose_from_menu(tab: BrowserTab, name: Str, item: Str) {
   tab.click("More for {name}")
   tab.click(role(:menuitem, item))
 }
+
+// A card's own column isn't in its menu, which offers to correct its dates instead.
+pub fn open_move(tab: BrowserTab, paper: Str, from: Stage, to: Stage) {
+  item = if to == from { "Correct its dates" } else { "Move to {to.title}…" }
+  choose_from_menu(tab, paper, item)
+}
+
+// Presses the open form's main button, whatever that says.
+pub fn accept(tab: BrowserTab) { tab.click(css("dialog .primary")) }
 
 // Moves a card, with today for each of its new dates.
 pub fn move_card(tab: BrowserTab, paper: Str, stage: Stage) {
@@ -73,6 +100,20 @@ pub fn move_card(tab: BrowserTab, paper: Str, stage: Stage) {
   }
 
   tab.click("Move to {stage.title}")
+}
+
+// Saves one field of the form for the submission date, the deadline and the days to spare.
+pub fn set_dates(tab: BrowserTab, field: Str, text: Str) {
+  tab.click(css("button.dates"))
+  tab.type(field, text)
+  tab.click("Save")
+}
+
+// Fills in the form for a new client, and leaves it open.
+pub fn start_copying(tab: BrowserTab, name: Str, from: Str = "Samira Noor") {
+  tab.click("New client")
+  tab.type("Name", name)
+  tab.type("Start with", "The same requirements as {from}")
 }
 
 pub fn choose_file(tab: BrowserTab, text: Str) {

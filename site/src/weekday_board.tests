@@ -6,7 +6,10 @@ import ./helpers {
   day, held, needing, office_paper, on_weekdays, paper, titled_bundle, translation,
 }
 import ./papers { Application, Paper }
-import ./visits { advice, choose_file, choose_from_menu, column, verdict, visit_with }
+import ./visits {
+  advice, bars, choose_file, choose_from_menu, column, set_dates, start_copying, verdict,
+  visit_with,
+}
 
 with test_tabs
 
@@ -37,11 +40,6 @@ fn steps(tab: BrowserTab) -> List<Text> {
   lines = tab.texts(css(".step:not(.step-send) :is(p, h4)"))
   tab.click("Board")
   lines
-}
-
-fn bars(tab: BrowserTab, name: Str) -> List<Text> {
-  dates = tab.attribute(css(".track[aria-label='{name}']"), "data-tip") else panic("it has bars")
-  dates.split_text(". ").map(it => "{it}")
 }
 
 test "a delay that would end on a Sunday ends on the Monday" {
@@ -143,9 +141,7 @@ test "the tick survives a reload, a backup and copying, and a substitute has its
   wait(10s)  // Until it goes, the notice of that covers a long form's Save.
   expect column(tab, :needed)[1] == "Delay until 10 May 2027"
 
-  tab.click("New client")
-  tab.type("Name", "Yusuf Karimi")
-  tab.type("Start with", "The same requirements as Samira Noor")
+  start_copying(tab, "Yusuf Karimi")
   tab.click("Save")
   expect tab.texts(css("h1")) == ["Yusuf Karimi"]
   expect column(tab, :needed)[1] == "Delay until 10 May 2027"
@@ -172,9 +168,7 @@ test "the tick survives a reload, a backup and copying, and a substitute has its
 test "a weekend that's lost puts off the submission date, and counts in a conflict" {
   tab = visit_with(titled_bundle([on_weekdays(translation)]), "2027-03-06")
   expect verdict(tab)[1] == "Aim to submit on 5 April 2027"
-  tab.click(css("button.dates"))
-  tab.type("Deadline", "2027-04-04")
-  tab.click("Save")
+  set_dates(tab, "Deadline", "2027-04-04")
   expect tab.texts(css(".problems p")) == [
     "The deadline is 4 April 2027, but Translation can’t arrive before 5 April 2027 (1 day later).",
   ]
