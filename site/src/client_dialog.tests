@@ -1,5 +1,6 @@
 import test_tabs { BrowserTab, css }
 import ./helpers { bundle_of, day, office_paper }
+import ./paper_fields { first_paper, substitute }
 import ./papers { Paper }
 import ./visits {
   choose_from_menu, mistakes, open_client, start_copying, verdict, visit, visit_with,
@@ -79,9 +80,9 @@ fn visit_samira() -> BrowserTab {
 fn personal_details(tab: BrowserTab) -> List<Text> {
   choose_from_menu(tab, "Police check", "Edit…")
   var details = List<Text>()
-  for group in [".first-paper", ".substitute-1"] {
-    details.push(tab.value(css("{group} [type=date]")))
-    details.push(tab.value(css("{group} .whole input")))
+  for group in [first_paper, substitute(1)] {
+    details.push(tab.value(group.first_day()))
+    details.push(tab.value(group.note()))
   }
 
   tab.click("Cancel")

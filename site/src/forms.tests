@@ -1,4 +1,5 @@
 import test_tabs { BrowserTab, css, open_tab }
+import ./paper_fields { PaperGroup, first_paper, substitute }
 import ./visits { choose_from_menu, column, set_dates, verdict, visit }
 
 with test_tabs
@@ -29,12 +30,9 @@ fn entries_for(editor: Editor) -> List<(Text, Text)> {
       ("Your name and number, for the printed plan", "Jo"),
       ("Currency sign", "€"),
     ]
-    :requirement => [
-      ("What is required", "Conduct"),
-      (css(".substitute-1 [aria-label=Name]"), "Prints"),
-    ]
-      + paper_entries(".first-paper")
-      + paper_entries(".substitute-1")
+    :requirement => [("What is required", "Conduct"), (substitute(1).field("Name"), "Prints")]
+      + paper_entries(first_paper)
+      + paper_entries(substitute(1))
     :application => [("Applied on", "2027-02-10"), ("Promised for", "2027-07-01")]
     :submission => [
       ("Submitted on", "2027-02-25"),
@@ -44,15 +42,15 @@ fn entries_for(editor: Editor) -> List<(Text, Text)> {
   }
 }
 
-fn paper_entries(group: Str) -> List<(Text, Text)> {
+fn paper_entries(group: PaperGroup) -> List<(Text, Text)> {
   [
-    (css("{group} [aria-label=Cost]"), "12.25"),
-    (css("{group} [aria-label=Wait]"), "9"),
-    (css("{group} [aria-label='Unit of the wait']"), "days"),
-    (css("{group} [aria-label=Lifespan]"), "2"),
-    (css("{group} [aria-label='Unit of the lifespan']"), "years"),
-    (css("{group} [type=date]"), "2027-04-01"),
-    (css("{group} .whole input"), "Online."),
+    (group.field("Cost"), "12.25"),
+    (group.field("Wait"), "9"),
+    (group.field("Unit of the wait"), "days"),
+    (group.field("Lifespan"), "2"),
+    (group.field("Unit of the lifespan"), "years"),
+    (group.first_day(), "2027-04-01"),
+    (group.note(), "Online."),
   ]
 }
 
@@ -112,9 +110,9 @@ test "a form that was left open doesn't delete a substitute from another tab" {
   choose_from_menu(tab, "Police check", "Edit…")
   choose_from_menu(other, "Police check", "Edit…")
   other.click("Add an acceptable substitute")
-  other.type(css(".substitute-2 [aria-label=Name]"), "Court record")
-  other.type(css(".substitute-2 [aria-label=Wait]"), "2")
-  other.type(css(".substitute-2 [aria-label=Lifespan]"), "6")
+  other.type(substitute(2).field("Name"), "Court record")
+  other.type(substitute(2).field("Wait"), "2")
+  other.type(substitute(2).field("Lifespan"), "6")
   other.click("Save")
   tab.click("Save")
   choose_from_menu(tab, "Police check", "Substitutes…")
@@ -123,7 +121,7 @@ test "a form that was left open doesn't delete a substitute from another tab" {
 
 test "a form that was left open doesn't untick a box for weekdays from another tab" {
   (tab, other) = (visit(), open_tab("/"))
-  (wait_field, box) = (css(".first-paper [aria-label=Wait]"), css(".first-paper .weekdays input"))
+  (wait_field, box) = (first_paper.field("Wait"), first_paper.weekdays_box())
   for one in [tab, other] { open(one, :requirement) }
   tab.type(wait_field, "5")
   other.click(box)
@@ -152,8 +150,8 @@ test "if two tabs change the same field, the coach is asked which to keep" {
 test "what's typed for a paper stays with it when another tab chooses a substitute" {
   (tab, other) = (visit(), open_tab("/"))
   open(tab, :requirement)
-  tab.type(css(".first-paper [aria-label=Wait]"), "9")
-  tab.type(css(".substitute-1 [aria-label=Cost]"), "77")
+  tab.type(first_paper.field("Wait"), "9")
+  tab.type(substitute(1).field("Cost"), "77")
   choose_from_menu(other, "Police check", "Substitutes…")
   other.click("Use this: Fingerprint check")
   save_after_looking(tab)
@@ -168,13 +166,13 @@ test "a substitute that's being entered is saved beside another tab's edit" {
   (tab, other) = (visit(), open_tab("/"))
   choose_from_menu(tab, "Police check", "Substitutes…")
   tab.click("Enter a substitute")
-  expect tab.is_focused(css(".substitute-2 [aria-label=Name]"))
-  tab.type(css(".substitute-2 [aria-label=Name]"), "Court record")
+  expect tab.is_focused(substitute(2).field("Name"))
+  tab.type(substitute(2).field("Name"), "Court record")
   open(other, :requirement)
   other.click("Remove substitute 1")
   other.click("Save")
-  tab.type(css(".substitute-1 [aria-label=Wait]"), "2")
-  tab.type(css(".substitute-1 [aria-label=Lifespan]"), "6")
+  tab.type(substitute(1).field("Wait"), "2")
+  tab.type(substitute(1).field("Lifespan"), "6")
   save_after_looking(tab)
   choose_from_menu(tab, "Police check", "Substitutes…")
   expect tab.texts(css("dialog .offers strong")) == ["Court record"]

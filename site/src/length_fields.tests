@@ -4,6 +4,7 @@ import ./bundles { Bundle }
 import ./days { Lifespan, LifespanUnit, Wait, WaitUnit }
 import ./helpers { day, held, paper, titled_bundle }
 
+import ./paper_fields { PaperGroup, first_paper, substitute }
 import ./visits { choose_from_menu, column, save_elsewhere, saved_bundle, verdict, visit_with }
 
 with test_tabs
@@ -157,19 +158,16 @@ fn settled<T: Equal + Copy>(first: T, mine: T, theirs: T, answer: Str) -> T {
   if theirs == first or (mine != first and answer == "Keep mine") { mine } else { theirs }
 }
 
-fn type_lengths(tab: BrowserTab, group: Str, typed: Lengths) {
-  tab.type(css("{group} [aria-label=Wait]"), "{typed.wait.count}")
-  tab.type(css("{group} [aria-label='Unit of the wait']"), typed.wait.unit.name)
-  if typed.lifespan is some(it) { tab.type(css("{group} [aria-label=Lifespan]"), "{it.count}") }
-  tab.type(
-    css("{group} [aria-label='Unit of the lifespan']"),
-    typed.lifespan?.unit.name else "no expiry",
-  )
+fn type_lengths(tab: BrowserTab, group: PaperGroup, typed: Lengths) {
+  tab.type(group.field("Wait"), "{typed.wait.count}")
+  tab.type(group.field("Unit of the wait"), typed.wait.unit.name)
+  if typed.lifespan is some(it) { tab.type(group.field("Lifespan"), "{it.count}") }
+  tab.type(group.field("Unit of the lifespan"), typed.lifespan?.unit.name else "no expiry")
 }
 
 test "whatever two tabs change, the wait and the lifespan that are saved are each one tab's" {
   set_time_limit(240s)
-  (group, is_substitute) = each((".first-paper", false), (".substitute-1", true))
+  (group, is_substitute) = each((first_paper, false), (substitute(1), true))
   answer = each("Keep mine", "Use theirs")
   tab = visit_with(bundle_with(at_first, is_substitute))
   for mine in my_edits {
@@ -191,9 +189,9 @@ test "whatever two tabs change, the wait and the lifespan that are saved are eac
 
       expect tab.count(css(".length button")) == 2 * questions.size
       for (label, quoted) in questions {
-        field = "{group} .length:has([aria-label={label}])"
-        expect tab.has_text(css(field), "“{quoted}”")
-        tab.click(css("{field} button", text: answer))
+        field = ".length:has([aria-label={label}])"
+        expect tab.has_text(group.part(field), "“{quoted}”")
+        tab.click(group.part("{field} button", text: answer))
       }
 
       tab.click("Save")

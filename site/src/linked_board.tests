@@ -4,6 +4,7 @@ import ./days { LifespanCount }
 import ./helpers {
   day, held, linked_bundle, needing, office_paper, police_check, titled_bundle, translation,
 }
+import ./paper_fields { first_paper }
 import ./papers { Application }
 import ./visits {
   advice, choose_file, choose_from_menu, column, move_card, set_dates, start_copying, verdict,
@@ -27,7 +28,7 @@ test "a paper is planned for the day that the one it needs comes" {
     == ["Translation", "Apply today", "Evaluation", "Waiting for: Translation"]
 
   choose_from_menu(tab, "Evaluation", "Edit…")
-  tab.click(css(".needs label", text: "Translation"))
+  tab.click(first_paper.needs_box("Translation"))
   tab.click("Save")
   expect verdict(tab)[1] == "Aim to submit on 19 July 2027"
 }

@@ -1,15 +1,12 @@
 import test_tabs { BrowserTab, css, open_tab }
 import ./helpers { linked_bundle, office_paper }
+import ./paper_fields { first_paper, substitute }
 import ./visits {
   choose_from_menu, column, mistakes, move_card, open_client, saved_bundle, verdict, visit,
   visit_with,
 }
 
 with test_tabs
-
-fn substitute(number: Int, field: Str) -> Text {
-  css(".substitute-{number} [aria-label='{field}']")
-}
 
 test "a half-filled requirement is refused until it's whole, and is then planned" {
   tab = visit()
@@ -35,7 +32,7 @@ test "a half-filled requirement is refused until it's whole, and is then planned
 test "a cost that can't be read isn't saved as nothing" {
   tab = visit()
   choose_from_menu(tab, "Police check", "Edit…")
-  tab.type(css(".first-paper [aria-label=Cost]"), each("about 50", "-5"))
+  tab.type(first_paper.field("Cost"), each("about 50", "-5"))
   tab.click("Save")
   expect tab.count(css("dialog")) == 1
   tab.click("Cancel")
@@ -49,9 +46,9 @@ test "the substitutes on offer follow what's added and removed" {
   tab.click("Remove substitute 1")
   tab.click("Save")
   expect mistakes(tab) == ["Name each substitute, or remove it."]
-  tab.type(substitute(2, "Name"), "Pay slips")
-  tab.type(substitute(2, "Wait"), "20")
-  tab.type(substitute(2, "Unit of the lifespan"), "no expiry")
+  tab.type(substitute(2).field("Name"), "Pay slips")
+  tab.type(substitute(2).field("Wait"), "20")
+  tab.type(substitute(2).field("Unit of the lifespan"), "no expiry")
   tab.click("Save")
   expect tab.texts(css(".offers strong")) == ["Interview with two engineers", "Pay slips"]
   expect tab.texts(css(".effect"))[1] == "Could submit on 19 Jul 2027"
@@ -60,7 +57,7 @@ test "the substitutes on offer follow what's added and removed" {
 test "no application is planned before it can be made" {
   tab = visit()
   choose_from_menu(tab, "Letter from former employer", "Edit…")
-  tab.type(css(".first-paper [type=date]"), "2027-05-20")
+  tab.type(first_paper.first_day(), "2027-05-20")
   tab.click("Save")
   expect column(tab, :needed)[3] == "Apply on 20 May 2027"
   expect verdict(tab)[1] == "Aim to submit on 15 July 2027"
@@ -89,7 +86,7 @@ test "a requirement can be given a new title and a note for the printed plan" {
   tab = visit()
   choose_from_menu(tab, "Police check", "Edit…")
   tab.type("What is required", "Good conduct")
-  tab.type(css(".first-paper .whole input"), "Apply online.")
+  tab.type(first_paper.note(), "Apply online.")
   tab.click("Save")
   expect tab.is_visible("Good conduct")
   tab.click("Plan to print")
@@ -108,8 +105,6 @@ test "a lifespan that isn't a number doesn't stop a paper with no expiry from be
   expect column(tab, :held)[..2] == ["English test", "Never runs out"]
 }
 
-fn box(group: Str, title: Str) -> Text { css("{group} .needs label", text: title) }
-
 fn ticks(tab: BrowserTab, paper: Str) -> List<Bool> {
   choose_from_menu(tab, paper, "Edit…")
   found = List.filled_by(tab.count(css(".needs input")), at => {
@@ -126,13 +121,13 @@ test "each paper has a box for each of the other requirements, which is saved" {
   choose_from_menu(tab, "Evaluation", "Edit…")
   expect tab.texts(css(".needs :is(legend, label)"))
     == ["Needs first", "Translation", "Police check"]
-  tab.click(box(".first-paper", "Translation"))
-  tab.click(box(".first-paper", "Police check"))
+  tab.click(first_paper.needs_box("Translation"))
+  tab.click(first_paper.needs_box("Police check"))
   tab.click("Save")
   expect ticks(tab, "Evaluation") == [false, true]
   tab.click("Add a requirement")
   tab.click("Add an acceptable substitute")
-  expect tab.texts(css(".substitute-1 .needs label"))
+  expect tab.texts(substitute(1).part(".needs label"))
     == ["Translation", "Evaluation", "Police check"]
 }
 
@@ -142,7 +137,7 @@ test "a loop is refused, even through a substitute, and nothing is saved" {
   tab = visit_with(bundle)
   saved = tab.stored(:local, "caseload")
   choose_from_menu(tab, "Translation", "Edit…")
-  tab.click(box(each(".first-paper", ".substitute-1"), "Evaluation"))
+  tab.click(each(first_paper, substitute(1)).needs_box("Evaluation"))
   tab.click("Save")
   expect mistakes(tab)
     == ["That would make a loop: Translation needs Evaluation, which needs Translation."]
@@ -152,9 +147,9 @@ test "a loop is refused, even through a substitute, and nothing is saved" {
 test "two tabs can't each save half of a loop" {
   (tab, other) = (visit_with(linked_bundle()), open_tab("/"))
   choose_from_menu(tab, "Translation", "Edit…")
-  tab.click(box(".first-paper", "Police check"))
+  tab.click(first_paper.needs_box("Police check"))
   choose_from_menu(other, "Police check", "Edit…")
-  other.click(box(".first-paper", "Evaluation"))
+  other.click(first_paper.needs_box("Evaluation"))
   other.click("Save")
   tab.click("Save")
   expect mistakes(tab) == [
@@ -165,27 +160,25 @@ test "two tabs can't each save half of a loop" {
 test "an open form doesn't save a link to a requirement that another tab has deleted" {
   (tab, other) = (visit_with(linked_bundle()), open_tab("/"))
   choose_from_menu(tab, "Police check", "Edit…")
-  tab.click(box(".first-paper", "Translation"))
-  tab.click(box(".first-paper", "Evaluation"))
+  tab.click(first_paper.needs_box("Translation"))
+  tab.click(first_paper.needs_box("Evaluation"))
   choose_from_menu(other, "Translation", "Delete the requirement")
   tab.click("Save")
   expect saved_bundle(tab).papers().map(it => it.terms.needs) == [[], [2]]
 }
 
-fn weekdays_box(group: Str) -> Text { css("{group} .weekdays input") }
-
 test "each paper has its own box for weekdays, which starts unticked and is saved" {
   tab = visit()
   choose_from_menu(tab, "Police check", "Edit…")
-  groups = [".first-paper", ".substitute-1"]
-  expect groups.map(it => tab.is_checked(weekdays_box(it))) == [false, false]
+  groups = [first_paper, substitute(1)]
+  expect groups.map(it => tab.is_checked(it.weekdays_box())) == [false, false]
 
   ticked = each(0, 1)
-  tab.click(css("{groups[ticked]} label", text: "Apply on weekdays only"))
+  tab.click(groups[ticked].part("label", text: "Apply on weekdays only"))
   tab.click("Save")
   tab.reload()
   choose_from_menu(tab, "Police check", "Edit…")
-  expect groups.map(it => tab.is_checked(weekdays_box(it))) == [ticked == 0, ticked == 1]
+  expect groups.map(it => tab.is_checked(it.weekdays_box())) == [ticked == 0, ticked == 1]
 }
 
 // Chromium scrolls to whatever a test clicks, so this goes by where things are drawn.
@@ -203,12 +196,12 @@ test "Save, Cancel and any refusal stay in view as a long form scrolls" {
 
   match each(0, 1, 2) {
     0 => tab.type("What is required", "")
-    1 => tab.type(css(".first-paper [aria-label=Cost]"), "about 50")
+    1 => tab.type(first_paper.field("Cost"), "about 50")
     else => {
       tab.type("What is required", "Conduct")
       other = open_tab("/")
       choose_from_menu(other, "Police check", "Edit…")
-      other.type(css(".first-paper [aria-label=Wait]"), "9")
+      other.type(first_paper.field("Wait"), "9")
       other.click("Save")
     }
   }

@@ -2,6 +2,7 @@ import json
 import test_tabs { BrowserTab, css }
 import ./caseloads { Caseload, Client, Profile }
 import ./helpers { bundle_of, day, held, linked_bundle, lost, needing, office_paper, translation }
+import ./paper_fields { first_paper }
 import ./papers { Application, Issue, Paper, Progress, Terms }
 import ./visits { choose_from_menu, come_back, move_card, open_client, verdict, visit, visit_with }
 
@@ -241,7 +242,7 @@ fn kept_in_order(tab: BrowserTab) -> List<Text> { tab.texts(css(".sheet bdo[dir=
 
 test "a phone number after Arabic or Hebrew words reads left to right, and is saved as typed" {
   set_time_limit(120s)
-  (contact, note) = ("Your name and number, for the printed plan", css(".whole input"))
+  (contact, note) = ("Your name and number, for the printed plan", first_paper.note())
   (number, words, noted) = each(
     ("020 7946 0958", "טלפון", "03 555 0132"),
     ("415-555-0132", "اتصل بالمكتب", "+44 (20) 7946 0958"),

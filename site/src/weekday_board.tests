@@ -5,6 +5,7 @@ import ./days { LifespanCount, Wait, WaitCount }
 import ./helpers {
   day, held, needing, office_paper, on_weekdays, paper, titled_bundle, translation,
 }
+import ./paper_fields { first_paper, substitute }
 import ./papers { Application, Paper }
 import ./visits {
   advice, bars, choose_file, choose_from_menu, column, set_dates, start_copying, verdict,
@@ -148,15 +149,15 @@ test "the tick survives a reload, a backup and copying, and a substitute has its
 
   choose_from_menu(tab, "Fingerprints", "Edit…")
   tab.click("Add an acceptable substitute")
-  expect tab.is_checked(css(".first-paper .weekdays input"))
-  expect not tab.is_checked(css(".substitute-1 .weekdays input"))
+  expect tab.is_checked(first_paper.weekdays_box())
+  expect not tab.is_checked(substitute(1).weekdays_box())
   for (field, text) in [
     ("Name", "Ink card"),
     ("Wait", "10"),
     ("Unit of the wait", "days"),
     ("Lifespan", "3"),
   ] {
-    tab.type(css(".substitute-1 [aria-label='{field}']"), text)
+    tab.type(substitute(1).field(field), text)
   }
 
   tab.click("Save")
