@@ -1,5 +1,9 @@
 import test_tabs { BrowserTab, css, role, wait }
-import ./helpers { day, held, linked_bundle, needing, office_paper, police_check, titled_bundle }
+import ./bundles { Dates }
+import ./helpers {
+  day, fingerprints_bundle, held, linked_bundle, needing, office_paper, on_weekdays, police_check,
+  saturday_arrival_bundle, saturday_opening_bundle, titled_bundle, translation,
+}
 import ./visits { bars, open_client, set_dates, visit, visit_with }
 
 with test_tabs
@@ -92,6 +96,38 @@ test "the bar of a paper that's said to run out ends, and those of the others go
   expect bars(tab, "Police check").last() == "Could be valid from 22 Mar 2027 to 21 Jun 2027"
   expect bars(tab, "Clearance").last() == "Could be valid from 9 Aug 2027"
   expect bars(tab, "Medical").last() == "Could be valid from 27 Sep 2027"
+}
+
+test "a paper for weekdays only is held off until the Monday" {
+  tab = visit_with(fingerprints_bundle(10))
+  expect bars(tab, "Fingerprints") == [
+    "Hold off from 1 Mar 2027 to 9 May 2027",
+    "Waiting from 10 May 2027 to 19 May 2027",
+    "Should be valid from 20 May 2027 to 19 Aug 2027",
+  ]
+}
+
+test "waiting only for Monday has no bar" {
+  tab = visit_with(saturday_opening_bundle())
+  expect bars(tab, "English test") == [
+    "Waiting from 12 Apr 2027 to 23 May 2027",
+    "Should be valid from 24 May 2027 to 23 May 2029",
+  ]
+}
+
+test "the wait for a paper that comes on a Saturday runs through the weekend" {
+  tab = visit_with(saturday_arrival_bundle())
+  expect bars(tab, "Permit")[..2] == [
+    "Needs another paper from 1 Mar 2027 to 14 Mar 2027",
+    "Waiting from 15 Mar 2027 to 11 Apr 2027",
+  ]
+}
+
+test "with no plan, a paper for weekdays only would still start on the Monday" {
+  dates = Dates { deadline: day("2027-04-04") }
+  tab = visit_with(titled_bundle([on_weekdays(translation)], dates), "2027-03-06")
+  expect bars(tab, "Translation")
+    == ["Would take from 8 Mar 2027 to 4 Apr 2027", "Could be valid from 5 Apr 2027"]
 }
 
 test "the deadline is drawn on its day" {

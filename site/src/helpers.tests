@@ -102,6 +102,26 @@ pub fn linked_bundle() -> Bundle {
   titled_bundle([translation, needing(office_paper("Evaluation", 20), [1]), police_check])
 }
 
+// Fingerprints that are taken on weekdays only and last three months, beside a slow evaluation.
+pub fn fingerprints_bundle(wait: WaitCount) -> Bundle {
+  var prints = on_weekdays(office_paper("Fingerprints", 0, months: 3))
+  prints.terms.wait = Wait { count: wait, unit: :days }
+  titled_bundle([prints, office_paper("Evaluation", 20)])
+}
+
+// A test that's booked on weekdays only, and can't be until Saturday 10 April 2027.
+pub fn saturday_opening_bundle() -> Bundle {
+  var english = on_weekdays(office_paper("English test", 6, months: 24))
+  english.terms.opens = day("2027-04-10")
+  titled_bundle([english, office_paper("Evaluation", 20)])
+}
+
+// A permit for weekdays only. From 1 March 2027, the paper that it needs comes on a Saturday.
+pub fn saturday_arrival_bundle() -> Bundle {
+  permit = on_weekdays(needing(office_paper("Permit", 4), [1]))
+  titled_bundle([paper("Translation", wait: 12), permit, office_paper("Evaluation", 20)])
+}
+
 pub fn plan_of(bundle: Bundle, today: EnteredDay) -> Plan {
   outlooks.of(bundle, today).plan() else panic("this bundle should have a plan")
 }

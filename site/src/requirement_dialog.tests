@@ -1,9 +1,9 @@
-import test_tabs { BrowserTab, css, open_tab }
-import ./helpers { linked_bundle, office_paper }
+import test_tabs { BrowserTab, css, open_tab, wait }
+import ./helpers { fingerprints_bundle, linked_bundle, office_paper }
 import ./paper_fields { first_paper, substitute }
 import ./visits {
-  choose_from_menu, column, mistakes, move_card, open_client, saved_bundle, verdict, visit,
-  visit_with,
+  choose_file, choose_from_menu, column, mistakes, move_card, open_client, saved_bundle,
+  start_copying, toggle_weekdays_box, verdict, visit, visit_with,
 }
 
 with test_tabs
@@ -179,6 +179,45 @@ test "each paper has its own box for weekdays, which starts unticked and is save
   tab.reload()
   choose_from_menu(tab, "Police check", "Edit…")
   expect groups.map(it => tab.is_checked(it.weekdays_box())) == [ticked == 0, ticked == 1]
+}
+
+test "the tick survives a reload, a backup and copying, and a substitute has its own" {
+  var bundle = fingerprints_bundle(10)
+  bundle.requirements[0].paper.terms.is_weekdays_only = false
+  tab = visit_with(bundle)
+  toggle_weekdays_box(tab, "Fingerprints")
+  tab.reload()
+  expect column(tab, :needed)[1] == "Delay until 10 May 2027"
+
+  tab.click("Back up")
+  toggle_weekdays_box(tab, "Fingerprints")
+  choose_file(tab, tab.downloads()[0].text())
+  tab.click("Restore them")
+  wait(10s)  // Until it goes, the notice of that covers a long form's Save.
+  expect column(tab, :needed)[1] == "Delay until 10 May 2027"
+
+  start_copying(tab, "Yusuf Karimi")
+  tab.click("Save")
+  expect tab.texts(css("h1")) == ["Yusuf Karimi"]
+  expect column(tab, :needed)[1] == "Delay until 10 May 2027"
+
+  choose_from_menu(tab, "Fingerprints", "Edit…")
+  tab.click("Add an acceptable substitute")
+  expect tab.is_checked(first_paper.weekdays_box())
+  expect not tab.is_checked(substitute(1).weekdays_box())
+  for (field, text) in [
+    ("Name", "Ink card"),
+    ("Wait", "10"),
+    ("Unit of the wait", "days"),
+    ("Lifespan", "3"),
+  ] {
+    tab.type(substitute(1).field(field), text)
+  }
+
+  tab.click("Save")
+  choose_from_menu(tab, "Fingerprints", "Substitutes…")
+  tab.click("Use this: Ink card")
+  expect column(tab, :needed)[..2] == ["Ink card", "Delay until 9 May 2027"]
 }
 
 // Chromium scrolls to whatever a test clicks, so this goes by where things are drawn.

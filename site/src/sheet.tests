@@ -1,10 +1,16 @@
 import json
 import test_tabs { BrowserTab, css }
 import ./caseloads { Caseload, Client, Profile }
-import ./helpers { bundle_of, day, held, linked_bundle, lost, needing, office_paper, translation }
+import ./helpers {
+  bundle_of, day, fingerprints_bundle, held, linked_bundle, lost, needing, office_paper,
+  saturday_arrival_bundle, saturday_opening_bundle, translation,
+}
 import ./paper_fields { first_paper }
 import ./papers { Application, Issue, Paper, Progress, Terms }
-import ./visits { choose_from_menu, come_back, move_card, open_client, verdict, visit, visit_with }
+import ./visits {
+  choose_from_menu, come_back, move_card, open_client, toggle_weekdays_box, verdict, visit,
+  visit_with,
+}
 
 with test_tabs
 
@@ -235,6 +241,62 @@ test "a conflict on the sheet names the whole chain, with one date to a sentence
   tab.click("Plan to print")
   expect tab.texts(css(".opening p"))[1]
     == "Police check is good only until 19 May 2027. Evaluation cannot come before 16 August 2027. It needs Translation first."
+}
+
+const not_at_weekends = "You cannot apply on Saturday or Sunday."
+
+// The lines of the sheet's steps, before the one for sending.
+fn steps(tab: BrowserTab) -> List<Text> {
+  tab.click("Plan to print")
+  lines = tab.texts(css(".step:not(.step-send) :is(p, h4)"))
+  tab.click("Board")
+  lines
+}
+
+test "a step to apply on weekdays only says so, and is on the Monday" {
+  tab = visit_with(fingerprints_bundle(10))
+  expect steps(tab) == [
+    "Monday 1 March 2027",
+    "Apply for: Evaluation",
+    "If you miss this day, tell your coach.",
+    "Monday 10 May 2027",
+    "Apply for: Fingerprints",
+    "Do not apply before this day. The paper could get too old.",
+    not_at_weekends,
+    "The last day to apply is 9 July 2027.",
+    "Thursday 20 May 2027",
+    "You should get: Fingerprints",
+    "Monday 19 July 2027",
+    "You should get: Evaluation",
+  ]
+
+  toggle_weekdays_box(tab, "Fingerprints")
+  expect not steps(tab).has(not_at_weekends)
+}
+
+test "the last day to apply is never a Saturday for such a paper" {
+  tab = visit_with(fingerprints_bundle(2))
+  expect steps(tab).has("The last day to apply is 16 July 2027.")
+  toggle_weekdays_box(tab, "Fingerprints")
+  expect steps(tab).has("The last day to apply is 17 July 2027.")
+}
+
+test "a client who only waits for Monday isn't told not to apply sooner" {
+  tab = visit_with(saturday_opening_bundle())
+  expect not steps(tab).any(line => line.starts_with("Do not apply"))
+}
+
+test "a paper that comes on a Saturday is followed by a step on the Monday" {
+  tab = visit_with(saturday_arrival_bundle())
+  expect steps(tab)[6..13] == [
+    "Saturday 13 March 2027",
+    "You should get: Translation",
+    "Monday 15 March 2027",
+    "Apply for: Permit",
+    not_at_weekends,
+    "You need this first: Translation.",
+    "The last day to apply is 21 June 2027.",
+  ]
 }
 
 // A test can't measure part of a text, so these look for what makes a browser keep the order.

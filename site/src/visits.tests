@@ -116,6 +116,12 @@ pub fn start_copying(tab: BrowserTab, name: Str, from: Str = "Samira Noor") {
   tab.type("Start with", "The same requirements as {from}")
 }
 
+pub fn toggle_weekdays_box(tab: BrowserTab, paper: Str) {
+  choose_from_menu(tab, paper, "Edit…")
+  tab.click("Apply on weekdays only")
+  tab.click("Save")
+}
+
 pub fn choose_file(tab: BrowserTab, text: Str) {
   tab.add_file("backup.json", "application/json", text.bytes)
   tab.type(css("input[type=file]"), "backup.json")
