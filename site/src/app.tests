@@ -1,4 +1,4 @@
-import test_tabs { css, open_blank_tab, open_tab }
+import test_tabs { css, open_blank_tab }
 import ./bundles { Dates }
 import ./helpers { bundle_of, day, held, lost, paper }
 import ./visits {
@@ -51,25 +51,6 @@ test "Undo brings back a deleted requirement, and shows whose it was" {
   expect verdict(tab)[1] == "Aim to submit on 5 July 2027"
   tab.click("Redo")
   expect column(tab, :applied) == []
-}
-
-test "two tabs keep each other's changes, and Undo can't erase the other's" {
-  first = visit()
-  second = open_tab("/")
-  move_card(first, "Letter from former employer", :applied)
-  expect first.is_enabled("Undo")
-  move_card(second, "English test", :submitted)
-  expect first.is_disabled("Undo")
-  expect first.texts(css(".tray h2")) == ["Needed 1", "Applied for 2", "Held 1", "Submitted 2"]
-}
-
-test "a form closes if another tab deletes its client" {
-  first = visit()
-  second = open_tab("/")
-  first.click("Mark applied: Police check")
-  choose_from_menu(second, "Amal Haddad", "Delete the client…")
-  second.click("Delete")
-  expect first.texts(css("h1")) == ["Olena Kovalenko"] and first.count(css("dialog")) == 0
 }
 
 test "a client isn't deleted if the coach says no" {

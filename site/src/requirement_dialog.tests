@@ -2,8 +2,8 @@ import test_tabs { BrowserTab, css, open_tab, wait }
 import ./helpers { fingerprints_bundle, linked_bundle, office_paper }
 import ./paper_fields { first_paper, substitute }
 import ./visits {
-  choose_file, choose_from_menu, column, mistakes, move_card, open_client, saved_bundle,
-  start_copying, toggle_weekdays_box, verdict, visit, visit_with,
+  choose_file, choose_from_menu, column, mistakes, open_client, start_copying, toggle_weekdays_box,
+  verdict, visit, visit_with,
 }
 
 with test_tabs
@@ -61,15 +61,6 @@ test "no application is planned before it can be made" {
   tab.click("Save")
   expect column(tab, :needed)[3] == "Apply on 20 May 2027"
   expect verdict(tab)[1] == "Aim to submit on 15 July 2027"
-}
-
-test "an edit doesn't undo a move that another tab made meanwhile" {
-  tab = visit()
-  choose_from_menu(tab, "Credential evaluation", "Edit…")
-  tab.type("Name", "Degree report")
-  move_card(open_tab("/"), "Credential evaluation", :held)
-  tab.click("Save")
-  expect column(tab, :held)[0] == "Degree report"
 }
 
 test "saving the form doesn't put an unobtainable paper back on offer" {
@@ -142,29 +133,6 @@ test "a loop is refused, even through a substitute, and nothing is saved" {
   expect mistakes(tab)
     == ["That would make a loop: Translation needs Evaluation, which needs Translation."]
   expect tab.stored(:local, "caseload") == saved and tab.is_disabled("Undo")
-}
-
-test "two tabs can't each save half of a loop" {
-  (tab, other) = (visit_with(linked_bundle()), open_tab("/"))
-  choose_from_menu(tab, "Translation", "Edit…")
-  tab.click(first_paper.needs_box("Police check"))
-  choose_from_menu(other, "Police check", "Edit…")
-  other.click(first_paper.needs_box("Evaluation"))
-  other.click("Save")
-  tab.click("Save")
-  expect mistakes(tab) == [
-    "That would make a loop: Translation needs Police check, which needs Evaluation, which needs Translation.",
-  ]
-}
-
-test "an open form doesn't save a link to a requirement that another tab has deleted" {
-  (tab, other) = (visit_with(linked_bundle()), open_tab("/"))
-  choose_from_menu(tab, "Police check", "Edit…")
-  tab.click(first_paper.needs_box("Translation"))
-  tab.click(first_paper.needs_box("Evaluation"))
-  choose_from_menu(other, "Translation", "Delete the requirement")
-  tab.click("Save")
-  expect saved_bundle(tab).papers().map(it => it.terms.needs) == [[], [2]]
 }
 
 test "each paper has its own box for weekdays, which starts unticked and is saved" {

@@ -6,7 +6,7 @@ import ./helpers { day, held, paper, police_check, titled_bundle }
 import ./papers { Application, Issue, Paper, Progress, Stage }
 import ./visits {
   accept, choose_from_menu, column, mistakes, open_move, save_elsewhere, saved_bundle, verdict,
-  visit_with,
+  visit, visit_with,
 }
 
 with test_tabs
@@ -65,6 +65,17 @@ test "it doesn't stop for a change to another card" {
   other.click("Move to Applied for")
   tab.click("Move to Needed")
   expect column(tab, :needed)[0] == "Police check"
+}
+
+test "a form that was left open doesn't revive a paper that another tab found had run out" {
+  (tab, other) = (visit(), open_tab("/"))
+  tab.click("Mark submitted: English test")
+  choose_from_menu(other, "English test", "Correct its dates")
+  other.type("Last valid day", "2027-07-04")
+  other.click("Save")
+  tab.click("Move to Submitted")
+  expect column(tab, :submitted)[..3]
+    == ["English test", "Submitted 1 Mar 2027", "Valid until 4 Jul 2027"]
 }
 
 const applied = Progress.applied(Application { day: day("2027-02-01") })
