@@ -1,6 +1,9 @@
-import test_tabs { BrowserTab, css }
+import test_tabs { css }
+import ./days { Lifespan }
+import ./helpers { paper, titled_bundle }
 import ./visits {
-  choose_from_menu, column, mistakes, move_card, open_client, set_dates, verdict, visit,
+  advice, choose_from_menu, column, mistakes, move_card, open_client, saved_bundle, set_dates,
+  verdict, visit, visit_with,
 }
 
 with test_tabs
@@ -48,6 +51,21 @@ test "the days to spare can't be left empty" {
   tab = visit()
   set_dates(tab, "Days to spare", "")
   expect mistakes(tab) == ["Enter the days to spare, which can be 0."]
+}
+
+test "there can be 365 days to spare, and no more" {
+  var english = paper("English test", wait: 28)
+  english.terms.lifespan = Lifespan { count: 1, unit: :years }
+  tab = visit_with(titled_bundle([english, paper("Evaluation", wait: 140)]))
+  set_dates(tab, "Days to spare", "366")
+  expect tab.texts(css(".field-error")) == ["Enter a whole number from 0 to 365."]
+  expect saved_bundle(tab).dates.spare_days == 30
+
+  tab.type("Days to spare", "365")
+  tab.click("Save")
+  expect verdict(tab)[2]
+    == "Everything should be valid together from 19 July 2027 to 18 July 2028, which is 366 days."
+  expect advice(tab)[1].starts_with("Delay English test until 21 June 2027, and no later. ")
 }
 
 test "changing one date keeps the others" {

@@ -1,4 +1,4 @@
-// The page goes by the device's date. These tests open it just before the end of 1 March 2027, and
+// The page goes by the device's date. These tests open it just before the end of 1 March 2027. Most
 // act just after, before any of its timers has run. That's also how it finds itself after a sleep.
 import test_tabs { BrowserTab, css, wait }
 import ./bundles { Bundle, Dates }
@@ -108,6 +108,32 @@ test "a date that the coach typed, or that the paper had, stays as it is at midn
   pass_midnight()
   accept(tab)
   expect column(tab, :applied)[1] == "Applied for {if is_typed { "20 Feb" } else { "1 Mar" }} 2027"
+}
+
+fn open_mark_applied_at_23_58() -> BrowserTab {
+  tab = visit(at: "23:58:00")
+  save_elsewhere(tab, titled_bundle([police_check]))
+  tab.click("Mark applied: Police check")
+  tab
+}
+
+test "a form that's left alone over midnight shows the new day, and takes one press" {
+  tab = open_mark_applied_at_23_58()
+  wait(5m)
+  expect tab.value("Applied on") == "2027-03-02"
+  accept(tab)
+  expect column(tab, :applied) == ["Police check", "Applied for 2 Mar 2027", "Due 23 Mar 2027"]
+}
+
+test "one that was typed in before midnight stops once, to show the new day" {
+  tab = open_mark_applied_at_23_58()
+  tab.type("Promised for", "2027-03-30")
+  wait(5m)
+  accept(tab)
+  expect column(tab, :applied) == []
+  expect tab.has_text(css("dialog"), "this has changed since you opened it")
+  accept(tab)
+  expect column(tab, :applied) == ["Police check", "Applied for 2 Mar 2027", "Due 30 Mar 2027"]
 }
 
 test "a form that was open at midnight doesn't submit a paper that has run out since" {

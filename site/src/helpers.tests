@@ -44,6 +44,10 @@ pub fn office_paper(
 
 pub fn held(issued: EnteredDay) -> Progress { :held(Issue { day: issued }) }
 
+pub fn submitted(issued: Str, on: Str) -> Progress {
+  :submitted(Issue { day: day(issued) }, day(on))
+}
+
 pub fn lost(one: Paper) -> Paper { Paper { ..one, is_unobtainable: true } }
 
 pub fn needing(one: Paper, ids: List<Int>) -> Paper {

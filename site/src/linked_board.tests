@@ -2,7 +2,7 @@
 import test_tabs { BrowserTab, css }
 import ./days { LifespanCount }
 import ./helpers {
-  day, held, linked_bundle, needing, office_paper, police_check, titled_bundle, translation,
+  day, held, linked_bundle, needing, office_paper, paper, police_check, titled_bundle, translation,
 }
 import ./paper_fields { first_paper }
 import ./papers { Application }
@@ -201,4 +201,24 @@ test "a link goes with its requirement, comes back with Undo, and survives a rel
   tab.click("Restore them")
   expect verdict(tab)[1] == "Aim to submit on 16 August 2027"
   expect column(tab, :needed)[2..4] == ["Evaluation", "Waiting for: Translation"]
+}
+
+test "a loop in damaged storage blocks the plan until a link is unticked" {
+  evaluation = needing(paper("Evaluation", wait: 140), [1])
+  tab = visit_with(titled_bundle([needing(translation, [2]), evaluation]))
+  expect verdict(tab)[..2] == ["Blocked", "These links can’t be followed"]
+  tab.click("Plan to print")
+  expect tab.count(css(".step")) == 0
+  expect tab.texts(css(".opening p")) == ["Talk to your coach before you pay for anything."]
+
+  tab.click("Board")
+  choose_from_menu(tab, "Translation", "Edit…")
+  tab.click(first_paper.needs_box("Evaluation"))
+  tab.click("Save")
+  expect verdict(tab)[1] == "Aim to submit on 16 August 2027"
+}
+
+test "a link to nothing in damaged storage is ignored" {
+  tab = visit_with(titled_bundle([needing(translation, [2])]))
+  expect verdict(tab)[1] == "Aim to submit on 29 March 2027"
 }

@@ -44,6 +44,20 @@ test "a paper that outlasts its chain, and misses only the chosen date, is said 
   ]
 }
 
+test "a paper in the middle of such a chain is neither named nor marked" {
+  papers = [
+    paper("Medical", wait: 7, lasts: 30),
+    needing(paper("Visa", wait: 14), [1]),
+    on_weekdays(needing(paper("Permit", wait: 14), [2])),
+  ]
+  tab = visit_with(titled_bundle(papers, Dates { chosen_day: day("2027-06-06") }))
+  expect tab.texts(css(".troubled h3")) == ["Medical", "Permit"]
+  expect reasons(tab)[..2] == [
+    "Medical must come in time for Permit, and would run out before a submission on 6 June 2027.",
+    "Change the dates",
+  ]
+}
+
 test "one that doesn't outlast its chain is still said to run out first" {
   tab = visit_with(titled_bundle(medical_and_permit(28), Dates { chosen_day: day("2027-06-06") }))
   expect reasons(tab) == [

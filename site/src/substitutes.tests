@@ -1,5 +1,7 @@
 import test_tabs { css }
-import ./visits { choose_from_menu, column, move_card, open_client, verdict, visit }
+import ./helpers { lost, paper, police_check, submitted, titled_bundle }
+import ./papers { Paper }
+import ./visits { choose_from_menu, column, move_card, open_client, verdict, visit, visit_with }
 
 with test_tabs
 
@@ -79,4 +81,17 @@ test "a substitute that's unmarked is on offer again" {
   choose_from_menu(tab, "Knowledge exam", "Substitutes…")
   tab.click("Unmark Transcript from the university")
   expect tab.texts(offered) == ["Sworn statement of studies", "Transcript from the university"]
+}
+
+test "a substitute that has been submitted says so, and using it completes the bundle" {
+  check = Paper { ..police_check, progress: submitted("2027-02-01", on: "2027-02-20") }
+  var bundle = titled_bundle([check, lost(paper("Diploma"))])
+  bundle.requirements[1].substitutes = [
+    paper("Transcript", progress: submitted("2027-02-10", on: "2027-02-25")),
+  ]
+  tab = visit_with(bundle)
+  expect tab.texts(css(".offers :is(strong, .effect)"))
+    == ["Transcript", "Has been submitted already"]
+  tab.click("Use this: Transcript")
+  expect verdict(tab)[..2] == ["Submitted", "Submitted on 25 February 2027"]
 }

@@ -1,6 +1,6 @@
 import test_tabs { css }
 import ./bundles { Dates }
-import ./helpers { bundle_of, day, held, lost, paper }
+import ./helpers { bundle_of, day, held, lost, paper, police_check, submitted }
 import ./papers { Issue, Paper, Progress }
 import ./visits { column, verdict, visit_with }
 
@@ -79,6 +79,19 @@ test "a submitted bundle names every paper that had run out" {
   ]))
   expect verdict(tab)
     == ["Incomplete", "Submitted on 1 March 2027", "Not valid on that day: Check, Exam."]
+}
+
+test "a bundle that went after its deadline is stamped Late, unless it was incomplete too" {
+  (issued, stamp, detail) = each(
+    ("2026-12-01", "Late", "Every paper was valid on that day."),
+    ("2026-11-25", "Incomplete", "Not valid on that day: Police check."),
+  )
+  papers = [
+    Paper { ..police_check, progress: submitted(issued, on: "2027-02-01") },
+    paper("Diploma", progress: submitted("2027-02-10", on: "2027-02-25")),
+  ]
+  tab = visit_with(bundle_of(papers, Dates { deadline: day("2027-02-24") }))
+  expect verdict(tab) == [stamp, "Submitted on 25 February 2027, after the deadline", detail]
 }
 
 // The review comes on 10 April, so a check that lasts ten days has to be issued by then, and no

@@ -48,6 +48,41 @@ test "a form that was left open doesn't erase another tab's issue date at the fi
   }
 }
 
+test "the warning gives every date of a card that another tab has submitted" {
+  (tab, other) = (visit_with(board_with(:needed)), open_tab("/"))
+  tab.click("Mark applied: Police check")
+  open_move(other, "Police check", :needed, :submitted)
+  other.type("Issued on", "2027-02-10")
+  other.type("Last valid day", "2027-06-30")
+  other.type("Submitted on", "2027-02-20")
+  accept(other)
+  theirs = saved_bundle(other)
+
+  accept(tab)
+  expect saved_bundle(tab) == theirs
+  expect mistakes(tab) == [
+    "{changed} It’s now in Submitted. Issued on: 10 February 2027. Last valid day: 30 June 2027. "
+      + "Submitted on: 20 February 2027.",
+  ]
+}
+
+test "a move to Held warns of another tab's dates of applying, and then goes ahead" {
+  (tab, other) = (visit_with(board_with(:needed)), open_tab("/"))
+  open_move(tab, "Police check", :needed, :held)
+  other.click("Mark applied: Police check")
+  other.type("Applied on", "2027-02-01")
+  other.type("Promised for", "2027-03-10")
+  accept(other)
+
+  tab.type("Issued on", "2027-02-15")
+  accept(tab)
+  expect mistakes(tab) == [
+    "{changed} It’s now in Applied for. Applied on: 1 February 2027. Promised for: 10 March 2027.",
+  ]
+  accept(tab)
+  expect column(tab, :held) == ["Police check", "Valid until 14 May 2027"]
+}
+
 test "planning a new paper stops if another tab has corrected its issue date" {
   (tab, other) = (visit_with(board_with(held(day("2026-11-10")))), open_tab("/"))
   tab.click("Plan a new Police check")
@@ -213,4 +248,14 @@ test "nor are the dates of a substitute that another tab has chosen and filled i
   save_elsewhere(tab, bundle)
   accept(tab)
   expect is_warned(tab) and saved_bundle(tab) == bundle
+}
+
+test "a move saves nothing if its card has gone, though this tab hadn't heard" {
+  var bundle = board_with(:needed)
+  tab = visit_with(bundle)
+  tab.click("Mark applied: Police check")
+  bundle.delete(1)
+  save_elsewhere(tab, bundle, is_heard: false)
+  accept(tab)
+  expect saved_bundle(tab) == bundle and tab.count(css("dialog")) == 0 and tab.is_disabled("Undo")
 }
