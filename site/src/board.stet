@@ -41,7 +41,10 @@ table hint(stage: Stage) -> Str {
 
 // A card only changes column once its dates have been entered.
 fn drop(move: sortable.Move<Int>) {
-  if move.to.list != move.from.list { return modal.open(:drop(move)) }
+  if move.to.list != move.from.list {
+    return modal.open_move(move.id, Stage.all[move.to.list], drop: move)
+  }
+
   desk.change_client(client => move.apply(edit client.bundle.requirements, it => it.id))
 }
 
@@ -69,7 +72,7 @@ view Card(requirement: Requirement, client: Client, outlook: Outlook) {
         <button
           class="small"
           aria-label="{label}: {paper.terms.name}"
-          on.click={modal.open(:move(requirement.id, stage))}
+          on.click={modal.open_move(requirement.id, stage)}
         >
           {label}
         </button>
@@ -97,12 +100,12 @@ view CardMenu(requirement: Requirement) {
     view label() { <Icon name={icons.ellipsis}/> }
     <menus.MenuItem on.click={modal.open(:requirement(requirement.id))}>"Edit…"</menus.MenuItem>
     if paper.progress is not :needed {
-      <menus.MenuItem on.click={modal.open(:move(requirement.id, paper.stage()))}>
+      <menus.MenuItem on.click={modal.open_move(requirement.id, paper.stage())}>
         "Correct its dates"
       </menus.MenuItem>
     }
     for stage in Stage.all if stage != paper.stage() {
-      <menus.MenuItem on.click={modal.open(:move(requirement.id, stage))}>
+      <menus.MenuItem on.click={modal.open_move(requirement.id, stage)}>
         "Move to {stage.title}…"
       </menus.MenuItem>
     }

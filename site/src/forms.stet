@@ -5,7 +5,6 @@ import ./client_dialog { ProfileDialog }
 import ./modal
 import ./move_dialog { MoveDialog }
 import ./outlooks { Outlook }
-import ./papers { Stage }
 import ./requirement_dialog { RequirementDialog }
 import ./substitutes { SubstitutesDialog }
 
@@ -13,25 +12,14 @@ pub view ClientForms(client: Client, outlook: Outlook) {
   form = modal.shown else return
 
   match form {
-    :move(id, stage) => {
+    :move(id, stage, drop) => {
       card = client.bundle.requirement(id) else return
       <MoveDialog
         requirement={card}
         bundle={client.bundle}
         stage={stage}
         outlook={outlook}
-        key={card.id}
-      />
-    }
-    :drop(move) => {
-      card = client.bundle.requirement(move.id) else return
-      stage = Stage.all[move.to.list]
-      <MoveDialog
-        requirement={card}
-        bundle={client.bundle}
-        stage={stage}
-        outlook={outlook}
-        drop={move}
+        drop={drop}
         key={card.id}
       />
     }

@@ -10,8 +10,7 @@ import ./desk
 import ./papers { Stage }
 
 pub type Form =
-  | move(requirement_id: Int, to: Stage)
-  | drop(sortable.Move<Int>)
+  | move(requirement_id: Int, to: Stage, drop: sortable.Move<Int>?)
   | substitutes(requirement_id: Int)
   | new_client
   | profile
@@ -36,6 +35,11 @@ pub live shown: Form? = if @opened is some(it)
 pub fn open(form: Form) {
   desk.catch_up()
   @opened = Opened { form, client_id: desk.client?.id }
+}
+
+// `drop` says where in its new column a card that was dragged is to go.
+pub fn open_move(requirement_id: Int, to: Stage, drop: sortable.Move<Int>? = none) {
+  open(:move(requirement_id, to, drop))
 }
 
 pub fn close() { @opened = none }

@@ -6,56 +6,44 @@ import ./bundles { Bundle }
 import ./days
 import ./desk
 import ./modal { DateField, FormDialog, FormFooter }
-import ./moves { MoveForm }
+import ./moves { MoveDate, MoveForm }
 import ./outlooks { Outlook }
 import ./overwrites { Seen }
 import ./papers { Progress, Stage, Terms }
 import ./requirements { Requirement }
 
-// `drop` says where in its new column a card that was dragged is to go.
+// What a press finds, once it has looked at what other tabs have saved.
+type Finding = nothing_to_lose | dates_to_lose | no_card
+
 pub view MoveDialog(
   requirement: Requirement,
   bundle: Bundle,
   stage: Stage,
   outlook: Outlook,
-  drop: sortable.Move<Int>? = none,
+  drop: sortable.Move<Int>?,
 ) {
   var draft = Draft.of(MoveForm(requirement.paper, desk.today))
-  var mistake = ""
-
-  // These tell which dates are another tab's, even if that has put a substitute on the card.
-  var opened_on = desk.today
-  var at_opening = requirement.all_papers()
-  var warned_of: Progress? = none
-
+  var seen = Seen(requirement, desk.today)
+  var mistake: Text? = none
   live paper = requirement.paper
-  live warning = if @warned_of == @paper.progress { overwrites.warning(@paper) } else { "" }
 
-  // Gives true if this press is to go no further.
-  fn warn() -> Bool {
-    typed = @draft.value() else return false
+  // If it finds dates to lose, the footer warns of them.
+  fn check_other_tabs() -> Finding {
+    typed = @draft.value() else return :nothing_to_lose  // The form refuses this press itself.
     drawn = copy @paper.progress
-    saved = desk.newest_requirement(requirement.id)?.paper else return true
-    seen = Seen {
-      opened_on: @opened_on,
-      at_opening: @at_opening.first_where(it => it.id == saved.id)?.progress else :needed,
-      drawn,
-      warned_of: @warned_of,
-    }
+    saved = desk.newest_requirement(requirement.id)?.paper else return :no_card
+    if not @seen.calls_for_warning(saved, drawn, typed, stage) { return :nothing_to_lose }
 
-    if not seen.calls_for_warning(saved.progress, typed, stage) { return false }
-    @warned_of = saved.progress
-    @mistake = ""
-    true
+    @seen.warned_of = saved.progress
+    @mistake = none
+    :dates_to_lose
   }
 
-  fn save(change: Edit<MoveForm>, has_warned: Bool) {
-    if has_warned { return }
-
+  fn save(typed: MoveForm) {
     drawn_on = desk.today
     today = desk.catch_up()
-    typed = form_state.typed(change).carried_over(@paper, drawn_on, today)
-    progress = typed.progress(stage, @paper.terms, today) catch refusal {
+    current = typed.carried_over(@paper, drawn_on, today)
+    progress = current.progress(stage, @paper.terms, today) catch refusal {
       @mistake = refusal.text
       return
     }
@@ -73,41 +61,33 @@ pub view MoveDialog(
       edits={edit @draft}
       key={@paper.id}
       on.submit={
-        // Reading `form` may stop the press too. Warning first makes that the same press.
-        has_warned = warn()
-        save(form, has_warned)
+        // Reading `form` may stop the press too. It's read even after a warning, so that the two
+        // stop the same press, and not one each.
+        finding = check_other_tabs()
+        typed = read(form)
+        if finding is :nothing_to_lose { save(typed) }
       }
     >
       <h2>{@paper.terms.name}</h2>
-      if @paper.is_unmarked_by(stage) {
-        <p class="alert warning">"It’s marked unobtainable. This move takes the mark away."</p>
-      }
-      for at, awaited in bundle.awaited_by(@paper) key at {
-        <p class="alert warning">"Not in hand yet: {awaited.terms.name}."</p>
-      }
+      <Cautions requirement={requirement} bundle={bundle} stage={stage} outlook={outlook}/>
       match stage {
         :needed => <p>"Its dates will be cleared, and a new application will be planned."</p>
-        :applied => {
-          if outlook.plan()?.delayed_until(requirement) is some(day) {
-            <p class="alert warning">
-              "The plan says to wait until {days.long(day)}, or it may run out too soon."
-            </p>
-          }
-          <ApplicationFields draft={edit @draft} terms={@paper.terms}/>
-        }
+        :applied => <ApplicationFields draft={edit @draft} terms={@paper.terms}/>
         :held => <IssueFields draft={edit @draft} terms={@paper.terms}/>
         :submitted => {
-          <DateField label="Submitted on" date={edit @draft.submitted}/>
+          <DateField label={MoveDate.submitted.label} date={edit @draft.submitted}/>
           <IssueFields draft={edit @draft} terms={@paper.terms}/>
         }
       }
       <FormFooter
         accept={if stage == @paper.stage() { "Save" } else { "Move to {stage.title}" }}
-        mistake={if @mistake.is_empty() { @warning } else { @mistake }}
+        mistake={@mistake else @seen.warning(@paper) else ""}
       />
     </form>
   </FormDialog>
 }
+
+fn read(change: Edit<MoveForm>) -> MoveForm { form_state.typed(change) }
 
 fn record(id: Int, progress: Progress, drop: sortable.Move<Int>?) {
   desk.change_client(client => {
@@ -116,10 +96,25 @@ fn record(id: Int, progress: Progress, drop: sortable.Move<Int>?) {
   })
 }
 
+// None of these stops the move.
+view Cautions(requirement: Requirement, bundle: Bundle, stage: Stage, outlook: Outlook) {
+  if requirement.paper.is_unmarked_by(stage) {
+    <p class="alert warning">"It’s marked unobtainable. This move takes the mark away."</p>
+  }
+  for at, awaited in bundle.awaited_by(requirement.paper) key at {
+    <p class="alert warning">"Not in hand yet: {awaited.terms.name}."</p>
+  }
+  if stage == :applied and outlook.plan()?.delayed_until(requirement) is some(day) {
+    <p class="alert warning">
+      "The plan says to wait until {days.long(day)}, or it may run out too soon."
+    </p>
+  }
+}
+
 view ApplicationFields(edit draft: Draft<MoveForm>, terms: Terms) {
-  <DateField label="Applied on" date={edit @draft.applied}/>
+  <DateField label={MoveDate.applied.label} date={edit @draft.applied}/>
   <DateField
-    label="Promised for"
+    label={MoveDate.promised.label}
     hint="Leave this empty to go by the usual wait of {terms.wait.text()}."
     date={edit @draft.promised}
   />
@@ -133,12 +128,12 @@ view IssueFields(edit draft: Draft<MoveForm>, terms: Terms) {
   }
 
   <DateField
-    label="Issued on"
+    label={MoveDate.issued.label}
     hint="Use the date on the paper, which may be before the day it came."
     date={edit @draft.issued}
   />
   <DateField
-    label="Last valid day"
+    label={MoveDate.printed_end.label}
     hint="Leave this empty {usual}."
     date={edit @draft.printed_end}
   />

@@ -1,6 +1,6 @@
 // Moving a card records something that has happened, so each move asks for its dates.
 import time
-import ./days { EnteredDay }
+import ./days { Day, EnteredDay }
 import ./entries { Mistake, is_day, optional_day, shown_date }
 import ./papers { Application, Issue, Paper, Progress, Stage, Terms }
 
@@ -10,6 +10,46 @@ pub data MoveForm {
   issued: time.Date?,
   printed_end: time.Date? = none,
   submitted: time.Date?,
+}
+
+// Names a field of the form, for code that goes through them all.
+pub table MoveDate | label: Str {
+  applied          | "Applied on"
+  promised         | "Promised for"
+  issued           | "Issued on"
+  printed_end      | "Last valid day"
+  submitted        | "Submitted on"
+}
+
+// Whether a move to that column asks for the date. It clears the others.
+pub table keeps(stage: Stage, date: MoveDate) -> Bool {
+  :applied            | :applied or :promised   => true
+  :held or :submitted | :issued or :printed_end => true
+  :submitted          | :submitted              => true
+  _                   | _                       => false
+}
+
+pub fn MoveDate.typed_in(self, form: MoveForm) -> Day? {
+  typed = match self {
+    :applied => form.applied
+    :promised => form.promised
+    :issued => form.issued
+    :printed_end => form.printed_end
+    :submitted => form.submitted
+  }
+
+  typed?.day_number()
+}
+
+pub fn MoveDate.saved_in(self, progress: Progress) -> EnteredDay? {
+  match (self, progress) {
+    (:applied, :applied(it)) => it.day
+    (:promised, :applied(it)) => it.promised
+    (:issued, :held(it) | :submitted(it, _)) => it.day
+    (:printed_end, :held(it) | :submitted(it, _)) => it.printed_end
+    (:submitted, :submitted(_, day)) => day
+    else => none
+  }
 }
 
 // The form starts with the dates that the paper has, and with today for applying and submitting. An

@@ -67,7 +67,7 @@ view ConflictItem(conflict: Conflict, bundle: Bundle) {
       if conflict.has_a_set_date() { <DatesButton/> }
       for requirement in bundle.requirements
           if conflict.ending.source == :paper(requirement.paper) {
-        <button class="small" on.click={modal.open(:move(requirement.id, :needed))}>
+        <button class="small" on.click={modal.open_move(requirement.id, :needed)}>
           <Icon name={icons.refresh_cw}/>"Plan a new {requirement.paper.terms.name}"
         </button>
       }
