@@ -145,23 +145,22 @@ fn explain_start(limit: Limit, bundle: Bundle) -> Text {
 }
 
 fn explain_lapse(lapse: Lapse) -> Text {
-  claim if lapse.end is not none and lapse.missed_day is some(day) {
-    result.starts_with("You need {lapse.card.paper.terms.name}")
+  spec subject = lapse.card.paper.terms.name
+  claim match lapse.cause {
+    :weekend => result.starts_with(subject)
+    :slow_chain(end) => result.starts_with(subject) and result.contains(end.paper.terms.name)
+    :missed_submission(end, day) => result.starts_with("You need {subject}")
+      and result.contains(end.paper.terms.name)
       and result.ends_with("{long(day)}.")
-  } else {
-    result.starts_with(lapse.card.paper.terms.name)
   }
-
-  claim if lapse.end is some(end) { result.contains(end.paper.terms.name) }
 
   name = lapse.card.paper.terms.name
-  if lapse.end is some(end) {
-    other = end.paper.terms.name
-    day = lapse.missed_day else return "{name} would be too old before {other} could come."
-    return "You need {name} early, for {other}. It would be too old on {long(day)}."
+  match lapse.cause {
+    :weekend => "{name} would be too old before you could send it. {not_at_weekends}"
+    :slow_chain(end) => "{name} would be too old before {end.paper.terms.name} could come."
+    :missed_submission(end, day) =>
+      "You need {name} early, for {end.paper.terms.name}. It would be too old on {long(day)}."
   }
-
-  "{name} would be too old before you could send it. {not_at_weekends}"
 }
 
 fn cannot_get(paper: Paper) -> Text { "You cannot get this paper: {paper.terms.name}." }

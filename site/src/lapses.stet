@@ -1,18 +1,46 @@
 // A paper that others need has to come early, and may run out while they're awaited. Months differ
 // in length, and weekends fall differently, so it may last until one submission date and not until
 // the next.
-import ./bundles { Bundle }
+import ./bundles { Bundle, Dates }
 import ./chains { Chained }
 import ./conflicts { Limit }
 import ./days { Day, weekday_of }
 import ./requirements { Requirement }
 
-// The paper of `card` would run out before that of `end` could come. Or it would outlast that, and
-// miss only the submission on `missed_day`. With no `end`, it's just the weekend that makes it come
-// too early.
-pub data Lapse { card: Requirement, end: Requirement?, missed_day: Day? = none }
+// Why a paper can't last. `end` is the requirement that ends its slowest chain.
+pub type Cause =
+  | weekend  // No wait follows it, and it has to come early only because its office is shut.
+  | slow_chain(end: Requirement)  // It would run out before `end` could come.
+  | missed_submission(end: Requirement, day: Day)  // It would be valid then, but not on `day`.
 
-pub fn Lapse.blames(self, card: Requirement) -> Bool { card == @card or @end == card }
+pub data Lapse { card: Requirement, cause: Cause }
+
+// The paper that can't last, and then any that ends its chain.
+pub fn Lapse.cards(self) -> List<Requirement> {
+  match @cause {
+    :weekend => [@card]
+    :slow_chain(end) | :missed_submission(end, _) => [@card, end]
+  }
+}
+
+pub fn Lapse.blames(self, card: Requirement) -> Bool {
+  card == @card or (@cause is :slow_chain(end) | :missed_submission(end, _) and card == end)
+}
+
+// Whether it's worth offering to change the coach's own dates.
+pub fn Lapse.may_be_due_to(self, dates: Dates) -> Bool {
+  @cause is :missed_submission(_, _)
+    and (dates.chosen_day is not none or dates.deadline is not none)
+}
+
+// What becomes of a paper by a submission date, if it comes as late as its chain allows.
+type Fate = lasts | runs_out
+
+fn fate(one: Chained, day: Day) -> Fate {
+  proved require one.could_end_by(day)
+
+  if one.can_last_until(day) { :lasts } else { :runs_out }
+}
 
 // The submission dates that are tried, which include both ends.
 pub data Search { first: Day, last: Day }
@@ -67,35 +95,35 @@ pub fn find(bundle: Bundle, chained: [Chained], search: Search) -> List<Lapse> {
 
   // Each that's named runs out on some day that was tried, and none that does on all is left out.
   claim every lapse in result {
-    any it in chained { lapse.is_of(it) and search.has_a_day(it, false) }
+    any it in chained { lapse.is_of(it) and search.has_a_day_when(it, :runs_out) }
   }
 
   claim every it in chained {
-    search.has_a_day(it, true) or any lapse in result { lapse.card == it.card }
+    search.has_a_day_when(it, :lasts) or any lapse in result { lapse.card == it.card }
   }
 
-  hopeful = search.select(chained, lasts: true)
-  at_risk = search.select(chained, lasts: false)
+  hopeful = search.papers_with(chained, :lasts)
+  at_risk = search.papers_with(chained, :runs_out)
   agreed = search.first_day_for(hopeful)
   blamed = at_risk.filter(it => agreed is none or not hopeful.has(it))
 
-  prove every it in chained { search.has_a_day(it, it.can_last_until(search.first)) }
+  prove every it in chained { search.has_a_day_when(it, fate(it, search.first)) }
   prove if blamed.is_empty() { all_last_until(chained, agreed else search.first) }
-  prove every it in chained { search.has_a_day(it, true) or blamed.has(it) }
+  prove every it in chained { search.has_a_day_when(it, :lasts) or blamed.has(it) }
   blamed.map(it => lapse_of(it, chained, bundle, search))
 }
 
 // It goes by the first day on which the paper runs out, since on another its chain may be quicker.
 fn lapse_of(one: Chained, chained: [Chained], bundle: Bundle, search: Search) -> Lapse {
-  proved require one.could_end_from(search.first) and search.has_a_day(one, false)
+  proved require one.could_end_from(search.first) and search.has_a_day_when(one, :runs_out)
   proved require one.ends_within(bundle.requirements.size)
   proved require search.last <= chains.last_day_to_come + 365
     and every it in chained { it.could_end_from(search.first) and it.leaves_time(chained) }
   claim result.is_of(one)
 
-  day = search.first_day_when(one, false) else panic("it runs out on some day")
+  day = search.first_day_when(one, :runs_out) else panic("it runs out on some day")
   tail = one.tails[weekday_of(day)]
-  if tail.days == 0 { return Lapse { card: one.card, end: none } }
+  if tail.days == 0 { return Lapse { card: one.card, cause: :weekend } }
 
   // The paper comes as late as that day allows, and the others follow it as soon as they can.
   end = bundle.requirements[tail.end]
@@ -103,54 +131,49 @@ fn lapse_of(one: Chained, chained: [Chained], bundle: Bundle, search: Search) ->
   valid = terms.validity_from(one.last_day_to_apply(day) + terms.wait.days())
   for at, arrival in chains.arrivals(chained, one.card.id, day) {
     if chained[at].card.id == end.id and valid.ends_before(arrival) {
-      return Lapse { card: one.card, end }
+      return Lapse { card: one.card, cause: :slow_chain(end) }
     }
   }
 
-  Lapse { card: one.card, end, missed_day: day }
+  Lapse { card: one.card, cause: :missed_submission(end, day) }
 }
 
-// The papers that last until some day of the search, or else those that don't on some day.
-fn Search.select(self, chained: [Chained], lasts: Bool) -> List<Chained> {
+// The papers that have that fate on some day of the search. A paper may have both.
+fn Search.papers_with(self, chained: [Chained], sought: Fate) -> List<Chained> {
   proved require every it in chained { it.could_end_from(@first) }
-  claim every it in result { chained.has(it) and @has_a_day(it, lasts) }
-  claim every it in chained { result.has(it) or not @has_a_day(it, lasts) }
+  claim every it in result { chained.has(it) and @has_a_day_when(it, sought) }
+  claim every it in chained { result.has(it) or not @has_a_day_when(it, sought) }
 
-  chained.filter(it => @first_day_when(it, lasts) is not none)
+  chained.filter(it => @first_day_when(it, sought) is not none)
 }
 
-fn Search.first_day_when(self, one: Chained, lasts: Bool) -> Day? {
+fn Search.first_day_when(self, one: Chained, sought: Fate) -> Day? {
   proved require one.could_end_from(@first)
-  claim (result is not none) == @has_a_day(one, lasts)
-  claim if result is some(day) { @has(day) and one.can_last_until(day) == lasts }
+  claim (result is not none) == @has_a_day_when(one, sought)
+  claim if result is some(day) { @has(day) and one.can_last_until(day) == (sought is :lasts) }
 
   for day in @first..@last + 1 {
-    if one.can_last_until(day) == lasts { return day }
+    if fate(one, day) == sought { return day }
   }
 
   none
 }
 
 pub spec fn Lapse.is_of(self, one: Chained) -> Bool {
-  @card == one.card
-    and @card.paper.progress is :needed
-    and (if @missed_day is some(day) {
-      one.could_end_by(day) and not one.can_last_until(day)
-    } else {
-      true
-    })
-    and if @end is none {
-      @card.paper.terms.is_weekdays_only
-    } else {
-      any tail in one.tails { tail.days > 0 }
-    }
+  has_a_chain = any tail in one.tails { tail.days > 0 }
+  @card == one.card and @card.paper.progress is :needed and match @cause {
+    :weekend => @card.paper.terms.is_weekdays_only
+    :slow_chain(_) => has_a_chain
+    :missed_submission(_, day) =>
+      has_a_chain and one.could_end_by(day) and not one.can_last_until(day)
+  }
 }
 
 pub spec fn Search.has(self, day: Day) -> Bool { @first <= day <= @last }
 
-pub spec fn Search.has_a_day(self, one: Chained, lasts: Bool) -> Bool {
+spec fn Search.has_a_day_when(self, one: Chained, sought: Fate) -> Bool {
   any day: Day {
-    @has(day) and one.could_end_by(day) and one.can_last_until(day) == lasts
+    @has(day) and one.could_end_by(day) and one.can_last_until(day) == (sought is :lasts)
   }
 }
 

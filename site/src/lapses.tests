@@ -10,7 +10,9 @@ const january_4 = day("2027-01-04")
 
 fn named(papers: [Paper], dates: Dates = Dates {}, today: EnteredDay = january_4) -> List<Text> {
   :no_window(_, lapsed) = outlooks.of(bundle_of(papers, dates), today) else panic("it has a window")
-  lapsed.map(it => "{it.card.paper.terms.name} before {it.end?.paper.terms.name else "sending"}")
+  lapsed.map(
+    it => "{it.card.paper.terms.name} before {it.cards().get(1)?.paper.terms.name else "sending"}"
+  )
 }
 
 fn after(id: Int, name: Str, days: Int) -> Paper { needing(paper(name, wait: days), [id]) }

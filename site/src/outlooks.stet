@@ -56,7 +56,7 @@ pub fn of(bundle: Bundle, today: EnteredDay) -> Outlook {
     every lapse in lapsed {
       bundle.requirements.has(lapse.card)
         and lapse.card.paper.progress is :needed
-        and if lapse.end is none {
+        and if lapse.cause is :weekend {
           lapse.card.paper.terms.is_weekdays_only
         } else {
           any it in bundle.requirements {

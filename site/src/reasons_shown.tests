@@ -103,3 +103,11 @@ test "with no date of the coach's own, there's none to offer to change" {
     "You need Medical early, for Permit. It would be too old on 25 July 2027.",
   ]
 }
+
+test "each paper that's named can be replaced, if it has a substitute" {
+  var bundle =
+    titled_bundle(medical_and_permit(each(28, 30)), Dates { chosen_day: day("2027-06-06") })
+  for edit card in bundle.requirements { card.substitutes = [paper("Statement")] }
+  buttons = visit_with(bundle).texts(css(".problems button"))
+  expect buttons.filter(it => it != "Change the dates") == ["Replace Medical", "Replace Permit"]
+}

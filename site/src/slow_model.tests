@@ -148,9 +148,9 @@ fn Board.expect_same_lapses(self, lapsed: [Lapse], dates: Dates) {
     day = days.first_where(it => not @can_last(at, it)) else panic("it runs out")
     chains = @chains_from(at, day)
     (due, first_end) = chains[0]
-    expect (lapse.end is none) == (due == day)
+    expect (lapse.cause is :weekend) == (due == day)
     @expect_true_reason(lapse, day, @last_chance(at, due))
-    end = lapse.end else continue
+    (:slow_chain(end) | :missed_submission(end, _)) = lapse.cause else continue
     expect chains.has((due, end.id - 1))
 
     // Two chains may be as slow only because the quicker meets a weekend, which isn't a tie.
@@ -163,12 +163,13 @@ fn Board.expect_true_reason(self, lapse: Lapse, day: Int, applied: Int) {
   at = lapse.card.id - 1
   reason = verdicts.explain_lapse(lapse)
   expect not @is_valid(at, applied, day)
-  end = (lapse.end else {
+  (:slow_chain(end_card) | :missed_submission(end_card, _)) = lapse.cause else {
     expect reason.ends_with("It can’t be applied for at weekends.")
       and @is_shut(at, day - @wait(at))
     return
-  }).id - 1
+  }
 
+  end = end_card.id - 1
   var days_applied: List<Int> = [0, 0, 0, 0]
   for it in places.sorted_by(it => ranks[it]) {
     days_applied[it] = if it == at { applied } else { @soonest(it, days_applied) }

@@ -79,14 +79,11 @@ view ConflictItem(conflict: Conflict, bundle: Bundle) {
 }
 
 view LapseItem(lapse: Lapse, dates: Dates) {
-  has_a_set_date = dates.chosen_day is not none or dates.deadline is not none
-
   <li>
     <p>{verdicts.explain_lapse(lapse)}</p>
     <div class="row">
-      if lapse.missed_day is not none and has_a_set_date { <DatesButton/> }
-      <ReplaceButton requirement={lapse.card}/>
-      if lapse.end is some(end) { <ReplaceButton requirement={end}/> }
+      if lapse.may_be_due_to(dates) { <DatesButton/> }
+      for at, card in lapse.cards() key at { <ReplaceButton requirement={card}/> }
     </div>
   </li>
 }

@@ -231,19 +231,19 @@ pub fn explain(conflict: Conflict, bundle: Bundle) -> Text {
 
 pub fn explain_lapse(lapse: Lapse) -> Text {
   claim result.starts_with(lapse.card.paper.terms.name)
-  claim if lapse.end is some(end) { result.contains(end.paper.terms.name) }
-  claim if lapse.end is not none and lapse.missed_day is some(day) {
-    result.ends_with("{long(day)}.")
+  claim match lapse.cause {
+    :weekend => true
+    :slow_chain(end) => result.contains(end.paper.terms.name)
+    :missed_submission(end, day) =>
+      result.contains(end.paper.terms.name) and result.ends_with("{long(day)}.")
   }
 
   name = lapse.card.paper.terms.name
-  if lapse.end is some(end) {
-    other = end.paper.terms.name
-    day = lapse.missed_day else return "{name} would run out before {other} could come."
-    return "{name} must come in time for {other}, and would run out before a submission on {long(day)}."
+  match lapse.cause {
+    :weekend => "{name} would run out before the bundle could be submitted. It can’t be applied for at weekends."
+    :slow_chain(end) => "{name} would run out before {end.paper.terms.name} could come."
+    :missed_submission(end, day) => "{name} must come in time for {end.paper.terms.name}, and would run out before a submission on {long(day)}."
   }
-
-  "{name} would run out before the bundle could be submitted. It can’t be applied for at weekends."
 }
 
 fn explain_start(limit: Limit, missed: Day) -> Text {
