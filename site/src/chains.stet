@@ -36,14 +36,22 @@ pub fn Chained.last_day_to_apply(self, submit_on: Day) -> Int {
   submit_on - @days_to_end(weekday_of(submit_on))
 }
 
+// As late as the paper can come for a submission on that day. Only one that's needed can be put
+// off.
+pub fn Chained.latest_arrival(self, submit_on: Day) -> Day {
+  proved require @could_end_by(submit_on)
+
+  if @card.paper.progress is not :needed { return @reach.first }
+  @last_day_to_apply(submit_on) + @card.paper.terms.wait.days()
+}
+
 // Whether the paper is still valid on the day, if it comes as late as its chain allows. One that's
 // been applied for can't be timed, so its reach says all that there is to say.
 pub fn Chained.can_last_until(self, day: Day) -> Bool {
   proved require @could_end_by(day)
 
-  terms = @card.paper.terms
   @card.paper.progress is not :needed
-    or not terms.validity_from(@last_day_to_apply(day) + terms.wait.days()).ends_before(day)
+    or not @card.paper.terms.validity_from(@latest_arrival(day)).ends_before(day)
 }
 
 // This is the end of the year 6999, which leaves room in the calendar to draw a timeline.
@@ -197,73 +205,9 @@ fn reach_after(earlier: [Chained], card: Requirement, today: EnteredDay) -> Peri
   alone = paper.reach(today)
   awaited = earlier.filter(it => paper.waits_for(it.card.id, it.card.paper))
   last_arrival = awaited.map(it => it.reach.first).max() else return alone
-  first = max(alone.first, paper.terms.first_open_day(last_arrival) + paper.terms.wait.days())
+  first = max(alone.first, paper.terms.arrival_after(last_arrival))
   if first > last_day_to_come { return none }
   Period { first, last: none }
-}
-
-// The soonest that each paper could come, if that of `late_id` came as late as a submission on
-// `day` allows. Its chains may then still end before that day, because of a weekend.
-pub fn arrivals(all: [Chained], late_id: Int, day: Day) -> List<Day> {
-  proved require day <= last_day_to_come + 365
-    and every it in all { it.could_end_by(day) and it.leaves_time(all) }
-  claim never panics
-  claim result.size == all.size
-  claim every at, it in all { it.comes_on(result[at], all[..at], result, late_id, day) }
-
-  var found = List<Day>()
-  for at, it in all {
-    invariant found.size == at and every place, arrival in found {
-      arrival + all[place].tails[weekday_of(day)].days <= day
-        and all[place].comes_on(arrival, all[..place], found, late_id, day)
-    }
-
-    terms = it.card.paper.terms
-    var arrival = it.arrival_alone(late_id, day)
-    for place, other in all[..at] {
-      invariant arrival + it.tails[weekday_of(day)].days <= day
-        and it.comes_on(arrival, all[..place], found, late_id, day)
-
-      if it.waits_for(other) {
-        arrival = max(arrival, terms.first_open_day(found[place]) + terms.wait.days())
-      }
-    }
-
-    found.push(arrival)
-  }
-
-  found
-}
-
-fn Chained.arrival_alone(self, late_id: Int, day: Day) -> Day {
-  proved require @could_end_by(day)
-
-  if @card.id != late_id or @card.paper.progress is not :needed { return @reach.first }
-  @last_day_to_apply(day) + @card.paper.terms.wait.days()
-}
-
-// It comes no sooner than it could by itself, or after any that it waits for, and no later than it
-// must.
-spec fn Chained.comes_on(
-  self,
-  arrival: Day,
-  earlier: [Chained],
-  found: [Day],
-  late_id: Int,
-  day: Day,
-) -> Bool {
-  terms = @card.paper.terms
-  @could_end_by(day)
-    and earlier.size <= found.size
-    and @arrival_alone(late_id, day) <= arrival
-    and (every place, other in earlier {
-      if @waits_for(other) {
-        terms.first_open_day(found[place]) + terms.wait.days() <= arrival
-      }
-    })
-    and (arrival == @arrival_alone(late_id, day) or any place, other in earlier {
-      @waits_for(other) and terms.first_open_day(found[place]) + terms.wait.days() == arrival
-    })
 }
 
 pub spec fn Chained.could_end_by(self, day: Day) -> Bool {

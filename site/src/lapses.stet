@@ -47,6 +47,9 @@ pub data Search { first: Day, last: Day }
 
 const most_days_ahead = 365
 
+// No search goes past this, so no plan does.
+pub const last_day_to_submit = chains.last_day_to_come + most_days_ahead
+
 // A limit that ends before the first day has a conflict of its own, so it doesn't end the search.
 pub fn search_within(limits: [Limit]) -> Search {
   proved require limits.size > 0 and every it in limits { it.days.first <= chains.last_day_to_come }
@@ -88,7 +91,7 @@ pub fn find(bundle: Bundle, chained: [Chained], search: Search) -> List<Lapse> {
       and it.leaves_time(chained)
   }
 
-  proved require search.first <= search.last <= chains.last_day_to_come + 365
+  proved require search.first <= search.last <= last_day_to_submit
   claim if result.is_empty() {
     any day: Day { search.has(day) and all_last_until(chained, day) }
   }
@@ -117,7 +120,7 @@ pub fn find(bundle: Bundle, chained: [Chained], search: Search) -> List<Lapse> {
 fn lapse_of(one: Chained, chained: [Chained], bundle: Bundle, search: Search) -> Lapse {
   proved require one.could_end_from(search.first) and search.has_a_day_when(one, :runs_out)
   proved require one.ends_within(bundle.requirements.size)
-  proved require search.last <= chains.last_day_to_come + 365
+  proved require search.last <= last_day_to_submit
     and every it in chained { it.could_end_from(search.first) and it.leaves_time(chained) }
   claim result.is_of(one)
 
@@ -125,17 +128,53 @@ fn lapse_of(one: Chained, chained: [Chained], bundle: Bundle, search: Search) ->
   tail = one.tails[weekday_of(day)]
   if tail.days == 0 { return Lapse { card: one.card, cause: :weekend } }
 
-  // The paper comes as late as that day allows, and the others follow it as soon as they can.
+  // A weekend can make the chain end before that day, while the paper is still valid.
   end = bundle.requirements[tail.end]
-  terms = one.card.paper.terms
-  valid = terms.validity_from(one.last_day_to_apply(day) + terms.wait.days())
-  for at, arrival in chains.arrivals(chained, one.card.id, day) {
+  valid = one.card.paper.terms.validity_from(one.latest_arrival(day))
+  for at, arrival in arrivals_if_put_off(one, chained, day) {
     if chained[at].card.id == end.id and valid.ends_before(arrival) {
       return Lapse { card: one.card, cause: :slow_chain(end) }
     }
   }
 
   Lapse { card: one.card, cause: :missed_submission(end, day) }
+}
+
+// The soonest that each paper could come, if `put_off` came at its latest for a submission on
+// `day`.
+fn arrivals_if_put_off(put_off: Chained, all: [Chained], day: Day) -> List<Day> {
+  proved require day <= last_day_to_submit
+    and every it in all { it.could_end_by(day) and it.leaves_time(all) }
+  claim never panics
+  claim result.size == all.size
+  claim every at, it in all { comes_on(it, result[at], all[..at], result, put_off, day) }
+
+  var found = List<Day>()
+  for at, it in all {
+    invariant found.size == at and every place, arrival in found {
+      arrival + all[place].tails[weekday_of(day)].days <= day
+        and comes_on(all[place], arrival, all[..place], found, put_off, day)
+    }
+
+    var arrival: Day = if it.card.id == put_off.card.id {
+      it.latest_arrival(day)
+    } else {
+      it.reach.first
+    }
+
+    for place, other in all[..at] {
+      invariant arrival + it.tails[weekday_of(day)].days <= day
+        and comes_on(it, arrival, all[..place], found, put_off, day)
+
+      if it.waits_for(other) {
+        arrival = max(arrival, it.card.paper.terms.arrival_after(found[place]))
+      }
+    }
+
+    found.push(arrival)
+  }
+
+  found
 }
 
 // The papers that have that fate on some day of the search. A paper may have both.
@@ -167,6 +206,32 @@ pub spec fn Lapse.is_of(self, one: Chained) -> Bool {
     :missed_submission(_, day) =>
       has_a_chain and one.could_end_by(day) and not one.can_last_until(day)
   }
+}
+
+// It comes no sooner than it could by itself, or after any that it waits for, and no later than it
+// must.
+spec fn comes_on(
+  one: Chained,
+  arrival: Day,
+  earlier: [Chained],
+  found: [Day],
+  put_off: Chained,
+  day: Day,
+) -> Bool {
+  terms = one.card.paper.terms
+  is_put_off = one.card.id == put_off.card.id and one.card.paper.progress is :needed
+  alone = if is_put_off { one.last_day_to_apply(day) + terms.wait.days() } else { one.reach.first }
+  one.could_end_by(day)
+    and earlier.size <= found.size
+    and alone <= arrival
+    and (every place, other in earlier {
+      if one.waits_for(other) {
+        terms.first_open_day(found[place]) + terms.wait.days() <= arrival
+      }
+    })
+    and (arrival == alone or any place, other in earlier {
+      one.waits_for(other) and terms.first_open_day(found[place]) + terms.wait.days() == arrival
+    })
 }
 
 pub spec fn Search.has(self, day: Day) -> Bool { @first <= day <= @last }

@@ -118,6 +118,9 @@ pub fn Terms.first_open_day(self, from: Day) -> Day {
   if @is_open_on(weekday) { from } else { from + 7 - weekday }
 }
 
+// The soonest that the paper can come, if it has to wait for one that comes on that day.
+pub fn Terms.arrival_after(self, awaited: Day) -> Int { @first_open_day(awaited) + @wait.days() }
+
 // How far back the last open day is, from that day of the week.
 pub fn Terms.days_since_open(self, weekday: Weekday) -> Size {
   if @is_open_on(weekday) { 0 } else { weekday - friday }

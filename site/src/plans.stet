@@ -2,6 +2,7 @@
 import ./bundles { Dates, SpareDays }
 import ./chains { Chained }
 import ./days { Day, EnteredDay, Period }
+import ./lapses
 import ./papers { Paper, Terms }
 import ./requirements { Requirement }
 
@@ -34,7 +35,7 @@ pub fn Plan.late_papers(self, today: Day) -> List<Paper> {
 
 pub fn make(chained: [Chained], dates: Dates, today: EnteredDay, day: Day) -> Plan {
   proved require chains.are_timed(chained, today)
-  proved require today <= day <= (dates.deadline else day) and day <= chains.last_day_to_come + 365
+  proved require today <= day <= (dates.deadline else day) and day <= lapses.last_day_to_submit
   proved require every it in chained {
     it.reach.has(day) and it.could_end_by(day) and it.can_last_until(day)
   }
@@ -74,7 +75,7 @@ fn time_paper(
   spare_days: SpareDays,
 ) -> Timing {
   claim never panics
-  proved require submit_on <= chains.last_day_to_come + 365
+  proved require submit_on <= lapses.last_day_to_submit
   proved require one.reach.has(submit_on)
     and one.could_end_by(submit_on)
     and one.can_last_until(submit_on)

@@ -67,12 +67,13 @@ pub fn of(outlook: Outlook, today: Day) -> Verdict {
       headline: "Ready to submit {on_day(plan.day, today)}",
       detail: "Every requirement is met {span(plan.window)}.",
     }
-    :submitted(day, not_valid, is_late) => after_submitting(day, not_valid, is_late)
+    :submitted(day, not_valid, is_past_deadline) =>
+      after_submitting(day, not_valid, is_past_deadline)
   }
 }
 
-fn after_submitting(day: Day, not_valid: [Paper], is_late: Bool) -> Verdict {
-  headline = "Submitted on {long(day)}" + if is_late { ", after the deadline" } else { "" }
+fn after_submitting(day: Day, not_valid: [Paper], is_past_deadline: Bool) -> Verdict {
+  headline = "Submitted on {long(day)}" + if is_past_deadline { ", after the deadline" } else { "" }
   if not not_valid.is_empty() {
     names = not_valid.map(paper => paper.terms.name).join(", ")
     return Verdict {
@@ -84,7 +85,7 @@ fn after_submitting(day: Day, not_valid: [Paper], is_late: Bool) -> Verdict {
   }
 
   detail = "Every paper was valid on that day."
-  if is_late {
+  if is_past_deadline {
     return Verdict { stamp: "Late", tone: :bad, headline, detail }
   }
 
