@@ -9,7 +9,7 @@ pub type Day = time.DayNumber
 // A day that someone typed. A year outside this range is a slip, such as 0027 for 2027.
 pub type EnteredDay = Int where -25_567 <= it <= 84_005, "must be in the years 1900 to 2199"
 
-pub type WaitCount = Int where 0 <= it <= 999, "Enter a whole number from 0 to 999."
+pub type WaitCount = Int where 0 <= it <= 999
 pub type WaitUnit = days | weeks
 
 // The time from applying for a paper to having it in hand.
@@ -22,7 +22,7 @@ pub fn Wait.days(self) -> Int {
   if @unit == :weeks { @count * 7 } else { @count }
 }
 
-pub type LifespanCount = Int where 1 <= it <= 999, "Enter a whole number from 1 to 999."
+pub type LifespanCount = Int where 1 <= it <= 999
 pub type LifespanUnit = days | months | years
 
 // How long a paper is accepted for, once it has been issued.

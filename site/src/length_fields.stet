@@ -1,53 +1,43 @@
-// The fields for a wait and a lifespan, whose number and unit change as one. A draft compares two
-// tabs' entries by their text, so it's given each in one spelling, beside what was typed.
+// The fields for a wait and a lifespan, whose number and unit change as one. A view can't take a
+// draft of just any type, so each has a view that only ties its draft to a LengthField.
 import editing { Draft }
 import ./days { LifespanUnit, WaitUnit }
-import ./lengths { LifespanEntry, WaitEntry }
+import ./lengths { LifespanEntry, Parts, WaitEntry, no_expiry, respelled }
 
 pub view WaitField(edit wait: Draft<WaitEntry>) {
-  fn enter(typed: Str) {
-    editing.enter(edit @wait, WaitEntry.read(typed)?.text() else typed, shown: typed)
-  }
-
   <LengthField
     label="Wait"
+    choices={WaitUnit.all.map(it => it.name)}
     text={@wait.text()}
-    on.entry={enter(value)}
+    on.entry={editing.enter(edit @wait, respelled<WaitEntry>(value), shown: value)}
     form-part={edit @wait}
-    form-problem={if @wait.value() is none { "Enter a whole number from 0 to 999." }}
-  >
-    for unit in WaitUnit.all { <option value={unit.name}>{unit.name}</option> }
-  </LengthField>
+    form-problem={if @wait.value() is none { WaitEntry.misfit }}
+  />
 }
 
 pub view LifespanField(edit lifespan: Draft<LifespanEntry>) {
-  fn enter(typed: Str) {
-    editing.enter(edit @lifespan, LifespanEntry.read(typed)?.text() else typed, shown: typed)
-  }
-
   <LengthField
     label="Lifespan"
+    choices={LifespanUnit.all.map(it => it.name) + [no_expiry]}
     text={@lifespan.text()}
-    on.entry={enter(value)}
+    on.entry={editing.enter(edit @lifespan, respelled<LifespanEntry>(value), shown: value)}
     form-part={edit @lifespan}
-    form-problem={if @lifespan.value() is none { "Enter a whole number from 1 to 999." }}
-  >
-    for unit in LifespanUnit.all { <option value={unit.name}>{unit.name}</option> }
-    <option value="">{lengths.no_expiry}</option>
-  </LengthField>
+    form-problem={if @lifespan.value() is none { LifespanEntry.misfit }}
+  />
 }
 
-// `children` are the options for the unit.
-view LengthField(label: Str, text: Str, on.entry: Text, children: view(), ...input) {
+// `choices` are the names of the units, and "no expiry" if that's allowed.
+view LengthField(label: Str, choices: [Str], text: Str, on.entry: Text, ...input) {
   // The number outlasts a choice of "no expiry", in case the coach goes back to a unit.
   var set_aside = ""
-  live shown = lengths.parts(text)
-  live unit = @shown.1
-  live number = if @unit.is_empty() { @set_aside } else { @shown.0 }
+  live parts = lengths.parts(text)
+  live number = if @parts is :counted(typed, _) { typed } else { @set_aside }
+  live choice = if @parts is :counted(_, units) { units } else { no_expiry }
 
-  fn enter(number: Str, unit: Str) {
+  fn enter(number: Str, choice: Str) {
     @set_aside = number
-    on.entry(lengths.joined(number, unit))
+    entered: Parts = if choice == no_expiry { :endless } else { :counted(number, choice) }
+    on.entry(entered.joined())
   }
 
   <div class="length">
@@ -56,18 +46,18 @@ view LengthField(label: Str, text: Str, on.entry: Text, children: view(), ...inp
       <input
         aria-label={label}
         inputmode="numeric"
-        disabled={@unit.is_empty()}
+        disabled={@parts is :endless}
         value={@number}
-        on.input={enter(value, @unit)}
+        on.input={enter(value, @choice)}
         ...
       />
     </label>
     <select
       aria-label="Unit of the {label.lower_ascii()}"
-      value={@unit}
+      value={@choice}
       on.change={enter(@number, value)}
     >
-      children()
+      for name in choices { <option value={name}>{name}</option> }
     </select>
   </div>
 }

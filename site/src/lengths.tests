@@ -1,17 +1,18 @@
+fn joined(number: Str, units: Str) -> Text { Parts.counted(number, units).joined() }
+
 test "any wait reads back from its text, and from the two fields that show it" (entry: WaitEntry) {
-  (number, units) = parts(entry.text())
+  :counted(number, units) = parts(entry.text()) else panic("a wait is never endless")
   expect number.to_int() == entry.count and units == entry.unit.name
   expect WaitEntry.read(entry.text()) == entry and WaitEntry.read(joined(number, units)) == entry
 }
 
 test "so does any lifespan" (entry: LifespanEntry) {
-  (number, units) = parts(entry.text())
   expect LifespanEntry.read(entry.text()) == entry
-  expect LifespanEntry.read(joined(number, units)) == entry
+  expect LifespanEntry.read(parts(entry.text()).joined()) == entry
 }
 
 test "a number is shown just as it was typed" (number: Text) {
-  expect parts(joined(number, "days")) == (number, "days")
+  expect parts(joined(number, "days")) == :counted(number, "days")
 }
 
 test "a number may have spaces round it, or another script's digits" {
@@ -26,3 +27,9 @@ test "anything else doesn't read, and isn't taken for a blank" {
 }
 
 expect LifespanEntry.read("0 days") is none
+expect WaitEntry.read(no_expiry) is none
+
+test "each entry has one spelling, and text that doesn't read keeps its own" {
+  expect respelled<LifespanEntry>("01 years") == "1 year"
+  expect respelled<WaitEntry>("x days") == "x days"
+}
