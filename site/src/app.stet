@@ -3,6 +3,7 @@ import widgets/dialog
 import widgets/shortcuts
 import widgets/toasts
 import widgets/tooltips
+import ./advice
 import ./backups { BackupButtons }
 import ./bundles
 import ./caseloads { Client }
@@ -97,6 +98,6 @@ view ClientButton(client: Client) {
     on.click={desk.open(client.id)}
   >
     <strong>{client.profile.name}</strong>
-    <small>{verdicts.next_step(@outlook, client.bundle, desk.today) else @verdict.stamp}</small>
+    <small>{advice.in_brief(@outlook, client.bundle, desk.today) else @verdict.stamp}</small>
   </button>
 }

@@ -68,7 +68,7 @@ view Card(requirement: Requirement, client: Client, outlook: Outlook) {
       }
     </div>
     <footer>
-      if next_step(paper.stage()) is some((stage, label)) and not paper.is_unobtainable {
+      if next_move(paper.stage()) is some((stage, label)) and not paper.is_unobtainable {
         <button
           class="small"
           aria-label="{label}: {paper.terms.name}"
@@ -82,7 +82,7 @@ view Card(requirement: Requirement, client: Client, outlook: Outlook) {
   </article>
 }
 
-table next_step(stage: Stage) -> (Stage, Str)? {
+table next_move(stage: Stage) -> (Stage, Str)? {
   :needed    => (Stage.applied, "Mark applied")
   :applied   => (Stage.held, "Mark held")
   :held      => (Stage.submitted, "Mark submitted")

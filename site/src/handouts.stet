@@ -7,8 +7,8 @@ import ./days { Day, long }
 import ./lapses { Lapse }
 import ./outlooks { Outlook }
 import ./papers { Paper }
+import ./phrases { accounts_for, mentions, with_needs }
 import ./plans { DaysToApply, Plan, Timing }
-import ./verdicts { accounts_for, mentions }
 
 pub type StepKind = apply | ask | arrival | send
 
@@ -31,8 +31,8 @@ pub fn of(client: Client, outlook: Outlook, today: Day) -> Handout {
   }
 
   claim if outlook is :no_window(found, lapsed) {
-    (every conflict in found { result.opening.has(explain(conflict, client.bundle)) })
-      and every lapse in lapsed { result.opening.has(explain_lapse(lapse)) }
+    (every conflict in found { result.opening.has(does_not_fit(conflict, client.bundle)) })
+      and every lapse in lapsed { result.opening.has(would_be_too_old(lapse)) }
   }
 
   claim if outlook is :submitted(_, not_valid, _) {
@@ -87,8 +87,8 @@ fn opening_of(client: Client, outlook: Outlook, today: Day) -> List<Text> {
     :tangled => ask_first
     :no_window(found, lapsed) => {
       var lines: List<Text> = ["The dates of your papers do not fit together yet."]
-      lines.append(found.map(it => explain(it, client.bundle)))
-      lines.append(lapsed.map(explain_lapse))
+      lines.append(found.map(it => does_not_fit(it, client.bundle)))
+      lines.append(lapsed.map(would_be_too_old))
       lines + ask_first
     }
     :planned(plan) => {
@@ -117,7 +117,7 @@ fn opening_of(client: Client, outlook: Outlook, today: Day) -> List<Text> {
 }
 
 // It names the same papers as the coach's sentence does, but with one date to a sentence.
-fn explain(conflict: Conflict, bundle: Bundle) -> Text {
+fn does_not_fit(conflict: Conflict, bundle: Bundle) -> Text {
   claim mentions(result, conflict.ending)
   claim (any it in conflict.too_late { it.source is :today })
     or every other in conflict.too_late { accounts_for(result, other, bundle) }
@@ -131,20 +131,20 @@ fn explain(conflict: Conflict, bundle: Bundle) -> Text {
   }
 
   if conflict.is_past() { return text }
-  for other in conflict.too_late { text.add(explain_start(other, bundle)) }
+  for other in conflict.too_late { text.add(" {comes_too_late(other, bundle)}") }
   text
 }
 
-fn explain_start(limit: Limit, bundle: Bundle) -> Text {
+fn comes_too_late(limit: Limit, bundle: Bundle) -> Text {
   claim accounts_for(result, limit, bundle)
 
   first = long(limit.days.first)
-  :paper(paper) = limit.source else return " Your day to send your papers is {first}."
+  :paper(paper) = limit.source else return "Your day to send your papers is {first}."
   verb = if paper.progress is :needed { "cannot" } else { "will not" }
-  " {paper.terms.name} {verb} come before {first}.{verdicts.what_it_needs(paper, bundle)}"
+  with_needs("{paper.terms.name} {verb} come before {first}.", bundle.awaited_by(paper))
 }
 
-fn explain_lapse(lapse: Lapse) -> Text {
+fn would_be_too_old(lapse: Lapse) -> Text {
   spec subject = lapse.card.paper.terms.name
   claim match lapse.cause {
     :weekend => result.starts_with(subject)

@@ -1,3 +1,4 @@
+import ./advice
 import ./bundles { Dates }
 import ./caseloads { Profile }
 import ./days { EnteredDay, LifespanCount }
@@ -186,6 +187,6 @@ test "the sheet and the advice warn of a late paper just where they should, on a
 
   warned = sheet.steps.filter(step => step.lines.any(line => line.starts_with("Another paper")))
   expect warned.map(step => step.title) == at_risk.map(name => "Apply for: {name}")
-  advised = verdicts.advice(plan, bundle, january_8).filter(it => it.text.contains("could run out"))
+  advised = advice.of(plan, bundle, january_8).filter(it => it.text.contains("could run out"))
   expect advised.map(it => it.paper) == at_risk
 }

@@ -102,7 +102,7 @@ test "a paper that can't last through the wait of one that needs it leaves no wi
   expect tab.texts(css(".problems button")) == ["Replace Police check"]
 }
 
-// A page's clock can't go back to January 2027. The months of 2029 are as long, and verdicts.tests
+// A page's clock can't go back to January 2027. The months of 2029 are as long, and advice.tests
 // has the same papers in 2027.
 test "the date waits for months that are long enough, unless the deadline comes first" {
   bundle = titled_bundle([police_check, needing(office_paper("Clearance", 13), [1])])

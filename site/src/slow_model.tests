@@ -5,7 +5,7 @@ import ./helpers { bundle_of, held, needing, paper }
 import ./lapses { Lapse }
 import ./outlooks
 import ./papers { Application, Paper }
-import ./verdicts
+import ./reasons
 
 type Few = Int where 0 <= it <= 2
 type Length = Int where 1 <= it <= 7
@@ -161,7 +161,7 @@ fn Board.expect_same_lapses(self, lapsed: [Lapse], dates: Dates) {
 // `applied` is the last day to apply for the paper that still allows a submission on `day`.
 fn Board.expect_true_reason(self, lapse: Lapse, day: Int, applied: Int) {
   at = lapse.card.id - 1
-  reason = verdicts.explain_lapse(lapse)
+  reason = reasons.of_lapse(lapse)
   expect not @is_valid(at, applied, day)
   (:slow_chain(end_card) | :missed_submission(end_card, _)) = lapse.cause else {
     expect reason.ends_with("It can’t be applied for at weekends.")

@@ -1,5 +1,6 @@
 // The verdict on a bundle, and what to do about it.
 import icons { Icon }
+import ./advice
 import ./bundles { Bundle, Dates }
 import ./caseloads { Client }
 import ./conflicts { Conflict }
@@ -10,6 +11,7 @@ import ./requirements { Requirement }
 import ./substitutes { Offers }
 import ./outlooks { Outlook }
 import ./plans { Plan }
+import ./reasons
 import ./verdicts
 
 pub view Summary(client: Client, outlook: Outlook) {
@@ -42,10 +44,10 @@ pub view Summary(client: Client, outlook: Outlook) {
 
 view AdviceList(plan: Plan, bundle: Bundle) {
   <ul class="advice">
-    for at, advice in verdicts.advice(plan, bundle, desk.today) key at {
+    for at, item in advice.of(plan, bundle, desk.today) key at {
       <li>
-        <span class="verb verb-{advice.kind.name}">{advice.kind.label}</span>
-        <p><strong>{advice.paper}</strong>" {advice.text}"</p>
+        <span class="verb verb-{item.kind.name}">{item.kind.label}</span>
+        <p><strong>{item.paper}</strong>" {item.text}"</p>
       </li>
     }
   </ul>
@@ -62,7 +64,7 @@ view BlockedItem(client: Client, requirement: Requirement) {
 
 view ConflictItem(conflict: Conflict, bundle: Bundle) {
   <li>
-    <p>{verdicts.explain(conflict, bundle)}</p>
+    <p>{reasons.of_conflict(conflict, bundle)}</p>
     <div class="row">
       if conflict.has_a_set_date() { <DatesButton/> }
       for requirement in bundle.requirements
@@ -80,7 +82,7 @@ view ConflictItem(conflict: Conflict, bundle: Bundle) {
 
 view LapseItem(lapse: Lapse, dates: Dates) {
   <li>
-    <p>{verdicts.explain_lapse(lapse)}</p>
+    <p>{reasons.of_lapse(lapse)}</p>
     <div class="row">
       if lapse.may_be_due_to(dates) { <DatesButton/> }
       for at, card in lapse.cards() key at { <ReplaceButton requirement={card}/> }
