@@ -37,8 +37,8 @@ pub fn Chained.last_day_to_apply(self, submit_on: Day) -> Int {
 }
 
 // As late as the paper can come for a submission on that day. Only one that's needed can be put
-// off.
-pub fn Chained.latest_arrival(self, submit_on: Day) -> Day {
+// off. It's inline, since a search asks it of every paper on every day.
+pub inline fn Chained.latest_arrival(self, submit_on: Day) -> Day {
   proved require @could_end_by(submit_on)
 
   if @card.paper.progress is not :needed { return @reach.first }

@@ -36,7 +36,8 @@ pub fn Lapse.may_be_due_to(self, dates: Dates) -> Bool {
 // What becomes of a paper by a submission date, if it comes as late as its chain allows.
 type Fate = lasts | runs_out
 
-fn fate(one: Chained, day: Day) -> Fate {
+// It's inline, since a search asks it of every paper on every day.
+inline fn fate(one: Chained, day: Day) -> Fate {
   proved require one.could_end_by(day)
 
   if one.can_last_until(day) { :lasts } else { :runs_out }
