@@ -195,6 +195,7 @@ A paper on the board is late if it was due before today, until it comes or is pr
 - A move never erases another tab's dates unannounced. If it would, the first press saves nothing, and the form says "This card was changed in another tab.", with the card's column and dates. A second press goes ahead, unless they've changed again. Moving on to Held or Submitted clears the dates of applying, so that counts. So does typing over a date that the form never showed as a change, because it was already suggesting that day.
 - **Proved:** That warning is called for if a move would lose a date that the paper didn't have when its form opened, unless the coach has been warned of just those dates, or that date was saved in a field that the form has. A move that keeps all such dates isn't stopped at its first press, and no move is stopped twice for the same dates.
 - **Limit:** A form closes unsaved if another tab deletes the client or the requirement that it edits, or gives a new name to the example that it's for. If another tab chooses a substitute, an open move form loses its typed dates, and becomes the substitute's. If another tab deletes the client who's being copied, Save makes an empty board.
+- **Limit:** If another tab deletes the open client, and a move is saved before this tab has heard of that, the move can land on the client who shows next. That takes a matching card, as a copy of the same requirements has.
 
 ### Saving and backups
 
